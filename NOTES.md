@@ -1,0 +1,60 @@
+# Notes
+
+## Open questions
+The brief is silent on these. Each has the answer that the app gives today.
+
+- **What is a pen worth?** 50 points, as is usual in stock judging, less the deductions. A deduction
+  is never capped, so the judge can't choose cuts that would take a card below 0.
+- **What does a missing card score?** 0, even for someone who entered after the pen closed.
+- **Is a seal final?** Not until the pen closes. The judge may correct it until then, but sees no
+  cards meanwhile.
+- **What if a mistake is found after a pen has closed?** It stands. Everyone has seen the order by
+  then, so the pen can't be reopened, corrected or removed.
+- **How are ties broken?** They aren't. Equal totals share a place, as in 1st, 1st, 3rd.
+- **What about a child with no email address or phone?** They can't take part yet. Nobody can hand
+  in a card for someone else, since that person would see it early.
+
+## Rules that must always hold
+1. Until a pen closes, nobody sees its official order, cuts or reasons, except the judge who sealed
+   them.
+2. Until a pen closes, nobody sees a card except the contestant who handed it in.
+3. A card is only taken while its pen is open. A late one is refused, and changes nothing.
+4. Only a contestant can hand in or change their own card, and it places each of the four animals
+   once.
+5. Each reversed pair costs exactly the sum of the cuts between those two animals in the official
+   order. Nothing else costs points.
+6. Handing in a card never scores less than handing in none.
+7. Only the contest's judge can seal an order, and only before the pen closes.
+8. A pen can't close until its order is sealed. Once it has closed, the pen, its order and its cards
+   never change.
+9. Nobody who has been a contest's judge competes in it, and no contestant becomes its judge.
+10. Only an organizer sets up a contest and opens or closes its pens, and never one that they
+    compete in.
+11. A contest, with its young people's names, is seen only by organizers and by those who take part.
+
+## Who may do what
+| Who | May see | May do |
+|-|-|-|
+| A visitor | The sign-in form and the practice pen | Create an account |
+| A member | The name, place and date of a contest whose entry code they have, and its clubs' names | Enter that contest |
+| A contestant | Their contest's pens, their own cards, every closed pen's results, and the standings | Hand in a card, and change it while the pen is open |
+| A contest's judge | Its pens, the orders that they sealed, results and standings | Seal an order, and correct it until the pen closes |
+| An organizer | Every contest, its entry code, who has handed in a card, results, standings and everyone's email address | Set up contests and pens, appoint a judge, open and close pens, correct or withdraw an entry, and invite or disable members |
+| An admin | What an organizer sees | What an organizer does, and give out roles |
+
+## Other rules
+- A cut is a whole number, and at least 1.
+- Pens are numbered as they're added, and removing one doesn't renumber the others.
+- Removing a pen that hasn't closed throws away its cards and its sealed order.
+- A contest can be deleted only while it has no pens.
+- A contest's date is only for people to read. Nothing opens or closes by the clock.
+- An organizer can't enter a contest, but can be its judge. A contestant who is made an organizer
+  stays just a contestant in the contests that they had entered.
+- A contest has one judge at a time. A new judge can't read an order that the last one sealed, but
+  can seal another in its place.
+- An entry code's case, spaces and hyphen don't matter. A new code ends the old one.
+- A contestant chooses their age group and club as they enter, and only an organizer can change them.
+- A withdrawn contestant can't see the contest or enter it again, and is left out of its results.
+  Their cards are kept, and count again if an organizer reinstates them.
+- A club's score is the sum of its best three totals. Club names that differ only in case are one
+  club.
