@@ -1,0 +1,22 @@
+// The rules that every change follows, whichever mutation makes it. A change that broke one would
+// save nothing, and each `proved require` has the prover show that no mutation tries to.
+part of state
+
+pub State is saved_state.Stored {
+  keeps_members = true
+  keeps_jobs = true
+  staff_role = Role.organizer.rank()  // The lowest rank for an export that takes `Staff`.
+
+  fn rules(before: State, after: State, edit tx: saved_state.Tx) {
+    // A new table won't compile until it's listed here.
+    State { names, contests } = after
+    is_organizer = tx.role >= Role.organizer.rank()
+
+    only_own_name = names.all_changes(before.names, (member_id, _, _) => member_id == tx.user_id)
+    tx.guard_rule("only an organizer can set someone else's name", only_own_name or is_organizer)
+
+    set_up_by_organizer = contests.all_changes(before.contests, (_, _, _) => is_organizer)
+    kept_set_up = tx.keeps_rule("only an organizer sets up a contest", set_up_by_organizer)
+    proved require kept_set_up
+  }
+}
