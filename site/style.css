@@ -34,6 +34,13 @@
 .tile h2 a::after { content: ""; position: absolute; inset: 0 }
 .tile > footer { margin-top: auto; padding-top: .5rem }
 
+/* The entry code. */
+.entry-code { display: grid; padding: .4rem 1rem; border: 2px dashed var(--input); border-radius: var(--radius); text-align: center }
+.entry-code small { color: var(--muted-foreground) }
+.entry-code strong { font: 700 1.35rem/1.2 ui-monospace, monospace; letter-spacing: .06em }
+.code-form { max-width: 28rem }
+.code-form input { font-family: ui-monospace, monospace; text-transform: uppercase }
+
 /* Signing in. */
 .sign-in { width: 100%; max-width: 24rem; margin-inline: auto }
 .signed-out { visibility: hidden }

@@ -1,10 +1,66 @@
 // Who may see and do what. Queries and mutations get their rows from these functions, and don't
 // test the user themselves.
+import calls
 import server/backend { User }
+import ./entry_code
 import ./roles { Role }
 import ./state { Contest, State }
 
-// The contests that this user may see, by id.
-pub fn contests(db: State, user: User) -> List<(Text, Contest)> {
-  if user.role >= Role.organizer.rank() { db.contests.all().to_list() } else { [] }
+// What someone is in one contest. The page is sent this, so it offers just what the server allows.
+pub data Parts { is_organizer: Bool, is_contestant: Bool }
+
+// Someone who may see a contest. Only this file can make one, so a query can't skip the check.
+pub check Viewer {
+  pub readonly user_id: Text,
+  pub readonly contest_id: Text,
+  pub readonly contest: Contest,
+  pub readonly parts: Parts,
+}
+
+// ## Contests
+
+fn find_viewer(db: State, user: User, contest_id: Str) -> Viewer? {
+  contest = try db.contests.get(contest_id)
+  entry = db.entries.get((contest_id, user.id))
+
+  // Someone who has entered is only ever a contestant, whatever role they're given later.
+  parts = Parts {
+    is_organizer: entry is none and user.role >= Role.organizer.rank(),
+    is_contestant: entry is not none,
+  }
+
+  if not (parts.is_organizer or parts.is_contestant) { return none }
+  Viewer { user_id: user.id, contest_id, contest, parts }
+}
+
+// A stranger gets the same answer as for a contest that doesn't exist.
+pub fn viewer(db: State, user: User, contest_id: Str) -> Viewer {
+  find_viewer(db, user, contest_id)
+    else fail calls.not_found("That contest doesn't exist, or you aren't taking part in it.")
+}
+
+// One for each contest that this user may see.
+pub fn viewers(db: State, user: User) -> List<Viewer> {
+  db.contests.all().keys().filter_map(id => find_viewer(db, user, id))
+}
+
+// Only an organizer may pass the code on.
+pub fn Viewer.entry_code(self) -> Text? {
+  if @parts.is_organizer { entry_code.with_hyphen(@contest.entry_code) } else { none }
+}
+
+// ## Entering
+
+// The code is all that someone needs to find a contest. Returns its id too.
+pub fn contest_with_code(db: State, typed: Str) -> (Text, Contest) {
+  db.contests.find(it => it.entry_code, entry_code.from_typed(typed)) else fail calls.invalid(
+    "No contest has that entry code. Check it with the organizer.",
+    field: "code",
+  )
+}
+
+pub fn check_may_enter(user: User) {
+  if user.role >= Role.organizer.rank() {
+    fail calls.forbidden("You're an organizer, so you can't compete.")
+  }
 }

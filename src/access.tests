@@ -2,8 +2,10 @@ import server/access_test { Customer }
 import server/scenarios { anonymous }
 import server/two_worlds
 import ./account { joined, signed_in }
+import ./entering { junior, new_show }
 import ./main { play }
 import ./people { invited }
+import ./state
 
 // This fails if a user can see or change what's another's, or use what's only for staff. It finds
 // each export by itself, so keep it when you replace the example. If the app is meant to share
@@ -13,6 +15,7 @@ test "each route keeps users apart" with scenarios {
   access_test.run(play, set_up_users, [
     :shared("/_calls/account/join"),
     :shared("/_calls/reset/*"),
+    :shared_input("/_calls/entering/*", "code"),  // It works for whoever has it.
   ])
 }
 
@@ -45,6 +48,8 @@ fn set_up_users(name: Str) -> Customer {
   expect signed_out.post("/_calls/sign_out", "").status() == 204
   ((clerk, _), (leaver, leaver_id)) =
     (invited("clerk-{name}", :organizer), invited("left-{name}", :organizer))
+  show = new_show(state.Title.of("{name} show") else panic("that's a title"))
+  _ = user.send(Server.entering.enter(show.code, junior()))
   Customer {
     people: [user],
     staff: [copy admin, copy clerk],  // They may see every user's data.

@@ -1,26 +1,58 @@
 // Listing contests, and setting one up.
 import time
-import server/backend { Staff, Tx, User }
+import server/backend { After, Staff, Tx, User }
 import ./access
-import ./state { State, Title, Venue }
+import ./access { Parts, Viewer }
+import ./entry_code
+import ./state { Contest, State, Title, Venue }
 
 pub data Details { title: Title, venue: Venue, date: time.Date }
-pub data Listed { key id: Text, details: Details }
 
-fn details_of(contest: state.Contest) -> Details {
+// `entry_code` is only there for an organizer.
+pub data Summary {
+  key id: Text,
+  details: Details,
+  parts: Parts,
+  contestant_count: Int,
+  entry_code: Text?,
+}
+
+pub fn details_of(contest: Contest) -> Details {
   Details { title: contest.title, venue: contest.venue, date: contest.date }
 }
 
-// The latest date comes first.
-export query list(user: User, db: State) -> List<Listed> {
-  visible =
-    access.contests(db, user).map(((id, contest)) => Listed { id, details: details_of(contest) })
-  visible.sorted_by(listed => listed.details.date).reversed()
+fn summary(db: State, viewer: Viewer) -> Summary {
+  Summary {
+    id: viewer.contest_id,
+    details: details_of(viewer.contest),
+    parts: viewer.parts,
+    contestant_count: db.entries.count_under(viewer.contest_id),
+    entry_code: viewer.entry_code(),
+  }
 }
 
-export mutation create(_: Staff, edit db: State, edit tx: Tx, details: Details) -> Text {
-  id = tx.new_id()
-  Details { title, venue, date } = details
-  db.contests.insert(id, state.Contest { title, venue, date })
-  id
+// The latest date comes first.
+export query list(user: User, db: State) -> List<Summary> {
+  summaries = access.viewers(db, user).map(viewer => summary(db, viewer))
+  summaries.sorted_by(it => it.details.date).reversed()
+}
+
+export query one(user: User, db: State, contest_id: Text) -> Summary {
+  summary(db, access.viewer(db, user, contest_id))
+}
+
+// A transaction can't draw random numbers, so the code is made first. Returns the contest's id.
+export mutation create(_: Staff, details: Details) -> After<NewContest, Text> {
+  After(NewContest { details, entry_code: entry_code.random() })
+}
+
+data NewContest { details: Details, entry_code: Text }
+
+NewContest is backend.Change {
+  fn save(self, _: Staff, edit db: State, edit tx: Tx) -> Text {
+    id = tx.new_id()
+    Details { title, venue, date } = @details
+    db.contests.insert(id, Contest { title, venue, date, entry_code: @entry_code })
+    id
+  }
 }

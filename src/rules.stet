@@ -9,7 +9,7 @@ pub State is saved_state.Stored {
 
   fn rules(before: State, after: State, edit tx: saved_state.Tx) {
     // A new table won't compile until it's listed here.
-    State { names, contests } = after
+    State { names, contests, entries } = after
     is_organizer = tx.role >= Role.organizer.rank()
 
     only_own_name = names.all_changes(before.names, (member_id, _, _) => member_id == tx.user_id)
@@ -18,5 +18,12 @@ pub State is saved_state.Stored {
     set_up_by_organizer = contests.all_changes(before.contests, (_, _, _) => is_organizer)
     kept_set_up = tx.keeps_rule("only an organizer sets up a contest", set_up_by_organizer)
     proved require kept_set_up
+
+    entered_themselves = entries.all_changes(before.entries, ((_, user_id), old_entry, _) => {
+      old_entry is none and user_id == tx.user_id
+    })
+
+    kept_entries = tx.keeps_rule("a contestant makes their own entry", entered_themselves)
+    proved require kept_entries
   }
 }

@@ -6,6 +6,7 @@ import time
 import server/members
 import server/saved_state
 import server/store
+import ../share/age_group { AgeGroup }
 import ./roles { Role }
 
 // A form shows the message that follows each `where`.
@@ -18,12 +19,24 @@ pub type Venue = Text
 pub type Title = Text
   where not it.is_blank() and it.char_count() <= 100, "Enter a title of up to 100 characters."
 
-pub data Contest { title: Title, venue: Venue, date: time.Date }
+pub type Club = Text where it.char_count() <= 60, "Keep the club's name to 60 characters."
+
+pub data Contest { title: Title, venue: Venue, date: time.Date, entry_code: Text }
+
+pub data ContestIndexes { entry_code: store.Index<Text> }
+
+pub ContestIndexes is store.Indexes<Text, Contest> {
+  fn add_keys(edit self, _id: Text, contest: Contest) { @entry_code.add_unique(contest.entry_code) }
+}
+
+pub data Entry { age_group: AgeGroup, club: Club }
 
 pub type State {
   // By user id. Show these to others, and not email addresses.
   pub names: store.Table<Text, UserName> = store.Table(),
-  pub contests: store.Table<Text, Contest> = store.Table(),  // by id
+  // by id
+  pub contests: store.Table<Text, Contest, store.InMemory, ContestIndexes> = store.Table(),
+  pub entries: store.Table<(Text, Text), Entry> = store.Table(),  // by contest and user
 }
 
 pub State is store.Tables

@@ -2,8 +2,15 @@
 // would notice if a rule were weakened or removed.
 
 fn spring_show() -> Contest {
-  Contest { title: "Spring Show", venue: "Hexham Mart", date: time.date(Moment.epoch()) }
+  Contest {
+    title: "Spring Show",
+    venue: "Hexham Mart",
+    date: time.date(Moment.epoch()),
+    entry_code: "",
+  }
 }
+
+fn junior() -> Entry { Entry { age_group: :junior, club: "" } }
 
 // Returns whether the rules let this person make the edit. Olga is an organizer.
 fn is_allowed(user_id: Str, make_edit: fn(edit State)) -> Bool {
@@ -25,4 +32,9 @@ test "only an organizer sets up a contest" {
   user_id = each("ann", "olga")
   expect is_allowed(user_id, db => db.contests.put("fair", spring_show())) == (user_id == "olga")
   expect is_allowed(user_id, db => db.contests.remove("show")) == (user_id == "olga")
+}
+
+test "a contestant makes their own entry" {
+  user_id = each("bo", "ann", "olga")
+  expect is_allowed(user_id, db => db.entries.put(("show", "bo"), junior())) == (user_id == "bo")
 }

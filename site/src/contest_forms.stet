@@ -2,8 +2,9 @@
 import editing { Draft }
 import icons { Icon }
 import locale
+import router
 import widgets/dialog
-import ../../src/contests { Details }
+import ../../src/contests { Details, Summary }
 import ./layout { Field, FormButtons }
 
 pub view NewContestDialog(on.close) {
@@ -14,8 +15,8 @@ pub view NewContestDialog(on.close) {
       edits={edit @draft}
       key={1}
       on.submit={
-        _ = await Server.contests.create(form)
-        on.close()
+        id = await Server.contests.create(form)
+        router.push("/contests/{id}")
       }
     >
       <h2>"New contest"</h2>
@@ -31,9 +32,12 @@ view ContestFields(edit details: Draft<Details>) {
   <Field label="Date" type="date" value={edit @details.date} required/>
 }
 
-pub view WhereAndWhen(details: Details) {
+pub view WhereAndWhen(contest: Summary) {
   <p class="facts">
-    <span><Icon name={icons.map_pin}/>{details.venue}</span>
-    <span><Icon name={icons.calendar}/>{locale.date(details.date)}</span>
+    <span><Icon name={icons.map_pin}/>{contest.details.venue}</span>
+    <span><Icon name={icons.calendar}/>{locale.date(contest.details.date)}</span>
+    <span>
+      <Icon name={icons.users}/>{contest.contestant_count.with_noun("contestant", "contestants")}
+    </span>
   </p>
 }

@@ -1,8 +1,9 @@
 // The first screen lists the contests that this person has a part in.
 import icons { Icon }
 import ../../src/account
-import ../../src/contests { Listed }
+import ../../src/contests { Summary }
 import ./contest_forms { NewContestDialog, WhereAndWhen }
+import ./enter_screen { CodeForm }
 import ./layout { Empty, Shell }
 
 view HomeScreen() at "/" in Shell {
@@ -31,12 +32,13 @@ view HomeScreen() at "/" in Shell {
   <ul class="contests tiles">
     for contest in @listed { <ContestTile contest={contest}/> }
   </ul>
+  if not @is_organizer { <CodeForm/> }
   if @is_adding { <NewContestDialog on.close={@is_adding = false}/> }
 }
 
-view ContestTile(contest: Listed) {
+view ContestTile(contest: Summary) {
   <li class="card tile">
-    <h2>{contest.details.title}</h2>
-    <WhereAndWhen details={contest.details}/>
+    <h2><a href="/contests/{contest.id}">{contest.details.title}</a></h2>
+    <WhereAndWhen contest={contest}/>
   </li>
 }

@@ -1,0 +1,53 @@
+// A young person enters a contest, with the code that its organizer gives out.
+import calls
+import unicode
+import server/backend { User }
+import ../share/age_group { AgeGroup }
+import ./access
+import ./contests
+import ./state { Club, Entry, State }
+
+// `club` is blank for someone who has none.
+pub data EntryDetails { age_group: AgeGroup, club: Club }
+
+// `clubs` are those that have entered so far, so that teammates can spell theirs alike.
+pub data Invitation {
+  contest_id: Text,
+  details: contests.Details,
+  clubs: List<Text>,
+  has_entered: Bool,
+}
+
+export query look_up(user: User, db: State, code: Text) -> Invitation {
+  (contest_id, contest) = access.contest_with_code(db, code)
+  has_entered = db.entries.has((contest_id, user.id))
+  if not has_entered { access.check_may_enter(user) }
+  clubs = clubs_in(db, contest_id)
+  Invitation { contest_id, details: contests.details_of(contest), clubs, has_entered }
+}
+
+// Returns the contest's id.
+export mutation enter(user: User, edit db: State, code: Text, details: EntryDetails) -> Text {
+  (contest_id, _) = access.contest_with_code(db, code)
+  if db.entries.has((contest_id, user.id)) {
+    fail calls.invalid("You've already entered this contest.")
+  }
+
+  access.check_may_enter(user)
+  db.entries.insert((contest_id, user.id), Entry {
+    age_group: details.age_group,
+    club: details.club,
+  })
+
+  contest_id
+}
+
+fn clubs_in(db: State, contest_id: Str) -> List<Text> {
+  var seen = Set<Text>(), clubs = List<Text>()
+  for entry in db.entries.all().under(contest_id).values() {
+    club = unicode.trim(entry.club)
+    if not club.is_empty() and seen.add(unicode.name_key(club)) { clubs.push(club) }
+  }
+
+  clubs.sorted()
+}

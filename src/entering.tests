@@ -1,0 +1,71 @@
+import test_tabs { css }
+import server/scenarios { TestClient }
+import ./account { joined, signed_in }
+import ./contests { details }
+import ./main { play }
+
+// A contest that a scene has set up, and the organizer who runs it.
+pub data Show { id: Text, code: Text, organizer: TestClient }
+
+pub fn new_show(title: state.Title = "Spring Show") -> Show {
+  organizer = signed_in("admin")
+  id = organizer.send(Server.contests.create(details(title)))
+  code = organizer.send(Server.contests.one(id)).entry_code else panic("an organizer sees it")
+  Show { id, code, organizer }
+}
+
+// Returns a new member who has entered.
+pub fn Show.contestant(
+  self,
+  name: Str,
+  age_group: AgeGroup = :junior,
+  club: Club = "",
+) -> TestClient {
+  member = joined(name)
+  _ = member.send(Server.entering.enter(@code, EntryDetails { age_group, club }))
+  member
+}
+
+pub fn junior() -> EntryDetails { EntryDetails { age_group: :junior, club: "" } }
+
+test "a member mistypes the code, and then enters with it" with scenarios, test_tabs {
+  play(() => {
+    show = new_show()
+    _ = show.contestant("bo", :senior, "Tynedale YFC")
+    tab = joined("ann").open_tab("/")
+    tab.type("Entry code", "ABCD-2345")
+    tab.click("Find my contest")
+    expect tab.is_visible("No contest has that entry code. Check it with the organizer.")
+
+    tab.type("Entry code", show.code.lower_ascii())
+    tab.click("Find my contest")
+    tab.click("Intermediate (14 to 17)")
+    tab.type("Your club or school, if you have one", "tyne")
+    tab.click(css("[role=option]", text: "Tynedale YFC"))
+    tab.click("Enter the contest")
+    expect tab.address() == "/contests/{show.id}"
+    expect tab.is_visible("2 contestants") and not tab.screen().contains(show.code)
+  })
+}
+
+test "a contest is hidden from a member until they enter it" with scenarios {
+  play(() => {
+    (show, other) = (new_show(), new_show("Winter Fair"))
+    ann = other.contestant("ann")
+    expect ann.send(Server.contests.one(show.id)) fails e and e.kind is :not_found
+    expect ann.send(Server.contests.list()).map(it => it.id) == [other.id]
+    _ = ann.send(Server.entering.enter(show.code, junior()))
+    expect ann.send(Server.contests.one(show.id)).entry_code is none
+  })
+}
+
+test "nobody enters twice, and an organizer can't enter at all" with scenarios {
+  play(() => {
+    show = new_show()
+    again = Server.entering.enter(show.code, junior())
+    expect show.contestant("ann").send(again) fails e
+      and e.message == "You've already entered this contest."
+    expect show.organizer.send(again) fails e
+      and e.message == "You're an organizer, so you can't compete."
+  })
+}
