@@ -12,6 +12,7 @@
 
 .brand { font-family: var(--font-heading) }
 .brand svg { color: var(--primary-text) }
+.contest-panel { --gap: 1.25rem }
 .short-form { max-width: 28rem }
 
 /* A line of small facts, each with its icon. */

@@ -1,7 +1,7 @@
 // Who may see and do what. Queries and mutations get their rows from these functions, and don't
 // test the user themselves.
 import calls
-import server/backend { User }
+import server/backend { Staff, User }
 import ./entry_code
 import ./roles { Role }
 import ./state { Contest, State }
@@ -26,7 +26,7 @@ fn find_viewer(db: State, user: User, contest_id: Str) -> Viewer? {
   // Someone who has entered is only ever a contestant, whatever role they're given later.
   parts = Parts {
     is_organizer: entry is none and user.role >= Role.organizer.rank(),
-    is_contestant: entry is not none,
+    is_contestant: entry?.is_withdrawn == false,
   }
 
   if not (parts.is_organizer or parts.is_contestant) { return none }
@@ -35,6 +35,7 @@ fn find_viewer(db: State, user: User, contest_id: Str) -> Viewer? {
 
 // A stranger gets the same answer as for a contest that doesn't exist.
 pub fn viewer(db: State, user: User, contest_id: Str) -> Viewer {
+  check_not_withdrawn(db, user, contest_id)
   find_viewer(db, user, contest_id)
     else fail calls.not_found("That contest doesn't exist, or you aren't taking part in it.")
 }
@@ -42,6 +43,16 @@ pub fn viewer(db: State, user: User, contest_id: Str) -> Viewer {
 // One for each contest that this user may see.
 pub fn viewers(db: State, user: User) -> List<Viewer> {
   db.contests.all().keys().filter_map(id => find_viewer(db, user, id))
+}
+
+// Returns the contest, for an organizer to change.
+pub fn contest_to_run(db: State, staff: Staff, contest_id: Str) -> Contest {
+  contest = db.contests.get(contest_id) else fail calls.not_found("That contest has been deleted.")
+  if db.entries.has((contest_id, staff.id)) {
+    fail calls.forbidden("You've entered this contest, so you can't help to run it.")
+  }
+
+  contest
 }
 
 // Only an organizer may pass the code on.
@@ -62,5 +73,11 @@ pub fn contest_with_code(db: State, typed: Str) -> (Text, Contest) {
 pub fn check_may_enter(user: User) {
   if user.role >= Role.organizer.rank() {
     fail calls.forbidden("You're an organizer, so you can't compete.")
+  }
+}
+
+pub fn check_not_withdrawn(db: State, user: User, contest_id: Str) {
+  if db.entries.get((contest_id, user.id))?.is_withdrawn == true {
+    fail calls.forbidden("You've been withdrawn from this contest. Speak to the organizer.")
   }
 }

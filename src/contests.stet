@@ -26,7 +26,7 @@ fn summary(db: State, viewer: Viewer) -> Summary {
     id: viewer.contest_id,
     details: details_of(viewer.contest),
     parts: viewer.parts,
-    contestant_count: db.entries.count_under(viewer.contest_id),
+    contestant_count: db.contestants(viewer.contest_id).size,
     entry_code: viewer.entry_code(),
   }
 }

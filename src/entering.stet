@@ -20,6 +20,7 @@ pub data Invitation {
 
 export query look_up(user: User, db: State, code: Text) -> Invitation {
   (contest_id, contest) = access.contest_with_code(db, code)
+  access.check_not_withdrawn(db, user, contest_id)
   has_entered = db.entries.has((contest_id, user.id))
   if not has_entered { access.check_may_enter(user) }
   clubs = clubs_in(db, contest_id)
@@ -29,6 +30,7 @@ export query look_up(user: User, db: State, code: Text) -> Invitation {
 // Returns the contest's id.
 export mutation enter(user: User, edit db: State, code: Text, details: EntryDetails) -> Text {
   (contest_id, _) = access.contest_with_code(db, code)
+  access.check_not_withdrawn(db, user, contest_id)
   if db.entries.has((contest_id, user.id)) {
     fail calls.invalid("You've already entered this contest.")
   }
@@ -44,7 +46,7 @@ export mutation enter(user: User, edit db: State, code: Text, details: EntryDeta
 
 fn clubs_in(db: State, contest_id: Str) -> List<Text> {
   var seen = Set<Text>(), clubs = List<Text>()
-  for entry in db.entries.all().under(contest_id).values() {
+  for (_, entry) in db.contestants(contest_id) {
     club = unicode.trim(entry.club)
     if not club.is_empty() and seen.add(unicode.name_key(club)) { clubs.push(club) }
   }

@@ -15,15 +15,28 @@ pub State is saved_state.Stored {
     only_own_name = names.all_changes(before.names, (member_id, _, _) => member_id == tx.user_id)
     tx.guard_rule("only an organizer can set someone else's name", only_own_name or is_organizer)
 
-    set_up_by_organizer = contests.all_changes(before.contests, (_, _, _) => is_organizer)
+    set_up_by_organizer = contests.all_changes(before.contests, (id, old_contest, _) => {
+      if old_contest is none { is_organizer } else { before.is_run_by(tx, id) }
+    })
+
     kept_set_up = tx.keeps_rule("only an organizer sets up a contest", set_up_by_organizer)
     proved require kept_set_up
 
-    entered_themselves = entries.all_changes(before.entries, ((_, user_id), old_entry, _) => {
-      old_entry is none and user_id == tx.user_id
-    })
-
-    kept_entries = tx.keeps_rule("a contestant makes their own entry", entered_themselves)
+    entries_are_fair = entries.all_changes(
+      before.entries,
+      ((contest_id, user_id), old_entry, _) => {
+        if old_entry is none { user_id == tx.user_id } else { before.is_run_by(tx, contest_id) }
+      },
+    )
+    kept_entries = tx.keeps_rule(
+      "a contestant makes their own entry, and only an organizer changes it",
+      entries_are_fair,
+    )
     proved require kept_entries
   }
+}
+
+// Nobody runs a contest that they've entered.
+fn State.is_run_by(self, tx: saved_state.Tx, contest_id: Str) -> Bool {
+  tx.role >= Role.organizer.rank() and not @entries.has((contest_id, tx.user_id))
 }

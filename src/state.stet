@@ -29,7 +29,7 @@ pub ContestIndexes is store.Indexes<Text, Contest> {
   fn add_keys(edit self, _id: Text, contest: Contest) { @entry_code.add_unique(contest.entry_code) }
 }
 
-pub data Entry { age_group: AgeGroup, club: Club }
+pub data Entry { age_group: AgeGroup, club: Club, is_withdrawn: Bool = false }
 
 pub type State {
   // By user id. Show these to others, and not email addresses.
@@ -50,4 +50,12 @@ pub const store_options: saved_state.Options = saved_state.Options {
     names: :confirmed_emails,
     top_role: Role.admin.rank(),  // so that an admin who leaves can be removed by another
   },
+}
+
+// Those who have entered a contest and haven't been withdrawn, by user id.
+pub fn State.contestants(self, contest_id: Str) -> List<(Text, Entry)> {
+  rows = @entries.all().under(contest_id).to_list()
+  rows
+    .filter(((_, entry)) => not entry.is_withdrawn)
+    .map((((_, user_id), entry)) => (user_id, entry))
 }

@@ -12,11 +12,14 @@ fn spring_show() -> Contest {
 
 fn junior() -> Entry { Entry { age_group: :junior, club: "" } }
 
-// Returns whether the rules let this person make the edit. Olga is an organizer.
+// Returns whether the rules let this person make the edit. Olga is an organizer, and Ann has
+// entered. "promoted" entered too, and was then made an organizer.
 fn is_allowed(user_id: Str, make_edit: fn(edit State)) -> Bool {
   var before = State {}
   before.contests.insert("show", spring_show())
-  role = if user_id == "olga" { Role.organizer } else { Role.member }
+  before.entries.insert(("show", "ann"), junior())
+  before.entries.insert(("show", "promoted"), junior())
+  role = if user_id is "olga" | "promoted" { Role.organizer } else { Role.member }
   var after = copy before, tx = saved_state.fake_tx(user_id, Moment.epoch(), role.rank())
   make_edit(edit after)
   saved_state.run_rules(before, after, edit tx)
@@ -29,12 +32,19 @@ test "only an organizer can set someone else's name" {
 }
 
 test "only an organizer sets up a contest" {
-  user_id = each("ann", "olga")
-  expect is_allowed(user_id, db => db.contests.put("fair", spring_show())) == (user_id == "olga")
+  user_id = each("ann", "olga", "promoted")
+  expect is_allowed(user_id, db => db.contests.put("fair", spring_show())) == (user_id != "ann")
   expect is_allowed(user_id, db => db.contests.remove("show")) == (user_id == "olga")
 }
 
 test "a contestant makes their own entry" {
   user_id = each("bo", "ann", "olga")
   expect is_allowed(user_id, db => db.entries.put(("show", "bo"), junior())) == (user_id == "bo")
+}
+
+test "only an organizer changes an entry" {
+  user_id = each("ann", "olga", "promoted")
+  withdrawn = Entry { ..junior(), is_withdrawn: true }
+  expect is_allowed(user_id, db => db.entries.put(("show", "ann"), withdrawn))
+    == (user_id == "olga")
 }

@@ -4,6 +4,7 @@ import calls { CallError }
 import site
 import ./layout { Layout }
 import ./account_screen
+import ./contestants_screen
 import ./enter_screen
 import ./home_screen
 import ./pens_screen

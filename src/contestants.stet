@@ -1,0 +1,60 @@
+// The organizer's list of who has entered.
+import calls { Edit }
+import server/backend { Staff }
+import ./access
+import ./account
+import ./entering { EntryDetails }
+import ./state { Entry, State }
+
+pub data Contestant { key id: Text, name: Text, details: EntryDetails, is_withdrawn: Bool }
+
+fn details_of(entry: Entry) -> EntryDetails {
+  EntryDetails { age_group: entry.age_group, club: entry.club }
+}
+
+fn entry_of(db: State, contest_id: Str, user_id: Str) -> Entry {
+  db.entries.get((contest_id, user_id))
+    else fail calls.not_found("They haven't entered this contest.")
+}
+
+export query list(staff: Staff, db: State, contest_id: Text) -> List<Contestant> {
+  _ = access.contest_to_run(db, staff, contest_id)
+  db.entries.all().under(contest_id).to_list().map((((_, id), entry)) => Contestant {
+    id,
+    name: account.name_of(db, id),
+    details: details_of(entry),
+    is_withdrawn: entry.is_withdrawn,
+  })
+}
+
+export mutation correct(
+  staff: Staff,
+  edit db: State,
+  contest_id: Text,
+  user_id: Text,
+  change: Edit<EntryDetails>,
+) -> EntryDetails {
+  _ = access.contest_to_run(db, staff, contest_id)
+  entry = entry_of(db, contest_id, user_id)
+  details = change.over(details_of(entry))
+  db.entries.put((contest_id, user_id), Entry {
+    ..entry,
+    age_group: details.age_group,
+    club: details.club,
+  })
+
+  details
+}
+
+// Their cards are kept, so that withdrawing the wrong person can be undone.
+export mutation set_withdrawn(
+  staff: Staff,
+  edit db: State,
+  contest_id: Text,
+  user_id: Text,
+  is_withdrawn: Bool,
+) {
+  _ = access.contest_to_run(db, staff, contest_id)
+  entry = entry_of(db, contest_id, user_id)
+  db.entries.put((contest_id, user_id), Entry { ..entry, is_withdrawn })
+}
