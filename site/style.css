@@ -13,6 +13,7 @@
 .brand { font-family: var(--font-heading) }
 .brand svg { color: var(--primary-text) }
 .contest-panel { --gap: 1.25rem }
+.setup { --column-width: 20rem; align-items: start }
 .short-form { max-width: 28rem }
 
 /* A line of small facts, each with its icon. */

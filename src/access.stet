@@ -1,13 +1,14 @@
 // Who may see and do what. Queries and mutations get their rows from these functions, and don't
 // test the user themselves.
 import calls
-import server/backend { Staff, User }
+import server/backend { Tx, User }
 import ./entry_code
+import ./roles
 import ./roles { Role }
 import ./state { Contest, State }
 
 // What someone is in one contest. The page is sent this, so it offers just what the server allows.
-pub data Parts { is_organizer: Bool, is_contestant: Bool }
+pub data Parts { is_organizer: Bool, is_judge: Bool, is_contestant: Bool }
 
 // Someone who may see a contest. Only this file can make one, so a query can't skip the check.
 pub check Viewer {
@@ -26,10 +27,11 @@ fn find_viewer(db: State, user: User, contest_id: Str) -> Viewer? {
   // Someone who has entered is only ever a contestant, whatever role they're given later.
   parts = Parts {
     is_organizer: entry is none and user.role >= Role.organizer.rank(),
+    is_judge: entry is none and contest.judge_id == user.id,
     is_contestant: entry?.is_withdrawn == false,
   }
 
-  if not (parts.is_organizer or parts.is_contestant) { return none }
+  if not (parts.is_organizer or parts.is_judge or parts.is_contestant) { return none }
   Viewer { user_id: user.id, contest_id, contest, parts }
 }
 
@@ -45,14 +47,21 @@ pub fn viewers(db: State, user: User) -> List<Viewer> {
   db.contests.all().keys().filter_map(id => find_viewer(db, user, id))
 }
 
-// Returns the contest, for an organizer to change.
-pub fn contest_to_run(db: State, staff: Staff, contest_id: Str) -> Contest {
+// Returns the contest, for an organizer to change. This goes by `tx`, as the rules do.
+pub fn contest_to_run(db: State, tx: Tx, contest_id: Str) -> Contest {
+  roles.check_at_least(tx.role, :organizer)
   contest = db.contests.get(contest_id) else fail calls.not_found("That contest has been deleted.")
-  if db.entries.has((contest_id, staff.id)) {
+  if db.entries.has((contest_id, tx.user_id)) {
     fail calls.forbidden("You've entered this contest, so you can't help to run it.")
   }
 
   contest
+}
+
+pub fn Viewer.check_is_organizer(self) {
+  if not @parts.is_organizer {
+    fail calls.forbidden("Only the contest's organizers can see that.")
+  }
 }
 
 // Only an organizer may pass the code on.
@@ -70,7 +79,11 @@ pub fn contest_with_code(db: State, typed: Str) -> (Text, Contest) {
   )
 }
 
-pub fn check_may_enter(user: User) {
+pub fn check_may_enter(user: User, contest: Contest) {
+  if contest.judge_id == user.id {
+    fail calls.forbidden("You've been this contest's judge, so you can't compete in it.")
+  }
+
   if user.role >= Role.organizer.rank() {
     fail calls.forbidden("You're an organizer, so you can't compete.")
   }

@@ -1,6 +1,6 @@
 // The organizer's list of who has entered.
 import calls { Edit }
-import server/backend { Staff }
+import server/backend { Staff, Tx, User }
 import ./access
 import ./account
 import ./entering { EntryDetails }
@@ -17,8 +17,8 @@ fn entry_of(db: State, contest_id: Str, user_id: Str) -> Entry {
     else fail calls.not_found("They haven't entered this contest.")
 }
 
-export query list(staff: Staff, db: State, contest_id: Text) -> List<Contestant> {
-  _ = access.contest_to_run(db, staff, contest_id)
+export query list(user: User, db: State, contest_id: Text) -> List<Contestant> {
+  access.viewer(db, user, contest_id).check_is_organizer()
   db.entries.all().under(contest_id).to_list().map((((_, id), entry)) => Contestant {
     id,
     name: account.name_of(db, id),
@@ -28,13 +28,14 @@ export query list(staff: Staff, db: State, contest_id: Text) -> List<Contestant>
 }
 
 export mutation correct(
-  staff: Staff,
+  _: Staff,
   edit db: State,
+  edit tx: Tx,
   contest_id: Text,
   user_id: Text,
   change: Edit<EntryDetails>,
 ) -> EntryDetails {
-  _ = access.contest_to_run(db, staff, contest_id)
+  _ = access.contest_to_run(db, tx, contest_id)
   entry = entry_of(db, contest_id, user_id)
   details = change.over(details_of(entry))
   db.entries.put((contest_id, user_id), Entry {
@@ -48,13 +49,14 @@ export mutation correct(
 
 // Their cards are kept, so that withdrawing the wrong person can be undone.
 export mutation set_withdrawn(
-  staff: Staff,
+  _: Staff,
   edit db: State,
+  edit tx: Tx,
   contest_id: Text,
   user_id: Text,
   is_withdrawn: Bool,
 ) {
-  _ = access.contest_to_run(db, staff, contest_id)
+  _ = access.contest_to_run(db, tx, contest_id)
   entry = entry_of(db, contest_id, user_id)
   db.entries.put((contest_id, user_id), Entry { ..entry, is_withdrawn })
 }

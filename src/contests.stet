@@ -3,6 +3,7 @@ import time
 import server/backend { After, Staff, Tx, User }
 import ./access
 import ./access { Parts, Viewer }
+import ./account
 import ./entry_code
 import ./state { Contest, State, Title, Venue }
 
@@ -13,6 +14,7 @@ pub data Summary {
   key id: Text,
   details: Details,
   parts: Parts,
+  judge: Text?,
   contestant_count: Int,
   entry_code: Text?,
 }
@@ -26,6 +28,7 @@ fn summary(db: State, viewer: Viewer) -> Summary {
     id: viewer.contest_id,
     details: details_of(viewer.contest),
     parts: viewer.parts,
+    judge: viewer.contest.judge_id.map(id => account.name_of(db, id)),
     contestant_count: db.contestants(viewer.contest_id).size,
     entry_code: viewer.entry_code(),
   }

@@ -33,6 +33,23 @@ pub State is saved_state.Stored {
       entries_are_fair,
     )
     proved require kept_entries
+
+    judge_stays_out = entries.all_changes(before.entries, ((contest_id, user_id), old_entry, _) => {
+      old_entry is not none or contests.get(contest_id)?.judge_id != user_id
+    })
+
+    judge_has_not_entered = contests.all_changes(
+      before.contests,
+      (id, old_contest, new_contest) => {
+        judge_id = new_contest?.judge_id else return true
+        old_contest?.judge_id == judge_id or not entries.has((id, judge_id))
+      },
+    )
+    kept_apart = tx.keeps_rule(
+      "a contest's judge doesn't compete in it",
+      judge_stays_out and judge_has_not_entered,
+    )
+    proved require kept_apart
   }
 }
 

@@ -21,7 +21,13 @@ pub type Title = Text
 
 pub type Club = Text where it.char_count() <= 60, "Keep the club's name to 60 characters."
 
-pub data Contest { title: Title, venue: Venue, date: time.Date, entry_code: Text }
+pub data Contest {
+  title: Title,
+  venue: Venue,
+  date: time.Date,
+  entry_code: Text,
+  judge_id: Text? = none,
+}
 
 pub data ContestIndexes { entry_code: store.Index<Text> }
 

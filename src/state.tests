@@ -7,6 +7,7 @@ fn spring_show() -> Contest {
     venue: "Hexham Mart",
     date: time.date(Moment.epoch()),
     entry_code: "",
+    judge_id: "jude",
   }
 }
 
@@ -47,4 +48,12 @@ test "only an organizer changes an entry" {
   withdrawn = Entry { ..junior(), is_withdrawn: true }
   expect is_allowed(user_id, db => db.entries.put(("show", "ann"), withdrawn))
     == (user_id == "olga")
+}
+
+test "a contest's judge doesn't compete in it" {
+  expect not is_allowed("jude", db => db.entries.put(("show", "jude"), junior()))
+
+  judge_id = each("ann", "bo")
+  contest = Contest { ..spring_show(), judge_id }
+  expect is_allowed("olga", db => db.contests.put("show", contest)) == (judge_id == "bo")
 }

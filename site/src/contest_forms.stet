@@ -26,7 +26,7 @@ pub view NewContestDialog(on.close) {
   </dialog.Dialog>
 }
 
-view ContestFields(edit details: Draft<Details>) {
+pub view ContestFields(edit details: Draft<Details>) {
   <Field label="Title" value={edit @details.title} placeholder="Spring Stock Judging" required/>
   <Field label="Market or showground" value={edit @details.venue} required/>
   <Field label="Date" type="date" value={edit @details.date} required/>
@@ -39,5 +39,6 @@ pub view WhereAndWhen(contest: Summary) {
     <span>
       <Icon name={icons.users}/>{contest.contestant_count.with_noun("contestant", "contestants")}
     </span>
+    if contest.judge is some(name) { <span><Icon name={icons.stamp}/>"Judged by {name}"</span> }
   </p>
 }

@@ -8,6 +8,7 @@ import ./layout { Shell }
 table Section | label: Str    | is_for_organizers: Bool {
   pens        | "Pens"        | false
   contestants | "Contestants" | true
+  setup       | "Setup"       | true
 }
 
 pub view ContestLayout(contest_id: Text, children: view()) at "/contests/{contest_id}" in Shell {

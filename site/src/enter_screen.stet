@@ -50,6 +50,7 @@ view EnterScreen(code: Text = "") at "/enter" in Shell {
 view EntryForm(code: Str, clubs: List<Text>) {
   var club = ""
 
+  // allow(unchecked-edit): This adds an entry, and the clubs are only suggestions.
   <form
     class="card short-form"
     on.submit={

@@ -1,0 +1,64 @@
+import test_tabs { css }
+import server/scenarios { TestClient }
+import ./account { joined }
+import ./contestants { id_of }
+import ./entering { Show, junior, new_show }
+import ./main { play }
+
+// Returns a new member, who has been appointed as the contest's judge.
+pub fn appointed_judge(show: Show, name: Str = "jude") -> TestClient {
+  judge = joined(name)
+  show.organizer.send(Server.setup.appoint_judge(show.id, id_of(show.organizer, name)))
+  judge
+}
+
+test "the organizer appoints a judge, who then sees the contest" with scenarios, test_tabs {
+  play(() => {
+    (show, jude) = (new_show(), joined("jude"))
+    tab = show.organizer.open_tab("/contests/{show.id}/setup")
+    tab.type("Choose a judge", "jud")
+    tab.click(css("[role=option]", text: "jude (jude@example.com)"))
+    tab.click("Appoint")
+    expect tab.is_visible("jude is judging this contest.")
+
+    seen = jude.send(Server.contests.one(show.id))
+    expect seen.parts.is_judge and seen.entry_code is none
+    expect jude.send(Server.setup.replace_code(show.id)) fails e and e.kind is :forbidden
+
+    _ = appointed_judge(show, "jo")
+    expect jude.send(Server.contests.one(show.id)) fails e and e.kind is :not_found
+  })
+}
+
+test "the judge can't enter, and a contestant can't be the judge" with scenarios {
+  play(() => {
+    show = new_show()
+    expect appointed_judge(show).send(Server.entering.enter(show.code, junior())) fails e
+      and e.message == "You've been this contest's judge, so you can't compete in it."
+
+    _ = show.contestant("ann")
+    expect show.organizer.send(
+      Server.setup.appoint_judge(show.id, id_of(show.organizer, "ann"))
+    ) fails e and e.message == "They've entered this contest, so they can't judge it."
+    expect show.organizer.send(Server.setup.appoint_judge(show.id, "nobody")) fails e
+      and e.message == "They don't have an account that works."
+  })
+}
+
+test "the organizer renames a contest and replaces its code" with scenarios, test_tabs {
+  play(() => {
+    show = new_show()
+    ann = show.contestant("ann")
+    tab = show.organizer.open_tab("/contests/{show.id}/setup")
+    tab.type("Title", "Easter Show")
+    tab.click("Save details")
+    tab.click("Replace the code")
+    tab.click("Replace it")
+    expect ann.send(Server.contests.one(show.id)).details.title == "Easter Show"
+
+    bo = joined("bo")
+    expect bo.send(Server.entering.enter(show.code, junior())) fails e and e.kind is :invalid
+    new_code = copy tab.texts(css(".entry-code strong"))[0]
+    expect bo.send(Server.entering.enter(new_code, junior())) == show.id
+  })
+}
