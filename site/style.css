@@ -34,7 +34,15 @@
 .tile:hover { border-color: var(--ring) }
 .tile h2 a { color: inherit; text-decoration: none }
 .tile h2 a::after { content: ""; position: absolute; inset: 0 }
+.tile button { position: relative }
+.tile.is-open { border-color: var(--ring); box-shadow: inset 0 0 0 1px var(--ring) }
 .tile > footer { margin-top: auto; padding-top: .5rem }
+
+/* Pens. */
+.pen-title { display: flex; align-items: center; gap: .75rem; min-width: 0; overflow-wrap: anywhere }
+.pen-title h2 { margin: 0; line-height: 1.2 }
+.species { display: grid; flex: none; place-items: center; width: 3rem; height: 3rem; border-radius: 50%; background: var(--selected); font-size: 1.7rem }
+.prose { max-width: 44rem; white-space: pre-line; overflow-wrap: anywhere }
 
 /* The entry code. */
 .entry-code { display: grid; padding: .4rem 1rem; border: 2px dashed var(--input); border-radius: var(--radius); text-align: center }

@@ -5,7 +5,7 @@ import server/backend { Tx, User }
 import ./entry_code
 import ./roles
 import ./roles { Role }
-import ./state { Contest, State }
+import ./state { Contest, Pen, State }
 
 // What someone is in one contest. The page is sent this, so it offers just what the server allows.
 pub data Parts { is_organizer: Bool, is_judge: Bool, is_contestant: Bool }
@@ -93,4 +93,20 @@ pub fn check_not_withdrawn(db: State, user: User, contest_id: Str) {
   if db.entries.get((contest_id, user.id))?.is_withdrawn == true {
     fail calls.forbidden("You've been withdrawn from this contest. Speak to the organizer.")
   }
+}
+
+// ## Pens
+
+pub fn pen(db: State, viewer: Viewer, pen_id: Str) -> Pen {
+  find_pen(db, viewer.contest_id, pen_id)
+}
+
+// Returns the pen, for an organizer to change.
+pub fn pen_to_run(db: State, tx: Tx, contest_id: Str, pen_id: Str) -> Pen {
+  _ = contest_to_run(db, tx, contest_id)
+  find_pen(db, contest_id, pen_id)
+}
+
+fn find_pen(db: State, contest_id: Str, pen_id: Str) -> Pen {
+  db.pens.get((contest_id, pen_id)) else fail calls.not_found("That pen has been removed.")
 }

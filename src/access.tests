@@ -4,6 +4,7 @@ import server/two_worlds
 import ./account { joined, signed_in }
 import ./entering { junior, new_show }
 import ./main { play }
+import ./pens { added_pen, opened_pen }
 import ./people { invited }
 import ./state
 
@@ -48,13 +49,19 @@ fn set_up_users(name: Str) -> Customer {
   expect signed_out.post("/_calls/sign_out", "").status() == 204
   ((clerk, _), (leaver, leaver_id)) =
     (invited("clerk-{name}", :organizer), invited("left-{name}", :organizer))
-  show = new_show(state.Title.of("{name} show") else panic("that's a title"))
+  title = state.Title.of("{name} show") else panic("that's a title")
+  show = new_show(title)
   _ = user.send(Server.entering.enter(show.code, junior()))
+  _ = (added_pen(show, title), opened_pen(show, title))
   Customer {
     people: [user],
     staff: [copy admin, copy clerk],  // They may see every user's data.
     staff_only: [
-      "/_calls/people/*", "/_calls/contests/create", "/_calls/contestants/*", "/_calls/setup/*",
+      "/_calls/people/*",
+      "/_calls/contests/create",
+      "/_calls/contestants/*",
+      "/_calls/setup/*",
+      "/_calls/pens/* except /_calls/pens/list /_calls/pens/one",
     ],
     refused: [(signed_out, "/_calls/account/my_name"), (clerk, only_for_admins)],
     leavers: [(leaver, admin.new_call(Server.people.set_disabled(leaver_id, true)))],

@@ -6,6 +6,7 @@ import ./account_mail
 import ./contestants
 import ./contests
 import ./entering
+import ./pens
 import ./people
 import ./reset
 import ./setup
@@ -24,6 +25,7 @@ pub fn add(edit router: backend.Router) {
   contestants.add_routes(edit router)
   contests.add_routes(edit router)
   entering.add_routes(edit router)
+  pens.add_routes(edit router)
   people.add_routes(edit router)
   reset.add_routes(edit router)
   setup.add_routes(edit router)

@@ -9,7 +9,7 @@ pub State is saved_state.Stored {
 
   fn rules(before: State, after: State, edit tx: saved_state.Tx) {
     // A new table won't compile until it's listed here.
-    State { names, contests, entries } = after
+    State { names, contests, entries, pens } = after
     is_organizer = tx.role >= Role.organizer.rank()
 
     only_own_name = names.all_changes(before.names, (member_id, _, _) => member_id == tx.user_id)
@@ -50,6 +50,12 @@ pub State is saved_state.Stored {
       judge_stays_out and judge_has_not_entered,
     )
     proved require kept_apart
+
+    pens_run_by_organizer =
+      pens.all_changes(before.pens, ((contest_id, _), _, _) => before.is_run_by(tx, contest_id))
+    kept_pens =
+      tx.keeps_rule("only an organizer adds, opens, closes or removes a pen", pens_run_by_organizer)
+    proved require kept_pens
   }
 }
 

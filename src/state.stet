@@ -7,6 +7,7 @@ import server/members
 import server/saved_state
 import server/store
 import ../share/age_group { AgeGroup }
+import ../share/species { Species }
 import ./roles { Role }
 
 // A form shows the message that follows each `where`.
@@ -37,12 +38,25 @@ pub ContestIndexes is store.Indexes<Text, Contest> {
 
 pub data Entry { age_group: AgeGroup, club: Club, is_withdrawn: Bool = false }
 
+pub type Advice = Text where it.char_count() <= 500, "Keep this to 500 characters."
+
+pub type PenStatus = waiting | open | closed
+
+pub data Pen {
+  number: Int,
+  title: Title,
+  species: Species,
+  advice: Advice,
+  status: PenStatus = :waiting,
+}
+
 pub type State {
   // By user id. Show these to others, and not email addresses.
   pub names: store.Table<Text, UserName> = store.Table(),
   // by id
   pub contests: store.Table<Text, Contest, store.InMemory, ContestIndexes> = store.Table(),
   pub entries: store.Table<(Text, Text), Entry> = store.Table(),  // by contest and user
+  pub pens: store.Table<(Text, Text), Pen> = store.Table(),       // by contest and id
 }
 
 pub State is store.Tables
@@ -64,4 +78,9 @@ pub fn State.contestants(self, contest_id: Str) -> List<(Text, Entry)> {
   rows
     .filter(((_, entry)) => not entry.is_withdrawn)
     .map((((_, user_id), entry)) => (user_id, entry))
+}
+
+// By id, in the order that they were added.
+pub fn State.pens_in(self, contest_id: Str) -> List<(Text, Pen)> {
+  @pens.all().under(contest_id).to_list().map((((_, pen_id), pen)) => (pen_id, pen))
 }

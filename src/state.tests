@@ -13,13 +13,19 @@ fn spring_show() -> Contest {
 
 fn junior() -> Entry { Entry { age_group: :junior, club: "" } }
 
+fn pen(status: PenStatus) -> Pen {
+  Pen { number: 1, title: "Ewes", species: :sheep, advice: "", status }
+}
+
 // Returns whether the rules let this person make the edit. Olga is an organizer, and Ann has
-// entered. "promoted" entered too, and was then made an organizer.
+// entered. "promoted" entered too, and was then made an organizer. There's a pen of each status,
+// whose id is that status's name.
 fn is_allowed(user_id: Str, make_edit: fn(edit State)) -> Bool {
   var before = State {}
   before.contests.insert("show", spring_show())
   before.entries.insert(("show", "ann"), junior())
   before.entries.insert(("show", "promoted"), junior())
+  for status in PenStatus.all { before.pens.insert(("show", status.name), pen(status)) }
   role = if user_id is "olga" | "promoted" { Role.organizer } else { Role.member }
   var after = copy before, tx = saved_state.fake_tx(user_id, Moment.epoch(), role.rank())
   make_edit(edit after)
@@ -56,4 +62,12 @@ test "a contest's judge doesn't compete in it" {
   judge_id = each("ann", "bo")
   contest = Contest { ..spring_show(), judge_id }
   expect is_allowed("olga", db => db.contests.put("show", contest)) == (judge_id == "bo")
+}
+
+test "only an organizer adds, opens or removes a pen" {
+  user_id = each("ann", "jude", "olga", "promoted")
+  may = user_id == "olga"
+  expect is_allowed(user_id, db => db.pens.put(("show", "new"), pen(:waiting))) == may
+  expect is_allowed(user_id, db => db.pens.put(("show", "waiting"), pen(:open))) == may
+  expect is_allowed(user_id, db => db.pens.remove(("show", "waiting"))) == may
 }

@@ -7,6 +7,7 @@ import ./account_screen
 import ./contestants_screen
 import ./enter_screen
 import ./home_screen
+import ./pen_screen
 import ./pens_screen
 import ./people_screen
 import ./reset_screens

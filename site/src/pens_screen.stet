@@ -1,8 +1,52 @@
 // A contest's first screen lists its pens.
-import icons
+import icons { Icon }
+import ../../src/contests { Summary }
+import ../../src/pens { Heading }
 import ./contest_layout { ContestLayout }
 import ./layout { Empty }
+import ./pen_forms { NewPenDialog }
+import ./pen_parts { NextStepButton, PenTitle, StatusBadge }
 
 view PensScreen(contest_id: Text) at "/contests/{contest_id}" in ContestLayout {
-  <Empty icon={icons.fence} title="No pens yet">"They'll appear here as they're added."</Empty>
+  live contest = await Server.contests.one(contest_id)
+  live listed = await Server.pens.list(contest_id)
+  var is_adding = false
+
+  if @contest.parts.is_organizer {
+    <div class="row">
+      if @contest.judge is none {
+        <p class="warning">
+          "There's no judge yet. " <a href="/contests/{contest_id}/setup">"Appoint one"</a>
+        </p>
+      }
+      <button class="primary end" on.click={@is_adding = true}>
+        <Icon name={icons.plus}/>"Add a pen"
+      </button>
+    </div>
+  }
+  if @listed.is_empty() {
+    <Empty icon={icons.fence} title="No pens yet">
+      "Each pen holds four animals, numbered 1 to 4. They'll appear here as they're added."
+    </Empty>
+  }
+  <ul class="pens tiles">
+    for pen in @listed { <PenTile contest={@contest} pen={pen}/> }
+  </ul>
+  if @is_adding {
+    <NewPenDialog contest_id={contest_id} on.close={@is_adding = false}/>
+  }
+}
+
+view PenTile(contest: Summary, pen: Heading) {
+  <li class="card tile" class.is-open={pen.status is :open}>
+    <PenTitle pen={pen}>
+      <a href="/contests/{contest.id}/pens/{pen.id}">{pen.details.title}</a>
+    </PenTitle>
+    <footer class="row">
+      <StatusBadge status={pen.status}/>
+      if contest.parts.is_organizer {
+        <div class="end"><NextStepButton contest_id={contest.id} pen={pen}/></div>
+      }
+    </footer>
+  </li>
 }

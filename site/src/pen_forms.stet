@@ -1,0 +1,68 @@
+// The dialogs in which an organizer adds and edits a pen.
+import editing { Draft }
+import widgets/dialog
+import ../../share/species { Species }
+import ../../src/pens { Details, Heading }
+import ./layout { Field, FormButtons }
+
+pub view NewPenDialog(contest_id: Str, on.close) {
+  var draft = Draft<Details>.blank()
+
+  <dialog.Dialog aria-label="Add a pen" on.close={on.close()}>
+    <form
+      edits={edit @draft}
+      key={contest_id}
+      on.submit={
+        _ = await Server.pens.add(contest_id, form)
+        on.close()
+      }
+    >
+      <h2>"Add a pen"</h2>
+      <PenFields details={edit @draft}/>
+      <FormButtons submit="Add pen" on.cancel={on.close()}/>
+    </form>
+  </dialog.Dialog>
+}
+
+pub view EditPenDialog(contest_id: Str, pen: Heading, on.close) {
+  var draft = Draft.of(pen.details)
+
+  <dialog.Dialog aria-label="Edit the pen" on.close={on.close()}>
+    <form
+      edits={edit @draft}
+      key={pen.id}
+      on.submit={
+        await Server.pens.update(contest_id, pen.id, form)
+        on.close()
+      }
+    >
+      <h2>"Edit pen {pen.number}"</h2>
+      <PenFields details={edit @draft}/>
+      <FormButtons submit="Save" on.cancel={on.close()}/>
+    </form>
+  </dialog.Dialog>
+}
+
+view PenFields(edit details: Draft<Details>) {
+  <Field
+    label="What's in the pen"
+    value={edit @details.title}
+    placeholder="Texel shearling ewes"
+    required
+  />
+  <div>
+    <label>
+      "Kind of stock"
+      <select value={edit @details.species} required>
+        <option value="">"Choose…"</option>
+        for species in Species.all { <option value={species.name}>{species.label}</option> }
+      </select>
+    </label>
+  </div>
+  <div>
+    <label>
+      "What to look for (optional)"
+      <textarea value={edit @details.advice} placeholder="Judge them as breeding ewes."></textarea>
+    </label>
+  </div>
+}

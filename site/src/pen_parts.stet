@@ -1,0 +1,32 @@
+// What the list of pens and a pen's own screen both show.
+import calls
+import ../../src/pens { Heading }
+
+pub view PenTitle(pen: Heading, children: view()) {
+  <div class="pen-title">
+    <span class="species" aria-hidden="true">{pen.details.species.picture}</span>
+    <div>
+      <small class="muted">"Pen {pen.number} · {pen.details.species.label}"</small>
+      <h2>children()</h2>
+    </div>
+  </div>
+}
+
+pub view StatusBadge(status: pens.Status) {
+  match status {
+    :waiting => <span class="badge">"Not open yet"</span>
+    :open => <span class="badge success">"Open"</span>
+    :closed => <span class="badge hue-1">"Closed"</span>
+  }
+}
+
+// The organizer's button that moves a pen on.
+pub view NextStepButton(contest_id: Str, pen: Heading) {
+  live decision = calls.deciding_on(pen)
+
+  if pen.status is :waiting {
+    <button on.click={await Server.pens.open(contest_id, @decision.seen)}>
+      "Open pen {pen.number}"
+    </button>
+  }
+}

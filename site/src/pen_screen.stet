@@ -1,0 +1,61 @@
+// One pen. What's under its title depends on who is looking, and on whether it has closed.
+import calls
+import icons { Icon }
+import router
+import widgets/dialog
+import ../../src/contests
+import ../../src/pens { Heading }
+import ./contest_layout { ContestLayout }
+import ./pen_forms { EditPenDialog }
+import ./pen_parts { NextStepButton, PenTitle, StatusBadge }
+
+view PenScreen(
+  contest_id: Text,
+  pen_id: Text,
+) at "/contests/{contest_id}/pens/{pen_id}" in ContestLayout {
+  live contest = await Server.contests.one(contest_id)
+  live pen = await Server.pens.one(contest_id, pen_id)
+
+  <title>"Pen {@pen.number}: {@pen.details.title}"</title>
+  <div class="row pen-bar">
+    <a class="button ghost icon" href="/contests/{contest_id}" aria-label="All pens">
+      <Icon name={icons.arrow_left}/>
+    </a>
+    <PenTitle pen={@pen}>{@pen.details.title}</PenTitle>
+    <StatusBadge status={@pen.status}/>
+    if @contest.parts.is_organizer and @pen.status is not :closed {
+      <OrganizerButtons contest_id={contest_id} pen={@pen}/>
+    }
+  </div>
+  if not @pen.details.advice.is_blank() { <p class="prose">{@pen.details.advice}</p> }
+}
+
+view OrganizerButtons(contest_id: Str, pen: Heading) {
+  live decision = calls.deciding_on(pen)
+  var is_editing = false
+
+  <div class="row end">
+    <button class="ghost" on.click={@is_editing = true}>"Edit"</button>
+    <button
+      class="ghost"
+      on.click={
+        detail = "Its cards and its sealed order will be thrown away."
+        if await dialog.confirm(
+          "Remove pen {pen.number}?",
+          detail: detail,
+          accept: "Remove it",
+          is_destructive: true,
+        ) {
+          await Server.pens.remove(contest_id, @decision.seen)
+          router.replace("/contests/{contest_id}")
+        }
+      }
+    >
+      "Remove"
+    </button>
+    <NextStepButton contest_id={contest_id} pen={pen}/>
+  </div>
+  if @is_editing {
+    <EditPenDialog key={pen.id} contest_id={contest_id} pen={pen} on.close={@is_editing = false}/>
+  }
+}

@@ -1,0 +1,84 @@
+// A contest's pens, as everyone in it sees them, and what an organizer does to them.
+import calls { Edit, Seen }
+import server/backend { Staff, Tx, User }
+import ../share/species { Species }
+import ./access
+import ./state { Advice, Pen, State, Title }
+
+pub type Status = state.PenStatus
+
+pub data Details { title: Title, species: Species, advice: Advice }
+
+// A pen as an organizer saw it when they chose to open, close or remove it. Their screen may be out
+// of date, so the page passes this back in place of an id.
+pub data Heading { key id: Text, number: Int, details: Details, status: Status }
+
+fn details_of(pen: Pen) -> Details {
+  Details { title: pen.title, species: pen.species, advice: pen.advice }
+}
+
+pub fn heading_of(id: Str, pen: Pen) -> Heading {
+  Heading { id, number: pen.number, details: details_of(pen), status: pen.status }
+}
+
+export query list(user: User, db: State, contest_id: Text) -> List<Heading> {
+  viewer = access.viewer(db, user, contest_id)
+  db.pens_in(viewer.contest_id).map(((id, pen)) => heading_of(id, pen))
+}
+
+export query one(user: User, db: State, contest_id: Text, pen_id: Text) -> Heading {
+  viewer = access.viewer(db, user, contest_id)
+  heading_of(pen_id, access.pen(db, viewer, pen_id))
+}
+
+// Returns the pen's id.
+export mutation add(
+  _: Staff,
+  edit db: State,
+  edit tx: Tx,
+  contest_id: Text,
+  details: Details,
+) -> Text {
+  _ = access.contest_to_run(db, tx, contest_id)
+  highest = db.pens_in(contest_id).map(((_, pen)) => pen.number).max() else 0
+  Details { title, species, advice } = details
+  id = tx.new_id()
+  db.pens.insert((contest_id, id), Pen { number: highest + 1, title, species, advice })
+  id
+}
+
+export mutation update(
+  _: Staff,
+  edit db: State,
+  edit tx: Tx,
+  contest_id: Text,
+  pen_id: Text,
+  change: Edit<Details>,
+) -> Details {
+  pen = access.pen_to_run(db, tx, contest_id, pen_id)
+  details = change.over(details_of(pen))
+  Details { title, species, advice } = details
+  db.pens.put((contest_id, pen_id), Pen { ..pen, title, species, advice })
+  details
+}
+
+export mutation open(_: Staff, edit db: State, edit tx: Tx, contest_id: Text, seen: Seen<Heading>) {
+  pen_id = seen.value.id
+  pen = access.pen_to_run(db, tx, contest_id, pen_id)
+  if pen.status is :open { fail calls.invalid("Pen {pen.number} is already open.") }
+  seen.check_unchanged(heading_of(pen_id, pen))
+  db.pens.put((contest_id, pen_id), Pen { ..pen, status: :open })
+}
+
+export mutation remove(
+  _: Staff,
+  edit db: State,
+  edit tx: Tx,
+  contest_id: Text,
+  seen: Seen<Heading>,
+) {
+  pen_id = seen.value.id
+  pen = access.pen_to_run(db, tx, contest_id, pen_id)
+  seen.check_unchanged(heading_of(pen_id, pen))
+  db.pens.remove((contest_id, pen_id))
+}

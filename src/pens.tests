@@ -1,0 +1,89 @@
+import test_tabs { css }
+import server/scenarios { becomes_true }
+import ./entering { Show, new_show }
+import ./main { play }
+import ./setup { appointed_judge }
+
+pub fn sheep(title: Title = "Texel ewes") -> Details {
+  Details { title, species: :sheep, advice: "" }
+}
+
+// Returns the pen's id.
+pub fn added_pen(show: Show, title: Title = "Texel ewes") -> Text {
+  show.organizer.send(Server.pens.add(show.id, sheep(title)))
+}
+
+pub fn opened_pen(show: Show, title: Title = "Texel ewes") -> Text {
+  id = added_pen(show, title)
+  show.organizer.send(Server.pens.open(show.id, as_seen(show, id)))
+  id
+}
+
+pub fn as_seen(show: Show, pen_id: Str) -> Seen<Heading> {
+  Seen.of(show.organizer.send(Server.pens.one(show.id, pen_id)))
+}
+
+test "the organizer adds a pen and opens it, while a contestant watches" with scenarios, test_tabs {
+  play(() => {
+    show = new_show()
+    ann = show.contestant("ann").open_tab("/contests/{show.id}")
+    expect ann.is_visible("No pens yet") and not ann.is_visible("Add a pen")
+
+    tab = show.organizer.open_tab("/contests/{show.id}")
+    tab.click("Add a pen")
+    tab.type("What's in the pen", "Limousin heifers")
+    tab.type("Kind of stock", "beef")
+    tab.click("Add pen")
+    expect becomes_true(2s, () => ann.is_visible("Not open yet"))
+    expect ann.is_visible("Pen 1 · Beef cattle") and not ann.is_visible("Open pen 1")
+
+    tab.click("Open pen 1")
+    expect becomes_true(2s, () => ann.is_visible("Open"))
+  })
+}
+
+test "pens keep their numbers when one is edited or removed" with scenarios, test_tabs {
+  play(() => {
+    show = new_show()
+    (first, second) = (added_pen(show, "Ewes"), added_pen(show, "Rams"))
+    tab = show.organizer.open_tab("/contests/{show.id}/pens/{second}")
+    tab.click("Edit")
+    tab.type("What's in the pen", "Shearling rams")
+    tab.click("Save")
+    tab.visit("/contests/{show.id}/pens/{first}")
+    tab.click("Remove")
+    tab.click("Remove it")
+    expect tab.address() == "/contests/{show.id}"
+
+    _ = added_pen(show, "Lambs")
+    tab.reload()
+    expect tab.texts(css(".pens h2")) == ["Shearling rams", "Lambs"]
+    expect tab.texts(css(".pens .pen-title small")) == ["Pen 2 · Sheep", "Pen 3 · Sheep"]
+  })
+}
+
+test "a pen isn't removed from a screen that doesn't show that it has opened" with scenarios {
+  play(() => {
+    show = new_show()
+    seen = as_seen(show, added_pen(show))
+    show.organizer.send(Server.pens.open(show.id, seen))
+    expect show.organizer.send(Server.pens.open(show.id, seen)) fails e
+      and e.message == "Pen 1 is already open."
+    expect show.organizer.send(Server.pens.remove(show.id, seen)) fails e
+      and e.message.contains("changed since you saw it")
+  })
+}
+
+test "neither a contestant nor the judge can change the pens" with scenarios {
+  play(() => {
+    show = new_show()
+    seen = as_seen(show, added_pen(show))
+    for member in [show.contestant("ann"), appointed_judge(show)] {
+      rename = Server.pens.update(show.id, seen.value.id, Edit.of(sheep(), sheep("Rams")))
+      expect member.send(rename) fails e and e.kind is :forbidden
+      expect member.send(Server.pens.add(show.id, sheep())) fails e and e.kind is :forbidden
+      expect member.send(Server.pens.open(show.id, seen)) fails e and e.kind is :forbidden
+      expect member.send(Server.pens.remove(show.id, seen)) fails e and e.kind is :forbidden
+    }
+  })
+}
