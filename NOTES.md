@@ -27,7 +27,7 @@ The brief is silent on these. Each has the answer that the app gives today.
 7. Only the contest's judge can seal an order, and only before the pen closes.
 8. A pen can't close until its order is sealed. Once it has closed, the pen, its order and its cards
    never change.
-9. Nobody who has been a contest's judge competes in it, and no contestant becomes its judge.
+9. A contest's judge doesn't compete in it, and nor does anyone who has sealed one of its orders.
 10. Only an organizer sets up a contest and opens or closes its pens, and never one that they
     compete in.
 11. A contest, with its young people's names, is seen only by organizers and by those who take part.

@@ -8,6 +8,8 @@
   --font-size: 16px;
   --radius: 10px;
   --spacing: 4.25px;
+  --tag: #f7c931;
+  --tag-ink: #2a2205;
 }
 
 .brand { font-family: var(--font-heading) }
@@ -43,6 +45,48 @@
 .pen-title h2 { margin: 0; line-height: 1.2 }
 .species { display: grid; flex: none; place-items: center; width: 3rem; height: 3rem; border-radius: 50%; background: var(--selected); font-size: 1.7rem }
 .prose { max-width: 44rem; white-space: pre-line; overflow-wrap: anywhere }
+
+.desk { max-width: 36rem }
+.with-icon { display: flex; align-items: center; gap: .5rem }
+.seal-form { --column-width: 17rem; --gap: 2rem }
+.seal-form .stack { --gap: .75rem }
+.seal-form textarea { min-height: 5.5rem }
+.cut-fields { display: grid; grid-template-columns: repeat(3, minmax(0, 1fr)); gap: .75rem }
+
+/* An animal's number, on an ear tag. */
+.tag {
+  display: inline-grid;
+  place-items: center;
+  width: 1.7em;
+  height: 1.95em;
+  padding-top: .45em;
+  background: var(--tag);
+  color: var(--tag-ink);
+  font-weight: 800;
+  line-height: 1;
+  clip-path: polygon(32% 0, 68% 0, 68% 15%, 100% 34%, 100% 94%, 94% 100%, 6% 100%, 0 94%, 0 34%, 32% 15%);
+  print-color-adjust: exact;
+}
+
+/* The names of the positions stay still, beside the rows that move. */
+.ranker { display: grid; grid-template-columns: auto minmax(0, 1fr); gap: .75rem }
+.ranker > ol { display: grid; align-items: center; margin: 0; padding: 0; list-style: none; color: var(--muted-foreground); font-weight: 600 }
+.ranker > ol > li { margin: 0 }
+.ranked { display: flex; flex: 1; align-items: center; gap: .5rem }
+.ranked .tag { font-size: 1.5rem }
+.ranked .end { margin-inline-start: auto }
+.ranked button { width: 2.75rem; height: 2.75rem }
+
+/* The drawing of the official order. */
+.cuts { display: block; width: 100%; max-width: 32rem; height: auto; margin-inline: auto }
+.cuts text { text-anchor: middle; dominant-baseline: central; font-weight: 700 }
+.cuts .rail { stroke: var(--input); stroke-width: 2 }
+.cuts .cut circle { fill: var(--card); stroke: var(--input) }
+.cuts .cut text { fill: var(--foreground); font-size: 14px }
+.cuts .animal path { fill: var(--tag) }
+.cuts .animal circle { fill: var(--card) }
+.cuts .animal text { fill: var(--tag-ink); font-size: 24px; font-weight: 800 }
+.cuts .end-label { fill: var(--muted-foreground); font-size: 12px; font-weight: 500 }
 
 /* The entry code. */
 .entry-code { display: grid; padding: .4rem 1rem; border: 2px dashed var(--input); border-radius: var(--radius); text-align: center }

@@ -2,10 +2,11 @@
 // test the user themselves.
 import calls
 import server/backend { Tx, User }
+import server/private_rows
 import ./entry_code
 import ./roles
 import ./roles { Role }
-import ./state { Contest, Pen, State }
+import ./state { Contest, Pen, Seal, State }
 
 // What someone is in one contest. The page is sent this, so it offers just what the server allows.
 pub data Parts { is_organizer: Bool, is_judge: Bool, is_contestant: Bool }
@@ -37,6 +38,10 @@ fn find_viewer(db: State, user: User, contest_id: Str) -> Viewer? {
 
 // A stranger gets the same answer as for a contest that doesn't exist.
 pub fn viewer(db: State, user: User, contest_id: Str) -> Viewer {
+  claim if succeeds {
+    result.user_id == user.id and result.contest_id == contest_id
+  }
+
   check_not_withdrawn(db, user, contest_id)
   find_viewer(db, user, contest_id)
     else fail calls.not_found("That contest doesn't exist, or you aren't taking part in it.")
@@ -79,8 +84,8 @@ pub fn contest_with_code(db: State, typed: Str) -> (Text, Contest) {
   )
 }
 
-pub fn check_may_enter(user: User, contest: Contest) {
-  if contest.judge_id == user.id {
+pub fn check_may_enter(db: State, user: User, contest_id: Str) {
+  if db.contests.get(contest_id)?.judge_id == user.id or db.sealers.has((contest_id, user.id)) {
     fail calls.forbidden("You've been this contest's judge, so you can't compete in it.")
   }
 
@@ -109,4 +114,31 @@ pub fn pen_to_run(db: State, tx: Tx, contest_id: Str, pen_id: Str) -> Pen {
 
 fn find_pen(db: State, contest_id: Str, pen_id: Str) -> Pen {
   db.pens.get((contest_id, pen_id)) else fail calls.not_found("That pen has been removed.")
+}
+
+// ## Sealed orders
+
+// This is the only way to look inside a seal. It returns none if there's none that the viewer may
+// see.
+pub fn seal(db: State, viewer: Viewer, pen_id: Str) -> Seal? {
+  spec key = (viewer.contest_id, Text(pen_id))
+  claim (result is not none)
+    == (db.seals.row(key) is some(row)
+      and (row.owner == viewer.user_id or db.pens.row(key)?.status == :closed))
+
+  stored = try db.seals.get((viewer.contest_id, pen_id))
+  reader = if is_closed(db, viewer, pen_id) { copy stored.owner } else { copy viewer.user_id }
+  stored.read(private_rows.read_as(reader))
+}
+
+fn is_closed(db: State, viewer: Viewer, pen_id: Str) -> Bool {
+  db.pens.get((viewer.contest_id, pen_id))?.status == :closed
+}
+
+pub fn check_may_seal(db: State, viewer: Viewer, pen_id: Str) {
+  if not viewer.parts.is_judge {
+    fail calls.forbidden("Only the contest's judge can seal an order.")
+  }
+
+  _ = pen(db, viewer, pen_id)
 }

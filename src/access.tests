@@ -6,6 +6,8 @@ import ./entering { junior, new_show }
 import ./main { play }
 import ./pens { added_pen, opened_pen }
 import ./people { invited }
+import ./sealing { seal_pen }
+import ./setup { appointed_judge }
 import ./state
 
 // This fails if a user can see or change what's another's, or use what's only for staff. It finds
@@ -52,9 +54,11 @@ fn set_up_users(name: Str) -> Customer {
   title = state.Title.of("{name} show") else panic("that's a title")
   show = new_show(title)
   _ = user.send(Server.entering.enter(show.code, junior()))
-  _ = (added_pen(show, title), opened_pen(show, title))
+  judge = appointed_judge(show, "judge-{name}")
+  _ = added_pen(show, title)
+  seal_pen(show, judge, opened_pen(show, title))
   Customer {
-    people: [user],
+    people: [judge, user],
     staff: [copy admin, copy clerk],  // They may see every user's data.
     staff_only: [
       "/_calls/people/*",

@@ -22,20 +22,20 @@ export query look_up(user: User, db: State, code: Text) -> Invitation {
   (contest_id, contest) = access.contest_with_code(db, code)
   access.check_not_withdrawn(db, user, contest_id)
   has_entered = db.entries.has((contest_id, user.id))
-  if not has_entered { access.check_may_enter(user, contest) }
+  if not has_entered { access.check_may_enter(db, user, contest_id) }
   clubs = clubs_in(db, contest_id)
   Invitation { contest_id, details: contests.details_of(contest), clubs, has_entered }
 }
 
 // Returns the contest's id.
 export mutation enter(user: User, edit db: State, code: Text, details: EntryDetails) -> Text {
-  (contest_id, contest) = access.contest_with_code(db, code)
+  (contest_id, _) = access.contest_with_code(db, code)
   access.check_not_withdrawn(db, user, contest_id)
   if db.entries.has((contest_id, user.id)) {
     fail calls.invalid("You've already entered this contest.")
   }
 
-  access.check_may_enter(user, contest)
+  access.check_may_enter(db, user, contest_id)
   db.entries.insert((contest_id, user.id), Entry {
     age_group: details.age_group,
     club: details.club,

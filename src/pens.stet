@@ -13,6 +13,9 @@ pub data Details { title: Title, species: Species, advice: Advice }
 // of date, so the page passes this back in place of an id.
 pub data Heading { key id: Text, number: Int, details: Details, status: Status }
 
+// A pen, with the rest of what's shown for it. These parts can change without stopping a decision.
+pub data Overview { heading: Heading, is_sealed: Bool }
+
 fn details_of(pen: Pen) -> Details {
   Details { title: pen.title, species: pen.species, advice: pen.advice }
 }
@@ -21,14 +24,18 @@ pub fn heading_of(id: Str, pen: Pen) -> Heading {
   Heading { id, number: pen.number, details: details_of(pen), status: pen.status }
 }
 
-export query list(user: User, db: State, contest_id: Text) -> List<Heading> {
-  viewer = access.viewer(db, user, contest_id)
-  db.pens_in(viewer.contest_id).map(((id, pen)) => heading_of(id, pen))
+fn overview(db: State, viewer: access.Viewer, id: Str, pen: Pen) -> Overview {
+  Overview { heading: heading_of(id, pen), is_sealed: db.seals.has((viewer.contest_id, id)) }
 }
 
-export query one(user: User, db: State, contest_id: Text, pen_id: Text) -> Heading {
+export query list(user: User, db: State, contest_id: Text) -> List<Overview> {
   viewer = access.viewer(db, user, contest_id)
-  heading_of(pen_id, access.pen(db, viewer, pen_id))
+  db.pens_in(viewer.contest_id).map(((id, pen)) => overview(db, viewer, id, pen))
+}
+
+export query one(user: User, db: State, contest_id: Text, pen_id: Text) -> Overview {
+  viewer = access.viewer(db, user, contest_id)
+  overview(db, viewer, pen_id, access.pen(db, viewer, pen_id))
 }
 
 // Returns the pen's id.
@@ -81,4 +88,5 @@ export mutation remove(
   pen = access.pen_to_run(db, tx, contest_id, pen_id)
   seen.check_unchanged(heading_of(pen_id, pen))
   db.pens.remove((contest_id, pen_id))
+  db.seals.remove((contest_id, pen_id))
 }

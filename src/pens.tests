@@ -20,7 +20,7 @@ pub fn opened_pen(show: Show, title: Title = "Texel ewes") -> Text {
 }
 
 pub fn as_seen(show: Show, pen_id: Str) -> Seen<Heading> {
-  Seen.of(show.organizer.send(Server.pens.one(show.id, pen_id)))
+  Seen.of(show.organizer.send(Server.pens.one(show.id, pen_id)).heading)
 }
 
 test "the organizer adds a pen and opens it, while a contestant watches" with scenarios, test_tabs {

@@ -9,6 +9,7 @@ import ./entering
 import ./pens
 import ./people
 import ./reset
+import ./sealing
 import ./setup
 import ./state { database }
 
@@ -28,6 +29,7 @@ pub fn add(edit router: backend.Router) {
   pens.add_routes(edit router)
   people.add_routes(edit router)
   reset.add_routes(edit router)
+  sealing.add_routes(edit router)
   setup.add_routes(edit router)
   backend.add_sign_out(edit router, database)
   router.background(() => account_mail.send_codes(database))

@@ -9,7 +9,7 @@ pub State is saved_state.Stored {
 
   fn rules(before: State, after: State, edit tx: saved_state.Tx) {
     // A new table won't compile until it's listed here.
-    State { names, contests, entries, pens } = after
+    State { names, contests, entries, pens, seals, sealers } = after
     is_organizer = tx.role >= Role.organizer.rank()
 
     only_own_name = names.all_changes(before.names, (member_id, _, _) => member_id == tx.user_id)
@@ -56,6 +56,33 @@ pub State is saved_state.Stored {
     kept_pens =
       tx.keeps_rule("only an organizer adds, opens, closes or removes a pen", pens_run_by_organizer)
     proved require kept_pens
+
+    sealed_by_judge = seals.all_changes(before.seals, ((contest_id, pen_id), _, new_seal) => {
+      seal = new_seal else return not pens.has((contest_id, pen_id))
+      seal.owner == tx.user_id
+        and contests.get(contest_id)?.judge_id == tx.user_id
+        and sealers.has((contest_id, tx.user_id))
+    })
+
+    kept_seals = tx.keeps_rule(
+      "only the judge seals an order, and it stays as long as its pen",
+      sealed_by_judge,
+    )
+    proved require kept_seals
+
+    sealer_stays_out = entries.all_changes(before.entries, (key, old_entry, _) => {
+      old_entry is not none or not sealers.has(key)
+    })
+
+    sealer_is_remembered = sealers.all_changes(before.sealers, (key, _, sealed_at) => {
+      if sealed_at is none { not contests.has(key.0) } else { not entries.has(key) }
+    })
+
+    kept_sealers = tx.keeps_rule(
+      "nobody who has sealed an order competes",
+      sealer_stays_out and sealer_is_remembered,
+    )
+    proved require kept_sealers
   }
 }
 

@@ -4,9 +4,11 @@ part rules
 
 import time
 import server/members
+import server/private_rows { Private }
 import server/saved_state
 import server/store
 import ../share/age_group { AgeGroup }
+import ../share/scoring { Official }
 import ../share/species { Species }
 import ./roles { Role }
 
@@ -50,6 +52,10 @@ pub data Pen {
   status: PenStatus = :waiting,
 }
 
+pub type Reasons = Text where it.char_count() <= 2_000, "Keep your reasons to 2,000 characters."
+
+pub data Seal { official: Official, reasons: Reasons }
+
 pub type State {
   // By user id. Show these to others, and not email addresses.
   pub names: store.Table<Text, UserName> = store.Table(),
@@ -57,6 +63,13 @@ pub type State {
   pub contests: store.Table<Text, Contest, store.InMemory, ContestIndexes> = store.Table(),
   pub entries: store.Table<(Text, Text), Entry> = store.Table(),  // by contest and user
   pub pens: store.Table<(Text, Text), Pen> = store.Table(),       // by contest and id
+
+  // By contest and pen. Each is owned by the judge who sealed it.
+  pub seals: store.Table<(Text, Text), Private<Seal>> = store.Table(),
+
+  // When someone last sealed an order, by contest and user. They know the answers, so this keeps
+  // them from entering even after another judge has taken over.
+  pub sealers: store.Table<(Text, Text), Moment> = store.Table(),
 }
 
 pub State is store.Tables

@@ -1,5 +1,6 @@
 // These tests break each rule in rules.stet on purpose. The mutations never do, so nothing else
 // would notice if a rule were weakened or removed.
+import ../share/scoring { sample_official }
 
 fn spring_show() -> Contest {
   Contest {
@@ -17,15 +18,26 @@ fn pen(status: PenStatus) -> Pen {
   Pen { number: 1, title: "Ewes", species: :sheep, advice: "", status }
 }
 
+fn seal_by(user_id: Str) -> Private<Seal> {
+  Private(user_id, Seal { official: sample_official(), reasons: "" })
+}
+
+fn seal_pen(edit db: State, user_id: Str, pen_id: Str) {
+  db.seals.put(("show", pen_id), seal_by(user_id))
+  db.sealers.put(("show", user_id), Moment.epoch())
+}
+
 // Returns whether the rules let this person make the edit. Olga is an organizer, and Ann has
 // entered. "promoted" entered too, and was then made an organizer. There's a pen of each status,
-// whose id is that status's name.
+// whose id is that status's name. Jude is the judge, but it was the last judge who sealed the open
+// and closed pens.
 fn is_allowed(user_id: Str, make_edit: fn(edit State)) -> Bool {
   var before = State {}
   before.contests.insert("show", spring_show())
   before.entries.insert(("show", "ann"), junior())
   before.entries.insert(("show", "promoted"), junior())
   for status in PenStatus.all { before.pens.insert(("show", status.name), pen(status)) }
+  for pen_id in ["open", "closed"] { seal_pen(edit before, "last judge", pen_id) }
   role = if user_id is "olga" | "promoted" { Role.organizer } else { Role.member }
   var after = copy before, tx = saved_state.fake_tx(user_id, Moment.epoch(), role.rank())
   make_edit(edit after)
@@ -70,4 +82,17 @@ test "only an organizer adds, opens or removes a pen" {
   expect is_allowed(user_id, db => db.pens.put(("show", "new"), pen(:waiting))) == may
   expect is_allowed(user_id, db => db.pens.put(("show", "waiting"), pen(:open))) == may
   expect is_allowed(user_id, db => db.pens.remove(("show", "waiting"))) == may
+}
+
+test "only the judge seals an order, in their own name" {
+  (user_id, pen_id) = (each("ann", "jude", "olga", "last judge"), each("waiting", "open"))
+  expect is_allowed(user_id, db => seal_pen(edit db, "jude", pen_id)) == (user_id == "jude")
+  expect not is_allowed("olga", db => seal_pen(edit db, "olga", pen_id))
+  expect not is_allowed(user_id, db => db.seals.remove(("show", "open")))
+}
+
+test "nobody who has sealed an order competes" {
+  expect not is_allowed("last judge", db => db.entries.put(("show", "last judge"), junior()))
+  expect not is_allowed("olga", db => db.sealers.remove(("show", "last judge")))
+  expect not is_allowed("jude", db => db.seals.put(("show", "waiting"), seal_by("jude")))
 }

@@ -1,6 +1,7 @@
 // What the list of pens and a pen's own screen both show.
 import calls
-import ../../src/pens { Heading }
+import icons { Icon }
+import ../../src/pens { Heading, Overview }
 
 pub view PenTitle(pen: Heading, children: view()) {
   <div class="pen-title">
@@ -18,6 +19,17 @@ pub view StatusBadge(status: pens.Status) {
     :open => <span class="badge success">"Open"</span>
     :closed => <span class="badge hue-1">"Closed"</span>
   }
+}
+
+// What a pen is waiting for, as its organizer and its judge see it.
+pub view Progress(overview: Overview) {
+  <p class="facts">
+    if overview.is_sealed {
+      <span><Icon name={icons.lock}/>"Order sealed"</span>
+    } else {
+      <span class="warning"><Icon name={icons.lock_open}/>"Not sealed yet"</span>
+    }
+  </p>
 }
 
 // The organizer's button that moves a pen on.

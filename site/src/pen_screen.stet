@@ -5,7 +5,9 @@ import router
 import widgets/dialog
 import ../../src/contests
 import ../../src/pens { Heading }
+import ../../src/sealing
 import ./contest_layout { ContestLayout }
+import ./judge_desk { JudgeDesk }
 import ./pen_forms { EditPenDialog }
 import ./pen_parts { NextStepButton, PenTitle, StatusBadge }
 
@@ -14,7 +16,9 @@ view PenScreen(
   pen_id: Text,
 ) at "/contests/{contest_id}/pens/{pen_id}" in ContestLayout {
   live contest = await Server.contests.one(contest_id)
-  live pen = await Server.pens.one(contest_id, pen_id)
+  live overview = await Server.pens.one(contest_id, pen_id)
+  live verdict = await Server.sealing.verdict(contest_id, pen_id)
+  live pen = @overview.heading
 
   <title>"Pen {@pen.number}: {@pen.details.title}"</title>
   <div class="row pen-bar">
@@ -28,6 +32,9 @@ view PenScreen(
     }
   </div>
   if not @pen.details.advice.is_blank() { <p class="prose">{@pen.details.advice}</p> }
+  if @contest.parts.is_judge {
+    <JudgeDesk contest_id={contest_id} pen={@overview} verdict={@verdict}/>
+  }
 }
 
 view OrganizerButtons(contest_id: Str, pen: Heading) {

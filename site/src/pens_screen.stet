@@ -1,11 +1,11 @@
 // A contest's first screen lists its pens.
 import icons { Icon }
 import ../../src/contests { Summary }
-import ../../src/pens { Heading }
+import ../../src/pens { Overview }
 import ./contest_layout { ContestLayout }
 import ./layout { Empty }
 import ./pen_forms { NewPenDialog }
-import ./pen_parts { NextStepButton, PenTitle, StatusBadge }
+import ./pen_parts { NextStepButton, PenTitle, Progress, StatusBadge }
 
 view PensScreen(contest_id: Text) at "/contests/{contest_id}" in ContestLayout {
   live contest = await Server.contests.one(contest_id)
@@ -30,18 +30,23 @@ view PensScreen(contest_id: Text) at "/contests/{contest_id}" in ContestLayout {
     </Empty>
   }
   <ul class="pens tiles">
-    for pen in @listed { <PenTile contest={@contest} pen={pen}/> }
+    for overview in @listed key overview.heading.id {
+      <PenTile contest={@contest} overview={overview}/>
+    }
   </ul>
   if @is_adding {
     <NewPenDialog contest_id={contest_id} on.close={@is_adding = false}/>
   }
 }
 
-view PenTile(contest: Summary, pen: Heading) {
+view PenTile(contest: Summary, overview: Overview) {
+  pen = overview.heading
+
   <li class="card tile" class.is-open={pen.status is :open}>
     <PenTitle pen={pen}>
       <a href="/contests/{contest.id}/pens/{pen.id}">{pen.details.title}</a>
     </PenTitle>
+    if contest.parts.is_organizer or contest.parts.is_judge { <Progress overview={overview}/> }
     <footer class="row">
       <StatusBadge status={pen.status}/>
       if contest.parts.is_organizer {

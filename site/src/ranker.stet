@@ -1,0 +1,65 @@
+// Four ear tags to put in order, by dragging or with buttons.
+import icons { Icon }
+import extra/sortable { Sortable }
+import ../../share/placing { Animal, Placing }
+
+const position_names: [Str] = ["Best", "Second", "Third", "Last"]
+
+pub view Ranker(label: Str, edit order: Placing) {
+  fn reorder(animals: [Animal]) {
+    @order = Placing.from_list(animals) else panic("a move keeps every animal")
+  }
+
+  fn drop(move: sortable.Move<Animal>) {
+    var animals = @order.animals()
+    move.apply(edit animals, animal => animal)
+    reorder(animals)
+  }
+
+  fn nudge(animal: Animal, steps: Int) {
+    from = @order.position_of(animal)
+    var animals = @order.animals()
+    animals.swap(from, (from + steps).clamp(0, 3))
+    reorder(animals)
+  }
+
+  <div class="ranker">
+    <ol aria-hidden="true">
+      for name in position_names { <li>{name}</li> }
+    </ol>
+    <Sortable
+      items={@order.animals()}
+      id={animal => animal}
+      name={animal => "Animal {animal}"}
+      label={label}
+      on.move={drop(value)}
+    >
+      view row(animal) {
+        position = @order.position_of(animal)
+        <div class="ranked">
+          <Tag animal={animal}/>
+          <button
+            type="button"
+            class="icon end"
+            aria-label="Move {animal} up"
+            disabled={position == 0}
+            on.click={nudge(animal, -1)}
+          >
+            <Icon name={icons.arrow_up}/>
+          </button>
+          <button
+            type="button"
+            class="icon"
+            aria-label="Move {animal} down"
+            disabled={position == 3}
+            on.click={nudge(animal, 1)}
+          >
+            <Icon name={icons.arrow_down}/>
+          </button>
+        </div>
+      }
+    </Sortable>
+  </div>
+}
+
+pub view Tag(animal: Animal) { <span class="tag">"{animal}"</span> }

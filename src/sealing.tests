@@ -1,0 +1,86 @@
+import test_tabs { css }
+import server/scenarios { TestClient }
+import ../share/scoring { Cuts, placed, sample_official }
+import ./contestants { id_of }
+import ./entering { Show, junior, new_show }
+import ./main { play }
+import ./pens { added_pen, opened_pen }
+import ./setup { appointed_judge }
+
+// The order is 3-1-4-2, with cuts of 2, 6 and 3.
+pub fn sample_verdict() -> Verdict {
+  Verdict { official: sample_official(), reasons: "Soundest on her legs." }
+}
+
+pub fn seal_pen(show: Show, judge: TestClient, pen_id: Str, verdict: Verdict = sample_verdict()) {
+  judge.send(Server.sealing.seal(show.id, pen_id, Seen.of(none), verdict))
+}
+
+test "the judge seals an order, and then corrects a cut" with scenarios, test_tabs {
+  play(() => {
+    show = new_show()
+    (judge, pen_id) = (appointed_judge(show), added_pen(show))
+    tab = judge.open_tab("/contests/{show.id}/pens/{pen_id}")
+    for button in ["Move 3 up", "Move 3 up", "Move 2 down"] { tab.click(button) }
+    tab.type("3 over 1", "5")
+    tab.type("1 over 4", "6")
+    tab.type("4 over 2", "4")
+    tab.click("Seal 3-1-4-2")
+    expect tab.screen().contains("would lose 51 of its 50 points")
+
+    tab.type("4 over 2", "3")
+    tab.type("Your reasons, shown when the pen closes (optional)", "Soundest on her legs.")
+    tab.click("Seal 3-1-4-2")
+    expect tab.is_visible("Your order is sealed") and tab.count(css(".cuts")) == 0
+
+    tab.click("Correct it")
+    tab.type("3 over 1", "2")
+    tab.click("Seal 3-1-4-2")
+    tab.click("Show my order")
+    expect tab.texts(css(".cuts .animal")) == ["3", "1", "4", "2"]
+    expect tab.texts(css(".cuts .cut")) == ["2", "6", "3"]
+    expect judge.send(Server.sealing.verdict(show.id, pen_id)) == sample_verdict()
+  })
+}
+
+test "only the judge can seal an order, or read it while the pen is open" with scenarios {
+  play(() => {
+    show = new_show()
+    pen_id = opened_pen(show)
+    seal_pen(show, appointed_judge(show), pen_id)
+    for other in [show.contestant("ann"), copy show.organizer] {
+      expect other.send(Server.sealing.verdict(show.id, pen_id)) is none
+      expect seal_pen(show, other, pen_id) fails e
+        and e.message == "Only the contest's judge can seal an order."
+    }
+  })
+}
+
+test "an organizer who takes over as judge can replace an order, but can't read it" with scenarios {
+  play(() => {
+    show = new_show()
+    (judge, pen_id) = (appointed_judge(show), opened_pen(show))
+    seal_pen(show, judge, pen_id)
+    show.organizer.send(Server.setup.appoint_judge(show.id, id_of(show.organizer, "Admin")))
+    expect show.organizer.send(Server.sealing.verdict(show.id, pen_id)) is none
+    seal_pen(show, show.organizer, pen_id)
+
+    // The first judge still knows the order.
+    expect judge.send(Server.entering.enter(show.code, junior())) fails e
+      and e.message == "You've been this contest's judge, so you can't compete in it."
+  })
+}
+
+test "a forgotten tab can't replace an order that it never showed" with scenarios {
+  play(() => {
+    show = new_show()
+    (judge, pen_id) = (appointed_judge(show), opened_pen(show))
+    seal_pen(show, judge, pen_id)
+    other = Verdict {
+      official: Official { ..sample_official(), placing: placed(1234) },
+      reasons: "",
+    }
+
+    expect seal_pen(show, judge, pen_id, other) fails e and e.message.contains("changed since")
+  })
+}
