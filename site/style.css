@@ -47,6 +47,9 @@
 .prose { max-width: 44rem; white-space: pre-line; overflow-wrap: anywhere }
 
 .desk { max-width: 36rem }
+progress { width: 100% }
+.stragglers { --gap: .4rem; padding: 0 }
+.stragglers li { margin: 0; font-size: 1rem }
 .with-icon { display: flex; align-items: center; gap: .5rem }
 .seal-form { --column-width: 17rem; --gap: 2rem }
 .seal-form .stack { --gap: .75rem }
@@ -67,6 +70,9 @@
   clip-path: polygon(32% 0, 68% 0, 68% 15%, 100% 34%, 100% 94%, 94% 100%, 6% 100%, 0 94%, 0 34%, 32% 15%);
   print-color-adjust: exact;
 }
+
+.tags { display: inline-flex; gap: .2em; vertical-align: middle }
+.tags.large { font-size: 2.1rem }
 
 /* The names of the positions stay still, beside the rows that move. */
 .ranker { display: grid; grid-template-columns: auto minmax(0, 1fr); gap: .75rem }

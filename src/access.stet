@@ -3,6 +3,7 @@
 import calls
 import server/backend { Tx, User }
 import server/private_rows
+import ../share/placing { Placing }
 import ./entry_code
 import ./roles
 import ./roles { Role }
@@ -42,7 +43,7 @@ pub fn viewer(db: State, user: User, contest_id: Str) -> Viewer {
     result.user_id == user.id and result.contest_id == contest_id
   }
 
-  check_not_withdrawn(db, user, contest_id)
+  check_not_withdrawn(db, user.id, contest_id)
   find_viewer(db, user, contest_id)
     else fail calls.not_found("That contest doesn't exist, or you aren't taking part in it.")
 }
@@ -94,8 +95,8 @@ pub fn check_may_enter(db: State, user: User, contest_id: Str) {
   }
 }
 
-pub fn check_not_withdrawn(db: State, user: User, contest_id: Str) {
-  if db.entries.get((contest_id, user.id))?.is_withdrawn == true {
+pub fn check_not_withdrawn(db: State, user_id: Str, contest_id: Str) {
+  if db.entries.get((contest_id, user_id))?.is_withdrawn == true {
     fail calls.forbidden("You've been withdrawn from this contest. Speak to the organizer.")
   }
 }
@@ -141,4 +142,38 @@ pub fn check_may_seal(db: State, viewer: Viewer, pen_id: Str) {
   }
 
   _ = pen(db, viewer, pen_id)
+}
+
+// ## Cards
+
+// This is the only way to look inside a card. It returns none if there's none that the viewer may
+// see.
+pub fn card(db: State, viewer: Viewer, pen_id: Str, contestant_id: Str) -> Placing? {
+  claim (result is not none)
+    == (db.cards.row((viewer.contest_id, pen_id, contestant_id)) is some(row)
+      and (row.owner == viewer.user_id
+        or db.pens.row((viewer.contest_id, pen_id))?.status == :closed))
+
+  stored = try db.cards.get((viewer.contest_id, pen_id, contestant_id))
+  reader = if is_closed(db, viewer, pen_id) { copy stored.owner } else { copy viewer.user_id }
+  stored.read(private_rows.read_as(reader))?.placing
+}
+
+pub fn check_may_hand_in(db: State, tx: Tx, contest_id: Str, pen_id: Str) {
+  // The rules would all hold if every card were refused, so this says exactly when one is taken.
+  claim succeeds
+    == (db.entries.row((contest_id, tx.user_id))?.is_withdrawn == false
+      and db.pens.row((contest_id, pen_id))?.status == :open)
+
+  if not db.entries.has((contest_id, tx.user_id)) {
+    fail calls.forbidden("Only a contestant in this contest can hand in a card.")
+  }
+
+  check_not_withdrawn(db, tx.user_id, contest_id)
+  Pen { number, status, .. } = find_pen(db, contest_id, pen_id)
+  match status {
+    :waiting => fail calls.invalid("Pen {number} isn't open yet.")
+    :open => {}
+    :closed => fail calls.invalid("Pen {number} has closed, so this card is too late to count.")
+  }
 }

@@ -2,6 +2,7 @@ import server/access_test { Customer }
 import server/scenarios { anonymous }
 import server/two_worlds
 import ./account { joined, signed_in }
+import ./cards { give_card }
 import ./entering { junior, new_show }
 import ./main { play }
 import ./pens { added_pen, opened_pen }
@@ -56,7 +57,9 @@ fn set_up_users(name: Str) -> Customer {
   _ = user.send(Server.entering.enter(show.code, junior()))
   judge = appointed_judge(show, "judge-{name}")
   _ = added_pen(show, title)
-  seal_pen(show, judge, opened_pen(show, title))
+  open_pen_id = opened_pen(show, title)
+  seal_pen(show, judge, open_pen_id)
+  give_card(show, user, open_pen_id, 1234)
   Customer {
     people: [judge, user],
     staff: [copy admin, copy clerk],  // They may see every user's data.
@@ -65,6 +68,7 @@ fn set_up_users(name: Str) -> Customer {
       "/_calls/contests/create",
       "/_calls/contestants/*",
       "/_calls/setup/*",
+      "/_calls/cards/still_to_come",
       "/_calls/pens/* except /_calls/pens/list /_calls/pens/one",
     ],
     refused: [(signed_out, "/_calls/account/my_name"), (clerk, only_for_admins)],

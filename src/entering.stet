@@ -20,7 +20,7 @@ pub data Invitation {
 
 export query look_up(user: User, db: State, code: Text) -> Invitation {
   (contest_id, contest) = access.contest_with_code(db, code)
-  access.check_not_withdrawn(db, user, contest_id)
+  access.check_not_withdrawn(db, user.id, contest_id)
   has_entered = db.entries.has((contest_id, user.id))
   if not has_entered { access.check_may_enter(db, user, contest_id) }
   clubs = clubs_in(db, contest_id)
@@ -30,7 +30,7 @@ export query look_up(user: User, db: State, code: Text) -> Invitation {
 // Returns the contest's id.
 export mutation enter(user: User, edit db: State, code: Text, details: EntryDetails) -> Text {
   (contest_id, _) = access.contest_with_code(db, code)
-  access.check_not_withdrawn(db, user, contest_id)
+  access.check_not_withdrawn(db, user.id, contest_id)
   if db.entries.has((contest_id, user.id)) {
     fail calls.invalid("You've already entered this contest.")
   }

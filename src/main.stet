@@ -17,8 +17,9 @@ import ./people
 import ./routes
 import ./state { database }
 
-// No other code can look inside a sealed order, and access.seal has a claim about whom it's for.
-claim never uses private_rows.read_as except [access.seal]
+// No other code can look inside a sealed order or a card. Each of these two has a claim about whom
+// it shows one to.
+claim never uses private_rows.read_as except [access.seal, access.card]
 
 fn main() {
   system.private_file_modes()  // so that this machine's other users can't read what it saves

@@ -1,6 +1,7 @@
 // A contest's pens, as everyone in it sees them, and what an organizer does to them.
 import calls { Edit, Seen }
 import server/backend { Staff, Tx, User }
+import ../share/placing { Placing }
 import ../share/species { Species }
 import ./access
 import ./state { Advice, Pen, State, Title }
@@ -14,7 +15,13 @@ pub data Details { title: Title, species: Species, advice: Advice }
 pub data Heading { key id: Text, number: Int, details: Details, status: Status }
 
 // A pen, with the rest of what's shown for it. These parts can change without stopping a decision.
-pub data Overview { heading: Heading, is_sealed: Bool }
+pub data Overview {
+  heading: Heading,
+  is_sealed: Bool,
+  cards_in: Int,
+  cards_due: Int,
+  my_card: Placing?,
+}
 
 fn details_of(pen: Pen) -> Details {
   Details { title: pen.title, species: pen.species, advice: pen.advice }
@@ -25,7 +32,14 @@ pub fn heading_of(id: Str, pen: Pen) -> Heading {
 }
 
 fn overview(db: State, viewer: access.Viewer, id: Str, pen: Pen) -> Overview {
-  Overview { heading: heading_of(id, pen), is_sealed: db.seals.has((viewer.contest_id, id)) }
+  contestants = db.contestants(viewer.contest_id)
+  Overview {
+    heading: heading_of(id, pen),
+    is_sealed: db.seals.has((viewer.contest_id, id)),
+    cards_in: contestants.count(((user_id, _)) => db.cards.has((viewer.contest_id, id, user_id))),
+    cards_due: contestants.size,
+    my_card: access.card(db, viewer, id, viewer.user_id),
+  }
 }
 
 export query list(user: User, db: State, contest_id: Text) -> List<Overview> {
@@ -89,4 +103,5 @@ export mutation remove(
   seen.check_unchanged(heading_of(pen_id, pen))
   db.pens.remove((contest_id, pen_id))
   db.seals.remove((contest_id, pen_id))
+  _ = db.cards.remove_range(:under((contest_id, pen_id)))
 }

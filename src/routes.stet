@@ -3,6 +3,7 @@ import server/backend
 import server/http
 import ./account
 import ./account_mail
+import ./cards
 import ./contestants
 import ./contests
 import ./entering
@@ -23,6 +24,7 @@ pub fn config() -> http.Config {
 // A file's add_routes serves its queries and mutations.
 pub fn add(edit router: backend.Router) {
   account.add_routes(edit router)
+  cards.add_routes(edit router)
   contestants.add_routes(edit router)
   contests.add_routes(edit router)
   entering.add_routes(edit router)

@@ -9,7 +9,7 @@ pub State is saved_state.Stored {
 
   fn rules(before: State, after: State, edit tx: saved_state.Tx) {
     // A new table won't compile until it's listed here.
-    State { names, contests, entries, pens, seals, sealers } = after
+    State { names, contests, entries, pens, seals, sealers, cards } = after
     is_organizer = tx.role >= Role.organizer.rank()
 
     only_own_name = names.all_changes(before.names, (member_id, _, _) => member_id == tx.user_id)
@@ -83,6 +83,24 @@ pub State is saved_state.Stored {
       sealer_stays_out and sealer_is_remembered,
     )
     proved require kept_sealers
+
+    is_own_card = cards.all_changes(before.cards, ((contest_id, pen_id, user_id), _, new_card) => {
+      card = new_card else return not pens.has((contest_id, pen_id))
+      user_id == tx.user_id
+        and card.owner == user_id
+        and entries.get((contest_id, user_id))?.is_withdrawn == false
+    })
+
+    kept_own_card =
+      tx.keeps_rule("a card is its contestant's own, and stays as long as its pen", is_own_card)
+    proved require kept_own_card
+
+    is_in_time = cards.all_changes(before.cards, ((contest_id, pen_id, _), _, new_card) => {
+      new_card is none or before.pens.get((contest_id, pen_id))?.status == :open
+    })
+
+    kept_in_time = tx.keeps_rule("a card is only taken while its pen is open", is_in_time)
+    proved require kept_in_time
   }
 }
 

@@ -8,6 +8,7 @@ import server/private_rows { Private }
 import server/saved_state
 import server/store
 import ../share/age_group { AgeGroup }
+import ../share/placing { Placing }
 import ../share/scoring { Official }
 import ../share/species { Species }
 import ./roles { Role }
@@ -56,6 +57,8 @@ pub type Reasons = Text where it.char_count() <= 2_000, "Keep your reasons to 2,
 
 pub data Seal { official: Official, reasons: Reasons }
 
+pub data Card { placing: Placing }
+
 pub type State {
   // By user id. Show these to others, and not email addresses.
   pub names: store.Table<Text, UserName> = store.Table(),
@@ -70,6 +73,9 @@ pub type State {
   // When someone last sealed an order, by contest and user. They know the answers, so this keeps
   // them from entering even after another judge has taken over.
   pub sealers: store.Table<(Text, Text), Moment> = store.Table(),
+
+  // By contest, pen and contestant. Each is owned by its contestant.
+  pub cards: store.Table<(Text, Text, Text), Private<Card>> = store.Table(),
 }
 
 pub State is store.Tables

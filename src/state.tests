@@ -1,6 +1,6 @@
 // These tests break each rule in rules.stet on purpose. The mutations never do, so nothing else
 // would notice if a rule were weakened or removed.
-import ../share/scoring { sample_official }
+import ../share/scoring { placed, sample_official }
 
 fn spring_show() -> Contest {
   Contest {
@@ -27,17 +27,25 @@ fn seal_pen(edit db: State, user_id: Str, pen_id: Str) {
   db.sealers.put(("show", user_id), Moment.epoch())
 }
 
+fn put_card(edit db: State, user_id: Str, pen_id: Str, order: Int = 4321) {
+  db.cards.put(("show", pen_id, user_id), Private(user_id, Card { placing: placed(order) }))
+}
+
 // Returns whether the rules let this person make the edit. Olga is an organizer, and Ann has
 // entered. "promoted" entered too, and was then made an organizer. There's a pen of each status,
 // whose id is that status's name. Jude is the judge, but it was the last judge who sealed the open
-// and closed pens.
+// and closed pens, for which Ann has handed in cards.
 fn is_allowed(user_id: Str, make_edit: fn(edit State)) -> Bool {
   var before = State {}
   before.contests.insert("show", spring_show())
   before.entries.insert(("show", "ann"), junior())
   before.entries.insert(("show", "promoted"), junior())
   for status in PenStatus.all { before.pens.insert(("show", status.name), pen(status)) }
-  for pen_id in ["open", "closed"] { seal_pen(edit before, "last judge", pen_id) }
+  for pen_id in ["open", "closed"] {
+    seal_pen(edit before, "last judge", pen_id)
+    put_card(edit before, "ann", pen_id, 1234)
+  }
+
   role = if user_id is "olga" | "promoted" { Role.organizer } else { Role.member }
   var after = copy before, tx = saved_state.fake_tx(user_id, Moment.epoch(), role.rank())
   make_edit(edit after)
@@ -95,4 +103,19 @@ test "nobody who has sealed an order competes" {
   expect not is_allowed("last judge", db => db.entries.put(("show", "last judge"), junior()))
   expect not is_allowed("olga", db => db.sealers.remove(("show", "last judge")))
   expect not is_allowed("jude", db => db.seals.put(("show", "waiting"), seal_by("jude")))
+}
+
+test "a card is its contestant's own" {
+  user_id = each("ann", "promoted", "jude", "olga")
+  expect is_allowed(user_id, db => put_card(edit db, "ann", "open")) == (user_id == "ann")
+  expect not is_allowed(user_id, db => db.cards.remove(("show", "open", "ann")))
+  expect not is_allowed("jude", db => put_card(edit db, "jude", "open"))
+  expect not is_allowed("ann", db => db.cards.put(("show", "open", "ann"), Private("jude", Card {
+    placing: placed(4321),
+  })))
+}
+
+test "a card is only taken while its pen is open" {
+  (user_id, pen_id) = (each("ann", "promoted"), each("waiting", "open", "closed", "missing"))
+  expect is_allowed(user_id, db => put_card(edit db, user_id, pen_id)) == (pen_id == "open")
 }

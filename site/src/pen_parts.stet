@@ -29,7 +29,20 @@ pub view Progress(overview: Overview) {
     } else {
       <span class="warning"><Icon name={icons.lock_open}/>"Not sealed yet"</span>
     }
+    if overview.heading.status is not :waiting {
+      <span>
+        <Icon name={icons.clipboard_check}/>
+        "{overview.cards_in} of {overview.cards_due.with_noun("card", "cards")} in"
+      </span>
+    }
   </p>
+  if overview.heading.status is :open {
+    <progress
+      aria-label="Cards in"
+      value={overview.cards_in}
+      max={max(1, overview.cards_due)}
+    ></progress>
+  }
 }
 
 // The organizer's button that moves a pen on.

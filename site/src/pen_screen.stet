@@ -6,10 +6,12 @@ import widgets/dialog
 import ../../src/contests
 import ../../src/pens { Heading }
 import ../../src/sealing
+import ./card_desk { CardDesk }
 import ./contest_layout { ContestLayout }
 import ./judge_desk { JudgeDesk }
 import ./pen_forms { EditPenDialog }
 import ./pen_parts { NextStepButton, PenTitle, StatusBadge }
+import ./roll_call { RollCall }
 
 view PenScreen(
   contest_id: Text,
@@ -35,6 +37,8 @@ view PenScreen(
   if @contest.parts.is_judge {
     <JudgeDesk contest_id={contest_id} pen={@overview} verdict={@verdict}/>
   }
+  if @contest.parts.is_organizer { <RollCall contest_id={contest_id} pen={@overview}/> }
+  if @contest.parts.is_contestant { <CardDesk contest_id={contest_id} pen={@overview}/> }
 }
 
 view OrganizerButtons(contest_id: Str, pen: Heading) {

@@ -6,6 +6,7 @@ import ./contest_layout { ContestLayout }
 import ./layout { Empty }
 import ./pen_forms { NewPenDialog }
 import ./pen_parts { NextStepButton, PenTitle, Progress, StatusBadge }
+import ./ranker { Tags }
 
 view PensScreen(contest_id: Text) at "/contests/{contest_id}" in ContestLayout {
   live contest = await Server.contests.one(contest_id)
@@ -46,7 +47,11 @@ view PenTile(contest: Summary, overview: Overview) {
     <PenTitle pen={pen}>
       <a href="/contests/{contest.id}/pens/{pen.id}">{pen.details.title}</a>
     </PenTitle>
-    if contest.parts.is_organizer or contest.parts.is_judge { <Progress overview={overview}/> }
+    if contest.parts.is_contestant {
+      <MyCard overview={overview}/>
+    } else {
+      <Progress overview={overview}/>
+    }
     <footer class="row">
       <StatusBadge status={pen.status}/>
       if contest.parts.is_organizer {
@@ -54,4 +59,12 @@ view PenTile(contest: Summary, overview: Overview) {
       }
     </footer>
   </li>
+}
+
+view MyCard(overview: Overview) {
+  if overview.my_card is some(card) {
+    <p class="row"><span class="muted">"Your card"</span><Tags placing={card}/></p>
+  } else if overview.heading.status is :open {
+    <p class="with-icon warning"><Icon name={icons.pencil}/>"Your card isn't in yet"</p>
+  }
 }

@@ -63,3 +63,10 @@ pub view Ranker(label: Str, edit order: Placing) {
 }
 
 pub view Tag(animal: Animal) { <span class="tag">"{animal}"</span> }
+
+// A placing on one line, with the best animal first.
+pub view Tags(placing: Placing, ...span) {
+  <span class="tags" role="img" aria-label={placing.written()} ...>
+    for position, animal in placing.animals() key position { <Tag animal={animal}/> }
+  </span>
+}

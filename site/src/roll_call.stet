@@ -1,0 +1,28 @@
+// Shows the organizer how many cards are in, and who they're still waiting for.
+import locale
+import ../../src/cards { Straggler }
+import ../../src/pens { Overview }
+import ./pen_parts { Progress }
+
+pub view RollCall(contest_id: Str, pen: Overview) {
+  live missing = Server.cards.still_to_come(contest_id, pen.heading.id)
+
+  <div class="card stack roll-call">
+    <h3>"Cards"</h3>
+    <Progress overview={pen}/>
+    if pen.heading.status is :waiting {
+      <p class="muted">"Contestants can hand in their cards once you open the pen."</p>
+    } else if @missing is some(stragglers) and not stragglers.is_empty() {
+      <p>"Still to hand in:"</p>
+      <ul class="row stragglers">
+        for straggler in by_name(stragglers) { <li class="badge">{straggler.name}</li> }
+      </ul>
+    }
+  </div>
+}
+
+fn by_name(take stragglers: List<Straggler>) -> List<Straggler> {
+  var sorted = stragglers
+  locale.sort_by(edit sorted, it => it.name)
+  sorted
+}
