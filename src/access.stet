@@ -110,7 +110,16 @@ pub fn pen(db: State, viewer: Viewer, pen_id: Str) -> Pen {
 // Returns the pen, for an organizer to change.
 pub fn pen_to_run(db: State, tx: Tx, contest_id: Str, pen_id: Str) -> Pen {
   _ = contest_to_run(db, tx, contest_id)
-  find_pen(db, contest_id, pen_id)
+  unclosed_pen(db, contest_id, pen_id)
+}
+
+fn unclosed_pen(db: State, contest_id: Str, pen_id: Str) -> Pen {
+  found = find_pen(db, contest_id, pen_id)
+  if found.status is :closed {
+    fail calls.invalid("Pen {found.number} has closed, so it can't be changed.")
+  }
+
+  found
 }
 
 fn find_pen(db: State, contest_id: Str, pen_id: Str) -> Pen {
@@ -141,7 +150,7 @@ pub fn check_may_seal(db: State, viewer: Viewer, pen_id: Str) {
     fail calls.forbidden("Only the contest's judge can seal an order.")
   }
 
-  _ = pen(db, viewer, pen_id)
+  _ = unclosed_pen(db, viewer.contest_id, pen_id)
 }
 
 // ## Cards

@@ -91,6 +91,25 @@ export mutation open(_: Staff, edit db: State, edit tx: Tx, contest_id: Text, se
   db.pens.put((contest_id, pen_id), Pen { ..pen, status: :open })
 }
 
+// This shows everyone the order and the cards, so it can't be undone.
+export mutation close(
+  _: Staff,
+  edit db: State,
+  edit tx: Tx,
+  contest_id: Text,
+  seen: Seen<Heading>,
+) {
+  pen_id = seen.value.id
+  pen = access.pen_to_run(db, tx, contest_id, pen_id)
+  if pen.status is :waiting { fail calls.invalid("Pen {pen.number} hasn't been opened.") }
+  if not db.seals.has((contest_id, pen_id)) {
+    fail calls.invalid("Pen {pen.number} can't close until the judge has sealed its order.")
+  }
+
+  seen.check_unchanged(heading_of(pen_id, pen))
+  db.pens.put((contest_id, pen_id), Pen { ..pen, status: :closed })
+}
+
 export mutation remove(
   _: Staff,
   edit db: State,

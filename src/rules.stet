@@ -101,6 +101,24 @@ pub State is saved_state.Stored {
 
     kept_in_time = tx.keeps_rule("a card is only taken while its pen is open", is_in_time)
     proved require kept_in_time
+
+    closes_sealed = pens.all_changes(before.pens, (key, old_pen, new_pen) => {
+      new_pen?.status != :closed or (old_pen?.status == :open and seals.has(key))
+    })
+
+    kept_closing =
+      tx.keeps_rule("a pen only closes from open, with its order sealed", closes_sealed)
+    proved require kept_closing
+
+    closed_is_final = pens.all_old_rows(before.pens, pen => pen.status is not :closed)
+      and seals.all_changes(before.seals, (key, _, _) => before.pens.get(key)?.status != :closed)
+      and cards.all_changes(
+        before.cards,
+        (key, _, _) => before.pens.get((key.0, key.1))?.status != :closed,
+      )
+    kept_final =
+      tx.keeps_rule("a closed pen, its order and its cards never change", closed_is_final)
+    proved require kept_final
   }
 }
 

@@ -41,6 +41,7 @@ fn is_allowed(user_id: Str, make_edit: fn(edit State)) -> Bool {
   before.entries.insert(("show", "ann"), junior())
   before.entries.insert(("show", "promoted"), junior())
   for status in PenStatus.all { before.pens.insert(("show", status.name), pen(status)) }
+  before.pens.insert(("show", "unsealed"), pen(:open))
   for pen_id in ["open", "closed"] {
     seal_pen(edit before, "last judge", pen_id)
     put_card(edit before, "ann", pen_id, 1234)
@@ -118,4 +119,16 @@ test "a card is its contestant's own" {
 test "a card is only taken while its pen is open" {
   (user_id, pen_id) = (each("ann", "promoted"), each("waiting", "open", "closed", "missing"))
   expect is_allowed(user_id, db => put_card(edit db, user_id, pen_id)) == (pen_id == "open")
+}
+
+test "a pen only closes from open, with its order sealed" {
+  pen_id = each("waiting", "open", "new")
+  expect is_allowed("olga", db => db.pens.put(("show", pen_id), pen(:closed))) == (pen_id == "open")
+  expect not is_allowed("olga", db => db.pens.put(("show", "unsealed"), pen(:closed)))
+}
+
+test "a closed pen and its order never change" {
+  expect not is_allowed("olga", db => db.pens.put(("show", "closed"), pen(:open)))
+  expect not is_allowed("olga", db => db.pens.remove(("show", "closed")))
+  expect not is_allowed("jude", db => seal_pen(edit db, "jude", "closed"))
 }

@@ -1,6 +1,7 @@
 // What the list of pens and a pen's own screen both show.
 import calls
 import icons { Icon }
+import widgets/dialog
 import ../../src/pens { Heading, Overview }
 
 pub view PenTitle(pen: Heading, children: view()) {
@@ -46,12 +47,39 @@ pub view Progress(overview: Overview) {
 }
 
 // The organizer's button that moves a pen on.
-pub view NextStepButton(contest_id: Str, pen: Heading) {
-  live decision = calls.deciding_on(pen)
+pub view NextStepButton(contest_id: Str, overview: Overview) {
+  live pen = overview.heading
+  live decision = calls.deciding_on(@pen)
 
-  if pen.status is :waiting {
-    <button on.click={await Server.pens.open(contest_id, @decision.seen)}>
-      "Open pen {pen.number}"
+  match @pen.status {
+    :waiting => <button on.click={await Server.pens.open(contest_id, @decision.seen)}>
+      "Open pen {@pen.number}"
     </button>
+    :open => <button
+      disabled={not overview.is_sealed}
+      on.click={
+        if await dialog.confirm(
+          "Close pen {@pen.number}?",
+          detail: closing_warning(overview),
+          accept: "Close it",
+        ) {
+          await Server.pens.close(contest_id, @decision.seen)
+        }
+      }
+    >
+      "Close pen {@pen.number}"
+    </button>
+    :closed => {}
   }
+}
+
+fn closing_warning(overview: Overview) -> Text {
+  missing = overview.cards_due - overview.cards_in
+  cards = if missing == 0 {
+    "Every card is in."
+  } else {
+    "{missing.with_noun("card is", "cards are")} still to come, and will score 0."
+  }
+
+  "{cards} Everyone will see the official order, and the pen can't be reopened."
 }

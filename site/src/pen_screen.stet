@@ -4,10 +4,11 @@ import icons { Icon }
 import router
 import widgets/dialog
 import ../../src/contests
-import ../../src/pens { Heading }
+import ../../src/pens { Overview }
 import ../../src/sealing
 import ./card_desk { CardDesk }
 import ./contest_layout { ContestLayout }
+import ./cuts_drawing { CutsDrawing }
 import ./judge_desk { JudgeDesk }
 import ./pen_forms { EditPenDialog }
 import ./pen_parts { NextStepButton, PenTitle, StatusBadge }
@@ -30,19 +31,24 @@ view PenScreen(
     <PenTitle pen={@pen}>{@pen.details.title}</PenTitle>
     <StatusBadge status={@pen.status}/>
     if @contest.parts.is_organizer and @pen.status is not :closed {
-      <OrganizerButtons contest_id={contest_id} pen={@pen}/>
+      <OrganizerButtons contest_id={contest_id} overview={@overview}/>
     }
   </div>
   if not @pen.details.advice.is_blank() { <p class="prose">{@pen.details.advice}</p> }
-  if @contest.parts.is_judge {
-    <JudgeDesk contest_id={contest_id} pen={@overview} verdict={@verdict}/>
+  if @pen.status is :closed {
+    if @verdict is some(revealed) { <CutsDrawing official={revealed.official}/> }
+  } else {
+    if @contest.parts.is_judge {
+      <JudgeDesk contest_id={contest_id} pen={@overview} verdict={@verdict}/>
+    }
+    if @contest.parts.is_organizer { <RollCall contest_id={contest_id} pen={@overview}/> }
+    if @contest.parts.is_contestant { <CardDesk contest_id={contest_id} pen={@overview}/> }
   }
-  if @contest.parts.is_organizer { <RollCall contest_id={contest_id} pen={@overview}/> }
-  if @contest.parts.is_contestant { <CardDesk contest_id={contest_id} pen={@overview}/> }
 }
 
-view OrganizerButtons(contest_id: Str, pen: Heading) {
-  live decision = calls.deciding_on(pen)
+view OrganizerButtons(contest_id: Str, overview: Overview) {
+  live pen = overview.heading
+  live decision = calls.deciding_on(@pen)
   var is_editing = false
 
   <div class="row end">
@@ -52,7 +58,7 @@ view OrganizerButtons(contest_id: Str, pen: Heading) {
       on.click={
         detail = "Its cards and its sealed order will be thrown away."
         if await dialog.confirm(
-          "Remove pen {pen.number}?",
+          "Remove pen {@pen.number}?",
           detail: detail,
           accept: "Remove it",
           is_destructive: true,
@@ -64,9 +70,9 @@ view OrganizerButtons(contest_id: Str, pen: Heading) {
     >
       "Remove"
     </button>
-    <NextStepButton contest_id={contest_id} pen={pen}/>
+    <NextStepButton contest_id={contest_id} overview={overview}/>
   </div>
   if @is_editing {
-    <EditPenDialog key={pen.id} contest_id={contest_id} pen={pen} on.close={@is_editing = false}/>
+    <EditPenDialog key={@pen.id} contest_id={contest_id} pen={@pen} on.close={@is_editing = false}/>
   }
 }

@@ -55,7 +55,7 @@ view PenTile(contest: Summary, overview: Overview) {
     <footer class="row">
       <StatusBadge status={pen.status}/>
       if contest.parts.is_organizer {
-        <div class="end"><NextStepButton contest_id={contest.id} pen={pen}/></div>
+        <div class="end"><NextStepButton contest_id={contest.id} overview={overview}/></div>
       }
     </footer>
   </li>

@@ -1,0 +1,105 @@
+// Closing a pen, and what happens to those who are still busy with it.
+import calls { Edit, Seen }
+import tasks
+import test_tabs
+import server/scenarios { becomes_true, wait }
+import ../share/scoring { placed }
+import ./cards { give_card, saved_card }
+import ./entering { Show, new_show }
+import ./main { play }
+import ./pens { added_pen, as_seen, opened_pen, sheep }
+import ./sealing { sample_verdict, seal_pen }
+import ./setup { appointed_judge }
+
+const too_late = "Pen 1 has closed, so this card is too late to count."
+
+pub fn close_pen(show: Show, pen_id: Str) {
+  show.organizer.send(Server.pens.close(show.id, as_seen(show, pen_id)))
+}
+
+test "a pen can't close until it's open and its order is sealed" with scenarios {
+  play(() => {
+    show = new_show()
+    (judge, unsealed, unopened) = (appointed_judge(show), opened_pen(show), added_pen(show))
+    seal_pen(show, judge, unopened)
+    expect close_pen(show, unsealed) fails e
+      and e.message == "Pen 1 can't close until the judge has sealed its order."
+    expect close_pen(show, unopened) fails e and e.message == "Pen 2 hasn't been opened."
+
+    seal_pen(show, judge, unsealed)
+    for member in [show.contestant("ann"), copy judge] {
+      expect member.send(Server.pens.close(show.id, as_seen(show, unsealed))) fails e
+        and e.kind is :forbidden
+    }
+  })
+}
+
+test "once a pen has closed, everyone sees its order, and nothing in it changes" with scenarios {
+  play(() => {
+    show = new_show()
+    (judge, ann, pen_id) = (appointed_judge(show), show.contestant("ann"), opened_pen(show))
+    seal_pen(show, judge, pen_id)
+    give_card(show, ann, pen_id, 1234)
+    close_pen(show, pen_id)
+    expect ann.send(Server.sealing.verdict(show.id, pen_id)) == sample_verdict()
+
+    expect give_card(show, ann, pen_id, 3142) fails e and e.message == too_late
+    expect give_card(show, show.contestant("bo"), pen_id, 3142) fails e and e.message == too_late
+    expect saved_card(show, ann, pen_id) == placed(1234)
+
+    final: Text = "Pen 1 has closed, so it can't be changed."
+    (organizer, seen) = (show.organizer, as_seen(show, pen_id))
+    reseal = Server.sealing.seal(show.id, pen_id, Seen.of(sample_verdict()), sample_verdict())
+    rename = Server.pens.update(show.id, pen_id, Edit.of(sheep(), sheep("Rams")))
+    expect judge.send(reseal) fails e and e.message == final
+    expect organizer.send(rename) fails e and e.message == final
+    expect organizer.send(Server.pens.open(show.id, seen)) fails e and e.message == final
+    expect organizer.send(Server.pens.remove(show.id, seen)) fails e and e.message == final
+  })
+}
+
+test "a card that races the closing either counts or is refused" with scenarios {
+  set_time_limit(2m)
+  play(() => {
+    show = new_show()
+    (judge, pen_id) = (appointed_judge(show), opened_pen(show))
+    contestants = [show.contestant("ann"), show.contestant("bo"), show.contestant("cy")]
+    seal_pen(show, judge, pen_id)
+    closing = Server.pens.close(show.id, as_seen(show, pen_id))
+    simulate(only: [], () => {
+      (replies, _) = tasks.all(
+        () => tasks.map_index(
+          3,
+          i => contestants[i].post_call(Server.cards.hand_in(show.id, pen_id, placed(3142))),
+        ),
+        () => show.organizer.post_call(closing),
+      )
+
+      for i, reply in replies {
+        is_saved = saved_card(show, contestants[i], pen_id) is not none
+        expect if is_saved { reply.status() == 200 } else { reply.contains(too_late) }
+      }
+    })
+  })
+}
+
+test "a card that's held up until after the pen closes is refused" with scenarios, test_tabs {
+  play(() => {
+    show = new_show()
+    (judge, ann, pen_id) = (appointed_judge(show), show.contestant("ann"), opened_pen(show))
+    seal_pen(show, judge, pen_id)
+    phone = ann.open_tab("/contests/{show.id}/pens/{pen_id}")
+    phone.set_network(:offline)
+    phone.click("Hand in 1-2-3-4")
+
+    office = show.organizer.open_tab("/contests/{show.id}")
+    office.click("Close pen 1")
+    expect office.screen().contains("1 card is still to come")
+    office.click("Close it")
+    expect office.is_visible("Closed")
+
+    phone.set_network(:ok)
+    expect becomes_true(30s, () => phone.screen().contains(too_late))
+    expect saved_card(show, ann, pen_id) is none
+  })
+}
