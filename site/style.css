@@ -92,7 +92,25 @@ progress { width: 100% }
 .cuts .animal path { fill: var(--tag) }
 .cuts .animal circle { fill: var(--card) }
 .cuts .animal text { fill: var(--tag-ink); font-size: 24px; font-weight: 800 }
+.cuts .reversal path { fill: none; stroke: var(--destructive); stroke-width: 2 }
+.cuts .reversal rect { fill: var(--destructive-soft); stroke: var(--destructive) }
+.cuts .reversal text { fill: var(--destructive); font-size: 13px }
 .cuts .end-label { fill: var(--muted-foreground); font-size: 12px; font-weight: 500 }
+
+/* A score, and where its points went. */
+.results { --column-width: 20rem; align-items: start }
+.score-line { display: flex; align-items: end; justify-content: space-between; gap: 1rem }
+.score-line .tags { margin-top: .35rem }
+.score { color: var(--muted-foreground); white-space: nowrap }
+.score strong { color: var(--foreground); font: 700 3.25rem/1 var(--font-heading) }
+.score.small strong { font-size: 1.75rem }
+.sum { font-weight: 600; text-align: end }
+.reasons { font-family: var(--font-heading); font-size: 1.1rem; font-style: italic }
+.agreement { display: grid; grid-template-columns: auto 1fr auto; align-items: center; gap: .6rem .8rem; padding: 0 }
+.agreement li { display: contents }
+.bar { height: .65rem; border-radius: 1rem; background: var(--accent); overflow: hidden }
+.bar > span { display: block; height: 100%; background: var(--chart-1) }
+.scores tr:has(.mine) { --row-background: var(--selected) }
 
 /* The entry code. */
 .entry-code { display: grid; padding: .4rem 1rem; border: 2px dashed var(--input); border-radius: var(--radius); text-align: center }

@@ -3,6 +3,7 @@ import server/scenarios { anonymous }
 import server/two_worlds
 import ./account { joined, signed_in }
 import ./cards { give_card }
+import ./closing { close_pen }
 import ./entering { junior, new_show }
 import ./main { play }
 import ./pens { added_pen, opened_pen }
@@ -57,9 +58,13 @@ fn set_up_users(name: Str) -> Customer {
   _ = user.send(Server.entering.enter(show.code, junior()))
   judge = appointed_judge(show, "judge-{name}")
   _ = added_pen(show, title)
-  open_pen_id = opened_pen(show, title)
-  seal_pen(show, judge, open_pen_id)
-  give_card(show, user, open_pen_id, 1234)
+  (closed_id, open_id) = (opened_pen(show, title), opened_pen(show, title))
+  for pen_id in [copy closed_id, open_id] {
+    seal_pen(show, judge, pen_id)
+    give_card(show, user, pen_id, 1234)
+  }
+
+  close_pen(show, closed_id)
   Customer {
     people: [judge, user],
     staff: [copy admin, copy clerk],  // They may see every user's data.

@@ -4,6 +4,7 @@ import server/backend { Staff, Tx, User }
 import ../share/placing { Placing }
 import ../share/species { Species }
 import ./access
+import ./results
 import ./state { Advice, Pen, State, Title }
 
 pub type Status = state.PenStatus
@@ -21,6 +22,7 @@ pub data Overview {
   cards_in: Int,
   cards_due: Int,
   my_card: Placing?,
+  my_score: Int?,
 }
 
 fn details_of(pen: Pen) -> Details {
@@ -33,12 +35,18 @@ pub fn heading_of(id: Str, pen: Pen) -> Heading {
 
 fn overview(db: State, viewer: access.Viewer, id: Str, pen: Pen) -> Overview {
   contestants = db.contestants(viewer.contest_id)
+  my_card = access.card(db, viewer, id, viewer.user_id)
   Overview {
     heading: heading_of(id, pen),
     is_sealed: db.seals.has((viewer.contest_id, id)),
     cards_in: contestants.count(((user_id, _)) => db.cards.has((viewer.contest_id, id, user_id))),
     cards_due: contestants.size,
-    my_card: access.card(db, viewer, id, viewer.user_id),
+    my_card,
+    my_score: if viewer.parts.is_contestant {
+      results.revealed_verdict(db, viewer, id).map(it => results.points_for(it.official, my_card))
+    } else {
+      none
+    },
   }
 }
 

@@ -10,6 +10,7 @@ import ./entering
 import ./pens
 import ./people
 import ./reset
+import ./results
 import ./sealing
 import ./setup
 import ./state { database }
@@ -31,6 +32,7 @@ pub fn add(edit router: backend.Router) {
   pens.add_routes(edit router)
   people.add_routes(edit router)
   reset.add_routes(edit router)
+  results.add_routes(edit router)
   sealing.add_routes(edit router)
   setup.add_routes(edit router)
   backend.add_sign_out(edit router, database)

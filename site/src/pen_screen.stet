@@ -5,13 +5,14 @@ import router
 import widgets/dialog
 import ../../src/contests
 import ../../src/pens { Overview }
+import ../../src/results
 import ../../src/sealing
 import ./card_desk { CardDesk }
 import ./contest_layout { ContestLayout }
-import ./cuts_drawing { CutsDrawing }
 import ./judge_desk { JudgeDesk }
 import ./pen_forms { EditPenDialog }
 import ./pen_parts { NextStepButton, PenTitle, StatusBadge }
+import ./pen_results { Results }
 import ./roll_call { RollCall }
 
 view PenScreen(
@@ -21,6 +22,7 @@ view PenScreen(
   live contest = await Server.contests.one(contest_id)
   live overview = await Server.pens.one(contest_id, pen_id)
   live verdict = await Server.sealing.verdict(contest_id, pen_id)
+  live outcome = await Server.results.of_pen(contest_id, pen_id)
   live pen = @overview.heading
 
   <title>"Pen {@pen.number}: {@pen.details.title}"</title>
@@ -35,8 +37,8 @@ view PenScreen(
     }
   </div>
   if not @pen.details.advice.is_blank() { <p class="prose">{@pen.details.advice}</p> }
-  if @pen.status is :closed {
-    if @verdict is some(revealed) { <CutsDrawing official={revealed.official}/> }
+  if @outcome is some(revealed) {
+    <Results results={revealed}/>
   } else {
     if @contest.parts.is_judge {
       <JudgeDesk contest_id={contest_id} pen={@overview} verdict={@verdict}/>

@@ -1,5 +1,6 @@
 // A contest's first screen lists its pens.
 import icons { Icon }
+import ../../share/scoring
 import ../../src/contests { Summary }
 import ../../src/pens { Overview }
 import ./contest_layout { ContestLayout }
@@ -54,6 +55,9 @@ view PenTile(contest: Summary, overview: Overview) {
     }
     <footer class="row">
       <StatusBadge status={pen.status}/>
+      if overview.my_score is some(score) {
+        <p class="score small end"><strong>"{score}"</strong>" / {scoring.full_marks}"</p>
+      }
       if contest.parts.is_organizer {
         <div class="end"><NextStepButton contest_id={contest.id} overview={overview}/></div>
       }
@@ -66,5 +70,7 @@ view MyCard(overview: Overview) {
     <p class="row"><span class="muted">"Your card"</span><Tags placing={card}/></p>
   } else if overview.heading.status is :open {
     <p class="with-icon warning"><Icon name={icons.pencil}/>"Your card isn't in yet"</p>
+  } else if overview.heading.status is :closed {
+    <p class="muted">"You had no card in."</p>
   }
 }

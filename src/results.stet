@@ -1,0 +1,37 @@
+// Everyone's cards and scores in a pen that has closed.
+import server/backend { User }
+import ../share/placing { Placing }
+import ../share/scoring { Official }
+import ./access
+import ./access { Viewer }
+import ./account
+import ./sealing
+import ./sealing { Verdict }
+import ./state { State }
+
+// `placing` is none for someone who didn't hand in a card.
+pub data ScoredCard { key id: Text, name: Text, is_mine: Bool, placing: Placing?, score: Int }
+
+pub data PenResults { verdict: Verdict, cards: List<ScoredCard> }
+
+pub fn points_for(official: Official, card: Placing?) -> Int {
+  if card is some(placing) { official.score(placing) } else { 0 }
+}
+
+// Returns none until the pen has closed, even to the judge.
+pub fn revealed_verdict(db: State, viewer: Viewer, pen_id: Str) -> Verdict? {
+  if access.pen(db, viewer, pen_id).status is not :closed { return none }
+  sealing.visible_verdict(db, viewer, pen_id)
+}
+
+export query of_pen(user: User, db: State, contest_id: Text, pen_id: Text) -> PenResults? {
+  viewer = access.viewer(db, user, contest_id)
+  verdict = try revealed_verdict(db, viewer, pen_id)
+  cards = db.contestants(contest_id).map(((id, _)) => {
+    placing = access.card(db, viewer, pen_id, id)
+    score = points_for(verdict.official, placing)
+    ScoredCard { id, name: account.name_of(db, id), is_mine: id == viewer.user_id, placing, score }
+  })
+
+  PenResults { verdict, cards }
+}
