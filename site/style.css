@@ -112,6 +112,36 @@ progress { width: 100% }
 .bar > span { display: block; height: 100%; background: var(--chart-1) }
 .scores tr:has(.mine) { --row-background: var(--selected) }
 
+/* Standings. */
+.who { display: grid; min-width: 8rem; line-height: 1.3 }
+.rosettes { display: grid; grid-template-columns: repeat(auto-fit, minmax(min(15rem, 100%), 1fr)); gap: .75rem; padding: 0 }
+.rosettes:empty { display: none }
+.rosettes li { display: flex; align-items: center; gap: 1rem; margin: 0; padding: .75rem 1rem; overflow-wrap: anywhere }
+.rosette { position: relative; flex: none; width: 3.75rem; height: 4.9rem; print-color-adjust: exact }
+.rosette.place-1 { --ribbon: #c62f35 }
+.rosette.place-2 { --ribbon: #2a5fb4 }
+.rosette.place-3 { --ribbon: #d9a514 }
+.rosette::before {
+  content: "";
+  position: absolute;
+  inset: 50% 10% 0;
+  background: color-mix(in srgb, var(--ribbon), black 18%);
+  clip-path: polygon(22% 0, 78% 0, 100% 92%, 78% 80%, 62% 100%, 50% 45%, 38% 100%, 22% 80%, 0 92%);
+}
+.rosette > span {
+  position: relative;
+  display: grid;
+  place-items: center;
+  aspect-ratio: 1;
+  border-radius: 50%;
+  background:
+    radial-gradient(circle, #fffaf0 42%, transparent 44%),
+    repeating-conic-gradient(var(--ribbon) 0 10deg, color-mix(in srgb, var(--ribbon), white 22%) 10deg 20deg);
+  color: #2a2205;
+  font-size: .9rem;
+  font-weight: 800;
+}
+
 /* The entry code. */
 .entry-code { display: grid; padding: .4rem 1rem; border: 2px dashed var(--input); border-radius: var(--radius); text-align: center }
 .entry-code small { color: var(--muted-foreground) }

@@ -7,6 +7,7 @@ import ./layout { Shell }
 
 table Section | label: Str    | is_for_organizers: Bool {
   pens        | "Pens"        | false
+  standings   | "Standings"   | false
   contestants | "Contestants" | true
   setup       | "Setup"       | true
 }

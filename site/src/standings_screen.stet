@@ -1,0 +1,152 @@
+// The standings, overall or in one age group, and then by club.
+import fields
+import icons
+import extra/data_table
+import ../../share/age_group { AgeGroup }
+import ../../share/scoring { full_marks }
+import ../../src/standings { ClubLine, Line, Standings }
+import ./contest_layout { ContestLayout }
+import ./layout { Empty }
+import ./pen_results { Name }
+import ./rosettes { Placed, Rosettes, ordinal }
+
+view StandingsScreen(
+  contest_id: Text,
+  edit group: AgeGroup? = none,
+) at "/contests/{contest_id}/standings" in ContestLayout {
+  live so_far = await Server.standings.of_contest(contest_id)
+  live closed_count = @so_far.closed_pen_numbers.size
+  live rows = rows_in(@so_far, @group)
+
+  if @closed_count == 0 {
+    <Empty icon={icons.trophy} title="No standings yet">
+      "They'll appear here when the first pen closes."
+    </Empty>
+    return
+  }
+
+  <div class="row">
+    <hgroup>
+      <h2>"After {@closed_count} of {@so_far.pen_count.with_noun("pen", "pens")}"</h2>
+      <p>
+        if @so_far.contestants.first_where(line => line.is_mine) is some(mine) {
+          "You're {ordinal(mine.place)} overall and {ordinal(mine.place_in_age_group)} among the {mine.age_group.name}s, with {mine.total} of {@closed_count * full_marks} points."
+        } else {
+          "The most that anyone could have is {@closed_count * full_marks} points."
+        }
+      </p>
+    </hgroup>
+    <div class="segmented end" role="group" aria-label="Age group">
+      <button aria-pressed={@group is none} on.click={@group = none}>"All"</button>
+      for choice in AgeGroup.all {
+        <button aria-pressed={@group == choice} on.click={@group = choice}>{choice.label}</button>
+      }
+    </div>
+  </div>
+  <Rosettes
+    placed={@rows.map(row => Placed { place: row.place, name: row.name, total: row.total })}
+  />
+  <ContestantsTable rows={@rows} standings={@so_far}/>
+  if @group is none and not @so_far.clubs.is_empty() { <ClubsTable clubs={@so_far.clubs}/> }
+}
+
+data Row { place: Int, name: Text, club: Text, total: Int, id: Text }
+Row is fields.Fields
+
+fn rows_in(standings: Standings, group: AgeGroup?) -> List<Row> {
+  standings.contestants.filter(line => group is none or group == line.age_group).map(line => Row {
+    place: if group is none { line.place } else { line.place_in_age_group },
+    name: line.name,
+    club: line.club,
+    total: line.total,
+    id: line.id,
+  })
+}
+
+// A pen's column goes by its position among the closed pens, which is its index in `Line.scores`.
+fn columns_for(pen_numbers: [Int]) -> List<data_table.Column> {
+  var columns: List<data_table.Column> = [
+    data_table.column("place", "Place", width: 80),
+    data_table.column("name", "Name", cell_class: "wrap", also_shows: ["club"]),
+    data_table.column("total", "Total"),
+  ]
+
+  for index, number in pen_numbers {
+    columns.push(data_table.column("{index}", "Pen {number}", numeric: true, has_data: false))
+  }
+
+  columns
+}
+
+view ContestantsTable(rows: List<Row>, standings: Standings) {
+  live by_id = Map.of(standings.contestants, line => (line.id, line))
+  live columns = columns_for(standings.closed_pen_numbers)
+  live table = data_table.table(rows, row => row.id, @columns, default_sort: "place")
+
+  <data_table.Table
+    table={@table}
+    label="Standings"
+    cards={false}
+    empty="Nobody has entered in this age group."
+    class="scores standings"
+  >
+    view cell(row, field) {
+      line = @by_id.get(row.id) else return
+      match field {
+        "place" => "{ordinal(row.place)}"
+        "name" => <WhoCell line={line}/>
+        "total" => <strong>"{row.total}"</strong>
+        else => if field.to_int() is some(index) and line.scores.get(index) is some(score) {
+          <PenScore score={score}/>
+        }
+      }
+    }
+  </data_table.Table>
+  if @table.page_count > 1 { <data_table.Footer table={@table}/> }
+}
+
+view WhoCell(line: Line) {
+  <div class="who">
+    <span><Name name={line.name} is_mine={line.is_mine}/></span>
+    <small class="muted">
+      {line.age_group.label} if not line.club.is_empty() { " · {line.club}" }
+    </small>
+  </div>
+}
+
+view PenScore(score: Int?) {
+  if score is some(points) { "{points}" } else { <span class="muted">"No card"</span> }
+}
+
+data ClubRow { place: Int, name: Text, team: Text, total: Int }
+ClubRow is fields.Fields
+
+view ClubsTable(clubs: List<ClubLine>) {
+  live rows = clubs.map(it => ClubRow {
+    place: it.place,
+    name: it.name,
+    team: it.team.join(", "),
+    total: it.total,
+  })
+
+  live columns = [
+    data_table.column("place", "Place", width: 80),
+    data_table.column("name", "Club", cell_class: "wrap"),
+    data_table.column("total", "Total"),
+  ]
+  live table = data_table.table(@rows, row => row.name, @columns, default_sort: "place")
+
+  <hgroup><h2>"Clubs"</h2><p>"Each club's best three totals count."</p></hgroup>
+  <data_table.Table table={@table} label="Clubs" cards={false} class="clubs">
+    view cell(row, field) {
+      match field {
+        "place" => "{ordinal(row.place)}"
+        "name" => <div class="who">
+          <span>{row.name}</span><small class="muted">{row.team}</small>
+        </div>
+        else => <strong>"{row.total}"</strong>
+      }
+    }
+  </data_table.Table>
+  if @table.page_count > 1 { <data_table.Footer table={@table} label="Pages of clubs"/> }
+}

@@ -1,0 +1,12 @@
+// How totals become places.
+
+// Equal totals share a place, and the next place is skipped, as in 1st, 1st, 3rd.
+pub fn place_among(totals: [Int], total: Int) -> Int { 1 + totals.count(other => other > total) }
+
+pub proof fn more_points_always_place_higher(totals: [Int], higher: Int, lower: Int) {
+  claim if totals.has(higher) and higher > lower {
+    place_among(totals, higher) < place_among(totals, lower)
+  }
+}
+
+expect [90, 97, 97, 40].map(total => place_among([90, 97, 97, 40], total)) == [3, 1, 1, 4]

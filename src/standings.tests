@@ -1,0 +1,103 @@
+import test_tabs { BrowserTab, css }
+import server/scenarios { TestClient, becomes_true, kill, start }
+import ../share/scoring { Cuts, placed }
+import ./cards { give_card }
+import ./closing { close_pen }
+import ./contestants { id_of }
+import ./entering { Show, new_show }
+import ./main { play }
+import ./pens { opened_pen }
+import ./sealing { Verdict, seal_pen }
+import ./setup { appointed_judge }
+
+// Pens 1 and 3 have closed, and pen 2 is still open, with a perfect card from Ann. Returns Ann, and
+// pen 2's id.
+//
+//                         pen 1: 3-1-4-2, cuts 2 6 3    pen 3: 1-2-3-4, cuts 4 1 1    total
+//     ann  junior  Tyne   1-2-3-4  34                   1-2-3-4  50                   84
+//     bo   senior  Wear   3-1-4-2  50                   2-1-3-4  46                   96
+//     cy   senior  Tyne   3-1-2-4  47                   1-2-4-3  49                   96
+//     dee  junior  Tyne   3-4-1-2  44                   no card                       44
+//     ed   junior  TYNE   1-3-4-2  48                   2-1-3-4  46                   94
+//     flo  senior         no card                       no card                        0
+pub fn play_two_pens(show: Show) -> (TestClient, Text) {
+  judge = appointed_judge(show)
+  (first, second, third) = (opened_pen(show), opened_pen(show), opened_pen(show))
+  seal_pen(show, judge, first)
+  seal_pen(show, judge, second)
+  official = Official { placing: placed(1234), cuts: Cuts { top: 4, middle: 1, bottom: 1 } }
+  seal_pen(show, judge, third, Verdict { official, reasons: "" })
+
+  ann = show.contestant("ann", :junior, "Tyne")
+  give_card(show, ann, second, 3142)
+  give_card(show, show.contestant("dee", :junior, "Tyne"), first, 3412)
+  _ = show.contestant("flo", :senior)
+  for (contestant, first_card, third_card) in [
+    (copy ann, 1234, 1234),
+    (show.contestant("cy", :senior, "Tyne"), 3124, 1243),
+    (show.contestant("bo", :senior, "Wear"), 3142, 2134),
+    (show.contestant("ed", :junior, " TYNE"), 1342, 2134),
+  ] {
+    give_card(show, contestant, first, first_card)
+    give_card(show, contestant, third, third_card)
+  }
+
+  close_pen(show, third)
+  close_pen(show, first)
+  (ann, second)
+}
+
+fn column(tab: BrowserTab, position: Int) -> List<Text> {
+  tab.texts(css(".standings tbody tr > :nth-child({position})"))
+}
+
+test "the standings add up the closed pens, and ties share a place" with scenarios, test_tabs {
+  play(() => {
+    show = new_show()
+    (ann, _) = play_two_pens(show)
+    kill()
+    start([])
+    tab = ann.open_tab("/contests/{show.id}/standings")
+    expect tab.is_visible("After 2 of 3 pens")
+    expect tab.is_visible("You're 4th overall and 2nd among the juniors, with 84 of 100 points.")
+    expect tab.texts(css(".standings thead th")) == ["Place", "Name", "Total", "Pen 1", "Pen 3"]
+    expect tab.texts(css(".standings .who > span")) == ["bo", "cy", "ed", "ann You", "dee", "flo"]
+    expect column(tab, 1) == ["1st", "1st", "3rd", "4th", "5th", "6th"]
+    expect column(tab, 3) == ["96", "96", "94", "84", "44", "0"]
+    expect column(tab, 4) == ["50", "47", "48", "34", "44", "No card"]
+    expect column(tab, 5) == ["46", "49", "46", "50", "No card", "No card"]
+    expect tab.texts(css(".rosette")) == ["1st", "3rd"]
+    expect tab.texts(css(".rosettes h3")) == ["bo, cy", "ed"]
+    expect tab.texts(css(".rosettes p")) == ["96 points each", "94 points"]
+
+    expect tab.texts(css(".clubs .who > *")) == ["Tyne", "cy, ed, ann", "Wear", "bo"]
+    expect tab.texts(css(".clubs tbody tr > :first-child")) == ["1st", "2nd"]
+    expect tab.texts(css(".clubs strong")) == ["274", "96"]
+
+    tab.click("Junior")
+    expect tab.texts(css(".standings .who > span")) == ["ed", "ann You", "dee"]
+    expect column(tab, 1) == ["1st", "2nd", "3rd"]
+    tab.click("Senior")
+    expect tab.texts(css(".rosettes h3")) == ["bo, cy"]  // There's no rosette for 0 points.
+    tab.click("Intermediate")
+    expect tab.is_visible("Nobody has entered in this age group.")
+  })
+}
+
+test "the standings follow a closing and a withdrawal" with scenarios, test_tabs {
+  play(() => {
+    show = new_show()
+    tab = show.organizer.open_tab("/contests/{show.id}/standings")
+    expect tab.is_visible("No standings yet")
+
+    (_, open_pen_id) = play_two_pens(show)
+    close_pen(show, open_pen_id)
+    expect becomes_true(2s, () => column(tab, 3) == ["134", "96", "96", "94", "44", "0"])
+
+    ann_id = id_of(show.organizer, "ann")
+    show.organizer.send(Server.contestants.set_withdrawn(show.id, ann_id, true))
+    expect becomes_true(2s, () => column(tab, 3) == ["96", "96", "94", "44", "0"])
+    show.organizer.send(Server.contestants.set_withdrawn(show.id, ann_id, false))
+    expect becomes_true(2s, () => column(tab, 3).first() == "134")
+  })
+}
