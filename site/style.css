@@ -13,9 +13,10 @@
 }
 
 .brand { font-family: var(--font-heading) }
-.brand svg { color: var(--primary-text) }
 .contest-panel { --gap: 1.25rem }
 .setup { --column-width: 20rem; align-items: start }
+.labeled { display: grid; gap: .4rem }
+.labeled input { width: 100% }
 .short-form { max-width: 28rem }
 
 /* A line of small facts, each with its icon. */
@@ -38,7 +39,7 @@
 .tile h2 a::after { content: ""; position: absolute; inset: 0 }
 .tile button { position: relative }
 .tile.is-open { border-color: var(--ring); box-shadow: inset 0 0 0 1px var(--ring) }
-.tile > footer { margin-top: auto; padding-top: .5rem }
+.tile > .row:last-child { margin-top: auto; padding-top: .5rem }
 
 /* Pens. */
 .pen-title { display: flex; align-items: center; gap: .75rem; min-width: 0; overflow-wrap: anywhere }
@@ -76,7 +77,7 @@ progress { width: 100% }
 
 /* The names of the positions stay still, beside the rows that move. */
 .ranker { display: grid; grid-template-columns: auto minmax(0, 1fr); gap: .75rem }
-.ranker > ol { display: grid; align-items: center; margin: 0; padding: 0; list-style: none; color: var(--muted-foreground); font-weight: 600 }
+.ranker > ol { display: grid; gap: .5rem; align-items: center; margin: 0; padding: 0; list-style: none; color: var(--muted-foreground); font-weight: 600 }
 .ranker > ol > li { margin: 0 }
 .ranked { display: flex; flex: 1; align-items: center; gap: .5rem }
 .ranked .tag { font-size: 1.5rem }
@@ -110,6 +111,7 @@ progress { width: 100% }
 .agreement li { display: contents }
 .bar { height: .65rem; border-radius: 1rem; background: var(--accent); overflow: hidden }
 .bar > span { display: block; height: 100%; background: var(--chart-1) }
+.mine { margin-inline-start: .25rem }
 .scores tr:has(.mine) { --row-background: var(--selected) }
 
 /* Standings. */
@@ -148,6 +150,18 @@ progress { width: 100% }
 .entry-code strong { font: 700 1.35rem/1.2 ui-monospace, monospace; letter-spacing: .06em }
 .code-form { max-width: 28rem }
 .code-form input { font-family: ui-monospace, monospace; text-transform: uppercase }
+
+@media screen and (max-width: 40rem) {
+  /* At the ringside, a pen's card should fit on the screen without scrolling. */
+  main:has(.pen-bar) > :is(header, [role=tablist]) { display: none }
+  .pen-bar .pen-title { flex: 1 1 10rem }
+
+  /* Each pen's scores are on its own screen, and here they'd be cut off. */
+  .standings tr > :nth-child(n + 4) { display: none }
+  .rosettes { grid-template-columns: repeat(auto-fit, minmax(0, 1fr)); gap: .5rem }
+  .rosettes li { flex-direction: column; gap: .25rem; padding-inline: .4rem; text-align: center }
+  .entry-code { display: flex; align-items: center; gap: .75rem }
+}
 
 /* Signing in. */
 .sign-in { width: 100%; max-width: 24rem; margin-inline: auto }

@@ -36,7 +36,7 @@ test "a contestant hands in a card, and then changes it" with scenarios, test_ta
     tab.click("Hand in 2-1-4-3")
     expect saved_card(show, ann, pen_id) == placed(2143)
     tab.click("All pens")
-    expect tab.texts(css(".pens .tag")) == ["2", "1", "4", "3"]
+    expect tab.is_visible("Your card is in") and tab.count(css(".tag")) == 0
   })
 }
 

@@ -1,4 +1,5 @@
 // Everyone's cards and scores in a pen that has closed.
+import unicode
 import server/backend { User }
 import ../share/placing { Placing }
 import ../share/scoring { Official }
@@ -33,5 +34,5 @@ export query of_pen(user: User, db: State, contest_id: Text, pen_id: Text) -> Pe
     ScoredCard { id, name: account.name_of(db, id), is_mine: id == viewer.user_id, placing, score }
   })
 
-  PenResults { verdict, cards }
+  PenResults { verdict, cards: cards.sorted_by(card => unicode.name_key(card.name)) }
 }

@@ -51,12 +51,17 @@ test "as the pen closes, a contestant sees each deduction explained" with scenar
 
     // The tags are drawn at 26, 117, 267 and 374, and each arc joins its own two.
     expect tab.texts(css(".cuts .reversal")) == ["−2", "−11", "−3"]
-    expect tab.attribute(css(".reversal:nth-of-type(1) path"), "d") == "M26 -28Q71 -72 117 -28"
-    expect tab.attribute(css(".reversal:nth-of-type(2) path"), "d") == "M26 -28Q200 -184 374 -28"
-    expect tab.attribute(css(".reversal:nth-of-type(3) path"), "d") == "M267 -28Q320 -72 374 -28"
+    expect tab.attribute(css(".reversal:nth-of-type(1) path"), "d")
+      == "M26 -28C26 -60 117 -60 117 -28"
+    expect tab.attribute(css(".reversal:nth-of-type(2) path"), "d")
+      == "M26 -28C26 -132 374 -132 374 -28"
+    expect tab.attribute(css(".reversal:nth-of-type(3) path"), "d")
+      == "M267 -28C267 -60 374 -60 374 -28"
 
+    _ = opened_pen(show, "Rams")
     tab.visit("/contests/{show.id}")
-    expect tab.is_visible("34 / 50")
+    expect tab.texts(css(".pens h2")) == ["Rams", "Texel ewes"]
+    expect tab.is_visible("34 / 50") and tab.texts(css(".pens .tag")) == ["1", "2", "3", "4"]
   })
 }
 

@@ -17,7 +17,7 @@ expect [0, 1, 2, 3].map(at => x_of(Cuts { top: 1, middle: 7, bottom: 1 }, Positi
   == [26, 106, 294, 374]
 
 // How far an arc rises above the tags. One that spans more cuts clears those that span fewer.
-fn rise_of(pair: Pair) -> Int { 28 * pair.cuts.size - 6 }
+fn rise_of(pair: Pair) -> Int { 27 * pair.cuts.size - 3 }
 
 pub view CutsDrawing(official: Official, reversals: List<Pair> = []) {
   live cuts = official.cuts
@@ -52,9 +52,11 @@ view Arc(official: Official, pair: Pair) {
   right = x_of(official.cuts, official.placing.position_of(pair.worse))
   (middle, rise) = ((left + right) / 2, rise_of(pair))
 
-  // A quadratic curve gets halfway to its control point.
+  // The curve gets three quarters of the way to its control points.
+  control = arc_foot - rise * 4 / 3
+
   <g class="reversal">
-    <path d="M{left} {arc_foot}Q{middle} {arc_foot - 2 * rise} {right} {arc_foot}"/>
+    <path d="M{left} {arc_foot}C{left} {control} {right} {control} {right} {arc_foot}"/>
     <rect x={middle - 19} y={arc_foot - rise - 10} width="38" height="20" rx="10"/>
     <text x={middle} y={arc_foot - rise}>"−{pair.cost}"</text>
   </g>

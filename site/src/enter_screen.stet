@@ -17,6 +17,7 @@ pub view CodeForm() {
   }
 
   <form class="card code-form" on.submit={find_contest(form)}>
+    <h2>"Enter a contest"</h2>
     <Field
       label="Entry code"
       name="code"
@@ -67,7 +68,7 @@ view EntryForm(code: Str, clubs: List<Text>) {
         </label>
       }
     </fieldset>
-    <div>
+    <div class="labeled">
       <label for="club">"Your club or school, if you have one"</label>
       <combobox.Combobox
         id="club"

@@ -25,7 +25,9 @@ pub view StatusBadge(status: pens.Status) {
 // What a pen is waiting for, as its organizer and its judge see it.
 pub view Progress(overview: Overview) {
   <p class="facts">
-    if overview.is_sealed {
+    if overview.heading.status is :closed {
+      <span><Icon name={icons.eye}/>"Order revealed"</span>
+    } else if overview.is_sealed {
       <span><Icon name={icons.lock}/>"Order sealed"</span>
     } else {
       <span class="warning"><Icon name={icons.lock_open}/>"Not sealed yet"</span>

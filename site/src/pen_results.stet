@@ -35,10 +35,14 @@ pub view Results(results: PenResults) {
         </div>
       }
       <Agreement official={@official} cards={results.cards.filter_map(card => card.placing)}/>
+      <div class="card stack">
+        <hgroup>
+          <h3>"Everyone's cards"</h3><p>"Choose a card to see where its points went."</p>
+        </hgroup>
+        <CardsTable official={@official} cards={results.cards}/>
+      </div>
     </div>
   </div>
-  <h3>"Everyone's cards"</h3>
-  <CardsTable official={@official} cards={results.cards}/>
 }
 
 // Shows which pairs caught people out.
@@ -71,7 +75,7 @@ view CardsTable(official: Official, cards: List<ScoredCard>) {
     data_table.column("card", "Card", has_data: false),
     data_table.column("score", "Score"),
   ]
-  live table = data_table.table(@rows, row => row.id, @columns, default_sort: "-score,name")
+  live table = data_table.table(@rows, row => row.id, @columns, default_sort: "-score")
 
   <data_table.Table
     table={@table}
@@ -112,6 +116,7 @@ view CardsTable(official: Official, cards: List<ScoredCard>) {
 }
 
 pub view Name(name: Str, is_mine: Bool) {
-  {name}
-  if is_mine { " " <span class="badge primary mine">"You"</span> }
+  <span>
+    {name} if is_mine { " " <span class="badge success mine">"You"</span> }
+  </span>
 }

@@ -12,6 +12,10 @@ import ./ranker { Tags }
 view PensScreen(contest_id: Text) at "/contests/{contest_id}" in ContestLayout {
   live contest = await Server.contests.one(contest_id)
   live listed = await Server.pens.list(contest_id)
+
+  // A contestant at the ringside wants the open pens first.
+  live in_order =
+    @listed.sorted_by(it => @contest.parts.is_contestant and it.heading.status is not :open)
   var is_adding = false
 
   if @contest.parts.is_organizer {
@@ -32,7 +36,7 @@ view PensScreen(contest_id: Text) at "/contests/{contest_id}" in ContestLayout {
     </Empty>
   }
   <ul class="pens tiles">
-    for overview in @listed key overview.heading.id {
+    for overview in @in_order key overview.heading.id {
       <PenTile contest={@contest} overview={overview}/>
     }
   </ul>
@@ -53,7 +57,7 @@ view PenTile(contest: Summary, overview: Overview) {
     } else {
       <Progress overview={overview}/>
     }
-    <footer class="row">
+    <div class="row">
       <StatusBadge status={pen.status}/>
       if overview.my_score is some(score) {
         <p class="score small end"><strong>"{score}"</strong>" / {scoring.full_marks}"</p>
@@ -61,16 +65,23 @@ view PenTile(contest: Summary, overview: Overview) {
       if contest.parts.is_organizer {
         <div class="end"><NextStepButton contest_id={contest.id} overview={overview}/></div>
       }
-    </footer>
+    </div>
   </li>
 }
 
+// An open pen's card is left off the list, where a neighbor might glimpse it.
 view MyCard(overview: Overview) {
-  if overview.my_card is some(card) {
-    <p class="row"><span class="muted">"Your card"</span><Tags placing={card}/></p>
-  } else if overview.heading.status is :open {
-    <p class="with-icon warning"><Icon name={icons.pencil}/>"Your card isn't in yet"</p>
-  } else if overview.heading.status is :closed {
-    <p class="muted">"You had no card in."</p>
+  match (overview.heading.status, overview.my_card) {
+    (:waiting, _) => {}
+    (:open, none) => <p class="with-icon warning">
+      <Icon name={icons.pencil}/>"Your card isn't in yet"
+    </p>
+    (:open, some(_)) => <p class="with-icon success">
+      <Icon name={icons.circle_check}/>"Your card is in"
+    </p>
+    (:closed, none) => <p class="muted">"You had no card in."</p>
+    (:closed, some(card)) => <p class="row">
+      <span class="muted">"Your card"</span><Tags placing={card}/>
+    </p>
   }
 }

@@ -7,7 +7,7 @@ import ./pen_parts { Progress }
 pub view RollCall(contest_id: Str, pen: Overview) {
   live missing = Server.cards.still_to_come(contest_id, pen.heading.id)
 
-  <div class="card stack roll-call">
+  <div class="card stack">
     <h3>"Cards"</h3>
     <Progress overview={pen}/>
     if pen.heading.status is :waiting {
@@ -17,6 +17,9 @@ pub view RollCall(contest_id: Str, pen: Overview) {
       <ul class="row stragglers">
         for straggler in by_name(stragglers) { <li class="badge">{straggler.name}</li> }
       </ul>
+    }
+    if pen.heading.status is :open and not pen.is_sealed {
+      <p class="muted">"You can close this pen once the judge has sealed its order."</p>
     }
   </div>
 }

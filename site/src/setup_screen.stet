@@ -64,11 +64,12 @@ view JudgeForm(contest: Summary, everyone: List<people.Person>) {
         "Nobody has been appointed. No pen can close until a judge has sealed its order."
       }
     </p>
-    <div>
+    <div class="labeled">
       <label for="judge">"Choose a judge"</label>
       <combobox.SearchableSelect
         id="judge"
         name="judge_id"
+        placeholder="Type a name or an email address"
         options={@options}
         on.search={@search = value}
         required

@@ -107,7 +107,7 @@ view ContestantsTable(rows: List<Row>, standings: Standings) {
 
 view WhoCell(line: Line) {
   <div class="who">
-    <span><Name name={line.name} is_mine={line.is_mine}/></span>
+    <Name name={line.name} is_mine={line.is_mine}/>
     <small class="muted">
       {line.age_group.label} if not line.club.is_empty() { " · {line.club}" }
     </small>
