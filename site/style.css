@@ -163,7 +163,16 @@ progress { width: 100% }
   .entry-code { display: flex; align-items: center; gap: .75rem }
 }
 
+.descriptions li { flex-wrap: nowrap }
+.descriptions .tag { flex: none }
+
 /* Signing in. */
+.welcome { display: grid; grid-template-columns: repeat(auto-fit, minmax(min(22rem, 100%), 1fr)); align-items: center; min-height: 100dvh }
+.welcome > .sign-in { width: calc(100% - 2rem); margin-block: 1.5rem }
+.pitch { align-self: stretch; align-content: center; justify-content: center; padding: clamp(1.5rem, 6vw, 5rem); background: #1f4a29; color: #f4f1e4 }
+.pitch h1 { color: inherit; font-size: clamp(2rem, 4.5vw, 3.5rem); line-height: 1.05 }
+.pitch p { max-width: 30rem; font-size: 1.15rem }
+.pitch a { display: inline-flex; align-items: center; gap: .4rem; color: var(--tag); font-weight: 600 }
 .sign-in { width: 100%; max-width: 24rem; margin-inline: auto }
 .signed-out { visibility: hidden }
 .sign-in-again { width: 26rem; border: 0; background: none; box-shadow: none }

@@ -38,6 +38,7 @@ pub view Shell(children: view()) in Layout {
         <a href="/" aria-current={if @section == "contests" { "page" }}>
           <Icon name={icons.clipboard_list}/>"Contests"
         </a>
+        <a href="/practice"><Icon name={icons.graduation_cap}/>"Practice"</a>
         if @is_organizer {
           <a href="/people" aria-current={if @section == "people" { "page" }}>
             <Icon name={icons.users}/>"People"
