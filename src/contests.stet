@@ -23,7 +23,7 @@ pub fn details_of(contest: Contest) -> Details {
   Details { title: contest.title, venue: contest.venue, date: contest.date }
 }
 
-fn summary(db: State, viewer: Viewer) -> Summary {
+pub fn summary(db: State, viewer: Viewer) -> Summary {
   Summary {
     id: viewer.contest_id,
     details: details_of(viewer.contest),

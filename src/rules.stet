@@ -119,6 +119,20 @@ pub State is saved_state.Stored {
     kept_final =
       tx.keeps_rule("a closed pen, its order and its cards never change", closed_is_final)
     proved require kept_final
+
+    nothing_is_stranded = contests.all_changes(before.contests, (id, _, contest) => {
+      contest is not none or pens.count_under(id) == 0
+    })
+
+    entries_stay = entries.all_changes(
+      before.entries,
+      (key, _, entry) => entry is not none or not contests.has(key.0),
+    )
+    kept_whole = tx.keeps_rule(
+      "a contest outlasts its pens, and an entry lasts as long as its contest",
+      nothing_is_stranded and entries_stay,
+    )
+    proved require kept_whole
   }
 }
 

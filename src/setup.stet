@@ -1,9 +1,9 @@
 // What an organizer can change about a contest once it exists.
-import calls { Edit }
-import server/backend { After, Staff, Tx }
+import calls { Edit, Seen }
+import server/backend { After, Staff, Tx, User }
 import ./access
 import ./contests
-import ./contests { Details }
+import ./contests { Details, Summary }
 import ./entry_code
 import ./state { Contest, State }
 
@@ -38,6 +38,21 @@ export mutation appoint_judge(
   }
 
   db.contests.put(contest_id, Contest { ..contest, judge_id })
+}
+
+// This is for a contest that was made by mistake. A closed pen can't be removed, so nor can
+// results.
+export mutation delete(user: User, edit db: State, edit tx: Tx, seen: Seen<Summary>) {
+  id = seen.value.id
+  _ = access.contest_to_run(db, tx, id)
+  if db.pens.count_under(id) > 0 {
+    fail calls.invalid("A contest that has pens can't be deleted.")
+  }
+
+  seen.check_unchanged(contests.summary(db, access.viewer(db, user, id)))
+  db.contests.remove(id)
+  _ = db.entries.remove_range(:under(id))
+  _ = db.sealers.remove_range(:under(id))
 }
 
 // For a code that has reached the wrong people. Those who have entered stay in.

@@ -4,6 +4,7 @@ import ./account { joined }
 import ./contestants { id_of }
 import ./entering { Show, junior, new_show }
 import ./main { play }
+import ./pens { added_pen, as_seen }
 
 // Returns a new member, who has been appointed as the contest's judge.
 pub fn appointed_judge(show: Show, name: Str = "jude") -> TestClient {
@@ -60,5 +61,23 @@ test "the organizer renames a contest and replaces its code" with scenarios, tes
     expect bo.send(Server.entering.enter(show.code, junior())) fails e and e.kind is :invalid
     new_code = copy tab.texts(css(".entry-code strong"))[0]
     expect bo.send(Server.entering.enter(new_code, junior())) == show.id
+  })
+}
+
+test "a contest can only be deleted while it has no pens" with scenarios, test_tabs {
+  play(() => {
+    (show, other) = (new_show(), new_show("Winter Fair"))
+    (ann, _, pen_id) = (show.contestant("ann"), other.contestant("bo"), added_pen(show))
+    delete_it = Server.setup.delete(Seen.of(show.organizer.send(Server.contests.one(show.id))))
+    expect show.organizer.send(delete_it) fails e
+      and e.message == "A contest that has pens can't be deleted."
+
+    show.organizer.send(Server.pens.remove(show.id, as_seen(show, pen_id)))
+    expect ann.send(delete_it) fails e and e.kind is :forbidden
+    tab = show.organizer.open_tab("/contests/{show.id}/setup")
+    tab.click("Delete the contest")
+    tab.click("Delete it")
+    expect tab.texts(css(".contests h2")) == ["Winter Fair"]
+    expect scenarios.stored_rows("entries").size == 1
   })
 }

@@ -38,6 +38,7 @@ fn put_card(edit db: State, user_id: Str, pen_id: Str, order: Int = 4321) {
 fn is_allowed(user_id: Str, make_edit: fn(edit State)) -> Bool {
   var before = State {}
   before.contests.insert("show", spring_show())
+  before.contests.insert("empty", Contest { ..spring_show(), entry_code: "another" })
   before.entries.insert(("show", "ann"), junior())
   before.entries.insert(("show", "promoted"), junior())
   for status in PenStatus.all { before.pens.insert(("show", status.name), pen(status)) }
@@ -62,7 +63,9 @@ test "only an organizer can set someone else's name" {
 test "only an organizer sets up a contest" {
   user_id = each("ann", "olga", "promoted")
   expect is_allowed(user_id, db => db.contests.put("fair", spring_show())) == (user_id != "ann")
-  expect is_allowed(user_id, db => db.contests.remove("show")) == (user_id == "olga")
+  renamed = Contest { ..spring_show(), title: "Fair" }
+  expect is_allowed(user_id, db => db.contests.put("show", renamed)) == (user_id == "olga")
+  expect is_allowed(user_id, db => db.contests.remove("empty")) == (user_id != "ann")
 }
 
 test "a contestant makes their own entry" {
@@ -131,4 +134,9 @@ test "a closed pen and its order never change" {
   expect not is_allowed("olga", db => db.pens.put(("show", "closed"), pen(:open)))
   expect not is_allowed("olga", db => db.pens.remove(("show", "closed")))
   expect not is_allowed("jude", db => seal_pen(edit db, "jude", "closed"))
+}
+
+test "a contest outlasts its pens, and an entry lasts as long as its contest" {
+  expect not is_allowed("olga", db => db.contests.remove("show"))
+  expect not is_allowed("olga", db => db.entries.remove(("show", "ann")))
 }

@@ -1,10 +1,13 @@
 // Where an organizer appoints the judge, and changes a contest's details or its entry code.
+import calls
 import editing { Draft }
+import router
 import text_search
 import widgets/combobox
 import widgets/dialog
 import widgets/toasts
 import ../../src/contests { Summary }
+import ../../src/pens
 import ../../src/people
 import ../../src/setup
 import ./contest_forms { ContestFields }
@@ -13,9 +16,13 @@ import ./contest_layout { ContestLayout }
 view SetupScreen(contest_id: Text) at "/contests/{contest_id}/setup" in ContestLayout {
   live contest = await Server.contests.one(contest_id)
   live everyone = await Server.people.list()
+  live listed = await Server.pens.list(contest_id)
 
   <div class="columns setup">
-    <DetailsForm key={@contest.id} contest={@contest}/>
+    <div class="stack">
+      <DetailsForm key={@contest.id} contest={@contest}/>
+      if @listed.is_empty() { <DeleteCard contest={@contest}/> }
+    </div>
     <div class="stack">
       <JudgeForm key={@contest.id} contest={@contest} everyone={@everyone}/>
       <CodeCard contest={@contest}/>
@@ -96,6 +103,33 @@ view CodeCard(contest: Summary) {
         }
       >
         "Replace the code"
+      </button>
+    </div>
+  </div>
+}
+
+view DeleteCard(contest: Summary) {
+  live decision = calls.deciding_on(contest)
+
+  <div class="card stack">
+    <h2>"Made by mistake?"</h2>
+    <p>"A contest can be deleted while it has no pens."</p>
+    <div class="row">
+      <button
+        on.click={
+          detail = "Its {contest.contestant_count.with_noun("entry", "entries")} will go too."
+          if await dialog.confirm(
+            "Delete {contest.details.title}?",
+            detail: detail,
+            accept: "Delete it",
+            is_destructive: true,
+          ) {
+            await Server.setup.delete(@decision.seen)
+            router.replace("/")
+          }
+        }
+      >
+        "Delete the contest"
       </button>
     </div>
   </div>
