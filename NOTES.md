@@ -39,7 +39,7 @@ The brief is silent on these. Each has the answer that the app gives today.
 | A member | The name, place and date of a contest whose entry code they have, and its clubs' names | Enter that contest |
 | A contestant | Their contest's pens, their own cards, every closed pen's results, and the standings | Hand in a card, and change it while the pen is open |
 | A contest's judge | Its pens, the orders that they sealed, results and standings | Seal an order, and correct it until the pen closes |
-| An organizer | Every contest, its entry code, who has handed in a card, results, standings and everyone's email address | Set up contests and pens, appoint a judge, open and close pens, correct or withdraw an entry, and invite or disable members |
+| An organizer | Every contest, its entry code, who has handed in a card, results, standings and everyone's email address | Set up contests and pens, appoint a judge, open and close pens, download the standings, correct or withdraw an entry, and invite or disable members |
 | An admin | What an organizer sees | What an organizer does, and give out roles |
 
 ## Other rules

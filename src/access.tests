@@ -73,6 +73,7 @@ fn set_up_users(name: Str) -> Customer {
       "/_calls/contests/create",
       "/_calls/contestants/*",
       "/_calls/setup/*",
+      "/contests/:id/standings.csv",
       "/_calls/cards/still_to_come",
       "/_calls/pens/* except /_calls/pens/list /_calls/pens/one",
     ],

@@ -1,6 +1,7 @@
 // The server's routes.
 import server/backend
 import server/http
+import server/verbs { Verbs }
 import ./account
 import ./account_mail
 import ./cards
@@ -14,6 +15,7 @@ import ./results
 import ./sealing
 import ./setup
 import ./standings
+import ./standings_sheet
 import ./state { database }
 
 // To keep one user from filling the server, add `calls_per_tenant` (`stet doc OVERLOAD`).
@@ -37,6 +39,7 @@ pub fn add(edit router: backend.Router) {
   sealing.add_routes(edit router)
   setup.add_routes(edit router)
   standings.add_routes(edit router)
+  router.read("GET /contests/:id/standings.csv", standings_sheet.download)
   backend.add_sign_out(edit router, database)
   router.background(() => account_mail.send_codes(database))
   router.background(() => account_mail.send_links(database))

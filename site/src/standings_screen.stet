@@ -1,9 +1,10 @@
 // The standings, overall or in one age group, and then by club.
 import fields
-import icons
+import icons { Icon }
 import extra/data_table
 import ../../share/age_group { AgeGroup }
 import ../../share/scoring { full_marks }
+import ../../src/contests
 import ../../src/standings { ClubLine, Line, Standings }
 import ./contest_layout { ContestLayout }
 import ./layout { Empty }
@@ -14,6 +15,7 @@ view StandingsScreen(
   contest_id: Text,
   edit group: AgeGroup? = none,
 ) at "/contests/{contest_id}/standings" in ContestLayout {
+  live contest = await Server.contests.one(contest_id)
   live so_far = await Server.standings.of_contest(contest_id)
   live closed_count = @so_far.closed_pen_numbers.size
   live rows = rows_in(@so_far, @group)
@@ -48,6 +50,13 @@ view StandingsScreen(
   />
   <ContestantsTable rows={@rows} standings={@so_far}/>
   if @group is none and not @so_far.clubs.is_empty() { <ClubsTable clubs={@so_far.clubs}/> }
+  if @contest.parts.is_organizer {
+    <div class="row">
+      <a class="button" href="/contests/{contest_id}/standings.csv" download>
+        <Icon name={icons.download}/>"Download as a spreadsheet"
+      </a>
+    </div>
+  }
 }
 
 data Row { place: Int, name: Text, club: Text, total: Int, id: Text }

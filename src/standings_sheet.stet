@@ -1,0 +1,49 @@
+// The standings as a spreadsheet, for certificates and the club's records.
+import csv
+import error
+import server/backend { User }
+import server/http
+import server/sheets
+import ./access
+import ./standings
+import ./standings { Line, Standings }
+import ./state { database, State }
+
+pub fn download(user: User, id: Str, request: http.Request) -> http.Response {
+  database.read(request, db => {
+    // This is an ordinary link and not a call from the page, so a refusal has to become a status.
+    so_far = for_organizer(db, user, id) catch refusal {
+      if refusal.kind is :not_found { fail error.not_found() }
+      fail error.forbidden("only the contest's organizers can download its standings")
+    }
+
+    sheets.download("standings.csv", sheet_of(so_far))
+  })
+}
+
+fn for_organizer(db: State, user: User, contest_id: Str) -> Standings {
+  viewer = access.viewer(db, user, contest_id)
+  viewer.check_is_organizer()
+  standings.work_out(db, viewer)
+}
+
+fn sheet_of(so_far: Standings) -> csv.Writer {
+  var sheet = csv.Writer.for_people(',', [:general, :words, :words, :general, :words])
+  headings: List<Text> = ["Place", "Name", "Age group", "Place in age group", "Club", "Total"]
+  sheet.write_row(headings + so_far.closed_pen_numbers.map(number => "Pen {number}"))
+  for line in so_far.contestants { sheet.write_row(cells_of(line)) }
+  sheet
+}
+
+// A missing card is left blank, so that it can be told from one that scored 0.
+fn cells_of(line: Line) -> List<Text> {
+  cells: List<Text> = [
+    "{line.place}",
+    line.name,
+    line.age_group.label,
+    "{line.place_in_age_group}",
+    line.club,
+    "{line.total}",
+  ]
+  cells + line.scores.map(score => if score is some(points) { "{points}" } else { "" })
+}
