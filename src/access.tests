@@ -49,7 +49,7 @@ fn set_up_users(name: Str) -> Customer {
   close_pen(show, closed_id)
   Customer {
     people: [judge, user],
-    staff: [copy admin, copy clerk],  // They may see every user's data.
+    staff: [copy admin, copy clerk],  // Organizers may see every contest.
     staff_only: [
       "/_calls/people/*",
       "/_calls/contests/create",
