@@ -100,11 +100,12 @@ progress { width: 100% }
 
 /* A score, and where its points went. */
 .results { --column-width: 20rem; align-items: start }
-.score-line { display: flex; align-items: end; justify-content: space-between; gap: 1rem }
+.score-line { display: flex; flex-wrap: wrap; align-items: end; justify-content: space-between; gap: 1rem }
 .score-line .tags { margin-top: .35rem }
 .score { color: var(--muted-foreground); white-space: nowrap }
 .score strong { color: var(--foreground); font: 700 3.25rem/1 var(--font-heading) }
 .score.small strong { font-size: 1.75rem }
+.deductions small { white-space: normal }
 .sum { font-weight: 600; text-align: end }
 .reasons { font-family: var(--font-heading); font-size: 1.1rem; font-style: italic }
 .agreement { display: grid; grid-template-columns: auto 1fr auto; align-items: center; gap: .6rem .8rem; padding: 0 }
@@ -154,10 +155,15 @@ progress { width: 100% }
 @media screen and (max-width: 40rem) {
   /* At the ringside, a pen's card should fit on the screen without scrolling. */
   main:has(.pen-bar) > :is(header, [role=tablist]) { display: none }
+  .contest-panel:has(.pen-bar) { margin-top: 0; padding-top: 0 }
   .pen-bar .pen-title { flex: 1 1 10rem }
 
   /* Each pen's scores are on its own screen, and here they'd be cut off. */
   .standings tr > :nth-child(n + 4) { display: none }
+  :is(.scores, .clubs) :is(th, td) { min-width: 0; padding-inline: .35rem }
+  .scores .tags { font-size: .85rem }
+  .score-line .tags { font-size: 1.45rem }
+  .score strong { font-size: 2.6rem }
   .rosettes { grid-template-columns: repeat(auto-fit, minmax(0, 1fr)); gap: .5rem }
   .rosettes li { flex-direction: column; gap: .25rem; padding-inline: .4rem; text-align: center }
   .entry-code { display: flex; align-items: center; gap: .75rem }

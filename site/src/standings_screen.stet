@@ -75,7 +75,7 @@ fn rows_in(standings: Standings, group: AgeGroup?) -> List<Row> {
 // A pen's column goes by its position among the closed pens, which is its index in `Line.scores`.
 fn columns_for(pen_numbers: [Int]) -> List<data_table.Column> {
   var columns: List<data_table.Column> = [
-    data_table.column("place", "Place", width: 80),
+    data_table.column("place", "Place", width: 64),
     data_table.column("name", "Name", cell_class: "wrap", also_shows: ["club"]),
     data_table.column("total", "Total"),
   ]
@@ -139,7 +139,7 @@ view ClubsTable(clubs: List<ClubLine>) {
   })
 
   live columns = [
-    data_table.column("place", "Place", width: 80),
+    data_table.column("place", "Place", width: 64),
     data_table.column("name", "Club", cell_class: "wrap"),
     data_table.column("total", "Total"),
   ]

@@ -7,7 +7,7 @@ import ./sign_in { SignInForm }
 pub view Welcome() {
   <main class="welcome">
     <div class="stack pitch">
-      <Tags placing={Placing { first: 3, second: 1, third: 4, fourth: 2 }} class="large"/>
+      <Tags placing={Placing { first: 2, second: 4, third: 1, fourth: 3 }} class="large"/>
       <h1>"Young Stock Judges"</h1>
       <p>
         "Four animals, one right order. Study the pen, hand in your card, and find out how your eye compares with the judge's."
