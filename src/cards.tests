@@ -70,6 +70,7 @@ test "the organizer sees who is still to hand in a card" with scenarios, test_ta
     wait(2s)
     expect tab.is_visible("1 of 3 cards in")
     expect tab.texts(css(".stragglers li")) == ["ann", "dee"]
+    expect dee.send(Server.pens.one(show.id, pen_id)).turnout is none
     expect dee.send(Server.cards.still_to_come(show.id, pen_id)) fails e and e.kind is :forbidden
   })
 }
@@ -120,5 +121,15 @@ test "removing a pen throws away its cards and no others" with scenarios {
     show.organizer.send(Server.pens.remove(show.id, as_seen(show, removed)))
     expect scenarios.stored_rows("cards").size == 1 and saved_card(show, ann, kept) == placed(4321)
     expect give_card(show, ann, removed, 1234) fails e and e.message == "That pen has been removed."
+  })
+}
+
+test "an open pen still takes cards after the contest's date has passed" with scenarios {
+  play(() => {
+    show = new_show()
+    (ann, pen_id) = (show.contestant("ann"), opened_pen(show))
+    scenarios.move_clock(scenarios.day * 7)
+    give_card(show, ann, pen_id, 2143)
+    expect saved_card(show, ann, pen_id) == placed(2143)
   })
 }

@@ -15,12 +15,13 @@ pub data Details { title: Title, species: Species, advice: Advice }
 // of date, so the page passes this back in place of an id.
 pub data Heading { key id: Text, number: Int, details: Details, status: Status }
 
+pub data Turnout { cards_in: Int, cards_due: Int }
+
 // A pen, with the rest of what's shown for it. These parts can change without stopping a decision.
 pub data Overview {
   heading: Heading,
   is_sealed: Bool,
-  cards_in: Int,
-  cards_due: Int,
+  turnout: Turnout?,
   my_card: Placing?,
   my_score: Int?,
 }
@@ -29,25 +30,28 @@ fn details_of(pen: Pen) -> Details {
   Details { title: pen.title, species: pen.species, advice: pen.advice }
 }
 
-pub fn heading_of(id: Str, pen: Pen) -> Heading {
+fn heading_of(id: Str, pen: Pen) -> Heading {
   Heading { id, number: pen.number, details: details_of(pen), status: pen.status }
 }
 
+// A contestant isn't sent the turnout, or every card would send an update to every phone.
 fn overview(db: State, viewer: access.Viewer, id: Str, pen: Pen) -> Overview {
-  contestants = db.contestants(viewer.contest_id)
+  is_contestant = viewer.parts.is_contestant
   my_card = access.card(db, viewer, id, viewer.user_id)
+  verdict = if is_contestant { results.revealed_verdict(db, viewer, id) } else { none }
   Overview {
     heading: heading_of(id, pen),
     is_sealed: db.seals.has((viewer.contest_id, id)),
-    cards_in: contestants.count(((user_id, _)) => db.cards.has((viewer.contest_id, id, user_id))),
-    cards_due: contestants.size,
+    turnout: if is_contestant { none } else { turnout_in(db, viewer.contest_id, id) },
     my_card,
-    my_score: if viewer.parts.is_contestant {
-      results.revealed_verdict(db, viewer, id).map(it => results.points_for(it.official, my_card))
-    } else {
-      none
-    },
+    my_score: verdict.map(it => results.points_for(it.official, my_card)),
   }
+}
+
+fn turnout_in(db: State, contest_id: Str, pen_id: Str) -> Turnout {
+  contestants = db.contestants(contest_id)
+  cards_in = contestants.count(((user_id, _)) => db.cards.has((contest_id, pen_id, user_id)))
+  Turnout { cards_in, cards_due: contestants.size }
 }
 
 export query list(user: User, db: State, contest_id: Text) -> List<Overview> {

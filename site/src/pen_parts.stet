@@ -24,6 +24,8 @@ pub view StatusBadge(status: pens.Status) {
 
 // What a pen is waiting for, as its organizer and its judge see it.
 pub view Progress(overview: Overview) {
+  turnout = overview.turnout else return
+
   <p class="facts">
     if overview.heading.status is :closed {
       <span><Icon name={icons.eye}/>"Order revealed"</span>
@@ -35,15 +37,15 @@ pub view Progress(overview: Overview) {
     if overview.heading.status is not :waiting {
       <span>
         <Icon name={icons.clipboard_check}/>
-        "{overview.cards_in} of {overview.cards_due.with_noun("card", "cards")} in"
+        "{turnout.cards_in} of {turnout.cards_due.with_noun("card", "cards")} in"
       </span>
     }
   </p>
   if overview.heading.status is :open {
     <progress
       aria-label="Cards in"
-      value={overview.cards_in}
-      max={max(1, overview.cards_due)}
+      value={turnout.cards_in}
+      max={max(1, turnout.cards_due)}
     ></progress>
   }
 }
@@ -76,7 +78,8 @@ pub view NextStepButton(contest_id: Str, overview: Overview) {
 }
 
 fn closing_warning(overview: Overview) -> Text {
-  missing = overview.cards_due - overview.cards_in
+  turnout = overview.turnout else panic("an organizer is sent it")
+  missing = turnout.cards_due - turnout.cards_in
   cards = if missing == 0 {
     "Every card is in."
   } else {
