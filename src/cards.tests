@@ -69,6 +69,8 @@ test "the organizer sees who is still to hand in a card" with scenarios, test_ta
     )
     wait(2s)
     expect tab.is_visible("1 of 3 cards in")
+    expect tab.attribute(css("progress"), "value") == "1"
+      and tab.attribute(css("progress"), "max") == "3"
     expect tab.texts(css(".stragglers li")) == ["ann", "dee"]
     expect dee.send(Server.pens.one(show.id, pen_id)).turnout is none
     expect dee.send(Server.cards.still_to_come(show.id, pen_id)) fails e and e.kind is :forbidden

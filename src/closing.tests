@@ -34,6 +34,24 @@ test "a pen can't close until it's open and its order is sealed" with scenarios 
   })
 }
 
+test "the organizer's Close button waits for the judge's seal" with scenarios, test_tabs {
+  play(() => {
+    show = new_show()
+    (judge, pen_id) = (appointed_judge(show), opened_pen(show))
+    give_card(show, show.contestant("ann"), pen_id, 1234)
+    tab = show.organizer.open_tab("/contests/{show.id}/pens/{pen_id}")
+    expect tab.is_visible("Not sealed yet") and tab.is_disabled("Close pen 1")
+
+    seal_pen(show, judge, pen_id)
+    wait(2s)
+    expect tab.is_visible("Order sealed")
+    tab.click("Close pen 1")
+    expect tab.screen().contains("Every card is in.")
+    tab.click("Close it")
+    expect tab.is_visible("The official order") and not tab.is_visible("Remove")
+  })
+}
+
 test "once a pen has closed, everyone sees its order, and nothing in it changes" with scenarios {
   play(() => {
     show = new_show()

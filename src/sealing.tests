@@ -32,6 +32,7 @@ test "the judge seals an order, and then corrects a cut" with scenarios, test_ta
     tab.type("Your reasons, shown when the pen closes (optional)", "Soundest on her legs.")
     tab.click("Seal 3-1-4-2")
     expect tab.is_visible("Your order is sealed") and tab.count(css(".cuts")) == 0
+    expect judge.send(Server.sealing.verdict(show.id, pen_id))?.official.cuts.list() == [5, 6, 3]
 
     tab.click("Correct it")
     tab.type("3 over 1", "2")
