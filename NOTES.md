@@ -38,7 +38,7 @@ The brief is silent on these. Each has the answer that the app gives today.
 | A visitor | The sign-in form and the practice pen | Create an account |
 | A member | The name, place and date of a contest whose entry code they have, and its clubs' names | Enter that contest |
 | A contestant | Their contest's pens, their own cards, every closed pen's results, and the standings | Hand in a card, and change it while the pen is open |
-| A contest's judge | Its pens, the orders that they sealed, results and standings | Seal an order, and correct it until the pen closes |
+| A contest's judge | Its pens, how many cards are in, the orders that they sealed, results and standings | Seal an order, and correct it until the pen closes |
 | An organizer | Every contest, its entry code, who has handed in a card, results, standings and everyone's email address | Set up contests and pens, appoint a judge, open and close pens, download the standings, correct or withdraw an entry, and invite or disable members |
 | An admin | What an organizer sees | What an organizer does, and give out roles |
 
@@ -56,5 +56,10 @@ The brief is silent on these. Each has the answer that the app gives today.
 - A contestant chooses their age group and club as they enter, and only an organizer can change them.
 - A withdrawn contestant can't see the contest or enter it again, and is left out of its results.
   Their cards are kept, and count again if an organizer reinstates them.
+- Disabling someone's account doesn't withdraw them. They stay in the standings until they're
+  withdrawn too.
+- The age groups are junior (under 14), intermediate (14 to 17) and senior (18 and over). Nobody's
+  age is checked.
+- A contestant's open pens are listed first. A total of 0 gets a place, but no rosette.
 - A club's score is the sum of its best three totals. Club names that differ only in case are one
   club.
