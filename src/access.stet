@@ -50,6 +50,8 @@ pub fn viewer(db: State, user: User, contest_id: Str) -> Viewer {
 
 // One for each contest that this user may see.
 pub fn viewers(db: State, user: User) -> List<Viewer> {
+  claim every found in result { found.user_id == user.id }
+
   db.contests.all().keys().filter_map(id => find_viewer(db, user, id))
 }
 

@@ -1,3 +1,4 @@
+import json
 import test_tabs { css }
 import server/scenarios { TestClient }
 import ../share/scoring { Cuts, placed, sample_official }
@@ -83,5 +84,26 @@ test "a forgotten tab can't replace an order that it never showed" with scenario
     }
 
     expect seal_pen(show, judge, pen_id, other) fails e and e.message.contains("changed since")
+  })
+}
+
+test "the server refuses cuts that are below 1, or could take a card below 0" with scenarios {
+  play(() => {
+    show = new_show()
+    (judge, pen_id) = (appointed_judge(show), opened_pen(show))
+    for (middle, status) in [(0, 400), (-1, 400), (6, 400), (5, 200)] {
+      official = json.fill_raw(
+        `{"placing": {"first": 1, "second": 2, "third": 3, "fourth": 4}, "cuts": {"top": 5, "middle": ?, "bottom": 5}}`,
+        middle,
+      )
+      body = json.fill(
+        `{"contest_id": ?, "pen_id": ?, "replaces": null, "verdict": {"official": ?, "reasons": ""}}`,
+        show.id,
+        pen_id,
+        official,
+      )
+      caller = judge.with_header("idempotency-key", "k{middle}")
+      expect caller.post("/_calls/sealing/seal", body).status() == status
+    }
   })
 }
