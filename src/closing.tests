@@ -78,16 +78,19 @@ test "once a pen has closed, everyone sees its order, and nothing in it changes"
 
 test "a card that races the closing either counts or is refused" with scenarios {
   set_time_limit(2m)
+
+  // With one contestant the scene is shorter, so more orders of the calls are tried.
+  count = each(1, 3)
   play(() => {
     show = new_show()
     (judge, pen_id) = (appointed_judge(show), opened_pen(show))
-    contestants = [show.contestant("ann"), show.contestant("bo"), show.contestant("cy")]
+    contestants = List.filled_by(count, i => show.contestant("kid{i}"))
     seal_pen(show, judge, pen_id)
     closing = Server.pens.close(show.id, as_seen(show, pen_id))
     simulate(only: [], () => {
       (replies, _) = tasks.all(
         () => tasks.map_index(
-          3,
+          count,
           i => contestants[i].post_call(Server.cards.hand_in(show.id, pen_id, placed(3142))),
         ),
         () => show.organizer.post_call(closing),
