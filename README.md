@@ -26,8 +26,8 @@ other admin.
 `stet prove` shows these for every input. It takes the store's own code on trust.
 
 - **Scoring** (share/scoring.stet). A card scores 50, less the sum of the cuts between each pair that
-  it reversed. The pairs that are listed to explain it really are reversed, and their costs add up
-  to the deduction. No card scores below 0, and only the judge's own order scores 50.
+  it reversed. Its explanation lists each reversed pair once and no other, with just the cuts between
+  those two animals, in order. No card scores below 0, and only the judge's own order scores 50.
 - **Secrets** (src/access.stet). Only two functions can open a saved order or card. They open one for
   the person who saved it, and for anyone else only once its pen has closed. That no mutation keeps
   a copy elsewhere is only tested.

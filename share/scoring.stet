@@ -1,7 +1,10 @@
 // How a card is scored. The server scores real cards with this, and the page scores practice ones.
 // scoring_spec.stet states the brief's rule separately, and the claims here hold this code to it.
 import ./placing { Animal, Placing, Position }
-import ./scoring_spec { cost_of_all_pairs, cost_of_pair, cuts_between, is_above, is_reversed }
+import ./scoring_spec {
+  cost_of_all_pairs, cost_of_pair, cuts_between, each_cut_between, is_above, is_reversed,
+  times_listed,
+}
 
 pub const full_marks = 50
 
@@ -40,6 +43,10 @@ pub fn Cuts.distance_to(self, position: Position) -> Int {
 pub fn Official.pairs(self) -> List<Pair> {
   claim every pair in result { is_above(@placing, pair.better, pair.worse) }
   claim every pair in result { pair.cost == cuts_between(self, pair.better, pair.worse) }
+  claim every pair in result { pair.cuts == each_cut_between(self, pair.better, pair.worse) }
+  claim every a: Animal, b: Animal {
+    times_listed(result, a, b) == if is_above(@placing, a, b) { 1 } else { 0 }
+  }
 
   Placing { first, second, third, fourth } = @placing
   Cuts { top, middle, bottom } = @cuts
@@ -63,14 +70,24 @@ pub fn Pair.is_reversed_on(self, card: Placing) -> Bool {
 pub fn Official.reversals(self, card: Placing) -> List<Pair> {
   claim every pair in result { is_reversed(self, card, pair.better, pair.worse) }
   claim every pair in result { pair.cost == cuts_between(self, pair.better, pair.worse) }
+  claim every pair in result { pair.cuts == each_cut_between(self, pair.better, pair.worse) }
   claim every pair in result { pair.cost == pair.cuts.sum() }
   claim result.sum(pair => pair.cost) == cost_of_all_pairs(self, card)
+
+  // No reversed pair is left out of the explanation, and none is in it twice.
+  claim every a: Animal, b: Animal {
+    times_listed(result, a, b) == if is_reversed(self, card, a, b) { 1 } else { 0 }
+  }
 
   pairs = @pairs()
   var reversed = List<Pair>()
   for done, pair in pairs {
     invariant reversed.sum(found => found.cost)
       == pairs[..done].sum(seen => cost_of_pair(self, card, seen.better, seen.worse))
+    invariant every a: Animal, b: Animal {
+      times_listed(reversed, a, b)
+        == if is_reversed(self, card, a, b) { times_listed(pairs[..done], a, b) } else { 0 }
+    }
 
     if pair.is_reversed_on(card) { reversed.push(pair) }
   }
@@ -81,8 +98,14 @@ pub fn Official.reversals(self, card: Placing) -> List<Pair> {
 
 // Going through the pairs in the judge's order adds up to the same as going through them by tag.
 proof fn pairs_cover_every_cost(official: Official, card: Placing) {
+  spec order = official.placing
   claim cost_of_all_pairs(official, card)
-    == official.pairs().sum(pair => cost_of_pair(official, card, pair.better, pair.worse))
+    == cost_of_pair(official, card, order.first, order.second)
+      + cost_of_pair(official, card, order.first, order.third)
+      + cost_of_pair(official, card, order.first, order.fourth)
+      + cost_of_pair(official, card, order.second, order.third)
+      + cost_of_pair(official, card, order.second, order.fourth)
+      + cost_of_pair(official, card, order.third, order.fourth)
 }
 
 pub fn Official.score(self, card: Placing) -> Int {
