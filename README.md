@@ -31,6 +31,10 @@ other admin.
 - **Secrets** (src/access.stet). Only two functions can open a saved order or card. They open one for
   the person who saved it, and for anyone else only once its pen has closed. That no mutation keeps
   a copy elsewhere is only tested.
+- **Who sees a contest** (src/access.stet). It's shown to organizers who haven't entered it, its judge
+  and its contestants who haven't been withdrawn, each in just that part. Each query about a contest
+  refuses anyone else. Only its organizers get its entry code, its list of entries, who is still to
+  hand in a card, and the spreadsheet.
 - **Changes** (src/rules.stet), for every mutation:
   - A card is only saved while its pen is open, and only by its own contestant.
   - Only the contest's judge seals an order. Neither the judge nor anyone who has sealed one can be

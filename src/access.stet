@@ -4,6 +4,7 @@ import calls
 import server/backend { Tx, User }
 import server/private_rows
 import ../share/placing { Placing }
+import ./contest_spec { competes, has_entered, judges, may_see, organizes }
 import ./entry_code
 import ./roles
 import ./roles { Role }
@@ -22,7 +23,20 @@ pub check Viewer {
 
 // ## Contests
 
+// The viewer is this user, with the saved contest and just the parts that they play in it.
+pub spec fn Viewer.stands_for(self, db: State, user: User, contest_id: Str) -> Bool {
+  @user_id == user.id
+    and @contest_id == contest_id
+    and db.contests.row(contest_id) == @contest
+    and @parts.is_organizer == organizes(db, contest_id, user)
+    and @parts.is_judge == judges(db, contest_id, user.id)
+    and @parts.is_contestant == competes(db, contest_id, user.id)
+}
+
 fn find_viewer(db: State, user: User, contest_id: Str) -> Viewer? {
+  claim (result is not none) == may_see(db, contest_id, user)
+  claim if result is some(found) { found.stands_for(db, user, contest_id) }
+
   contest = try db.contests.get(contest_id)
   entry = db.entries.get((contest_id, user.id))
 
@@ -39,9 +53,8 @@ fn find_viewer(db: State, user: User, contest_id: Str) -> Viewer? {
 
 // A stranger gets the same answer as for a contest that doesn't exist.
 pub fn viewer(db: State, user: User, contest_id: Str) -> Viewer {
-  claim if succeeds {
-    result.user_id == user.id and result.contest_id == contest_id
-  }
+  claim succeeds == may_see(db, contest_id, user)
+  claim if succeeds { result.stands_for(db, user, contest_id) }
 
   check_not_withdrawn(db, user.id, contest_id)
   find_viewer(db, user, contest_id)
@@ -50,13 +63,21 @@ pub fn viewer(db: State, user: User, contest_id: Str) -> Viewer {
 
 // One for each contest that this user may see.
 pub fn viewers(db: State, user: User) -> List<Viewer> {
-  claim every found in result { found.user_id == user.id }
+  claim every found in result { found.stands_for(db, user, found.contest_id) }
+  claim every id: Text {
+    result.any(found => found.contest_id == id) == may_see(db, id, user)
+  }
 
   db.contests.all().keys().filter_map(id => find_viewer(db, user, id))
 }
 
 // Returns the contest, for an organizer to change. This goes by `tx`, as the rules do.
 pub fn contest_to_run(db: State, tx: Tx, contest_id: Str) -> Contest {
+  claim succeeds
+    == (tx.role >= Role.organizer.rank()
+      and db.contests.row(contest_id) is not none
+      and not has_entered(db, contest_id, tx.user_id))
+
   roles.check_at_least(tx.role, :organizer)
   contest = db.contests.get(contest_id) else fail calls.not_found("That contest has been deleted.")
   if db.entries.has((contest_id, tx.user_id)) {
@@ -67,6 +88,8 @@ pub fn contest_to_run(db: State, tx: Tx, contest_id: Str) -> Contest {
 }
 
 pub fn Viewer.check_is_organizer(self) {
+  claim succeeds == @parts.is_organizer
+
   if not @parts.is_organizer {
     fail calls.forbidden("Only the contest's organizers can see that.")
   }
@@ -74,6 +97,8 @@ pub fn Viewer.check_is_organizer(self) {
 
 // Only an organizer may pass the code on.
 pub fn Viewer.entry_code(self) -> Text? {
+  claim (result is not none) == @parts.is_organizer
+
   if @parts.is_organizer { entry_code.with_hyphen(@contest.entry_code) } else { none }
 }
 

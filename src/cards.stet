@@ -4,6 +4,7 @@ import server/private_rows { Private }
 import ../share/placing { Placing }
 import ./access
 import ./account
+import ./contest_spec { organizes }
 import ./state { Card, State }
 
 // A second card for the same pen replaces the first.
@@ -28,6 +29,8 @@ export query still_to_come(
   contest_id: Text,
   pen_id: Text,
 ) -> List<Straggler> {
+  claim if succeeds { organizes(db, contest_id, user) }
+
   viewer = access.viewer(db, user, contest_id)
   viewer.check_is_organizer()
   _ = access.pen(db, viewer, pen_id)

@@ -3,6 +3,7 @@ import calls { Edit }
 import server/backend { Staff, Tx, User }
 import ./access
 import ./account
+import ./contest_spec { may_see, organizes }
 import ./entering { EntryDetails }
 import ./state { Entry, State }
 
@@ -18,6 +19,8 @@ fn entry_of(db: State, contest_id: Str, user_id: Str) -> Entry {
 }
 
 export query list(user: User, db: State, contest_id: Text) -> List<Contestant> {
+  claim succeeds == (may_see(db, contest_id, user) and organizes(db, contest_id, user))
+
   access.viewer(db, user, contest_id).check_is_organizer()
   db.entries.all().under(contest_id).to_list().map((((_, id), entry)) => Contestant {
     id,

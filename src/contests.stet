@@ -4,6 +4,7 @@ import server/backend { After, Staff, Tx, User }
 import ./access
 import ./access { Parts, Viewer }
 import ./account
+import ./contest_spec { may_see, organizes }
 import ./entry_code
 import ./state { Contest, State, Title, Venue }
 
@@ -36,11 +37,20 @@ pub fn summary(db: State, viewer: Viewer) -> Summary {
 
 // The latest date comes first.
 export query list(user: User, db: State) -> List<Summary> {
+  claim succeeds and every id: Text { result.any(it => it.id == id) == may_see(db, id, user) }
+  claim succeeds
+    and every it in result { (it.entry_code is not none) == organizes(db, it.id, user) }
+
   summaries = access.viewers(db, user).map(viewer => summary(db, viewer))
   summaries.sorted_by(it => it.details.date).reversed()
 }
 
 export query one(user: User, db: State, contest_id: Text) -> Summary {
+  claim succeeds == may_see(db, contest_id, user)
+  claim if succeeds {
+    (result.entry_code is not none) == organizes(db, contest_id, user)
+  }
+
   summary(db, access.viewer(db, user, contest_id))
 }
 

@@ -4,6 +4,7 @@ import server/backend { Staff, Tx, User }
 import ../share/placing { Placing }
 import ../share/species { Species }
 import ./access
+import ./contest_spec { may_see }
 import ./results
 import ./state { Advice, Pen, State, Title }
 
@@ -55,11 +56,16 @@ fn turnout_in(db: State, contest_id: Str, pen_id: Str) -> Turnout {
 }
 
 export query list(user: User, db: State, contest_id: Text) -> List<Overview> {
+  claim if succeeds { may_see(db, contest_id, user) }
+
   viewer = access.viewer(db, user, contest_id)
   db.pens_in(viewer.contest_id).map(((id, pen)) => overview(db, viewer, id, pen))
 }
 
 export query one(user: User, db: State, contest_id: Text, pen_id: Text) -> Overview {
+  claim succeeds
+    == (may_see(db, contest_id, user) and db.pens.row((contest_id, pen_id)) is not none)
+
   viewer = access.viewer(db, user, contest_id)
   overview(db, viewer, pen_id, access.pen(db, viewer, pen_id))
 }

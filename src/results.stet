@@ -6,6 +6,7 @@ import ../share/scoring { Official }
 import ./access
 import ./access { Viewer }
 import ./account
+import ./contest_spec { may_see }
 import ./sealing
 import ./sealing { Verdict }
 import ./state { State }
@@ -26,6 +27,9 @@ pub fn revealed_verdict(db: State, viewer: Viewer, pen_id: Str) -> Verdict? {
 }
 
 export query of_pen(user: User, db: State, contest_id: Text, pen_id: Text) -> PenResults? {
+  claim succeeds
+    == (may_see(db, contest_id, user) and db.pens.row((contest_id, pen_id)) is not none)
+
   viewer = access.viewer(db, user, contest_id)
   verdict = try revealed_verdict(db, viewer, pen_id)
   cards = db.contestants(contest_id).map(((id, _)) => {

@@ -4,6 +4,7 @@ import server/backend { Tx, User }
 import server/private_rows { Private }
 import ../share/scoring { Official }
 import ./access
+import ./contest_spec { may_see }
 import ./state { Reasons, State }
 
 pub data Verdict { official: Official, reasons: Reasons }
@@ -15,6 +16,8 @@ pub fn visible_verdict(db: State, viewer: access.Viewer, pen_id: Str) -> Verdict
 }
 
 export query verdict(user: User, db: State, contest_id: Text, pen_id: Text) -> Verdict? {
+  claim succeeds == may_see(db, contest_id, user)
+
   visible_verdict(db, access.viewer(db, user, contest_id), pen_id)
 }
 

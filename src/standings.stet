@@ -7,6 +7,7 @@ import ../share/scoring { Official }
 import ./access
 import ./access { Viewer }
 import ./account
+import ./contest_spec { may_see }
 import ./ranking
 import ./results
 import ./state { Entry, State }
@@ -41,6 +42,8 @@ pub data Standings {
 data ClosedPen { id: Text, number: Int, official: Official }
 
 export query of_contest(user: User, db: State, contest_id: Text) -> Standings {
+  claim if succeeds { may_see(db, contest_id, user) }
+
   work_out(db, access.viewer(db, user, contest_id))
 }
 

@@ -5,6 +5,7 @@ import server/backend { User }
 import server/http
 import server/sheets
 import ./access
+import ./contest_spec { organizes }
 import ./standings
 import ./standings { Line, Standings }
 import ./state { database, State }
@@ -22,6 +23,8 @@ pub fn download(user: User, id: Str, request: http.Request) -> http.Response {
 }
 
 fn for_organizer(db: State, user: User, contest_id: Str) -> Standings {
+  claim if succeeds { organizes(db, contest_id, user) }
+
   viewer = access.viewer(db, user, contest_id)
   viewer.check_is_organizer()
   standings.work_out(db, viewer)
