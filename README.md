@@ -29,8 +29,8 @@ other admin.
   it reversed. Its explanation lists each reversed pair once and no other, with just the cuts between
   those two animals, in order. No card scores below 0, and only the judge's own order scores 50.
 - **Secrets** (src/access.stet). Only two functions can open a saved order or card. They open one for
-  the person who saved it, and for anyone else only once its pen has closed. That no mutation keeps
-  a copy elsewhere is only tested.
+  the person who saved it, and for anyone else only once its pen has closed. What they give is what
+  was saved.
 - **Who sees a contest** (src/access.stet). It's shown to organizers who haven't entered it, its judge
   and its contestants who haven't been withdrawn, each in just that part. Each query about a contest
   refuses anyone else. Only its organizers get its entry code, its list of entries, who is still to
@@ -41,8 +41,10 @@ other admin.
     a contestant in that contest.
   - Only an organizer who hasn't entered a contest changes it, its pens or an existing entry.
   - A pen only closes with its order sealed. After that the pen, its order and its cards never change.
-- **Who is turned away.** The check on a card passes exactly when its pen is open and its sender is a
-  contestant who hasn't been withdrawn. That the card is then saved as it was sent is only tested.
+- **Handing in and sealing** (src/cards.stet, src/sealing.stet). A card is taken exactly when its pen
+  is open and its sender is a contestant who hasn't been withdrawn. An order is taken exactly when
+  its pen is there and hasn't closed, its sender is the judge, and their screen was up to date. Each
+  is saved as it was sent, changes no other card or order, and is copied into no other table.
 - **Places** (src/ranking.stet). Among a list of totals, a higher one always gets a better place.
 
 ## What's only tested

@@ -4,7 +4,9 @@ import calls
 import server/backend { Tx, User }
 import server/private_rows
 import ../share/placing { Placing }
-import ./contest_spec { competes, has_entered, judges, may_see, organizes }
+import ./contest_spec {
+  competes, has_entered, judges, may_see, organizes, saved_placing, saved_seal,
+}
 import ./entry_code
 import ./roles
 import ./roles { Role }
@@ -162,6 +164,7 @@ pub fn seal(db: State, viewer: Viewer, pen_id: Str) -> Seal? {
   claim (result is not none)
     == (db.seals.row(key) is some(row)
       and (row.owner == viewer.user_id or db.pens.row(key)?.status == :closed))
+  claim result is none or result == saved_seal(db, viewer.contest_id, pen_id)
 
   stored = try db.seals.get((viewer.contest_id, pen_id))
   reader = if is_closed(db, viewer, pen_id) { copy stored.owner } else { copy viewer.user_id }
@@ -189,6 +192,7 @@ pub fn card(db: State, viewer: Viewer, pen_id: Str, contestant_id: Str) -> Placi
     == (db.cards.row((viewer.contest_id, pen_id, contestant_id)) is some(row)
       and (row.owner == viewer.user_id
         or db.pens.row((viewer.contest_id, pen_id))?.status == :closed))
+  claim result is none or result == saved_placing(db, viewer.contest_id, pen_id, contestant_id)
 
   stored = try db.cards.get((viewer.contest_id, pen_id, contestant_id))
   reader = if is_closed(db, viewer, pen_id) { copy stored.owner } else { copy viewer.user_id }

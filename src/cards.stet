@@ -4,7 +4,7 @@ import server/private_rows { Private }
 import ../share/placing { Placing }
 import ./access
 import ./account
-import ./contest_spec { organizes }
+import ./contest_spec { competes, organizes, saved_placing, status_of }
 import ./state { Card, State }
 
 // A second card for the same pen replaces the first.
@@ -16,6 +16,16 @@ export mutation hand_in(
   pen_id: Text,
   placing: Placing,
 ) {
+  claim succeeds
+    == (competes(old db, contest_id, old tx.user_id)
+      and status_of(old db, contest_id, pen_id) == :open)
+  claim if succeeds { saved_placing(db, contest_id, pen_id, user.id) == placing }
+  claim if fails { identical(db, old db) }
+
+  // Nothing else is saved, so there's no copy of the card for others to find.
+  claim db.cards.differs_only_at(old db.cards, (contest_id, pen_id, user.id))
+  claim identical(db, State { ..old db, cards: db.cards })
+
   access.check_may_hand_in(db, tx, contest_id, pen_id)
   db.cards.put((contest_id, pen_id, user.id), Private(user.id, Card { placing }))
 }

@@ -1,8 +1,10 @@
 // The rules in NOTES.md, as questions about the saved rows, for the server's claims. None of this
 // runs, and it calls none of the code that it judges.
 import server/backend { User }
+import server/private_rows
+import ../share/placing { Placing }
 import ./roles { Role }
-import ./state { State }
+import ./state { PenStatus, Seal, State }
 
 // ## Who is who
 
@@ -27,4 +29,21 @@ pub spec fn may_see(db: State, contest_id: Str, user: User) -> Bool {
     and (organizes(db, contest_id, user)
       or judges(db, contest_id, user.id)
       or competes(db, contest_id, user.id))
+}
+
+// ## What's saved
+// These look inside any row, whoever owns it. Only a claim can call them.
+
+pub spec fn status_of(db: State, contest_id: Str, pen_id: Str) -> PenStatus? {
+  db.pens.row((contest_id, pen_id))?.status
+}
+
+pub spec fn saved_seal(db: State, contest_id: Str, pen_id: Str) -> Seal? {
+  row = try db.seals.row((contest_id, pen_id))
+  row.read(private_rows.read_as(row.owner))
+}
+
+pub spec fn saved_placing(db: State, contest_id: Str, pen_id: Str, user_id: Str) -> Placing? {
+  row = try db.cards.row((contest_id, pen_id, user_id))
+  row.read(private_rows.read_as(row.owner))?.placing
 }
