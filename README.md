@@ -45,6 +45,9 @@ other admin.
   is open and its sender is a contestant who hasn't been withdrawn. An order is taken exactly when
   its pen is there and hasn't closed, its sender is the judge, and their screen was up to date. Each
   is saved as it was sent, changes no other card or order, and is copied into no other table.
+- **A pen's results** (src/results.stet, src/pens.stet). They're sent once the pen has closed, and list
+  each contestant once. Each score there, and on a contestant's list of pens, is that person's saved
+  card scored against the saved order, or 0 if they have no card.
 - **Places** (src/ranking.stet). Among a list of totals, a higher one always gets a better place.
 
 ## What's only tested

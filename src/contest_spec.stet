@@ -3,6 +3,7 @@
 import server/backend { User }
 import server/private_rows
 import ../share/placing { Placing }
+import ../share/scoring_spec { cost_of_all_pairs }
 import ./roles { Role }
 import ./state { PenStatus, Seal, State }
 
@@ -46,4 +47,18 @@ pub spec fn saved_seal(db: State, contest_id: Str, pen_id: Str) -> Seal? {
 pub spec fn saved_placing(db: State, contest_id: Str, pen_id: Str, user_id: Str) -> Placing? {
   row = try db.cards.row((contest_id, pen_id, user_id))
   row.read(private_rows.read_as(row.owner))?.placing
+}
+
+// ## Scores
+
+// A pen counts once it has closed. The rules see to it that its order is sealed by then.
+pub spec fn is_scored(db: State, contest_id: Str, pen_id: Str) -> Bool {
+  status_of(db, contest_id, pen_id) == :closed and saved_seal(db, contest_id, pen_id) is not none
+}
+
+// The brief's score for someone's saved card against the saved order, or none if either is missing.
+pub spec fn score_of(db: State, contest_id: Str, pen_id: Str, user_id: Str) -> Int? {
+  seal = try saved_seal(db, contest_id, pen_id)
+  card = try saved_placing(db, contest_id, pen_id, user_id)
+  50 - cost_of_all_pairs(seal.official, card)
 }

@@ -4,7 +4,7 @@ import server/backend { Staff, Tx, User }
 import ../share/placing { Placing }
 import ../share/species { Species }
 import ./access
-import ./contest_spec { may_see }
+import ./contest_spec { competes, is_scored, may_see, saved_placing, score_of }
 import ./results
 import ./state { Advice, Pen, State, Title }
 
@@ -25,6 +25,20 @@ pub data Overview {
   turnout: Turnout?,
   my_card: Placing?,
   my_score: Int?,
+}
+
+// It has this user's own card, and what that scored if they compete and the pen has closed.
+spec fn Overview.is_right_for(self, db: State, contest_id: Str, user_id: Str) -> Bool {
+  pen_id = @heading.id
+  is_theirs = db.cards.row((contest_id, pen_id, user_id))?.owner == user_id
+  has_score = competes(db, contest_id, user_id) and is_scored(db, contest_id, pen_id)
+  (@my_card == saved_placing(db, contest_id, pen_id, user_id)
+      or (@my_card is none and not is_theirs))
+    and if has_score {
+      @my_score == (score_of(db, contest_id, pen_id, user_id) else 0)
+    } else {
+      @my_score is none
+    }
 }
 
 fn details_of(pen: Pen) -> Details {
@@ -56,7 +70,10 @@ fn turnout_in(db: State, contest_id: Str, pen_id: Str) -> Turnout {
 }
 
 export query list(user: User, db: State, contest_id: Text) -> List<Overview> {
-  claim if succeeds { may_see(db, contest_id, user) }
+  claim succeeds == may_see(db, contest_id, user)
+  claim if succeeds {
+    every it in result { it.is_right_for(db, contest_id, user.id) }
+  }
 
   viewer = access.viewer(db, user, contest_id)
   db.pens_in(viewer.contest_id).map(((id, pen)) => overview(db, viewer, id, pen))
@@ -65,6 +82,9 @@ export query list(user: User, db: State, contest_id: Text) -> List<Overview> {
 export query one(user: User, db: State, contest_id: Text, pen_id: Text) -> Overview {
   claim succeeds
     == (may_see(db, contest_id, user) and db.pens.row((contest_id, pen_id)) is not none)
+  claim if succeeds {
+    result.heading.id == pen_id and result.is_right_for(db, contest_id, user.id)
+  }
 
   viewer = access.viewer(db, user, contest_id)
   overview(db, viewer, pen_id, access.pen(db, viewer, pen_id))

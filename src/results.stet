@@ -6,9 +6,9 @@ import ../share/scoring { Official }
 import ./access
 import ./access { Viewer }
 import ./account
-import ./contest_spec { may_see }
+import ./contest_spec { competes, is_scored, may_see, saved_placing, score_of }
 import ./sealing
-import ./sealing { Verdict }
+import ./sealing { Verdict, verdict_for }
 import ./state { State }
 
 // `placing` is none for someone who didn't hand in a card.
@@ -29,6 +29,23 @@ pub fn revealed_verdict(db: State, viewer: Viewer, pen_id: Str) -> Verdict? {
 export query of_pen(user: User, db: State, contest_id: Text, pen_id: Text) -> PenResults? {
   claim succeeds
     == (may_see(db, contest_id, user) and db.pens.row((contest_id, pen_id)) is not none)
+  claim if succeeds { (result is not none) == is_scored(db, contest_id, pen_id) }
+  claim if succeeds and result is some(results) {
+    results.verdict == verdict_for(db, contest_id, pen_id, user.id)
+      and every card in results.cards {
+        card.placing == saved_placing(db, contest_id, pen_id, card.id)
+          and card.score == (score_of(db, contest_id, pen_id, card.id) else 0)
+          and card.is_mine == (card.id == user.id)
+          and card.name == (db.names.row(card.id) else "")
+      }
+  }
+
+  // Each contestant is listed once, and nobody else is.
+  claim if succeeds and result is some(results) {
+    every id: Text {
+      results.cards.count(card => card.id == id) == if competes(db, contest_id, id) { 1 } else { 0 }
+    }
+  }
 
   viewer = access.viewer(db, user, contest_id)
   verdict = try revealed_verdict(db, viewer, pen_id)

@@ -93,7 +93,24 @@ pub const store_options: saved_state.Options = saved_state.Options {
 
 // Those who have entered a contest and haven't been withdrawn, by user id.
 pub fn State.contestants(self, contest_id: Str) -> List<(Text, Entry)> {
+  claim every (user_id, entry) in result {
+    @entries.row((contest_id, user_id)) == entry and not entry.is_withdrawn
+  }
+
+  claim every id: Text {
+    if @entries.row((contest_id, id))?.is_withdrawn == false { result.any(found => found.0 == id) }
+  }
+
+  claim every i in 0..result.size, j in 0..i { result[j].0 < result[i].0 }
+
   rows = @entries.all().under(contest_id).to_list()
+  prove every i in 0..rows.size, j in 0..i { rows[j].0.1 < rows[i].0.1 }
+  prove every id: Text {
+    if @entries.row((contest_id, id)) is some(entry) {
+      rows.any(row => row.0.1 == id and row.1 == entry)
+    }
+  }
+
   rows
     .filter(((_, entry)) => not entry.is_withdrawn)
     .map((((_, user_id), entry)) => (user_id, entry))
@@ -101,5 +118,12 @@ pub fn State.contestants(self, contest_id: Str) -> List<(Text, Entry)> {
 
 // By id, in the order that they were added.
 pub fn State.pens_in(self, contest_id: Str) -> List<(Text, Pen)> {
+  claim every (pen_id, pen) in result { @pens.row((contest_id, pen_id)) == pen }
+  claim every id: Text {
+    result.any(found => found.0 == id) == (@pens.row((contest_id, id)) is not none)
+  }
+
+  claim every i in 0..result.size, j in 0..i { result[j].0 < result[i].0 }
+
   @pens.all().under(contest_id).to_list().map((((_, pen_id), pen)) => (pen_id, pen))
 }
