@@ -48,11 +48,12 @@ other admin.
 - **A pen's results** (src/results.stet, src/pens.stet). They're sent once the pen has closed, and list
   each contestant once. Each score there, and on a contestant's list of pens, is that person's saved
   card scored against the saved order, or 0 if they have no card.
-- **Places** (src/ranking.stet). Among a list of totals, a higher one always gets a better place.
+- **The standings** (src/standings_spec.stet). They list each contestant once, best first, with their
+  score in each closed pen and no other, and the sum of those. A place is one more than the number
+  who have a higher total, overall or in that age group, so a tie skips the next place.
 
 ## What's only tested
-- Adding up the totals, choosing whose totals a place is counted among, club scores and the
-  spreadsheet. These are compared with answers that were worked out by hand.
+- Club scores and the spreadsheet. These are compared with answers that were worked out by hand.
 - That nothing gives a secret away indirectly. src/secrecy.tests plays a contest twice, with a
   different order or card, and compares what the other people are sent.
 - That a stranger can't see a contest, and that accounts and entry codes work.

@@ -5,7 +5,7 @@ import server/private_rows
 import ../share/placing { Placing }
 import ../share/scoring_spec { cost_of_all_pairs }
 import ./roles { Role }
-import ./state { PenStatus, Seal, State }
+import ./state { Pen, PenStatus, Seal, State }
 
 // ## Who is who
 
@@ -61,4 +61,10 @@ pub spec fn score_of(db: State, contest_id: Str, pen_id: Str, user_id: Str) -> I
   seal = try saved_seal(db, contest_id, pen_id)
   card = try saved_placing(db, contest_id, pen_id, user_id)
   50 - cost_of_all_pairs(seal.official, card)
+}
+
+// The pens that count so far, by id, in the order that they were added. The claims on `pens_in` say
+// that it has each of the contest's pens once.
+pub spec fn scored_pens(db: State, contest_id: Str) -> [(Text, Pen)] {
+  db.pens_in(contest_id).filter(((pen_id, _)) => is_scored(db, contest_id, pen_id))
 }

@@ -7,10 +7,13 @@ import ../share/scoring { Official }
 import ./access
 import ./access { Viewer }
 import ./account
-import ./contest_spec { may_see }
+import ./contest_spec { is_scored, may_see, saved_seal, score_of }
 import ./ranking
 import ./results
-import ./state { Entry, State }
+import ./standings_spec {
+  are_best_first, are_right, is_placed_among, is_true_to_the_cards, list_each_contestant_once,
+}
+import ./state { Entry, Pen, State }
 
 // Only a club's best few count, so that a large one can't win by numbers alone.
 const team_size = 3
@@ -42,21 +45,36 @@ pub data Standings {
 data ClosedPen { id: Text, number: Int, official: Official }
 
 export query of_contest(user: User, db: State, contest_id: Text) -> Standings {
-  claim if succeeds { may_see(db, contest_id, user) }
+  claim succeeds == may_see(db, contest_id, user)
+  claim if succeeds { are_right(result, db, contest_id, user.id) }
 
   work_out(db, access.viewer(db, user, contest_id))
 }
 
 pub fn work_out(db: State, viewer: Viewer) -> Standings {
-  pens = db.pens_in(viewer.contest_id)
-  closed = pens.filter_map(((id, pen)) => {
-    verdict = try results.revealed_verdict(db, viewer, id)
-    some(ClosedPen { id, number: pen.number, official: verdict.official })
-  })
+  claim succeeds and are_right(result, db, viewer.contest_id, viewer.user_id)
 
+  pens = db.pens_in(viewer.contest_id)
+  closed = closed_among(db, viewer, pens)
   lines =
     db.contestants(viewer.contest_id).map(((id, entry)) => line_for(db, viewer, closed, id, entry))
-  contestants = in_order_of_place(lines)
+  prove list_each_contestant_once(lines, db, viewer.contest_id)
+  prove every line in lines {
+    is_true_to_the_cards(line, db, viewer.contest_id, viewer.user_id)
+  }
+
+  placed = with_places(lines)
+  prove list_each_contestant_once(placed, db, viewer.contest_id)
+  prove every line in placed {
+    is_true_to_the_cards(line, db, viewer.contest_id, viewer.user_id)
+  }
+
+  contestants = in_order_of_place(placed)
+  prove list_each_contestant_once(contestants, db, viewer.contest_id)
+  prove every line in contestants {
+    is_true_to_the_cards(line, db, viewer.contest_id, viewer.user_id)
+  }
+
   Standings {
     closed_pen_numbers: closed.map(pen => pen.number),
     pen_count: pens.size,
@@ -65,7 +83,37 @@ pub fn work_out(db: State, viewer: Viewer) -> Standings {
   }
 }
 
+// The pen counts, and this is the order that was sealed for it.
+spec fn ClosedPen.is_saved(self, db: State, contest_id: Str) -> Bool {
+  is_scored(db, contest_id, @id) and saved_seal(db, contest_id, @id)?.official == @official
+}
+
+fn closed_among(db: State, viewer: Viewer, pens: [(Text, Pen)]) -> List<ClosedPen> {
+  spec contest_id = viewer.contest_id
+  spec scored = pens.filter(((id, _)) => is_scored(db, contest_id, id))
+  claim if every (id, _) in pens { db.pens.row((contest_id, id)) is not none } { succeeds }
+  claim if succeeds {
+    result.size == scored.size
+      and every i, pen in result { pen.id == scored[i].0 and pen.number == scored[i].1.number }
+  }
+
+  claim if succeeds {
+    every pen in result { pen.is_saved(db, contest_id) }
+  }
+
+  pens.filter_map(((id, pen)) => {
+    verdict = try results.revealed_verdict(db, viewer, id)
+    some(ClosedPen { id, number: pen.number, official: verdict.official })
+  })
+}
+
 fn line_for(db: State, viewer: Viewer, closed: [ClosedPen], id: Str, entry: Entry) -> Line {
+  claim if every pen in closed { pen.is_saved(db, viewer.contest_id) } {
+    result.scores == closed.map(pen => score_of(db, viewer.contest_id, pen.id, id))
+  }
+
+  claim 0 <= result.total <= 50 * closed.size
+
   scores =
     closed.map(pen => access.card(db, viewer, pen.id, id).map(card => pen.official.score(card)))
   Line {
@@ -79,22 +127,51 @@ fn line_for(db: State, viewer: Viewer, closed: [ClosedPen], id: Str, entry: Entr
   }
 }
 
-fn in_order_of_place(lines: [Line]) -> List<Line> {
+fn with_places(lines: [Line]) -> List<Line> {
+  claim result.size == lines.size
+  claim every i, line in result {
+    line == Line { ..lines[i], place: line.place, place_in_age_group: line.place_in_age_group }
+  }
+
+  claim every line in result { is_placed_among(line, result) }
+
   totals = lines.map(line => line.total)
   totals_by_group = Map.of(AgeGroup.all, group => {
     (group, lines.filter(line => line.age_group == group).map(line => line.total))
   })
 
-  lines
-    .map(line => Line {
-      ..line,
-      place: ranking.place_among(totals, line.total),
-      place_in_age_group: ranking.place_among(
-        totals_by_group.get(line.age_group) else panic("every group is listed"),
-        line.total,
-      ),
-    })
-    .sorted_by(line => (line.place, unicode.name_key(line.name)))
+  prove every group, found in totals_by_group {
+    found == lines.filter(line => line.age_group == group).map(line => line.total)
+  }
+
+  placed = lines.map(line => Line {
+    ..line,
+    place: ranking.place_among(totals, line.total),
+    place_in_age_group: ranking.place_among(
+      totals_by_group.get(line.age_group) else panic("every group is listed"),
+      line.total,
+    ),
+  })
+
+  prove every line in placed {
+    line.place == 1 + lines.count(other => other.total > line.total)
+  }
+
+  prove every line in placed { is_placed_among(line, lines) }
+  placed
+}
+
+fn in_order_of_place(lines: [Line]) -> List<Line> {
+  proved require every line in lines { is_placed_among(line, lines) }
+  claim is_permutation(result, lines)
+  claim every line in result { is_placed_among(line, result) }
+  claim are_best_first(result)
+
+  prove every a in lines, b in lines {
+    if a.total > b.total { a.place < b.place }
+  }
+
+  lines.sorted_by(line => (line.place, unicode.name_key(line.name)))
 }
 
 // `best_first` is in order of place, so each club's first few members are its team.

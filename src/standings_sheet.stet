@@ -5,9 +5,10 @@ import server/backend { User }
 import server/http
 import server/sheets
 import ./access
-import ./contest_spec { organizes }
+import ./contest_spec { may_see, organizes }
 import ./standings
 import ./standings { Line, Standings }
+import ./standings_spec { are_right }
 import ./state { database, State }
 
 pub fn download(user: User, id: Str, request: http.Request) -> http.Response {
@@ -23,7 +24,8 @@ pub fn download(user: User, id: Str, request: http.Request) -> http.Response {
 }
 
 fn for_organizer(db: State, user: User, contest_id: Str) -> Standings {
-  claim if succeeds { organizes(db, contest_id, user) }
+  claim succeeds == (may_see(db, contest_id, user) and organizes(db, contest_id, user))
+  claim if succeeds { are_right(result, db, contest_id, user.id) }
 
   viewer = access.viewer(db, user, contest_id)
   viewer.check_is_organizer()
