@@ -50,10 +50,11 @@ other admin.
   card scored against the saved order, or 0 if they have no card.
 - **The standings** (src/standings_spec.stet). They list each contestant once, best first, with their
   score in each closed pen and no other, and the sum of those. A place is one more than the number
-  who have a higher total, overall or in that age group, so a tie skips the next place.
+  who have a higher total, overall or in that age group, so a tie skips the next place. Each club is
+  listed once, scores the sum of its best three totals, and is placed in the same way.
 
 ## What's only tested
-- Club scores and the spreadsheet. These are compared with answers that were worked out by hand.
+- The spreadsheet's cells, which are compared with answers that were worked out by hand.
 - That nothing gives a secret away indirectly. src/secrecy.tests plays a contest twice, with a
   different order or card, and compares what the other people are sent.
 - That a stranger can't see a contest, and that accounts and entry codes work.

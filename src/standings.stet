@@ -11,7 +11,8 @@ import ./contest_spec { is_scored, may_see, saved_seal, score_of }
 import ./ranking
 import ./results
 import ./standings_spec {
-  are_best_first, are_right, is_placed_among, is_true_to_the_cards, list_each_contestant_once,
+  adds_up_its_best_three, are_best_first, are_placed_best_first, are_right, list_each_club_once,
+  members_of, is_placed_among, is_true_to_the_cards, list_each_contestant_once,
 }
 import ./state { Entry, Pen, State }
 
@@ -75,10 +76,13 @@ pub fn work_out(db: State, viewer: Viewer) -> Standings {
     is_true_to_the_cards(line, db, viewer.contest_id, viewer.user_id)
   }
 
+  clubs = clubs_in_order_of_place(club_lines(contestants))
+  prove list_each_club_once(clubs, contestants)
+  prove every club in clubs { adds_up_its_best_three(club, contestants) }
   Standings {
     closed_pen_numbers: closed.map(pen => pen.number),
     pen_count: pens.size,
-    clubs: club_lines(contestants),
+    clubs,
     contestants,
   }
 }
@@ -176,20 +180,45 @@ fn in_order_of_place(lines: [Line]) -> List<Line> {
 
 // `best_first` is in order of place, so each club's first few members are its team.
 fn club_lines(best_first: [Line]) -> List<ClubLine> {
-  var members = Map<Text, List<Line>>()
-  for line in best_first {
-    if not line.club.is_empty() {
-      members.get_or_insert(unicode.name_key(line.club), []).push(line)
-    }
-  }
+  claim list_each_club_once(result, best_first)
+  claim every club in result { adds_up_its_best_three(club, best_first) }
 
-  clubs = members.values().map(lines => {
+  members = best_first
+    .filter(line => not line.club.is_empty())
+    .group_by(line => unicode.name_key(line.club))
+  prove every key, lines in members { lines.size > 0 and unicode.name_key(lines[0].club) == key }
+  prove every _, lines in members { lines == members_of(lines[0].club, best_first) }
+  members.values().map(lines => {
     team = lines[..min(team_size, lines.size)]
     ClubLine { name: lines[0].club, team: team.map(it => it.name), total: team.sum(it => it.total) }
   })
+}
+
+fn clubs_in_order_of_place(clubs: [ClubLine]) -> List<ClubLine> {
+  claim every club in result {
+    clubs.any(it => club == ClubLine { ..it, place: club.place })
+  }
+
+  claim every club in clubs { result.any(it => it.name == club.name) }
+  claim if clubs.all_distinct(club => unicode.name_key(club.name)) {
+    result.all_distinct(club => unicode.name_key(club.name))
+  }
+
+  claim are_placed_best_first(result)
 
   totals = clubs.map(club => club.total)
-  clubs
-    .map(club => ClubLine { ..club, place: ranking.place_among(totals, club.total) })
-    .sorted_by(club => (club.place, unicode.name_key(club.name)))
+  placed = clubs.map(club => ClubLine { ..club, place: ranking.place_among(totals, club.total) })
+  prove every club in placed {
+    club.place == 1 + clubs.count(other => other.total > club.total)
+  }
+
+  prove every club in placed {
+    club.place == 1 + placed.count(other => other.total > club.total)
+  }
+
+  prove every a in placed, b in placed {
+    if a.total > b.total { a.place < b.place }
+  }
+
+  placed.sorted_by(club => (club.place, unicode.name_key(club.name)))
 }

@@ -2,7 +2,7 @@
 // none of the code that it judges.
 import unicode
 import ./contest_spec { competes, score_of, scored_pens }
-import ./standings { Line, Standings }
+import ./standings { ClubLine, Line, Standings }
 import ./state { State }
 
 pub spec fn are_right(sent: Standings, db: State, contest_id: Str, user_id: Str) -> Bool {
@@ -12,6 +12,9 @@ pub spec fn are_right(sent: Standings, db: State, contest_id: Str, user_id: Str)
     and sent.contestants.all(line => is_true_to_the_cards(line, db, contest_id, user_id))
     and sent.contestants.all(line => is_placed_among(line, sent.contestants))
     and are_best_first(sent.contestants)
+    and list_each_club_once(sent.clubs, sent.contestants)
+    and sent.clubs.all(club => adds_up_its_best_three(club, sent.contestants))
+    and are_placed_best_first(sent.clubs)
 }
 
 pub spec fn list_each_contestant_once(lines: [Line], db: State, contest_id: Str) -> Bool {
@@ -41,4 +44,29 @@ pub spec fn is_placed_among(line: Line, everyone: [Line]) -> Bool {
 
 pub spec fn are_best_first(lines: [Line]) -> Bool {
   every i in 0..lines.size, j in 0..i { lines[j].total >= lines[i].total }
+}
+
+// ## Clubs
+
+pub spec fn members_of(club_name: Str, lines: [Line]) -> [Line] {
+  lines.filter(line => line.club != "").filter(line => unicode.name_key(line.club) == unicode.name_key(club_name))
+}
+
+// `best_first` is everyone in the contest, so a club's first three are its best three.
+pub spec fn adds_up_its_best_three(club: ClubLine, best_first: [Line]) -> Bool {
+  members = members_of(club.name, best_first)
+  team = members[..min(3, members.size)]
+  members.size > 0 and club.team == team.map(line => line.name) and club.total == team.sum(line => line.total)
+}
+
+pub spec fn list_each_club_once(clubs: [ClubLine], lines: [Line]) -> Bool {
+  clubs.all_distinct(club => unicode.name_key(club.name))
+    and every line in lines {
+      line.club == "" or clubs.any(club => unicode.name_key(club.name) == unicode.name_key(line.club))
+    }
+}
+
+pub spec fn are_placed_best_first(clubs: [ClubLine]) -> Bool {
+  clubs.all(club => club.place == 1 + clubs.count(other => other.total > club.total))
+    and every i in 0..clubs.size, j in 0..i { clubs[j].total >= clubs[i].total }
 }
