@@ -31,6 +31,9 @@ other admin.
 - **Secrets** (src/access.stet). Only two functions can open a saved order or card. They open one for
   the person who saved it, and for anyone else only once its pen has closed. What they give is what
   was saved.
+- **No indirect leaks** (src/secrecy.stet). Whichever order or card is sent, each of the ten queries
+  about a contest gives everyone else the same reply, or the same refusal, while that pen hasn't
+  closed. This stops at the queries that are listed there, and says nothing of timing.
 - **Who sees a contest** (src/access.stet). It's shown to organizers who haven't entered it, its judge
   and its contestants who haven't been withdrawn, each in just that part. Each query about a contest
   refuses anyone else. Only its organizers get its entry code, its list of entries, who is still to

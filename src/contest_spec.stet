@@ -2,6 +2,7 @@
 // runs, and it calls none of the code that it judges.
 import server/backend { User }
 import server/private_rows
+import server/private_rows { Private }
 import ../share/placing { Placing }
 import ../share/scoring_spec { cost_of_all_pairs }
 import ./roles { Role }
@@ -67,4 +68,22 @@ pub spec fn score_of(db: State, contest_id: Str, pen_id: Str, user_id: Str) -> I
 // that it has each of the contest's pens once.
 pub spec fn scored_pens(db: State, contest_id: Str) -> [(Text, Pen)] {
   db.pens_in(contest_id).filter(((pen_id, _)) => is_scored(db, contest_id, pen_id))
+}
+
+// ## Secrets
+
+// The two differ at most in what's on orders and cards that are other people's, in pens that
+// haven't closed. That one has been sealed or handed in is no secret.
+pub spec fn differ_only_in_secrets(a: State, b: State, user_id: Str) -> Bool {
+  identical(b, State { ..a, seals: b.seals, cards: b.cards })
+    and (every key: (Text, Text) {
+      may_differ(a.seals.row(key), b.seals.row(key), user_id, status_of(a, key.0, key.1))
+    })
+    and (every key: (Text, Text, Text) {
+      may_differ(a.cards.row(key), b.cards.row(key), user_id, status_of(a, key.0, key.1))
+    })
+}
+
+spec fn may_differ<T>(a: Private<T>?, b: Private<T>?, user_id: Str, status: PenStatus?) -> Bool {
+  if a?.owner == user_id or status == :closed { identical(a, b) } else { a?.owner == b?.owner }
 }

@@ -4,7 +4,7 @@ import server/backend { Staff, Tx, User }
 import ../share/placing { Placing }
 import ../share/species { Species }
 import ./access
-import ./contest_spec { competes, is_scored, may_see, saved_placing, score_of }
+import ./contest_spec { competes, is_scored, may_see, saved_placing, score_of, status_of }
 import ./results
 import ./state { Advice, Pen, State, Title }
 
@@ -27,18 +27,34 @@ pub data Overview {
   my_score: Int?,
 }
 
-// It has this user's own card, and what that scored if they compete and the pen has closed.
-spec fn Overview.is_right_for(self, db: State, contest_id: Str, user_id: Str) -> Bool {
+// It has the saved pen, this user's own card, and what that scored if they compete and the pen has
+// closed.
+pub spec fn Overview.is_right_for(self, db: State, contest_id: Str, user_id: Str) -> Bool {
   pen_id = @heading.id
-  is_theirs = db.cards.row((contest_id, pen_id, user_id))?.owner == user_id
-  has_score = competes(db, contest_id, user_id) and is_scored(db, contest_id, pen_id)
-  (@my_card == saved_placing(db, contest_id, pen_id, user_id)
-      or (@my_card is none and not is_theirs))
-    and if has_score {
+  is_contestant = competes(db, contest_id, user_id)
+  may_see_card = db.cards.row((contest_id, pen_id, user_id))?.owner == user_id
+    or status_of(db, contest_id, pen_id) == :closed
+  db.pens.row((contest_id, pen_id)) is some(pen)
+    and @heading == heading_of(pen_id, pen)
+    and @is_sealed == (db.seals.row((contest_id, pen_id)) is not none)
+    and (if may_see_card {
+      @my_card == saved_placing(db, contest_id, pen_id, user_id)
+    } else {
+      @my_card is none
+    })
+    and (if is_contestant and is_scored(db, contest_id, pen_id) {
       @my_score == (score_of(db, contest_id, pen_id, user_id) else 0)
     } else {
       @my_score is none
-    }
+    })
+    and (if is_contestant {
+      @turnout is none
+    } else {
+      @turnout is some(turnout)
+        and turnout.cards_due == db.contestants(contest_id).size
+        and turnout.cards_in == db.contestants(contest_id)
+          .count(((id, _)) => db.cards.row((contest_id, pen_id, id)) is not none)
+    })
 }
 
 fn details_of(pen: Pen) -> Details {
@@ -71,6 +87,10 @@ fn turnout_in(db: State, contest_id: Str, pen_id: Str) -> Turnout {
 
 export query list(user: User, db: State, contest_id: Text) -> List<Overview> {
   claim succeeds == may_see(db, contest_id, user)
+  claim if succeeds {
+    result.map(it => it.heading.id) == db.pens_in(contest_id).map(((id, _)) => id)
+  }
+
   claim if succeeds {
     every it in result { it.is_right_for(db, contest_id, user.id) }
   }

@@ -1,5 +1,7 @@
 // The totals and places so far. They're worked out from the closed pens each time that they're
 // read.
+part standings_secrecy
+
 import unicode
 import server/backend { User }
 import ../share/age_group { AgeGroup }

@@ -49,21 +49,24 @@ pub spec fn are_best_first(lines: [Line]) -> Bool {
 // ## Clubs
 
 pub spec fn members_of(club_name: Str, lines: [Line]) -> [Line] {
-  lines.filter(line => line.club != "").filter(line => unicode.name_key(line.club) == unicode.name_key(club_name))
+  lines
+    .filter(line => line.club != "")
+    .filter(line => unicode.name_key(line.club) == unicode.name_key(club_name))
 }
 
 // `best_first` is everyone in the contest, so a club's first three are its best three.
 pub spec fn adds_up_its_best_three(club: ClubLine, best_first: [Line]) -> Bool {
   members = members_of(club.name, best_first)
   team = members[..min(3, members.size)]
-  members.size > 0 and club.team == team.map(line => line.name) and club.total == team.sum(line => line.total)
+  members.size > 0
+    and club.team == team.map(line => line.name)
+    and club.total == team.sum(line => line.total)
 }
 
 pub spec fn list_each_club_once(clubs: [ClubLine], lines: [Line]) -> Bool {
-  clubs.all_distinct(club => unicode.name_key(club.name))
-    and every line in lines {
-      line.club == "" or clubs.any(club => unicode.name_key(club.name) == unicode.name_key(line.club))
-    }
+  clubs.all_distinct(club => unicode.name_key(club.name)) and every line in lines {
+    line.club == "" or clubs.any(club => unicode.name_key(club.name) == unicode.name_key(line.club))
+  }
 }
 
 pub spec fn are_placed_best_first(clubs: [ClubLine]) -> Bool {

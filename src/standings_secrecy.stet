@@ -1,0 +1,58 @@
+// The steps by which secrecy.stet shows that the standings give no secret away.
+part of standings
+
+import ./contest_spec { differ_only_in_secrets }
+
+pub proof fn standings_agree(a: State, b: State, viewer: Viewer) {
+  require differ_only_in_secrets(a, b, viewer.user_id)
+
+  claim if work_out(a, viewer) returns first and work_out(b, viewer) returns second {
+    identical(first, second)
+  }
+
+  pens = a.pens_in(viewer.contest_id)
+  closed_pens_agree(a, b, viewer, pens)
+  if closed_among(a, viewer, pens) returns closed {
+    prove every (id, entry) in a.contestants(viewer.contest_id) {
+      identical(line_for(a, viewer, closed, id, entry), line_for(b, viewer, closed, id, entry))
+    } by {
+      lines_agree(a, b, viewer, closed, id, entry)
+    }
+  }
+}
+
+proof fn closed_pens_agree(a: State, b: State, viewer: Viewer, pens: [(Text, Pen)]) {
+  require differ_only_in_secrets(a, b, viewer.user_id)
+
+  claim if closed_among(a, viewer, pens) returns first
+      and closed_among(b, viewer, pens) returns second {
+    identical(first, second)
+  }
+
+  prove every id: Text {
+    is_scored(a, viewer.contest_id, id) == is_scored(b, viewer.contest_id, id)
+  }
+
+  filter_same(
+    pens,
+    ((id, _)) => is_scored(a, viewer.contest_id, id),
+    ((id, _)) => is_scored(b, viewer.contest_id, id),
+  )
+}
+
+proof fn lines_agree(
+  a: State,
+  b: State,
+  viewer: Viewer,
+  closed: [ClosedPen],
+  id: Text,
+  entry: Entry,
+) {
+  require differ_only_in_secrets(a, b, viewer.user_id)
+
+  claim identical(line_for(a, viewer, closed, id, entry), line_for(b, viewer, closed, id, entry))
+
+  prove every pen_id: Text {
+    identical(access.card(a, viewer, pen_id, id), access.card(b, viewer, pen_id, id))
+  }
+}
