@@ -58,8 +58,10 @@ other admin.
 
 ## What's only tested
 - The spreadsheet's cells, which are compared with answers that were worked out by hand.
-- That nothing gives a secret away indirectly. src/secrecy.tests plays a contest twice, with a
-  different order or card, and compares what the other people are sent.
+- That nothing else gives a secret away, such as a mutation's refusal or a query that's added later.
+  src/secrecy.tests plays a contest twice, with a different order or card, and compares what the
+  other people are sent. It does so before a pen opens and while it's open, across a change of
+  judge, and for contestants who are withdrawn or made organizers.
 - That a stranger can't see a contest, and that accounts and entry codes work.
 - Everything that the page shows, and what happens with lost replies, restarts, screens that are out
   of date, and cards that race a closing.

@@ -4,15 +4,17 @@ import calls { Seen }
 import server/scenarios { Reply, TestClient, anonymous }
 import server/two_worlds
 import ../share/scoring { Cuts, Official, placed }
-import ./cards { give_card }
+import ./cards { give_card, saved_card }
 import ./closing { close_pen }
+import ./contestants { id_of }
 import ./entering { Show, junior, new_show }
 import ./main { play }
-import ./pens { opened_pen }
+import ./pens { added_pen, as_seen, opened_pen }
 import ./sealing { Verdict, sample_verdict, seal_pen }
 import ./setup { appointed_judge }
 import ./results
 import ./people { invited }
+import ./roles { Role }
 
 // This is the one call that's meant to tell.
 const closing_a_pen: [Str] = ["POST /_calls/pens/close"]
@@ -31,6 +33,19 @@ fn open_ring() -> Ring {
   Ring { pen_id: opened_pen(show), show, judge, ann, bo }
 }
 
+fn Ring.appoint(self, name: Str) {
+  @show.organizer.send(Server.setup.appoint_judge(@show.id, id_of(@show.organizer, name)))
+}
+
+fn Ring.withdraw(self, name: Str) {
+  id = id_of(@show.organizer, name)
+  @show.organizer.send(Server.contestants.set_withdrawn(@show.id, id, true))
+}
+
+fn Ring.promote(self, name: Str, role: Role) {
+  @show.organizer.send(Server.people.set_role(id_of(@show.organizer, name), role))
+}
+
 fn Ring.post_seal(self, person: TestClient, verdict: Verdict, replaces: Verdict? = none) -> Reply {
   person.post_call(Server.sealing.seal(@show.id, @pen_id, Seen.of(replaces), verdict))
 }
@@ -39,31 +54,117 @@ fn Ring.post_card(self, person: TestClient, order: Int) -> Reply {
   person.post_call(Server.cards.hand_in(@show.id, @pen_id, placed(order)))
 }
 
+// The order, the cuts and the reasons all differ between the worlds. The judge reads theirs back,
+// since they may be shut out later.
+fn Ring.seal_secretly(
+  self,
+  edit worlds: two_worlds.Worlds,
+  judge: TestClient,
+  outsiders: [TestClient],
+) {
+  official = Official { placing: placed(2413), cuts: Cuts { top: 1, middle: 1, bottom: 9 } }
+  _ = worlds.secretly_either(
+    owner: judge,
+    outsiders: outsiders,
+    () => @post_seal(judge, sample_verdict()),
+    () => @post_seal(judge, Verdict { official, reasons: "Better in the udder." }),
+  )
+  expect judge.send(Server.sealing.verdict(@show.id, @pen_id)) is not none
+}
+
+// Ann's card is perfect in one world, and backwards in the other.
+fn Ring.hand_in_secretly(self, edit worlds: two_worlds.Worlds, outsiders: [TestClient]) {
+  _ = worlds.secretly_either(
+    owner: @ann,
+    outsiders: outsiders,
+    () => @post_card(@ann, 3142),
+    () => @post_card(@ann, 2413),
+  )
+  expect saved_card(@show, @ann, @pen_id) is not none
+}
+
 // These calls have arguments that the test might not make up. The last two guess right in just one
 // of the two worlds.
 fn Ring.pry(self, outsider: TestClient) {
   _ = outsider.post_call(Server.entering.look_up(@show.code))
+  _ = outsider.post_call(Server.pens.list(@show.id))
+  _ = outsider.post_call(Server.standings.of_contest(@show.id))
+  _ = outsider.get("/contests/{@show.id}/standings.csv")
   _ = outsider.post_call(Server.pens.one(@show.id, @pen_id))
   _ = outsider.post_call(Server.cards.still_to_come(@show.id, @pen_id))
   _ = outsider.post_call(Server.results.of_pen(@show.id, @pen_id))
   _ = outsider.post_call(Server.sealing.verdict(@show.id, @pen_id))
+  _ = outsider.post_call(Server.people.withdraw(id_of(@show.organizer, "ann")))
   _ = @post_card(outsider, 3142)
   _ = @post_seal(outsider, sample_verdict(), replaces: sample_verdict())
 }
 
 test "nobody but the judge can tell what was sealed while the pen is open" with scenarios {
   set_time_limit(5m)
-  official = Official { placing: placed(2413), cuts: Cuts { top: 1, middle: 1, bottom: 9 } }
   two_worlds.run(play, except: closing_a_pen, worlds => {
     ring = open_ring()
     outsiders = [copy ring.ann, copy ring.show.organizer, anonymous()]
-    _ = worlds.secretly_either(
-      owner: ring.judge,
-      outsiders: outsiders,
-      () => ring.post_seal(ring.judge, sample_verdict()),
-      () => ring.post_seal(ring.judge, Verdict { official, reasons: "Better in the udder." }),
-    )
+    ring.seal_secretly(edit worlds, ring.judge, outsiders)
     for outsider in outsiders { ring.pry(outsider) }
+  })
+}
+
+test "an order that's sealed before its pen opens is secret then, and once it has" with scenarios {
+  set_time_limit(5m)
+  is_opened_later = each(false, true)
+  two_worlds.run(play, except: closing_a_pen, worlds => {
+    var ring = open_ring()
+    ring.pen_id = added_pen(ring.show)
+    outsiders = [copy ring.ann, copy ring.show.organizer]
+    ring.seal_secretly(edit worlds, ring.judge, outsiders)
+    if is_opened_later {
+      ring.show.organizer.send(Server.pens.open(ring.show.id, as_seen(ring.show, ring.pen_id)))
+    }
+
+    for outsider in outsiders { ring.pry(outsider) }
+  })
+}
+
+test "a new judge can't tell what the last one sealed, even if they're an admin" with scenarios {
+  set_time_limit(5m)
+  two_worlds.run(play, except: closing_a_pen, worlds => {
+    (ring, (jo, _)) = (open_ring(), invited("jo"))
+    outsiders = [copy jo, copy ring.show.organizer]
+    ring.seal_secretly(edit worlds, ring.judge, outsiders)
+    ring.appoint("jo")
+    ring.pry(jo)
+    ring.appoint("Admin")
+    ring.pry(ring.show.organizer)
+  })
+}
+
+test "the last judge can't tell what was sealed in place of their order" with scenarios {
+  set_time_limit(5m)
+  two_worlds.run(play, except: closing_a_pen, worlds => {
+    (ring, (jo, _)) = (open_ring(), invited("jo"))
+    seal_pen(ring.show, ring.judge, ring.pen_id)
+    ring.promote("jude", :organizer)  // so that they still see the contest
+    ring.appoint("jo")
+    ring.seal_secretly(edit worlds, jo, [copy ring.judge])
+    ring.pry(ring.judge)
+    ring.appoint("jude")
+    ring.pry(ring.judge)
+  })
+}
+
+test "being withdrawn or made an organizer doesn't show a contestant the order" with scenarios {
+  set_time_limit(5m)
+  two_worlds.run(play, worlds => {
+    ring = open_ring()
+    outsiders = [copy ring.ann, copy ring.bo]
+    ring.seal_secretly(edit worlds, ring.judge, outsiders)
+    ring.withdraw("ann")
+    ring.promote("bo", :organizer)
+    for outsider in outsiders { ring.pry(outsider) }
+
+    // Nor does both at once. Neither of them can close the pen, so no call is let off here.
+    ring.promote("ann", :admin)
+    ring.pry(ring.ann)
   })
 }
 
@@ -73,12 +174,40 @@ test "nobody but its contestant can tell what's on a card while the pen is open"
     ring = open_ring()
     seal_pen(ring.show, ring.judge, ring.pen_id)
     outsiders = [copy ring.bo, copy ring.judge, copy ring.show.organizer]
-    _ = worlds.secretly_either(
-      owner: ring.ann,
-      outsiders: outsiders,
-      () => ring.post_card(ring.ann, 3142),
-      () => ring.post_card(ring.ann, 2413),
-    )
+    ring.hand_in_secretly(edit worlds, outsiders)
+    for outsider in outsiders { ring.pry(outsider) }
+  })
+}
+
+test "a card stays secret from a new judge, and from rivals who are withdrawn or promoted"
+    with scenarios {
+  set_time_limit(5m)
+  two_worlds.run(play, worlds => {
+    ring = open_ring()
+    (cy, (jo, _)) = (ring.show.contestant("cy"), invited("jo"))
+    seal_pen(ring.show, ring.judge, ring.pen_id)
+    outsiders = [copy ring.bo, cy, jo]
+    ring.hand_in_secretly(edit worlds, outsiders)
+    ring.promote("bo", :organizer)
+    ring.withdraw("cy")
+    ring.appoint("jo")
+    for outsider in outsiders { ring.pry(outsider) }
+  })
+}
+
+test "a withdrawn contestant's card stays out of sight, even once the pen has closed"
+    with scenarios {
+  set_time_limit(5m)
+
+  // Reinstating her is meant to tell, by then.
+  two_worlds.run(play, except: ["POST /_calls/contestants/set_withdrawn"], worlds => {
+    ring = open_ring()
+    seal_pen(ring.show, ring.judge, ring.pen_id)
+    outsiders = [copy ring.bo, copy ring.show.organizer]
+    ring.hand_in_secretly(edit worlds, outsiders)
+    ring.withdraw("ann")
+    for outsider in outsiders { ring.pry(outsider) }
+    close_pen(ring.show, ring.pen_id)
     for outsider in outsiders { ring.pry(outsider) }
   })
 }
