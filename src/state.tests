@@ -32,17 +32,20 @@ fn put_card(edit db: State, user_id: Str, pen_id: Str, order: Int = 4321) {
 }
 
 // Returns whether the rules let this person make the edit. Olga is an organizer, and Ann has
-// entered. "promoted" entered too, and was then made an organizer. There's a pen of each status,
-// whose id is that status's name. Jude is the judge, but it was the last judge who sealed the open
-// and closed pens, for which Ann has handed in cards.
+// entered. So did "promoted", who was then made an organizer, and "withdrawn". There's a pen of
+// each status, whose id is that status's name. Jude is the judge, but it was the last judge who
+// sealed the open and closed pens, for which Ann has handed in cards.
 fn is_allowed(user_id: Str, make_edit: fn(edit State)) -> Bool {
   var before = State {}
   before.contests.insert("show", spring_show())
   before.contests.insert("empty", Contest { ..spring_show(), entry_code: "another" })
   before.entries.insert(("show", "ann"), junior())
   before.entries.insert(("show", "promoted"), junior())
+  before.entries.insert(("show", "withdrawn"), Entry { ..junior(), is_withdrawn: true })
   for status in PenStatus.all { before.pens.insert(("show", status.name), pen(status)) }
   before.pens.insert(("show", "unsealed"), pen(:open))
+  before.pens.insert(("show", "sealed early"), pen(:waiting))
+  seal_pen(edit before, "last judge", "sealed early")
   for pen_id in ["open", "closed"] {
     seal_pen(edit before, "last judge", pen_id)
     put_card(edit before, "ann", pen_id, 1234)
@@ -103,8 +106,17 @@ test "only the judge seals an order, in their own name" {
   expect not is_allowed(user_id, db => db.seals.remove(("show", "open")))
 }
 
+test "the judge can't seal an order in the name of someone else, who could then read it" {
+  owner = each("jude", "ann")
+  expect is_allowed("jude", db => {
+    seal_pen(edit db, "jude", "open")
+    db.seals.put(("show", "open"), seal_by(owner))
+  }) == (owner == "jude")
+}
+
 test "nobody who has sealed an order competes" {
   expect not is_allowed("last judge", db => db.entries.put(("show", "last judge"), junior()))
+  expect not is_allowed("ann", db => db.sealers.put(("show", "ann"), Moment.epoch()))
   expect not is_allowed("olga", db => db.sealers.remove(("show", "last judge")))
   expect not is_allowed("jude", db => db.seals.put(("show", "waiting"), seal_by("jude")))
 }
@@ -119,18 +131,24 @@ test "a card is its contestant's own" {
   })))
 }
 
+test "a withdrawn contestant can't hand in a card, or reinstate themselves" {
+  expect not is_allowed("withdrawn", db => put_card(edit db, "withdrawn", "open"))
+  expect not is_allowed("withdrawn", db => db.entries.put(("show", "withdrawn"), junior()))
+}
+
 test "a card is only taken while its pen is open" {
   (user_id, pen_id) = (each("ann", "promoted"), each("waiting", "open", "closed", "missing"))
   expect is_allowed(user_id, db => put_card(edit db, user_id, pen_id)) == (pen_id == "open")
 }
 
 test "a pen only closes from open, with its order sealed" {
-  pen_id = each("waiting", "open", "new")
+  pen_id = each("waiting", "sealed early", "open", "new")
   expect is_allowed("olga", db => db.pens.put(("show", pen_id), pen(:closed))) == (pen_id == "open")
   expect not is_allowed("olga", db => db.pens.put(("show", "unsealed"), pen(:closed)))
 }
 
-test "a closed pen and its order never change" {
+test "a closed pen, its order and its cards never change" {
+  expect not is_allowed("olga", db => db.cards.remove(("show", "closed", "ann")))
   expect not is_allowed("olga", db => db.pens.put(("show", "closed"), pen(:open)))
   expect not is_allowed("olga", db => db.pens.remove(("show", "closed")))
   expect not is_allowed("jude", db => seal_pen(edit db, "jude", "closed"))
