@@ -48,6 +48,9 @@ other admin.
   is open and its sender is a contestant who hasn't been withdrawn. An order is taken exactly when
   its pen is there and hasn't closed, its sender is the judge, and their screen was up to date. Each
   is saved as it was sent, changes no other card or order, and is copied into no other table.
+- **Running a contest.** An organizer's Open, Close, Withdraw and Reinstate are taken whenever the
+  rules allow and the screen was up to date, and change only that pen or entry. An entry is saved as
+  it was sent, in the contest that has its code, and never for an organizer.
 - **A pen's results** (src/results.stet, src/pens.stet). They're sent once the pen has closed, and list
   each contestant once. Each score there, and on a contestant's list of pens, is that person's saved
   card scored against the saved order, or 0 if they have no card.

@@ -4,9 +4,7 @@ import calls
 import server/backend { Tx, User }
 import server/private_rows
 import ../share/placing { Placing }
-import ./contest_spec {
-  competes, has_entered, judges, may_see, organizes, saved_placing, saved_seal,
-}
+import ./contest_spec { competes, judges, may_see, organizes, runs, saved_placing, saved_seal }
 import ./entry_code
 import ./roles
 import ./roles { Role }
@@ -75,10 +73,7 @@ pub fn viewers(db: State, user: User) -> List<Viewer> {
 
 // Returns the contest, for an organizer to change. This goes by `tx`, as the rules do.
 pub fn contest_to_run(db: State, tx: Tx, contest_id: Str) -> Contest {
-  claim succeeds
-    == (tx.role >= Role.organizer.rank()
-      and db.contests.row(contest_id) is not none
-      and not has_entered(db, contest_id, tx.user_id))
+  claim succeeds == runs(db, contest_id, tx)
 
   roles.check_at_least(tx.role, :organizer)
   contest = db.contests.get(contest_id) else fail calls.not_found("That contest has been deleted.")
@@ -115,6 +110,11 @@ pub fn contest_with_code(db: State, typed: Str) -> (Text, Contest) {
 }
 
 pub fn check_may_enter(db: State, user: User, contest_id: Str) {
+  claim succeeds
+    == (user.role < Role.organizer.rank()
+      and db.contests.row(contest_id)?.judge_id != user.id
+      and db.sealers.row((contest_id, user.id)) is none)
+
   if db.contests.get(contest_id)?.judge_id == user.id or db.sealers.has((contest_id, user.id)) {
     fail calls.forbidden("You've been this contest's judge, so you can't compete in it.")
   }

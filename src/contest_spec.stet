@@ -1,6 +1,6 @@
 // The rules in NOTES.md, as questions about the saved rows, for the server's claims. None of this
 // runs, and it calls none of the code that it judges.
-import server/backend { User }
+import server/backend { Tx, User }
 import server/private_rows
 import server/private_rows { Private }
 import ../share/placing { Placing }
@@ -24,6 +24,13 @@ pub spec fn judges(db: State, contest_id: Str, user_id: Str) -> Bool {
 
 pub spec fn organizes(db: State, contest_id: Str, user: User) -> Bool {
   user.role >= Role.organizer.rank() and not has_entered(db, contest_id, user.id)
+}
+
+// Whether this change is by one of the contest's organizers.
+pub spec fn runs(db: State, contest_id: Str, tx: Tx) -> Bool {
+  db.contests.row(contest_id) is not none
+    and tx.role >= Role.organizer.rank()
+    and not has_entered(db, contest_id, tx.user_id)
 }
 
 pub spec fn may_see(db: State, contest_id: Str, user: User) -> Bool {

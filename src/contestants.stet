@@ -3,7 +3,7 @@ import calls { Edit }
 import server/backend { Staff, Tx, User }
 import ./access
 import ./account
-import ./contest_spec { may_see, organizes }
+import ./contest_spec { competes, has_entered, may_see, organizes, runs }
 import ./entering { EntryDetails }
 import ./state { Entry, State }
 
@@ -59,6 +59,11 @@ export mutation set_withdrawn(
   user_id: Text,
   is_withdrawn: Bool,
 ) {
+  claim succeeds == (runs(old db, contest_id, old tx) and has_entered(old db, contest_id, user_id))
+  claim if succeeds { competes(db, contest_id, user_id) == not is_withdrawn }
+  claim db.entries.differs_only_at(old db.entries, (contest_id, user_id))
+  claim identical(db, State { ..old db, entries: db.entries })
+
   _ = access.contest_to_run(db, tx, contest_id)
   entry = entry_of(db, contest_id, user_id)
   db.entries.put((contest_id, user_id), Entry { ..entry, is_withdrawn })

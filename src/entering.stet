@@ -5,6 +5,8 @@ import server/backend { User }
 import ../share/age_group { AgeGroup }
 import ./access
 import ./contests
+import ./entry_code
+import ./roles { Role }
 import ./state { Club, Entry, State }
 
 // `club` is blank for someone who has none.
@@ -29,6 +31,13 @@ export query look_up(user: User, db: State, code: Text) -> Invitation {
 
 // Returns the contest's id.
 export mutation enter(user: User, edit db: State, code: Text, details: EntryDetails) -> Text {
+  claim if succeeds {
+    user.role < Role.organizer.rank()
+      and db.contests.row(result)?.entry_code == entry_code.from_typed(code)
+      and db.entries.row((result, user.id))
+        == Entry { age_group: details.age_group, club: details.club }
+  }
+
   (contest_id, _) = access.contest_with_code(db, code)
   access.check_not_withdrawn(db, user.id, contest_id)
   if db.entries.has((contest_id, user.id)) {

@@ -4,7 +4,7 @@ import server/backend { Staff, Tx, User }
 import ../share/placing { Placing }
 import ../share/species { Species }
 import ./access
-import ./contest_spec { competes, is_scored, may_see, saved_placing, score_of, status_of }
+import ./contest_spec { competes, is_scored, may_see, runs, saved_placing, score_of, status_of }
 import ./results
 import ./state { Advice, Pen, State, Title }
 
@@ -27,6 +27,13 @@ pub data Overview {
   my_score: Int?,
 }
 
+spec fn Heading.is_current(self, db: State, contest_id: Str) -> Bool {
+  db.pens.row((contest_id, @id)) is some(pen)
+    and @number == pen.number
+    and @status == pen.status
+    and @details == Details { title: pen.title, species: pen.species, advice: pen.advice }
+}
+
 // It has the saved pen, this user's own card, and what that scored if they compete and the pen has
 // closed.
 pub spec fn Overview.is_right_for(self, db: State, contest_id: Str, user_id: Str) -> Bool {
@@ -34,8 +41,7 @@ pub spec fn Overview.is_right_for(self, db: State, contest_id: Str, user_id: Str
   is_contestant = competes(db, contest_id, user_id)
   may_see_card = db.cards.row((contest_id, pen_id, user_id))?.owner == user_id
     or status_of(db, contest_id, pen_id) == :closed
-  db.pens.row((contest_id, pen_id)) is some(pen)
-    and @heading == heading_of(pen_id, pen)
+  @heading.is_current(db, contest_id)
     and @is_sealed == (db.seals.row((contest_id, pen_id)) is not none)
     and (if may_see_card {
       @my_card == saved_placing(db, contest_id, pen_id, user_id)
@@ -141,7 +147,22 @@ export mutation update(
   details
 }
 
+spec fn only_sets_status(before: State, after: State, key: (Text, Text), status: Status) -> Bool {
+  before.pens.row(key) is some(pen)
+    and after.pens.row(key) == Pen { ..pen, status }
+    and after.pens.differs_only_at(before.pens, key)
+    and identical(after, State { ..before, pens: after.pens })
+}
+
 export mutation open(_: Staff, edit db: State, edit tx: Tx, contest_id: Text, seen: Seen<Heading>) {
+  claim succeeds
+    == (runs(old db, contest_id, old tx)
+      and seen.value.is_current(old db, contest_id)
+      and seen.value.status is :waiting)
+  claim if succeeds {
+    only_sets_status(old db, db, (contest_id, seen.value.id), :open)
+  }
+
   pen_id = seen.value.id
   pen = access.pen_to_run(db, tx, contest_id, pen_id)
   if pen.status is :open { fail calls.invalid("Pen {pen.number} is already open.") }
@@ -157,6 +178,15 @@ export mutation close(
   contest_id: Text,
   seen: Seen<Heading>,
 ) {
+  claim succeeds
+    == (runs(old db, contest_id, old tx)
+      and seen.value.is_current(old db, contest_id)
+      and seen.value.status is :open
+      and (old db).seals.row((contest_id, seen.value.id)) is not none)
+  claim if succeeds {
+    only_sets_status(old db, db, (contest_id, seen.value.id), :closed)
+  }
+
   pen_id = seen.value.id
   pen = access.pen_to_run(db, tx, contest_id, pen_id)
   if pen.status is :waiting { fail calls.invalid("Pen {pen.number} hasn't been opened.") }
