@@ -60,7 +60,8 @@ other admin.
   listed once, scores the sum of its best three totals, and is placed in the same way.
 
 ## What's only tested
-- The spreadsheet's cells, which are compared with answers that were worked out by hand.
+- The way from a request to an export and back, correcting an entry, and the spreadsheet's cells.
+  src/model.tests plays generated contests on the whole server, and compares it with a plain model.
 - That nothing else gives a secret away, such as a mutation's refusal or a query that's added later.
   src/secrecy.tests plays a contest twice, with a different order or card, and compares what the
   other people are sent. It does so before a pen opens and while it's open, across a change of

@@ -1,0 +1,256 @@
+// Plays generated contests on the real server and on a plain model, and compares them. The claims
+// stop at the exports, so this covers the rest of the way: sign-in, the wire, a restart and the
+// spreadsheet. The model calls none of the server's code.
+import calls { Edit, Seen }
+import server/scenarios { Reply, TestClient, kill, start }
+import ../share/age_group { AgeGroup }
+import ../share/placing { Animal, Placing }
+import ../share/scoring { Cuts, Official }
+import ./contestants { id_of }
+import ./entering { EntryDetails, Show, new_show }
+import ./main { play }
+import ./pens { added_pen, as_seen }
+import ./sealing { Verdict }
+import ./setup { appointed_judge }
+import ./standings
+import ./state
+import ./cards
+
+// These are few and small, so that steps meet and totals tie.
+type Kid = ann | bo | cy | dee | ed
+type PenIndex = Int where 0 <= it <= 2
+type SmallCut = Int where 1 <= it <= 5
+type OrderIndex = Int where 0 <= it <= 23
+
+table Club | typed: Str | identity: Str {
+  nowhere  | " "        | ""
+  tyne     | "Tyne"     | "tyne"
+  shouted  | " TYNE"    | "tyne"
+  wear     | "Wear"     | "wear"
+}
+
+data Key { order: OrderIndex, top: SmallCut, middle: SmallCut, bottom: SmallCut }
+
+type Step =
+  | open(PenIndex)
+  | seal(PenIndex, Key)
+  | hand_in(PenIndex, Kid, OrderIndex)
+  | all_hand_in(PenIndex, OrderIndex)
+  | close(PenIndex)
+  | set_withdrawn(Kid, Bool)
+  | correct(Kid, AgeGroup, Club)
+  | crash
+
+type Steps = List<Step> where it.size <= 24
+
+// ## The model
+
+data ModelKid { kid: Kid, age_group: AgeGroup, club: Club, is_withdrawn: Bool = false }
+
+data ModelPen {
+  is_open: Bool = false,
+  is_closed: Bool = false,
+  key: Key? = none,
+  cards: Map<Kid, OrderIndex> = Map(),
+}
+
+data Model { kids: List<ModelKid>, pens: List<ModelPen> }
+
+// Each index gives a different one of the 24 orders.
+fn animals_in(order: OrderIndex) -> List<Animal> {
+  var left: List<Animal> = [1, 2, 3, 4]
+  [left.remove(order / 6), left.remove(order / 2 % 3), left.remove(order % 2), left.remove(0)]
+}
+
+fn Key.score(self, order: OrderIndex) -> Int {
+  (official, card, cuts) = (animals_in(@order), animals_in(order), [@top, @middle, @bottom])
+  var points = 50
+  for upper in 0..4 {
+    for lower in (upper + 1)..4 {
+      if (card.find(official[lower]) else 0) < (card.find(official[upper]) else 0) {
+        points -= cuts[upper..lower].sum()
+      }
+    }
+  }
+
+  points
+}
+
+fn Model.scores(self, kid: Kid) -> List<Int?> {
+  @pens.filter(pen => pen.is_closed).map(pen => {
+    key = pen.key else panic("a closed pen is sealed")
+    pen.cards.get(kid).map(order => key.score(order))
+  })
+}
+
+fn Model.total(self, kid: Kid) -> Int { @scores(kid).sum(score => score else 0) }
+
+fn Model.best_first(self) -> List<ModelKid> {
+  @kids.filter(it => not it.is_withdrawn).sorted_by(it => -@total(it.kid))
+}
+
+// Those who tie take the place of the first of them.
+fn Model.place(self, kid: Kid, best_first: [ModelKid]) -> Int {
+  1 + (best_first.find_where(it => @total(it.kid) == @total(kid)) else panic("they're listed"))
+}
+
+fn Model.sheet(self) -> List<Text> {
+  var heading: Text = "Place,Name,Age group,Place in age group,Club,Total"
+  for index, pen in @pens {
+    if pen.is_closed { heading.add(",Pen {index + 1}") }
+  }
+
+  var rows: List<Text> = [heading]
+  everyone = @best_first()
+  for ModelKid { kid, age_group, club, .. } in everyone {
+    place = @place(kid, everyone)
+    in_group = @place(kid, everyone.filter(it => it.age_group == age_group))
+    var row: Text =
+      "{place},{kid.name},{age_group.label},{in_group},{club.typed.trim()},{@total(kid)}"
+    for score in @scores(kid) {
+      row.add(if score is some(points) { ",{points}" } else { "," })
+    }
+
+    rows.push(row)
+  }
+
+  rows
+}
+
+// Each club's name in lower case and its score, best first.
+fn Model.clubs(self) -> List<(Text, Int)> {
+  var clubs = List<(Text, Int)>()
+  for name in ["tyne", "wear"] {
+    var totals = @best_first().filter(it => it.club.identity == name).map(it => @total(it.kid))
+    totals.truncate(3)
+    if not totals.is_empty() { clubs.push((name, totals.sum())) }
+  }
+
+  clubs.sorted_by(club => -club.1)
+}
+
+// ## The server, beside it
+
+data Game {
+  model: Model,
+  show: Show,
+  judge: TestClient,
+  kids: List<TestClient>,
+  pen_ids: List<Text>,
+}
+
+fn new_game() -> Game {
+  show = new_show()
+  kids = Kid.all.map(kid => ModelKid {
+    kid,
+    age_group: if kid is :bo | :dee { :senior } else { :junior },
+    club: if kid is :cy { :wear } else { :tyne },
+  })
+
+  Game {
+    judge: appointed_judge(show),
+    kids: kids.map(it => show.contestant(it.kid.name, it.age_group, it.details().club)),
+    pen_ids: List.filled_by(3, _ => added_pen(show)),
+    model: Model { kids, pens: List.filled(3, ModelPen {}) },
+    show,
+  }
+}
+
+fn ModelKid.details(self) -> EntryDetails {
+  EntryDetails { age_group: @age_group, club: state.Club.of(@club.typed) else panic("it's short") }
+}
+
+fn placing_of(order: OrderIndex) -> Placing {
+  Placing.from_list(animals_in(order)) else panic("each animal is there once")
+}
+
+fn Key.verdict(self) -> Verdict {
+  cuts = Cuts { top: @top, middle: @middle, bottom: @bottom }
+  Verdict { official: Official { placing: placing_of(@order), cuts }, reasons: "" }
+}
+
+// Expects the server to have taken a call or refused it, as the model says. Returns `is_allowed`.
+fn is_taken(reply: Reply, is_allowed: Bool) -> Bool {
+  expect if is_allowed { reply.status() == 200 } else { reply.status() is 400 | 403 }
+  is_allowed
+}
+
+fn Game.take_step(edit self, step: Step) {
+  (id, organizer) = (copy @show.id, copy @show.organizer)
+  match step {
+    :open(index) => {
+      reply = organizer.post_call(Server.pens.open(id, as_seen(@show, @pen_ids[index])))
+      edit pen = @model.pens[index]
+      if is_taken(reply, not pen.is_open and not pen.is_closed) { pen.is_open = true }
+    }
+    :seal(index, key) => {
+      edit pen = @model.pens[index]
+      seen = Seen.of(pen.key.map(it => it.verdict()))
+      reply = @judge.post_call(Server.sealing.seal(id, @pen_ids[index], seen, key.verdict()))
+      if is_taken(reply, not pen.is_closed) { pen.key = key }
+    }
+    :hand_in(index, kid, order) => {
+      reply =
+        @kids[Int(kid)].post_call(Server.cards.hand_in(id, @pen_ids[index], placing_of(order)))
+      is_withdrawn = @model.kids[Int(kid)].is_withdrawn
+      edit pen = @model.pens[index]
+      if is_taken(reply, pen.is_open and not is_withdrawn) { pen.cards[kid] = order }
+    }
+    :all_hand_in(index, order) => for kid in Kid.all {
+      @take_step(:hand_in(index, kid, order * Int(kid) % 24))
+    }
+    :close(index) => {
+      reply = organizer.post_call(Server.pens.close(id, as_seen(@show, @pen_ids[index])))
+      edit pen = @model.pens[index]
+      if is_taken(reply, pen.is_open and pen.key is not none) {
+        pen.is_open = false
+        pen.is_closed = true
+      }
+    }
+    :set_withdrawn(kid, is_withdrawn) => {
+      organizer.send(Server.contestants.set_withdrawn(id, id_of(organizer, kid.name), is_withdrawn))
+      @model.kids[Int(kid)].is_withdrawn = is_withdrawn
+    }
+    :correct(kid, age_group, club) => {
+      was = copy @model.kids[Int(kid)]
+      @model.kids[Int(kid)] = ModelKid { ..was, age_group, club }
+      change = Edit.of(was.details(), @model.kids[Int(kid)].details())
+      _ = organizer.send(Server.contestants.correct(id, id_of(organizer, kid.name), change))
+    }
+    :crash => {
+      kill()
+      start([])
+    }
+  }
+}
+
+fn Game.compare(self) {
+  sheet = @show.organizer.get("/contests/{@show.id}/standings.csv").body
+  expect sheet.replace("\u{feff}", "").replace("\"", "").lines().map(line => Text(line))
+    == @model.sheet()
+  clubs = @judge.send(Server.standings.of_contest(@show.id)).clubs
+  expect clubs.map(club => (club.name.lower_ascii(), club.total)) == @model.clubs()
+
+  for ModelKid { kid, .. } in @model.best_first() {
+    sent = @kids[Int(kid)].send(Server.pens.list(@show.id))
+    expect sent.map(it => it.my_card) == @model.pens.map(pen => pen.cards.get(kid).map(placing_of))
+    expect sent.filter_map(it => it.my_score) == @model.scores(kid).map(score => score else 0)
+  }
+}
+
+test "a whole contest agrees with a plain model" (key: Key, order: OrderIndex, steps: Steps)
+    with scenarios {
+  set_time_limit(5m)
+  play(() => {
+    var game = new_game()
+
+    // Two pens are under way from the start, and all three are closed at the end if they can be, so
+    // that even a few steps give scores to compare.
+    opening: [Step] = [:seal(0, key), :open(0), :all_hand_in(0, order), :open(1)]
+    ending: [Step] = [:seal(1, key), :close(2), :close(0), :close(1)]
+    for step in opening + steps + ending {
+      game.take_step(step)
+      game.compare()
+    }
+  })
+}
