@@ -68,7 +68,7 @@ other admin.
   judge, and for contestants who are withdrawn or made organizers.
 - That a stranger can't see a contest, and that accounts and entry codes work.
 - Everything that the page shows, and what happens with lost replies, restarts, screens that are out
-  of date, and cards that race a closing.
+  of date, a card or a correction that races a closing, and an entry that races an appointment.
 
 Nothing stops someone from looking over a shoulder or making a second account, so organizers should
 check the list of contestants. Whoever can read the server's data folder can read every secret.

@@ -3,12 +3,12 @@ import calls { Edit, Seen }
 import tasks
 import test_tabs
 import server/scenarios { becomes_true, wait }
-import ../share/scoring { placed }
+import ../share/scoring { Official, placed }
 import ./cards { give_card, saved_card }
 import ./entering { Show, new_show }
 import ./main { play }
 import ./pens { added_pen, as_seen, opened_pen, sheep }
-import ./sealing { sample_verdict, seal_pen }
+import ./sealing { Verdict, sample_verdict, seal_pen }
 import ./setup { appointed_judge }
 
 const too_late = "Pen 1 has closed, so this card is too late to count."
@@ -99,6 +99,32 @@ test "a card that races the closing either counts or is refused" with scenarios 
       for i, reply in replies {
         is_saved = saved_card(show, contestants[i], pen_id) is not none
         expect if is_saved { reply.status() == 200 } else { reply.contains(too_late) }
+      }
+    })
+  })
+}
+
+test "a correction that races the closing either counts or is refused" with scenarios {
+  set_time_limit(2m)
+  play(() => {
+    show = new_show()
+    (judge, ann, pen_id) = (appointed_judge(show), show.contestant("ann"), opened_pen(show))
+    first = sample_verdict()
+    seal_pen(show, judge, pen_id, first)
+    give_card(show, ann, pen_id, 1234)
+    second = Verdict { ..first, official: Official { ..first.official, placing: placed(1234) } }
+    closing = Server.pens.close(show.id, as_seen(show, pen_id))
+    simulate(only: [], () => {
+      (corrected, _) = tasks.all(
+        () => judge.post_call(Server.sealing.seal(show.id, pen_id, Seen.of(first), second)),
+        () => show.organizer.post_call(closing),
+      )
+
+      score = ann.send(Server.pens.one(show.id, pen_id)).my_score
+      expect if corrected.status() == 200 {
+        score == 50
+      } else {
+        score == 34 and corrected.contains("Pen 1 has closed")
       }
     })
   })

@@ -1,3 +1,4 @@
+import tasks
 import test_tabs { css }
 import server/scenarios { TestClient }
 import ./account { joined }
@@ -43,6 +44,28 @@ test "the judge can't enter, and a contestant can't be the judge" with scenarios
     ) fails e and e.message == "They've entered this contest, so they can't judge it."
     expect show.organizer.send(Server.setup.appoint_judge(show.id, "nobody")) fails e
       and e.message == "They don't have an account that works."
+  })
+}
+
+test "someone who enters just as they're appointed becomes a contestant or the judge"
+    with scenarios {
+  set_time_limit(2m)
+  play(() => {
+    (show, jude) = (new_show(), joined("jude"))
+    appointing = Server.setup.appoint_judge(show.id, id_of(show.organizer, "jude"))
+    simulate(only: [], () => {
+      (entered, appointed) = tasks.all(
+        () => jude.post_call(Server.entering.enter(show.code, junior())),
+        () => show.organizer.post_call(appointing),
+      )
+
+      seen = jude.send(Server.contests.one(show.id))
+      expect if seen.parts.is_contestant {
+        entered.status() == 200 and appointed.contains("can't judge it") and seen.judge is none
+      } else {
+        appointed.status() == 200 and entered.contains("can't compete") and seen.judge == "jude"
+      }
+    })
   })
 }
 
