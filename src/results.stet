@@ -55,5 +55,9 @@ export query of_pen(user: User, db: State, contest_id: Text, pen_id: Text) -> Pe
     ScoredCard { id, name: account.name_of(db, id), is_mine: id == viewer.user_id, placing, score }
   })
 
+  prove every id: Text {
+    cards.count(card => card.id == id) == if competes(db, contest_id, id) { 1 } else { 0 }
+  }
+
   PenResults { verdict, cards: cards.sorted_by(card => unicode.name_key(card.name)) }
 }

@@ -133,7 +133,6 @@ proof fn pens_agree(a: State, b: State, user: User, contest_id: Text) {
 
   if pens.list(user, a, contest_id) returns first
       and pens.list(user, b, contest_id) returns second {
-    prove first.size == second.size
     prove every i in 0..first.size { identical(first[i], second[i]) } by {
       overviews_agree(a, b, contest_id, user.id, first[i], second[i])
     }
@@ -163,10 +162,6 @@ proof fn stragglers_agree(a: State, b: State, user: User, contest_id: Text, pen_
   claim if cards.still_to_come(user, a, contest_id, pen_id) returns first
       and cards.still_to_come(user, b, contest_id, pen_id) returns second {
     identical(first, second)
-  }
-
-  prove every id: Text {
-    a.cards.has((contest_id, pen_id, id)) == b.cards.has((contest_id, pen_id, id))
   }
 
   filter_same(

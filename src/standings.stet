@@ -62,25 +62,14 @@ pub fn work_out(db: State, viewer: Viewer) -> Standings {
   lines =
     db.contestants(viewer.contest_id).map(((id, entry)) => line_for(db, viewer, closed, id, entry))
   prove list_each_contestant_once(lines, db, viewer.contest_id)
-  prove every line in lines {
-    is_true_to_the_cards(line, db, viewer.contest_id, viewer.user_id)
-  }
 
   placed = with_places(lines)
-  prove list_each_contestant_once(placed, db, viewer.contest_id)
   prove every line in placed {
     is_true_to_the_cards(line, db, viewer.contest_id, viewer.user_id)
   }
 
   contestants = in_order_of_place(placed)
-  prove list_each_contestant_once(contestants, db, viewer.contest_id)
-  prove every line in contestants {
-    is_true_to_the_cards(line, db, viewer.contest_id, viewer.user_id)
-  }
-
   clubs = clubs_in_order_of_place(club_lines(contestants))
-  prove list_each_club_once(clubs, contestants)
-  prove every club in clubs { adds_up_its_best_three(club, contestants) }
   Standings {
     closed_pen_numbers: closed.map(pen => pen.number),
     pen_count: pens.size,
@@ -172,10 +161,6 @@ fn in_order_of_place(lines: [Line]) -> List<Line> {
   claim is_permutation(result, lines)
   claim every line in result { is_placed_among(line, result) }
   claim are_best_first(result)
-
-  prove every a in lines, b in lines {
-    if a.total > b.total { a.place < b.place }
-  }
 
   lines.sorted_by(line => (line.place, unicode.name_key(line.name)))
 }

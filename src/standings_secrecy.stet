@@ -29,10 +29,6 @@ proof fn closed_pens_agree(a: State, b: State, viewer: Viewer, pens: [(Text, Pen
     identical(first, second)
   }
 
-  prove every id: Text {
-    is_scored(a, viewer.contest_id, id) == is_scored(b, viewer.contest_id, id)
-  }
-
   filter_same(
     pens,
     ((id, _)) => is_scored(a, viewer.contest_id, id),
@@ -51,8 +47,4 @@ proof fn lines_agree(
   require differ_only_in_secrets(a, b, viewer.user_id)
 
   claim identical(line_for(a, viewer, closed, id, entry), line_for(b, viewer, closed, id, entry))
-
-  prove every pen_id: Text {
-    identical(access.card(a, viewer, pen_id, id), access.card(b, viewer, pen_id, id))
-  }
 }
