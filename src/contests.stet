@@ -4,7 +4,7 @@ import server/backend { After, Staff, Tx, User }
 import ./access
 import ./access { Parts, Viewer }
 import ./account
-import ./contest_spec { may_see, organizes }
+import ./contest_spec { competes, judges, may_see, organizes }
 import ./entry_code
 import ./state { Contest, State, Title, Venue }
 
@@ -18,6 +18,14 @@ pub data Summary {
   judge: Text?,
   contestant_count: Int,
   entry_code: Text?,
+}
+
+// It has just the parts that this user plays, and the code only if they're an organizer.
+spec fn Summary.is_right_for(self, db: State, user: User) -> Bool {
+  @parts.is_organizer == organizes(db, @id, user)
+    and @parts.is_judge == judges(db, @id, user.id)
+    and @parts.is_contestant == competes(db, @id, user.id)
+    and (@entry_code is not none) == organizes(db, @id, user)
 }
 
 pub fn details_of(contest: Contest) -> Details {
@@ -38,8 +46,7 @@ pub fn summary(db: State, viewer: Viewer) -> Summary {
 // The latest date comes first.
 export query list(user: User, db: State) -> List<Summary> {
   claim succeeds and every id: Text { result.any(it => it.id == id) == may_see(db, id, user) }
-  claim succeeds
-    and every it in result { (it.entry_code is not none) == organizes(db, it.id, user) }
+  claim succeeds and every it in result { it.is_right_for(db, user) }
 
   summaries = access.viewers(db, user).map(viewer => summary(db, viewer))
   summaries.sorted_by(it => it.details.date).reversed()
@@ -47,9 +54,7 @@ export query list(user: User, db: State) -> List<Summary> {
 
 export query one(user: User, db: State, contest_id: Text) -> Summary {
   claim succeeds == may_see(db, contest_id, user)
-  claim if succeeds {
-    (result.entry_code is not none) == organizes(db, contest_id, user)
-  }
+  claim if succeeds { result.id == contest_id and result.is_right_for(db, user) }
 
   summary(db, access.viewer(db, user, contest_id))
 }
