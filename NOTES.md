@@ -13,6 +13,9 @@ The brief is silent on these. Each has the answer that the app gives today.
 - **How are ties broken?** They aren't. Equal totals share a place, as in 1st, 1st, 3rd.
 - **What about a child with no email address or phone?** They can't take part yet. Nobody can hand
   in a card for someone else, since that person would see it early.
+- **May a contestant who is made an organizer disable a rival's account, or the judge's?** Yes, since
+  accounts don't belong to a contest. That would stop the rival from handing in cards, so an admin
+  shouldn't promote someone while they're competing.
 
 ## Rules that must always hold
 1. Until a pen closes, nobody sees its official order, cuts or reasons, except the judge who sealed

@@ -23,7 +23,9 @@ NOTES.md has the open questions, the rules, and who may do what. An admin can de
 other admin.
 
 ## What's proved
-`stet prove` shows these for every input. It takes the store's own code on trust.
+`stet prove` shows these for every input. It takes Stet's libraries on trust, such as the store and
+the way that names are compared. Each proof about the server starts from the user that sign-in found
+and ends at what an export returns, and says nothing of a call that panics.
 
 - **Scoring** (share/scoring.stet). A card scores 50, less the sum of the cuts between each pair that
   it reversed. Its explanation lists each reversed pair once and no other, with just the cuts between
@@ -35,10 +37,11 @@ other admin.
   about a contest gives everyone else the same reply, or the same refusal, while that pen hasn't
   closed. This stops at the queries that are listed there, and says nothing of timing.
 - **Who sees a contest** (src/access.stet). It's shown to organizers who haven't entered it, its judge
-  and its contestants who haven't been withdrawn, each in just that part. Each query about a contest
-  refuses anyone else. Only its organizers get its entry code, its list of entries, who is still to
-  hand in a card, and the spreadsheet.
-- **Changes** (src/rules.stet), for every mutation:
+  and its contestants who haven't been withdrawn, each in just that part. Each query that names a
+  contest by its id refuses anyone else, and their list of contests leaves it out. Only its
+  organizers get its list of entries, who is still to hand in a card, the spreadsheet's rows, and a
+  summary that has its entry code. What a code shows to someone who hasn't entered is only tested.
+- **Changes** (src/rules.stet), for every mutation. Rows that another release saved aren't covered.
   - A card is only saved while its pen is open, and only by its own contestant.
   - Only the contest's judge seals an order. Neither the judge nor anyone who has sealed one can be
     a contestant in that contest.
@@ -50,7 +53,8 @@ other admin.
   is saved as it was sent, changes no other card or order, and is copied into no other table.
 - **Running a contest.** An organizer's Open, Close, Withdraw and Reinstate are taken whenever the
   rules allow and the screen was up to date, and change only that pen or entry. An entry is saved as
-  it was sent, in the contest that has its code, and never for an organizer.
+  it was sent, in the contest that has its code, and never for an organizer. That a good code
+  is accepted is only tested.
 - **A pen's results** (src/results.stet, src/pens.stet). They're sent once the pen has closed, and list
   each contestant once. Each score there, and on a contestant's list of pens, is that person's saved
   card scored against the saved order, or 0 if they have no card.
@@ -59,14 +63,22 @@ other admin.
   who have a higher total, overall or in that age group, so a tie skips the next place. Each club is
   listed once, scores the sum of its best three totals, and is placed in the same way.
 
+## What's checked as it runs
+- That a card or an order places each animal once, and that the cuts are in range. Their types refuse
+  anything else as a call is read, and the proofs rest on that.
+- That only an organizer sets someone else's name. It's a `guard_rule`, so it's checked at each change.
+
 ## What's only tested
 - The way from a request to an export and back, correcting an entry, and the spreadsheet's cells.
   src/model.tests plays generated contests on the whole server, and compares it with a plain model.
-- That nothing else gives a secret away, such as a mutation's refusal or a query that's added later.
-  src/secrecy.tests plays a contest twice, with a different order or card, and compares what the
-  other people are sent. It does so before a pen opens and while it's open, across a change of
-  judge, and for contestants who are withdrawn or made organizers.
-- That a stranger can't see a contest, and that accounts and entry codes work.
+- That nothing else gives a secret away, such as the spreadsheet, a mutation's refusal, a copy that
+  another mutation makes, or a query that's added later. src/secrecy.tests plays a contest twice,
+  with a different order or card, and compares what the other people are sent. It does so before a
+  pen opens and while it's open, across a change of judge, and for contestants who are withdrawn or
+  made organizers.
+- That no other export, such as one that's added later, shows a contest to a stranger.
+- That the other mutations save what they're sent, and that accounts and entry codes work.
+- That names are put in alphabetical order, in a pen's results and among those who tie.
 - Everything that the page shows, and what happens with lost replies, restarts, screens that are out
   of date, a card or a correction that races a closing, and an entry that races an appointment.
 
@@ -75,7 +87,8 @@ check the list of contestants. Whoever can read the server's data folder can rea
 
 ## The code
 - src/ is the server. Start at state.stet, rules.stet and access.stet. Most of the other files export
-  one feature's queries and mutations, and have their tests beside them.
+  one feature's queries and mutations, and have their tests beside them. The files that end in
+  _spec.stet state the rules for the claims, and never run.
 - site/ is the page, which starts in site/src/app.stet. share/ is used by both.
 - `stet test` runs the tests, and `stet test --scripts` also opens the built app in Chromium. Run
   `stet accept` after changing a saved type.

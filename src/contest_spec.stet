@@ -1,5 +1,5 @@
 // The rules in NOTES.md, as questions about the saved rows, for the server's claims. None of this
-// runs, and it calls none of the code that it judges.
+// runs. The only server code that it calls is `State.pens_in` and the table of ranks.
 import server/backend { Tx, User }
 import server/private_rows
 import server/private_rows { Private }
