@@ -1,10 +1,12 @@
 import test_tabs { open_tab }
 import server/scenarios { TestClient, anonymous, checkpoint }
 import ./account { mailed_code, signed_in }
+import ./entering { new_show }
 import ./main { play }
 import ./people
 import ./reset
 import ./roles { Role }
+import ./setup { appointed_judge }
 
 // Returns someone whom the admin has invited, and their account's id.
 pub fn invited(name: Str, role: Role = :member) -> (TestClient, Text) {
@@ -59,5 +61,39 @@ test "an admin can disable another, even the first, but not themselves" with sce
     ann.send(Server.people.set_disabled(id_of(ann, "admin"), true))
     expect first.send(Server.people.list()) fails e and e.kind is :signed_out
     expect ann.send(Server.people.set_disabled(ann_id, true)) fails e and e.kind is :forbidden
+  })
+}
+
+const not_for_a_rival = "They're in a contest that you've entered, so ask another organizer."
+
+test "a contestant who is made an organizer can't lock out a rival or the judge" with scenarios {
+  play(() => {
+    (show, other) = (new_show(), new_show("Winter Fair"))
+    (ann, _, _) = (show.contestant("ann"), show.contestant("bo"), appointed_judge(show))
+    _ = other.contestant("cy")
+    show.organizer.send(Server.people.set_role(id_of(show.organizer, "ann"), :organizer))
+    for name in ["bo", "jude"] {
+      id = id_of(ann, name)
+      expect ann.send(Server.people.set_disabled(id, true)) fails e and e.message == not_for_a_rival
+      show.organizer.send(Server.people.set_disabled(id, true))
+      expect ann.send(Server.people.set_disabled(id, false)) fails e
+        and e.message == not_for_a_rival
+    }
+
+    expect ann.send(Server.people.set_disabled(id_of(ann, "cy"), true)) succeeds
+  })
+}
+
+test "a contestant who is made an organizer can't touch the judge's invitation" with scenarios {
+  play(() => {
+    show = new_show()
+    (ann, admin) = (show.contestant("ann"), show.organizer)
+    inviting = Server.people.invite("jude", "jude@example.com", :member)
+    admin.send(inviting)
+    admin.send(Server.setup.appoint_judge(show.id, id_of(admin, "jude")))
+    admin.send(Server.people.set_role(id_of(admin, "ann"), :organizer))
+    expect ann.send(inviting) fails e and e.message == not_for_a_rival
+    expect ann.send(Server.people.withdraw(id_of(ann, "jude"))) fails e
+      and e.message == not_for_a_rival
   })
 }
