@@ -4,7 +4,9 @@ import calls
 import server/backend { Tx, User }
 import server/private_rows
 import ../share/placing { Placing }
-import ./contest_spec { competes, judges, may_see, organizes, runs, saved_placing, saved_seal }
+import ./contest_spec {
+  competes, judges, may_see, meets_as_contestant, organizes, runs, saved_placing, saved_seal,
+}
 import ./entry_code
 import ./roles
 import ./roles { Role }
@@ -97,6 +99,24 @@ pub fn Viewer.entry_code(self) -> Text? {
   claim (result is not none) == @parts.is_organizer
 
   if @parts.is_organizer { entry_code.with_hyphen(@contest.entry_code) } else { none }
+}
+
+// ## Accounts
+
+// This keeps a contestant who is made an organizer from locking out a rival or their judge. It
+// couldn't hold back an admin, who can make a second account an organizer.
+pub fn check_may_change_account(db: State, tx: Tx, user_id: Str) {
+  claim fails == (tx.role < Role.admin.rank() and meets_as_contestant(db, tx.user_id, user_id))
+
+  if tx.role >= Role.admin.rank() { return }
+  shares_a_contest = db.contests.all().keys().any(id => {
+    db.entries.has((id, tx.user_id))
+      and (db.entries.has((id, user_id)) or db.contests.get(id)?.judge_id == user_id)
+  })
+
+  if shares_a_contest {
+    fail calls.forbidden("They're in a contest that you've entered, so ask another organizer.")
+  }
 }
 
 // ## Entering

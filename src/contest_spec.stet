@@ -40,6 +40,15 @@ pub spec fn may_see(db: State, contest_id: Str, user: User) -> Bool {
       or competes(db, contest_id, user.id))
 }
 
+// Whether `other_id` has entered or is judging a contest that `user_id` has entered.
+pub spec fn meets_as_contestant(db: State, user_id: Str, other_id: Str) -> Bool {
+  any contest_id: Text {
+    db.contests.row(contest_id) is not none
+      and has_entered(db, contest_id, user_id)
+      and (has_entered(db, contest_id, other_id) or judges(db, contest_id, other_id))
+  }
+}
+
 // ## What's saved
 // These look inside any row, whoever owns it. Only a claim can call them.
 

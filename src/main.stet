@@ -10,6 +10,7 @@ import server/compression
 import server/config
 import server/earlier_pages
 import server/http
+import server/members
 import server/private_rows
 import server/saved_state
 import ./access
@@ -21,6 +22,21 @@ import ./state { database }
 // No other code can look inside a sealed order or a card. Each of these two has a claim about whom
 // it shows one to.
 claim never uses private_rows.read_as except [access.seal, access.card]
+
+// Accounts aren't among the tables that rules.stet sees, so these claims cover changes to them.
+claim before members.disable(_, id, _, _) {
+  access.check_may_change_account(user_id: id) returned _
+}
+
+claim before members.enable(_, id, _, _) { access.check_may_change_account(user_id: id) returned _ }
+
+claim before members.set_role(_, id, _, _, _) {
+  access.check_may_change_account(user_id: id) returned _
+}
+
+claim before members.withdraw_invitation(_, id, _, _) {
+  access.check_may_change_account(user_id: id) returned _
+}
 
 fn main() {
   system.private_file_modes()  // so that this machine's other users can't read what it saves
