@@ -13,9 +13,8 @@ The brief is silent on these. Each has the answer that the app gives today.
 - **How are ties broken?** They aren't. Equal totals share a place, as in 1st, 1st, 3rd.
 - **What about a child with no email address or phone?** They can't take part yet. Nobody can hand
   in a card for someone else, since that person would see it early.
-- **May a contestant who is made an organizer disable a rival's account, or the judge's?** Yes, since
-  accounts don't belong to a contest. That would stop the rival from handing in cards, so an admin
-  shouldn't promote someone while they're competing.
+- **May a contestant who is made an admin disable a rival's account, or the judge's?** Yes. An admin
+  could make a second account an organizer anyway, so don't make someone one while they're competing.
 
 ## Rules that must always hold
 1. Until a pen closes, nobody sees its official order, cuts or reasons, except the judge who sealed
@@ -52,7 +51,8 @@ The brief is silent on these. Each has the answer that the app gives today.
 - A contest can be deleted only while it has no pens.
 - A contest's date is only for people to read. Nothing opens or closes by the clock.
 - An organizer can't enter a contest, but can be its judge. A contestant who is made an organizer
-  stays just a contestant in the contests that they had entered.
+  stays just a contestant in the contests that they had entered. Even after those are over, it takes
+  another organizer to disable, enable or uninvite their fellow contestants or their judge.
 - A contest has one judge at a time. A new judge can't read an order that the last one sealed, but
   can seal another in its place.
 - An entry code's case, spaces and hyphen don't matter. A new code ends the old one.
