@@ -1,6 +1,7 @@
 import test_tabs { BrowserTab, css }
 import server/scenarios { TestClient, becomes_true, kill, start }
 import ../share/scoring { Cuts, placed }
+import ./account { joined }
 import ./cards { give_card }
 import ./closing { close_pen }
 import ./contestants { id_of }
@@ -99,5 +100,20 @@ test "the standings follow a closing and a withdrawal" with scenarios, test_tabs
     expect becomes_true(2s, () => column(tab, 3) == ["96", "96", "94", "44", "0"])
     show.organizer.send(Server.contestants.set_withdrawn(show.id, ann_id, false))
     expect becomes_true(2s, () => column(tab, 3).first() == "134")
+  })
+}
+
+test "teammates are one club, however their phones type its name" with scenarios {
+  play(() => {
+    show = new_show()
+    (judge, pen_id) = (appointed_judge(show), opened_pen(show))
+    seal_pen(show, judge, pen_id)
+    give_card(show, show.contestant("ann", :junior, "St Mary's"), pen_id, 3142)
+    give_card(show, show.contestant("bo", :junior, "St Mary’s"), pen_id, 1234)
+    give_card(show, show.contestant("cy", :junior, "St  Mary's"), pen_id, 1234)
+    close_pen(show, pen_id)
+    expect judge.send(Server.standings.of_contest(show.id)).clubs
+      == [ClubLine { name: "St Mary's", team: ["ann", "bo", "cy"], total: 118, place: 1 }]
+    expect joined("dee").send(Server.entering.look_up(show.code)).clubs == ["St Mary's"]
   })
 }
