@@ -117,3 +117,60 @@ test "teammates are one club, however their phones type its name" with scenarios
     expect joined("dee").send(Server.entering.look_up(show.code)).clubs == ["St Mary's"]
   })
 }
+
+// Someone who has no club may still have typed something that can't be seen.
+table SomeClub | written: Str {
+  no_club      | ""
+  marys        | "St Mary's"
+  marks        | "St Mark's"
+  marys_school | "St Mary's School"
+  ynys_mon     | "Ynys Môn"
+}
+
+table Gap  | typed: Str {
+  one      | " "
+  two      | "  "
+  no_break | "\u{a0}"
+  tab      | "\t"
+}
+
+table Apostrophe | typed: Str {
+  straight       | "'"
+  closing        | "’"
+  opening        | "‘"
+  modifier       | "\u{2bc}"
+}
+
+table Unseen | typed: Str {
+  nothing    | ""
+  space      | " "
+  zero_width | "\u{200b}"
+  pasted     | "\u{200e} "
+}
+
+data Typing { club: SomeClub, gap: Gap, apostrophe: Apostrophe, end: Unseen, is_shouted: Bool }
+
+fn Typing.text(self) -> Text {
+  cased = if @is_shouted { unicode.upper(@club.written) } else { Text(@club.written) }
+  cased.replace(" ", @gap.typed).replace("'", @apostrophe.typed) + @end.typed
+}
+
+test "each club is listed once, however its members typed it" (typings: List<Typing>) {
+  lines = typings.map(typing => Line {
+    id: "",
+    name: typing.club.name,
+    is_mine: false,
+    age_group: :junior,
+    club: unicode.trim(typing.text()),
+    scores: [],
+    total: 0,
+  })
+
+  // Each member is named after their club, so a team shows who was put in it.
+  teams = SomeClub.all.filter(club => club is not :no_club).filter_map(club => {
+    size = min(3, typings.count(typing => typing.club == club))
+    if size > 0 { some(List.filled(size, Text(club.name))) } else { none }
+  })
+
+  expect club_lines(lines).map(club => club.team).sorted() == teams.sorted()
+}
