@@ -64,5 +64,6 @@ The brief is silent on these. Each has the answer that the app gives today.
 - The age groups are junior (under 14), intermediate (14 to 17) and senior (18 and over). Nobody's
   age is checked.
 - A contestant's open pens are listed first. A total of 0 gets a place, but no rosette.
-- A club's score is the sum of its best three totals. Club names that differ only in case are one
-  club.
+- A club's score is the sum of its best three totals. Club names are one club if they differ only
+  in case, extra spaces, straight or curly apostrophes, or characters that can't be seen. An organizer
+  has to correct any other difference, such as "St." for "St".

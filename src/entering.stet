@@ -4,6 +4,7 @@ import unicode
 import server/backend { User }
 import ../share/age_group { AgeGroup }
 import ./access
+import ./club_name
 import ./contests
 import ./entry_code
 import ./roles { Role }
@@ -56,8 +57,8 @@ export mutation enter(user: User, edit db: State, code: Text, details: EntryDeta
 fn clubs_in(db: State, contest_id: Str) -> List<Text> {
   var seen = Set<Text>(), clubs = List<Text>()
   for (_, entry) in db.contestants(contest_id) {
-    club = unicode.trim(entry.club)
-    if not club.is_empty() and seen.add(unicode.name_key(club)) { clubs.push(club) }
+    key = club_name.key(entry.club)
+    if key != "" and seen.add(key) { clubs.push(unicode.trim(entry.club)) }
   }
 
   clubs.sorted()

@@ -9,6 +9,7 @@ import ../share/scoring { Official }
 import ./access
 import ./access { Viewer }
 import ./account
+import ./club_name
 import ./contest_spec { is_scored, may_see, saved_seal, score_of }
 import ./ranking
 import ./results
@@ -171,9 +172,9 @@ fn club_lines(best_first: [Line]) -> List<ClubLine> {
   claim every club in result { adds_up_its_best_three(club, best_first) }
 
   members = best_first
-    .filter(line => not line.club.is_empty())
-    .group_by(line => unicode.name_key(line.club))
-  prove every key, lines in members { lines.size > 0 and unicode.name_key(lines[0].club) == key }
+    .filter(line => club_name.key(line.club) != "")
+    .group_by(line => club_name.key(line.club))
+  prove every key, lines in members { lines.size > 0 and club_name.key(lines[0].club) == key }
   prove every _, lines in members { lines == members_of(lines[0].club, best_first) }
   members.values().map(lines => {
     team = lines[..min(team_size, lines.size)]
@@ -187,8 +188,8 @@ fn clubs_in_order_of_place(clubs: [ClubLine]) -> List<ClubLine> {
   }
 
   claim every club in clubs { result.any(it => it.name == club.name) }
-  claim if clubs.all_distinct(club => unicode.name_key(club.name)) {
-    result.all_distinct(club => unicode.name_key(club.name))
+  claim if clubs.all_distinct(club => club_name.key(club.name)) {
+    result.all_distinct(club => club_name.key(club.name))
   }
 
   claim are_placed_best_first(result)
@@ -207,5 +208,5 @@ fn clubs_in_order_of_place(clubs: [ClubLine]) -> List<ClubLine> {
     if a.total > b.total { a.place < b.place }
   }
 
-  placed.sorted_by(club => (club.place, unicode.name_key(club.name)))
+  placed.sorted_by(club => (club.place, club_name.key(club.name)))
 }

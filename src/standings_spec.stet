@@ -1,6 +1,7 @@
 // What the standings have to say, for the claims in standings.stet. None of this runs, and it calls
-// none of the code that it judges.
+// none of the code that it judges, but for `club_name.key`, which is only tested.
 import unicode
+import ./club_name
 import ./contest_spec { competes, score_of, scored_pens }
 import ./standings { ClubLine, Line, Standings }
 import ./state { State }
@@ -48,10 +49,10 @@ pub spec fn are_best_first(lines: [Line]) -> Bool {
 
 // ## Clubs
 
-pub spec fn members_of(club_name: Str, lines: [Line]) -> [Line] {
+pub spec fn members_of(club: Str, lines: [Line]) -> [Line] {
   lines
-    .filter(line => line.club != "")
-    .filter(line => unicode.name_key(line.club) == unicode.name_key(club_name))
+    .filter(line => club_name.key(line.club) != "")
+    .filter(line => club_name.key(line.club) == club_name.key(club))
 }
 
 // `best_first` is everyone in the contest, so a club's first three are its best three.
@@ -64,8 +65,8 @@ pub spec fn adds_up_its_best_three(club: ClubLine, best_first: [Line]) -> Bool {
 }
 
 pub spec fn list_each_club_once(clubs: [ClubLine], lines: [Line]) -> Bool {
-  clubs.all_distinct(club => unicode.name_key(club.name)) and every line in lines {
-    line.club == "" or clubs.any(club => unicode.name_key(club.name) == unicode.name_key(line.club))
+  clubs.all_distinct(club => club_name.key(club.name)) and every line in lines {
+    club_name.key(line.club) == "" or clubs.any(club => club_name.key(club.name) == club_name.key(line.club))
   }
 }
 
