@@ -6,6 +6,7 @@ import ./contestants { id_of }
 import ./entering { Show, junior, new_show }
 import ./main { play }
 import ./pens { added_pen, as_seen }
+import ./people
 
 // Returns a new member, who has been appointed as the contest's judge.
 pub fn appointed_judge(show: Show, name: Str = "jude") -> TestClient {
@@ -29,6 +30,25 @@ test "the organizer appoints a judge, who then sees the contest" with scenarios,
 
     _ = appointed_judge(show, "jo")
     expect jude.send(Server.contests.one(show.id)) fails e and e.kind is :not_found
+  })
+}
+
+test "a contest asks for a judge again once their invitation is withdrawn"
+    with scenarios, test_tabs {
+  play(() => {
+    show = new_show()
+    show.organizer.send(Server.people.invite("jude", "mistyped@example.com", :member))
+    id = id_of(show.organizer, "jude")
+    show.organizer.send(Server.setup.appoint_judge(show.id, id))
+    tab = show.organizer.open_tab("/contests/{show.id}")
+    expect tab.is_visible("Judged by jude")
+
+    show.organizer.send(Server.people.withdraw(id))
+    tab.reload()
+    expect tab.screen().contains("There's no judge yet.") and not tab.screen().contains("Judged by")
+    _ = appointed_judge(show)
+    tab.click("Setup")
+    expect tab.is_visible("jude is judging this contest.")
   })
 }
 
