@@ -66,7 +66,8 @@ pub spec fn adds_up_its_best_three(club: ClubLine, best_first: [Line]) -> Bool {
 
 pub spec fn list_each_club_once(clubs: [ClubLine], lines: [Line]) -> Bool {
   clubs.all_distinct(club => club_name.key(club.name)) and every line in lines {
-    club_name.key(line.club) == "" or clubs.any(club => club_name.key(club.name) == club_name.key(line.club))
+    club_name.key(line.club) == ""
+      or clubs.any(club => club_name.key(club.name) == club_name.key(line.club))
   }
 }
 
