@@ -20,12 +20,14 @@ pub data Summary {
   entry_code: Text?,
 }
 
-// It has just the parts that this user plays, and the code only if they're an organizer.
+// It has just the parts that this user plays, and the code only if they're an organizer. It names a
+// judge exactly when one has been appointed who still has an account.
 spec fn Summary.is_right_for(self, db: State, user: User) -> Bool {
   @parts.is_organizer == organizes(db, @id, user)
     and @parts.is_judge == judges(db, @id, user.id)
     and @parts.is_contestant == competes(db, @id, user.id)
     and (@entry_code is not none) == organizes(db, @id, user)
+    and @judge == if db.contests.row(@id)?.judge_id is some(id) { db.names.row(id) } else { none }
 }
 
 pub fn details_of(contest: Contest) -> Details {
