@@ -55,6 +55,7 @@ The brief is silent on these. Each has the answer that the app gives today.
   another organizer to disable, enable or uninvite their fellow contestants or their judge.
 - A contest has one judge at a time. A new judge can't read an order that the last one sealed, but
   can seal another in its place.
+- Withdrawing a judge's invitation leaves the contest with no judge. Disabling their account doesn't.
 - An entry code's case, spaces and hyphen don't matter. A new code ends the old one.
 - A contestant chooses their age group and club as they enter, and only an organizer can change them.
 - A withdrawn contestant can't see the contest or enter it again, and is left out of its results.

@@ -3,7 +3,6 @@ import time
 import server/backend { After, Staff, Tx, User }
 import ./access
 import ./access { Parts, Viewer }
-import ./account
 import ./contest_spec { competes, judges, may_see, organizes }
 import ./entry_code
 import ./state { Contest, State, Title, Venue }
@@ -34,12 +33,15 @@ pub fn details_of(contest: Contest) -> Details {
   Details { title: contest.title, venue: contest.venue, date: contest.date }
 }
 
+// A judge can be appointed while they're only invited, and their account goes if that's withdrawn.
+fn judge_name(db: State, contest: Contest) -> Text? { db.names.get(try contest.judge_id) }
+
 pub fn summary(db: State, viewer: Viewer) -> Summary {
   Summary {
     id: viewer.contest_id,
     details: details_of(viewer.contest),
     parts: viewer.parts,
-    judge: viewer.contest.judge_id.map(id => account.name_of(db, id)),
+    judge: judge_name(db, viewer.contest),
     contestant_count: db.contestants(viewer.contest_id).size,
     entry_code: viewer.entry_code(),
   }
