@@ -1,12 +1,16 @@
 // What fits on a small phone, whatever people have typed.
+import calls { Edit }
 import test_tabs { BrowserTab, css }
 import server/scenarios
+import server/scenarios { TestClient }
+import ./account { joined }
 import ./cards { give_card }
 import ./closing { close_pen }
+import ./contests { details }
 import ./entering { new_show }
 import ./main { play }
-import ./pens { opened_pen }
-import ./sealing { seal_pen }
+import ./pens { opened_pen, sheep }
+import ./sealing { Verdict, sample_verdict, seal_pen }
 import ./setup { appointed_judge }
 
 const width = 360
@@ -14,7 +18,7 @@ const width = 360
 // A table that's too wide scrolls by itself, and leaves the page as it was.
 fn fits(tab: BrowserTab) -> Bool {
   not tab.overflows_horizontally(css("html"))
-    and tab.bounding_boxes(css("table")).all(box => box.x + box.width <= F64(width))
+    and tab.bounding_boxes(css("main, table")).all(box => box.x + box.width <= F64(width))
 }
 
 test "a long name doesn't push the scores off the screen" with scenarios, test_tabs {
@@ -29,5 +33,54 @@ test "a long name doesn't push the scores off the screen" with scenarios, test_t
     expect tab.is_visible("Total") and fits(tab)
     tab.visit("/contests/{show.id}/pens/{pen_id}")
     expect tab.is_visible("Score") and fits(tab)
+  })
+}
+
+// This is as long as a club's name may be, and has nowhere to break.
+const word = "WWWWWWWWWWWWWWWWWWWWWWWWWWWWWWWWWWWWWWWWWWWWWWWWWWWWWWWWWWWW"
+
+test "every screen fits, with a long word in everything that people type"
+    with scenarios, test_tabs {
+  set_time_limit(3m)
+  play(() => {
+    show = new_show(word)
+    (organizer, judge) = (show.organizer, appointed_judge(show, "J{word}"))
+    (kid, newcomer) = (show.contestant("K{word}", :junior, word), joined("N{word}"))
+    long_venue = contests.Details { ..details(word), venue: word }
+    _ = organizer.send(Server.setup.update(show.id, Edit.of(details(word), long_venue)))
+    (closed_id, open_id) = (opened_pen(show, word), opened_pen(show, word))
+    long_advice = pens.Details { ..sheep(word), advice: word }
+    _ = organizer.send(Server.pens.update(show.id, open_id, Edit.of(sheep(word), long_advice)))
+    seal_pen(show, judge, closed_id, Verdict { ..sample_verdict(), reasons: word })
+    give_card(show, kid, closed_id, 1234)
+    close_pen(show, closed_id)
+
+    contest: Text = "/contests/{show.id}"
+    shared: List<Text> = [
+      "/",
+      contest,
+      "{contest}/pens/{closed_id}",
+      "{contest}/pens/{open_id}",
+      "{contest}/standings",
+    ]
+    visits: List<(TestClient, List<Text>)> = [
+      (kid, shared),
+      (organizer, shared + ["{contest}/contestants", "{contest}/setup", "/people"]),
+      (judge, ["{contest}/pens/{open_id}"]),
+      (newcomer, ["/enter?code={show.code}"]),
+    ]
+
+    var too_wide = List<Text>()
+    for (person, addresses) in visits {
+      tab = person.open_tab("/")
+      tab.resize(width, 740)
+      for address in addresses {
+        tab.visit(address)
+        expect tab.screen().contains(word)
+        if not fits(tab) { too_wide.push(address.replace(show.id, "ID")) }
+      }
+    }
+
+    expect too_wide == []
   })
 }
