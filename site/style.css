@@ -12,6 +12,9 @@
   --tag-ink: #2a2205;
 }
 
+/* A long word that someone has typed breaks, where it would push the rest off the screen. */
+hgroup, .facts, .pen-title, .prose, .rosettes, .setup, .stragglers, .tile, td.wrap { overflow-wrap: anywhere }
+
 .brand { font-family: var(--font-heading) }
 .contest-panel { --gap: 1.25rem }
 .setup { --column-width: 20rem; align-items: start }
@@ -33,7 +36,7 @@
   list-style: none;
 }
 .tiles:empty { display: none }
-.tile { position: relative; display: flex; flex-direction: column; gap: .6rem; margin: 0; overflow-wrap: anywhere }
+.tile { position: relative; display: flex; flex-direction: column; gap: .6rem; margin: 0 }
 .tile:hover { border-color: var(--ring) }
 .tile h2 a { color: inherit; text-decoration: none }
 .tile h2 a::after { content: ""; position: absolute; inset: 0 }
@@ -42,15 +45,15 @@
 .tile > .row:last-child { margin-top: auto; padding-top: .5rem }
 
 /* Pens. */
-.pen-title { display: flex; align-items: center; gap: .75rem; min-width: 0; overflow-wrap: anywhere }
+.pen-title { display: flex; align-items: center; gap: .75rem; min-width: 0 }
 .pen-title h2 { margin: 0; line-height: 1.2 }
 .species { display: grid; flex: none; place-items: center; width: 3rem; height: 3rem; border-radius: 50%; background: var(--selected); font-size: 1.7rem }
-.prose { max-width: 44rem; white-space: pre-line; overflow-wrap: anywhere }
+.prose { max-width: 44rem; white-space: pre-line }
 
 .desk { max-width: 36rem }
 progress { width: 100% }
 .stragglers { --gap: .4rem; padding: 0 }
-.stragglers li { margin: 0; font-size: 1rem }
+.stragglers li { margin: 0; font-size: 1rem; white-space: normal; flex: 0 1 auto; height: auto }
 .with-icon { display: flex; align-items: center; gap: .5rem }
 .seal-form { --column-width: 17rem; --gap: 2rem }
 .seal-form .stack { --gap: .75rem }
@@ -119,7 +122,7 @@ progress { width: 100% }
 .who { display: grid; min-width: 8rem; line-height: 1.3 }
 .rosettes { display: grid; grid-template-columns: repeat(auto-fit, minmax(min(15rem, 100%), 1fr)); gap: .75rem; padding: 0 }
 .rosettes:empty { display: none }
-.rosettes li { display: flex; align-items: center; gap: 1rem; margin: 0; padding: .75rem 1rem; overflow-wrap: anywhere }
+.rosettes li { display: flex; align-items: center; gap: 1rem; margin: 0; padding: .75rem 1rem }
 .rosette { position: relative; flex: none; width: 3.75rem; height: 4.9rem; print-color-adjust: exact }
 .rosette.place-1 { --ribbon: #c62f35 }
 .rosette.place-2 { --ribbon: #2a5fb4 }
