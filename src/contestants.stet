@@ -61,6 +61,10 @@ export mutation set_withdrawn(
 ) {
   claim succeeds == (runs(old db, contest_id, old tx) and has_entered(old db, contest_id, user_id))
   claim if succeeds { competes(db, contest_id, user_id) == not is_withdrawn }
+  claim if succeeds and (old db).entries.row((contest_id, user_id)) is some(was) {
+    db.entries.row((contest_id, user_id)) == Entry { ..was, is_withdrawn }
+  }
+
   claim db.entries.differs_only_at(old db.entries, (contest_id, user_id))
   claim identical(db, State { ..old db, entries: db.entries })
 
