@@ -19,49 +19,52 @@ need Chromium.
 2. **Contestants** create an account, enter with the code, and hand in a card for each open pen.
 3. **The judge** seals each pen's order, and the organizer then closes it.
 
-NOTES.md has the open questions, the rules, and who may do what. An admin can demote or disable any
-other admin.
+NOTES.md has the open questions, the rules, and who may do what, and REVIEWS.md has what reviews have
+found. An admin can demote or disable any other admin.
 
 ## What's proved
-`stet prove` shows these for every input. It takes Stet's libraries on trust, such as the store and
-the way that names are compared. Each proof about the server starts from the user that sign-in found
-and ends at what an export returns, and says nothing of a call that panics.
+`stet prove` shows these for every input, taking Stet's libraries on trust. The proofs are about what
+the server works out for someone who has signed in, in a call that doesn't crash. Signing in, the
+network and what the page shows are only tested. Here, "contestant" leaves out anyone who has been
+withdrawn, and a contest's "organizers" leaves out any who has entered it.
 
 - **Scoring** (share/scoring.stet). A card scores 50, less the sum of the cuts between each pair that
-  it reversed. Its explanation lists each reversed pair once and no other, with just the cuts between
-  those two animals, in order. No card scores below 0, and only the judge's own order scores 50.
-- **Secrets** (src/access.stet). Only two functions can open a saved order or card. They open one for
-  the person who saved it, and for anyone else only once its pen has closed. What they give is what
-  was saved.
-- **No indirect leaks** (src/secrecy.stet). Whichever order or card is sent, each of the ten queries
-  about a contest gives everyone else the same reply, or the same refusal, while that pen hasn't
-  closed. This stops at the queries that are listed there, and says nothing of timing.
-- **Who sees a contest** (src/access.stet). It's shown to organizers who haven't entered it, its judge
-  and its contestants who haven't been withdrawn, each in just that part. Each query that names a
-  contest by its id refuses anyone else, and their list of contests leaves it out. Only its
-  organizers get its list of entries, who is still to hand in a card, the spreadsheet's rows, and a
-  summary that has its entry code. What a code shows to someone who hasn't entered is only tested.
-- **Changes** (src/rules.stet), for every mutation. Rows that another release saved aren't covered.
+  it reversed. Its explanation lists just those pairs, once each, with the cuts between the two
+  animals. No card scores below 0, and only the judge's own order scores 50.
+- **Secrets** (src/access.stet). Until a pen closes, its order and its cards can be read only by
+  whoever saved each one. They're read back just as they were saved.
+- **No indirect leaks** (src/secrecy.stet). Until a pen closes, what's on its order or on a card makes
+  no difference to what anyone else is told by today's ten queries about a contest. That an order is
+  sealed or a card is in isn't secret, and the proof says nothing of timing.
+- **Who sees a contest** (src/access.stet). Only its organizers, its judge and its contestants can
+  open it or find it in their list. Only its organizers get its entry code, its list of entries, who
+  is still to hand in a card, and the spreadsheet. What an entry code shows to someone who hasn't
+  entered is only tested.
+- **Who changes what** (src/rules.stet), whichever part of this release makes the change.
   - A card is only saved while its pen is open, and only by its own contestant.
-  - Only the contest's judge seals an order. Neither the judge nor anyone who has sealed one can be
-    a contestant in that contest.
-  - Only an organizer who hasn't entered a contest changes it, its pens or an existing entry.
-  - A pen only closes with its order sealed. After that the pen, its order and its cards never change.
-- **Handing in and sealing** (src/cards.stet, src/sealing.stet). A card is taken exactly when its pen
-  is open and its sender is a contestant who hasn't been withdrawn. An order is taken exactly when
-  its pen is there and hasn't closed, its sender is the judge, and their screen was up to date. Each
-  is saved as it was sent, changes no other card or order, and is copied into no other table.
-- **Running a contest.** An organizer's Open, Close, Withdraw and Reinstate are taken whenever the
-  rules allow and the screen was up to date, and change only that pen or entry. An entry is saved as
-  it was sent, in the contest that has its code, and never for an organizer. That a good code
-  is accepted is only tested.
+  - Only the contest's judge seals an order, though an organizer can appoint themselves. Neither the
+    judge nor anyone who has sealed one of its orders can enter that contest.
+  - Only a contest's organizers change it, its pens or an existing entry.
+  - A pen only closes with its order sealed. After that the pen, its order and its cards never
+    change. The places still can, if an organizer withdraws someone or corrects an entry.
+- **Accounts** (src/main.stet). An organizer who has entered a contest can't disable, enable or
+  uninvite its judge or anyone else who has entered. An admin can.
+- **Handing in and sealing** (src/cards.stet, src/sealing.stet). A contestant's card is always taken
+  while its pen is open. The judge's order is always taken until its pen closes, if their screen was
+  up to date. Each is saved as it was sent, changes no other card or order, and isn't copied to
+  another table.
+- **Running a contest** (src/pens.stet, src/contestants.stet, src/entering.stet). An organizer's Open,
+  Close, Withdraw and Reinstate do just that and nothing else. They're taken whenever the rules allow,
+  unless the pen was edited, opened or closed since the screen showed it. An entry is saved as it was
+  sent, and never for an organizer.
 - **A pen's results** (src/results.stet, src/pens.stet). They're sent once the pen has closed, and list
   each contestant once. Each score there, and on a contestant's list of pens, is that person's saved
   card scored against the saved order, or 0 if they have no card.
 - **The standings** (src/standings_spec.stet). They list each contestant once, best first, with their
   score in each closed pen and no other, and the sum of those. A place is one more than the number
   who have a higher total, overall or in that age group, so a tie skips the next place. Each club is
-  listed once, scores the sum of its best three totals, and is placed in the same way.
+  listed once, scores the sum of its best three totals, and is placed in the same way. Which typed
+  names count as one club is only tested.
 
 ## What's checked as it runs
 - That a card or an order places each animal once, and that the cuts are in range. Their types refuse
@@ -77,10 +80,12 @@ and ends at what an export returns, and says nothing of a call that panics.
   pen opens and while it's open, across a change of judge, and for contestants who are withdrawn or
   made organizers.
 - That no other export, such as one that's added later, shows a contest to a stranger.
-- That the other mutations save what they're sent, and that accounts and entry codes work.
+- That the other mutations save what they're sent, that accounts work, and that a good entry code is
+  accepted and leads to its own contest.
 - That names are put in alphabetical order, in a pen's results and among those who tie.
 - Everything that the page shows, and what happens with lost replies, restarts, screens that are out
   of date, a card or a correction that races a closing, and an entry that races an appointment.
+  src/phone.tests checks that the screens fit a phone, however long a word someone has typed.
 
 Nothing stops someone from looking over a shoulder or making a second account, so organizers should
 check the list of contestants. Whoever can read the server's data folder can read every secret.
