@@ -15,6 +15,14 @@ The brief is silent on these. Each has the answer that the app gives today.
   in a card for someone else, since that person would see it early.
 - **May a contestant who is made an admin disable a rival's account, or the judge's?** Yes. An admin
   could make a second account an organizer anyway, so don't make someone one while they're competing.
+- **Should a pen's results say who sealed its order?** They don't. An organizer could appoint
+  themselves, seal another order and appoint the judge again, and no contestant could tell.
+- **Is an order kept on the phone before it's handed in or sealed?** No, since the phone may be
+  shared. A reload loses it.
+- **Should a late entry stop a Close that's being confirmed?** It doesn't. That contestant scores 0
+  for the pen, even if the organizer was told that every card was in.
+- **May two contestants have the same name?** Yes, and the list of contestants doesn't tell them
+  apart, except by age group and club.
 
 ## Rules that must always hold
 1. Until a pen closes, nobody sees its official order, cuts or reasons, except the judge who sealed

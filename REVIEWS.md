@@ -13,6 +13,8 @@ They went as they should:
 I found no way to see an order or a card early, to get a late card in, or to get a wrong deduction.
 
 ### Bugs
+All four have since been fixed.
+
 1. **A contestant who is made an organizer can lock out a rival or the judge.** Ann and Bo enter, an
    admin makes Ann an organizer, and she disables Bo and the judge. She should be refused, since
    NOTES.md says that she "stays just a contestant" there. Both were signed out, and Bo's card was
@@ -29,6 +31,8 @@ I found no way to see an order or a card early, to get a late card in, or to get
 
 ### For the owner to decide
 I tried each of these. They could hurt someone, but an owner could fairly want them.
+- **A contestant who is made an admin can still disable a rival.** The fix for bug 1 leaves admins
+  out, since they could make a second account an organizer anyway.
 - **An organizer can replace the judge's order without it showing.** They appoint themselves, seal
   another order, and appoint the judge again. The results then say "Judged by" the real judge. Should
   a pen's results name whoever sealed it?

@@ -97,3 +97,12 @@ test "a contestant who is made an organizer can't touch the judge's invitation" 
       and e.message == not_for_a_rival
   })
 }
+
+test "a contestant who is made an admin can still disable a rival" with scenarios {
+  play(() => {
+    show = new_show()
+    (ann, _) = (show.contestant("ann"), show.contestant("bo"))
+    show.organizer.send(Server.people.set_role(id_of(show.organizer, "ann"), :admin))
+    expect ann.send(Server.people.set_disabled(id_of(ann, "bo"), true)) succeeds
+  })
+}
