@@ -1,28 +1,7 @@
 # Notes
 
 ## Open questions
-The brief is silent on these. Each has the answer that the app gives today.
-
-- **What is a pen worth?** 50 points, as is usual in stock judging, less the deductions. A deduction
-  is never capped, so the judge can't choose cuts that would take a card below 0.
-- **What does a missing card score?** 0, even for someone who entered after the pen closed.
-- **Is a seal final?** Not until the pen closes. The judge may correct it until then, but sees no
-  cards meanwhile.
-- **What if a mistake is found after a pen has closed?** It stands. Everyone has seen the order by
-  then, so the pen can't be reopened, corrected or removed.
-- **How are ties broken?** They aren't. Equal totals share a place, as in 1st, 1st, 3rd.
-- **What about a child with no email address or phone?** They can't take part yet. Nobody can hand
-  in a card for someone else, since that person would see it early.
-- **May a contestant who is made an admin disable a rival's account, or the judge's?** Yes. An admin
-  could make a second account an organizer anyway, so don't make someone one while they're competing.
-- **Should a pen's results say who sealed its order?** They don't. An organizer could appoint
-  themselves, seal another order and appoint the judge again, and no contestant could tell.
-- **Is an order kept on the phone before it's handed in or sealed?** No, since the phone may be
-  shared. A reload loses it.
-- **Should a late entry stop a Close that's being confirmed?** It doesn't. That contestant scores 0
-  for the pen, even if the organizer was told that every card was in.
-- **May two contestants have the same name?** Yes, and the list of contestants doesn't tell them
-  apart, except by age group and club.
+There are none.
 
 ## Rules that must always hold
 1. Until a pen closes, nobody sees its official order, cuts or reasons, except the judge who sealed
@@ -53,7 +32,21 @@ The brief is silent on these. Each has the answer that the app gives today.
 | An admin | What an organizer sees | What an organizer does, and give out roles |
 
 ## Other rules
+- A pen is worth 50 points, less the deductions. A deduction is never capped, so the judge can't
+  choose cuts that would take a card below 0.
 - A cut is a whole number, and at least 1.
+- A missing card scores 0, even for someone who entered after the pen closed.
+- A late entry doesn't stop a Close that's being confirmed. That contestant scores 0 for the pen, even
+  if the organizer was told that every card was in.
+- Ties aren't broken. Equal totals share a place, as in 1st, 1st, 3rd.
+- The judge may correct a seal until the pen closes, but sees no cards meanwhile.
+- A mistake that's found after a pen has closed stands. Everyone has seen the order by then, so the pen
+  can't be reopened, corrected or removed.
+- An order isn't kept on the phone before it's handed in or sealed, since the phone may be shared. A
+  reload loses it.
+- A child with no email address or phone can't take part. Nobody can hand in a card for someone else,
+  since that person would see it early.
+- Two contestants may have the same name.
 - Pens are numbered as they're added, and removing one doesn't renumber the others.
 - Removing a pen that hasn't closed throws away its cards and its sealed order.
 - A contest can be deleted only while it has no pens.
@@ -61,6 +54,8 @@ The brief is silent on these. Each has the answer that the app gives today.
 - An organizer can't enter a contest, but can be its judge. A contestant who is made an organizer
   stays just a contestant in the contests that they had entered. Even after those are over, it takes
   another organizer to disable, enable or uninvite their fellow contestants or their judge.
+- A contestant who is made an admin may disable a rival's account, or the judge's. An admin could make
+  a second account an organizer anyway, so don't make someone one while they're competing.
 - A contest has one judge at a time. A new judge can't read an order that the last one sealed, but
   can seal another in its place.
 - Withdrawing a judge's invitation leaves the contest with no judge. Disabling their account doesn't.
