@@ -1,12 +1,14 @@
 import test_tabs { css }
-import server/scenarios { TestClient, becomes_true }
+import server/scenarios { TestClient, becomes_true, kill, start }
+import ../share/scoring { placed, sample_official }
 import ./cards { give_card }
 import ./closing { close_pen }
 import ./entering { Show, new_show }
 import ./main { play }
 import ./pens { opened_pen }
+import ./people { invited }
 import ./sealing { seal_pen }
-import ./setup { appointed_judge }
+import ./setup { JudgedShow, appoint, appointed_judge, judged_show }
 
 data Scene { show: Show, pen_id: Text, judge: TestClient, ann: TestClient, dee: TestClient }
 
@@ -89,5 +91,86 @@ test "a closed pen shows everyone's cards, and which pairs caught them out"
     tab.click("Done")
     tab.click("Explain bo's card")
     expect tab.is_visible("A perfect card. All six pairs are the right way round.")
+  })
+}
+
+// ## Who sealed the order
+
+// The lines on this person's screen that say who sealed the pen's order.
+pub fn sealed_by(show: Show, person: TestClient, pen_id: Str) -> List<Text> {
+  tab = person.open_tab("/contests/{show.id}/pens/{pen_id}")
+  lines = tab.texts(css("p")).filter(line => line.contains("Sealed by"))
+  tab.close()
+  lines
+}
+
+test "everyone is told who sealed a pen's order, but only once it has closed"
+    with scenarios, test_tabs {
+  play(() => {
+    JudgedShow { show, jude, .. } = judged_show()
+    (ann, pen_id) = (show.contestant("ann"), opened_pen(show))
+    seal_pen(show, jude, pen_id)
+    give_card(show, ann, pen_id, 1234)
+    everyone = [copy ann, jude, copy show.organizer, show.contestant("dee")]
+    for person in everyone { expect sealed_by(show, person, pen_id) == [] }
+
+    close_pen(show, pen_id)
+    expect ann.send(Server.pens.one(show.id, pen_id)).my_score == 34
+    for person in everyone { expect sealed_by(show, person, pen_id) == ["Sealed by Jude"] }
+  })
+}
+
+test "an organizer who replaces the judge's order is named for it" with scenarios, test_tabs {
+  play(() => {
+    JudgedShow { show, olive_id, jude, jude_id } = judged_show()
+    (ann, pen_id) = (show.contestant("ann"), opened_pen(show))
+    seal_pen(show, jude, pen_id)
+    give_card(show, ann, pen_id, 3142)
+    appoint(show, olive_id)
+    official = Official { ..sample_official(), placing: placed(1234) }
+    seal_pen(show, show.organizer, pen_id, Verdict { official, reasons: "" })
+    appoint(show, jude_id)
+    close_pen(show, pen_id)
+    if each(false, true) {
+      kill()
+      start([])
+    }
+
+    expect ann.send(Server.pens.one(show.id, pen_id)).my_score == 27
+    expect sealed_by(show, ann, pen_id)
+      == ["Sealed by Olive, who isn't this contest's current judge"]
+  })
+}
+
+test "a new judge of the same name isn't taken for the one who sealed a pen"
+    with scenarios, test_tabs {
+  play(() => {
+    JudgedShow { show, jude, .. } = judged_show()
+    (ann, first, second) = (show.contestant("ann"), opened_pen(show), opened_pen(show))
+    seal_pen(show, jude, first)
+    close_pen(show, first)
+    (other_jude, other_id) = invited("jude2", called: "Jude")
+    appoint(show, other_id)
+    seal_pen(show, other_jude, second)
+    close_pen(show, second)
+    expect sealed_by(show, ann, first) == ["Sealed by Jude, who isn't this contest's current judge"]
+    expect sealed_by(show, ann, second) == ["Sealed by Jude"]
+  })
+}
+
+test "an organizer can't rename or remove whoever sealed an order" with scenarios, test_tabs {
+  play(() => {
+    JudgedShow { show, jude, jude_id, .. } = judged_show()
+    (olive, pen_id) = (show.organizer, opened_pen(show))
+    seal_pen(show, jude, pen_id)
+    close_pen(show, pen_id)
+    for is_disabled in [false, true] {
+      olive.send(Server.people.set_disabled(jude_id, is_disabled))
+      expect olive.post_call(Server.people.invite("Jo", "jude@example.com", :member)).status()
+        == 409
+      expect olive.post_call(Server.people.withdraw(jude_id)).status() == 409
+    }
+
+    expect sealed_by(show, olive, pen_id) == ["Sealed by Jude"]
   })
 }
