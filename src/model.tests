@@ -1,17 +1,20 @@
 // Plays generated contests on the real server and on a plain model, and compares them. The claims
-// stop at the exports, so this covers the rest of the way: sign-in, the wire, a restart and the
-// spreadsheet. The model calls none of the server's code.
+// stop at the exports, so this covers the rest of the way: sign-in, the wire, a restart, the
+// spreadsheet and who the page says sealed each order. The model calls none of the server's code.
 import calls { Edit, Seen }
+import test_tabs
 import server/scenarios { Reply, TestClient, kill, start }
 import ../share/age_group { AgeGroup }
 import ../share/placing { Animal, Placing }
 import ../share/scoring { Cuts, Official }
 import ./contestants { id_of }
-import ./entering { EntryDetails, Show, new_show }
+import ./entering { EntryDetails, Show }
 import ./main { play }
 import ./pens { added_pen, as_seen }
+import ./people { invited }
+import ./results { sealed_by }
 import ./sealing { Verdict }
-import ./setup { appointed_judge }
+import ./setup { JudgedShow, appoint, judged_show }
 import ./standings
 import ./state
 import ./cards
@@ -29,10 +32,17 @@ table Club | typed: Str | identity: Str {
   wear     | "Wear"     | "wear"
 }
 
+table Judge | called: Str {
+  jude      | "Jude"
+  namesake  | "Jude"
+  organizer | "Olive"
+}
+
 data Key { order: OrderIndex, top: SmallCut, middle: SmallCut, bottom: SmallCut }
 
 type Step =
   | open(PenIndex)
+  | appoint(Judge)
   | seal(PenIndex, Key)
   | hand_in(PenIndex, Kid, OrderIndex)
   | all_hand_in(PenIndex, OrderIndex)
@@ -51,10 +61,11 @@ data ModelPen {
   is_open: Bool = false,
   is_closed: Bool = false,
   key: Key? = none,
+  sealer: Judge? = none,
   cards: Map<Kid, OrderIndex> = Map(),
 }
 
-data Model { kids: List<ModelKid>, pens: List<ModelPen> }
+data Model { kids: List<ModelKid>, pens: List<ModelPen>, judge: Judge = :jude }
 
 // Each index gives a different one of the 24 orders.
 fn animals_in(order: OrderIndex) -> List<Animal> {
@@ -129,18 +140,25 @@ fn Model.clubs(self) -> List<(Text, Int)> {
   clubs.sorted_by(club => -club.1)
 }
 
+fn Model.sealed_by(self, pen: ModelPen) -> List<Text> {
+  if not pen.is_closed { return [] }
+  sealer = pen.sealer else panic("a closed pen is sealed")
+  if sealer == @judge { return ["Sealed by {sealer.called}"] }
+  ["Sealed by {sealer.called}, who isn't this contest's current judge"]
+}
+
 // ## The server, beside it
 
 data Game {
   model: Model,
   show: Show,
-  judge: TestClient,
+  judges: List<(TestClient, Text)>,  // with their ids
   kids: List<TestClient>,
   pen_ids: List<Text>,
 }
 
 fn new_game() -> Game {
-  show = new_show()
+  JudgedShow { show, olive_id, jude, jude_id } = judged_show()
   kids = Kid.all.map(kid => ModelKid {
     kid,
     age_group: if kid is :bo | :dee { :senior } else { :junior },
@@ -148,13 +166,15 @@ fn new_game() -> Game {
   })
 
   Game {
-    judge: appointed_judge(show),
+    judges: [(jude, jude_id), invited("jude2", called: "Jude"), (copy show.organizer, olive_id)],
     kids: kids.map(it => show.contestant(it.kid.name, it.age_group, it.details().club)),
     pen_ids: List.filled_by(3, _ => added_pen(show)),
     model: Model { kids, pens: List.filled(3, ModelPen {}) },
     show,
   }
 }
+
+fn Game.judge(self) -> TestClient { @judges[Int(@model.judge)].0 }
 
 fn ModelKid.details(self) -> EntryDetails {
   EntryDetails { age_group: @age_group, club: state.Club.of(@club.typed) else panic("it's short") }
@@ -183,11 +203,19 @@ fn Game.take_step(edit self, step: Step) {
       edit pen = @model.pens[index]
       if is_taken(reply, not pen.is_open and not pen.is_closed) { pen.is_open = true }
     }
+    :appoint(judge) => {
+      appoint(@show, @judges[Int(judge)].1)
+      @model.judge = judge
+    }
     :seal(index, key) => {
+      (judge, client) = (@model.judge, @judge())
       edit pen = @model.pens[index]
-      seen = Seen.of(pen.key.map(it => it.verdict()))
-      reply = @judge.post_call(Server.sealing.seal(id, @pen_ids[index], seen, key.verdict()))
-      if is_taken(reply, not pen.is_closed) { pen.key = key }
+      seen = Seen.of(if pen.sealer == judge { pen.key.map(it => it.verdict()) } else { none })
+      reply = client.post_call(Server.sealing.seal(id, @pen_ids[index], seen, key.verdict()))
+      if is_taken(reply, not pen.is_closed) {
+        pen.key = key
+        pen.sealer = judge
+      }
     }
     :hand_in(index, kid, order) => {
       reply =
@@ -228,7 +256,7 @@ fn Game.compare(self) {
   sheet = @show.organizer.get("/contests/{@show.id}/standings.csv").body
   expect sheet.replace("\u{feff}", "").replace("\"", "").lines().map(line => Text(line))
     == @model.sheet()
-  clubs = @judge.send(Server.standings.of_contest(@show.id)).clubs
+  clubs = @judge().send(Server.standings.of_contest(@show.id)).clubs
   expect clubs.map(club => (club.name.lower_ascii(), club.total)) == @model.clubs()
 
   for ModelKid { kid, .. } in @model.best_first() {
@@ -238,8 +266,15 @@ fn Game.compare(self) {
   }
 }
 
+// Opening a page is slow, so this is only done at the end.
+fn Game.compare_sealers(self) {
+  for index, pen in @model.pens {
+    expect sealed_by(@show, @judge(), @pen_ids[index]) == @model.sealed_by(pen)
+  }
+}
+
 test "a whole contest agrees with a plain model" (key: Key, order: OrderIndex, steps: Steps)
-    with scenarios {
+    with scenarios, test_tabs {
   set_time_limit(5m)
   play(() => {
     var game = new_game()
@@ -252,5 +287,7 @@ test "a whole contest agrees with a plain model" (key: Key, order: OrderIndex, s
       game.take_step(step)
       game.compare()
     }
+
+    game.compare_sealers()
   })
 }
