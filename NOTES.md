@@ -20,6 +20,8 @@ There are none.
 10. Only an organizer sets up a contest and opens or closes its pens, and never one that they
     compete in.
 11. A contest, with its young people's names, is seen only by organizers and by those who take part.
+12. A closed pen's results always name the person whose order was scored, whoever has been appointed
+    since.
 
 ## Who may do what
 | Who | May see | May do |
@@ -58,6 +60,8 @@ There are none.
   a second account an organizer anyway, so don't make someone one while they're competing.
 - A contest has one judge at a time. A new judge can't read an order that the last one sealed, but
   can seal another in its place.
+- A closed pen's results say "Sealed by NAME", and add "who isn't this contest's current judge" if that
+  account isn't the judge now, even if the judge has the same name.
 - Withdrawing a judge's invitation leaves the contest with no judge. Disabling their account doesn't.
 - An entry code's case, spaces and hyphen don't matter. A new code ends the old one.
 - A contestant chooses their age group and club as they enter, and only an organizer can change them.

@@ -59,7 +59,9 @@ withdrawn, and a contest's "organizers" leaves out any who has entered it.
   sent, and never for an organizer.
 - **A pen's results** (src/results.stet, src/pens.stet). They're sent once the pen has closed, and list
   each contestant once. Each score there, and on a contestant's list of pens, is that person's saved
-  card scored against the saved order, or 0 if they have no card.
+  card scored against the saved order, or 0 if they have no card. They name the account that sealed
+  that order, and say whether it's the one that is appointed as the judge now. That an organizer can't
+  rename or remove that account is only tested.
 - **The standings** (src/standings_spec.stet). They list each contestant once, best first, with their
   score in each closed pen and no other, and the sum of those. A place is one more than the number
   who have a higher total, overall or in that age group, so a tie skips the next place. Each club is

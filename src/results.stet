@@ -14,7 +14,10 @@ import ./state { State }
 // `placing` is none for someone who didn't hand in a card.
 pub data ScoredCard { key id: Text, name: Text, is_mine: Bool, placing: Placing?, score: Int }
 
-pub data PenResults { verdict: Verdict, cards: List<ScoredCard> }
+// Whoever sealed the order that was scored. Another judge may have been appointed since.
+pub data Sealer { name: Text, is_current_judge: Bool }
+
+pub data PenResults { verdict: Verdict, sealer: Sealer, cards: List<ScoredCard> }
 
 pub fn points_for(official: Official, card: Placing?) -> Int {
   if card is some(placing) { official.score(placing) } else { 0 }
@@ -24,6 +27,14 @@ pub fn points_for(official: Official, card: Placing?) -> Int {
 pub fn revealed_verdict(db: State, viewer: Viewer, pen_id: Str) -> Verdict? {
   if access.pen(db, viewer, pen_id).status is not :closed { return none }
   sealing.visible_verdict(db, viewer, pen_id)
+}
+
+fn sealer_of(db: State, viewer: Viewer, pen_id: Str) -> Sealer {
+  seal = db.seals.get((viewer.contest_id, pen_id)) else panic("a pen with results is sealed")
+  Sealer {
+    name: account.name_of(db, seal.owner),
+    is_current_judge: viewer.contest.judge_id == seal.owner,
+  }
 }
 
 export query of_pen(user: User, db: State, contest_id: Text, pen_id: Text) -> PenResults? {
@@ -38,6 +49,13 @@ export query of_pen(user: User, db: State, contest_id: Text, pen_id: Text) -> Pe
           and card.is_mine == (card.id == user.id)
           and card.name == (db.names.row(card.id) else "")
       }
+  }
+
+  // It names the owner of the saved order, who by the rules is the one who sealed it.
+  claim if succeeds and result is some(results) {
+    db.seals.row((contest_id, pen_id)) is some(seal)
+      and results.sealer.name == (db.names.row(seal.owner) else "")
+      and results.sealer.is_current_judge == (db.contests.row(contest_id)?.judge_id == seal.owner)
   }
 
   // Each contestant is listed once, and nobody else is.
@@ -59,5 +77,9 @@ export query of_pen(user: User, db: State, contest_id: Text, pen_id: Text) -> Pe
     cards.count(card => card.id == id) == if competes(db, contest_id, id) { 1 } else { 0 }
   }
 
-  PenResults { verdict, cards: cards.sorted_by(card => unicode.name_key(card.name)) }
+  PenResults {
+    verdict,
+    sealer: sealer_of(db, viewer, pen_id),
+    cards: cards.sorted_by(card => unicode.name_key(card.name)),
+  }
 }

@@ -1,10 +1,11 @@
 // What a pen shows once it has closed.
 import fields
+import icons { Icon }
 import extra/data_table
 import widgets/dialog
 import ../../share/placing { Placing }
 import ../../share/scoring { Official }
-import ../../src/results { PenResults, ScoredCard }
+import ../../src/results { PenResults, ScoredCard, Sealer }
 import ./cuts_drawing { CutsDrawing }
 import ./explanation { Explanation }
 import ./ranker { Tags }
@@ -13,6 +14,7 @@ pub view Results(results: PenResults) {
   live official = results.verdict.official
   live mine = results.cards.first_where(card => card.is_mine)
 
+  <SealedBy sealer={results.sealer}/>
   <div class="columns results">
     <div class="card stack my-result">
       if @mine?.placing is some(card) {
@@ -43,6 +45,17 @@ pub view Results(results: PenResults) {
       </div>
     </div>
   </div>
+}
+
+view SealedBy(sealer: Sealer) {
+  <p class="with-icon sealer" class.warning={not sealer.is_current_judge}>
+    <Icon name={icons.stamp}/>
+    if sealer.is_current_judge {
+      "Sealed by {sealer.name}"
+    } else {
+      "Sealed by {sealer.name}, who isn't this contest's current judge"
+    }
+  </p>
 }
 
 // Shows which pairs caught people out.
