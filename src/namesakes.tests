@@ -1,0 +1,96 @@
+// Email addresses tell an organizer which contestant is which, and nobody else gets them.
+import test_tabs { css, in_row }
+import server/scenarios { TestClient }
+import ./cards { give_card }
+import ./closing { close_pen }
+import ./entering { EntryDetails, Show }
+import ./main { play }
+import ./pens { opened_pen }
+import ./people { invited }
+import ./sealing { seal_pen }
+import ./setup { JudgedShow, judged_show }
+import ./contests
+
+// Enters a junior of Tyne whose address is made from `login`. Returns their id too.
+fn entrant(show: Show, login: Str, name: Str) -> (TestClient, Text) {
+  (member, id) = invited(login, called: name)
+  _ = member.send(Server.entering.enter(show.code, EntryDetails {
+    age_group: :junior,
+    club: "Tyne",
+  }))
+
+  (member, id)
+}
+
+data Scene { show: Show, pen_id: Text, jude: TestClient, ann: TestClient, sam1: TestClient }
+
+// Only the first Sam has handed in a card.
+fn two_sams() -> Scene {
+  JudgedShow { show, jude, .. } = judged_show()
+  ((ann, _), (sam1, _)) = (entrant(show, "ann", "Ann"), entrant(show, "sam1", "Sam Hall"))
+  _ = entrant(show, "sam2", "Sam Hall")
+  pen_id = opened_pen(show)
+  give_card(show, sam1, pen_id, 1234)
+  Scene { show, pen_id, jude, ann, sam1 }
+}
+
+const addresses_in_list = "tbody tr > :nth-child(4)"
+
+test "an organizer finds one of two namesakes by their address, and withdraws them"
+    with scenarios, test_tabs {
+  play(() => {
+    Scene { show, sam1, .. } = two_sams()
+    tab = show.organizer.open_tab("/contests/{show.id}/contestants")
+    expect tab.texts(css(addresses_in_list)).sorted()
+      == ["ann@example.com", "sam1@example.com", "sam2@example.com"]
+
+    tab.click(in_row("sam1@example.com", "Correct Sam Hall"))
+    expect tab.texts(css("dialog hgroup > *")) == ["Sam Hall", "sam1@example.com"]
+    tab.click("Cancel")
+
+    tab.type(css("input[type=search]"), each("sam2", "sam2@example.com"))
+    expect tab.texts(css(addresses_in_list)) == ["sam2@example.com"]
+    tab.click("Withdraw Sam Hall")
+    expect tab.is_visible("Withdrawn") and tab.is_visible("sam2@example.com")
+    expect sam1.send(Server.contests.one(show.id)).contestant_count == 2
+
+    // A screen reader says whose button it is.
+    description = tab.attribute("Reinstate Sam Hall", "aria-describedby") else ""
+    expect tab.texts(css("[id='{description}']")) == ["sam2@example.com"]
+  })
+}
+
+test "the roll call gives an address only to someone who has a namesake" with scenarios, test_tabs {
+  play(() => {
+    Scene { show, pen_id, .. } = two_sams()
+    tab = show.organizer.open_tab("/contests/{show.id}/pens/{pen_id}")
+    expect tab.texts(css(".stragglers li")) == ["Ann", "Sam Hall (sam2@example.com)"]
+  })
+}
+
+test "no address goes to a contestant or the judge, or into the results" with scenarios, test_tabs {
+  play(() => {
+    Scene { show, pen_id, jude, ann, .. } = two_sams()
+    contest: Text = "/contests/{show.id}"
+    (pen, standings) = ("{contest}/pens/{pen_id}", "{contest}/standings")
+    tabs = [ann.open_tab(pen), jude.open_tab(pen)]
+    seal_pen(show, jude, pen_id)
+    close_pen(show, pen_id)
+    for tab in tabs {
+      for screen in ["", "/pens/{pen_id}", "/standings", "/contestants", "/setup"] {
+        tab.visit("{contest}{screen}")
+      }
+
+      received = tab.received_text()
+      expect received.contains("Sam Hall")
+      expect not received.contains("sam1@") and not received.contains("sam2@")
+    }
+
+    office = show.organizer.open_tab(pen)
+    shown = office.screen()
+    office.visit(standings)
+    for text in [shown, office.screen(), show.organizer.get("{standings}.csv").body] {
+      expect text.contains("Sam Hall") and not text.contains("@")
+    }
+  })
+}
