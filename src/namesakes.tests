@@ -3,13 +3,14 @@ import test_tabs { css, in_row }
 import server/scenarios { TestClient }
 import ./cards { give_card }
 import ./closing { close_pen }
-import ./entering { EntryDetails, Show }
+import ./entering { EntryDetails, Show, new_show }
 import ./main { play }
 import ./pens { opened_pen }
 import ./people { invited }
 import ./sealing { seal_pen }
 import ./setup { JudgedShow, judged_show }
 import ./contests
+import ./contestants
 
 // Enters a junior of Tyne whose address is made from `login`. Returns their id too.
 fn entrant(show: Show, login: Str, name: Str) -> (TestClient, Text) {
@@ -93,4 +94,58 @@ test "no address goes to a contestant or the judge, or into the results" with sc
       expect text.contains("Sam Hall") and not text.contains("@")
     }
   })
+}
+
+// ## Any list of entrants
+
+table Name | typed: Str {
+  sam      | "Sam Hall"
+  shouted  | "SAM HALL"
+  ann      | "Ann"
+}
+
+type Part = awaited | handed_in | withdrawn | in_another_contest
+data Person { name: Name, part: Part }
+type People = List<Person> where it.size <= 6
+
+fn expect_told_apart(people: [Person]) {
+  (show, other) = (new_show(), new_show("Winter Fair"))
+  pen_id = opened_pen(show)
+  var rows = List<(Text, Text)>(), roll_call = List<Text>()
+  for index, Person { name, part } in people {
+    contest = if part is :in_another_contest { other } else { show }
+    (member, id) = entrant(contest, "kid{index}", name.typed)
+    email: Text = "kid{index}@example.com"
+    match part {
+      :awaited => {
+        is_shared = people.count(it => it.name == name and it.part is not :in_another_contest) > 1
+        roll_call.push(if is_shared { "{name.typed} ({email})" } else { name.typed })
+      }
+      :handed_in => give_card(show, member, pen_id, 1234)
+      :withdrawn => show.organizer.send(Server.contestants.set_withdrawn(show.id, id, true))
+      :in_another_contest => continue
+    }
+
+    rows.push((if part is :withdrawn { "{name.typed} Withdrawn" } else { name.typed }, email))
+  }
+
+  tab = show.organizer.open_tab("/contests/{show.id}/pens/{pen_id}")
+  expect tab.texts(css(".stragglers li")).sorted() == roll_call.sorted()
+  tab.visit("/contests/{show.id}/contestants")
+  expect tab.count(css(addresses_in_list)) == rows.size
+  for (name, email) in rows {
+    expect tab.texts(in_row(email, css("tr > :first-child"))) == [name]
+  }
+}
+
+test "whoever has entered, the organizer can tell each from the rest" (people: People)
+    with scenarios, test_tabs {
+  set_time_limit(3m)
+  play(() => expect_told_apart(people))
+}
+
+test "a namesake counts whatever they've done, but only in the same contest and spelling"
+    with scenarios, test_tabs {
+  other = Person { name: each(Name.sam, :shouted), part: each(Part.all) }
+  play(() => expect_told_apart([Person { name: :sam, part: :awaited }, other]))
 }
