@@ -22,6 +22,7 @@ There are none.
 11. A contest, with its young people's names, is seen only by organizers and by those who take part.
 12. A closed pen's results always name the person whose order was scored, whoever has been appointed
     since.
+13. Someone else's email address is only ever sent to an organizer or an admin.
 
 ## Who may do what
 | Who | May see | May do |
@@ -48,7 +49,10 @@ There are none.
   reload loses it.
 - A child with no email address or phone can't take part. Nobody can hand in a card for someone else,
   since that person would see it early.
-- Two contestants may have the same name.
+- Two contestants may have the same name. Contestants shows every entrant's email address, and its
+  search finds them. "Still to hand in" adds one only where another entrant in that contest has exactly
+  the same name, even one who is withdrawn or has handed in. A new entrant's address can take two
+  seconds to appear. Results, standings and the spreadsheet have no addresses.
 - Pens are numbered as they're added, and removing one doesn't renumber the others.
 - Removing a pen that hasn't closed throws away its cards and its sealed order.
 - A contest can be deleted only while it has no pens.

@@ -22,6 +22,9 @@ hgroup, .facts, .pen-title, .prose, .rosettes, .sealer, .setup, .stragglers, .ti
 .labeled input { width: 100% }
 .short-form { max-width: 28rem }
 
+/* Where a table's rows become cards, an address gets a line of its own. */
+td:has(.email) { flex-basis: 100% }
+
 /* A line of small facts, each with its icon. */
 .facts { display: flex; flex-wrap: wrap; gap: .25rem 1rem; color: var(--muted-foreground) }
 .facts > span { display: inline-flex; align-items: center; gap: .35rem }

@@ -1,11 +1,12 @@
 // The organizer's list of who has entered.
 import calls { Edit }
-import server/backend { Staff, Tx, User }
+import server/backend { Request, Staff, Tx, User }
+import server/members { Members }
 import ./access
 import ./account
 import ./contest_spec { competes, has_entered, may_see, organizes, runs }
 import ./entering { EntryDetails }
-import ./state { Entry, State }
+import ./state { database, Entry, State }
 
 pub data Contestant { key id: Text, name: Text, details: EntryDetails, is_withdrawn: Bool }
 
@@ -28,6 +29,39 @@ export query list(user: User, db: State, contest_id: Text) -> List<Contestant> {
     details: details_of(entry),
     is_withdrawn: entry.is_withdrawn,
   })
+}
+
+// `has_namesake` says that another entrant, withdrawn or not, has exactly the same name.
+pub data Address { email: Text, has_namesake: Bool }
+
+// By user id. A query that reads accounts can't take `db`, and so only follows changes every two
+// seconds. That's why these aren't part of `list`.
+export query addresses(staff: Staff, request: Request, contest_id: Text) -> Map<Text, Address> {
+  (user, accounts) = (User.of_staff(staff), database.members())
+  database.read(request, db => addresses_in(db, accounts, user, contest_id))
+}
+
+pub fn addresses_in(
+  db: State,
+  accounts: Members,
+  user: User,
+  contest_id: Text,
+) -> Map<Text, Address> {
+  claim succeeds == (may_see(db, contest_id, user) and organizes(db, contest_id, user))
+
+  entrants = list(user, db, contest_id)
+  var counts = Map<Text, Int>()
+  for entrant in entrants { counts.get_or_insert(entrant.name, 0) += 1 }
+  Map.of(
+    entrants,
+    entrant => (
+      entrant.id,
+      Address {
+        email: accounts.get(entrant.id)?.name else "",
+        has_namesake: counts.get(entrant.name) != 1,
+      },
+    ),
+  )
 }
 
 export mutation correct(

@@ -1,6 +1,6 @@
 // Email addresses tell an organizer which contestant is which, and nobody else gets them.
 import test_tabs { css, in_row }
-import server/scenarios { TestClient }
+import server/scenarios { TestClient, wait }
 import ./cards { give_card }
 import ./closing { close_pen }
 import ./entering { EntryDetails, Show, new_show }
@@ -66,6 +66,20 @@ test "the roll call gives an address only to someone who has a namesake" with sc
     Scene { show, pen_id, .. } = two_sams()
     tab = show.organizer.open_tab("/contests/{show.id}/pens/{pen_id}")
     expect tab.texts(css(".stragglers li")) == ["Ann", "Sam Hall (sam2@example.com)"]
+  })
+}
+
+test "a namesake who enters later is told apart on screens that are already open"
+    with scenarios, test_tabs {
+  play(() => {
+    Scene { show, pen_id, .. } = two_sams()
+    list = show.organizer.open_tab("/contests/{show.id}/contestants")
+    roll_call = show.organizer.open_tab("/contests/{show.id}/pens/{pen_id}")
+    _ = entrant(show, "ann2", "Ann")
+    wait(3s)
+    expect list.is_visible("ann2@example.com")
+    expect roll_call.texts(css(".stragglers li")).sorted()
+      == ["Ann (ann2@example.com)", "Ann (ann@example.com)", "Sam Hall (sam2@example.com)"]
   })
 }
 

@@ -1,15 +1,16 @@
 // What fits on a small phone, whatever people have typed.
 import calls { Edit }
-import test_tabs { BrowserTab, css }
+import test_tabs { BrowserTab, css, in_row }
 import server/scenarios
 import server/scenarios { TestClient }
 import ./account { joined }
 import ./cards { give_card }
 import ./closing { close_pen }
 import ./contests { details }
-import ./entering { new_show }
+import ./entering { junior, new_show }
 import ./main { play }
 import ./pens { opened_pen, sheep }
+import ./people { invited }
 import ./sealing { Verdict, sample_verdict, seal_pen }
 import ./setup { appointed_judge }
 
@@ -82,5 +83,26 @@ test "every screen fits, with a long word in everything that people type"
     }
 
     expect too_wide == []
+  })
+}
+
+test "namesakes' addresses are shown whole, however long they are" with scenarios, test_tabs {
+  play(() => {
+    show = new_show()
+    pen_id = opened_pen(show)
+    logins: [Text] = ["{word.lower_ascii()}1", "{word.lower_ascii()}2"]
+    for login in logins {
+      _ = invited(login, called: "Sam Hall").0.send(Server.entering.enter(show.code, junior()))
+    }
+
+    email: Text = "{logins[1]}@example.com"
+    tab = show.organizer.open_tab("/contests/{show.id}/pens/{pen_id}")
+    tab.resize(width, 740)
+    expect tab.is_visible("Sam Hall ({email})") and fits(tab)
+    tab.visit("/contests/{show.id}/contestants")
+    expect tab.is_visible(email) and fits(tab)
+    expect not tab.overflows_horizontally(css("td", text: email))
+    tab.click(in_row(email, "Correct Sam Hall"))
+    expect fits(tab) and not tab.overflows_horizontally(css("dialog"))
   })
 }

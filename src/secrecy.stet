@@ -2,6 +2,7 @@
 // order or a refusal. Nothing calls this code. secrecy.tests tests the same on the whole server.
 import calls { Seen }
 import server/backend { Tx, User }
+import server/members { Members }
 import ../share/placing { Placing }
 import ./access
 import ./cards
@@ -65,6 +66,7 @@ pub type Query =
   | contest
   | invitation
   | entries
+  | addresses
   | pens
   | pen
   | stragglers
@@ -75,6 +77,7 @@ pub type Query =
 pub fn secrets_change_no_reply(
   a: State,
   b: State,
+  accounts: Members,
   user: User,
   query: Query,
   id: Text,
@@ -88,6 +91,7 @@ pub fn secrets_change_no_reply(
     :contest => agree(a, b, db => contests.one(user, db, id))
     :invitation => agree(a, b, db => entering.look_up(user, db, id))
     :entries => agree(a, b, db => contestants.list(user, db, id))
+    :addresses => agree(a, b, db => contestants.addresses_in(db, accounts, user, id))
     :pens => {
       proof pens_agree(a, b, user, id)
       agree(a, b, db => pens.list(user, db, id))

@@ -87,6 +87,7 @@ fn Ring.hand_in_secretly(self, edit worlds: two_worlds.Worlds, outsiders: [TestC
 // of the two worlds.
 fn Ring.pry(self, outsider: TestClient) {
   _ = outsider.post_call(Server.entering.look_up(@show.code))
+  _ = outsider.post_call(Server.contestants.addresses(@show.id))
   _ = outsider.post_call(Server.pens.list(@show.id))
   _ = outsider.post_call(Server.standings.of_contest(@show.id))
   _ = outsider.get("/contests/{@show.id}/standings.csv")
@@ -223,6 +224,34 @@ test "only an organizer can tell what a member's email address is" with scenario
       () => organizer.post_call(Server.people.invite("Cy", "cy@example.com", :member)),
       () => organizer.post_call(Server.people.invite("Cy", "si@example.com", :member)),
     )
+    for outsider in outsiders { ring.pry(outsider) }
+  })
+}
+
+// Cy enters, with an address that's made from `login`, and hands in a card.
+fn Ring.compete_as(self, login: Str) -> Reply {
+  (cy, _) = invited(login, called: "Cy")
+  _ = cy.send(Server.entering.enter(@show.code, junior()))
+  @post_card(cy, 1234)
+}
+
+test "neither a rival nor the judge can tell what a contestant's address is" with scenarios {
+  set_time_limit(5m)
+
+  // Someone who has both Cy's address and password can tell, by signing in with them.
+  two_worlds.run(play, except: ["POST /_calls/account/sign_in"], worlds => {
+    ring = open_ring()
+    _ = ring.show.contestant("Cy")
+    seal_pen(ring.show, ring.judge, ring.pen_id)
+    outsiders = [copy ring.ann, copy ring.judge]
+    _ = worlds.secretly_either(
+      owner: ring.show.organizer,
+      outsiders: outsiders,
+      () => ring.compete_as("cy1"),
+      () => ring.compete_as("cy2"),
+    )
+    for outsider in outsiders { ring.pry(outsider) }
+    close_pen(ring.show, ring.pen_id)
     for outsider in outsiders { ring.pry(outsider) }
   })
 }

@@ -60,7 +60,7 @@ pub data Seal { official: Official, reasons: Reasons }
 pub data Card { placing: Placing }
 
 pub type State {
-  // By user id. Show these to others, and not email addresses.
+  // By user id. Show these to others. Email addresses are only for organizers.
   pub names: store.Table<Text, UserName> = store.Table(),
   // by id
   pub contests: store.Table<Text, Contest, store.InMemory, ContestIndexes> = store.Table(),

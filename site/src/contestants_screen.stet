@@ -8,25 +8,31 @@ import ../../src/contestants { Contestant }
 import ./contest_layout { ContestLayout }
 import ./layout { Field, FormButtons }
 
-data Row { name: Text, age_group: Text, club: Text, id: Text, is_withdrawn: Bool }
+data Row { name: Text, age_group: Text, club: Text, email: Text, id: Text, is_withdrawn: Bool }
 Row is fields.Fields
 
-fn row_of(contestant: Contestant) -> Row {
+fn row_of(contestant: Contestant, email: Str) -> Row {
   Contestant { id, name, details, is_withdrawn } = contestant
-  Row { name, age_group: details.age_group.label, club: details.club, id, is_withdrawn }
+  Row { name, age_group: details.age_group.label, club: details.club, email, id, is_withdrawn }
 }
 
 view ContestantsScreen(contest_id: Text) at "/contests/{contest_id}/contestants" in ContestLayout {
   live everyone = await Server.contestants.list(contest_id)
+  live addresses = await Server.contestants.addresses(contest_id)
   var editing_id: Text? = none
+
+  // The address of someone who has only just entered may be a moment behind their row.
+  fn email_of(id: Str) -> Text { @addresses.get(id)?.email else "" }
+
+  live rows = @everyone.map(it => row_of(it, email_of(it.id)))
   live columns = [
     data_table.column("name", "Name"),
     data_table.column("age_group", "Age group", filter: true),
     data_table.column("club", "Club", filter: true),
+    data_table.column("email", "Email", cell_class: "wrap"),
     data_table.actions_column("Actions", width: 210),
   ]
-  live table =
-    data_table.table(@everyone.map(row_of), row => row.id, @columns, default_sort: "name")
+  live table = data_table.table(@rows, row => row.id, @columns, default_sort: "name")
 
   <data_table.DataTable
     table={@table}
@@ -39,6 +45,7 @@ view ContestantsScreen(contest_id: Text) at "/contests/{contest_id}/contestants"
           {row.name}
           if row.is_withdrawn { " " <span class="badge warning">"Withdrawn"</span> }
         }
+        "email" => <span class="email" id="email-{row.id}">{row.email}</span>
         "actions" => <RowButtons
           contest_id={contest_id}
           row={row}
@@ -53,6 +60,7 @@ view ContestantsScreen(contest_id: Text) at "/contests/{contest_id}/contestants"
       key={contestant.id}
       contest_id={contest_id}
       contestant={contestant}
+      email={email_of(contestant.id)}
       on.close={@editing_id = none}
     />
   }
@@ -61,19 +69,20 @@ view ContestantsScreen(contest_id: Text) at "/contests/{contest_id}/contestants"
 view RowButtons(contest_id: Str, row: Row, on.correct) {
   live verb = if row.is_withdrawn { "Reinstate" } else { "Withdraw" }
 
-  <button class="small ghost" aria-label="Correct {row.name}" on.click={on.correct()}>
+  <button class="small ghost" aria-label="Correct {row.name}" aria-describedby="email-{row.id}" on.click={on.correct()}>
     "Correct"
   </button>
   <button
     class="small ghost"
     aria-label="{@verb} {row.name}"
+    aria-describedby="email-{row.id}"
     on.click={await Server.contestants.set_withdrawn(contest_id, row.id, not row.is_withdrawn)}
   >
     {@verb}
   </button>
 }
 
-view EntryDialog(contest_id: Str, contestant: Contestant, on.close) {
+view EntryDialog(contest_id: Str, contestant: Contestant, email: Str, on.close) {
   var draft = Draft.of(contestant.details)
 
   <dialog.Dialog aria-label="Correct an entry" on.close={on.close()}>
@@ -85,7 +94,7 @@ view EntryDialog(contest_id: Str, contestant: Contestant, on.close) {
         on.close()
       }
     >
-      <h2>{contestant.name}</h2>
+      <hgroup><h2>{contestant.name}</h2><p>{email}</p></hgroup>
       <label>
         "Their age group"
         <select value={edit @draft.age_group}>

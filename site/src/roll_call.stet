@@ -1,11 +1,13 @@
 // Shows the organizer how many cards are in, and who they're still waiting for.
 import locale
 import ../../src/cards { Straggler }
+import ../../src/contestants
 import ../../src/pens { Overview }
 import ./pen_parts { Progress }
 
 pub view RollCall(contest_id: Str, pen: Overview) {
   live missing = Server.cards.still_to_come(contest_id, pen.heading.id)
+  live addresses = Server.contestants.addresses(contest_id)
 
   <div class="card stack">
     <h3>"Cards"</h3>
@@ -15,7 +17,15 @@ pub view RollCall(contest_id: Str, pen: Overview) {
     } else if @missing is some(stragglers) and not stragglers.is_empty() {
       <p>"Still to hand in:"</p>
       <ul class="row stragglers">
-        for straggler in by_name(stragglers) { <li class="badge">{straggler.name}</li> }
+        for straggler in by_name(stragglers) {
+          <li class="badge">
+            if @addresses?.get(straggler.id) is some(address) and address.has_namesake {
+              "{straggler.name} ({address.email})"
+            } else {
+              {straggler.name}
+            }
+          </li>
+        }
       </ul>
     }
     if pen.heading.status is :open and not pen.is_sealed {
