@@ -1,14 +1,15 @@
 // What organizers are told while the judge can't sign in.
-import test_tabs { css }
-import server/scenarios { TestClient }
+import test_tabs
+import server/scenarios
+import ./account { signed_in }
 import ./closing { close_pen }
 import ./entering { Show }
 import ./main { play }
-import ./pens { opened_pen }
-import ./people
+import ./pens { added_pen, opened_pen }
+import ./people { invited }
 import ./results { sealed_by }
 import ./sealing { seal_pen }
-import ./setup { JudgedShow, judged_show }
+import ./setup { JudgedShow, appoint, judged_show }
 import ./contests
 
 const warning =
@@ -62,5 +63,47 @@ test "once every pen has closed, only Setup says that the judge is disabled"
     expect office.is_visible("Closed") and not office.is_visible(warning)
     office.click("Setup")
     expect office.is_visible(warning)
+  })
+}
+
+// Both are called Jude, so that only their accounts tell them apart.
+type Judge = Int where 0 <= it <= 1
+type Step = appoint(Judge) | disable(Judge) | enable(Judge) | add_pen | seal_a_pen
+type Steps = List<Step> where it.size <= 10
+
+test "whatever happens to judges and pens, an organizer is warned just when they should be" (
+  steps: Steps,
+) with scenarios, test_tabs {
+  set_time_limit(3m)
+  play(() => {
+    JudgedShow { show, jude_id, .. } = judged_show()
+    ids = [jude_id, invited("jude2", called: "Jude").1]
+    office = show.organizer.open_tab("/")
+    var judge: Judge = 0, is_disabled = [false, false], unsealed = List<Text>()
+
+    // With this ending, even a few steps lead to a warning.
+    ending: [Step] = [:disable(0), :disable(1), :add_pen, :enable(1), :appoint(1)]
+    for step in steps + ending {
+      match step {
+        :appoint(who) => if not is_disabled[who] {
+          appoint(show, ids[who])
+          judge = who
+        }
+        :disable(who) | :enable(who) => {
+          is_disabled[who] = step is :disable(_)
+          set_disabled(show, ids[who], is_disabled[who])
+        }
+        :add_pen => unsealed.push(added_pen(show))
+        :seal_a_pen => if not is_disabled[judge] and unsealed.pop() is some(pen_id) {
+          seal_pen(show, signed_in(["jude", "jude2"][judge]), pen_id)
+        }
+      }
+
+      office.visit("/contests/{show.id}")
+      expect office.is_visible(warning) == (is_disabled[judge] and not unsealed.is_empty())
+      office.visit("/contests/{show.id}/setup")
+      expect office.is_visible(warning) == is_disabled[judge]
+      expect office.is_visible(judging) == not is_disabled[judge]
+    }
   })
 }
