@@ -66,7 +66,11 @@ There are none.
   can seal another in its place.
 - A closed pen's results say "Sealed by NAME", and add "who isn't this contest's current judge" if that
   account isn't the judge now, even if the judge has the same name.
-- Withdrawing a judge's invitation leaves the contest with no judge. Disabling their account doesn't.
+- Withdrawing a judge's invitation leaves the contest with no judge. Disabling their account doesn't,
+  and their sealed orders stand.
+- While the judge's account is disabled, Setup says so in place of "NAME is judging this contest." The
+  list of pens warns organizers too, but only while some pen has no sealed order. Contestants aren't
+  told.
 - An entry code's case, spaces and hyphen don't matter. A new code ends the old one.
 - A contestant chooses their age group and club as they enter, and only an organizer can change them.
 - A withdrawn contestant can't see the contest or enter it again, and is left out of its results.

@@ -34,12 +34,12 @@ withdrawn, and a contest's "organizers" leaves out any who has entered it.
 - **Secrets** (src/access.stet). Until a pen closes, its order and its cards can be read only by
   whoever saved each one. They're read back just as they were saved.
 - **No indirect leaks** (src/secrecy.stet). Until a pen closes, what's on its order or on a card makes
-  no difference to what anyone else is told by today's eleven queries about a contest. That an order is
+  no difference to what anyone else is told by today's twelve queries about a contest. That an order is
   sealed or a card is in isn't secret, and the proof says nothing of timing.
 - **Who sees a contest** (src/access.stet). Only its organizers, its judge and its contestants can
   open it or find it in their list. Only its organizers get its entry code, its list of entries with
-  their email addresses, who is still to hand in a card, and the spreadsheet. What an entry code shows
-  to someone who hasn't entered is only tested.
+  their email addresses, who is still to hand in a card, whether its judge's account is disabled, and
+  the spreadsheet. What an entry code shows to someone who hasn't entered is only tested.
 - **Who changes what** (src/rules.stet), whichever part of this release makes the change.
   - A card is only saved while its pen is open, and only by its own contestant.
   - Only the contest's judge seals an order, though an organizer can appoint themselves. Neither the
@@ -83,6 +83,7 @@ withdrawn, and a contest's "organizers" leaves out any who has entered it.
   made organizers.
 - That each entrant is shown with their own address, who counts as a namesake, and that no other reply
   gives an address to a contestant or a judge (src/namesakes.tests, src/secrecy.tests).
+- When organizers are warned that the judge's account is disabled (src/disabled_judge.tests).
 - That no other export, such as one that's added later, shows a contest to a stranger.
 - That the other mutations save what they're sent, that accounts work, and that a good entry code is
   accepted and leads to its own contest.

@@ -33,6 +33,7 @@ test "an organizer is warned while the judge is disabled, and the judge's seals 
     phone.reload()
     expect phone.screen() == seen_before
     expect ann.send(Server.contests.one(show.id)).judge == "Jude"
+    expect ann.send(Server.setup.disabled_judge(show.id)) fails e and e.kind is :forbidden
 
     office = show.organizer.open_tab("/contests/{show.id}")
     expect office.is_visible(warning)

@@ -6,6 +6,7 @@ import server/scenarios { TestClient }
 import ./account { joined }
 import ./cards { give_card }
 import ./closing { close_pen }
+import ./contestants { id_of }
 import ./contests { details }
 import ./entering { junior, new_show }
 import ./main { play }
@@ -104,5 +105,25 @@ test "namesakes' addresses are shown whole, however long they are" with scenario
     expect not tab.overflows_horizontally(css("td", text: email))
     tab.click(in_row(email, "Correct Sam Hall"))
     expect fits(tab) and not tab.overflows_horizontally(css("dialog"))
+  })
+}
+
+test "a long name fits in the warning about a disabled judge, and in who sealed an order"
+    with scenarios, test_tabs {
+  play(() => {
+    show = new_show()
+    (judge, closed_id, _) = (appointed_judge(show, word), opened_pen(show), opened_pen(show))
+    seal_pen(show, judge, closed_id)
+    close_pen(show, closed_id)
+    show.organizer.send(Server.people.set_disabled(id_of(show.organizer, word), true))
+    tab = show.organizer.open_tab("/contests/{show.id}")
+    tab.resize(width, 740)
+    expect tab.screen().contains("{word}'s account is disabled") and fits(tab)
+    tab.click("Go to Setup")
+    expect tab.screen().contains("{word}'s account is disabled") and fits(tab)
+
+    _ = appointed_judge(show, "jo")
+    tab.visit("/contests/{show.id}/pens/{closed_id}")
+    expect tab.screen().contains("Sealed by {word}, who isn't") and fits(tab)
   })
 }

@@ -15,6 +15,7 @@ import ./pens { Overview }
 import ./results
 import ./sealing
 import ./sealing { Verdict }
+import ./setup
 import ./standings
 import ./state { State }
 
@@ -64,6 +65,7 @@ pub fn a_card_is_a_secret(
 pub type Query =
   | contests
   | contest
+  | disabled_judge
   | invitation
   | entries
   | addresses
@@ -89,6 +91,7 @@ pub fn secrets_change_no_reply(
   match query {
     :contests => agree(a, b, db => contests.list(user, db))
     :contest => agree(a, b, db => contests.one(user, db, id))
+    :disabled_judge => agree(a, b, db => setup.disabled_judge_in(db, accounts, user, id))
     :invitation => agree(a, b, db => entering.look_up(user, db, id))
     :entries => agree(a, b, db => contestants.list(user, db, id))
     :addresses => agree(a, b, db => contestants.addresses_in(db, accounts, user, id))

@@ -88,6 +88,7 @@ fn Ring.hand_in_secretly(self, edit worlds: two_worlds.Worlds, outsiders: [TestC
 fn Ring.pry(self, outsider: TestClient) {
   _ = outsider.post_call(Server.entering.look_up(@show.code))
   _ = outsider.post_call(Server.contestants.addresses(@show.id))
+  _ = outsider.post_call(Server.setup.disabled_judge(@show.id))
   _ = outsider.post_call(Server.pens.list(@show.id))
   _ = outsider.post_call(Server.standings.of_contest(@show.id))
   _ = outsider.get("/contests/{@show.id}/standings.csv")

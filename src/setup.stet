@@ -1,11 +1,13 @@
 // What an organizer can change about a contest once it exists.
 import calls { Edit, Seen }
-import server/backend { After, Staff, Tx, User }
+import server/backend { After, Request, Staff, Tx, User }
+import server/members { Members }
 import ./access
+import ./contest_spec { may_see, organizes }
 import ./contests
 import ./contests { Details, Summary }
 import ./entry_code
-import ./state { Contest, State }
+import ./state { Contest, database, State }
 
 export mutation update(
   _: Staff,
@@ -38,6 +40,22 @@ export mutation appoint_judge(
   }
 
   db.contests.put(contest_id, Contest { ..contest, judge_id })
+}
+
+// The judge's name, if their account is disabled. This isn't in the contest's summary, since that
+// goes to contestants too.
+export query disabled_judge(staff: Staff, request: Request, contest_id: Text) -> Text? {
+  (user, accounts) = (User.of_staff(staff), database.members())
+  database.read(request, db => disabled_judge_in(db, accounts, user, contest_id))
+}
+
+pub fn disabled_judge_in(db: State, accounts: Members, user: User, contest_id: Text) -> Text? {
+  claim succeeds == (may_see(db, contest_id, user) and organizes(db, contest_id, user))
+
+  viewer = access.viewer(db, user, contest_id)
+  viewer.check_is_organizer()
+  judge_id = try viewer.contest.judge_id
+  if accounts.get(judge_id)?.disabled == true { db.names.get(judge_id) } else { none }
 }
 
 // This is for a contest that was made by mistake. A closed pen can't be removed, so nor can

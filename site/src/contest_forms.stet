@@ -42,3 +42,9 @@ pub view WhereAndWhen(contest: Summary) {
     if contest.judge is some(name) { <span><Icon name={icons.stamp}/>"Judged by {name}"</span> }
   </p>
 }
+
+pub view DisabledJudge(name: Str) {
+  <span class="warning">
+    "{name}'s account is disabled, so they can't seal an order. Enable it, or appoint another judge."
+  </span>
+}

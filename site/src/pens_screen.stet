@@ -3,6 +3,8 @@ import icons { Icon }
 import ../../share/scoring
 import ../../src/contests { Summary }
 import ../../src/pens { Overview }
+import ../../src/setup
+import ./contest_forms { DisabledJudge }
 import ./contest_layout { ContestLayout }
 import ./layout { Empty }
 import ./pen_forms { NewPenDialog }
@@ -24,6 +26,8 @@ view PensScreen(contest_id: Text) at "/contests/{contest_id}" in ContestLayout {
         <p class="warning">
           "There's no judge yet. " <a href="/contests/{contest_id}/setup">"Appoint one"</a>
         </p>
+      } else if @listed.any(it => not it.is_sealed) {
+        <JudgeWarning contest_id={contest_id}/>
       }
       <button class="primary end" on.click={@is_adding = true}>
         <Icon name={icons.plus}/>"Add a pen"
@@ -42,6 +46,17 @@ view PensScreen(contest_id: Text) at "/contests/{contest_id}" in ContestLayout {
   </ul>
   if @is_adding {
     <NewPenDialog contest_id={contest_id} on.close={@is_adding = false}/>
+  }
+}
+
+// Only an organizer may ask, so the screen can't await this.
+view JudgeWarning(contest_id: Str) {
+  live disabled_judge = Server.setup.disabled_judge(contest_id)
+
+  if @disabled_judge is some(some(name)) {
+    <p class="judge-warning">
+      <DisabledJudge name={name}/> " " <a href="/contests/{contest_id}/setup">"Go to Setup"</a>
+    </p>
   }
 }
 

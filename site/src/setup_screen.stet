@@ -10,12 +10,13 @@ import ../../src/contests { Summary }
 import ../../src/pens
 import ../../src/people
 import ../../src/setup
-import ./contest_forms { ContestFields }
+import ./contest_forms { ContestFields, DisabledJudge }
 import ./contest_layout { ContestLayout }
 
 view SetupScreen(contest_id: Text) at "/contests/{contest_id}/setup" in ContestLayout {
   live contest = await Server.contests.one(contest_id)
   live everyone = await Server.people.list()
+  live disabled_judge = await Server.setup.disabled_judge(contest_id)
   live listed = await Server.pens.list(contest_id)
 
   <div class="columns setup">
@@ -24,7 +25,7 @@ view SetupScreen(contest_id: Text) at "/contests/{contest_id}/setup" in ContestL
       if @listed.is_empty() { <DeleteCard contest={@contest}/> }
     </div>
     <div class="stack">
-      <JudgeForm key={@contest.id} contest={@contest} everyone={@everyone}/>
+      <JudgeForm key={@contest.id} contest={@contest} everyone={@everyone} disabled_judge={@disabled_judge}/>
       <CodeCard contest={@contest}/>
     </div>
   </div>
@@ -48,7 +49,7 @@ view DetailsForm(contest: Summary) {
   </form>
 }
 
-view JudgeForm(contest: Summary, everyone: List<people.Person>) {
+view JudgeForm(contest: Summary, everyone: List<people.Person>, disabled_judge: Text?) {
   var search = ""
   live options = everyone
     .filter(person => not person.is_disabled)
@@ -65,7 +66,9 @@ view JudgeForm(contest: Summary, everyone: List<people.Person>) {
   >
     <h2>"Official judge"</h2>
     <p>
-      if contest.judge is some(name) {
+      if disabled_judge is some(name) {
+        <DisabledJudge name={name}/>
+      } else if contest.judge is some(name) {
         "{name} is judging this contest."
       } else {
         "Nobody has been appointed. No pen can close until a judge has sealed its order."
