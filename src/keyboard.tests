@@ -1,9 +1,10 @@
 // Putting the animals in order with the arrow buttons and a keyboard.
-import test_tabs { BrowserTab, css }
+import test_tabs { BrowserTab, css, open_tab }
 import server/scenarios
 import ./entering { new_show }
 import ./main { play }
 import ./pens { opened_pen }
+import ./setup { appointed_judge }
 
 fn fresh_card() -> BrowserTab {
   show = new_show()
@@ -36,5 +37,42 @@ test "an animal that's moved to the top keeps the focus, and stays there"
     tab.press_in("Move 3 up", "enter")
     for _ in 0..2 { tab.press("enter") }
     expect order_shown(tab) == "3-1-2-4" and focused_animal(tab) == "3"
+  })
+}
+
+type Desk = card | official_order | practice
+
+fn open_desk(desk: Desk) -> BrowserTab {
+  match desk {
+    :card => fresh_card()
+    :official_order => {
+      show = new_show()
+      appointed_judge(show).open_tab("/contests/{show.id}/pens/{opened_pen(show)}")
+    }
+    :practice => open_tab("/practice")
+  }
+}
+
+// Four presses take an animal to the end from anywhere, and then at least one past it.
+test "on every screen, each press moves the same animal the same way, until it can go no further"
+    with scenarios, test_tabs {
+  set_time_limit(2m)
+  (desk, key) = (each(Desk.all), each("enter", "space"))
+  play(() => {
+    tab = open_desk(desk)
+    var order: List<Text> = ["1", "2", "3", "4"]
+    for animal in ["3", "1", "4", "2"] {
+      for (direction, step) in [("down", 1), ("up", -1), ("down", 1)] {
+        tab.focus("Move {animal} {direction}")
+        for _ in 0..4 {
+          tab.press(key)
+          from = order.find(animal) else panic("it's in the pen")
+          if 0 <= from + step < 4 { order.swap(from, from + step) }
+          expect order_shown(tab) == order.join("-") and focused_animal(tab) == animal
+        }
+
+        expect tab.is_disabled("Move {animal} {direction}")
+      }
+    }
   })
 }
