@@ -79,6 +79,8 @@ There are none.
   withdrawn too.
 - The age groups are junior (under 14), intermediate (14 to 17) and senior (18 and over). Nobody's
   age is checked.
+- An arrow button keeps the keyboard's focus as its animal moves. At the top or the bottom, pressing it
+  again does nothing.
 - A contestant's open pens are listed first. A total of 0 gets a place, but no rosette.
 - A club's score is the sum of its best three totals. Club names are one club if they differ only
   in case, extra spaces, straight or curly apostrophes, or characters that can't be seen. An organizer

@@ -16,6 +16,8 @@ pub view Ranker(label: Str, edit order: Placing) {
     reorder(animals)
   }
 
+  // At either end this does nothing. The button there is only `aria-disabled`, since one that's
+  // `disabled` would lose the focus.
   fn nudge(animal: Animal, steps: Int) {
     from = @order.position_of(animal)
     var animals = @order.animals()
@@ -42,7 +44,7 @@ pub view Ranker(label: Str, edit order: Placing) {
             type="button"
             class="icon end"
             aria-label="Move {animal} up"
-            disabled={position == 0}
+            aria-disabled={position == 0}
             on.click={nudge(animal, -1)}
           >
             <Icon name={icons.arrow_up}/>
@@ -51,7 +53,7 @@ pub view Ranker(label: Str, edit order: Placing) {
             type="button"
             class="icon"
             aria-label="Move {animal} down"
-            disabled={position == 3}
+            aria-disabled={position == 3}
             on.click={nudge(animal, 1)}
           >
             <Icon name={icons.arrow_down}/>
