@@ -19,8 +19,8 @@ need Chromium.
 2. **Contestants** create an account, enter with the code, and hand in a card for each open pen.
 3. **The judge** seals each pen's order, and the organizer then closes it.
 
-NOTES.md has the open questions, the rules, and who may do what, and REVIEWS.md has what reviews have
-found. An admin can demote or disable any other admin.
+NOTES.md has the rules and who may do what, and REVIEWS.md has what reviews have found.
+An admin can demote or disable any other admin.
 
 ## What's proved
 `stet prove` shows these for every input, taking Stet's libraries on trust. The proofs are about what
@@ -37,9 +37,13 @@ withdrawn, and a contest's "organizers" leaves out any who has entered it.
   no difference to what anyone else is told by today's twelve queries about a contest. That an order is
   sealed or a card is in isn't secret, and the proof says nothing of timing.
 - **Who sees a contest** (src/access.stet). Only its organizers, its judge and its contestants can
-  open it or find it in their list. Only its organizers get its entry code, its list of entries with
-  their email addresses, who is still to hand in a card, whether its judge's account is disabled, and
-  the spreadsheet. What an entry code shows to someone who hasn't entered is only tested.
+  open it or find it in their list. Only its organizers get its entry code, its list of entries, who
+  is still to hand in a card, and the spreadsheet. What an entry code shows to someone who hasn't
+  entered is only tested.
+- **Addresses and a disabled judge** (src/contestants.stet, src/setup.stet). A contest's list of email
+  addresses, and the warning about its judge's account, are worked out only for its organizers. The
+  two short queries that fetch the accounts for those are only tested. So is People, which shows every
+  account to anyone who has an organizer's role, even one who has entered a contest.
 - **Who changes what** (src/rules.stet), whichever part of this release makes the change.
   - A card is only saved while its pen is open, and only by its own contestant.
   - Only the contest's judge seals an order, though an organizer can appoint themselves. Neither the
@@ -59,9 +63,9 @@ withdrawn, and a contest's "organizers" leaves out any who has entered it.
   sent, and never for an organizer.
 - **A pen's results** (src/results.stet, src/pens.stet). They're sent once the pen has closed, and list
   each contestant once. Each score there, and on a contestant's list of pens, is that person's saved
-  card scored against the saved order, or 0 if they have no card. They name the account that sealed
-  that order, and say whether it's the one that is appointed as the judge now. That an organizer can't
-  rename or remove that account is only tested.
+  card scored against the saved order, or 0 if they have no card. The results name whoever sealed
+  that order, and say whether that account is the contest's judge now. That an organizer can't rename
+  or remove the account is only tested.
 - **The standings** (src/standings_spec.stet). They list each contestant once, best first, with their
   score in each closed pen and no other, and the sum of those. A place is one more than the number
   who have a higher total, overall or in that age group, so a tie skips the next place. Each club is
@@ -90,7 +94,8 @@ withdrawn, and a contest's "organizers" leaves out any who has entered it.
 - That names are put in alphabetical order, in a pen's results and among those who tie.
 - Everything that the page shows, and what happens with lost replies, restarts, screens that are out
   of date, a card or a correction that races a closing, and an entry that races an appointment.
-  src/phone.tests checks that the screens fit a phone, however long a word someone has typed.
+  src/phone.tests checks that the screens fit a phone, however long a word someone has typed, and
+  src/keyboard.tests that the arrow buttons keep the focus.
 
 Nothing stops someone from looking over a shoulder or making a second account, so organizers should
 check the list of contestants. Whoever can read the server's data folder can read every secret.

@@ -31,6 +31,9 @@ All four have since been fixed.
 
 ### For the owner to decide
 I tried each of these. They could hurt someone, but an owner could fairly want them.
+
+The owner has since decided them all, and NOTES.md has the rules. Results now name the sealer,
+organizers are warned of a disabled judge, and the list of contestants has addresses. The rest stand.
 - **A contestant who is made an admin can still disable a rival.** The fix for bug 1 leaves admins
   out, since they could make a second account an organizer anyway.
 - **An organizer can replace the judge's order without it showing.** They appoint themselves, seal
