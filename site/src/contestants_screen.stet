@@ -69,7 +69,12 @@ view ContestantsScreen(contest_id: Text) at "/contests/{contest_id}/contestants"
 view RowButtons(contest_id: Str, row: Row, on.correct) {
   live verb = if row.is_withdrawn { "Reinstate" } else { "Withdraw" }
 
-  <button class="small ghost" aria-label="Correct {row.name}" aria-describedby="email-{row.id}" on.click={on.correct()}>
+  <button
+    class="small ghost"
+    aria-label="Correct {row.name}"
+    aria-describedby="email-{row.id}"
+    on.click={on.correct()}
+  >
     "Correct"
   </button>
   <button

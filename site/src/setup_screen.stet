@@ -25,7 +25,12 @@ view SetupScreen(contest_id: Text) at "/contests/{contest_id}/setup" in ContestL
       if @listed.is_empty() { <DeleteCard contest={@contest}/> }
     </div>
     <div class="stack">
-      <JudgeForm key={@contest.id} contest={@contest} everyone={@everyone} disabled_judge={@disabled_judge}/>
+      <JudgeForm
+        key={@contest.id}
+        contest={@contest}
+        everyone={@everyone}
+        disabled_judge={@disabled_judge}
+      />
       <CodeCard contest={@contest}/>
     </div>
   </div>
