@@ -79,7 +79,7 @@ test "whatever happens to judges and pens, an organizer is warned just when they
   play(() => {
     JudgedShow { show, jude_id, .. } = judged_show()
     ids = [jude_id, invited("jude2", called: "Jude").1]
-    office = show.organizer.open_tab("/")
+    office = show.organizer.open_tab("/contests/{show.id}/setup")
     var judge: Judge = 0, is_disabled = [false, false], unsealed = List<Text>()
 
     // With this ending, even a few steps lead to a warning.
@@ -100,9 +100,9 @@ test "whatever happens to judges and pens, an organizer is warned just when they
         }
       }
 
-      office.visit("/contests/{show.id}")
+      office.click("Pens")
       expect office.is_visible(warning) == (is_disabled[judge] and not unsealed.is_empty())
-      office.visit("/contests/{show.id}/setup")
+      office.click("Setup")
       expect office.is_visible(warning) == is_disabled[judge]
       expect office.is_visible(judging) == not is_disabled[judge]
     }
