@@ -13,36 +13,65 @@ There are none.
 5. Each reversed pair costs exactly the sum of the cuts between those two animals in the official
    order. Nothing else costs points.
 6. Handing in a card never scores less than handing in none.
-7. Only the contest's judge can seal an order, and only before the pen closes.
+7. Only the contest's judge can seal an order, and only while the pen is waiting or open.
 8. A pen can't close until its order is sealed. Once it has closed, the pen, its order and its cards
    never change.
-9. A contest's judge doesn't compete in it, and nor does anyone who has sealed one of its orders.
-10. Only an organizer sets up a contest and opens or closes its pens, and never one that they
-    compete in.
+9. A contest's judge doesn't compete in it, and nor does anyone who has sealed one of its orders or
+   given one of its marks.
+10. Only an organizer sets up a contest, opens or closes its pens and starts their reasons, and never
+    in one that they compete in.
 11. A contest, with its young people's names, is seen only by organizers and by those who take part.
 12. A closed pen's results always name the person whose order was scored, whoever has been appointed
     since.
 13. Someone else's email address is only ever sent to an organizer or an admin.
+14. A pen with spoken reasons goes from open to hearing reasons to closed, and never skips or goes
+    back. Reasons can't start until its order is sealed.
+15. Once reasons start, no card, order or speaking number in that pen changes, and no card or order is
+    seen any earlier.
+16. Only the contest's judge gives a mark, only while that pen is hearing reasons, and only to a
+    contestant who has a card in it and isn't withdrawn. A mark is a whole number from 0 to 50.
+17. Until a pen closes, nobody can learn a mark except the judge who gave it, not even its contestant.
+    Afterwards it never changes.
+18. In a contest without spoken reasons, scores and places come from the cards alone, and the
+    spreadsheet has no column for reasons.
 
 ## Who may do what
 | Who | May see | May do |
 |-|-|-|
 | A visitor | The sign-in form and the practice pen | Create an account |
 | A member | The name, place and date of a contest whose entry code they have, and its clubs' names | Enter that contest |
-| A contestant | Their contest's pens, their own cards, every closed pen's results, and the standings | Hand in a card, and change it while the pen is open |
-| A contest's judge | Its pens, how many cards are in, the orders that they sealed, results and standings | Seal an order, and correct it until the pen closes |
-| An organizer | Every contest, its entry code, who has handed in a card, results, standings and everyone's email address | Set up contests and pens, appoint a judge, open and close pens, download the standings, correct or withdraw an entry, and invite or disable members |
+| A contestant | Their contest's pens, their own cards and speaking numbers, whether they've been heard, every closed pen's results, and the standings | Hand in a card, and change it while the pen is open |
+| A contest's judge | Its pens, how many cards are in, the orders that they sealed, who is to speak, the marks that they gave, results and standings | Seal an order, and correct it until the pen closes or its reasons start. Give a mark, and correct it until the pen closes |
+| An organizer | Every contest, its entry code, who has handed in a card, who is still to be heard, results, standings and everyone's email address | Set up contests and pens, appoint a judge, open and close pens, start reasons, download the standings, correct or withdraw an entry, and invite or disable members |
 | An admin | What an organizer sees | What an organizer does, and give out roles |
 
 ## Other rules
-- A pen is worth 50 points, less the deductions. A deduction is never capped, so the judge can't
+- A card is worth 50 points, less the deductions. A deduction is never capped, so the judge can't
   choose cuts that would take a card below 0.
+- A pen with spoken reasons is worth 100, which is the card's score plus the mark.
 - A cut is a whole number, and at least 1.
 - A missing card scores 0, even for someone who entered after the pen closed.
 - A late entry doesn't stop a Close that's being confirmed. That contestant scores 0 for the pen, even
   if the organizer was told that every card was in.
-- Ties aren't broken. Equal totals share a place, as in 1st, 1st, 3rd.
-- The judge may correct a seal until the pen closes, but sees no cards meanwhile.
+- Of two equal totals, the one with more marks in all places higher. If those are equal too, they
+  share the place, as in 1st, 1st, 3rd. That goes for overall places, age groups and rosettes.
+- The judge may correct a seal until the pen closes or its reasons start, and sees no cards until it
+  closes. A contestant who is giving reasons shows the judge their own phone.
+- "Spoken reasons" is off for a new pen, and can change while the pen is waiting or open. Its other
+  details can be edited until it closes.
+- As reasons start, each card gets a speaking number from 1, even a withdrawn contestant's. They go
+  alphabetically by name, whatever its case or accents, and namesakes may be in either order.
+- A withdrawn contestant isn't on the judge's list or still to be heard. Their number and their mark
+  are kept, and count again if they're reinstated.
+- A mark can be replaced until the pen closes, but not taken away. One that's typed and not saved isn't
+  kept on the phone.
+- A pen can close before everyone has been heard, and Close says how many with a card haven't been.
+  Its results show "Not heard" for anyone who has no mark, with or without a card.
+- A result says "Marked by NAME" if the mark is from any account but the one that sealed the order.
+- Once a pen with spoken reasons has closed, the standings, the clubs' table and the spreadsheet have
+  a "Reasons" column, with the marks in all. The standings add "Not heard" to the 0 of someone who has
+  no mark in any pen. Each "Pen N" column is the card's score alone. In the spreadsheet, "Pen N
+  reasons" follows each such pen, and is blank for anyone who wasn't heard.
 - A mistake that's found after a pen has closed stands. Everyone has seen the order by then, so the pen
   can't be reopened, corrected or removed.
 - An order isn't kept on the phone before it's handed in or sealed, since the phone may be shared. A
@@ -54,7 +83,7 @@ There are none.
   the same name, even one who is withdrawn or has handed in. A new entrant's address can take two
   seconds to appear. Results, standings and the spreadsheet have no addresses.
 - Pens are numbered as they're added, and removing one doesn't renumber the others.
-- Removing a pen that hasn't closed throws away its cards and its sealed order.
+- Removing a pen that hasn't closed throws away its cards, its sealed order and its marks.
 - A contest can be deleted only while it has no pens.
 - A contest's date is only for people to read. Nothing opens or closes by the clock.
 - An organizer can't enter a contest, but can be its judge. A contestant who is made an organizer
@@ -63,14 +92,15 @@ There are none.
 - A contestant who is made an admin may disable a rival's account, or the judge's. An admin could make
   a second account an organizer anyway, so don't make someone one while they're competing.
 - A contest has one judge at a time. A new judge can't read an order that the last one sealed, but
-  can seal another in its place.
+  can seal another in its place until reasons start. Likewise they see that a mark exists and may
+  replace it, but can't read it.
 - A closed pen's results say "Sealed by NAME", and add "who isn't this contest's current judge" if that
   account isn't the judge now, even if the judge has the same name.
 - Withdrawing a judge's invitation leaves the contest with no judge. Disabling their account doesn't,
   and their sealed orders stand.
 - While the judge's account is disabled, Setup says so in place of "NAME is judging this contest." The
-  list of pens warns organizers too, but only while some pen has no sealed order. Contestants aren't
-  told.
+  list of pens warns organizers too, but only while some pen has no sealed order or is hearing
+  reasons, and says which of those the judge can't do. Contestants aren't told.
 - An entry code's case, spaces and hyphen don't matter. A new code ends the old one.
 - A contestant chooses their age group and club as they enter, and only an organizer can change them.
 - A withdrawn contestant can't see the contest or enter it again, and is left out of its results.
@@ -81,7 +111,10 @@ There are none.
   age is checked.
 - An arrow button keeps the keyboard's focus as its animal moves. At the top or the bottom, pressing it
   again does nothing.
-- A contestant's open pens are listed first. A total of 0 gets a place, but no rosette.
-- A club's score is the sum of its best three totals. Club names are one club if they differ only
-  in case, extra spaces, straight or curly apostrophes, or characters that can't be seen. An organizer
-  has to correct any other difference, such as "St." for "St".
+- A contestant's open pens are listed first, and then those that are hearing reasons.
+- A total of 0 gets a place, but no rosette.
+- A club's team is its three best-placed members, and its score is the sum of their totals. Clubs with
+  equal scores are split by their teams' marks.
+- Club names are one club if they differ only in case, extra spaces, straight or curly apostrophes, or
+  characters that can't be seen. An organizer has to correct any other difference, such as "St." for
+  "St".
