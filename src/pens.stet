@@ -10,7 +10,12 @@ import ./state { Advice, Pen, State, Title }
 
 pub type Status = state.PenStatus
 
-pub data Details { title: Title, species: Species, advice: Advice }
+pub data Details {
+  title: Title,
+  species: Species,
+  advice: Advice,
+  has_spoken_reasons: Bool = false,
+}
 
 // A pen as an organizer saw it when they chose to open, close or remove it. Their screen may be out
 // of date, so the page passes this back in place of an id.
@@ -31,7 +36,12 @@ spec fn Heading.is_current(self, db: State, contest_id: Str) -> Bool {
   db.pens.row((contest_id, @id)) is some(pen)
     and @number == pen.number
     and @status == pen.status
-    and @details == Details { title: pen.title, species: pen.species, advice: pen.advice }
+    and @details == Details {
+      title: pen.title,
+      species: pen.species,
+      advice: pen.advice,
+      has_spoken_reasons: pen.has_spoken_reasons,
+    }
 }
 
 // It has the saved pen, this user's own card, and what that scored if they compete and the pen has
@@ -64,7 +74,8 @@ pub spec fn Overview.is_right_for(self, db: State, contest_id: Str, user_id: Str
 }
 
 fn details_of(pen: Pen) -> Details {
-  Details { title: pen.title, species: pen.species, advice: pen.advice }
+  Pen { title, species, advice, has_spoken_reasons, .. } = pen
+  Details { title, species, advice, has_spoken_reasons }
 }
 
 fn heading_of(id: Str, pen: Pen) -> Heading {
@@ -126,9 +137,16 @@ export mutation add(
 ) -> Text {
   _ = access.contest_to_run(db, tx, contest_id)
   highest = db.pens_in(contest_id).map(((_, pen)) => pen.number).max() else 0
-  Details { title, species, advice } = details
+  Details { title, species, advice, has_spoken_reasons } = details
   id = tx.new_id()
-  db.pens.insert((contest_id, id), Pen { number: highest + 1, title, species, advice })
+  db.pens.insert((contest_id, id), Pen {
+    number: highest + 1,
+    title,
+    species,
+    advice,
+    has_spoken_reasons,
+  })
+
   id
 }
 
@@ -142,8 +160,8 @@ export mutation update(
 ) -> Details {
   pen = access.pen_to_run(db, tx, contest_id, pen_id)
   details = change.over(details_of(pen))
-  Details { title, species, advice } = details
-  db.pens.put((contest_id, pen_id), Pen { ..pen, title, species, advice })
+  Details { title, species, advice, has_spoken_reasons } = details
+  db.pens.put((contest_id, pen_id), Pen { ..pen, title, species, advice, has_spoken_reasons })
   details
 }
 

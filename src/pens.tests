@@ -42,6 +42,34 @@ test "the organizer adds a pen and opens it, while a contestant watches" with sc
   })
 }
 
+test "spoken reasons are off by default, and can change while a pen is waiting or open"
+    with scenarios, test_tabs {
+  play(() => {
+    show = new_show()
+    (ann, first) = (show.contestant("ann"), opened_pen(show))
+    tab = show.organizer.open_tab("/contests/{show.id}")
+    tab.click("Add a pen")
+    expect not tab.is_checked("Spoken reasons")
+    tab.type("What's in the pen", "Rams")
+    tab.type("Kind of stock", "sheep")
+    tab.click("Spoken reasons")
+    tab.click("Add pen")
+    phone = ann.open_tab("/contests/{show.id}")
+    expect phone.texts(css(".pen-title small"))
+      == ["Pen 1 · Sheep", "Pen 2 · Sheep · Spoken reasons"]
+
+    second = copy ann.send(Server.pens.list(show.id))[1].heading.id
+    for pen_id in [first, second] {
+      tab.visit("/contests/{show.id}/pens/{pen_id}")
+      for button in ["Edit", "Spoken reasons", "Save"] { tab.click(button) }
+    }
+
+    phone.reload()
+    expect phone.texts(css(".pen-title small"))
+      == ["Pen 1 · Sheep · Spoken reasons", "Pen 2 · Sheep"]
+  })
+}
+
 test "pens keep their numbers when one is edited or removed" with scenarios, test_tabs {
   play(() => {
     show = new_show()

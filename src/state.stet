@@ -51,6 +51,7 @@ pub data Pen {
   species: Species,
   advice: Advice,
   status: PenStatus = :waiting,
+  has_spoken_reasons: Bool = false,
 }
 
 pub type Reasons = Text where it.char_count() <= 2_000, "Keep your reasons to 2,000 characters."

@@ -65,4 +65,17 @@ view PenFields(edit details: Draft<Details>) {
       <textarea value={edit @details.advice} placeholder="Judge them as breeding ewes."></textarea>
     </label>
   </div>
+  <div>
+    <label>
+      <input
+        type="checkbox"
+        aria-describedby="spoken-hint"
+        checked={edit @details.has_spoken_reasons}
+      />
+      "Spoken reasons"
+    </label>
+    <small id="spoken-hint" class="muted">
+      "Contestants also explain their placing aloud to the judge, for marks."
+    </small>
+  </div>
 }

@@ -8,7 +8,10 @@ pub view PenTitle(pen: Heading, children: view()) {
   <div class="pen-title">
     <span class="species" aria-hidden="true">{pen.details.species.picture}</span>
     <div>
-      <small class="muted">"Pen {pen.number} · {pen.details.species.label}"</small>
+      <small class="muted">
+        "Pen {pen.number} · {pen.details.species.label}"
+        if pen.details.has_spoken_reasons { " · Spoken reasons" }
+      </small>
       <h2>children()</h2>
     </div>
   </div>
