@@ -200,7 +200,10 @@ pub fn check_may_seal(db: State, viewer: Viewer, pen_id: Str) {
     fail calls.forbidden("Only the contest's judge can seal an order.")
   }
 
-  _ = unclosed_pen(db, viewer.contest_id, pen_id)
+  found = unclosed_pen(db, viewer.contest_id, pen_id)
+  if found.status is :hearing {
+    fail calls.invalid("Pen {found.number} is hearing reasons, so its order can't be changed.")
+  }
 }
 
 // ## Cards
@@ -234,6 +237,8 @@ pub fn check_may_hand_in(db: State, tx: Tx, contest_id: Str, pen_id: Str) {
   match status {
     :waiting => fail calls.invalid("Pen {number} isn't open yet.")
     :open => {}
+    :hearing =>
+      fail calls.invalid("Pen {number} is hearing reasons, so this card is too late to count.")
     :closed => fail calls.invalid("Pen {number} has closed, so this card is too late to count.")
   }
 }

@@ -4,6 +4,7 @@ import ./account { joined, signed_in }
 import ./cards { give_card }
 import ./closing { close_pen }
 import ./entering { junior, new_show }
+import ./hearing { spoken_pen }
 import ./main { play }
 import ./pens { added_pen, opened_pen }
 import ./people { invited }
@@ -41,7 +42,7 @@ fn set_up_users(name: Str) -> Customer {
   judge = appointed_judge(show, "judge-{name}")
   _ = added_pen(show, title)
   (closed_id, open_id) = (opened_pen(show, title), opened_pen(show, title))
-  for pen_id in [copy closed_id, open_id] {
+  for pen_id in [copy closed_id, open_id, spoken_pen(show)] {
     seal_pen(show, judge, pen_id)
     give_card(show, user, pen_id, 1234)
   }

@@ -66,6 +66,11 @@ pub spec fn saved_placing(db: State, contest_id: Str, pen_id: Str, user_id: Str)
   row.read(private_rows.read_as(row.owner))?.placing
 }
 
+pub spec fn speaking_number(db: State, contest_id: Str, pen_id: Str, user_id: Str) -> Int? {
+  order = try db.speaking_orders.row((contest_id, pen_id))
+  1 + try order.find(Text(user_id))
+}
+
 // ## Scores
 
 // A pen counts once it has closed. The rules see to it that its order is sealed by then.

@@ -1,10 +1,15 @@
 // A contest's pens, as everyone in it sees them, and what an organizer does to them.
 import calls { Edit, Seen }
+import unicode
+import extra/text_order
 import server/backend { Staff, Tx, User }
 import ../share/placing { Placing }
 import ../share/species { Species }
 import ./access
-import ./contest_spec { competes, is_scored, may_see, runs, saved_placing, score_of, status_of }
+import ./account
+import ./contest_spec {
+  competes, is_scored, may_see, runs, saved_placing, score_of, speaking_number, status_of,
+}
 import ./results
 import ./state { Advice, Pen, State, Title }
 
@@ -17,7 +22,7 @@ pub data Details {
   has_spoken_reasons: Bool = false,
 }
 
-// A pen as an organizer saw it when they chose to open, close or remove it. Their screen may be out
+// A pen as an organizer saw it when they chose to move it on or remove it. Their screen may be out
 // of date, so the page passes this back in place of an id.
 pub data Heading { key id: Text, number: Int, details: Details, status: Status }
 
@@ -29,6 +34,7 @@ pub data Overview {
   is_sealed: Bool,
   turnout: Turnout?,
   my_card: Placing?,
+  my_number: Int?,  // for speaking, once reasons have started
   my_score: Int?,
 }
 
@@ -58,6 +64,7 @@ pub spec fn Overview.is_right_for(self, db: State, contest_id: Str, user_id: Str
     } else {
       @my_card is none
     })
+    and @my_number == speaking_number(db, contest_id, pen_id, user_id)
     and (if is_contestant and is_scored(db, contest_id, pen_id) {
       @my_score == (score_of(db, contest_id, pen_id, user_id) else 0)
     } else {
@@ -92,8 +99,14 @@ fn overview(db: State, viewer: access.Viewer, id: Str, pen: Pen) -> Overview {
     is_sealed: db.seals.has((viewer.contest_id, id)),
     turnout: if is_contestant { none } else { turnout_in(db, viewer.contest_id, id) },
     my_card,
+    my_number: number_of(db, viewer, id),
     my_score: verdict.map(it => results.points_for(it.official, my_card)),
   }
+}
+
+fn number_of(db: State, viewer: access.Viewer, pen_id: Str) -> Int? {
+  order = try db.speaking_orders.get((viewer.contest_id, pen_id))
+  1 + try order.find(viewer.user_id)
 }
 
 fn turnout_in(db: State, contest_id: Str, pen_id: Str) -> Turnout {
@@ -161,6 +174,10 @@ export mutation update(
   pen = access.pen_to_run(db, tx, contest_id, pen_id)
   details = change.over(details_of(pen))
   Details { title, species, advice, has_spoken_reasons } = details
+  if pen.status is :hearing and not has_spoken_reasons {
+    fail calls.invalid("Pen {pen.number} is hearing reasons, so they can't be turned off.")
+  }
+
   db.pens.put((contest_id, pen_id), Pen { ..pen, title, species, advice, has_spoken_reasons })
   details
 }
@@ -184,11 +201,68 @@ export mutation open(_: Staff, edit db: State, edit tx: Tx, contest_id: Text, se
   pen_id = seen.value.id
   pen = access.pen_to_run(db, tx, contest_id, pen_id)
   if pen.status is :open { fail calls.invalid("Pen {pen.number} is already open.") }
+  if pen.status is :hearing {
+    fail calls.invalid("Pen {pen.number} is already hearing reasons.")
+  }
+
   seen.check_unchanged(heading_of(pen_id, pen))
   db.pens.put((contest_id, pen_id), Pen { ..pen, status: :open })
 }
 
-// This shows everyone the order and the cards, so it can't be undone.
+// This makes the cards and the order final, so it can't be undone.
+export mutation start_reasons(
+  _: Staff,
+  edit db: State,
+  edit tx: Tx,
+  contest_id: Text,
+  seen: Seen<Heading>,
+) {
+  spec key = (contest_id, seen.value.id)
+  claim succeeds
+    == (runs(old db, contest_id, old tx)
+      and seen.value.is_current(old db, contest_id)
+      and seen.value.status is :open
+      and seen.value.details.has_spoken_reasons
+      and (old db).seals.row(key) is not none)
+  claim if succeeds {
+    only_sets_status(State { ..old db, speaking_orders: db.speaking_orders }, db, key, :hearing)
+      and db.speaking_orders.differs_only_at(old db.speaking_orders, key)
+  }
+
+  // Each card gets one number, and no number is left over.
+  claim if succeeds {
+    db.speaking_orders.row(key) is some(order) and every id: Text {
+      order.count(it => it == id) == if db.cards.row((key.0, key.1, id)) is none { 0 } else { 1 }
+    }
+  }
+
+  pen_id = seen.value.id
+  pen = access.pen_to_run(db, tx, contest_id, pen_id)
+  if not pen.has_spoken_reasons {
+    fail calls.invalid("Pen {pen.number} has no spoken reasons.")
+  }
+
+  if pen.status is :waiting { fail calls.invalid("Pen {pen.number} hasn't been opened.") }
+  if pen.status is :hearing {
+    fail calls.invalid("Pen {pen.number} is already hearing reasons.")
+  }
+
+  if not db.seals.has((contest_id, pen_id)) {
+    fail calls.invalid("Pen {pen.number} can't start reasons until the judge has sealed its order.")
+  }
+
+  seen.check_unchanged(heading_of(pen_id, pen))
+  db.speaking_orders.put((contest_id, pen_id), speaking_order(db, contest_id, pen_id))
+  db.pens.put((contest_id, pen_id), Pen { ..pen, status: :hearing })
+}
+
+// Those who are withdrawn get a number too, in case they're reinstated.
+fn speaking_order(db: State, contest_id: Str, pen_id: Str) -> List<Text> {
+  ids = db.cards.all().under((contest_id, pen_id)).keys().map(key => key.2)
+  ids.sorted_by(id => text_order.sort_key(unicode.trim(account.name_of(db, id))))
+}
+
+// This shows everyone the order, the cards and any marks, so it can't be undone.
 export mutation close(
   _: Staff,
   edit db: State,
@@ -199,7 +273,8 @@ export mutation close(
   claim succeeds
     == (runs(old db, contest_id, old tx)
       and seen.value.is_current(old db, contest_id)
-      and seen.value.status is :open
+      and seen.value.status
+        == (if seen.value.details.has_spoken_reasons { :hearing } else { :open })
       and (old db).seals.row((contest_id, seen.value.id)) is not none)
   claim if succeeds {
     only_sets_status(old db, db, (contest_id, seen.value.id), :closed)
@@ -208,6 +283,10 @@ export mutation close(
   pen_id = seen.value.id
   pen = access.pen_to_run(db, tx, contest_id, pen_id)
   if pen.status is :waiting { fail calls.invalid("Pen {pen.number} hasn't been opened.") }
+  if pen.status is :open and pen.has_spoken_reasons {
+    fail calls.invalid("Pen {pen.number} has spoken reasons, so start those before you close it.")
+  }
+
   if not db.seals.has((contest_id, pen_id)) {
     fail calls.invalid("Pen {pen.number} can't close until the judge has sealed its order.")
   }
@@ -228,5 +307,6 @@ export mutation remove(
   seen.check_unchanged(heading_of(pen_id, pen))
   db.pens.remove((contest_id, pen_id))
   db.seals.remove((contest_id, pen_id))
+  db.speaking_orders.remove((contest_id, pen_id))
   _ = db.cards.remove_range(:under((contest_id, pen_id)))
 }

@@ -9,7 +9,16 @@ pub State is saved_state.Stored {
 
   fn rules(before: State, after: State, edit tx: Tx) {
     // A new table won't compile until it's listed here, which is the time to give it a rule.
-    State { names, contests: _, entries: _, pens: _, seals: _, sealers: _, cards: _ } = after
+    State {
+      names,
+      contests: _,
+      entries: _,
+      pens: _,
+      seals: _,
+      sealers: _,
+      cards: _,
+      speaking_orders: _,
+    } = after
 
     only_own_name = names.all_changes(before.names, (member_id, _, _) => member_id == tx.user_id)
     tx.guard_rule(
@@ -46,10 +55,28 @@ pub State is saved_state.Stored {
     proved require kept_in_time
 
     kept_closing = tx.keeps_rule(
-      "a pen only closes from open, with its order sealed",
+      "a pen only closes from its last stage, with its order sealed",
       pens_close_sealed(before, after),
     )
     proved require kept_closing
+
+    kept_stages = tx.keeps_rule(
+      "reasons start from open, with the order sealed, and end by closing",
+      reasons_come_in_turn(before, after),
+    )
+    proved require kept_stages
+
+    kept_placings = tx.keeps_rule(
+      "once reasons start, a pen's order and its cards never change",
+      hearing_is_final(before, after),
+    )
+    proved require kept_placings
+
+    kept_numbers = tx.keeps_rule(
+      "speaking numbers are given as reasons start, and never change",
+      numbers_are_final(before, after),
+    )
+    proved require kept_numbers
 
     kept_final = tx.keeps_rule(
       "a closed pen, its order and its cards never change",
@@ -147,7 +174,38 @@ fn cards_are_in_time(before: State, after: State) -> Bool {
 
 fn pens_close_sealed(before: State, after: State) -> Bool {
   after.pens.all_changes(before.pens, (key, old_pen, new_pen) => {
-    new_pen?.status != :closed or (old_pen?.status == :open and after.seals.has(key))
+    pen = new_pen else return true
+    last_stage: PenStatus = if pen.has_spoken_reasons { :hearing } else { :open }
+    pen.status is not :closed
+      or (old_pen?.status == last_stage
+        and old_pen?.has_spoken_reasons == pen.has_spoken_reasons
+        and after.seals.has(key))
+  })
+}
+
+fn reasons_come_in_turn(before: State, after: State) -> Bool {
+  after.pens.all_changes(before.pens, (key, old_pen, new_pen) => {
+    pen = new_pen else return true
+    if old_pen?.status == :hearing { return pen.status is :hearing | :closed }
+    pen.status is not :hearing
+      or (old_pen?.status == :open and after.seals.has(key) and after.speaking_orders.has(key))
+  })
+}
+
+// They can only go with their pen.
+fn hearing_is_final(before: State, after: State) -> Bool {
+  after.seals.all_changes(before.seals, (key, _, _) => {
+    before.pen_status(key.0, key.1) != :hearing or not after.pens.has(key)
+  })
+    and after.cards.all_changes(before.cards, (key, _, _) => {
+      before.pen_status(key.0, key.1) != :hearing or not after.pens.has((key.0, key.1))
+    })
+}
+
+fn numbers_are_final(before: State, after: State) -> Bool {
+  after.speaking_orders.all_changes(before.speaking_orders, (key, _, new_order) => {
+    if new_order is none { return not after.pens.has(key) }
+    before.pen_status(key.0, key.1) == :open and after.pen_status(key.0, key.1) == :hearing
   })
 }
 

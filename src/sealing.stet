@@ -46,7 +46,8 @@ export mutation seal(
       and saved.reasons == verdict.reasons
   }
 
-  // The judge is only refused if the pen has gone or closed, or if their screen was out of date.
+  // The judge is only refused if the pen has gone, closed or started its reasons, or if their
+  // screen was out of date.
   claim succeeds
     == (judges(old db, contest_id, user.id)
       and status_of(old db, contest_id, pen_id) is some(:waiting | :open)

@@ -43,7 +43,7 @@ pub data Entry { age_group: AgeGroup, club: Club, is_withdrawn: Bool = false }
 
 pub type Advice = Text where it.char_count() <= 500, "Keep this to 500 characters."
 
-pub type PenStatus = waiting | open | closed
+pub type PenStatus = waiting | open | hearing | closed
 
 pub data Pen {
   number: Int,
@@ -52,7 +52,7 @@ pub data Pen {
   advice: Advice,
   status: PenStatus = :waiting,
   has_spoken_reasons: Bool = false,
-}
+} where status is not :hearing or has_spoken_reasons
 
 pub type Reasons = Text where it.char_count() <= 2_000, "Keep your reasons to 2,000 characters."
 
@@ -77,6 +77,10 @@ pub type State {
 
   // By contest, pen and contestant. Each is owned by its contestant.
   pub cards: store.Table<(Text, Text, Text), Private<Card>> = store.Table(),
+
+  // By contest and pen, once its reasons have started. Each has the ids of those who had a card in,
+  // with speaking number 1 first.
+  pub speaking_orders: store.Table<(Text, Text), List<Text>> = store.Table(),
 }
 
 pub State is store.Tables

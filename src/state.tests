@@ -15,8 +15,17 @@ fn spring_show() -> Contest {
 fn junior() -> Entry { Entry { age_group: :junior, club: "" } }
 
 fn pen(status: PenStatus) -> Pen {
-  Pen { number: 1, title: "Ewes", species: :sheep, advice: "", status }
+  Pen {
+    number: 1,
+    title: "Ewes",
+    species: :sheep,
+    advice: "",
+    status,
+    has_spoken_reasons: status is :hearing,
+  }
 }
+
+fn spoken_pen(status: PenStatus) -> Pen { Pen { ..pen(status), has_spoken_reasons: true } }
 
 fn seal_by(user_id: Str) -> Private<Seal> {
   Private(user_id, Seal { official: sample_official(), reasons: "" })
@@ -34,7 +43,8 @@ fn put_card(edit db: State, user_id: Str, pen_id: Str, order: Int = 4321) {
 // Returns whether the rules let this person make the edit. Olga is an organizer, and Ann has
 // entered. So did "promoted", who was then made an organizer, and "withdrawn". There's a pen of
 // each status, whose id is that status's name. Jude is the judge, but it was the last judge who
-// sealed the open and closed pens, for which Ann has handed in cards.
+// sealed the open, hearing and closed pens, for which Ann has handed in cards. "spoken" is like the
+// open one, but has spoken reasons.
 fn is_allowed(user_id: Str, make_edit: fn(edit State)) -> Bool {
   var before = State {}
   before.contests.insert("show", spring_show())
@@ -46,7 +56,9 @@ fn is_allowed(user_id: Str, make_edit: fn(edit State)) -> Bool {
   before.pens.insert(("show", "unsealed"), pen(:open))
   before.pens.insert(("show", "sealed early"), pen(:waiting))
   seal_pen(edit before, "last judge", "sealed early")
-  for pen_id in ["open", "closed"] {
+  before.pens.insert(("show", "spoken"), spoken_pen(:open))
+  before.speaking_orders.insert(("show", "hearing"), ["ann"])
+  for pen_id in ["open", "spoken", "hearing", "closed"] {
     seal_pen(edit before, "last judge", pen_id)
     put_card(edit before, "ann", pen_id, 1234)
   }
@@ -137,7 +149,8 @@ test "a withdrawn contestant can't hand in a card, or reinstate themselves" {
 }
 
 test "a card is only taken while its pen is open" {
-  (user_id, pen_id) = (each("ann", "promoted"), each("waiting", "open", "closed", "missing"))
+  (user_id, pen_id) =
+    (each("ann", "promoted"), each("waiting", "open", "hearing", "closed", "missing"))
   expect is_allowed(user_id, db => put_card(edit db, user_id, pen_id)) == (pen_id == "open")
 }
 
@@ -145,6 +158,34 @@ test "a pen only closes from open, with its order sealed" {
   pen_id = each("waiting", "sealed early", "open", "new")
   expect is_allowed("olga", db => db.pens.put(("show", pen_id), pen(:closed))) == (pen_id == "open")
   expect not is_allowed("olga", db => db.pens.put(("show", "unsealed"), pen(:closed)))
+}
+
+test "a pen with spoken reasons only closes once it's hearing them" {
+  pen_id = each("waiting", "open", "spoken", "hearing")
+  expect is_allowed("olga", db => db.pens.put(("show", pen_id), spoken_pen(:closed)))
+    == (pen_id == "hearing")
+  expect is_allowed("olga", db => db.pens.put(("show", pen_id), pen(:closed))) == (pen_id == "open")
+}
+
+test "reasons start from open, with the order sealed and the numbers given" {
+  pen_id = each("spoken", "unsealed", "sealed early", "closed", "new")
+  expect is_allowed("olga", db => {
+    db.pens.put(("show", pen_id), pen(:hearing))
+    db.speaking_orders.put(("show", pen_id), ["ann"])
+  }) == (pen_id == "spoken")
+
+  expect not is_allowed("olga", db => db.pens.put(("show", pen_id), pen(:hearing)))
+}
+
+test "once reasons start, the pen doesn't go back, and its order, cards and numbers are final" {
+  key = ("show", "hearing")
+  expect not is_allowed("olga", db => db.pens.put(key, spoken_pen(:open)))
+  expect not is_allowed("olga", db => db.pens.put(key, spoken_pen(:waiting)))
+  expect not is_allowed("jude", db => seal_pen(edit db, "jude", "hearing"))
+  expect not is_allowed("olga", db => db.cards.remove(("show", "hearing", "ann")))
+  expect not is_allowed("olga", db => db.speaking_orders.put(key, ["promoted", "ann"]))
+  expect not is_allowed("olga", db => db.speaking_orders.remove(key))
+  expect not is_allowed("olga", db => db.speaking_orders.put(("show", "spoken"), ["ann"]))
 }
 
 test "a closed pen, its order and its cards never change" {

@@ -11,17 +11,37 @@ pub view CardDesk(contest_id: Str, pen: Overview) {
     <Empty icon={icons.hourglass} title="This pen isn't open yet">
       "Your card will appear here as soon as it opens."
     </Empty>
+  } else if pen.heading.status is :hearing {
+    <FinalCard pen={pen}/>
   } else {
     <CardForm
       key={pen.heading.id}
       contest_id={contest_id}
       pen_id={pen.heading.id}
       handed_in={pen.my_card}
+      has_spoken_reasons={pen.heading.details.has_spoken_reasons}
     />
   }
 }
 
-view CardForm(contest_id: Str, pen_id: Str, handed_in: Placing?) {
+view FinalCard(pen: Overview) {
+  if pen.my_card is some(card) and pen.my_number is some(number) {
+    <div class="card stack desk">
+      <h3 class="with-icon"><Icon name={icons.lock}/>"Your card is final"</h3>
+      <div class="score-line">
+        <Tags placing={card} class="large"/>
+        <p class="score">"Speaking number " <strong>"{number}"</strong></p>
+      </div>
+      <p class="muted">"The judge can't see your card, so show them this screen when you speak."</p>
+    </div>
+  } else {
+    <Empty icon={icons.lock} title="You had no card in">
+      "Reasons have started, so it's too late to hand one in."
+    </Empty>
+  }
+}
+
+view CardForm(contest_id: Str, pen_id: Str, handed_in: Placing?, has_spoken_reasons: Bool) {
   var order = handed_in else placing.in_tag_order
   var is_changing = false
 
@@ -31,7 +51,8 @@ view CardForm(contest_id: Str, pen_id: Str, handed_in: Placing?) {
       <h3 class="with-icon success"><Icon name={icons.circle_check}/>"Your card is in"</h3>
       <Tags placing={card} class="large"/>
       <p class="muted">
-        "Nobody else can see it until the pen closes, and you can change it until then."
+        until = if has_spoken_reasons { "reasons start" } else { "then" }
+        "Nobody else can see it until the pen closes, and you can change it until {until}."
       </p>
       <div class="row">
         <button

@@ -1,4 +1,4 @@
-// Where the judge seals a pen's order, and looks at it or corrects it until the pen closes.
+// Where the judge seals a pen's order, and looks at it or corrects it until it's final.
 import calls
 import icons { Icon }
 import widgets/toasts
@@ -13,9 +13,14 @@ import ./ranker { Ranker }
 
 pub view JudgeDesk(contest_id: Str, pen: Overview, verdict: Verdict?) {
   var is_correcting = false
+  live is_final = pen.heading.status is :hearing
 
-  if verdict is some(sealed) and not @is_correcting {
-    <SealedOrder verdict={sealed} on.correct={@is_correcting = true}/>
+  if verdict is some(sealed) and (@is_final or not @is_correcting) {
+    <SealedOrder verdict={sealed} is_final={@is_final} on.correct={@is_correcting = true}/>
+  } else if @is_final {
+    <p class="alert">
+      "An earlier judge sealed this pen's order. It's final, since reasons have started."
+    </p>
   } else {
     if pen.is_sealed and verdict is none {
       <p class="alert warning">
@@ -33,7 +38,7 @@ pub view JudgeDesk(contest_id: Str, pen: Overview, verdict: Verdict?) {
 }
 
 // The order starts out covered, since the judge may be standing among the contestants.
-view SealedOrder(verdict: Verdict, on.correct) {
+view SealedOrder(verdict: Verdict, is_final: Bool, on.correct) {
   var is_shown = false
 
   <div class="card stack desk">
@@ -47,7 +52,9 @@ view SealedOrder(verdict: Verdict, on.correct) {
       <button on.click={@is_shown = not @is_shown}>
         if @is_shown { "Cover it" } else { "Show my order" }
       </button>
-      <button class="ghost" on.click={on.correct()}>"Correct it"</button>
+      if not is_final {
+        <button class="ghost" on.click={on.correct()}>"Correct it"</button>
+      }
     </div>
   </div>
 }

@@ -37,13 +37,16 @@ pub view EditPenDialog(contest_id: Str, pen: Heading, on.close) {
       }
     >
       <h2>"Edit pen {pen.number}"</h2>
-      <PenFields details={edit @draft}/>
+      <PenFields details={edit @draft} is_hearing={pen.status is :hearing}/>
       <FormButtons submit="Save" on.cancel={on.close()}/>
     </form>
   </dialog.Dialog>
 }
 
-view PenFields(edit details: Draft<Details>) {
+view PenFields(edit details: Draft<Details>, is_hearing: Bool = false) {
+  // If the box was cleared just before reasons started, it has to be possible to tick it again.
+  live is_locked = is_hearing and @details.has_spoken_reasons.value() == true
+
   <Field
     label="What's in the pen"
     value={edit @details.title}
@@ -71,6 +74,7 @@ view PenFields(edit details: Draft<Details>) {
         type="checkbox"
         aria-describedby="spoken-hint"
         checked={edit @details.has_spoken_reasons}
+        disabled={@is_locked}
       />
       "Spoken reasons"
     </label>

@@ -21,6 +21,7 @@ pub view StatusBadge(status: pens.Status) {
   match status {
     :waiting => <span class="badge">"Not open yet"</span>
     :open => <span class="badge success">"Open"</span>
+    :hearing => <span class="badge hue-2">"Hearing reasons"</span>
     :closed => <span class="badge hue-1">"Closed"</span>
   }
 }
@@ -62,7 +63,22 @@ pub view NextStepButton(contest_id: Str, overview: Overview) {
     :waiting => <button on.click={await Server.pens.open(contest_id, @decision.seen)}>
       "Open pen {@pen.number}"
     </button>
-    :open => <button
+    :open if @pen.details.has_spoken_reasons => <button
+      aria-label="Start reasons for pen {@pen.number}"
+      disabled={not overview.is_sealed}
+      on.click={
+        if await dialog.confirm(
+          "Start reasons for pen {@pen.number}?",
+          detail: "{missing_cards(overview)} The cards and the order will be final, and stay secret until the pen closes.",
+          accept: "Start reasons",
+        ) {
+          await Server.pens.start_reasons(contest_id, @decision.seen)
+        }
+      }
+    >
+      "Start reasons"
+    </button>
+    :open | :hearing => <button
       disabled={not overview.is_sealed}
       on.click={
         if await dialog.confirm(
@@ -81,13 +97,17 @@ pub view NextStepButton(contest_id: Str, overview: Overview) {
 }
 
 fn closing_warning(overview: Overview) -> Text {
+  ending = "Everyone will see the official order, and the pen can't be reopened."
+  if overview.heading.status is :hearing { return ending }
+  "{missing_cards(overview)} {ending}"
+}
+
+fn missing_cards(overview: Overview) -> Text {
   turnout = overview.turnout else panic("an organizer is sent it")
   missing = turnout.cards_due - turnout.cards_in
-  cards = if missing == 0 {
+  if missing == 0 {
     "Every card is in."
   } else {
     "{missing.with_noun("card is", "cards are")} still to come, and will score 0."
   }
-
-  "{cards} Everyone will see the official order, and the pen can't be reopened."
 }

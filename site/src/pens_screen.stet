@@ -16,8 +16,12 @@ view PensScreen(contest_id: Text) at "/contests/{contest_id}" in ContestLayout {
   live listed = await Server.pens.list(contest_id)
 
   // A contestant at the ringside wants the open pens first.
-  live in_order =
-    @listed.sorted_by(it => @contest.parts.is_contestant and it.heading.status is not :open)
+  live in_order = @listed.sorted_by(it => if @contest.parts.is_contestant {
+    urgency(it.heading.status)
+  } else {
+    0
+  })
+
   var is_adding = false
 
   if @contest.parts.is_organizer {
@@ -49,6 +53,12 @@ view PensScreen(contest_id: Text) at "/contests/{contest_id}" in ContestLayout {
   }
 }
 
+table urgency(status: pens.Status) -> Int {
+  :open    => 0
+  :hearing => 1
+  else     => 2
+}
+
 // Only an organizer may ask, so the screen can't await this.
 view JudgeWarning(contest_id: Str) {
   live disabled_judge = Server.setup.disabled_judge(contest_id)
@@ -63,7 +73,7 @@ view JudgeWarning(contest_id: Str) {
 view PenTile(contest: Summary, overview: Overview) {
   pen = overview.heading
 
-  <li class="card tile" class.is-open={pen.status is :open}>
+  <li class="card tile" class.is-open={pen.status is :open | :hearing}>
     <PenTitle pen={pen}>
       <a href="/contests/{contest.id}/pens/{pen.id}">{pen.details.title}</a>
     </PenTitle>
@@ -84,7 +94,7 @@ view PenTile(contest: Summary, overview: Overview) {
   </li>
 }
 
-// An open pen's card is left off the list, where a neighbor might glimpse it.
+// Until its pen closes, a card is left off the list, where a neighbor might glimpse it.
 view MyCard(overview: Overview) {
   match (overview.heading.status, overview.my_card) {
     (:waiting, _) => {}
@@ -94,7 +104,10 @@ view MyCard(overview: Overview) {
     (:open, some(_)) => <p class="with-icon success">
       <Icon name={icons.circle_check}/>"Your card is in"
     </p>
-    (:closed, none) => <p class="muted">"You had no card in."</p>
+    (:hearing, some(_)) => if overview.my_number is some(number) {
+      <p class="with-icon"><Icon name={icons.mic}/>"Speaking number {number}"</p>
+    }
+    (:hearing | :closed, none) => <p class="muted">"You had no card in."</p>
     (:closed, some(card)) => <p class="row">
       <span class="muted">"Your card"</span><Tags placing={card}/>
     </p>

@@ -14,7 +14,9 @@ pub view RollCall(contest_id: Str, pen: Overview) {
     <Progress overview={pen}/>
     if pen.heading.status is :waiting {
       <p class="muted">"Contestants can hand in their cards once you open the pen."</p>
-    } else if @missing is some(stragglers) and not stragglers.is_empty() {
+    } else if pen.heading.status is :open
+        and @missing is some(stragglers)
+        and not stragglers.is_empty() {
       <p>"Still to hand in:"</p>
       <ul class="row stragglers">
         for straggler in by_name(stragglers) {
@@ -29,7 +31,12 @@ pub view RollCall(contest_id: Str, pen: Overview) {
       </ul>
     }
     if pen.heading.status is :open and not pen.is_sealed {
-      <p class="muted">"You can close this pen once the judge has sealed its order."</p>
+      next_step = if pen.heading.details.has_spoken_reasons {
+        "start reasons"
+      } else {
+        "close this pen"
+      }
+      <p class="muted">"You can {next_step} once the judge has sealed its order."</p>
     }
   </div>
 }

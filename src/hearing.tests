@@ -1,0 +1,220 @@
+// The stage in which a pen hears spoken reasons.
+import calls { Edit, Seen }
+import tasks
+import test_tabs { css }
+import server/scenarios { TestClient, becomes_true }
+import ../share/age_group { AgeGroup }
+import ../share/scoring { Official, placed }
+import ./cards { give_card, saved_card }
+import ./closing { close_pen }
+import ./entering { EntryDetails, Show }
+import ./main { play }
+import ./pens { Details, as_seen, opened_pen, sheep }
+import ./people { invited }
+import ./results
+import ./sealing { Verdict, sample_verdict, seal_pen }
+import ./setup { JudgedShow, judged_show }
+import ./state { Club }
+import ./contestants
+
+pub fn spoken_sheep() -> Details { Details { ..sheep(), has_spoken_reasons: true } }
+
+// Returns the id of an open pen that has spoken reasons.
+pub fn spoken_pen(show: Show) -> Text {
+  id = show.organizer.send(Server.pens.add(show.id, spoken_sheep()))
+  show.organizer.send(Server.pens.open(show.id, as_seen(show, id)))
+  id
+}
+
+pub fn start_reasons(show: Show, pen_id: Str) {
+  show.organizer.send(Server.pens.start_reasons(show.id, as_seen(show, pen_id)))
+}
+
+// Olive runs the contest, and Jude is its judge.
+pub data Hearing { show: Show, jude: TestClient, jude_id: Text, pen_id: Text, address: Text }
+
+pub data Kid { client: TestClient, id: Text }
+
+fn unsealed_hearing() -> Hearing {
+  JudgedShow { show, jude, jude_id, .. } = judged_show()
+  pen_id = spoken_pen(show)
+  Hearing { address: "/contests/{show.id}/pens/{pen_id}", show, jude, jude_id, pen_id }
+}
+
+// The pen is still open, and Jude has sealed 3-1-4-2 with cuts of 2, 6 and 3.
+pub fn new_hearing() -> Hearing {
+  hearing = unsealed_hearing()
+  seal_pen(hearing.show, hearing.jude, hearing.pen_id)
+  hearing
+}
+
+// Returns a new contestant, who has handed in `order` if there is one.
+pub fn Hearing.kid(
+  self,
+  name: Str,
+  order: Int?,
+  age_group: AgeGroup = :junior,
+  club: Club = "",
+  login: Str? = none,
+) -> Kid {
+  (client, id) = invited(login else name.lower_ascii(), called: name)
+  _ = client.send(Server.entering.enter(@show.code, EntryDetails { age_group, club }))
+  if order is some(card) { give_card(@show, client, @pen_id, card) }
+  Kid { client, id }
+}
+
+pub fn Hearing.start(self) { start_reasons(@show, @pen_id) }
+pub fn Hearing.close(self) { close_pen(@show, @pen_id) }
+
+pub fn Hearing.set_withdrawn(self, kid: Kid, is_withdrawn: Bool) {
+  @show.organizer.send(Server.contestants.set_withdrawn(@show.id, kid.id, is_withdrawn))
+}
+
+fn Hearing.number_of(self, kid: Kid) -> Int? {
+  kid.client.send(Server.pens.one(@show.id, @pen_id)).my_number
+}
+
+test "reasons start once the order is sealed, and the pen can't close before they do"
+    with scenarios, test_tabs {
+  play(() => {
+    hearing = unsealed_hearing()
+    ann = hearing.kid("Ann", 1234)
+    _ = hearing.kid("Ed", none)
+    office = hearing.show.organizer.open_tab(hearing.address)
+    expect office.is_disabled("Start reasons for pen 1") and not office.is_visible("Close pen 1")
+    expect hearing.start() fails e
+      and e.message == "Pen 1 can't start reasons until the judge has sealed its order."
+
+    seal_pen(hearing.show, hearing.jude, hearing.pen_id)
+    expect hearing.close() fails e
+      and e.message == "Pen 1 has spoken reasons, so start those before you close it."
+    phone = ann.client.open_tab(hearing.address)
+    expect phone.screen().contains("you can change it until reasons start.")
+
+    office.reload()
+    office.click("Start reasons for pen 1")
+    expect office.screen().contains("1 card is still to come, and will score 0.")
+    office.click(css("dialog button", text: "Start reasons"))
+    expect office.is_visible("Hearing reasons") and not office.is_visible("Still to hand in:")
+    expect becomes_true(2s, () => phone.is_visible("Speaking number 1"))
+    expect phone.texts(css(".tag")) == ["1", "2", "3", "4"]
+      and not phone.is_visible("Change my card")
+
+    office.click("Close pen 1")
+    office.click("Close it")
+    expect office.is_visible("The official order")
+  })
+}
+
+test "once reasons start, the cards and the order are final, and as secret as before"
+    with scenarios, test_tabs {
+  play(() => {
+    hearing = new_hearing()
+    Hearing { show, jude, pen_id, address, .. } = hearing
+    (ann, ed, olive) =
+      (hearing.kid("Ann", 1234).client, hearing.kid("Ed", none).client, show.organizer)
+    hearing.start()
+    for contestant in [copy ann, copy ed] {
+      expect give_card(show, contestant, pen_id, 3142) fails e
+        and e.message == "Pen 1 is hearing reasons, so this card is too late to count."
+    }
+
+    first = sample_verdict()
+    second = Verdict { ..first, official: Official { ..first.official, placing: placed(1234) } }
+    expect jude.send(Server.sealing.seal(show.id, pen_id, Seen.of(first), second)) fails e
+      and e.message == "Pen 1 is hearing reasons, so its order can't be changed."
+    expect olive.send(Server.pens.update(show.id, pen_id, Edit.of(spoken_sheep(), sheep()))) fails e
+      and e.message == "Pen 1 is hearing reasons, so they can't be turned off."
+    again: Text = "Pen 1 is already hearing reasons."
+    expect olive.send(Server.pens.open(show.id, as_seen(show, pen_id))) fails e
+      and e.message == again
+    expect hearing.start() fails e and e.message == again
+
+    expect saved_card(show, ann, pen_id) == placed(1234)
+    expect ann.send(Server.sealing.verdict(show.id, pen_id)) is none
+    expect jude.send(Server.results.of_pen(show.id, pen_id)) is none
+    expect ed.open_tab(address).is_visible("You had no card in")
+    desk = jude.open_tab(address)
+    expect desk.is_visible("Show my order") and not desk.is_visible("Correct it")
+    expect desk.count(css(".tag")) == 0
+
+    office = olive.open_tab(address)
+    office.click("Edit")
+    expect office.is_disabled("Spoken reasons")
+    office.type("What's in the pen", "Rams")
+    office.click("Save")
+    expect office.is_visible("Rams") and office.is_visible("Hearing reasons")
+  })
+}
+
+test "only an organizer starts reasons, and only in an open pen that has them" with scenarios {
+  play(() => {
+    hearing = new_hearing()
+    Hearing { show, jude, pen_id, .. } = hearing
+    for member in [hearing.kid("Ann", 1234).client, copy jude] {
+      expect member.send(Server.pens.start_reasons(show.id, as_seen(show, pen_id))) fails e
+        and e.kind is :forbidden
+    }
+
+    plain = opened_pen(show)
+    unopened = show.organizer.send(Server.pens.add(show.id, spoken_sheep()))
+    for id in [copy plain, copy unopened] { seal_pen(show, jude, id) }
+    expect start_reasons(show, plain) fails e and e.message == "Pen 2 has no spoken reasons."
+    expect start_reasons(show, unopened) fails e and e.message == "Pen 3 hasn't been opened."
+  })
+}
+
+test "speaking numbers go alphabetically, whatever a name's case or accents" with scenarios {
+  play(() => {
+    hearing = new_hearing()
+    names: [Str] = ["Zoe", "Émile", " Fay", "bo", "Cy"]
+    kids = List.filled_by(names.size, i => hearing.kid(names[i], 1234, login: "kid{i}"))
+    ann = hearing.kid("Ann", none)
+    expect kids.all(kid => hearing.number_of(kid) is none)
+    hearing.start()
+    expect kids.map(kid => hearing.number_of(kid) else 0) == [5, 3, 4, 1, 2]
+    expect hearing.number_of(ann) is none
+  })
+}
+
+test "a contestant's list has open pens, then those that are hearing reasons, and no card"
+    with scenarios, test_tabs {
+  play(() => {
+    hearing = new_hearing()
+    show = hearing.show
+    ann = hearing.kid("Ann", 1234).client
+    hearing.start()
+    hearing.close()
+    (second, _) = (spoken_pen(show), opened_pen(show))
+    seal_pen(show, hearing.jude, second)
+    give_card(show, ann, second, 1234)
+    start_reasons(show, second)
+    phone = ann.open_tab("/contests/{show.id}")
+    expect phone.texts(css(".tile .badge")) == ["Open", "Hearing reasons", "Closed"]
+    expect phone.has_text(css(".tile:nth-child(2)"), "Speaking number 1")
+    expect phone.count(css(".tile:nth-child(2) .tag")) == 0
+  })
+}
+
+test "a card that races the start of reasons either gets a number or is refused" with scenarios {
+  set_time_limit(2m)
+  play(() => {
+    hearing = new_hearing()
+    Hearing { show, pen_id, .. } = hearing
+    ann = hearing.kid("Ann", none)
+    starting = Server.pens.start_reasons(show.id, as_seen(show, pen_id))
+    simulate(only: [], () => {
+      (reply, _) = tasks.all(
+        () => ann.client.post_call(Server.cards.hand_in(show.id, pen_id, placed(3142))),
+        () => show.organizer.post_call(starting),
+      )
+
+      seen = ann.client.send(Server.pens.one(show.id, pen_id))
+      expect if reply.status() == 200 {
+        seen.my_card == placed(3142) and seen.my_number == 1
+      } else {
+        reply.contains("too late to count") and seen.my_card is none and seen.my_number is none
+      }
+    })
+  })
+}
