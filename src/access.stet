@@ -4,8 +4,10 @@ import calls
 import server/backend { Tx, User }
 import server/private_rows
 import ../share/placing { Placing }
+import ../share/scoring { Mark }
 import ./contest_spec {
-  competes, judges, may_see, meets_as_contestant, organizes, runs, saved_placing, saved_seal,
+  competes, judges, may_see, meets_as_contestant, organizes, runs, saved_mark, saved_placing,
+  saved_seal,
 }
 import ./entry_code
 import ./roles
@@ -91,6 +93,14 @@ pub fn Viewer.check_is_organizer(self) {
 
   if not @parts.is_organizer {
     fail calls.forbidden("Only the contest's organizers can see that.")
+  }
+}
+
+pub fn Viewer.check_is_judge(self) {
+  claim succeeds == @parts.is_judge
+
+  if not @parts.is_judge {
+    fail calls.forbidden("Only the contest's judge can mark reasons.")
   }
 }
 
@@ -240,5 +250,39 @@ pub fn check_may_hand_in(db: State, tx: Tx, contest_id: Str, pen_id: Str) {
     :hearing =>
       fail calls.invalid("Pen {number} is hearing reasons, so this card is too late to count.")
     :closed => fail calls.invalid("Pen {number} has closed, so this card is too late to count.")
+  }
+}
+
+// ## Marks
+
+// This is the only way to look inside a mark. It returns none if there's none that the viewer may
+// see.
+pub fn mark(db: State, viewer: Viewer, pen_id: Str, contestant_id: Str) -> Mark? {
+  claim (result is not none)
+    == (db.marks.row((viewer.contest_id, pen_id, contestant_id)) is some(row)
+      and (row.owner == viewer.user_id
+        or db.pens.row((viewer.contest_id, pen_id))?.status == :closed))
+  claim result is none or result == saved_mark(db, viewer.contest_id, pen_id, contestant_id)
+
+  stored = try db.marks.get((viewer.contest_id, pen_id, contestant_id))
+  reader = if is_closed(db, viewer, pen_id) { copy stored.owner } else { copy viewer.user_id }
+  stored.read(private_rows.read_as(reader))
+}
+
+pub fn check_may_mark(db: State, viewer: Viewer, pen_id: Str, contestant_id: Str) {
+  viewer.check_is_judge()
+  Pen { number, status, .. } = pen(db, viewer, pen_id)
+  match status {
+    :waiting | :open => fail calls.invalid("Pen {number} isn't hearing reasons.")
+    :hearing => {}
+    :closed => fail calls.invalid("Pen {number} has closed, so this mark is too late to count.")
+  }
+
+  if not db.cards.has((viewer.contest_id, pen_id, contestant_id)) {
+    fail calls.invalid("They have no card in pen {number}, so they can't be marked.")
+  }
+
+  if db.entries.get((viewer.contest_id, contestant_id))?.is_withdrawn != false {
+    fail calls.invalid("They've been withdrawn, so they can't be marked.")
   }
 }

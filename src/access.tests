@@ -4,8 +4,9 @@ import ./account { joined, signed_in }
 import ./cards { give_card }
 import ./closing { close_pen }
 import ./entering { junior, new_show }
-import ./hearing { spoken_pen }
+import ./hearing { spoken_pen, start_reasons }
 import ./main { play }
+import ./marking { give_mark }
 import ./pens { added_pen, opened_pen }
 import ./people { invited }
 import ./sealing { seal_pen }
@@ -39,6 +40,8 @@ fn set_up_users(name: Str) -> Customer {
   title = state.Title.of("{name} show") else panic("that's a title")
   show = new_show(title)
   _ = user.send(Server.entering.enter(show.code, junior()))
+  (speaker, speaker_id) = invited("speaker-{name}")
+  _ = speaker.send(Server.entering.enter(show.code, junior()))
   judge = appointed_judge(show, "judge-{name}")
   _ = added_pen(show, title)
   (closed_id, open_id) = (opened_pen(show, title), opened_pen(show, title))
@@ -47,6 +50,12 @@ fn set_up_users(name: Str) -> Customer {
     give_card(show, user, pen_id, 1234)
   }
 
+  // Someone else speaks, since the test wouldn't try Open as `user` if a later reply named them.
+  marked_id = spoken_pen(show)
+  seal_pen(show, judge, marked_id)
+  give_card(show, speaker, marked_id, 1234)
+  start_reasons(show, marked_id)
+  give_mark(show, judge, marked_id, speaker_id, 41)
   close_pen(show, closed_id)
   Customer {
     people: [judge, user],

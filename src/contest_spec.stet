@@ -4,6 +4,7 @@ import server/backend { Tx, User }
 import server/private_rows
 import server/private_rows { Private }
 import ../share/placing { Placing }
+import ../share/scoring { Mark }
 import ../share/scoring_spec { cost_of_all_pairs }
 import ./roles { Role }
 import ./state { Pen, PenStatus, Seal, State }
@@ -64,6 +65,11 @@ pub spec fn saved_seal(db: State, contest_id: Str, pen_id: Str) -> Seal? {
 pub spec fn saved_placing(db: State, contest_id: Str, pen_id: Str, user_id: Str) -> Placing? {
   row = try db.cards.row((contest_id, pen_id, user_id))
   row.read(private_rows.read_as(row.owner))?.placing
+}
+
+pub spec fn saved_mark(db: State, contest_id: Str, pen_id: Str, user_id: Str) -> Mark? {
+  row = try db.marks.row((contest_id, pen_id, user_id))
+  row.read(private_rows.read_as(row.owner))
 }
 
 pub spec fn speaking_number(db: State, contest_id: Str, pen_id: Str, user_id: Str) -> Int? {

@@ -4,11 +4,12 @@ import tasks
 import test_tabs { css }
 import server/scenarios { TestClient, becomes_true }
 import ../share/age_group { AgeGroup }
-import ../share/scoring { Official, placed }
+import ../share/scoring { Mark, Official, placed }
 import ./cards { give_card, saved_card }
 import ./closing { close_pen }
 import ./entering { EntryDetails, Show }
 import ./main { play }
+import ./marking { give_mark }
 import ./pens { Details, as_seen, opened_pen, sheep }
 import ./people { invited }
 import ./results
@@ -64,6 +65,7 @@ pub fn Hearing.kid(
 }
 
 pub fn Hearing.start(self) { start_reasons(@show, @pen_id) }
+pub fn Hearing.mark(self, kid: Kid, mark: Mark) { give_mark(@show, @jude, @pen_id, kid.id, mark) }
 pub fn Hearing.close(self) { close_pen(@show, @pen_id) }
 
 pub fn Hearing.set_withdrawn(self, kid: Kid, is_withdrawn: Bool) {

@@ -19,9 +19,9 @@ import ./routes
 import ./secrecy  // so that its claims are proved
 import ./state { database }
 
-// No other code can look inside a sealed order or a card. Each of these two has a claim about whom
-// it shows one to.
-claim never uses private_rows.read_as except [access.seal, access.card]
+// No other code can look inside a sealed order, a card or a mark. Each of these has a claim about
+// whom it shows one to.
+claim never uses private_rows.read_as except [access.seal, access.card, access.mark]
 
 // Accounts aren't among the tables that rules.stet sees, so these claims cover changes to them.
 claim before members.disable(_, id, _, _) {

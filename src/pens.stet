@@ -309,4 +309,5 @@ export mutation remove(
   db.seals.remove((contest_id, pen_id))
   db.speaking_orders.remove((contest_id, pen_id))
   _ = db.cards.remove_range(:under((contest_id, pen_id)))
+  _ = db.marks.remove_range(:under((contest_id, pen_id)))
 }

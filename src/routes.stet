@@ -8,6 +8,7 @@ import ./cards
 import ./contestants
 import ./contests
 import ./entering
+import ./marking
 import ./pens
 import ./people
 import ./reset
@@ -32,6 +33,7 @@ pub fn add(edit router: backend.Router) {
   contestants.add_routes(edit router)
   contests.add_routes(edit router)
   entering.add_routes(edit router)
+  marking.add_routes(edit router)
   pens.add_routes(edit router)
   people.add_routes(edit router)
   reset.add_routes(edit router)

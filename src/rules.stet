@@ -18,6 +18,7 @@ pub State is saved_state.Stored {
       sealers: _,
       cards: _,
       speaking_orders: _,
+      marks: _,
     } = after
 
     only_own_name = names.all_changes(before.names, (member_id, _, _) => member_id == tx.user_id)
@@ -39,8 +40,10 @@ pub State is saved_state.Stored {
     kept_judge_out = tx.keeps_rule("the judge doesn't compete", judge_stays_out(before, after))
     proved require kept_judge_out
 
-    kept_sealers_out =
-      tx.keeps_rule("nobody who has sealed an order competes", sealers_stay_out(before, after))
+    kept_sealers_out = tx.keeps_rule(
+      "nobody who has sealed an order or given a mark competes",
+      sealers_stay_out(before, after),
+    )
     proved require kept_sealers_out
 
     kept_seals = tx.keeps_rule("only the judge seals an order", judge_seals(before, after, tx))
@@ -49,6 +52,12 @@ pub State is saved_state.Stored {
     kept_own_cards =
       tx.keeps_rule("a card is its contestant's own", cards_are_own(before, after, tx))
     proved require kept_own_cards
+
+    kept_marks = tx.keeps_rule(
+      "only the judge gives a mark, to a contestant with a card, while the pen is hearing reasons",
+      judge_marks(before, after, tx),
+    )
+    proved require kept_marks
 
     kept_in_time =
       tx.keeps_rule("a card is only taken while its pen is open", cards_are_in_time(before, after))
@@ -79,7 +88,7 @@ pub State is saved_state.Stored {
     proved require kept_numbers
 
     kept_final = tx.keeps_rule(
-      "a closed pen, its order and its cards never change",
+      "a closed pen, its order, its cards and its marks never change",
       closed_is_final(before, after),
     )
     proved require kept_final
@@ -160,6 +169,19 @@ fn cards_are_own(before: State, after: State, tx: Tx) -> Bool {
   })
 }
 
+// A mark only goes with its pen.
+fn judge_marks(before: State, after: State, tx: Tx) -> Bool {
+  after.marks.all_changes(before.marks, ((contest_id, pen_id, user_id), _, new_mark) => {
+    mark = new_mark else return not after.pens.has((contest_id, pen_id))
+    mark.owner == tx.user_id
+      and after.contests.get(contest_id)?.judge_id == tx.user_id
+      and after.sealers.has((contest_id, tx.user_id))
+      and before.pen_status(contest_id, pen_id) == :hearing
+      and after.cards.has((contest_id, pen_id, user_id))
+      and after.entries.get((contest_id, user_id))?.is_withdrawn == false
+  })
+}
+
 // ## When it's done
 
 fn State.pen_status(self, contest_id: Str, pen_id: Str) -> PenStatus? {
@@ -217,6 +239,10 @@ fn closed_is_final(before: State, after: State) -> Bool {
     )
     and after.cards.all_changes(
       before.cards,
+      (key, _, _) => before.pen_status(key.0, key.1) != :closed,
+    )
+    and after.marks.all_changes(
+      before.marks,
       (key, _, _) => before.pen_status(key.0, key.1) != :closed,
     )
 }

@@ -9,7 +9,7 @@ import server/saved_state { Tx }
 import server/store
 import ../share/age_group { AgeGroup }
 import ../share/placing { Placing }
-import ../share/scoring { Official }
+import ../share/scoring { Mark, Official }
 import ../share/species { Species }
 import ./roles { Role }
 
@@ -71,8 +71,8 @@ pub type State {
   // By contest and pen. Each is owned by the judge who sealed it.
   pub seals: store.Table<(Text, Text), Private<Seal>> = store.Table(),
 
-  // When someone last sealed an order, by contest and user. They know the answers, so this keeps
-  // them from entering even after another judge has taken over.
+  // When someone last sealed an order or gave a mark, by contest and user. They know the answers,
+  // so this keeps them from entering even after another judge has taken over.
   pub sealers: store.Table<(Text, Text), Moment> = store.Table(),
 
   // By contest, pen and contestant. Each is owned by its contestant.
@@ -81,6 +81,9 @@ pub type State {
   // By contest and pen, once its reasons have started. Each has the ids of those who had a card in,
   // with speaking number 1 first.
   pub speaking_orders: store.Table<(Text, Text), List<Text>> = store.Table(),
+
+  // By contest, pen and contestant. Each is owned by the judge who gave it.
+  pub marks: store.Table<(Text, Text, Text), Private<Mark>> = store.Table(),
 }
 
 pub State is store.Tables

@@ -40,11 +40,16 @@ fn put_card(edit db: State, user_id: Str, pen_id: Str, order: Int = 4321) {
   db.cards.put(("show", pen_id, user_id), Private(user_id, Card { placing: placed(order) }))
 }
 
+fn put_mark(edit db: State, judge_id: Str, pen_id: Str, user_id: Str = "ann") {
+  db.marks.put(("show", pen_id, user_id), Private<Mark>(judge_id, 41))
+  db.sealers.put(("show", judge_id), Moment.epoch())
+}
+
 // Returns whether the rules let this person make the edit. Olga is an organizer, and Ann has
 // entered. So did "promoted", who was then made an organizer, and "withdrawn". There's a pen of
 // each status, whose id is that status's name. Jude is the judge, but it was the last judge who
 // sealed the open, hearing and closed pens, for which Ann has handed in cards. "spoken" is like the
-// open one, but has spoken reasons.
+// open one, but has spoken reasons. The last judge marked Ann in the hearing and closed pens.
 fn is_allowed(user_id: Str, make_edit: fn(edit State)) -> Bool {
   var before = State {}
   before.contests.insert("show", spring_show())
@@ -62,6 +67,9 @@ fn is_allowed(user_id: Str, make_edit: fn(edit State)) -> Bool {
     seal_pen(edit before, "last judge", pen_id)
     put_card(edit before, "ann", pen_id, 1234)
   }
+
+  put_card(edit before, "withdrawn", "hearing")
+  for pen_id in ["hearing", "closed"] { put_mark(edit before, "last judge", pen_id) }
 
   role = if user_id is "olga" | "promoted" { Role.organizer } else { Role.member }
   var after = copy before, tx = saved_state.fake_tx(user_id, Moment.epoch(), role.rank())
@@ -188,7 +196,29 @@ test "once reasons start, the pen doesn't go back, and its order, cards and numb
   expect not is_allowed("olga", db => db.speaking_orders.put(("show", "spoken"), ["ann"]))
 }
 
-test "a closed pen, its order and its cards never change" {
+test "only the judge gives a mark, in their own name, and is remembered for it" {
+  user_id = each("jude", "ann", "olga", "last judge")
+  expect is_allowed(user_id, db => put_mark(edit db, "jude", "hearing")) == (user_id == "jude")
+  expect not is_allowed("olga", db => put_mark(edit db, "olga", "hearing"))
+  expect not is_allowed(user_id, db => db.marks.remove(("show", "hearing", "ann")))
+
+  key = ("show", "hearing", "ann")
+  expect not is_allowed("jude", db => db.marks.put(key, Private<Mark>("jude", 41)))
+  expect not is_allowed("jude", db => {
+    put_mark(edit db, "jude", "hearing")
+    db.marks.put(key, Private<Mark>("ann", 41))
+  })
+}
+
+test "a mark is only given while its pen is hearing reasons, to a contestant with a card" {
+  pen_id = each("waiting", "spoken", "hearing", "closed", "missing")
+  user_id = each("ann", "promoted", "withdrawn")
+  expect is_allowed("jude", db => put_mark(edit db, "jude", pen_id, user_id))
+    == (pen_id == "hearing" and user_id == "ann")
+}
+
+test "a closed pen, its order, its cards and its marks never change" {
+  expect not is_allowed("olga", db => db.marks.remove(("show", "closed", "ann")))
   expect not is_allowed("olga", db => db.cards.remove(("show", "closed", "ann")))
   expect not is_allowed("olga", db => db.pens.put(("show", "closed"), pen(:open)))
   expect not is_allowed("olga", db => db.pens.remove(("show", "closed")))

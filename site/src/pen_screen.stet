@@ -58,7 +58,11 @@ view OrganizerButtons(contest_id: Str, overview: Overview) {
     <button
       class="ghost"
       on.click={
-        detail = "Its cards and its sealed order will be thrown away."
+        detail = if @pen.status is :hearing {
+          "Its cards, its sealed order and its marks will be thrown away."
+        } else {
+          "Its cards and its sealed order will be thrown away."
+        }
         if await dialog.confirm(
           "Remove pen {@pen.number}?",
           detail: detail,

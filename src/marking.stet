@@ -1,0 +1,111 @@
+// The judge marks each contestant's spoken reasons.
+import calls { Seen }
+import unicode
+import server/backend { Tx, User }
+import server/private_rows { Private }
+import ../share/age_group { AgeGroup }
+import ../share/scoring { Mark }
+import ./access
+import ./access { Viewer }
+import ./account
+import ./contest_spec { competes, judges, may_see, saved_mark, status_of }
+import ./state { State }
+
+// What the judge may know of someone's mark.
+pub type Marking = not_heard | by_another_judge | given(Mark)
+
+pub data Speaker {
+  key id: Text,
+  number: Int,
+  name: Text,
+  age_group: AgeGroup,
+  club: Text,
+  marking: Marking,
+}
+
+spec fn marking_for(
+  db: State,
+  contest_id: Str,
+  pen_id: Str,
+  contestant_id: Str,
+  user_id: Str,
+) -> Marking {
+  mark = saved_mark(db, contest_id, pen_id, contestant_id) else return :not_heard
+  is_theirs = db.marks.row((contest_id, pen_id, contestant_id))?.owner == user_id
+  if is_theirs or status_of(db, contest_id, pen_id) == :closed {
+    :given(mark)
+  } else {
+    :by_another_judge
+  }
+}
+
+fn marking_of(db: State, viewer: Viewer, pen_id: Str, contestant_id: Str) -> Marking {
+  if access.mark(db, viewer, pen_id, contestant_id) is some(mark) { return :given(mark) }
+  if db.marks.has((viewer.contest_id, pen_id, contestant_id)) {
+    :by_another_judge
+  } else {
+    :not_heard
+  }
+}
+
+// By speaking number, without those who are withdrawn. It's empty until reasons start.
+fn speakers_in(db: State, viewer: Viewer, pen_id: Str) -> List<Speaker> {
+  order = db.speaking_orders.get((viewer.contest_id, pen_id)) else return []
+  var speakers = List<Speaker>()
+  for index, id in order {
+    entry = db.entries.get((viewer.contest_id, id)) else continue
+    if entry.is_withdrawn { continue }
+    speakers.push(Speaker {
+      id,
+      number: index + 1,
+      name: account.name_of(db, id),
+      age_group: entry.age_group,
+      club: unicode.trim(entry.club),
+      marking: marking_of(db, viewer, pen_id, id),
+    })
+  }
+
+  speakers
+}
+
+export query speakers(user: User, db: State, contest_id: Text, pen_id: Text) -> List<Speaker> {
+  claim succeeds
+    == (may_see(db, contest_id, user)
+      and judges(db, contest_id, user.id)
+      and db.pens.row((contest_id, pen_id)) is not none)
+
+  viewer = access.viewer(db, user, contest_id)
+  viewer.check_is_judge()
+  _ = access.pen(db, viewer, pen_id)
+  speakers_in(db, viewer, pen_id)
+}
+
+// `replaces` is what the judge was shown, so a mark that's held up can't undo a later correction.
+export mutation give(
+  user: User,
+  edit db: State,
+  edit tx: Tx,
+  contest_id: Text,
+  pen_id: Text,
+  contestant_id: Text,
+  replaces: Seen<Marking>,
+  mark: Mark,
+) {
+  claim succeeds
+    == (judges(old db, contest_id, user.id)
+      and status_of(old db, contest_id, pen_id) == :hearing
+      and competes(old db, contest_id, contestant_id)
+      and (old db).cards.row((contest_id, pen_id, contestant_id)) is not none
+      and replaces.value == marking_for(old db, contest_id, pen_id, contestant_id, user.id))
+  claim if succeeds { saved_mark(db, contest_id, pen_id, contestant_id) == mark }
+
+  // Nothing else is saved but that they've judged, so there's no copy for others to find.
+  claim db.marks.differs_only_at(old db.marks, (contest_id, pen_id, contestant_id))
+  claim identical(db, State { ..old db, marks: db.marks, sealers: db.sealers })
+
+  viewer = access.viewer(db, user, contest_id)
+  access.check_may_mark(db, viewer, pen_id, contestant_id)
+  replaces.check_unchanged(marking_of(db, viewer, pen_id, contestant_id))
+  db.marks.put((contest_id, pen_id, contestant_id), Private(user.id, mark))
+  db.sealers.put((contest_id, user.id), tx.now)
+}
