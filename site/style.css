@@ -63,6 +63,11 @@ progress { width: 100% }
 .seal-form textarea { min-height: 5.5rem }
 .cut-fields { display: grid; grid-template-columns: repeat(3, minmax(0, 1fr)); gap: .75rem }
 
+/* The judge's marks. A message about one goes under its field and its button. */
+.mark-form { display: grid; grid-template-columns: 3.25rem 5rem; gap: .35rem; white-space: normal }
+.mark-form :is(input, button) { height: 2.75rem; min-width: 0; padding-inline: .25rem; text-align: center }
+.mark-form > :not(input, button) { grid-column: 1 / -1; order: 1 }
+
 /* An animal's number, on an ear tag. */
 .tag {
   display: inline-grid;

@@ -1,5 +1,6 @@
 import json
-import server/scenarios { TestClient, kill, start }
+import test_tabs { BrowserTab, css }
+import server/scenarios { TestClient, becomes_true, kill, start, wait }
 import ./entering { Show, junior }
 import ./hearing { Hearing, Kid, new_hearing }
 import ./main { play }
@@ -121,5 +122,79 @@ test "a withdrawn contestant keeps their number and their mark, but isn't listed
     hearing.set_withdrawn(bo, false)
     back = copy jude.send(listing)[1]
     expect back.name == "Bo" and back.number == 2 and back.marking == :given(35)
+  })
+}
+
+fn type_mark(desk: BrowserTab, whose: Str, typed: Str) {
+  desk.type("Mark for number {whose}", typed)
+  desk.press_in("Mark for number {whose}", "enter")
+}
+
+test "the judge goes down the list, marking and correcting" with scenarios, test_tabs {
+  play(() => {
+    hearing = new_hearing()
+    _ = (
+      hearing.kid("Bo", 3142, :senior),
+      hearing.kid("Ann", 1234, :junior, "Tyne"),
+      hearing.kid("Ed", none),
+    )
+    desk = hearing.jude.open_tab(hearing.address)
+    expect not desk.is_visible("Marks for reasons")
+    hearing.start()
+    expect becomes_true(2s, () => desk.texts(css(".speakers td:first-child")) == ["1", "2"])
+    expect desk.texts(css(".speakers .who > *"))
+      == ["Ann", "Junior · Tyne", "Not marked yet", "Bo", "Senior", "Not marked yet"]
+
+    for typed in ["51", "-1", "40.5", ""] {
+      type_mark(desk, "1, Ann", typed)
+      expect desk.count(css(".field-error")) == 1
+      expect hearing.markings(hearing.jude) == [:not_heard, :not_heard]
+    }
+
+    type_mark(desk, "1, Ann", "30")
+    desk.type("Mark for number 2, Bo", "0")
+    type_mark(desk, "1, Ann", "41")
+    desk.click("Save the mark for number 2, Bo")
+    expect desk.texts(css(".marking")) == ["Marked 41", "Marked 0"]
+    expect desk.value("Mark for number 1, Ann") == ""
+
+    desk.type("Find a number or a name", "2")
+    expect becomes_true(2s, () => desk.texts(css(".speakers .who > span")) == ["Bo"])
+  })
+}
+
+test "a new judge's screen shows who is marked, and no mark or form for an order"
+    with scenarios, test_tabs {
+  play(() => {
+    hearing = new_hearing()
+    (ann, bo, (kit, kit_id)) =
+      (hearing.kid("Ann", 3142), hearing.kid("Bo", 3142), invited("kit", called: "Kit"))
+    hearing.start()
+    hearing.mark(ann, 45)
+    hearing.mark(bo, 40)
+    appoint(hearing.show, kit_id)
+    desk = kit.open_tab(hearing.address)
+    expect desk.texts(css(".marking")) == ["Marked by another judge", "Marked by another judge"]
+    expect not desk.is_visible("The official order") and not desk.is_visible("Show my order")
+    desk.type("Mark for number 1, Ann", "20")
+    desk.click("Change the mark for number 1, Ann")
+    expect desk.texts(css(".marking")) == ["Marked 20", "Marked by another judge"]
+  })
+}
+
+test "a mark that's held up until after the pen closes is refused, and the judge is told"
+    with scenarios, test_tabs {
+  play(() => {
+    hearing = new_hearing()
+    _ = hearing.kid("Ann", 1234)
+    hearing.start()
+    desk = hearing.jude.open_tab(hearing.address)
+    desk.set_network(each(:offline, :late_request(5s)))
+    type_mark(desk, "1, Ann", "41")
+    hearing.close()
+    desk.set_network(:ok)
+    expect becomes_true(30s, () => desk.screen().contains("this mark is too late to count."))
+    wait(10s)  // for the late request to arrive too
+    expect hearing.markings(hearing.jude) == [:not_heard]
   })
 }

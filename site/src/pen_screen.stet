@@ -10,6 +10,7 @@ import ../../src/sealing
 import ./card_desk { CardDesk }
 import ./contest_layout { ContestLayout }
 import ./judge_desk { JudgeDesk }
+import ./marking_desk { MarkingDesk }
 import ./pen_forms { EditPenDialog }
 import ./pen_parts { NextStepButton, PenTitle, StatusBadge }
 import ./pen_results { Results }
@@ -41,6 +42,7 @@ view PenScreen(
     <Results results={revealed}/>
   } else {
     if @contest.parts.is_judge {
+      if @pen.status is :hearing { <MarkingDesk contest_id={contest_id} pen_id={pen_id}/> }
       <JudgeDesk contest_id={contest_id} pen={@overview} verdict={@verdict}/>
     }
     if @contest.parts.is_organizer { <RollCall contest_id={contest_id} pen={@overview}/> }

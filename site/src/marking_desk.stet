@@ -1,0 +1,98 @@
+// Where the judge marks each contestant's spoken reasons.
+import calls
+import fields
+import extra/data_table
+import ../../src/marking { Speaker }
+
+pub view MarkingDesk(contest_id: Str, pen_id: Str) {
+  // Only the judge may ask, so the screen can't await this.
+  live speakers = Server.marking.speakers(contest_id, pen_id)
+
+  <div class="stack desk">
+    <hgroup>
+      <h3>"Marks for reasons"</h3>
+      <p>"Give each from 0 to 50. Nobody else sees them until the pen closes."</p>
+    </hgroup>
+    if @speakers is some(listed) {
+      <SpeakersTable contest_id={contest_id} pen_id={pen_id} speakers={listed}/>
+    }
+  </div>
+}
+
+data Row { number: Int, name: Text, id: Text }
+Row is fields.Fields
+
+view SpeakersTable(contest_id: Str, pen_id: Str, speakers: List<Speaker>) {
+  live by_id = Map.of(speakers, it => (it.id, it))
+  live rows = speakers.map(it => Row { number: it.number, name: it.name, id: it.id })
+  live columns = [
+    data_table.column("number", "No.", width: 48),
+    data_table.column("name", "Name", cell_class: "wrap"),
+    data_table.column("mark", "Mark", has_data: false),
+  ]
+  live table = data_table.table(@rows, row => row.id, @columns, default_sort: "number")
+
+  <data_table.Search table={@table} label="Find a number or a name"/>
+  <data_table.Table
+    table={@table}
+    label="Speakers"
+    cards={false}
+    empty="Nobody has a card in."
+    class="scores speakers"
+  >
+    view cell(row, field) {
+      speaker = @by_id.get(row.id) else return
+      match field {
+        "number" => <strong>"{speaker.number}"</strong>
+        "name" => <WhoCell speaker={speaker}/>
+        else => <MarkForm
+          key={speaker.id}
+          contest_id={contest_id}
+          pen_id={pen_id}
+          speaker={speaker}
+        />
+      }
+    }
+  </data_table.Table>
+  if @table.page_count > 1 { <data_table.Footer table={@table}/> }
+}
+
+// The mark that's shown is always the server's, and never what's being typed.
+view WhoCell(speaker: Speaker) {
+  <div class="who">
+    <span>{speaker.name}</span>
+    <small class="muted">
+      {speaker.age_group.label} if not speaker.club.is_empty() { " · {speaker.club}" }
+    </small>
+    match speaker.marking {
+      :not_heard => <small class="marking warning">"Not marked yet"</small>
+      :by_another_judge => <small class="marking">"Marked by another judge"</small>
+      :given(mark) => <strong class="marking success">"Marked {mark}"</strong>
+    }
+  </div>
+}
+
+view MarkForm(contest_id: Str, pen_id: Str, speaker: Speaker) {
+  live decision = calls.deciding_on(speaker.marking)
+  live verb = if speaker.marking is :not_heard { "Save" } else { "Change" }
+  live whose = "number {speaker.number}, {speaker.name}"
+
+  // A mark is secret, so what's typed here isn't kept on the device.
+  <form
+    class="mark-form"
+    data-never-store=""
+    on.submit={
+      await Server.marking.give(contest_id, pen_id, speaker.id, @decision.seen, form)
+      form.reset()
+    }
+  >
+    <input
+      name="mark"
+      aria-label="Mark for {@whose}"
+      inputmode="numeric"
+      autocomplete="off"
+      required
+    />
+    <button aria-label="{@verb} the mark for {@whose}">{@verb}</button>
+  </form>
+}
