@@ -67,6 +67,7 @@ fn set_up_users(name: Str) -> Customer {
       "/_calls/setup/*",
       "/contests/:id/standings.csv",
       "/_calls/cards/still_to_come",
+      "/_calls/marking/still_to_be_heard",
       "/_calls/pens/* except /_calls/pens/list /_calls/pens/one",
     ],
     refused: [(signed_out, "/_calls/account/my_name"), (clerk, only_for_admins)],

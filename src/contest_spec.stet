@@ -77,6 +77,11 @@ pub spec fn speaking_number(db: State, contest_id: Str, pen_id: Str, user_id: St
   1 + try order.find(Text(user_id))
 }
 
+pub spec fn is_still_to_be_heard(db: State, contest_id: Str, pen_id: Str, user_id: Str) -> Bool {
+  db.cards.row((contest_id, pen_id, user_id)) is not none
+    and db.marks.row((contest_id, pen_id, user_id)) is none
+}
+
 // ## Scores
 
 // A pen counts once it has closed. The rules see to it that its order is sealed by then.

@@ -1,9 +1,10 @@
 // What organizers are told while the judge can't sign in.
-import test_tabs
+import test_tabs { css }
 import server/scenarios
 import ./account { signed_in }
 import ./closing { close_pen }
 import ./entering { Show }
+import ./hearing { new_hearing }
 import ./main { play }
 import ./pens { added_pen, opened_pen }
 import ./people { invited }
@@ -63,6 +64,27 @@ test "once every pen has closed, only Setup says that the judge is disabled"
     office = show.organizer.open_tab("/contests/{show.id}")
     expect office.is_visible("Closed") and not office.is_visible(warning)
     office.click("Setup")
+    expect office.is_visible(warning)
+  })
+}
+
+test "while a pen is hearing reasons, the list of pens says that the judge can't mark them"
+    with scenarios, test_tabs {
+  play(() => {
+    hearing = new_hearing()
+    show = hearing.show
+    set_disabled(show, hearing.jude_id, true)
+    office = show.organizer.open_tab("/contests/{show.id}")
+    expect office.count(css(".judge-warning")) == 0
+
+    hearing.start()
+    office.reload()
+    expect office.is_visible(warning.replace("seal an order", "mark reasons"))
+    _ = added_pen(show)
+    office.reload()
+    expect office.is_visible(warning.replace("seal an order", "seal an order or mark reasons"))
+    hearing.close()
+    office.reload()
     expect office.is_visible(warning)
   })
 }

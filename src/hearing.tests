@@ -198,6 +198,37 @@ test "a contestant's list has open pens, then those that are hearing reasons, an
   })
 }
 
+test "the organizer sees who is still to be heard, and each contestant whether they have been"
+    with scenarios, test_tabs {
+  play(() => {
+    hearing = new_hearing()
+    (ann, bo, cy) = (hearing.kid("Ann", 3142), hearing.kid("Bo", 3412), hearing.kid("Cy", 3412))
+    (dee, _) = (hearing.kid("Dee", 1234), hearing.kid("Ed", none))
+    hearing.start()
+    hearing.set_withdrawn(bo, true)
+    (office, phone) =
+      (hearing.show.organizer.open_tab(hearing.address), ann.client.open_tab(hearing.address))
+    expect office.texts(css(".stragglers li")) == ["1. Ann", "3. Cy", "4. Dee"]
+    expect office.is_visible("0 of 3 heard") and phone.is_visible("You haven't been heard yet")
+
+    hearing.set_withdrawn(bo, false)
+    for kid in [ann, bo, cy] { hearing.mark(kid, 0) }
+    expect becomes_true(2s, () => phone.is_visible("You've been heard"))
+    phone.click("All pens")
+    expect phone.is_visible("You've been heard")
+    expect office.is_visible("Still to be heard:")
+      and office.texts(css(".stragglers li")) == ["4. Dee"]
+    office.click("Close pen 1")
+    expect office.screen().contains("1 contestant hasn't been heard, and will get no marks.")
+    office.click("Cancel")
+
+    hearing.mark(dee, 12)
+    expect becomes_true(2s, () => not office.is_visible("Still to be heard:"))
+    office.click("Close pen 1")
+    expect office.screen().contains("Everyone with a card has been heard.")
+  })
+}
+
 test "a card that races the start of reasons either gets a number or is refused" with scenarios {
   set_time_limit(2m)
   play(() => {

@@ -8,7 +8,7 @@ import ../share/scoring { Mark }
 import ./access
 import ./access { Viewer }
 import ./account
-import ./contest_spec { competes, judges, may_see, saved_mark, status_of }
+import ./contest_spec { competes, judges, may_see, organizes, saved_mark, status_of }
 import ./state { State }
 
 // What the judge may know of someone's mark.
@@ -78,6 +78,28 @@ export query speakers(user: User, db: State, contest_id: Text, pen_id: Text) -> 
   viewer.check_is_judge()
   _ = access.pen(db, viewer, pen_id)
   speakers_in(db, viewer, pen_id)
+}
+
+pub data Unheard { key number: Int, name: Text }
+
+// Who the organizer is still waiting for. This tells them nothing of anyone's mark.
+export query still_to_be_heard(
+  user: User,
+  db: State,
+  contest_id: Text,
+  pen_id: Text,
+) -> List<Unheard> {
+  claim succeeds
+    == (may_see(db, contest_id, user)
+      and organizes(db, contest_id, user)
+      and db.pens.row((contest_id, pen_id)) is not none)
+
+  viewer = access.viewer(db, user, contest_id)
+  viewer.check_is_organizer()
+  _ = access.pen(db, viewer, pen_id)
+  speakers_in(db, viewer, pen_id)
+    .filter(it => it.marking is :not_heard)
+    .map(it => Unheard { number: it.number, name: it.name })
 }
 
 // `replaces` is what the judge was shown, so a mark that's held up can't undo a later correction.

@@ -8,7 +8,8 @@ import ../share/species { Species }
 import ./access
 import ./account
 import ./contest_spec {
-  competes, is_scored, may_see, runs, saved_placing, score_of, speaking_number, status_of,
+  competes, is_scored, is_still_to_be_heard, may_see, runs, saved_placing, score_of,
+  speaking_number, status_of,
 }
 import ./results
 import ./state { Advice, Pen, State, Title }
@@ -26,7 +27,8 @@ pub data Details {
 // of date, so the page passes this back in place of an id.
 pub data Heading { key id: Text, number: Int, details: Details, status: Status }
 
-pub data Turnout { cards_in: Int, cards_due: Int }
+// `still_to_hear` is 0 unless the pen is hearing reasons.
+pub data Turnout { cards_in: Int, cards_due: Int, still_to_hear: Int }
 
 // A pen, with the rest of what's shown for it. These parts can change without stopping a decision.
 pub data Overview {
@@ -35,6 +37,7 @@ pub data Overview {
   turnout: Turnout?,
   my_card: Placing?,
   my_number: Int?,  // for speaking, once reasons have started
+  am_heard: Bool,
   my_score: Int?,
 }
 
@@ -65,6 +68,7 @@ pub spec fn Overview.is_right_for(self, db: State, contest_id: Str, user_id: Str
       @my_card is none
     })
     and @my_number == speaking_number(db, contest_id, pen_id, user_id)
+    and @am_heard == (db.marks.row((contest_id, pen_id, user_id)) is not none)
     and (if is_contestant and is_scored(db, contest_id, pen_id) {
       @my_score == (score_of(db, contest_id, pen_id, user_id) else 0)
     } else {
@@ -77,6 +81,13 @@ pub spec fn Overview.is_right_for(self, db: State, contest_id: Str, user_id: Str
         and turnout.cards_due == db.contestants(contest_id).size
         and turnout.cards_in == db.contestants(contest_id)
           .count(((id, _)) => db.cards.row((contest_id, pen_id, id)) is not none)
+        and turnout.still_to_hear
+          == (if @heading.status is :hearing {
+            db.contestants(contest_id)
+              .count(((id, _)) => is_still_to_be_heard(db, contest_id, pen_id, id))
+          } else {
+            0
+          })
     })
 }
 
@@ -97,9 +108,10 @@ fn overview(db: State, viewer: access.Viewer, id: Str, pen: Pen) -> Overview {
   Overview {
     heading: heading_of(id, pen),
     is_sealed: db.seals.has((viewer.contest_id, id)),
-    turnout: if is_contestant { none } else { turnout_in(db, viewer.contest_id, id) },
+    turnout: if is_contestant { none } else { turnout_in(db, viewer.contest_id, id, pen) },
     my_card,
     my_number: number_of(db, viewer, id),
+    am_heard: db.marks.has((viewer.contest_id, id, viewer.user_id)),
     my_score: verdict.map(it => results.points_for(it.official, my_card)),
   }
 }
@@ -109,10 +121,19 @@ fn number_of(db: State, viewer: access.Viewer, pen_id: Str) -> Int? {
   1 + try order.find(viewer.user_id)
 }
 
-fn turnout_in(db: State, contest_id: Str, pen_id: Str) -> Turnout {
+fn turnout_in(db: State, contest_id: Str, pen_id: Str, pen: Pen) -> Turnout {
   contestants = db.contestants(contest_id)
   cards_in = contestants.count(((user_id, _)) => db.cards.has((contest_id, pen_id, user_id)))
-  Turnout { cards_in, cards_due: contestants.size }
+  still_to_hear = if pen.status is not :hearing {
+    0
+  } else {
+    contestants.count(((user_id, _)) => {
+      db.cards.has((contest_id, pen_id, user_id))
+        and not db.marks.has((contest_id, pen_id, user_id))
+    })
+  }
+
+  Turnout { cards_in, cards_due: contestants.size, still_to_hear }
 }
 
 export query list(user: User, db: State, contest_id: Text) -> List<Overview> {

@@ -4,6 +4,7 @@ import ../../share/placing { Placing }
 import ../../src/cards
 import ../../src/pens { Overview }
 import ./layout { Empty }
+import ./pen_parts { HeardOrNot }
 import ./ranker { Ranker, Tags }
 
 pub view CardDesk(contest_id: Str, pen: Overview) {
@@ -32,6 +33,7 @@ view FinalCard(pen: Overview) {
         <Tags placing={card} class="large"/>
         <p class="score">"Speaking number " <strong>"{number}"</strong></p>
       </div>
+      <HeardOrNot is_heard={pen.am_heard}/>
       <p class="muted">"The judge can't see your card, so show them this screen when you speak."</p>
     </div>
   } else {

@@ -43,8 +43,8 @@ pub view WhereAndWhen(contest: Summary) {
   </p>
 }
 
-pub view DisabledJudge(name: Str) {
+pub view DisabledJudge(name: Str, work: Str = "seal an order") {
   <span class="warning">
-    "{name}'s account is disabled, so they can't seal an order. Enable it, or appoint another judge."
+    "{name}'s account is disabled, so they can't {work}. Enable it, or appoint another judge."
   </span>
 }

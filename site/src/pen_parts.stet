@@ -44,6 +44,12 @@ pub view Progress(overview: Overview) {
         "{turnout.cards_in} of {turnout.cards_due.with_noun("card", "cards")} in"
       </span>
     }
+    if overview.heading.status is :hearing {
+      <span>
+        <Icon name={icons.mic}/>
+        "{turnout.cards_in - turnout.still_to_hear} of {turnout.cards_in} heard"
+      </span>
+    }
   </p>
   if overview.heading.status is :open {
     <progress
@@ -51,6 +57,15 @@ pub view Progress(overview: Overview) {
       value={turnout.cards_in}
       max={max(1, turnout.cards_due)}
     ></progress>
+  }
+}
+
+// Tells a contestant whether the judge has marked them, but not the mark.
+pub view HeardOrNot(is_heard: Bool) {
+  if is_heard {
+    <p class="with-icon success"><Icon name={icons.circle_check}/>"You've been heard"</p>
+  } else {
+    <p class="with-icon warning"><Icon name={icons.mic}/>"You haven't been heard yet"</p>
   }
 }
 
@@ -97,9 +112,19 @@ pub view NextStepButton(contest_id: Str, overview: Overview) {
 }
 
 fn closing_warning(overview: Overview) -> Text {
-  ending = "Everyone will see the official order, and the pen can't be reopened."
-  if overview.heading.status is :hearing { return ending }
-  "{missing_cards(overview)} {ending}"
+  missing = if overview.heading.status is :hearing {
+    missing_speakers(overview)
+  } else {
+    missing_cards(overview)
+  }
+
+  "{missing} Everyone will see the official order, and the pen can't be reopened."
+}
+
+fn missing_speakers(overview: Overview) -> Text {
+  missing = overview.turnout?.still_to_hear else panic("an organizer is sent it")
+  if missing == 0 { return "Everyone with a card has been heard." }
+  "{missing.with_noun("contestant hasn't", "contestants haven't")} been heard, and will get no marks."
 }
 
 fn missing_cards(overview: Overview) -> Text {

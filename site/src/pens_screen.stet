@@ -8,7 +8,7 @@ import ./contest_forms { DisabledJudge }
 import ./contest_layout { ContestLayout }
 import ./layout { Empty }
 import ./pen_forms { NewPenDialog }
-import ./pen_parts { NextStepButton, PenTitle, Progress, StatusBadge }
+import ./pen_parts { HeardOrNot, NextStepButton, PenTitle, Progress, StatusBadge }
 import ./ranker { Tags }
 
 view PensScreen(contest_id: Text) at "/contests/{contest_id}" in ContestLayout {
@@ -30,8 +30,8 @@ view PensScreen(contest_id: Text) at "/contests/{contest_id}" in ContestLayout {
         <p class="warning">
           "There's no judge yet. " <a href="/contests/{contest_id}/setup">"Appoint one"</a>
         </p>
-      } else if @listed.any(it => not it.is_sealed) {
-        <JudgeWarning contest_id={contest_id}/>
+      } else if judges_work(@listed) is some(work) {
+        <JudgeWarning contest_id={contest_id} work={work}/>
       }
       <button class="primary end" on.click={@is_adding = true}>
         <Icon name={icons.plus}/>"Add a pen"
@@ -59,13 +59,24 @@ table urgency(status: pens.Status) -> Int {
   else     => 2
 }
 
+// What these pens need a judge to do, if anything.
+fn judges_work(listed: [Overview]) -> Text? {
+  match (listed.any(it => not it.is_sealed), listed.any(it => it.heading.status is :hearing)) {
+    (true, true) => "seal an order or mark reasons"
+    (true, false) => "seal an order"
+    (false, true) => "mark reasons"
+    (false, false) => none
+  }
+}
+
 // Only an organizer may ask, so the screen can't await this.
-view JudgeWarning(contest_id: Str) {
+view JudgeWarning(contest_id: Str, work: Str) {
   live disabled_judge = Server.setup.disabled_judge(contest_id)
 
   if @disabled_judge is some(some(name)) {
     <p class="judge-warning">
-      <DisabledJudge name={name}/> " " <a href="/contests/{contest_id}/setup">"Go to Setup"</a>
+      <DisabledJudge name={name} work={work}/> " "
+      <a href="/contests/{contest_id}/setup">"Go to Setup"</a>
     </p>
   }
 }
@@ -105,7 +116,8 @@ view MyCard(overview: Overview) {
       <Icon name={icons.circle_check}/>"Your card is in"
     </p>
     (:hearing, some(_)) => if overview.my_number is some(number) {
-      <p class="with-icon"><Icon name={icons.mic}/>"Speaking number {number}"</p>
+      <p>"Speaking number {number}"</p>
+      <HeardOrNot is_heard={overview.am_heard}/>
     }
     (:hearing | :closed, none) => <p class="muted">"You had no card in."</p>
     (:closed, some(card)) => <p class="row">

@@ -2,6 +2,7 @@
 import locale
 import ../../src/cards { Straggler }
 import ../../src/contestants
+import ../../src/marking
 import ../../src/pens { Overview }
 import ./pen_parts { Progress }
 
@@ -14,9 +15,9 @@ pub view RollCall(contest_id: Str, pen: Overview) {
     <Progress overview={pen}/>
     if pen.heading.status is :waiting {
       <p class="muted">"Contestants can hand in their cards once you open the pen."</p>
-    } else if pen.heading.status is :open
-        and @missing is some(stragglers)
-        and not stragglers.is_empty() {
+    } else if pen.heading.status is :hearing {
+      <StillToBeHeard contest_id={contest_id} pen_id={pen.heading.id}/>
+    } else if @missing is some(stragglers) and not stragglers.is_empty() {
       <p>"Still to hand in:"</p>
       <ul class="row stragglers">
         for straggler in by_name(stragglers) {
@@ -39,6 +40,17 @@ pub view RollCall(contest_id: Str, pen: Overview) {
       <p class="muted">"You can {next_step} once the judge has sealed its order."</p>
     }
   </div>
+}
+
+view StillToBeHeard(contest_id: Str, pen_id: Str) {
+  live unheard = Server.marking.still_to_be_heard(contest_id, pen_id)
+
+  if @unheard is some(speakers) and not speakers.is_empty() {
+    <p>"Still to be heard:"</p>
+    <ul class="row stragglers">
+      for speaker in speakers { <li class="badge">"{speaker.number}. {speaker.name}"</li> }
+    </ul>
+  }
 }
 
 fn by_name(take stragglers: List<Straggler>) -> List<Straggler> {
