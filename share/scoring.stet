@@ -11,6 +11,8 @@ pub const full_marks = 50
 // What the judge gives for someone's spoken reasons.
 pub type Mark = Int where 0 <= it <= 50, "A mark is a whole number from 0 to 50."
 
+pub const top_mark: Mark = 50
+
 // How far apart two neighbors in the official order are.
 pub type Cut = Int where 1 <= it <= 50, "A cut is a whole number from 1 to 50."
 

@@ -13,7 +13,7 @@
 }
 
 /* A long word that someone has typed breaks, where it would push the rest off the screen. */
-hgroup, .facts, .judge-warning, .pen-title, .prose, .rosettes, .sealer, .setup, .stragglers, .tile, td.wrap { overflow-wrap: anywhere }
+hgroup, .facts, .judge-warning, .marker, .pen-title, .prose, .rosettes, .sealer, .setup, .stragglers, .tile, td.wrap { overflow-wrap: anywhere }
 
 .brand { font-family: var(--font-heading) }
 .contest-panel { --gap: 1.25rem }
@@ -123,6 +123,7 @@ progress { width: 100% }
 .agreement li { display: contents }
 .bar { height: .65rem; border-radius: 1rem; background: var(--accent); overflow: hidden }
 .bar > span { display: block; height: 100%; background: var(--chart-1) }
+.who.with-card { min-width: 0; justify-items: start; gap: .2rem }
 .mine { margin-inline-start: .25rem }
 .scores tr:has(.mine) { --row-background: var(--selected) }
 

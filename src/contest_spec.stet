@@ -96,6 +96,12 @@ pub spec fn score_of(db: State, contest_id: Str, pen_id: Str, user_id: Str) -> I
   50 - cost_of_all_pairs(seal.official, card)
 }
 
+// The mark that's added to that score, or none if they weren't heard or the pen has no reasons.
+pub spec fn mark_of(db: State, contest_id: Str, pen_id: Str, user_id: Str) -> Mark? {
+  if db.pens.row((contest_id, pen_id))?.has_spoken_reasons != true { return none }
+  saved_mark(db, contest_id, pen_id, user_id)
+}
+
 // The pens that count so far, by id, in the order that they were added. The claims on `pens_in` say
 // that it has each of the contest's pens once.
 pub spec fn scored_pens(db: State, contest_id: Str) -> [(Text, Pen)] {

@@ -80,6 +80,11 @@ test "while a pen is hearing reasons, the list of pens says that the judge can't
     hearing.start()
     office.reload()
     expect office.is_visible(warning.replace("seal an order", "mark reasons"))
+    set_disabled(show, hearing.jude_id, false)
+    office.reload()
+    expect office.count(css(".judge-warning")) == 0
+
+    set_disabled(show, hearing.jude_id, true)
     _ = added_pen(show)
     office.reload()
     expect office.is_visible(warning.replace("seal an order", "seal an order or mark reasons"))

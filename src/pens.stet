@@ -8,7 +8,7 @@ import ../share/species { Species }
 import ./access
 import ./account
 import ./contest_spec {
-  competes, is_scored, is_still_to_be_heard, may_see, runs, saved_placing, score_of,
+  competes, is_scored, is_still_to_be_heard, mark_of, may_see, runs, saved_placing, score_of,
   speaking_number, status_of,
 }
 import ./results
@@ -53,8 +53,8 @@ spec fn Heading.is_current(self, db: State, contest_id: Str) -> Bool {
     }
 }
 
-// It has the saved pen, this user's own card, and what that scored if they compete and the pen has
-// closed.
+// It has the saved pen, this user's own card, and what that and their reasons scored if they
+// compete and the pen has closed.
 pub spec fn Overview.is_right_for(self, db: State, contest_id: Str, user_id: Str) -> Bool {
   pen_id = @heading.id
   is_contestant = competes(db, contest_id, user_id)
@@ -70,7 +70,9 @@ pub spec fn Overview.is_right_for(self, db: State, contest_id: Str, user_id: Str
     and @my_number == speaking_number(db, contest_id, pen_id, user_id)
     and @am_heard == (db.marks.row((contest_id, pen_id, user_id)) is not none)
     and (if is_contestant and is_scored(db, contest_id, pen_id) {
-      @my_score == (score_of(db, contest_id, pen_id, user_id) else 0)
+      @my_score
+        == (score_of(db, contest_id, pen_id, user_id) else 0)
+          + (mark_of(db, contest_id, pen_id, user_id) else 0)
     } else {
       @my_score is none
     })
@@ -105,6 +107,7 @@ fn overview(db: State, viewer: access.Viewer, id: Str, pen: Pen) -> Overview {
   is_contestant = viewer.parts.is_contestant
   my_card = access.card(db, viewer, id, viewer.user_id)
   verdict = if is_contestant { results.revealed_verdict(db, viewer, id) } else { none }
+  my_mark = results.revealed_mark(db, viewer, id, pen, viewer.user_id)
   Overview {
     heading: heading_of(id, pen),
     is_sealed: db.seals.has((viewer.contest_id, id)),
@@ -112,7 +115,7 @@ fn overview(db: State, viewer: access.Viewer, id: Str, pen: Pen) -> Overview {
     my_card,
     my_number: number_of(db, viewer, id),
     am_heard: db.marks.has((viewer.contest_id, id, viewer.user_id)),
-    my_score: verdict.map(it => results.points_for(it.official, my_card)),
+    my_score: verdict.map(it => results.points_for(it.official, my_card) + (my_mark else 0)),
   }
 }
 

@@ -2,31 +2,62 @@
 import unicode
 import server/backend { User }
 import ../share/placing { Placing }
-import ../share/scoring { Official }
+import ../share/scoring { Mark, Official }
 import ./access
 import ./access { Viewer }
 import ./account
-import ./contest_spec { competes, is_scored, may_see, saved_placing, score_of }
+import ./contest_spec { competes, is_scored, mark_of, may_see, saved_placing, score_of }
 import ./sealing
 import ./sealing { Verdict, verdict_for }
-import ./state { State }
+import ./state { Pen, State }
 
-// `placing` is none for someone who didn't hand in a card.
-pub data ScoredCard { key id: Text, name: Text, is_mine: Bool, placing: Placing?, score: Int }
+pub data ScoredCard {
+  key id: Text,
+  name: Text,
+  is_mine: Bool,
+  placing: Placing?,  // none if they didn't hand in a card
+  score: Int,         // for the placing alone
+  mark: Mark?,        // none if they weren't heard
+  marked_by: Text?,   // only if that isn't who sealed the order
+  total: Int,
+}
 
 // Whoever sealed the order that was scored. Another judge may have been appointed since.
 pub data Sealer { name: Text, is_current_judge: Bool }
 
-pub data PenResults { verdict: Verdict, sealer: Sealer, cards: List<ScoredCard> }
+pub data PenResults {
+  verdict: Verdict,
+  sealer: Sealer,
+  has_spoken_reasons: Bool,
+  cards: List<ScoredCard>,
+}
 
 pub fn points_for(official: Official, card: Placing?) -> Int {
   if card is some(placing) { official.score(placing) } else { 0 }
 }
 
 // Returns none until the pen has closed, even to the judge.
+pub fn revealed_mark(
+  db: State,
+  viewer: Viewer,
+  pen_id: Str,
+  pen: Pen,
+  contestant_id: Str,
+) -> Mark? {
+  if pen.status is not :closed or not pen.has_spoken_reasons { return none }
+  access.mark(db, viewer, pen_id, contestant_id)
+}
+
+// Returns none until the pen has closed, even to the judge.
 pub fn revealed_verdict(db: State, viewer: Viewer, pen_id: Str) -> Verdict? {
   if access.pen(db, viewer, pen_id).status is not :closed { return none }
   sealing.visible_verdict(db, viewer, pen_id)
+}
+
+fn other_marker(db: State, viewer: Viewer, pen_id: Str, contestant_id: Str) -> Text? {
+  mark = try db.marks.get((viewer.contest_id, pen_id, contestant_id))
+  if db.seals.get((viewer.contest_id, pen_id))?.owner == mark.owner { return none }
+  account.name_of(db, mark.owner)
 }
 
 fn sealer_of(db: State, viewer: Viewer, pen_id: Str) -> Sealer {
@@ -43,9 +74,12 @@ export query of_pen(user: User, db: State, contest_id: Text, pen_id: Text) -> Pe
   claim if succeeds { (result is not none) == is_scored(db, contest_id, pen_id) }
   claim if succeeds and result is some(results) {
     results.verdict == verdict_for(db, contest_id, pen_id, user.id)
+      and results.has_spoken_reasons == db.pens.row((contest_id, pen_id))?.has_spoken_reasons
       and every card in results.cards {
         card.placing == saved_placing(db, contest_id, pen_id, card.id)
           and card.score == (score_of(db, contest_id, pen_id, card.id) else 0)
+          and card.mark == mark_of(db, contest_id, pen_id, card.id)
+          and card.total == card.score + (card.mark else 0)
           and card.is_mine == (card.id == user.id)
           and card.name == (db.names.row(card.id) else "")
       }
@@ -58,6 +92,19 @@ export query of_pen(user: User, db: State, contest_id: Text, pen_id: Text) -> Pe
       and results.sealer.is_current_judge == (db.contests.row(contest_id)?.judge_id == seal.owner)
   }
 
+  // A mark names whoever gave it, just when that's another account than the sealer's.
+  claim if succeeds and result is some(results) {
+    every card in results.cards {
+      if card.mark is not none
+          and db.marks.row((contest_id, pen_id, card.id)) is some(mark)
+          and db.seals.row((contest_id, pen_id))?.owner != mark.owner {
+        card.marked_by == (db.names.row(mark.owner) else "")
+      } else {
+        card.marked_by is none
+      }
+    }
+  }
+
   // Each contestant is listed once, and nobody else is.
   claim if succeeds and result is some(results) {
     every id: Text {
@@ -67,10 +114,21 @@ export query of_pen(user: User, db: State, contest_id: Text, pen_id: Text) -> Pe
 
   viewer = access.viewer(db, user, contest_id)
   verdict = try revealed_verdict(db, viewer, pen_id)
+  pen = access.pen(db, viewer, pen_id)
   cards = db.contestants(contest_id).map(((id, _)) => {
     placing = access.card(db, viewer, pen_id, id)
     score = points_for(verdict.official, placing)
-    ScoredCard { id, name: account.name_of(db, id), is_mine: id == viewer.user_id, placing, score }
+    mark = revealed_mark(db, viewer, pen_id, pen, id)
+    ScoredCard {
+      id,
+      name: account.name_of(db, id),
+      is_mine: id == viewer.user_id,
+      placing,
+      score,
+      mark,
+      marked_by: if mark is none { none } else { other_marker(db, viewer, pen_id, id) },
+      total: score + (mark else 0),
+    }
   })
 
   prove every id: Text {
@@ -80,6 +138,7 @@ export query of_pen(user: User, db: State, contest_id: Text, pen_id: Text) -> Pe
   PenResults {
     verdict,
     sealer: sealer_of(db, viewer, pen_id),
+    has_spoken_reasons: pen.has_spoken_reasons,
     cards: cards.sorted_by(card => unicode.name_key(card.name)),
   }
 }

@@ -4,7 +4,7 @@ import icons { Icon }
 import extra/data_table
 import widgets/dialog
 import ../../share/placing { Placing }
-import ../../share/scoring { Official }
+import ../../share/scoring { Official, full_marks, top_mark }
 import ../../src/results { PenResults, ScoredCard, Sealer }
 import ./cuts_drawing { CutsDrawing }
 import ./explanation { Explanation }
@@ -19,6 +19,10 @@ pub view Results(results: PenResults) {
     <div class="card stack my-result">
       if @mine?.placing is some(card) {
         <h3>"Your score"</h3>
+        if results.has_spoken_reasons and @mine is some(scored) {
+          <PlacingAndReasons card={scored}/>
+          <h3>"Your placing"</h3>
+        }
         <Explanation official={@official} card={card} who="You"/>
       } else {
         <h3>"The official order"</h3>
@@ -41,7 +45,11 @@ pub view Results(results: PenResults) {
         <hgroup>
           <h3>"Everyone's cards"</h3><p>"Choose a card to see where its points went."</p>
         </hgroup>
-        <CardsTable official={@official} cards={results.cards}/>
+        <CardsTable
+          official={@official}
+          cards={results.cards}
+          has_spoken_reasons={results.has_spoken_reasons}
+        />
       </div>
     </div>
   </div>
@@ -56,6 +64,23 @@ view SealedBy(sealer: Sealer) {
       "Sealed by {sealer.name}, who isn't this contest's current judge"
     }
   </p>
+}
+
+view PlacingAndReasons(card: ScoredCard) {
+  <div class="score-line my-total">
+    <div>
+      <p>"{card.score} for placing"</p>
+      <p>
+        if card.mark is some(mark) { "{mark} for reasons" } else { "Not heard" }
+      </p>
+      <MarkedBy card={card}/>
+    </div>
+    <p class="score"><strong>"{card.total}"</strong>" / {full_marks + top_mark}"</p>
+  </div>
+}
+
+view MarkedBy(card: ScoredCard) {
+  if card.marked_by is some(name) { <small class="marker warning">"Marked by {name}"</small> }
 }
 
 // Shows which pairs caught people out.
@@ -76,19 +101,37 @@ view Agreement(official: Official, cards: List<Placing>) {
   </div>
 }
 
-data Row { name: Text, score: Int, id: Text }
+data Row { name: Text, score: Int, mark: Int, total: Int, id: Text }
 Row is fields.Fields
 
-view CardsTable(official: Official, cards: List<ScoredCard>) {
+// With reasons there's no room on a phone for a column of cards, so each goes under its name.
+fn columns_for(has_spoken_reasons: Bool) -> List<data_table.Column> {
+  name = data_table.column("name", "Name", cell_class: "wrap")
+  if has_spoken_reasons {
+    [
+      name,
+      data_table.column("score", "Placing"),
+      data_table.column("mark", "Reasons"),
+      data_table.column("total", "Total"),
+    ]
+  } else {
+    [name, data_table.column("card", "Card", has_data: false), data_table.column("total", "Score")]
+  }
+}
+
+view CardsTable(official: Official, cards: List<ScoredCard>, has_spoken_reasons: Bool) {
   var explained_id: Text? = none
   live by_id = Map.of(cards, card => (card.id, card))
-  live rows = cards.map(card => Row { name: card.name, score: card.score, id: card.id })
-  live columns = [
-    data_table.column("name", "Name", cell_class: "wrap"),
-    data_table.column("card", "Card", has_data: false),
-    data_table.column("score", "Score"),
-  ]
-  live table = data_table.table(@rows, row => row.id, @columns, default_sort: "-score")
+  live rows = cards.map(card => Row {
+    name: card.name,
+    score: card.score,
+    mark: card.mark else 0,
+    total: card.total,
+    id: card.id,
+  })
+
+  live columns = columns_for(has_spoken_reasons)
+  live table = data_table.table(@rows, row => row.id, @columns, default_sort: "-total")
 
   <data_table.Table
     table={@table}
@@ -100,19 +143,20 @@ view CardsTable(official: Official, cards: List<ScoredCard>) {
     view cell(row, field) {
       card = @by_id.get(row.id) else return
       match field {
+        "name" if has_spoken_reasons => <div class="who with-card">
+          <Name name={card.name} is_mine={card.is_mine}/>
+          <CardButton card={card} on.explain={@explained_id = row.id}/>
+          <MarkedBy card={card}/>
+        </div>
         "name" => <Name name={card.name} is_mine={card.is_mine}/>
-        "card" => if card.placing is some(placing) {
-          <button
-            class="plain"
-            aria-label="Explain {card.name}'s card"
-            on.click={@explained_id = row.id}
-          >
-            <Tags placing={placing}/>
-          </button>
+        "card" => <CardButton card={card} on.explain={@explained_id = row.id}/>
+        "score" => "{card.score}"
+        "mark" => if card.mark is some(mark) {
+          "{mark}"
         } else {
-          <span class="muted">"No card"</span>
+          <small class="muted">"Not heard"</small>
         }
-        else => "{card.score}"
+        else => "{card.total}"
       }
     }
   </data_table.Table>
@@ -125,6 +169,16 @@ view CardsTable(official: Official, cards: List<ScoredCard>) {
         <button autofocus on.click={@explained_id = none}>"Done"</button>
       </div>
     </dialog.Dialog>
+  }
+}
+
+view CardButton(card: ScoredCard, on.explain) {
+  if card.placing is some(placing) {
+    <button class="plain" aria-label="Explain {card.name}'s card" on.click={on.explain()}>
+      <Tags placing={placing}/>
+    </button>
+  } else {
+    <span class="muted">"No card"</span>
   }
 }
 

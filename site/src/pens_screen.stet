@@ -96,7 +96,9 @@ view PenTile(contest: Summary, overview: Overview) {
     <div class="row">
       <StatusBadge status={pen.status}/>
       if overview.my_score is some(score) {
-        <p class="score small end"><strong>"{score}"</strong>" / {scoring.full_marks}"</p>
+        most = scoring.full_marks
+          + if pen.details.has_spoken_reasons { scoring.top_mark } else { 0 }
+        <p class="score small end"><strong>"{score}"</strong>" / {most}"</p>
       }
       if contest.parts.is_organizer {
         <div class="end"><NextStepButton contest_id={contest.id} overview={overview}/></div>
@@ -122,6 +124,9 @@ view MyCard(overview: Overview) {
     (:hearing | :closed, none) => <p class="muted">"You had no card in."</p>
     (:closed, some(card)) => <p class="row">
       <span class="muted">"Your card"</span><Tags placing={card}/>
+      if overview.my_number is some(number) {
+        <span class="muted">"Speaking number {number}"</span>
+      }
     </p>
   }
 }

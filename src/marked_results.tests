@@ -1,0 +1,121 @@
+// What a pen with spoken reasons shows once it has closed.
+import calls { Seen }
+import tasks
+import test_tabs { BrowserTab, css }
+import server/scenarios { kill, start }
+import ./hearing { Hearing, new_hearing }
+import ./main { play }
+import ./marking { give_mark }
+import ./pens { as_seen }
+import ./people { invited }
+import ./results
+import ./setup { appoint }
+
+// Each is a name, and then the placing score, the mark and their sum.
+fn rows(tab: BrowserTab) -> List<Text> {
+  names = tab.texts(css(".scores .who > span:first-child"))
+  figures = tab.texts(css(".scores tbody tr > :nth-child(n + 2)"))
+  List.filled_by(names.size, i => "{names[i]}: {figures[3 * i..3 * i + 3].join(", ")}")
+}
+
+test "the results show the placing score, the mark and their sum for everyone"
+    with scenarios, test_tabs {
+  play(() => {
+    hearing = new_hearing()
+    (ann, bo) = (hearing.kid("Ann", 1234), hearing.kid("Bo", 3412))
+    (_, dee, _) = (hearing.kid("Cy", 3142), hearing.kid("Dee", 1234), hearing.kid("Ed", none))
+    hearing.start()
+    hearing.mark(ann, 30)
+    hearing.mark(ann, 41)
+    hearing.mark(bo, 0)
+    kill()
+    start([])
+    hearing.close()
+
+    phone = ann.client.open_tab(hearing.address)
+    expect phone.texts(css(".my-total p")) == ["34 for placing", "41 for reasons", "75 / 100"]
+    expect phone.texts(css(".scores thead th")) == ["Name", "Placing", "Reasons", "Total"]
+    expect rows(phone) == [
+      "Ann You: 34, 41, 75",
+      "Cy: 50, Not heard, 50",
+      "Bo: 44, 0, 44",
+      "Dee: 34, Not heard, 34",
+      "Ed: 0, Not heard, 0",
+    ]
+    phone.click("Explain Bo's card")
+    expect phone.is_visible("50 − 6 = 44")
+    phone.click("Done")
+    phone.click("All pens")
+    expect phone.is_visible("75 / 100") and phone.is_visible("Speaking number 1")
+
+    expect dee.client.open_tab(hearing.address).texts(css(".my-total p"))
+      == ["34 for placing", "Not heard", "34 / 100"]
+  })
+}
+
+test "a mark from any account but the sealer's says who gave it" with scenarios, test_tabs {
+  // The sealer's namesake is another account too, and who is judging by the end doesn't matter.
+  (name, is_jude_back) = each(("Kit", true), ("Jude", false))
+  play(() => {
+    hearing = new_hearing()
+    (ann, bo, (kit, kit_id)) =
+      (hearing.kid("Ann", 3142), hearing.kid("Bo", 3142), invited("kit", called: name))
+    hearing.start()
+    hearing.mark(ann, 45)
+    hearing.mark(bo, 40)
+    appoint(hearing.show, kit_id)
+    give_mark(hearing.show, kit, hearing.pen_id, ann.id, 20)
+    if is_jude_back { appoint(hearing.show, hearing.jude_id) }
+    hearing.close()
+
+    phone = ann.client.open_tab(hearing.address)
+    expect rows(phone) == ["Bo: 50, 40, 90", "Ann You: 50, 20, 70"]
+    expect phone.count(css(".scores .marker")) == 1
+    expect phone.texts(css(".my-total .marker, .scores tr:has(.mine) .marker"))
+      == ["Marked by {name}", "Marked by {name}"]
+  })
+}
+
+fn Hearing.totals(self) -> List<(Text, Int)> {
+  results = @jude.send(Server.results.of_pen(@show.id, @pen_id)) else panic("it has closed")
+  results.cards.map(card => (card.name, card.total))
+}
+
+test "a withdrawn contestant isn't in the results, and their mark counts on reinstatement"
+    with scenarios {
+  play(() => {
+    hearing = new_hearing()
+    (_, bo) = (hearing.kid("Ann", 1234), hearing.kid("Bo", 1234))
+    hearing.start()
+    hearing.mark(bo, 35)
+    hearing.set_withdrawn(bo, true)
+    hearing.close()
+    expect hearing.totals() == [("Ann", 34)]
+    hearing.set_withdrawn(bo, false)
+    expect hearing.totals() == [("Ann", 34), ("Bo", 69)]
+  })
+}
+
+test "a mark that races the closing either counts or is refused" with scenarios {
+  set_time_limit(2m)
+  play(() => {
+    hearing = new_hearing()
+    Hearing { show, jude, pen_id, .. } = hearing
+    ann = hearing.kid("Ann", 1234)
+    hearing.start()
+    closing = Server.pens.close(show.id, as_seen(show, pen_id))
+    simulate(only: [], () => {
+      (reply, _) = tasks.all(
+        () => jude.post_call(Server.marking.give(show.id, pen_id, ann.id, Seen.of(:not_heard), 41)),
+        () => show.organizer.post_call(closing),
+      )
+
+      results = ann.client.send(Server.results.of_pen(show.id, pen_id)) else panic("it has closed")
+      expect if reply.status() == 200 {
+        results.cards[0].mark == 41
+      } else {
+        results.cards[0].mark is none and reply.contains("this mark is too late to count")
+      }
+    })
+  })
+}
