@@ -130,6 +130,7 @@ progress { width: 100% }
 /* Standings. */
 .who { display: grid; min-width: 8rem; line-height: 1.3 }
 .rosettes { display: grid; grid-template-columns: repeat(auto-fit, minmax(min(15rem, 100%), 1fr)); gap: .75rem; padding: 0 }
+.not-heard { display: block }
 .rosettes:empty { display: none }
 .rosettes li { display: flex; align-items: center; gap: 1rem; margin: 0; padding: .75rem 1rem }
 .rosette { position: relative; flex: none; width: 3.75rem; height: 4.9rem; print-color-adjust: exact }
@@ -171,7 +172,8 @@ progress { width: 100% }
   .pen-bar .pen-title { flex: 1 1 10rem }
 
   /* Each pen's scores are on its own screen, and here they'd be cut off. */
-  .standings tr > :nth-child(n + 4) { display: none }
+  .standings:not(.with-reasons) tr > :nth-child(4), .standings tr > :nth-child(n + 5) { display: none }
+  .with-reasons .who { min-width: 0 }
   :is(.scores, .clubs) :is(th, td) { min-width: 0; padding-inline: .35rem }
   .scores .tags { font-size: .85rem }
   .score-line .tags { font-size: 1.45rem }

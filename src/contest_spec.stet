@@ -108,6 +108,11 @@ pub spec fn scored_pens(db: State, contest_id: Str) -> [(Text, Pen)] {
   db.pens_in(contest_id).filter(((pen_id, _)) => is_scored(db, contest_id, pen_id))
 }
 
+// The closed pens that have spoken reasons, in the same order.
+pub spec fn marked_pens(db: State, contest_id: Str) -> [(Text, Pen)] {
+  db.pens_in(contest_id).filter(((_, pen)) => pen.status is :closed and pen.has_spoken_reasons)
+}
+
 // ## Secrets
 
 // The two differ at most in what's on orders and cards that are other people's, in pens that

@@ -47,6 +47,8 @@ test "the results show the placing score, the mark and their sum for everyone"
     phone.click("Done")
     phone.click("All pens")
     expect phone.is_visible("75 / 100") and phone.is_visible("Speaking number 1")
+    phone.click("Standings")
+    expect phone.screen().contains("with 75 of 100 points.")
 
     expect dee.client.open_tab(hearing.address).texts(css(".my-total p"))
       == ["34 for placing", "Not heard", "34 / 100"]

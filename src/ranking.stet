@@ -1,25 +1,43 @@
 // How totals become places.
 
-// Equal totals share a place, and the next place is skipped, as in 1st, 1st, 3rd.
-pub fn place_among(totals: [Int], total: Int) -> Int { 1 + totals.count(other => other > total) }
+// `marks` is the part of the total that's for spoken reasons.
+pub data Points { total: Int, marks: Int = 0 }
 
-pub proof fn the_best_total_comes_first(totals: [Int], total: Int) {
-  claim (place_among(totals, total) == 1) == every other in totals { other <= total }
+fn Points.beats(self, other: Points) -> Bool {
+  @total > other.total or (@total == other.total and @marks > other.marks)
 }
 
-// `lower` is the next total down from `higher`, so it's one place further on for each who tied
-// there.
-pub proof fn a_tie_skips_places(totals: [Int], higher: Int, lower: Int) {
-  require higher > lower, every other in totals { not (lower < other < higher) }
-
-  claim place_among(totals, lower)
-    == place_among(totals, higher) + totals.count(other => other == higher)
+// Marks split equal totals. Those who are equal in both share a place, and the next place is
+// skipped, as in 1st, 1st, 3rd.
+pub fn place_among(everyone: [Points], points: Points) -> Int {
+  1 + everyone.count(other => other.beats(points))
 }
 
-pub proof fn more_points_always_place_higher(totals: [Int], higher: Int, lower: Int) {
-  claim if totals.has(higher) and higher > lower {
-    place_among(totals, higher) < place_among(totals, lower)
+pub proof fn the_best_comes_first(everyone: [Points], points: Points) {
+  claim (place_among(everyone, points) == 1) == every other in everyone {
+    other.total <= points.total and (other.total < points.total or other.marks <= points.marks)
   }
 }
 
-expect [90, 97, 97, 40].map(total => place_among([90, 97, 97, 40], total)) == [3, 1, 1, 4]
+// `lower` is the next down from `higher`, so it's one place further on for each who tied there.
+pub proof fn a_tie_skips_places(everyone: [Points], higher: Points, lower: Points) {
+  require higher.beats(lower),
+    every other in everyone { not (higher.beats(other) and other.beats(lower)) }
+
+  claim place_among(everyone, lower)
+    == place_among(everyone, higher) + everyone.count(other => other == higher)
+}
+
+// No number of marks makes up for a lower total.
+pub proof fn more_points_always_place_higher(everyone: [Points], higher: Points, lower: Points) {
+  claim if everyone.has(higher) and higher.total > lower.total {
+    place_among(everyone, higher) < place_among(everyone, lower)
+  }
+}
+
+test "a higher total places higher, and marks only split equal ones" {
+  plain = [90, 97, 97, 40].map(total => Points { total })
+  expect plain.map(it => place_among(plain, it)) == [3, 1, 1, 4]
+  marked = [(90, 50), (97, 1), (97, 2), (97, 1)].map(((total, marks)) => Points { total, marks })
+  expect marked.map(it => place_among(marked, it)) == [4, 2, 1, 2]
+}

@@ -5,24 +5,27 @@ part standings_secrecy
 import unicode
 import server/backend { User }
 import ../share/age_group { AgeGroup }
-import ../share/scoring { Official }
+import ../share/scoring { Mark, Official }
 import ./access
 import ./access { Viewer }
 import ./account
 import ./club_name
-import ./contest_spec { is_scored, may_see, saved_seal, score_of }
+import ./contest_spec { is_scored, may_see, saved_mark, saved_seal, score_of }
 import ./ranking
+import ./ranking { Points }
 import ./results
 import ./standings_spec {
   adds_up_its_best_three, are_best_first, are_placed_best_first, are_right, list_each_club_once,
-  members_of, is_placed_among, is_true_to_the_cards, list_each_contestant_once,
+  members_of, is_ahead, is_club_ahead, is_placed_among, is_true_to_the_cards,
+  list_each_contestant_once,
 }
 import ./state { Entry, Pen, State }
 
 // Only a club's best few count, so that a large one can't win by numbers alone.
 const team_size = 3
 
-// `scores` has one for each closed pen, which is none if they had no card in.
+// `scores` has one for each closed pen, which is none if they had no card in. `marks` has one for
+// each of those that has spoken reasons, which is none if they weren't heard.
 pub data Line {
   key id: Text,
   name: Text,
@@ -30,17 +33,26 @@ pub data Line {
   age_group: AgeGroup,
   club: Text,
   scores: List<Int?>,
+  marks: List<Mark?> = [],
+  marks_in_all: Int = 0,
   total: Int,
   place: Int = 0,
   place_in_age_group: Int = 0,
 }
 
 // `team` has the names of those whose totals count.
-pub data ClubLine { key name: Text, team: List<Text>, total: Int, place: Int = 0 }
+pub data ClubLine {
+  key name: Text,
+  team: List<Text>,
+  total: Int,
+  marks_in_all: Int = 0,
+  place: Int = 0,
+}
 
 // The lines are in order of place.
 pub data Standings {
   closed_pen_numbers: List<Int>,
+  marked_pen_numbers: List<Int>,  // those of them that have spoken reasons
   pen_count: Int,
   contestants: List<Line>,
   clubs: List<ClubLine>,
@@ -60,8 +72,9 @@ pub fn work_out(db: State, viewer: Viewer) -> Standings {
 
   pens = db.pens_in(viewer.contest_id)
   closed = closed_among(db, viewer, pens)
-  lines =
-    db.contestants(viewer.contest_id).map(((id, entry)) => line_for(db, viewer, closed, id, entry))
+  marked = pens.filter(((_, pen)) => pen.status is :closed and pen.has_spoken_reasons)
+  lines = db.contestants(viewer.contest_id)
+    .map(((id, entry)) => line_for(db, viewer, closed, marked, id, entry))
   prove list_each_contestant_once(lines, db, viewer.contest_id)
 
   placed = with_places(lines)
@@ -73,6 +86,7 @@ pub fn work_out(db: State, viewer: Viewer) -> Standings {
   clubs = clubs_in_order_of_place(club_lines(contestants))
   Standings {
     closed_pen_numbers: closed.map(pen => pen.number),
+    marked_pen_numbers: marked.map(((_, pen)) => pen.number),
     pen_count: pens.size,
     clubs,
     contestants,
@@ -103,25 +117,45 @@ fn closed_among(db: State, viewer: Viewer, pens: [(Text, Pen)]) -> List<ClosedPe
   })
 }
 
-fn line_for(db: State, viewer: Viewer, closed: [ClosedPen], id: Str, entry: Entry) -> Line {
+fn line_for(
+  db: State,
+  viewer: Viewer,
+  closed: [ClosedPen],
+  marked: [(Text, Pen)],
+  id: Str,
+  entry: Entry,
+) -> Line {
   claim if every pen in closed { pen.is_saved(db, viewer.contest_id) } {
     result.scores == closed.map(pen => score_of(db, viewer.contest_id, pen.id, id))
   }
 
-  claim 0 <= result.total <= 50 * closed.size
+  claim if every (pen_id, _) in marked {
+    db.pens.row((viewer.contest_id, pen_id))?.status == :closed
+  } {
+    result.marks == marked.map(((pen_id, _)) => saved_mark(db, viewer.contest_id, pen_id, id))
+  }
+
+  claim 0 <= result.total <= 50 * (closed.size + marked.size)
 
   scores =
     closed.map(pen => access.card(db, viewer, pen.id, id).map(card => pen.official.score(card)))
+  marks = marked.map(((pen_id, _)) => access.mark(db, viewer, pen_id, id))
+  marks_in_all = marks.sum(mark => Int(mark else 0))
   Line {
     id,
     name: account.name_of(db, id),
     is_mine: id == viewer.user_id,
     age_group: entry.age_group,
     club: unicode.trim(entry.club),
-    total: scores.sum(score => score else 0),
+    total: scores.sum(score => score else 0) + marks_in_all,
     scores,
+    marks,
+    marks_in_all,
   }
 }
+
+fn Line.points(self) -> Points { Points { total: @total, marks: @marks_in_all } }
+fn ClubLine.points(self) -> Points { Points { total: @total, marks: @marks_in_all } }
 
 fn with_places(lines: [Line]) -> List<Line> {
   claim result.size == lines.size
@@ -131,26 +165,26 @@ fn with_places(lines: [Line]) -> List<Line> {
 
   claim every line in result { is_placed_among(line, result) }
 
-  totals = lines.map(line => line.total)
+  totals = lines.map(line => line.points())
   totals_by_group = Map.of(AgeGroup.all, group => {
-    (group, lines.filter(line => line.age_group == group).map(line => line.total))
+    (group, lines.filter(line => line.age_group == group).map(line => line.points()))
   })
 
   prove every group, found in totals_by_group {
-    found == lines.filter(line => line.age_group == group).map(line => line.total)
+    found == lines.filter(line => line.age_group == group).map(line => line.points())
   }
 
   placed = lines.map(line => Line {
     ..line,
-    place: ranking.place_among(totals, line.total),
+    place: ranking.place_among(totals, line.points()),
     place_in_age_group: ranking.place_among(
       totals_by_group.get(line.age_group) else panic("every group is listed"),
-      line.total,
+      line.points(),
     ),
   })
 
   prove every line in placed {
-    line.place == 1 + lines.count(other => other.total > line.total)
+    line.place == 1 + lines.count(other => is_ahead(other, line))
   }
 
   prove every line in placed { is_placed_among(line, lines) }
@@ -178,7 +212,12 @@ fn club_lines(best_first: [Line]) -> List<ClubLine> {
   prove every _, lines in members { lines == members_of(lines[0].club, best_first) }
   members.values().map(lines => {
     team = lines[..min(team_size, lines.size)]
-    ClubLine { name: lines[0].club, team: team.map(it => it.name), total: team.sum(it => it.total) }
+    ClubLine {
+      name: lines[0].club,
+      team: team.map(it => it.name),
+      total: team.sum(it => it.total),
+      marks_in_all: team.sum(it => it.marks_in_all),
+    }
   })
 }
 
@@ -194,18 +233,18 @@ fn clubs_in_order_of_place(clubs: [ClubLine]) -> List<ClubLine> {
 
   claim are_placed_best_first(result)
 
-  totals = clubs.map(club => club.total)
-  placed = clubs.map(club => ClubLine { ..club, place: ranking.place_among(totals, club.total) })
+  totals = clubs.map(club => club.points())
+  placed = clubs.map(club => ClubLine { ..club, place: ranking.place_among(totals, club.points()) })
   prove every club in placed {
-    club.place == 1 + clubs.count(other => other.total > club.total)
+    club.place == 1 + clubs.count(other => is_club_ahead(other, club))
   }
 
   prove every club in placed {
-    club.place == 1 + placed.count(other => other.total > club.total)
+    club.place == 1 + placed.count(other => is_club_ahead(other, club))
   }
 
   prove every a in placed, b in placed {
-    if a.total > b.total { a.place < b.place }
+    if is_club_ahead(a, b) { a.place < b.place }
   }
 
   placed.sorted_by(club => (club.place, club_name.key(club.name)))

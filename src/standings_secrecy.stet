@@ -12,11 +12,15 @@ pub proof fn standings_agree(a: State, b: State, viewer: Viewer) {
 
   pens = a.pens_in(viewer.contest_id)
   closed_pens_agree(a, b, viewer, pens)
+  marked = pens.filter(((_, pen)) => pen.status is :closed and pen.has_spoken_reasons)
   if closed_among(a, viewer, pens) returns closed {
     prove every (id, entry) in a.contestants(viewer.contest_id) {
-      identical(line_for(a, viewer, closed, id, entry), line_for(b, viewer, closed, id, entry))
+      identical(
+        line_for(a, viewer, closed, marked, id, entry),
+        line_for(b, viewer, closed, marked, id, entry),
+      )
     } by {
-      lines_agree(a, b, viewer, closed, id, entry)
+      lines_agree(a, b, viewer, closed, marked, id, entry)
     }
   }
 }
@@ -41,10 +45,14 @@ proof fn lines_agree(
   b: State,
   viewer: Viewer,
   closed: [ClosedPen],
+  marked: [(Text, Pen)],
   id: Text,
   entry: Entry,
 ) {
   require differ_only_in_secrets(a, b, viewer.user_id)
 
-  claim identical(line_for(a, viewer, closed, id, entry), line_for(b, viewer, closed, id, entry))
+  claim identical(
+    line_for(a, viewer, closed, marked, id, entry),
+    line_for(b, viewer, closed, marked, id, entry),
+  )
 }

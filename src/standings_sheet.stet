@@ -34,15 +34,20 @@ fn for_organizer(db: State, user: User, contest_id: Str) -> Standings {
 
 fn sheet_of(so_far: Standings) -> csv.Writer {
   var sheet = csv.Writer.for_people(',', [:general, :words, :words, :general, :words])
-  headings: List<Text> = ["Place", "Name", "Age group", "Place in age group", "Club", "Total"]
-  sheet.write_row(headings + so_far.closed_pen_numbers.map(number => "Pen {number}"))
-  for line in so_far.contestants { sheet.write_row(cells_of(line)) }
+  var headings: List<Text> = ["Place", "Name", "Age group", "Place in age group", "Club", "Total"]
+  if not so_far.marked_pen_numbers.is_empty() { headings.push("Reasons") }
+  for number in so_far.closed_pen_numbers {
+    headings.push("Pen {number}")
+    if so_far.marked_pen_numbers.has(number) { headings.push("Pen {number} reasons") }
+  }
+
+  sheet.write_row(headings)
+  for line in so_far.contestants { sheet.write_row(cells_of(so_far, line)) }
   sheet
 }
 
-// A missing card is left blank, so that it can be told from one that scored 0.
-fn cells_of(line: Line) -> List<Text> {
-  cells: List<Text> = [
+fn cells_of(so_far: Standings, line: Line) -> List<Text> {
+  var cells: List<Text> = [
     "{line.place}",
     line.name,
     line.age_group.label,
@@ -50,5 +55,16 @@ fn cells_of(line: Line) -> List<Text> {
     line.club,
     "{line.total}",
   ]
-  cells + line.scores.map(score => if score is some(points) { "{points}" } else { "" })
+  if not so_far.marked_pen_numbers.is_empty() { cells.push("{line.marks_in_all}") }
+  for index, number in so_far.closed_pen_numbers {
+    cells.push(cell_for(line.scores[index]))
+    if so_far.marked_pen_numbers.find(number) is some(at) { cells.push(cell_for(line.marks[at])) }
+  }
+
+  cells
+}
+
+// A missing card or mark is left blank, so that it can be told from a 0.
+fn cell_for(score: Int?) -> Text {
+  if score is some(points) { "{points}" } else { "" }
 }

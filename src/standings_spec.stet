@@ -2,13 +2,14 @@
 // none of the code that it judges, but for `club_name.key`, which is only tested.
 import unicode
 import ./club_name
-import ./contest_spec { competes, score_of, scored_pens }
+import ./contest_spec { competes, marked_pens, saved_mark, score_of, scored_pens }
 import ./standings { ClubLine, Line, Standings }
 import ./state { State }
 
 pub spec fn are_right(sent: Standings, db: State, contest_id: Str, user_id: Str) -> Bool {
   sent.pen_count == db.pens_in(contest_id).size
     and sent.closed_pen_numbers == scored_pens(db, contest_id).map(((_, pen)) => pen.number)
+    and sent.marked_pen_numbers == marked_pens(db, contest_id).map(((_, pen)) => pen.number)
     and list_each_contestant_once(sent.contestants, db, contest_id)
     and sent.contestants.all(line => is_true_to_the_cards(line, db, contest_id, user_id))
     and sent.contestants.all(line => is_placed_among(line, sent.contestants))
@@ -27,8 +28,11 @@ pub spec fn list_each_contestant_once(lines: [Line], db: State, contest_id: Str)
 pub spec fn is_true_to_the_cards(line: Line, db: State, contest_id: Str, user_id: Str) -> Bool {
   line.scores
       == scored_pens(db, contest_id).map(((pen_id, _)) => score_of(db, contest_id, pen_id, line.id))
-    and line.total == line.scores.sum(score => score else 0)
-    and 0 <= line.total <= 50 * line.scores.size
+    and line.marks == marked_pens(db, contest_id)
+      .map(((pen_id, _)) => saved_mark(db, contest_id, pen_id, line.id))
+    and line.marks_in_all == line.marks.sum(mark => mark else 0)
+    and line.total == line.scores.sum(score => score else 0) + line.marks_in_all
+    and 0 <= line.total <= 50 * (line.scores.size + line.marks.size)
     and line.is_mine == (line.id == user_id)
     and line.name == (db.names.row(line.id) else "")
     and db.entries.row((contest_id, line.id)) is some(entry)
@@ -36,15 +40,19 @@ pub spec fn is_true_to_the_cards(line: Line, db: State, contest_id: Str, user_id
     and line.club == unicode.trim(entry.club)
 }
 
+pub spec fn is_ahead(a: Line, b: Line) -> Bool {
+  if a.total == b.total { a.marks_in_all > b.marks_in_all } else { a.total > b.total }
+}
+
 // A place is one more than the number of people who are ahead.
 pub spec fn is_placed_among(line: Line, everyone: [Line]) -> Bool {
-  line.place == 1 + everyone.count(other => other.total > line.total)
+  line.place == 1 + everyone.count(other => is_ahead(other, line))
     and line.place_in_age_group
-      == 1 + everyone.count(other => other.age_group == line.age_group and other.total > line.total)
+      == 1 + everyone.count(other => other.age_group == line.age_group and is_ahead(other, line))
 }
 
 pub spec fn are_best_first(lines: [Line]) -> Bool {
-  every i in 0..lines.size, j in 0..i { lines[j].total >= lines[i].total }
+  every i in 0..lines.size, j in 0..i { not is_ahead(lines[i], lines[j]) }
 }
 
 // ## Clubs
@@ -62,6 +70,7 @@ pub spec fn adds_up_its_best_three(club: ClubLine, best_first: [Line]) -> Bool {
   members.size > 0
     and club.team == team.map(line => line.name)
     and club.total == team.sum(line => line.total)
+    and club.marks_in_all == team.sum(line => line.marks_in_all)
 }
 
 pub spec fn list_each_club_once(clubs: [ClubLine], lines: [Line]) -> Bool {
@@ -71,7 +80,11 @@ pub spec fn list_each_club_once(clubs: [ClubLine], lines: [Line]) -> Bool {
   }
 }
 
+pub spec fn is_club_ahead(a: ClubLine, b: ClubLine) -> Bool {
+  if a.total == b.total { a.marks_in_all > b.marks_in_all } else { a.total > b.total }
+}
+
 pub spec fn are_placed_best_first(clubs: [ClubLine]) -> Bool {
-  clubs.all(club => club.place == 1 + clubs.count(other => other.total > club.total))
-    and every i in 0..clubs.size, j in 0..i { clubs[j].total >= clubs[i].total }
+  clubs.all(club => club.place == 1 + clubs.count(other => is_club_ahead(other, club)))
+    and every i in 0..clubs.size, j in 0..i { not is_club_ahead(clubs[i], clubs[j]) }
 }

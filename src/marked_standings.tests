@@ -1,0 +1,117 @@
+// What marks do to the standings and the spreadsheet.
+import test_tabs { BrowserTab, css }
+import server/scenarios { becomes_true }
+import ../share/scoring { Mark }
+import ./cards { give_card }
+import ./closing { close_pen }
+import ./entering { Show }
+import ./hearing { Hearing, new_hearing, spoken_pen }
+import ./main { play }
+import ./pens { opened_pen }
+import ./sealing { seal_pen }
+import ./setup { JudgedShow, judged_show }
+import ./state
+
+fn column(tab: BrowserTab, table_class: Str, position: Int) -> List<Text> {
+  tab.texts(css(".{table_class} tbody tr > :nth-child({position})"))
+}
+
+fn sheet_of(show: Show) -> List<Text> {
+  text = show.organizer.get("/contests/{show.id}/standings.csv").body
+  text.replace("\u{feff}", "").replace("\"", "").lines().map(line => Text(line))
+}
+
+test "marks split equal totals, overall, in an age group and for rosettes"
+    with scenarios, test_tabs {
+  play(() => {
+    hearing = new_hearing()
+    (ann, bo, cy) =
+      (hearing.kid("Ann", 3142), hearing.kid("Bo", 3412), hearing.kid("Cy", 3412, :senior))
+    _ = (hearing.kid("Dee", 1234), hearing.kid("Ed", none, :senior))
+    hearing.start()
+    hearing.mark(ann, 38)
+    hearing.mark(bo, 44)
+    hearing.mark(cy, 44)
+    hearing.close()
+
+    tab = ann.client.open_tab("/contests/{hearing.show.id}/standings")
+    expect tab.is_visible("You're 3rd overall and 2nd among the juniors, with 88 of 100 points.")
+    expect tab.texts(css(".standings thead th")) == ["Place", "Name", "Total", "Reasons", "Pen 1"]
+    expect tab.texts(css(".standings .who > span")) == ["Bo", "Cy", "Ann You", "Dee", "Ed"]
+    expect column(tab, "standings", 1) == ["1st", "1st", "3rd", "4th", "5th"]
+    expect column(tab, "standings", 3) == ["88", "88", "88", "34", "0"]
+    expect column(tab, "standings", 4) == ["44", "44", "38", "0 Not heard", "0 Not heard"]
+    expect column(tab, "standings", 5) == ["44", "44", "50", "34", "No card"]
+    expect tab.texts(css(".rosette")) == ["1st", "3rd"]
+    expect tab.texts(css(".rosettes h3")) == ["Bo, Cy", "Ann"]
+
+    tab.click("Junior")
+    expect column(tab, "standings", 1) == ["1st", "2nd", "3rd"]
+    expect tab.texts(css(".rosettes h3")) == ["Bo", "Ann", "Dee"]
+  })
+}
+
+test "marks choose a club's team, and split clubs with equal totals" with scenarios, test_tabs {
+  play(() => {
+    hearing = new_hearing()
+    entrants: [(Str, state.Club, Int, Mark)] = [
+      ("Ann", "Tyne", 3142, 40),
+      ("Bo", "Tyne", 3124, 33),
+      ("Cy", "Tyne", 3142, 20),
+      ("Dee", "Tyne", 1234, 36),
+      ("Ed", "Wear", 3142, 40),
+      ("Flo", "Wear", 3142, 30),
+      ("Gus", "Wear", 1234, 36),
+    ]
+    kids = entrants.map(((name, club, order, _)) => hearing.kid(name, order, :junior, club))
+    hearing.start()
+    for index, kid in kids { hearing.mark(kid, entrants[index].3) }
+    tab = hearing.jude.open_tab("/contests/{hearing.show.id}/standings")
+    hearing.close()
+
+    expect becomes_true(2s, () => tab.is_visible("The most that anyone could have is 100 points."))
+    expect tab.texts(css(".clubs thead th")) == ["Place", "Club", "Total", "Reasons"]
+    expect tab.texts(css(".clubs .who > *")) == ["Tyne", "Ann, Bo, Dee", "Wear", "Ed, Flo, Gus"]
+    expect column(tab, "clubs", 1) == ["1st", "2nd"]
+    expect column(tab, "clubs", 3) == ["240", "240"]
+    expect column(tab, "clubs", 4) == ["109", "106"]
+  })
+}
+
+test "reasons get their columns once such a pen closes, and a mark of 0 isn't a blank"
+    with scenarios, test_tabs {
+  play(() => {
+    JudgedShow { show, jude, jude_id, .. } = judged_show()
+    first = opened_pen(show)
+    hearing = Hearing { pen_id: spoken_pen(show), show: copy show, jude, jude_id, address: "" }
+    kids = [hearing.kid("Ann", 3124, :junior, "Tyne"), hearing.kid("Bo", 3124, :junior, "Tyne")]
+    for kid in kids { give_card(show, kid.client, first, 3124) }
+    for pen_id in [copy first, copy hearing.pen_id] { seal_pen(show, hearing.jude, pen_id) }
+    close_pen(show, first)
+    hearing.start()
+    hearing.mark(kids[0], 0)
+
+    tab = kids[0].client.open_tab("/contests/{show.id}/standings")
+    expect tab.is_visible("You're 1st overall and 1st among the juniors, with 47 of 50 points.")
+    expect tab.texts(css("thead th"))
+      == ["Place", "Name", "Total", "Pen 1", "Place", "Club", "Total"]
+    expect sheet_of(show) == [
+      "Place,Name,Age group,Place in age group,Club,Total,Pen 1",
+      "1,Ann,Junior,1,Tyne,47,47",
+      "1,Bo,Junior,1,Tyne,47,47",
+    ]
+
+    hearing.close()
+    expect becomes_true(2s, () => tab.screen().contains("with 94 of 150 points."))
+    expect tab.texts(css(".standings thead th"))
+      == ["Place", "Name", "Total", "Reasons", "Pen 1", "Pen 2"]
+    expect tab.texts(css(".clubs thead th")) == ["Place", "Club", "Total", "Reasons"]
+    expect column(tab, "standings", 1) == ["1st", "1st"]
+    expect column(tab, "standings", 4) == ["0", "0 Not heard"]
+    expect sheet_of(show) == [
+      "Place,Name,Age group,Place in age group,Club,Total,Reasons,Pen 1,Pen 2,Pen 2 reasons",
+      "1,Ann,Junior,1,Tyne,94,0,47,47,0",
+      "1,Bo,Junior,1,Tyne,94,0,47,47,",
+    ]
+  })
+}
