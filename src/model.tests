@@ -6,11 +6,12 @@ import test_tabs
 import server/scenarios { Reply, TestClient, kill, start }
 import ../share/age_group { AgeGroup }
 import ../share/placing { Animal, Placing }
-import ../share/scoring { Cuts, Official }
+import ../share/scoring { Cuts, Mark, Official }
 import ./contestants { id_of }
 import ./entering { EntryDetails, Show }
 import ./main { play }
-import ./pens { added_pen, as_seen }
+import ./marking { Marking }
+import ./pens { added_pen, as_seen, sheep }
 import ./people { invited }
 import ./results { sealed_by }
 import ./sealing { Verdict }
@@ -23,6 +24,7 @@ import ./cards
 type Kid = ann | bo | cy | dee | ed
 type PenIndex = Int where 0 <= it <= 2
 type SmallCut = Int where 1 <= it <= 5
+type SmallMark = Int where 0 <= it <= 4
 type OrderIndex = Int where 0 <= it <= 23
 
 table Club | typed: Str | identity: Str {
@@ -46,6 +48,10 @@ type Step =
   | seal(PenIndex, Key)
   | hand_in(PenIndex, Kid, OrderIndex)
   | all_hand_in(PenIndex, OrderIndex)
+  | set_spoken(PenIndex, Bool)
+  | start_reasons(PenIndex)
+  | mark(PenIndex, Kid, Mark)
+  | mark_to_a_tie(PenIndex, SmallMark)
   | close(PenIndex)
   | set_withdrawn(Kid, Bool)
   | correct(Kid, AgeGroup, Club)
@@ -59,10 +65,13 @@ data ModelKid { kid: Kid, age_group: AgeGroup, club: Club, is_withdrawn: Bool = 
 
 data ModelPen {
   is_open: Bool = false,
+  is_hearing: Bool = false,
   is_closed: Bool = false,
+  is_spoken: Bool = false,
   key: Key? = none,
   sealer: Judge? = none,
   cards: Map<Kid, OrderIndex> = Map(),
+  marks: Map<Kid, (Mark, Judge)> = Map(),
 }
 
 data Model { kids: List<ModelKid>, pens: List<ModelPen>, judge: Judge = :jude }
@@ -94,21 +103,32 @@ fn Model.scores(self, kid: Kid) -> List<Int?> {
   })
 }
 
-fn Model.total(self, kid: Kid) -> Int { @scores(kid).sum(score => score else 0) }
+// One for each closed pen.
+fn Model.marks(self, kid: Kid) -> List<Int?> {
+  @pens.filter(pen => pen.is_closed).map(pen => pen.marks.get(kid).map(mark => Int(mark.0)))
+}
+
+fn Model.reasons(self, kid: Kid) -> Int { @marks(kid).sum(mark => mark else 0) }
+fn Model.total(self, kid: Kid) -> Int { @scores(kid).sum(score => score else 0) + @reasons(kid) }
+fn Model.rank(self, kid: Kid) -> (Int, Int) { (-@total(kid), -@reasons(kid)) }
 
 fn Model.best_first(self) -> List<ModelKid> {
-  @kids.filter(it => not it.is_withdrawn).sorted_by(it => -@total(it.kid))
+  @kids.filter(it => not it.is_withdrawn).sorted_by(it => @rank(it.kid))
 }
 
 // Those who tie take the place of the first of them.
 fn Model.place(self, kid: Kid, best_first: [ModelKid]) -> Int {
-  1 + (best_first.find_where(it => @total(it.kid) == @total(kid)) else panic("they're listed"))
+  1 + (best_first.find_where(it => @rank(it.kid) == @rank(kid)) else panic("they're listed"))
 }
 
 fn Model.sheet(self) -> List<Text> {
   var heading: Text = "Place,Name,Age group,Place in age group,Club,Total"
+  closed = @pens.filter(pen => pen.is_closed)
+  has_reasons = closed.any(pen => pen.is_spoken)
+  if has_reasons { heading.add(",Reasons") }
   for index, pen in @pens {
     if pen.is_closed { heading.add(",Pen {index + 1}") }
+    if pen.is_closed and pen.is_spoken { heading.add(",Pen {index + 1} reasons") }
   }
 
   var rows: List<Text> = [heading]
@@ -118,8 +138,12 @@ fn Model.sheet(self) -> List<Text> {
     in_group = @place(kid, everyone.filter(it => it.age_group == age_group))
     var row: Text =
       "{place},{kid.name},{age_group.label},{in_group},{club.typed.trim()},{@total(kid)}"
-    for score in @scores(kid) {
+    if has_reasons { row.add(",{@reasons(kid)}") }
+    for index, score in @scores(kid) {
       row.add(if score is some(points) { ",{points}" } else { "," })
+      if closed[index].is_spoken {
+        row.add(if @marks(kid)[index] is some(mark) { ",{mark}" } else { "," })
+      }
     }
 
     rows.push(row)
@@ -128,16 +152,33 @@ fn Model.sheet(self) -> List<Text> {
   rows
 }
 
-// Each club's name in lower case and its score, best first.
-fn Model.clubs(self) -> List<(Text, Int)> {
-  var clubs = List<(Text, Int)>()
+// Each club's name in lower case, its score and its marks, best first.
+fn Model.clubs(self) -> List<(Text, Int, Int)> {
+  var clubs = List<(Text, Int, Int)>()
   for name in ["tyne", "wear"] {
-    var totals = @best_first().filter(it => it.club.identity == name).map(it => @total(it.kid))
-    totals.truncate(3)
-    if not totals.is_empty() { clubs.push((name, totals.sum())) }
+    var team = @best_first().filter(it => it.club.identity == name).map(it => it.kid)
+    team.truncate(3)
+    if not team.is_empty() {
+      clubs.push((name, team.sum(kid => @total(kid)), team.sum(kid => @reasons(kid))))
+    }
   }
 
-  clubs.sorted_by(club => -club.1)
+  clubs.sorted_by(club => (-club.1, -club.2))
+}
+
+fn Model.marking(self, pen: ModelPen, kid: Kid) -> Marking {
+  (mark, judge) = pen.marks.get(kid) else return :not_heard
+  if judge == @judge { :given(mark) } else { :by_another_judge }
+}
+
+// The judge's list while the pen is hearing reasons. The kids are declared in alphabetical order.
+fn Model.speakers(self, pen: ModelPen) -> List<(Int, Text, Marking)> {
+  var listed = List<(Int, Text, Marking)>()
+  for index, kid in Kid.all.filter(kid => pen.cards.has(kid)) {
+    if not @kids[Int(kid)].is_withdrawn { listed.push((index + 1, kid.name, @marking(pen, kid))) }
+  }
+
+  listed
 }
 
 fn Model.sealed_by(self, pen: ModelPen) -> List<Text> {
@@ -201,7 +242,9 @@ fn Game.take_step(edit self, step: Step) {
     :open(index) => {
       reply = organizer.post_call(Server.pens.open(id, as_seen(@show, @pen_ids[index])))
       edit pen = @model.pens[index]
-      if is_taken(reply, not pen.is_open and not pen.is_closed) { pen.is_open = true }
+      if is_taken(reply, not (pen.is_open or pen.is_hearing or pen.is_closed)) {
+        pen.is_open = true
+      }
     }
     :appoint(judge) => {
       appoint(@show, @judges[Int(judge)].1)
@@ -212,7 +255,7 @@ fn Game.take_step(edit self, step: Step) {
       edit pen = @model.pens[index]
       seen = Seen.of(if pen.sealer == judge { pen.key.map(it => it.verdict()) } else { none })
       reply = client.post_call(Server.sealing.seal(id, @pen_ids[index], seen, key.verdict()))
-      if is_taken(reply, not pen.is_closed) {
+      if is_taken(reply, not pen.is_hearing and not pen.is_closed) {
         pen.key = key
         pen.sealer = judge
       }
@@ -227,11 +270,48 @@ fn Game.take_step(edit self, step: Step) {
     :all_hand_in(index, order) => for kid in Kid.all {
       @take_step(:hand_in(index, kid, order * Int(kid) % 24))
     }
+    :set_spoken(index, is_spoken) => {
+      edit pen = @model.pens[index]
+      was = pens.Details { ..sheep(), has_spoken_reasons: pen.is_spoken }
+      change = Edit.of(was, pens.Details { ..was, has_spoken_reasons: is_spoken })
+      reply = organizer.post_call(Server.pens.update(id, @pen_ids[index], change))
+      if is_taken(reply, not pen.is_closed and (is_spoken or not pen.is_hearing)) {
+        pen.is_spoken = is_spoken
+      }
+    }
+    :start_reasons(index) => {
+      reply = organizer.post_call(Server.pens.start_reasons(id, as_seen(@show, @pen_ids[index])))
+      edit pen = @model.pens[index]
+      if is_taken(reply, pen.is_open and pen.is_spoken and pen.key is not none) {
+        pen.is_open = false
+        pen.is_hearing = true
+      }
+    }
+    :mark(index, kid, mark) => {
+      (judge, is_withdrawn) = (@model.judge, @model.kids[Int(kid)].is_withdrawn)
+      seen = Seen.of(@model.marking(@model.pens[index], kid))
+      reply = @judge()
+        .post_call(Server.marking.give(id, @pen_ids[index], id_of(organizer, kid.name), seen, mark))
+      edit pen = @model.pens[index]
+      if is_taken(reply, pen.is_hearing and pen.cards.has(kid) and not is_withdrawn) {
+        pen.marks[kid] = (mark, judge)
+      }
+    }
+
+    // Everyone gets the same for this pen, so those whose cards differ are split by their marks.
+    :mark_to_a_tie(index, least) => for kid, order in copy @model.pens[index].cards {
+      key = @model.pens[index].key else return
+      @take_step(:mark(index, kid, Mark.of(least + 50 - key.score(order)) else continue))
+    }
     :close(index) => {
       reply = organizer.post_call(Server.pens.close(id, as_seen(@show, @pen_ids[index])))
       edit pen = @model.pens[index]
-      if is_taken(reply, pen.is_open and pen.key is not none) {
+      if is_taken(
+        reply,
+        if pen.is_spoken { pen.is_hearing } else { pen.is_open and pen.key is not none },
+      ) {
         pen.is_open = false
+        pen.is_hearing = false
         pen.is_closed = true
       }
     }
@@ -257,12 +337,25 @@ fn Game.compare(self) {
   expect sheet.replace("\u{feff}", "").replace("\"", "").lines().map(line => Text(line))
     == @model.sheet()
   clubs = @judge().send(Server.standings.of_contest(@show.id)).clubs
-  expect clubs.map(club => (club.name.lower_ascii(), club.total)) == @model.clubs()
+  expect clubs.map(club => (club.name.lower_ascii(), club.total, club.marks_in_all))
+    == @model.clubs()
 
   for ModelKid { kid, .. } in @model.best_first() {
     sent = @kids[Int(kid)].send(Server.pens.list(@show.id))
     expect sent.map(it => it.my_card) == @model.pens.map(pen => pen.cards.get(kid).map(placing_of))
-    expect sent.filter_map(it => it.my_score) == @model.scores(kid).map(score => score else 0)
+    expect sent.map(it => it.am_heard) == @model.pens.map(pen => pen.marks.has(kid))
+    (scores, marks) = (@model.scores(kid), @model.marks(kid))
+    expect sent.filter_map(it => it.my_score)
+      == List.filled_by(scores.size, i => (scores[i] else 0) + (marks[i] else 0))
+  }
+
+  for index, pen in @model.pens {
+    if not pen.is_hearing { continue }
+    listed = @judge().send(Server.marking.speakers(@show.id, @pen_ids[index]))
+    expect listed.map(it => (it.number, it.name, it.marking)) == @model.speakers(pen)
+    unheard = @show.organizer.send(Server.marking.still_to_be_heard(@show.id, @pen_ids[index]))
+    expect unheard.map(it => it.number)
+      == @model.speakers(pen).filter(it => it.2 is :not_heard).map(it => it.0)
   }
 }
 
@@ -289,5 +382,35 @@ test "a whole contest agrees with a plain model" (key: Key, order: OrderIndex, s
     }
 
     game.compare_sealers()
+  })
+}
+
+test "a contest that is hearing reasons agrees with the model" (
+  key: Key,
+  order: OrderIndex,
+  least: SmallMark,
+  steps: Steps,
+) with scenarios {
+  set_time_limit(5m)
+  play(() => {
+    var game = new_game()
+
+    // One pen is marked to a tie before the drawn steps, and another is ready for its reasons.
+    for index in [PenIndex(0), 2] {
+      opening: [Step] = [
+        :set_spoken(index, true),
+        :seal(index, key),
+        :open(index),
+        :all_hand_in(index, order),
+      ]
+      for step in opening { game.take_step(step) }
+    }
+
+    marking: [Step] = [:start_reasons(0), :mark_to_a_tie(0, least)]
+    ending: [Step] = [:close(0), :start_reasons(2), :mark(2, :bo, least), :close(1), :close(2)]
+    for step in marking + steps + ending {
+      game.take_step(step)
+      game.compare()
+    }
   })
 }
