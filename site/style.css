@@ -65,7 +65,7 @@ progress { width: 100% }
 
 /* The judge's marks. A message about one goes under its field and its button. */
 .mark-form { display: grid; grid-template-columns: 3.25rem 5rem; gap: .35rem; white-space: normal }
-.mark-form :is(input, button) { height: 2.75rem; min-width: 0; padding-inline: .25rem; text-align: center }
+.mark-form :is(input, button) { width: 100%; height: 2.75rem; min-width: 0; padding-inline: .25rem; text-align: center }
 .mark-form > :not(input, button) { grid-column: 1 / -1; order: 1 }
 
 /* An animal's number, on an ear tag. */
@@ -123,6 +123,7 @@ progress { width: 100% }
 .agreement li { display: contents }
 .bar { height: .65rem; border-radius: 1rem; background: var(--accent); overflow: hidden }
 .bar > span { display: block; height: 100%; background: var(--chart-1) }
+.results .with-reasons :is(th, td) { min-width: 0; padding-inline: .35rem }
 .who.with-card { min-width: 0; justify-items: start; gap: .2rem }
 .mine { margin-inline-start: .25rem }
 .scores tr:has(.mine) { --row-background: var(--selected) }
@@ -173,7 +174,8 @@ progress { width: 100% }
 
   /* Each pen's scores are on its own screen, and here they'd be cut off. */
   .standings:not(.with-reasons) tr > :nth-child(4), .standings tr > :nth-child(n + 5) { display: none }
-  .with-reasons .who { min-width: 0 }
+  :is(.speakers, .with-reasons) .who { min-width: 0 }
+  .with-reasons th, .with-reasons td > small { font-size: .8rem }
   :is(.scores, .clubs) :is(th, td) { min-width: 0; padding-inline: .35rem }
   .scores .tags { font-size: .85rem }
   .score-line .tags { font-size: 1.45rem }

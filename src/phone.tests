@@ -9,11 +9,13 @@ import ./closing { close_pen }
 import ./contestants { id_of }
 import ./contests { details }
 import ./entering { junior, new_show }
+import ./hearing { Hearing, new_hearing }
 import ./main { play }
+import ./marking { give_mark }
 import ./pens { opened_pen, sheep }
 import ./people { invited }
 import ./sealing { Verdict, sample_verdict, seal_pen }
-import ./setup { appointed_judge }
+import ./setup { appoint, appointed_judge }
 
 const width = 360
 
@@ -125,5 +127,37 @@ test "a long name fits in the warning about a disabled judge, and in who sealed 
     _ = appointed_judge(show, "jo")
     tab.visit("/contests/{show.id}/pens/{closed_id}")
     expect tab.screen().contains("Sealed by {word}, who isn't") and fits(tab)
+  })
+}
+
+test "marking, its results and the Reasons columns fit, however long the names are"
+    with scenarios, test_tabs {
+  set_time_limit(3m)
+  play(() => {
+    hearing = new_hearing()
+    Hearing { show, pen_id, address, .. } = hearing
+    (kid, _) = (hearing.kid(word, 3142, :intermediate, word), hearing.kid("K{word}", 1234))
+    (kit, kit_id) = invited("kit", called: word)
+    hearing.start()
+    appoint(show, kit_id)
+    give_mark(show, kit, pen_id, kid.id, 50)
+    for (person, expected) in [
+      (kit, "Marked 50"),
+      (copy show.organizer, "1. K{word}"),
+      (copy kid.client, "Speaking number 2"),
+    ] {
+      tab = person.open_tab(address)
+      tab.resize(width, 740)
+      expect tab.is_visible(expected) and fits(tab)
+    }
+
+    hearing.close()
+    tab = kid.client.open_tab(address)
+    tab.resize(width, 740)
+    expect tab.screen().contains("Marked by {word}") and fits(tab)
+    tab.visit("/contests/{show.id}/standings")
+    expect tab.is_visible(css(".standings th", text: "Reasons"))
+    expect tab.is_visible(css(".clubs th", text: "Reasons"))
+    expect not tab.is_visible(css("th", text: "Pen 1")) and fits(tab)
   })
 }

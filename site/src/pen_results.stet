@@ -110,8 +110,8 @@ fn columns_for(has_spoken_reasons: Bool) -> List<data_table.Column> {
   if has_spoken_reasons {
     [
       name,
-      data_table.column("score", "Placing"),
-      data_table.column("mark", "Reasons"),
+      data_table.column("score", "Placing", sortable: false),
+      data_table.column("mark", "Reasons", sortable: false),
       data_table.column("total", "Total"),
     ]
   } else {
@@ -139,6 +139,7 @@ view CardsTable(official: Official, cards: List<ScoredCard>, has_spoken_reasons:
     cards={false}
     empty="Nobody has entered."
     class="scores"
+    class.with-reasons={has_spoken_reasons}
   >
     view cell(row, field) {
       card = @by_id.get(row.id) else return
