@@ -115,15 +115,18 @@ pub spec fn marked_pens(db: State, contest_id: Str) -> [(Text, Pen)] {
 
 // ## Secrets
 
-// The two differ at most in what's on orders and cards that are other people's, in pens that
-// haven't closed. That one has been sealed or handed in is no secret.
+// The two differ at most in what's on orders, cards and marks that are other people's, in pens that
+// haven't closed. That one has been sealed, handed in or given is no secret.
 pub spec fn differ_only_in_secrets(a: State, b: State, user_id: Str) -> Bool {
-  identical(b, State { ..a, seals: b.seals, cards: b.cards })
+  identical(b, State { ..a, seals: b.seals, cards: b.cards, marks: b.marks })
     and (every key: (Text, Text) {
       may_differ(a.seals.row(key), b.seals.row(key), user_id, status_of(a, key.0, key.1))
     })
     and (every key: (Text, Text, Text) {
       may_differ(a.cards.row(key), b.cards.row(key), user_id, status_of(a, key.0, key.1))
+    })
+    and (every key: (Text, Text, Text) {
+      may_differ(a.marks.row(key), b.marks.row(key), user_id, status_of(a, key.0, key.1))
     })
 }
 

@@ -1,15 +1,19 @@
-// Proves that no query gives away an order or a card before its pen closes, even by a count, an
-// order or a refusal. Nothing calls this code. secrecy.tests tests the same on the whole server.
+// Proves that no query gives away an order, a card or a mark before its pen closes, even by a
+// count, an order or a refusal. Nothing calls this code. secrecy.tests tests the same on the whole
+// server.
 import calls { Seen }
 import server/backend { Tx, User }
 import server/members { Members }
 import ../share/placing { Placing }
+import ../share/scoring { Mark }
 import ./access
 import ./cards
 import ./contest_spec { differ_only_in_secrets }
 import ./contestants
 import ./contests
 import ./entering
+import ./marking
+import ./marking { Marking }
 import ./pens
 import ./pens { Overview }
 import ./results
@@ -59,6 +63,26 @@ pub fn a_card_is_a_secret(
   proof_only(differ_only_in_secrets(a, b, outsider_id))
 }
 
+pub fn a_mark_is_a_secret(
+  edit a: State,
+  edit b: State,
+  edit tx: Tx,
+  judge: User,
+  contest_id: Text,
+  pen_id: Text,
+  contestant_id: Text,
+  replaces: Seen<Marking>,
+  marks: (Mark, Mark),
+  outsider_id: Text,
+) -> ProofOnly<Bool> {
+  proved require differ_only_in_secrets(a, b, outsider_id) and outsider_id != judge.id
+  claim if succeeds { result }
+
+  marking.give(judge, edit a, edit tx, contest_id, pen_id, contestant_id, replaces, marks.0)
+  marking.give(judge, edit b, edit tx, contest_id, pen_id, contestant_id, replaces, marks.1)
+  proof_only(differ_only_in_secrets(a, b, outsider_id))
+}
+
 // ## A secret makes no difference to a reply
 
 // Every query about a contest. Add a case for each new one.
@@ -72,6 +96,8 @@ pub type Query =
   | pens
   | pen
   | stragglers
+  | speakers
+  | unheard
   | verdict
   | results
   | standings
@@ -104,6 +130,8 @@ pub fn secrets_change_no_reply(
       proof stragglers_agree(a, b, user, id, pen_id)
       agree(a, b, db => cards.still_to_come(user, db, id, pen_id))
     }
+    :speakers => agree(a, b, db => marking.speakers(user, db, id, pen_id))
+    :unheard => agree(a, b, db => marking.still_to_be_heard(user, db, id, pen_id))
     :verdict => agree(a, b, db => sealing.verdict(user, db, id, pen_id))
     :results => {
       proof results_agree(a, b, user, id, pen_id)

@@ -3,12 +3,14 @@
 import calls { Seen }
 import server/scenarios { Reply, TestClient, anonymous }
 import server/two_worlds
-import ../share/scoring { Cuts, Official, placed }
+import ../share/scoring { Cuts, Mark, Official, placed }
 import ./cards { give_card, saved_card }
 import ./closing { close_pen }
 import ./contestants { id_of }
 import ./entering { Show, junior, new_show }
+import ./hearing { spoken_pen, start_reasons }
 import ./main { play }
+import ./marking
 import ./pens { added_pen, as_seen, opened_pen }
 import ./sealing { Verdict, sample_verdict, seal_pen }
 import ./setup { appointed_judge }
@@ -22,7 +24,7 @@ const closing_a_pen: [Str] = ["POST /_calls/pens/close"]
 data Ring { show: Show, pen_id: Text, judge: TestClient, ann: TestClient, bo: TestClient }
 
 // An earlier pen has closed, so that there are standings for a secret to leak into.
-fn open_ring() -> Ring {
+fn open_ring(has_spoken_reasons: Bool = false) -> Ring {
   show = new_show()
   (judge, ann, (bo, _)) = (appointed_judge(show), show.contestant("ann"), invited("bo"))
   _ = bo.send(Server.entering.enter(show.code, junior()))
@@ -30,7 +32,13 @@ fn open_ring() -> Ring {
   seal_pen(show, judge, earlier_id)
   give_card(show, ann, earlier_id, 1234)
   close_pen(show, earlier_id)
-  Ring { pen_id: opened_pen(show), show, judge, ann, bo }
+  Ring {
+    pen_id: if has_spoken_reasons { spoken_pen(show) } else { opened_pen(show) },
+    show,
+    judge,
+    ann,
+    bo,
+  }
 }
 
 fn Ring.appoint(self, name: Str) {
@@ -52,6 +60,16 @@ fn Ring.post_seal(self, person: TestClient, verdict: Verdict, replaces: Verdict?
 
 fn Ring.post_card(self, person: TestClient, order: Int) -> Reply {
   person.post_call(Server.cards.hand_in(@show.id, @pen_id, placed(order)))
+}
+
+fn Ring.post_mark(
+  self,
+  person: TestClient,
+  mark: Mark,
+  replaces: marking.Marking = :not_heard,
+) -> Reply {
+  ann_id = id_of(@show.organizer, "ann")
+  person.post_call(Server.marking.give(@show.id, @pen_id, ann_id, Seen.of(replaces), mark))
 }
 
 // The order, the cuts and the reasons all differ between the worlds. The judge reads theirs back,
@@ -83,8 +101,8 @@ fn Ring.hand_in_secretly(self, edit worlds: two_worlds.Worlds, outsiders: [TestC
   expect saved_card(@show, @ann, @pen_id) is not none
 }
 
-// These calls have arguments that the test might not make up. The last two guess right in just one
-// of the two worlds.
+// These calls have arguments that the test might not make up. The last three guess right in just
+// one of the two worlds.
 fn Ring.pry(self, outsider: TestClient) {
   _ = outsider.post_call(Server.entering.look_up(@show.code))
   _ = outsider.post_call(Server.contestants.addresses(@show.id))
@@ -94,11 +112,14 @@ fn Ring.pry(self, outsider: TestClient) {
   _ = outsider.get("/contests/{@show.id}/standings.csv")
   _ = outsider.post_call(Server.pens.one(@show.id, @pen_id))
   _ = outsider.post_call(Server.cards.still_to_come(@show.id, @pen_id))
+  _ = outsider.post_call(Server.marking.speakers(@show.id, @pen_id))
+  _ = outsider.post_call(Server.marking.still_to_be_heard(@show.id, @pen_id))
   _ = outsider.post_call(Server.results.of_pen(@show.id, @pen_id))
   _ = outsider.post_call(Server.sealing.verdict(@show.id, @pen_id))
   _ = outsider.post_call(Server.people.withdraw(id_of(@show.organizer, "ann")))
   _ = @post_card(outsider, 3142)
   _ = @post_seal(outsider, sample_verdict(), replaces: sample_verdict())
+  _ = @post_mark(outsider, 50, replaces: :given(41))
 }
 
 test "nobody but the judge can tell what was sealed while the pen is open" with scenarios {
@@ -178,6 +199,13 @@ test "nobody but its contestant can tell what's on a card while the pen is open"
     outsiders = [copy ring.bo, copy ring.judge, copy ring.show.organizer]
     ring.hand_in_secretly(edit worlds, outsiders)
     for outsider in outsiders { ring.pry(outsider) }
+
+    // Nor does the judge find out by marking her in another pen.
+    other = Ring { ..ring, pen_id: spoken_pen(ring.show) }
+    seal_pen(other.show, other.judge, other.pen_id)
+    give_card(other.show, other.ann, other.pen_id, 1234)
+    start_reasons(other.show, other.pen_id)
+    expect other.post_mark(other.judge, 30).status() == 200
   })
 }
 
@@ -211,6 +239,60 @@ test "a withdrawn contestant's card stays out of sight, even once the pen has cl
     for outsider in outsiders { ring.pry(outsider) }
     close_pen(ring.show, ring.pen_id)
     for outsider in outsiders { ring.pry(outsider) }
+  })
+}
+
+test "an order is still secret while its pen hears reasons, from a new judge too" with scenarios {
+  set_time_limit(5m)
+  two_worlds.run(play, except: closing_a_pen, worlds => {
+    (ring, (jo, _)) = (open_ring(has_spoken_reasons: true), invited("jo"))
+    give_card(ring.show, ring.ann, ring.pen_id, 3142)
+    outsiders = [copy ring.ann, copy ring.show.organizer, jo]
+    ring.seal_secretly(edit worlds, ring.judge, outsiders)
+    start_reasons(ring.show, ring.pen_id)
+    _ = ring.post_mark(ring.judge, 30)
+    ring.appoint("jo")
+    for outsider in outsiders { ring.pry(outsider) }
+  })
+}
+
+test "a card is still secret while its pen hears reasons, even from the judge" with scenarios {
+  set_time_limit(5m)
+  two_worlds.run(play, except: closing_a_pen, worlds => {
+    ring = open_ring(has_spoken_reasons: true)
+    seal_pen(ring.show, ring.judge, ring.pen_id)
+    give_card(ring.show, ring.bo, ring.pen_id, 1234)
+    outsiders = [copy ring.bo, copy ring.judge, copy ring.show.organizer]
+    ring.hand_in_secretly(edit worlds, outsiders)
+    start_reasons(ring.show, ring.pen_id)
+    _ = ring.post_mark(ring.judge, 30)
+    for outsider in outsiders { ring.pry(outsider) }
+  })
+}
+
+test "nobody else can tell a mark until its pen closes, not its contestant or a new judge"
+    with scenarios {
+  set_time_limit(5m)
+  two_worlds.run(play, except: closing_a_pen, worlds => {
+    (ring, (jo, _)) = (open_ring(has_spoken_reasons: true), invited("jo"))
+    seal_pen(ring.show, ring.judge, ring.pen_id)
+    give_card(ring.show, ring.ann, ring.pen_id, 1234)
+    start_reasons(ring.show, ring.pen_id)
+    expect ring.post_mark(ring.judge, 30).status() == 200
+    outsiders = [copy ring.ann, copy ring.show.organizer, jo]
+    _ = worlds.secretly_either(
+      owner: ring.judge,
+      outsiders: outsiders,
+      () => ring.post_mark(ring.judge, 41, replaces: :given(30)),
+      () => ring.post_mark(ring.judge, 12, replaces: :given(30)),
+    )
+    expect ring.judge.send(Server.marking.speakers(ring.show.id, ring.pen_id))[0].marking
+      is :given(41 | 12)
+    for outsider in outsiders { ring.pry(outsider) }
+    ring.appoint("jo")
+    ring.pry(jo)
+    ring.appoint("Admin")
+    ring.pry(ring.show.organizer)
   })
 }
 
