@@ -123,6 +123,7 @@ progress { width: 100% }
 .agreement li { display: contents }
 .bar { height: .65rem; border-radius: 1rem; background: var(--accent); overflow: hidden }
 .bar > span { display: block; height: 100%; background: var(--chart-1) }
+.results:has(.with-reasons) { --column-width: 26rem }
 .results .with-reasons :is(th, td) { min-width: 0; padding-inline: .35rem }
 .who.with-card { min-width: 0; justify-items: start; gap: .2rem }
 .mine { margin-inline-start: .25rem }

@@ -155,6 +155,14 @@ test "marking, its results and the Reasons columns fit, however long the names a
     tab = kid.client.open_tab(address)
     tab.resize(width, 740)
     expect tab.screen().contains("Marked by {word}") and fits(tab)
+
+    // On a tablet the results may be in two columns, each as narrow as a phone.
+    for wider in [760, 960] {
+      tab.resize(wider, 740)
+      expect not tab.overflows_horizontally(css(".scores"))
+    }
+
+    tab.resize(width, 740)
     tab.visit("/contests/{show.id}/standings")
     expect tab.is_visible(css(".standings th", text: "Reasons"))
     expect tab.is_visible(css(".clubs th", text: "Reasons"))
