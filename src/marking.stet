@@ -8,7 +8,9 @@ import ../share/scoring { Mark }
 import ./access
 import ./access { Viewer }
 import ./account
-import ./contest_spec { competes, judges, may_see, organizes, saved_mark, status_of }
+import ./contest_spec {
+  competes, differ_only_in_secrets, judges, may_see, organizes, saved_mark, status_of,
+}
 import ./state { State }
 
 // What the judge may know of someone's mark.
@@ -48,24 +50,31 @@ fn marking_of(db: State, viewer: Viewer, pen_id: Str, contestant_id: Str) -> Mar
   }
 }
 
-// By speaking number, without those who are withdrawn. It's empty until reasons start.
+// Returns none for someone who is withdrawn.
+fn speaker(db: State, viewer: Viewer, pen_id: Str, id: Str, number: Int) -> Speaker? {
+  entry = try db.entries.get((viewer.contest_id, id))
+  if entry.is_withdrawn { return none }
+  Speaker {
+    id,
+    number,
+    name: account.name_of(db, id),
+    age_group: entry.age_group,
+    club: unicode.trim(entry.club),
+    marking: marking_of(db, viewer, pen_id, id),
+  }
+}
+
+// By speaking number. It's empty until reasons start.
 fn speakers_in(db: State, viewer: Viewer, pen_id: Str) -> List<Speaker> {
   order = db.speaking_orders.get((viewer.contest_id, pen_id)) else return []
-  var speakers = List<Speaker>()
-  for index, id in order {
-    entry = db.entries.get((viewer.contest_id, id)) else continue
-    if entry.is_withdrawn { continue }
-    speakers.push(Speaker {
-      id,
-      number: index + 1,
-      name: account.name_of(db, id),
-      age_group: entry.age_group,
-      club: unicode.trim(entry.club),
-      marking: marking_of(db, viewer, pen_id, id),
-    })
-  }
+  List.filled_by(order.size, i => speaker(db, viewer, pen_id, order[i], i + 1)).filter_map(it => it)
+}
 
-  speakers
+// A step for secrecy.stet.
+pub proof fn speakers_agree(a: State, b: State, viewer: Viewer, pen_id: Text) {
+  require differ_only_in_secrets(a, b, viewer.user_id)
+
+  claim identical(speakers_in(a, viewer, pen_id), speakers_in(b, viewer, pen_id))
 }
 
 export query speakers(user: User, db: State, contest_id: Text, pen_id: Text) -> List<Speaker> {
@@ -73,6 +82,19 @@ export query speakers(user: User, db: State, contest_id: Text, pen_id: Text) -> 
     == (may_see(db, contest_id, user)
       and judges(db, contest_id, user.id)
       and db.pens.row((contest_id, pen_id)) is not none)
+
+  // Each contestant who has a number is listed under it, with their own mark, and nobody else is.
+  claim if succeeds and db.speaking_orders.row((contest_id, pen_id)) is some(order) {
+    (every it in result {
+      order.get(it.number - 1) == it.id
+        and competes(db, contest_id, it.id)
+        and it.name == (db.names.row(it.id) else "")
+        and it.marking == marking_for(db, contest_id, pen_id, it.id, user.id)
+    })
+      and every id in order {
+        if competes(db, contest_id, id) { result.any(it => it.id == id) }
+      }
+  }
 
   viewer = access.viewer(db, user, contest_id)
   viewer.check_is_judge()

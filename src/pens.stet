@@ -282,7 +282,22 @@ export mutation start_reasons(
 
 // Those who are withdrawn get a number too, in case they're reinstated.
 fn speaking_order(db: State, contest_id: Str, pen_id: Str) -> List<Text> {
-  ids = db.cards.all().under((contest_id, pen_id)).keys().map(key => key.2)
+  claim every id: Text {
+    result.count(it => it == id)
+      == if db.cards.row((contest_id, pen_id, id)) is none { 0 } else { 1 }
+  }
+
+  keys = db.cards.all().under((contest_id, pen_id)).keys()
+  ids = keys.map(key => key.2)
+  prove every i in 0..ids.size, j in 0..i { ids[j] < ids[i] }
+  prove every id: Text {
+    ids.has(id) == (db.cards.row((contest_id, pen_id, id)) is not none)
+  }
+
+  prove every id: Text {
+    ids.count(it => it == id) == if ids.has(id) { 1 } else { 0 }
+  }
+
   ids.sorted_by(id => text_order.sort_key(unicode.trim(account.name_of(db, id))))
 }
 
@@ -326,6 +341,10 @@ export mutation remove(
   contest_id: Text,
   seen: Seen<Heading>,
 ) {
+  claim if succeeds {
+    every id: Text { db.marks.row((contest_id, seen.value.id, id)) is none }
+  }
+
   pen_id = seen.value.id
   pen = access.pen_to_run(db, tx, contest_id, pen_id)
   seen.check_unchanged(heading_of(pen_id, pen))

@@ -130,8 +130,20 @@ pub fn secrets_change_no_reply(
       proof stragglers_agree(a, b, user, id, pen_id)
       agree(a, b, db => cards.still_to_come(user, db, id, pen_id))
     }
-    :speakers => agree(a, b, db => marking.speakers(user, db, id, pen_id))
-    :unheard => agree(a, b, db => marking.still_to_be_heard(user, db, id, pen_id))
+    :speakers => {
+      proof if access.viewer(a, user, id) returns viewer {
+        marking.speakers_agree(a, b, viewer, pen_id)
+      }
+
+      agree(a, b, db => marking.speakers(user, db, id, pen_id))
+    }
+    :unheard => {
+      proof if access.viewer(a, user, id) returns viewer {
+        marking.speakers_agree(a, b, viewer, pen_id)
+      }
+
+      agree(a, b, db => marking.still_to_be_heard(user, db, id, pen_id))
+    }
     :verdict => agree(a, b, db => sealing.verdict(user, db, id, pen_id))
     :results => {
       proof results_agree(a, b, user, id, pen_id)

@@ -10,7 +10,7 @@ import ./access
 import ./access { Viewer }
 import ./account
 import ./club_name
-import ./contest_spec { is_scored, may_see, saved_mark, saved_seal, score_of }
+import ./contest_spec { is_scored, marked_pens, may_see, saved_mark, saved_seal, score_of }
 import ./ranking
 import ./ranking { Points }
 import ./results
@@ -63,6 +63,14 @@ data ClosedPen { id: Text, number: Int, official: Official }
 export query of_contest(user: User, db: State, contest_id: Text) -> Standings {
   claim succeeds == may_see(db, contest_id, user)
   claim if succeeds { are_right(result, db, contest_id, user.id) }
+
+  // Until a pen with spoken reasons has closed, the cards alone decide every total and place.
+  claim if succeeds and marked_pens(db, contest_id).is_empty() {
+    every line in result.contestants {
+      line.total == line.scores.sum(score => score else 0)
+        and line.place == 1 + result.contestants.count(other => other.total > line.total)
+    }
+  }
 
   work_out(db, access.viewer(db, user, contest_id))
 }
