@@ -163,6 +163,24 @@ test "the judge goes down the list, marking and correcting" with scenarios, test
   })
 }
 
+test "the judge's place in a long list, and what they've typed, outlast other changes"
+    with scenarios, test_tabs {
+  set_time_limit(2m)
+  play(() => {
+    hearing = new_hearing()
+    kids = List.filled_by(28, i => hearing.kid("Kid{i + 1}", 1234))
+    hearing.start()
+    desk = hearing.jude.open_tab(hearing.address)
+    desk.click("Next page")
+    type_mark(desk, "27, Kid27", "27")
+    desk.type("Mark for number 28, Kid28", "28")
+    hearing.set_withdrawn(kids[0], true)
+    expect becomes_true(2s, () => desk.texts(css(".speakers td:first-child")) == ["27", "28"])
+    desk.click("Save the mark for number 28, Kid28")
+    expect desk.texts(css(".marking")) == ["Marked 27", "Marked 28"]
+  })
+}
+
 test "a new judge's screen shows who is marked, and no mark or form for an order"
     with scenarios, test_tabs {
   play(() => {
