@@ -3,7 +3,8 @@
 A web app for running a stock judging contest. Young people rank pens of four animals on their
 phones, while the official judge seals the right order and its cuts. When the organizer closes a
 pen, each contestant sees every deduction explained, and the standings update: overall, by age group
-and by club. There's also a practice pen, which needs no account.
+and by club. A pen can also have spoken reasons, which the judge marks, and those marks break ties.
+There's a practice pen too, which needs no account.
 
 ## Starting it
 
@@ -18,6 +19,8 @@ need Chromium.
    the entry code. An admin is an organizer too, and can make others under People.
 2. **Contestants** create an account, enter with the code, and hand in a card for each open pen.
 3. **The judge** seals each pen's order, and the organizer then closes it.
+4. **If a pen has spoken reasons,** the organizer starts those before closing it. Contestants speak by
+   number, showing the judge their own phone, and the judge marks each from 0 to 50.
 
 NOTES.md has the rules and who may do what, and REVIEWS.md has what reviews have found.
 An admin can demote or disable any other admin.
@@ -31,15 +34,16 @@ withdrawn, and a contest's "organizers" leaves out any who has entered it.
 - **Scoring** (share/scoring.stet). A card scores 50, less the sum of the cuts between each pair that
   it reversed. Its explanation lists just those pairs, once each, with the cuts between the two
   animals. No card scores below 0, and only the judge's own order scores 50.
-- **Secrets** (src/access.stet). Until a pen closes, its order and its cards can be read only by
-  whoever saved each one. They're read back just as they were saved.
-- **No indirect leaks** (src/secrecy.stet). Until a pen closes, what's on its order or on a card makes
-  no difference to what anyone else is told by today's twelve queries about a contest. That an order is
-  sealed or a card is in isn't secret, and the proof says nothing of timing.
+- **Secrets** (src/access.stet). Until a pen closes, its order, its cards and its marks can be read
+  only by whoever saved each one. They're read back just as they were saved.
+- **No indirect leaks** (src/secrecy.stet). Until a pen closes, what's on its order, a card or a mark
+  makes no difference to what anyone else is told by today's fourteen queries about a contest. That an
+  order is sealed, a card is in or someone has been heard isn't secret, and the proof says nothing of
+  timing.
 - **Who sees a contest** (src/access.stet). Only its organizers, its judge and its contestants can
   open it or find it in their list. Only its organizers get its entry code, its list of entries, who
-  is still to hand in a card, and the spreadsheet. What an entry code shows to someone who hasn't
-  entered is only tested.
+  is still to hand in a card or to be heard, and the spreadsheet. Only its judge gets the list to mark.
+  What an entry code shows to someone who hasn't entered is only tested.
 - **Addresses and a disabled judge** (src/contestants.stet, src/setup.stet). A contest's list of email
   addresses, and the warning about its judge's account, are worked out only for its organizers. The
   two short queries that fetch the accounts for those are only tested. So is People, which shows every
@@ -47,34 +51,43 @@ withdrawn, and a contest's "organizers" leaves out any who has entered it.
 - **Who changes what** (src/rules.stet), whichever part of this release makes the change.
   - A card is only saved while its pen is open, and only by its own contestant.
   - Only the contest's judge seals an order, though an organizer can appoint themselves. Neither the
-    judge nor anyone who has sealed one of its orders can enter that contest.
+    judge nor anyone who has sealed an order or given a mark there can enter that contest.
+  - Only the contest's judge gives a mark, while its pen is hearing reasons, to a contestant who has a
+    card in it.
   - Only a contest's organizers change it, its pens or an existing entry.
-  - A pen only closes with its order sealed. After that the pen, its order and its cards never
-    change. The places still can, if an organizer withdraws someone or corrects an entry.
+  - A pen with spoken reasons only starts them from open, with its order sealed, and can't close
+    without them or go back. From then on its order, its cards and its speaking numbers never change,
+    unless the pen is removed.
+  - A pen only closes with its order sealed. After that the pen, its order, its cards and its marks
+    never change. The places still can, if an organizer withdraws someone or corrects an entry.
 - **Accounts** (src/main.stet). An organizer who has entered a contest can't disable, enable or
   uninvite its judge or anyone else who has entered. An admin can.
-- **Handing in and sealing** (src/cards.stet, src/sealing.stet). A contestant's card is always taken
-  while its pen is open. The judge's order is always taken until its pen closes, if their screen was
-  up to date. Each is saved as it was sent, changes no other card or order, and isn't copied to
-  another table.
+- **Handing in, sealing and marking** (src/cards.stet, src/sealing.stet, src/marking.stet). A
+  contestant's card is always taken while its pen is open. If the judge's screen was up to date, their
+  order is always taken while its pen is waiting or open, and their mark whenever the rules allow. Each
+  is saved as it was sent, changes no other card, order or mark, and isn't copied to another table.
 - **Running a contest** (src/pens.stet, src/contestants.stet, src/entering.stet). An organizer's Open,
-  Close, Withdraw and Reinstate do just that and nothing else. They're taken whenever the rules allow,
-  unless the pen was edited, opened or closed since the screen showed it. An entry is saved as it was
-  sent, and never for an organizer.
+  Start reasons, Close, Withdraw and Reinstate do just that and nothing else. They're taken whenever
+  the rules allow, unless the pen was edited or moved on since the screen showed it. Removing a pen
+  leaves none of its marks. An entry is saved as it was sent, and never for an organizer.
+- **Speaking numbers** (src/pens.stet, src/marking.stet). As reasons start, each card gets its own
+  number, from 1 with no gaps. A contestant is sent theirs, and the judge's list has each contestant
+  who has a number, under that number, and nobody else. That they're alphabetical is only tested.
 - **A pen's results** (src/results.stet, src/pens.stet). They're sent once the pen has closed, and list
-  each contestant once. Each score there, and on a contestant's list of pens, is that person's saved
-  card scored against the saved order, or 0 if they have no card. The results name whoever sealed
-  that order, and say whether that account is the contest's judge now. That an organizer can't rename
-  or remove the account is only tested.
+  each contestant once. Each has their saved card scored against the saved order, or 0 if they have no
+  card, then any saved mark, and the sum. Their list of pens has that sum. The results name whoever
+  sealed the order, say whether that account is the contest's judge now, and name any other account
+  that gave a mark. That an organizer can't rename or remove those accounts is only tested.
 - **The standings** (src/standings_spec.stet). They list each contestant once, best first, with their
-  score in each closed pen and no other, and the sum of those. A place is one more than the number
-  who have a higher total, overall or in that age group, so a tie skips the next place. Each club is
-  listed once, scores the sum of its best three totals, and is placed in the same way. Which typed
-  names count as one club is only tested.
+  score and any mark in each closed pen and no other, and the sum of those. A place is one more than
+  the number who are ahead, overall or in that age group, so a tie skips the next place. To be ahead is
+  to have a higher total, or the same total with more marks. Until a pen with spoken reasons closes,
+  the cards alone decide. Each club is listed once, adds up its best three, and is placed in the same
+  way. Which typed names count as one club is only tested.
 
 ## What's checked as it runs
-- That a card or an order places each animal once, and that the cuts are in range. Their types refuse
-  anything else as a call is read, and the proofs rest on that.
+- That a card or an order places each animal once, and that cuts and marks are in range. Their types
+  refuse anything else as a call is read, and the proofs rest on that.
 - That only an organizer sets someone else's name. It's a `guard_rule`, so it's checked at each change.
 
 ## What's only tested
@@ -82,18 +95,20 @@ withdrawn, and a contest's "organizers" leaves out any who has entered it.
   src/model.tests plays generated contests on the whole server, and compares it with a plain model.
 - That nothing else gives a secret away, such as the spreadsheet, a mutation's refusal, a copy that
   another mutation makes, or a query that's added later. src/secrecy.tests plays a contest twice,
-  with a different order or card, and compares what the other people are sent. It does so before a
-  pen opens and while it's open, across a change of judge, and for contestants who are withdrawn or
-  made organizers.
+  with a different order, card or mark, and compares what the other people are sent. It does so before
+  a pen opens, while it's open and while it's hearing reasons, across a change of judge, and for
+  contestants who are withdrawn or made organizers.
 - That each entrant is shown with their own address, who counts as a namesake, and that no other reply
   gives an address to a contestant or a judge (src/namesakes.tests, src/secrecy.tests).
+- Which names are under "Still to be heard" (src/hearing.tests, src/model.tests).
 - When organizers are warned that the judge's account is disabled (src/disabled_judge.tests).
 - That no other export, such as one that's added later, shows a contest to a stranger.
 - That the other mutations save what they're sent, that accounts work, and that a good entry code is
   accepted and leads to its own contest.
 - That names are put in alphabetical order, in a pen's results and among those who tie.
 - Everything that the page shows, and what happens with lost replies, restarts, screens that are out
-  of date, a card or a correction that races a closing, and an entry that races an appointment.
+  of date, a card, a correction or a mark that races a closing, a card that races the start of reasons,
+  and an entry that races an appointment.
   src/phone.tests checks that the screens fit a phone, however long a word someone has typed, and
   src/keyboard.tests that the arrow buttons keep the focus.
 
@@ -116,7 +131,7 @@ one table.
 ## Putting it online
 Stet's pages are experimental.
 
-For a hosting service, run `stet release --verify --target x86_64-linux-gnu` and then `stet deploy docker`, which adds a Dockerfile and out/backup. Ship everything in out/, and give it these settings. `stet doc DEPLOY BACKUPS` has the rest.
+For a hosting service, run `stet release --verify --target x86_64-linux-gnu` and then `stet deploy docker`, which adds a Dockerfile and out/backup. Ship everything in out/, and give it these settings. `stet doc DEPLOY BACKUPS` has the rest. A release from before spoken reasons can't read what this one saves, so take a backup before you upgrade.
 - HOST=0.0.0.0 serves other machines, and PORT is 8080 by default. HOSTS lists the names that people call it by, separated by commas, such as notes.example.com or a router's nas.lan or nas.fritz.box. The server refuses any other, apart from an address or a local name such as localhost.
 - STET_BEHIND_PROXY=https says that a proxy in front of it handles TLS. With no proxy, as on a local network, set it to `none`. Passwords and cookies then travel unencrypted.
 - DATA is the folder that it saves in, which has to be on a disk that lasts. After the first start, set DATA_THERE=1, so that it won't start empty if that disk is missing. Back it up with `out/backup --from FOLDER --to NEW_FOLDER`, and never with cp.
