@@ -1,7 +1,11 @@
 # Notes
 
 ## Open questions
-There are none.
+- Should a pen be able to swap numbers with one that has closed? The ticket for changing numbers says
+  that any two pens swap, but rule 8 says that a closed pen never changes, and its results are already
+  out under its number. Rule 8 is kept, so that swap is refused.
+- What should happen when a contest has a pen for every number from 1 to 999? For now, adding another
+  is refused.
 
 ## Rules that must always hold
 1. Until a pen closes, nobody sees its official order, cuts or reasons, except the judge who sealed
@@ -14,8 +18,8 @@ There are none.
    order. Nothing else costs points.
 6. Handing in a card never scores less than handing in none.
 7. Only the contest's judge can seal an order, and only while the pen is waiting or open.
-8. A pen can't close until its order is sealed. Once it has closed, the pen, its order and its cards
-   never change.
+8. A pen can't close until its order is sealed. Once it has closed, the pen, its number, its order and
+   its cards never change.
 9. A contest's judge doesn't compete in it, and nor does anyone who has sealed one of its orders or
    given one of its marks.
 10. Only an organizer sets up a contest, opens or closes its pens and starts their reasons, and never
@@ -34,6 +38,8 @@ There are none.
     Afterwards it never changes.
 18. In a contest without spoken reasons, scores and places come from the cards alone, and the
     spreadsheet has no column for reasons.
+19. No two pens in a contest ever have the same number, even when two organizers edit at once.
+20. Changing a pen's number changes nobody's score, total or place.
 
 ## Who may do what
 | Who | May see | May do |
@@ -42,7 +48,7 @@ There are none.
 | A member | The name, place and date of a contest whose entry code they have, and its clubs' names | Enter that contest |
 | A contestant | Their contest's pens, their own cards and speaking numbers, whether they've been heard, every closed pen's results, and the standings | Hand in a card, and change it while the pen is open |
 | A contest's judge | Its pens, how many cards are in, the orders that they sealed, who is to speak, the marks that they gave, results and standings | Seal an order, and correct it until the pen closes or its reasons start. Give a mark, and correct it until the pen closes |
-| An organizer | Every contest, its entry code, who has handed in a card, who is still to be heard, results, standings and everyone's email address | Set up contests and pens, appoint a judge, open and close pens, start reasons, download the standings, correct or withdraw an entry, and invite or disable members |
+| An organizer | Every contest, its entry code, who has handed in a card, who is still to be heard, results, standings and everyone's email address | Set up contests and pens, change a pen's number, appoint a judge, open and close pens, start reasons, download the standings, correct or withdraw an entry, and invite or disable members |
 | An admin | What an organizer sees | What an organizer does, and give out roles |
 
 ## Other rules
@@ -65,6 +71,8 @@ There are none.
   are kept, and count again if they're reinstated.
 - A mark can be replaced until the pen closes, but not taken away. One that's typed and not saved isn't
   kept on the phone.
+- The judge's list says just "Marked" until they press "Show my marks", which then becomes "Cover
+  them". The marks start covered each time that the screen is opened, and can be corrected while covered.
 - A pen can close before everyone has been heard, and Close says how many with a card haven't been.
   Its results show "Not heard" for anyone who has no mark, with or without a card.
 - A result says "Marked by NAME" if the mark is from any account but the one that sealed the order.
@@ -82,7 +90,16 @@ There are none.
   search finds them. "Still to hand in" adds one only where another entrant in that contest has exactly
   the same name, even one who is withdrawn or has handed in. A new entrant's address can take two
   seconds to appear. Results, standings and the spreadsheet have no addresses.
-- Pens are numbered as they're added, and removing one doesn't renumber the others.
+- A new pen gets one more than the highest number, or the lowest that's free if that would be over 999.
+  Removing a pen doesn't renumber the others.
+- Until a pen closes, editing it can give it any whole number from 1 to 999. If another pen in that
+  contest has the number, the two swap, and the form says so first, as in "Ewes will become pen 3."
+  Everything else stays with its pen, and so do links to it.
+- An edit that's refused saves none of its fields. It's refused if the number is a closed pen's, or if
+  the swap isn't the one that the form showed, as when another organizer has just taken the number.
+- A pen that an earlier release numbered above 999 keeps that number until it's changed or swapped.
+- An Open, Start reasons, Close or Remove is stopped if the pen's number has changed since it was shown.
+- Pens are listed by number, and so are the columns of the standings and the spreadsheet.
 - Removing a pen that hasn't closed throws away its cards, its sealed order and its marks.
 - A contest can be deleted only while it has no pens.
 - A contest's date is only for people to read. Nothing opens or closes by the clock.
@@ -111,7 +128,8 @@ There are none.
   age is checked.
 - An arrow button keeps the keyboard's focus as its animal moves. At the top or the bottom, pressing it
   again does nothing.
-- A contestant's open pens are listed first, and then those that are hearing reasons.
+- A contestant's open pens are listed first, then those that are hearing reasons, and then the rest.
+  Each group is by number.
 - A total of 0 gets a place, but no rosette.
 - A club's team is its three best-placed members, and its score is the sum of their totals. Clubs with
   equal scores are split by their teams' marks.
