@@ -155,11 +155,67 @@ test "the judge goes down the list, marking and correcting" with scenarios, test
     desk.type("Mark for number 2, Bo", "0")
     type_mark(desk, "1, Ann", "41")
     desk.click("Save the mark for number 2, Bo")
+    desk.click("Show my marks")
     expect desk.texts(css(".marking")) == ["Marked 41", "Marked 0"]
     expect desk.value("Mark for number 1, Ann") == ""
 
     desk.type("Find a number or a name", "2")
     expect becomes_true(2s, () => desk.texts(css(".speakers .who > span")) == ["Bo"])
+  })
+}
+
+fn are_covered(desk: BrowserTab) -> Bool {
+  shown = desk.screen().replace(desk.address(), "")  // The ids in an address have digits too.
+  desk.texts(css(".marking")) == ["Marked", "Not marked yet"]
+    and not ["41", "38"].any(mark => shown.contains(mark))
+    and desk.is_visible("Show my marks")
+    and not desk.is_visible("Cover them")
+}
+
+test "the judge's marks are covered until they ask, and each time that the screen is opened"
+    with scenarios, test_tabs {
+  play(() => {
+    hearing = new_hearing()
+    _ = (hearing.kid("Ann", 3124), hearing.kid("Bo", 1234))
+    hearing.start()
+    desk = hearing.jude.open_tab(hearing.address)
+    type_mark(desk, "1, Ann", "41")
+    expect are_covered(desk)
+
+    for way in ["Cover them", "reload", "leave"] {
+      desk.click("Show my marks")
+      expect desk.texts(css(".marking")) == ["Marked 41", "Not marked yet"]
+      expect not desk.is_visible("Show my marks")
+      match way {
+        "reload" => desk.reload()
+        "leave" => {
+          desk.click("All pens")
+          desk.back()
+        }
+        else => desk.click(way)
+      }
+
+      expect are_covered(desk)
+    }
+
+    type_mark(desk, "1, Ann", "38")
+    expect are_covered(desk) and hearing.markings(hearing.jude) == [:given(38), :not_heard]
+  })
+}
+
+test "a covered mark stays covered when a correction is stopped as out of date"
+    with scenarios, test_tabs {
+  play(() => {
+    hearing = new_hearing()
+    (ann, _) = (hearing.kid("Ann", 3124), hearing.kid("Bo", 1234))
+    hearing.start()
+    hearing.mark(ann, 41)
+    desk = hearing.jude.open_tab(hearing.address)
+    hearing.mark(ann, 38)
+    wait(2s)
+    type_mark(desk, "1, Ann", "20")
+    expect hearing.markings(hearing.jude) == [:given(38), :not_heard]
+    expect are_covered(desk)
   })
 }
 
@@ -177,6 +233,7 @@ test "the judge's place in a long list, and what they've typed, outlast other ch
     hearing.set_withdrawn(kids[0], true)
     expect becomes_true(2s, () => desk.texts(css(".speakers td:first-child")) == ["27", "28"])
     desk.click("Save the mark for number 28, Kid28")
+    desk.click("Show my marks")
     expect desk.texts(css(".marking")) == ["Marked 27", "Marked 28"]
   })
 }
@@ -196,6 +253,8 @@ test "a new judge's screen shows who is marked, and no mark or form for an order
     expect not desk.is_visible("The official order") and not desk.is_visible("Show my order")
     desk.type("Mark for number 1, Ann", "20")
     desk.click("Change the mark for number 1, Ann")
+    expect desk.texts(css(".marking")) == ["Marked", "Marked by another judge"]
+    desk.click("Show my marks")
     expect desk.texts(css(".marking")) == ["Marked 20", "Marked by another judge"]
   })
 }

@@ -141,8 +141,12 @@ test "marking, its results and the Reasons columns fit, however long the names a
     hearing.start()
     appoint(show, kit_id)
     give_mark(show, kit, pen_id, kid.id, 50)
+    desk = kit.open_tab(address)
+    desk.resize(width, 740)
+    expect desk.is_visible("Marked") and fits(desk)
+    desk.click("Show my marks")
+    expect desk.is_visible("Marked 50") and fits(desk)
     for (person, expected) in [
-      (kit, "Marked 50"),
       (copy show.organizer, "1. K{word}"),
       (copy kid.client, "Speaking number 2"),
     ] {

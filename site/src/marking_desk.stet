@@ -4,9 +4,11 @@ import fields
 import extra/data_table
 import ../../src/marking { Speaker }
 
+// The marks start out covered, since whoever is speaking stands beside the judge.
 pub view MarkingDesk(contest_id: Str, pen_id: Str) {
   // Only the judge may ask, so the screen can't await this.
   live speakers = Server.marking.speakers(contest_id, pen_id)
+  var shows_marks = false
 
   <div class="stack desk">
     <hgroup>
@@ -14,7 +16,12 @@ pub view MarkingDesk(contest_id: Str, pen_id: Str) {
       <p>"Give each from 0 to 50. Nobody else sees them until the pen closes."</p>
     </hgroup>
     if @speakers is some(listed) {
-      <SpeakersTable contest_id={contest_id} pen_id={pen_id} speakers={listed}/>
+      <div class="row">
+        <button on.click={@shows_marks = not @shows_marks}>
+          if @shows_marks { "Cover them" } else { "Show my marks" }
+        </button>
+      </div>
+      <SpeakersTable contest_id={contest_id} pen_id={pen_id} speakers={listed} shows_marks={@shows_marks}/>
     }
   </div>
 }
@@ -22,7 +29,7 @@ pub view MarkingDesk(contest_id: Str, pen_id: Str) {
 data Row { number: Int, name: Text, id: Text }
 Row is fields.Fields
 
-view SpeakersTable(contest_id: Str, pen_id: Str, speakers: List<Speaker>) {
+view SpeakersTable(contest_id: Str, pen_id: Str, speakers: List<Speaker>, shows_marks: Bool) {
   live by_id = Map.of(speakers, it => (it.id, it))
   live rows = speakers.map(it => Row { number: it.number, name: it.name, id: it.id })
   live columns = [
@@ -44,7 +51,7 @@ view SpeakersTable(contest_id: Str, pen_id: Str, speakers: List<Speaker>) {
       speaker = @by_id.get(row.id) else return
       match field {
         "number" => <strong>"{speaker.number}"</strong>
-        "name" => <WhoCell speaker={speaker}/>
+        "name" => <WhoCell speaker={speaker} shows_mark={shows_marks}/>
         else => <MarkForm
           key={speaker.id}
           contest_id={contest_id}
@@ -58,7 +65,7 @@ view SpeakersTable(contest_id: Str, pen_id: Str, speakers: List<Speaker>) {
 }
 
 // The mark that's shown is always the server's, and never what's being typed.
-view WhoCell(speaker: Speaker) {
+view WhoCell(speaker: Speaker, shows_mark: Bool) {
   <div class="who">
     <span>{speaker.name}</span>
     <small class="muted">
@@ -67,7 +74,8 @@ view WhoCell(speaker: Speaker) {
     match speaker.marking {
       :not_heard => <small class="marking warning">"Not marked yet"</small>
       :by_another_judge => <small class="marking">"Marked by another judge"</small>
-      :given(mark) => <strong class="marking success">"Marked {mark}"</strong>
+      :given(mark) if shows_mark => <strong class="marking success">"Marked {mark}"</strong>
+      :given(_) => <small class="marking success">"Marked"</small>
     }
   </div>
 }
