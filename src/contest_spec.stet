@@ -102,8 +102,8 @@ pub spec fn mark_of(db: State, contest_id: Str, pen_id: Str, user_id: Str) -> Ma
   saved_mark(db, contest_id, pen_id, user_id)
 }
 
-// The pens that count so far, by id, in the order that they were added. The claims on `pens_in` say
-// that it has each of the contest's pens once.
+// The pens that count so far, with their ids. The claims on `pens_in` say that it has each of the
+// contest's pens once, in order of number.
 pub spec fn scored_pens(db: State, contest_id: Str) -> [(Text, Pen)] {
   db.pens_in(contest_id).filter(((pen_id, _)) => is_scored(db, contest_id, pen_id))
 }

@@ -96,6 +96,14 @@ pub State is saved_state.Stored {
     kept_whole = tx.keeps_rule("a contest outlasts its pens", contests_outlast_pens(before, after))
     proved require kept_whole
   }
+
+  // A start checks this of the saved rows too.
+  fn invariants(before: State, after: State, edit checks: saved_state.Checks) {
+    checks.guard_rule(
+      "no two pens in a contest have the same number",
+      new_numbers_are_unique(before, after),
+    )
+  }
 }
 
 // ## Who does what
@@ -250,5 +258,15 @@ fn closed_is_final(before: State, after: State) -> Bool {
 fn contests_outlast_pens(before: State, after: State) -> Bool {
   after.contests.all_changes(before.contests, (id, _, contest) => {
     contest is not none or after.pens.count_under(id) == 0
+  })
+}
+
+// ## Pens' numbers
+
+fn new_numbers_are_unique(before: State, after: State) -> Bool {
+  after.pens.all_changes(before.pens, ((contest_id, pen_id), old_pen, new_pen) => {
+    pen = new_pen else return true
+    old_pen?.number == pen.number
+      or after.pens_in(contest_id).all(((id, other)) => id == pen_id or other.number != pen.number)
   })
 }

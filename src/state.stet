@@ -124,14 +124,16 @@ pub fn State.contestants(self, contest_id: Str) -> List<(Text, Entry)> {
     .map((((_, user_id), entry)) => (user_id, entry))
 }
 
-// By id, in the order that they were added.
+// Each with its id, in order of number.
 pub fn State.pens_in(self, contest_id: Str) -> List<(Text, Pen)> {
   claim every (pen_id, pen) in result { @pens.row((contest_id, pen_id)) == pen }
   claim every id: Text {
     result.any(found => found.0 == id) == (@pens.row((contest_id, id)) is not none)
   }
 
-  claim every i in 0..result.size, j in 0..i { result[j].0 < result[i].0 }
+  claim result.all_distinct(found => found.0)
+  claim every i in 0..result.size, j in 0..i { result[j].1.number <= result[i].1.number }
 
-  @pens.all().under(contest_id).to_list().map((((_, pen_id), pen)) => (pen_id, pen))
+  by_id = @pens.all().under(contest_id).to_list().map((((_, pen_id), pen)) => (pen_id, pen))
+  by_id.sorted_by(((_, pen)) => pen.number)
 }

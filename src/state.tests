@@ -27,6 +27,12 @@ fn pen(status: PenStatus) -> Pen {
 
 fn spoken_pen(status: PenStatus) -> Pen { Pen { ..pen(status), has_spoken_reasons: true } }
 
+// The pen keeps its number, or gets the next, so that a clash can't be why an edit is refused.
+fn put_pen(edit db: State, pen_id: Str, new_pen: Pen) {
+  number = db.pens.get(("show", pen_id))?.number else (db.pens.size() + 1)
+  db.pens.put(("show", pen_id), Pen { ..new_pen, number })
+}
+
 fn seal_by(user_id: Str) -> Private<Seal> {
   Private(user_id, Seal { official: sample_official(), reasons: "" })
 }
@@ -57,11 +63,11 @@ fn is_allowed(user_id: Str, make_edit: fn(edit State)) -> Bool {
   before.entries.insert(("show", "ann"), junior())
   before.entries.insert(("show", "promoted"), junior())
   before.entries.insert(("show", "withdrawn"), Entry { ..junior(), is_withdrawn: true })
-  for status in PenStatus.all { before.pens.insert(("show", status.name), pen(status)) }
-  before.pens.insert(("show", "unsealed"), pen(:open))
-  before.pens.insert(("show", "sealed early"), pen(:waiting))
+  for status in PenStatus.all { put_pen(edit before, status.name, pen(status)) }
+  put_pen(edit before, "unsealed", pen(:open))
+  put_pen(edit before, "sealed early", pen(:waiting))
   seal_pen(edit before, "last judge", "sealed early")
-  before.pens.insert(("show", "spoken"), spoken_pen(:open))
+  put_pen(edit before, "spoken", spoken_pen(:open))
   before.speaking_orders.insert(("show", "hearing"), ["ann"])
   for pen_id in ["open", "spoken", "hearing", "closed"] {
     seal_pen(edit before, "last judge", pen_id)
@@ -114,8 +120,8 @@ test "a contest's judge doesn't compete in it" {
 test "only an organizer adds, opens or removes a pen" {
   user_id = each("ann", "jude", "olga", "promoted")
   may = user_id == "olga"
-  expect is_allowed(user_id, db => db.pens.put(("show", "new"), pen(:waiting))) == may
-  expect is_allowed(user_id, db => db.pens.put(("show", "waiting"), pen(:open))) == may
+  expect is_allowed(user_id, db => put_pen(edit db, "new", pen(:waiting))) == may
+  expect is_allowed(user_id, db => put_pen(edit db, "waiting", pen(:open))) == may
   expect is_allowed(user_id, db => db.pens.remove(("show", "waiting"))) == may
 }
 
@@ -164,31 +170,31 @@ test "a card is only taken while its pen is open" {
 
 test "a pen only closes from open, with its order sealed" {
   pen_id = each("waiting", "sealed early", "open", "new")
-  expect is_allowed("olga", db => db.pens.put(("show", pen_id), pen(:closed))) == (pen_id == "open")
-  expect not is_allowed("olga", db => db.pens.put(("show", "unsealed"), pen(:closed)))
+  expect is_allowed("olga", db => put_pen(edit db, pen_id, pen(:closed))) == (pen_id == "open")
+  expect not is_allowed("olga", db => put_pen(edit db, "unsealed", pen(:closed)))
 }
 
 test "a pen with spoken reasons only closes once it's hearing them" {
   pen_id = each("waiting", "open", "spoken", "hearing")
-  expect is_allowed("olga", db => db.pens.put(("show", pen_id), spoken_pen(:closed)))
+  expect is_allowed("olga", db => put_pen(edit db, pen_id, spoken_pen(:closed)))
     == (pen_id == "hearing")
-  expect is_allowed("olga", db => db.pens.put(("show", pen_id), pen(:closed))) == (pen_id == "open")
+  expect is_allowed("olga", db => put_pen(edit db, pen_id, pen(:closed))) == (pen_id == "open")
 }
 
 test "reasons start from open, with the order sealed and the numbers given" {
   pen_id = each("spoken", "unsealed", "sealed early", "closed", "new")
   expect is_allowed("olga", db => {
-    db.pens.put(("show", pen_id), pen(:hearing))
+    put_pen(edit db, pen_id, pen(:hearing))
     db.speaking_orders.put(("show", pen_id), ["ann"])
   }) == (pen_id == "spoken")
 
-  expect not is_allowed("olga", db => db.pens.put(("show", pen_id), pen(:hearing)))
+  expect not is_allowed("olga", db => put_pen(edit db, pen_id, pen(:hearing)))
 }
 
 test "once reasons start, the pen doesn't go back, and its order, cards and numbers are final" {
   key = ("show", "hearing")
-  expect not is_allowed("olga", db => db.pens.put(key, spoken_pen(:open)))
-  expect not is_allowed("olga", db => db.pens.put(key, spoken_pen(:waiting)))
+  expect not is_allowed("olga", db => put_pen(edit db, "hearing", spoken_pen(:open)))
+  expect not is_allowed("olga", db => put_pen(edit db, "hearing", spoken_pen(:waiting)))
   expect not is_allowed("jude", db => seal_pen(edit db, "jude", "hearing"))
   expect not is_allowed("olga", db => db.cards.remove(("show", "hearing", "ann")))
   expect not is_allowed("olga", db => db.speaking_orders.put(key, ["promoted", "ann"]))
@@ -220,7 +226,7 @@ test "a mark is only given while its pen is hearing reasons, to a contestant wit
 test "a closed pen, its order, its cards and its marks never change" {
   expect not is_allowed("olga", db => db.marks.remove(("show", "closed", "ann")))
   expect not is_allowed("olga", db => db.cards.remove(("show", "closed", "ann")))
-  expect not is_allowed("olga", db => db.pens.put(("show", "closed"), pen(:open)))
+  expect not is_allowed("olga", db => put_pen(edit db, "closed", pen(:open)))
   expect not is_allowed("olga", db => db.pens.remove(("show", "closed")))
   expect not is_allowed("jude", db => seal_pen(edit db, "jude", "closed"))
 }
@@ -228,4 +234,30 @@ test "a closed pen, its order, its cards and its marks never change" {
 test "a contest outlasts its pens, and an entry lasts as long as its contest" {
   expect not is_allowed("olga", db => db.contests.remove("show"))
   expect not is_allowed("olga", db => db.entries.remove(("show", "ann")))
+}
+
+// The waiting, open, hearing and closed pens are 1 to 4, and the highest is 7.
+fn set_number(edit db: State, pen_id: Str, number: Int) {
+  saved = db.pens.get(("show", pen_id)) else pen(:waiting)
+  db.pens.put(("show", pen_id), Pen { ..saved, number })
+}
+
+test "no two pens in a contest have the same number" {
+  (pen_id, number) = (each("waiting", "new"), each(2, 4, 7, 8))
+  expect is_allowed("olga", db => set_number(edit db, pen_id, number)) == (number == 8)
+  expect is_allowed("olga", db => db.pens.put(("empty", "new"), Pen { ..pen(:waiting), number }))
+}
+
+test "two pens may swap numbers, unless one has closed" {
+  (pen_id, number) = each(("open", 2), ("hearing", 3), ("closed", 4))
+  expect is_allowed("olga", db => {
+    set_number(edit db, "waiting", number)
+    set_number(edit db, pen_id, 1)
+  }) == (pen_id != "closed")
+}
+
+test "a contest's pens are listed by number, whatever their ids" {
+  var db = State {}
+  for (pen_id, number) in [("a", 10), ("b", 2), ("c", 3)] { set_number(edit db, pen_id, number) }
+  expect db.pens_in("show").map(it => it.0) == ["b", "c", "a"]
 }
