@@ -9,6 +9,7 @@ import ./main { play }
 import ./marking { give_mark }
 import ./pens { added_pen, opened_pen }
 import ./people { invited }
+import ./renumbering { renumber }
 import ./sealing { seal_pen }
 import ./setup { appointed_judge }
 import ./state
@@ -43,8 +44,9 @@ fn set_up_users(name: Str) -> Customer {
   (speaker, speaker_id) = invited("speaker-{name}")
   _ = speaker.send(Server.entering.enter(show.code, junior()))
   judge = appointed_judge(show, "judge-{name}")
-  _ = added_pen(show, title)
+  waiting_id = added_pen(show, title)
   (closed_id, open_id) = (opened_pen(show, title), opened_pen(show, title))
+  renumber(show, waiting_id, 3, swaps_with: open_id)
   for pen_id in [copy closed_id, open_id, spoken_pen(show)] {
     seal_pen(show, judge, pen_id)
     give_card(show, user, pen_id, 1234)

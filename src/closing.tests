@@ -1,5 +1,5 @@
 // Closing a pen, and what happens to those who are still busy with it.
-import calls { Edit, Seen }
+import calls { Seen }
 import tasks
 import test_tabs
 import server/scenarios { becomes_true, wait }
@@ -7,7 +7,7 @@ import ../share/scoring { Official, placed }
 import ./cards { give_card, saved_card }
 import ./entering { Show, new_show }
 import ./main { play }
-import ./pens { added_pen, as_seen, opened_pen, sheep }
+import ./pens { added_pen, as_seen, keeping, opened_pen, sheep }
 import ./sealing { Verdict, sample_verdict, seal_pen }
 import ./setup { appointed_judge }
 
@@ -68,7 +68,7 @@ test "once a pen has closed, everyone sees its order, and nothing in it changes"
     final: Text = "Pen 1 has closed, so it can't be changed."
     (organizer, seen) = (show.organizer, as_seen(show, pen_id))
     reseal = Server.sealing.seal(show.id, pen_id, Seen.of(sample_verdict()), sample_verdict())
-    rename = Server.pens.update(show.id, pen_id, Edit.of(sheep(), sheep("Rams")))
+    rename = Server.pens.update(show.id, pen_id, none, keeping(1, sheep(), sheep("Rams")))
     expect judge.send(reseal) fails e and e.message == final
     expect organizer.send(rename) fails e and e.message == final
     expect organizer.send(Server.pens.open(show.id, seen)) fails e and e.message == final

@@ -1,5 +1,5 @@
 // The stage in which a pen hears spoken reasons.
-import calls { Edit, Seen }
+import calls { Seen }
 import tasks
 import test_tabs { css }
 import server/scenarios { TestClient, becomes_true }
@@ -10,7 +10,7 @@ import ./closing { close_pen }
 import ./entering { EntryDetails, Show }
 import ./main { play }
 import ./marking { give_mark }
-import ./pens { Details, as_seen, opened_pen, sheep }
+import ./pens { Details, as_seen, keeping, opened_pen, sheep }
 import ./people { invited }
 import ./results
 import ./sealing { Verdict, sample_verdict, seal_pen }
@@ -125,7 +125,8 @@ test "once reasons start, the cards and the order are final, and as secret as be
     second = Verdict { ..first, official: Official { ..first.official, placing: placed(1234) } }
     expect jude.send(Server.sealing.seal(show.id, pen_id, Seen.of(first), second)) fails e
       and e.message == "Pen 1 is hearing reasons, so its order can't be changed."
-    expect olive.send(Server.pens.update(show.id, pen_id, Edit.of(spoken_sheep(), sheep()))) fails e
+    silence = Server.pens.update(show.id, pen_id, none, keeping(1, spoken_sheep(), sheep()))
+    expect olive.send(silence) fails e
       and e.message == "Pen 1 is hearing reasons, so they can't be turned off."
     again: Text = "Pen 1 is already hearing reasons."
     expect olive.send(Server.pens.open(show.id, as_seen(show, pen_id))) fails e

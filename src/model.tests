@@ -11,7 +11,7 @@ import ./contestants { id_of }
 import ./entering { EntryDetails, Show }
 import ./main { play }
 import ./marking { Marking }
-import ./pens { added_pen, as_seen, sheep }
+import ./pens { added_pen, as_seen, keeping, sheep }
 import ./people { invited }
 import ./results { sealed_by }
 import ./sealing { Verdict }
@@ -273,8 +273,8 @@ fn Game.take_step(edit self, step: Step) {
     :set_spoken(index, is_spoken) => {
       edit pen = @model.pens[index]
       was = pens.Details { ..sheep(), has_spoken_reasons: pen.is_spoken }
-      change = Edit.of(was, pens.Details { ..was, has_spoken_reasons: is_spoken })
-      reply = organizer.post_call(Server.pens.update(id, @pen_ids[index], change))
+      change = keeping(index + 1, was, pens.Details { ..was, has_spoken_reasons: is_spoken })
+      reply = organizer.post_call(Server.pens.update(id, @pen_ids[index], none, change))
       if is_taken(reply, not pen.is_closed and (is_spoken or not pen.is_hearing)) {
         pen.is_spoken = is_spoken
       }

@@ -14,6 +14,8 @@ import ./contest_spec {
 import ./results
 import ./state { Advice, Pen, State, Title }
 
+const last_number = 999
+
 pub type Status = state.PenStatus
 
 pub data Details {
@@ -22,6 +24,10 @@ pub data Details {
   advice: Advice,
   has_spoken_reasons: Bool = false,
 }
+
+// What an organizer can edit. The number's type has no limit, since an earlier release had none,
+// and a pen that it numbered higher still has to be editable.
+pub data NumberedDetails { number: Int, details: Details }
 
 // A pen as an organizer saw it when they chose to move it on or remove it. Their screen may be out
 // of date, so the page passes this back in place of an id.
@@ -187,23 +193,56 @@ export mutation add(
   id
 }
 
+// `swaps_with` is the id of the pen that the form said would take this one's old number, so that no
+// other pen is renumbered without warning.
 export mutation update(
   _: Staff,
   edit db: State,
   edit tx: Tx,
   contest_id: Text,
   pen_id: Text,
-  change: Edit<Details>,
-) -> Details {
+  swaps_with: Text?,
+  change: Edit<NumberedDetails>,
+) -> NumberedDetails {
   pen = access.pen_to_run(db, tx, contest_id, pen_id)
-  details = change.over(details_of(pen))
-  Details { title, species, advice, has_spoken_reasons } = details
+  edited = change.over(NumberedDetails { number: pen.number, details: details_of(pen) })
+  Details { title, species, advice, has_spoken_reasons } = edited.details
   if pen.status is :hearing and not has_spoken_reasons {
     fail calls.invalid("Pen {pen.number} is hearing reasons, so they can't be turned off.")
   }
 
-  db.pens.put((contest_id, pen_id), Pen { ..pen, title, species, advice, has_spoken_reasons })
-  details
+  number = edited.number
+  if number != pen.number and not 1 <= number <= last_number {
+    fail calls.invalid("Enter a whole number from 1 to {last_number}.", field: "number")
+  }
+
+  holder =
+    db.pens_in(contest_id).first_where(((id, other)) => id != pen_id and other.number == number)
+  if holder?.1.status == :closed {
+    fail calls.invalid("Pen {number} has closed, so its number can't be taken.", field: "number")
+  }
+
+  if holder?.0 != swaps_with {
+    fail calls.invalid(
+      "The pens have changed since you saw them. Check this number, and save again.",
+      field: "number",
+    )
+  }
+
+  if holder is some((id, other)) {
+    db.pens.put((contest_id, id), Pen { ..other, number: pen.number })
+  }
+
+  db.pens.put((contest_id, pen_id), Pen {
+    ..pen,
+    number,
+    title,
+    species,
+    advice,
+    has_spoken_reasons,
+  })
+
+  edited
 }
 
 spec fn only_sets_status(before: State, after: State, key: (Text, Text), status: Status) -> Bool {

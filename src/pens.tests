@@ -8,6 +8,11 @@ pub fn sheep(title: Title = "Texel ewes") -> Details {
   Details { title, species: :sheep, advice: "" }
 }
 
+// An edit that leaves the pen's number as it is.
+pub fn keeping(number: Int, was: Details, now: Details) -> Edit<NumberedDetails> {
+  Edit.of(NumberedDetails { number, details: was }, NumberedDetails { number, details: now })
+}
+
 // Returns the pen's id.
 pub fn added_pen(show: Show, title: Title = "Texel ewes") -> Text {
   show.organizer.send(Server.pens.add(show.id, sheep(title)))
@@ -107,7 +112,7 @@ test "neither a contestant nor the judge can change the pens" with scenarios {
     show = new_show()
     seen = as_seen(show, added_pen(show))
     for member in [show.contestant("ann"), appointed_judge(show)] {
-      rename = Server.pens.update(show.id, seen.value.id, Edit.of(sheep(), sheep("Rams")))
+      rename = Server.pens.update(show.id, seen.value.id, none, keeping(1, sheep(), sheep("Rams")))
       expect member.send(rename) fails e and e.kind is :forbidden
       expect member.send(Server.pens.add(show.id, sheep())) fails e and e.kind is :forbidden
       expect member.send(Server.pens.open(show.id, seen)) fails e and e.kind is :forbidden

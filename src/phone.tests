@@ -12,7 +12,7 @@ import ./entering { junior, new_show }
 import ./hearing { Hearing, new_hearing }
 import ./main { play }
 import ./marking { give_mark }
-import ./pens { opened_pen, sheep }
+import ./pens { keeping, opened_pen, sheep }
 import ./people { invited }
 import ./sealing { Verdict, sample_verdict, seal_pen }
 import ./setup { appoint, appointed_judge }
@@ -54,7 +54,9 @@ test "every screen fits, with a long word in everything that people type"
     _ = organizer.send(Server.setup.update(show.id, Edit.of(details(word), long_venue)))
     (closed_id, open_id) = (opened_pen(show, word), opened_pen(show, word))
     long_advice = pens.Details { ..sheep(word), advice: word }
-    _ = organizer.send(Server.pens.update(show.id, open_id, Edit.of(sheep(word), long_advice)))
+    _ = organizer.send(
+      Server.pens.update(show.id, open_id, none, keeping(2, sheep(word), long_advice))
+    )
     seal_pen(show, judge, closed_id, Verdict { ..sample_verdict(), reasons: word })
     give_card(show, kid, closed_id, 1234)
     close_pen(show, closed_id)

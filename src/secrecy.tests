@@ -12,6 +12,7 @@ import ./hearing { spoken_pen, start_reasons }
 import ./main { play }
 import ./marking
 import ./pens { added_pen, as_seen, opened_pen }
+import ./renumbering { renumbering }
 import ./sealing { Verdict, sample_verdict, seal_pen }
 import ./setup { appointed_judge }
 import ./results
@@ -117,6 +118,9 @@ fn Ring.pry(self, outsider: TestClient) {
   _ = outsider.post_call(Server.results.of_pen(@show.id, @pen_id))
   _ = outsider.post_call(Server.sealing.verdict(@show.id, @pen_id))
   _ = outsider.post_call(Server.people.withdraw(id_of(@show.organizer, "ann")))
+  _ = outsider.post_call(
+    Server.pens.update(@show.id, @pen_id, none, renumbering(@show, @pen_id, 9))
+  )
   _ = @post_card(outsider, 3142)
   _ = @post_seal(outsider, sample_verdict(), replaces: sample_verdict())
   _ = @post_mark(outsider, 50, replaces: :given(41))

@@ -21,7 +21,12 @@ pub view MarkingDesk(contest_id: Str, pen_id: Str) {
           if @shows_marks { "Cover them" } else { "Show my marks" }
         </button>
       </div>
-      <SpeakersTable contest_id={contest_id} pen_id={pen_id} speakers={listed} shows_marks={@shows_marks}/>
+      <SpeakersTable
+        contest_id={contest_id}
+        pen_id={pen_id}
+        speakers={listed}
+        shows_marks={@shows_marks}
+      />
     }
   </div>
 }

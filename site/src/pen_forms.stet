@@ -2,7 +2,7 @@
 import editing { Draft }
 import widgets/dialog
 import ../../share/species { Species }
-import ../../src/pens { Details, Heading }
+import ../../src/pens { Details, Heading, NumberedDetails }
 import ./layout { Field, FormButtons }
 
 pub view NewPenDialog(contest_id: Str, on.close) {
@@ -25,19 +25,43 @@ pub view NewPenDialog(contest_id: Str, on.close) {
 }
 
 pub view EditPenDialog(contest_id: Str, pen: Heading, on.close) {
-  var draft = Draft.of(pen.details)
+  var draft = Draft.of(NumberedDetails { number: pen.number, details: pen.details })
+  live listed = Server.pens.list(contest_id)
+
+  // The other pen that has the number that's typed, if there is one.
+  live holder = (@listed else [])
+    .map(it => it.heading)
+    .first_where(other => other.id != pen.id and other.number == @draft.number.value())
 
   <dialog.Dialog aria-label="Edit the pen" on.close={on.close()}>
     <form
       edits={edit @draft}
       key={pen.id}
       on.submit={
-        await Server.pens.update(contest_id, pen.id, form)
+        await Server.pens.update(contest_id, pen.id, @holder?.id, form)
         on.close()
       }
     >
       <h2>"Edit pen {pen.number}"</h2>
-      <PenFields details={edit @draft} is_hearing={pen.status is :hearing}/>
+      <div>
+        <Field
+          label="Pen number"
+          inputmode="numeric"
+          aria-describedby="swap-hint"
+          value={edit @draft.number}
+          required
+        />
+        <small id="swap-hint" class="swap-hint warning" role="status">
+          if @holder is some(other) {
+            if other.status is :closed {
+              "{other.details.title} has closed, so it stays pen {other.number}."
+            } else {
+              "{other.details.title} will become pen {pen.number}."
+            }
+          }
+        </small>
+      </div>
+      <PenFields details={edit @draft.details} is_hearing={pen.status is :hearing}/>
       <FormButtons submit="Save" on.cancel={on.close()}/>
     </form>
   </dialog.Dialog>
