@@ -170,6 +170,17 @@ export query one(user: User, db: State, contest_id: Text, pen_id: Text) -> Overv
   overview(db, viewer, pen_id, access.pen(db, viewer, pen_id))
 }
 
+// Returns none if every number is taken.
+fn next_number(taken: [Int]) -> Int? {
+  highest = taken.max() else 0
+  if highest < last_number { return highest + 1 }
+  for number in 1..=last_number {
+    if not taken.has(number) { return number }
+  }
+
+  none
+}
+
 // Returns the pen's id.
 export mutation add(
   _: Staff,
@@ -179,16 +190,11 @@ export mutation add(
   details: Details,
 ) -> Text {
   _ = access.contest_to_run(db, tx, contest_id)
-  highest = db.pens_in(contest_id).map(((_, pen)) => pen.number).max() else 0
+  number = next_number(db.pens_in(contest_id).map(((_, pen)) => pen.number))
+    else fail calls.invalid("Every pen number from 1 to {last_number} is taken.")
   Details { title, species, advice, has_spoken_reasons } = details
   id = tx.new_id()
-  db.pens.insert((contest_id, id), Pen {
-    number: highest + 1,
-    title,
-    species,
-    advice,
-    has_spoken_reasons,
-  })
+  db.pens.insert((contest_id, id), Pen { number, title, species, advice, has_spoken_reasons })
 
   id
 }

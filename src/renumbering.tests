@@ -47,6 +47,27 @@ fn open_editor(show: Show, pen_id: Str) -> BrowserTab {
 
 fn hint(tab: BrowserTab) -> Text { tab.texts(css(".swap-hint")).join("") }
 
+test "a pen can fill a gap or go to the end, and new pens follow the highest number"
+    with scenarios, test_tabs {
+  play(() => {
+    Mart { show, ewes, tups, gimmers, .. } = new_mart()
+    show.organizer.send(Server.pens.remove(show.id, as_seen(show, tups)))
+    expect listed(show) == "1 Ewes, 3 Gimmers"
+    renumber(show, gimmers, 2)
+    _ = added_pen(show, "Hoggs")
+    renumber(show, ewes, 10)
+    expect listed(show) == "2 Gimmers, 3 Hoggs, 10 Ewes"
+
+    lambs = added_pen(show, "Lambs")
+    expect listed(show) == "2 Gimmers, 3 Hoggs, 10 Ewes, 11 Lambs"
+    renumber(show, lambs, 999)
+    _ = (added_pen(show, "Wethers"), added_pen(show, "Rams"))
+    tab = show.organizer.open_tab("/contests/{show.id}")
+    expect tab.texts(css(".pens h2")) == ["Wethers", "Gimmers", "Hoggs", "Rams", "Ewes", "Lambs"]
+    expect listed(show) == "1 Wethers, 2 Gimmers, 3 Hoggs, 4 Rams, 10 Ewes, 999 Lambs"
+  })
+}
+
 test "taking another pen's number swaps the two, as the form says first" with scenarios, test_tabs {
   play(() => {
     other = new_show("Winter Fair")
