@@ -62,6 +62,7 @@ progress { width: 100% }
 .seal-form .stack { --gap: .75rem }
 .seal-form textarea { min-height: 5.5rem }
 .cut-fields { display: grid; grid-template-columns: repeat(3, minmax(0, 1fr)); gap: .75rem }
+.swap-hint:not(:empty) { margin-top: .35rem }
 
 /* The judge's marks. A message about one goes under its field and its button. */
 .mark-form { display: grid; grid-template-columns: 3.25rem 5rem; gap: .35rem; white-space: normal }

@@ -91,6 +91,19 @@ test "every screen fits, with a long word in everything that people type"
   })
 }
 
+test "a long title fits in the warning that two pens will swap" with scenarios, test_tabs {
+  play(() => {
+    show = new_show()
+    (_, pen_id) = (opened_pen(show, word), opened_pen(show))
+    tab = show.organizer.open_tab("/contests/{show.id}/pens/{pen_id}")
+    tab.resize(width, 740)
+    tab.click("Edit")
+    tab.type("Pen number", "1")
+    expect tab.is_visible("{word} will become pen 2.")
+    expect fits(tab) and not tab.overflows_horizontally(css("dialog"))
+  })
+}
+
 test "namesakes' addresses are shown whole, however long they are" with scenarios, test_tabs {
   play(() => {
     show = new_show()

@@ -51,7 +51,7 @@ pub view EditPenDialog(contest_id: Str, pen: Heading, on.close) {
           value={edit @draft.number}
           required
         />
-        <small id="swap-hint" class="swap-hint warning" role="status">
+        <p id="swap-hint" class="swap-hint warning" role="status">
           if @holder is some(other) {
             if other.status is :closed {
               "{other.details.title} has closed, so it stays pen {other.number}."
@@ -59,7 +59,7 @@ pub view EditPenDialog(contest_id: Str, pen: Heading, on.close) {
               "{other.details.title} will become pen {pen.number}."
             }
           }
-        </small>
+        </p>
       </div>
       <PenFields details={edit @draft.details} is_hearing={pen.status is :hearing}/>
       <FormButtons submit="Save" on.cancel={on.close()}/>
