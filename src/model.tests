@@ -13,6 +13,7 @@ import ./main { play }
 import ./marking { Marking }
 import ./pens { added_pen, as_seen, keeping, sheep }
 import ./people { invited }
+import ./renumbering { renumbering }
 import ./results { sealed_by }
 import ./sealing { Verdict }
 import ./setup { JudgedShow, appoint, judged_show }
@@ -23,6 +24,7 @@ import ./cards
 // These are few and small, so that steps meet and totals tie.
 type Kid = ann | bo | cy | dee | ed
 type PenIndex = Int where 0 <= it <= 2
+type SmallNumber = Int where 0 <= it <= 5
 type SmallCut = Int where 1 <= it <= 5
 type SmallMark = Int where 0 <= it <= 4
 type OrderIndex = Int where 0 <= it <= 23
@@ -49,6 +51,7 @@ type Step =
   | hand_in(PenIndex, Kid, OrderIndex)
   | all_hand_in(PenIndex, OrderIndex)
   | set_spoken(PenIndex, Bool)
+  | renumber(PenIndex, SmallNumber)
   | start_reasons(PenIndex)
   | mark(PenIndex, Kid, Mark)
   | mark_to_a_tie(PenIndex, SmallMark)
@@ -64,6 +67,7 @@ type Steps = List<Step> where it.size <= 24
 data ModelKid { kid: Kid, age_group: AgeGroup, club: Club, is_withdrawn: Bool = false }
 
 data ModelPen {
+  number: Int,
   is_open: Bool = false,
   is_hearing: Bool = false,
   is_closed: Bool = false,
@@ -96,8 +100,10 @@ fn Key.score(self, order: OrderIndex) -> Int {
   points
 }
 
+fn Model.by_number(self) -> List<ModelPen> { @pens.sorted_by(pen => pen.number) }
+
 fn Model.scores(self, kid: Kid) -> List<Int?> {
-  @pens.filter(pen => pen.is_closed).map(pen => {
+  @by_number().filter(pen => pen.is_closed).map(pen => {
     key = pen.key else panic("a closed pen is sealed")
     pen.cards.get(kid).map(order => key.score(order))
   })
@@ -105,7 +111,7 @@ fn Model.scores(self, kid: Kid) -> List<Int?> {
 
 // One for each closed pen.
 fn Model.marks(self, kid: Kid) -> List<Int?> {
-  @pens.filter(pen => pen.is_closed).map(pen => pen.marks.get(kid).map(mark => Int(mark.0)))
+  @by_number().filter(pen => pen.is_closed).map(pen => pen.marks.get(kid).map(mark => Int(mark.0)))
 }
 
 fn Model.reasons(self, kid: Kid) -> Int { @marks(kid).sum(mark => mark else 0) }
@@ -123,12 +129,12 @@ fn Model.place(self, kid: Kid, best_first: [ModelKid]) -> Int {
 
 fn Model.sheet(self) -> List<Text> {
   var heading: Text = "Place,Name,Age group,Place in age group,Club,Total"
-  closed = @pens.filter(pen => pen.is_closed)
+  closed = @by_number().filter(pen => pen.is_closed)
   has_reasons = closed.any(pen => pen.is_spoken)
   if has_reasons { heading.add(",Reasons") }
-  for index, pen in @pens {
-    if pen.is_closed { heading.add(",Pen {index + 1}") }
-    if pen.is_closed and pen.is_spoken { heading.add(",Pen {index + 1} reasons") }
+  for pen in closed {
+    heading.add(",Pen {pen.number}")
+    if pen.is_spoken { heading.add(",Pen {pen.number} reasons") }
   }
 
   var rows: List<Text> = [heading]
@@ -210,7 +216,7 @@ fn new_game() -> Game {
     judges: [(jude, jude_id), invited("jude2", called: "Jude"), (copy show.organizer, olive_id)],
     kids: kids.map(it => show.contestant(it.kid.name, it.age_group, it.details().club)),
     pen_ids: List.filled_by(3, _ => added_pen(show)),
-    model: Model { kids, pens: List.filled(3, ModelPen {}) },
+    model: Model { kids, pens: List.filled_by(3, i => ModelPen { number: i + 1 }) },
     show,
   }
 }
@@ -273,10 +279,23 @@ fn Game.take_step(edit self, step: Step) {
     :set_spoken(index, is_spoken) => {
       edit pen = @model.pens[index]
       was = pens.Details { ..sheep(), has_spoken_reasons: pen.is_spoken }
-      change = keeping(index + 1, was, pens.Details { ..was, has_spoken_reasons: is_spoken })
+      change = keeping(pen.number, was, pens.Details { ..was, has_spoken_reasons: is_spoken })
       reply = organizer.post_call(Server.pens.update(id, @pen_ids[index], none, change))
       if is_taken(reply, not pen.is_closed and (is_spoken or not pen.is_hearing)) {
         pen.is_spoken = is_spoken
+      }
+    }
+    :renumber(index, number) => {
+      holder = @model.pens.find_where(pen => pen.number == number)
+      other = if holder == index { none } else { holder }
+      change = renumbering(@show, @pen_ids[index], number)
+      reply = organizer.post_call(
+        Server.pens.update(id, @pen_ids[index], other.map(at => @pen_ids[at]), change)
+      )
+      moves_a_closed_pen = [index, other else index].any(at => @model.pens[at].is_closed)
+      if is_taken(reply, number != 0 and not moves_a_closed_pen) {
+        if other is some(at) { @model.pens[at].number = @model.pens[index].number }
+        @model.pens[index].number = number
       }
     }
     :start_reasons(index) => {
@@ -342,8 +361,10 @@ fn Game.compare(self) {
 
   for ModelKid { kid, .. } in @model.best_first() {
     sent = @kids[Int(kid)].send(Server.pens.list(@show.id))
-    expect sent.map(it => it.my_card) == @model.pens.map(pen => pen.cards.get(kid).map(placing_of))
-    expect sent.map(it => it.am_heard) == @model.pens.map(pen => pen.marks.has(kid))
+    expect sent.map(it => it.heading.number) == @model.by_number().map(pen => pen.number)
+    expect sent.map(it => it.my_card)
+      == @model.by_number().map(pen => pen.cards.get(kid).map(placing_of))
+    expect sent.map(it => it.am_heard) == @model.by_number().map(pen => pen.marks.has(kid))
     (scores, marks) = (@model.scores(kid), @model.marks(kid))
     expect sent.filter_map(it => it.my_score)
       == List.filled_by(scores.size, i => (scores[i] else 0) + (marks[i] else 0))
