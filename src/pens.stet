@@ -11,6 +11,7 @@ import ./contest_spec {
   competes, is_scored, is_still_to_be_heard, mark_of, may_see, runs, saved_placing, score_of,
   speaking_number, status_of,
 }
+import ./renumbering_spec { count_the_same_pens, is_the_swap, only_swaps, the_same_pens_count }
 import ./results
 import ./state { Advice, Pen, State, Title }
 
@@ -172,6 +173,15 @@ export query one(user: User, db: State, contest_id: Text, pen_id: Text) -> Overv
 
 // Returns none if every number is taken.
 fn next_number(taken: [Int]) -> Int? {
+  claim if result is some(number) { not taken.has(number) and number <= 999 }
+  claim if (taken.max() else 0) < 999 {
+    result == (taken.max() else 0) + 1
+  } else if result is some(number) {
+    number >= 1 and every lower in 1..number { taken.has(lower) }
+  } else {
+    every number in 1..=999 { taken.has(number) }
+  }
+
   highest = taken.max() else 0
   if highest < last_number { return highest + 1 }
   for number in 1..=last_number {
@@ -210,6 +220,48 @@ export mutation update(
   swaps_with: Text?,
   change: Edit<NumberedDetails>,
 ) -> NumberedDetails {
+  spec key = (contest_id, pen_id)
+
+  claim if (old db).has_unique_numbers() {
+    succeeds
+      == (runs(old db, contest_id, old tx)
+        and (old db).pens.row(key) is some(was)
+        and was.status is not :closed
+        and change.over(NumberedDetails {
+          number: was.number,
+          details: details_of(was),
+        }) returns typed
+        and (was.status is not :hearing or typed.details.has_spoken_reasons)
+        and (typed.number == was.number or 1 <= typed.number <= 999)
+        and is_the_swap(old db, key, typed.number, swaps_with))
+  }
+
+  // The pen gets what was typed, and stays at its stage.
+  claim if succeeds {
+    (old db).pens.row(key) is some(was)
+      and change.over(NumberedDetails {
+        number: was.number,
+        details: details_of(was),
+      }) returns typed
+      and result == typed
+      and Heading {
+        id: pen_id,
+        number: typed.number,
+        details: typed.details,
+        status: was.status,
+      }.is_current(db, contest_id)
+  }
+
+  claim if succeeds and (old db).has_unique_numbers() { only_swaps(old db, db, key, result.number) }
+
+  // Orders, cards, speaking numbers and marks stay with their pens.
+  claim identical(db, State { ..old db, pens: db.pens })
+
+  // The standings come from these pens alone, and from rows that are left as they were.
+  claim if succeeds and (old db).has_unique_numbers() {
+    every id: Text { count_the_same_pens(old db, db, id) }
+  }
+
   pen = access.pen_to_run(db, tx, contest_id, pen_id)
   edited = change.over(NumberedDetails { number: pen.number, details: details_of(pen) })
   Details { title, species, advice, has_spoken_reasons } = edited.details
@@ -247,6 +299,12 @@ export mutation update(
     advice,
     has_spoken_reasons,
   })
+
+  proof if (old db).has_unique_numbers() {
+    prove every id: Text { count_the_same_pens(old db, db, id) } by {
+      the_same_pens_count(old db, db, id)
+    }
+  }
 
   edited
 }

@@ -95,6 +95,11 @@ pub State is saved_state.Stored {
 
     kept_whole = tx.keeps_rule("a contest outlasts its pens", contests_outlast_pens(before, after))
     proved require kept_whole
+
+    // `invariants` guards this, and here the prover shows that no mutation tries to break it.
+    if not tx.skips_proof {
+      proved require if before.has_unique_numbers() { after.has_unique_numbers() }
+    }
   }
 
   // A start checks this of the saved rows too.
@@ -262,6 +267,16 @@ fn contests_outlast_pens(before: State, after: State) -> Bool {
 }
 
 // ## Pens' numbers
+
+pub spec fn State.has_unique_numbers(self) -> Bool {
+  every a: (Text, Text), b: (Text, Text) {
+    if a.0 == b.0 and @pens.row(a) is some(first) and @pens.row(b) is some(second) {
+      a == b or first.number != second.number
+    }
+  }
+}
+
+pub proof fn a_new_state_has_unique_numbers() { claim State {}.has_unique_numbers() }
 
 fn new_numbers_are_unique(before: State, after: State) -> Bool {
   after.pens.all_changes(before.pens, ((contest_id, pen_id), old_pen, new_pen) => {
