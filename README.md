@@ -16,11 +16,13 @@ that a new member needs. Its tests and `stet run --watch` need Node 22.15 or lat
 need Chromium.
 
 1. **The organizer** creates a contest, adds its pens, appoints a judge under Setup, and gives out
-   the entry code. An admin is an organizer too, and can make others under People.
+   the entry code. Editing a pen can change its number to match its gate. An admin is an organizer
+   too, and can make others under People.
 2. **Contestants** create an account, enter with the code, and hand in a card for each open pen.
 3. **The judge** seals each pen's order, and the organizer then closes it.
 4. **If a pen has spoken reasons,** the organizer starts those before closing it. Contestants speak by
-   number, showing the judge their own phone, and the judge marks each from 0 to 50.
+   number, showing the judge their own phone, and the judge marks each from 0 to 50. The marks stay
+   covered on the judge's screen until they ask to see them.
 
 NOTES.md has the rules and who may do what, and REVIEWS.md has what reviews have found.
 An admin can demote or disable any other admin.
@@ -55,6 +57,7 @@ withdrawn, and a contest's "organizers" leaves out any who has entered it.
   - Only the contest's judge gives a mark, while its pen is hearing reasons, to a contestant who has a
     card in it.
   - Only a contest's organizers change it, its pens or an existing entry.
+  - No change gives two pens in a contest the same number.
   - A pen with spoken reasons only starts them from open, with its order sealed, and can't close
     without them or go back. From then on its order, its cards and its speaking numbers never change,
     unless the pen is removed.
@@ -70,6 +73,12 @@ withdrawn, and a contest's "organizers" leaves out any who has entered it.
   Start reasons, Close, Withdraw and Reinstate do just that and nothing else. They're taken whenever
   the rules allow, unless the pen was edited or moved on since the screen showed it. Removing a pen
   leaves none of its marks. An entry is saved as it was sent, and never for an organizer.
+- **Pens' numbers** (src/pens.stet, src/renumbering_spec.stet). An organizer's edit is taken just when
+  the rules allow and their form was up to date, and is saved as it was sent. A pen that had the new
+  number gets the old one, and no other pen, order, card, speaking number or mark changes. The same
+  pens count afterwards, so no score, total or place changes. Pens are sent in order of number, and so
+  are the standings' columns. The choice of a new pen's number is proved, but that Add gives it that
+  number is only tested.
 - **Speaking numbers** (src/pens.stet, src/marking.stet). As reasons start, each card gets its own
   number, from 1 with no gaps. A contestant is sent theirs, and the judge's list has each contestant
   who has a number, under that number, and nobody else. That they're alphabetical is only tested.
@@ -89,6 +98,8 @@ withdrawn, and a contest's "organizers" leaves out any who has entered it.
 - That a card or an order places each animal once, and that cuts and marks are in range. Their types
   refuse anything else as a call is read, and the proofs rest on that.
 - That only an organizer sets someone else's name. It's a `guard_rule`, so it's checked at each change.
+- That the pens which an earlier release saved have no number twice. That's checked as this release
+  first starts, and the proofs about pens' numbers rest on it.
 
 ## What's only tested
 - The way from a request to an export and back, correcting an entry, and the spreadsheet's cells.
@@ -108,7 +119,8 @@ withdrawn, and a contest's "organizers" leaves out any who has entered it.
 - That names are put in alphabetical order, in a pen's results and among those who tie.
 - Everything that the page shows, and what happens with lost replies, restarts, screens that are out
   of date, a card, a correction or a mark that races a closing, a card that races the start of reasons,
-  and an entry that races an appointment.
+  an entry that races an appointment, and two organizers who take the same pen number at once.
+  That includes the warning of a swap, and that the judge's marks start covered.
   src/phone.tests checks that the screens fit a phone, however long a word someone has typed, and
   src/keyboard.tests that the arrow buttons keep the focus.
 
