@@ -22,6 +22,12 @@ pub proof fn standings_agree(a: State, b: State, viewer: Viewer) {
     } by {
       lines_agree(a, b, viewer, closed, marked, id, entry)
     }
+
+    entered = a.contestants(viewer.contest_id)
+    prove identical(
+      entered.map(((id, entry)) => line_for(a, viewer, closed, marked, id, entry)),
+      entered.map(((id, entry)) => line_for(b, viewer, closed, marked, id, entry)),
+    )
   }
 }
 
