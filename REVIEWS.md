@@ -47,3 +47,57 @@ organizers are warned of a disabled judge, and the list of contestants has addre
 - **A disabled judge is still shown as judging,** though they can't sign in to seal an order.
 - **Nothing stops a second account, or a rival's name on it.** The list of contestants has no email
   addresses, so an organizer can't tell two of the same name apart there.
+
+## Second independent review, 2027-01-09
+This one follows spoken reasons, covered marks and changing a pen's number. I read the server, the
+page and their claims, and tried these in scenes, in Chromium or on the built server. They went as
+they should:
+- 300 contestants and 10 pens, five with reasons. Cards came 16 at a time while four callers swapped
+  numbers, and then the server was killed. No number was ever doubled, and the spreadsheet's card
+  scores, totals and places matched ones worked out separately. A 1,000th pen was refused.
+- A swap during another organizer's Close, Remove, Start reasons or edit, also with their tab hidden or
+  a save of their own held up. An edit that's canceled, reloaded or left by Back.
+- Marks and pen numbers such as `4,5`, `1e1`, `040`, `４１` and one of 23 digits. A mark, an order or a card
+  that's changed while it's still being sent, a mark with no signal, and a restart while ranking.
+- An upgrade from the last release with tabs open. An old Edit form asked for a reload and saved
+  nothing, and an old card was handed in.
+- Renaming or removing a judge by way of an invitation, and a contestant signing in on the judge's phone.
+
+I found no way to be sent an order, a card or a mark early, to get a late card in, or to get a wrong
+score or place.
+
+### Bugs
+1. **A notice puts a covered mark, or the judge's secret reasons, on the screen that speakers stand
+   beside.** I saw both of these in Chromium at 360 pixels.
+   - Tups is hearing reasons. Jude types 41 for Ann, and searches for Bo before pressing Save. Jude
+     then finds Ann again, and saves 41. That number should be nowhere on the screen, since the marks
+     stay covered until the judge asks to see them (README.md, and the ticket's case 7). A notice said
+     `You had typed: “41”` beside Bo's row. It was still there 45 seconds after the mark was saved,
+     while Ann's row said just "Marked". Searching for Bo while Ann's mark can't be sent does the same.
+   - Jude presses "Correct it" on a sealed order, changes a cut to 4, and types the reasons "3 wins
+     easily over 1, then 4, and 2 is last." Olive starts reasons before Jude seals again. Jude should
+     be told that the correction was lost, with the cuts and reasons still covered, since speakers are
+     about to come up and mustn't learn them (rules 1 and 15). A notice quoted the cut and that whole
+     sentence over the list of speakers, and stayed there as Jude changed screens and gave marks.
+2. **A name that starts with an accented letter is listed after Z.** Bo, Éilis and Zoe tie. They should
+   be in that order, since README.md says that a pen's results and those who tie are alphabetical, and
+   that's how their speaking numbers go. The rosette and the standings read Bo, Zoe, Éilis. A pen's
+   results and the spreadsheet also put Éilis, Øyvind and Łukasz after Zoe. No place is wrong. There's
+   a smaller slip in the speaking numbers, where `Mary  Zed`, typed with two spaces, speaks before
+   `Mary Abel`.
+
+### For the owner to decide
+I tried each of these. They could hurt someone, but an owner could fairly want them.
+- **A closed pen keeps a wrong number for good.** If it closed as pen 2 and another pen is at gate 2,
+  that one can never match its gate. This is the first open question in NOTES.md.
+- **A swap doesn't mention cards that are already in.** The form says only "Ewes will become pen 2.",
+  and each contestant's list still says "Your card is in". Anyone who went by the gates beforehand has
+  a card for the wrong animals, and nobody is prompted to check.
+- **A mark that's typed in the wrong row is hard to notice, and can't be taken away.** Ann has 41, and
+  Jude saves 20 in her row by mistake. Nothing asks first, and the row says "Marked" before and after.
+  If the row is Bo's, who hasn't spoken, he's told "You've been heard", and Close says that everyone
+  has been.
+- **A mark can be read while it's typed,** and stays in its field if saving it fails.
+- **Two more confirmations can be out of date,** like the Close that was decided above. Start reasons
+  goes through on "Every card is in" after a late entry. Close goes through on "Everyone with a card
+  has been heard" after someone unheard is reinstated, who then gets no marks.
