@@ -30,37 +30,41 @@ An admin can demote or disable any other admin.
 ## What's proved
 `stet prove` shows these for every input, taking Stet's libraries on trust. The proofs are about what
 the server works out for someone who has signed in, in a call that doesn't crash. Signing in, the
-network and what the page shows are only tested. Here, "contestant" leaves out anyone who has been
-withdrawn, and a contest's "organizers" leaves out any who has entered it.
+network and what the page shows are only tested.
+
+Here, a contest's "organizers" are all of the app's organizers and admins, whoever created it, apart
+from any who has entered it. "Contestant" leaves out anyone who has been withdrawn.
 
 - **Scoring** (share/scoring.stet). A card scores 50, less the sum of the cuts between each pair that
   it reversed. Its explanation lists just those pairs, once each, with the cuts between the two
   animals. No card scores below 0, and only the judge's own order scores 50.
-- **Secrets** (src/access.stet). Until a pen closes, its order, its cards and its marks can be read
-  only by whoever saved each one. They're read back just as they were saved.
-- **No indirect leaks** (src/secrecy.stet). Until a pen closes, what's on its order, a card or a mark
-  makes no difference to what anyone else is told by today's fourteen queries about a contest. That an
-  order is sealed, a card is in or someone has been heard isn't secret, and the proof says nothing of
-  timing.
+- **Secrets** (src/access.stet). Until a pen closes, the server reads its order, a card or a mark only
+  for the account that saved it, and just as it was saved. Keeping it covered on that person's screen
+  isn't proved.
+- **No indirect leaks** (src/secrecy.stet). Until a pen closes, nobody else can work out its order, a
+  card or a mark from the replies to today's fourteen queries about a contest. That an order is sealed,
+  a card is in or someone has been heard isn't secret. How long a reply takes isn't covered.
 - **Who sees a contest** (src/access.stet). Only its organizers, its judge and its contestants can
-  open it or find it in their list. Only its organizers get its entry code, its list of entries, who
-  is still to hand in a card or to be heard, and the spreadsheet. Only its judge gets the list to mark.
-  What an entry code shows to someone who hasn't entered is only tested.
+  open it or find it in their list. All of them can get each contestant's name, age group and club,
+  even before a pen closes. Only its organizers get its entry code, the list under Contestants, the
+  lists of who is still to hand in or to be heard, and the spreadsheet. Only its judge gets the list to
+  mark, which also shows who has a card and who has been heard. Two things are only tested: that the
+  spreadsheet's link makes that check, and what an entry code shows to someone who hasn't entered.
 - **Addresses and a disabled judge** (src/contestants.stet, src/setup.stet). A contest's list of email
   addresses, and the warning about its judge's account, are worked out only for its organizers. The
   two short queries that fetch the accounts for those are only tested. So is People, which shows every
   account to anyone who has an organizer's role, even one who has entered a contest.
 - **Who changes what** (src/rules.stet), whichever part of this release makes the change.
   - A card is only saved while its pen is open, and only by its own contestant.
-  - Only the contest's judge seals an order, though an organizer can appoint themselves. Neither the
-    judge nor anyone who has sealed an order or given a mark there can enter that contest.
-  - Only the contest's judge gives a mark, while its pen is hearing reasons, to a contestant who has a
-    card in it.
+  - Only the contest's judge seals an order or gives a mark. An organizer can appoint themselves,
+    and then replace an order or a mark that isn't final yet.
+  - A mark is only given while its pen is hearing reasons, to a contestant who has a card in it.
+  - The judge can't enter the contest, and nor can anyone who has sealed an order or given a mark in it.
   - Only a contest's organizers change it, its pens or an existing entry.
   - No change gives two pens in a contest the same number.
-  - A pen with spoken reasons only starts them from open, with its order sealed, and can't close
-    without them or go back. From then on its order, its cards and its speaking numbers never change,
-    unless the pen is removed.
+  - Reasons only start in an open pen whose order is sealed. From then on it can't reopen, and its
+    order, its cards and its speaking numbers never change, unless the pen is removed.
+  - A pen with spoken reasons can't close until they've started. It can close before everyone is heard.
   - A pen only closes with its order sealed. After that the pen, its order, its cards and its marks
     never change. The places still can, if an organizer withdraws someone or corrects an entry.
 - **Accounts** (src/main.stet). An organizer who has entered a contest can't disable, enable or
@@ -71,22 +75,25 @@ withdrawn, and a contest's "organizers" leaves out any who has entered it.
   is saved as it was sent, changes no other card, order or mark, and isn't copied to another table.
 - **Running a contest** (src/pens.stet, src/contestants.stet, src/entering.stet). An organizer's Open,
   Start reasons, Close, Withdraw and Reinstate do just that and nothing else. They're taken whenever
-  the rules allow, unless the pen was edited or moved on since the screen showed it. Removing a pen
-  leaves none of its marks. An entry is saved as it was sent, and never for an organizer.
-- **Pens' numbers** (src/pens.stet, src/renumbering_spec.stet). An organizer's edit is taken just when
-  the rules allow and their form was up to date, and is saved as it was sent. A pen that had the new
-  number gets the old one, and no other pen, order, card, speaking number or mark changes. The same
-  pens count afterwards, so no score, total or place changes. Pens are sent in order of number, and so
-  are the standings' columns. The choice of a new pen's number is proved, but that Add gives it that
-  number is only tested.
+  the rules allow, unless the pen's number, details or stage has changed since the screen showed it.
+  Removing a pen leaves none of its marks, and the rest of what Remove does is only tested. An entry is
+  saved as it was sent, and never for an organizer.
+- **Pens' numbers** (src/pens.stet, src/renumbering_spec.stet).
+  - An organizer whose form is up to date can give a pen any number from 1 to 999, unless it or the pen
+    with that number has closed. The edit is saved as it was sent.
+  - A pen that had the new number gets the old one. No other pen changes, and nor does any order,
+    card, speaking number or mark. So every score, total and place stays as it was.
+  - The server lists pens, and the standings' columns, in order of number.
+  - A new pen gets one more than the highest number, or the lowest that's free if that would be over
+    999. Working that number out is proved, and that Add uses it is only tested.
 - **Speaking numbers** (src/pens.stet, src/marking.stet). As reasons start, each card gets its own
   number, from 1 with no gaps. A contestant is sent theirs, and the judge's list has each contestant
   who has a number, under that number, and nobody else. That they're alphabetical is only tested.
 - **A pen's results** (src/results.stet, src/pens.stet). They're sent once the pen has closed, and list
-  each contestant once. Each has their saved card scored against the saved order, or 0 if they have no
-  card, then any saved mark, and the sum. Their list of pens has that sum. The results name whoever
-  sealed the order, say whether that account is the contest's judge now, and name any other account
-  that gave a mark. That an organizer can't rename or remove those accounts is only tested.
+  each contestant once. A contestant's total is their card's score against the sealed order, or 0 with
+  no card, plus any mark. Their own list of pens has the same total. The results name whoever sealed
+  the order, say whether that account is the contest's judge now, and name any other account that gave
+  a mark. That an organizer can't rename or remove those accounts is only tested.
 - **The standings** (src/standings_spec.stet). They list each contestant once, best first, with their
   score and any mark in each closed pen and no other, and the sum of those. A place is one more than
   the number who are ahead, overall or in that age group, so a tie skips the next place. To be ahead is
