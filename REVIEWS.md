@@ -101,3 +101,62 @@ I tried each of these. They could hurt someone, but an owner could fairly want t
 - **Two more confirmations can be out of date,** like the Close that was decided above. Start reasons
   goes through on "Every card is in" after a late entry. Close goes through on "Everyone with a card
   has been heard" after someone unheard is reinstated, who then gets no marks.
+
+## Third independent review, 2027-01-09
+The code is as the second review left it, and its two bugs aren't fixed. I read the server and the
+page, and tried what the other reviews hadn't, on the built server and in Chromium with a mouse, keys
+and touch. These went as they should:
+- 300 simulated phones following live, half of them on the standings, while each handed in a card. No
+  card took over 20 ms, and every phone had the Close in about a second. Nine tabs in one browser kept up.
+- Signing out and going Back, signing out with no signal, and a session that ends while the judge types.
+- Replacing the entry code just after demoting or disabling an organizer, admins demoting each other at
+  once, and one contest's pen asked for through another contest.
+- A mail relay that's down or refuses some addresses, a reload while joining, and ADMIN_EMAIL set to a
+  member's address.
+- Plain HTTP by a local name, far time zones, dark mode, double taps, and open standings as twelve pens
+  closed out of order.
+- A second server on the same data, which is refused, and a log that's cut short, which is reported.
+
+I couldn't try `out/backup`, since `stet deploy` needs a tool that wasn't installed. I found no way to
+be sent a secret early, to get a late card in, or to get a wrong score for the order that was saved.
+
+### Bugs
+1. **Seal and Hand in can save a different order from the list on the screen.** On a laptop, Jude types
+   cuts of 2, 6 and 3, clicks the dots beside animal 3, and presses the up key twice. The list now reads
+   Best 3, Second 1, Third 2, Last 4. Jude clicks Seal. That should seal 3-1-2-4, or else stop and say
+   that the move isn't finished. It sealed 1-2-3-4, said "Your order is sealed", and covered it. Ann's
+   3-1-2-4 then scored 36 and not 50, which can't be corrected once the pen has closed. A contestant who
+   does the same hands in 1-2-3-4. The button and the cuts' labels do still show the old order, but
+   nothing in sight says that Space or Enter has to be pressed first.
+2. **The judge's form comes back filled in, but with its order reset.** On a phone, Jude types cuts of 2,
+   6 and 3, drags animal 3 to the top, types some reasons, taps "All pens", and goes Back. NOTES.md lets
+   the order be lost, but then the form shouldn't look finished, since those cuts were for other pairs.
+   The cuts and reasons were back under 1-2-3-4, with no warning, and one tap sealed that. Ann's 3-1-2-4
+   again scored 36. If Jude returns by the pen's link, the page even says "What you had typed here has
+   been put back."
+3. **The second review's first bug has another way in.** Jude arranges 3-1-2-4 with the arrow buttons,
+   types the cuts and "3 wins easily over 1.", taps "All pens", and goes Back. Jude enters it all again
+   and seals it, and Olive starts reasons. The cuts and reasons should now be covered. A notice still
+   quoted all three cuts and that sentence over the list of speakers. One also quotes the reasons beside
+   a covered order if Jude leaves a correction by "All pens" and goes Back.
+4. **A pasted entry code can be refused for its spaces or its hyphen.** The right code has a no-break
+   space after it, or one in place of its hyphen, or a non-breaking hyphen, as text from a mail or a
+   document may. It should be accepted, since NOTES.md says that spaces and the hyphen don't matter. The
+   answer was "No contest has that entry code." An en dash gets the same. Typing it again works.
+
+### For the owner to decide
+Each of these could hurt someone, but an owner could fairly want it.
+- **A judge who enters by mistake can never judge that contest.** Until they're appointed, their first
+  screen offers "Enter a contest". If they use it, Appoint is refused even once they're withdrawn, and
+  they need a second account.
+- **No name can be corrected once its owner has joined,** by them or by an organizer. So a slip or a rude
+  name stays in the results and the spreadsheet, and the first admin is always "Admin". A name can also
+  be invisible, or have a character that makes its explanation read backwards ("1 revo 2 tup oB").
+- **Namesakes who look the same aren't always told apart.** One joins as `Sam Lee`, and one with the
+  space that a phone's keyboard adds after it. "Still to hand in" shows Sam Lee twice, with no addresses.
+- **"None" is a club.** Two contestants who typed `None` and `none` were placed 3rd as a team.
+- **Inviting someone again can take away their role.** There's no button to resend a link, and the form
+  starts at "member". An admin who used it again for an invited organizer made her a member, unwarned.
+- **An order that the judge has uncovered stays uncovered as reasons start,** under the list of speakers.
+- **An unsent order is also lost by looking at another screen,** and not only by a reload. A contestant
+  who taps "All pens" and goes Back finds 1-2-3-4, with no word of it.
