@@ -1,11 +1,7 @@
 # Notes
 
 ## Open questions
-- Should a pen be able to swap numbers with one that has closed? The ticket for changing numbers says
-  that any two pens swap, but rule 8 says that a closed pen never changes, and its results are already
-  out under its number. Rule 8 is kept, so that swap is refused.
-- What should happen when a contest has a pen for every number from 1 to 999? For now, adding another
-  is refused.
+None.
 
 ## Rules that must always hold
 1. Until a pen closes, nobody sees its official order, cuts or reasons, except the judge who sealed
@@ -91,7 +87,7 @@
   the same name, even one who is withdrawn or has handed in. A new entrant's address can take two
   seconds to appear. Results, standings and the spreadsheet have no addresses.
 - A new pen gets one more than the highest number, or the lowest that's free if that would be over 999.
-  Removing a pen doesn't renumber the others.
+  Add is refused once all 999 numbers are in use. Removing a pen doesn't renumber the others.
 - Until a pen closes, editing it can give it any whole number from 1 to 999. If another pen in that
   contest has the number, the two swap, and the form says so first, as in "Ewes will become pen 3."
   Everything else stays with its pen, and so do links to it.
