@@ -40,9 +40,9 @@ test "an animal that's moved to the top keeps the focus, and stays there"
   })
 }
 
-type Desk = card | official_order | practice
+pub type Desk = card | official_order | practice
 
-fn open_desk(desk: Desk) -> BrowserTab {
+pub fn open_desk(desk: Desk) -> BrowserTab {
   match desk {
     :card => fresh_card()
     :official_order => {

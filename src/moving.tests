@@ -1,10 +1,12 @@
 // Saving an order while an animal has been picked up and not yet put down.
 import test_tabs { BrowserTab, css, open_tab }
 import server/scenarios
+import ../share/placing { Animal }
 import ../share/scoring { placed }
 import ./cards { give_card, saved_card }
 import ./closing { close_pen }
 import ./entering { new_show }
+import ./keyboard { Desk, open_desk }
 import ./main { play }
 import ./pens { opened_pen }
 import ./results
@@ -77,5 +79,86 @@ test "the practice pen scores the order in the list" with scenarios, test_tabs {
     hold_3_at_the_top(tab)
     tab.click(css(main_button))
     expect order_drawn(tab) == "3-1-2-4" and tab.is_visible("50 − 3 = 47")
+  })
+}
+
+type Key = up | down | enter | escape | tab
+
+type Gesture =
+  | pick_up(Animal)
+  | key(Key)
+  | arrow_up(Animal)
+  | click_elsewhere
+  | drag_and_hold(Animal, over: Animal)
+
+type Gestures = List<Gesture> where it.size <= 4
+
+// A screen reader or voice control can click a button with no pointer, and leave the focus alone.
+type Press = mouse | finger | keyboard | assistant
+
+fn tag(animal: Animal) -> Text { css(".ranked .tag", text: "{animal}") }
+
+// Presses the main button, and returns the order that was drawn just before.
+fn press_after(tab: BrowserTab, gestures: [Gesture], press: Press) -> Text {
+  var is_dragging = false
+  for gesture in gestures {
+    if is_dragging and gesture is not :key(_) {
+      tab.pointer_up()
+      is_dragging = false
+    }
+
+    match gesture {
+      :pick_up(animal) => tab.click("Move Animal {animal}")
+      :key(key) => if tab.count(css(".ranker :focus")) > 0 { tab.press(key.name) }
+      :arrow_up(animal) => if tab.is_enabled("Move {animal} up") { tab.click("Move {animal} up") }
+      :click_elsewhere => tab.click(css("h1"))
+      :drag_and_hold(animal, over) => {
+        target = tab.bounding_box(tag(over))
+        list = tab.bounding_box(css(".ranker"))
+        tab.hover(tag(animal))
+        tab.pointer_down()
+        tab.point_at(css(".ranker"), target.x - list.x + 20.0, target.y - list.y + 20.0)
+        is_dragging = true
+      }
+    }
+  }
+
+  drags_on = is_dragging and press is :keyboard | :assistant
+  if is_dragging and not drags_on { tab.pointer_up() }
+  if press is :keyboard { tab.focus(css(main_button)) }
+  drawn = order_drawn(tab)
+  match press {
+    :mouse => tab.click(css(main_button))
+    :finger => tab.tap(css(main_button))
+    :keyboard => tab.press("enter")
+    :assistant => {
+      tab.fire_event(css(main_button), "click")  // This has no default action.
+      if tab.count(css("form")) == 1 { tab.fire_event(css("form"), "submit") }
+    }
+  }
+
+  if drags_on { tab.pointer_up() }
+  drawn
+}
+
+test "whatever has been done to the list, the button takes the order that's drawn" (
+  desk: Desk,
+  before: Gestures,
+  held: Animal,
+  after: Gestures,
+  press: Press,
+) with scenarios, test_tabs {
+  set_time_limit(2m)
+  play(() => {
+    tab = open_desk(desk)
+    tab.set_reduced_motion(true)
+    if desk is :official_order { type_cuts(tab) }
+
+    // With this in the middle, even a few gestures leave a move unfinished.
+    middle: [Gesture] = [:pick_up(held), :key(if held <= 2 { :down } else { :up })]
+    drawn = press_after(tab, before + middle + after, press)
+    if desk is :official_order { tab.click("Show my order") }
+    taken = if desk is :official_order { ".cuts .animal" } else { ".tags .tag" }
+    expect tab.texts(css(taken)).join("-") == drawn
   })
 }
