@@ -36,6 +36,7 @@ None.
     spreadsheet has no column for reasons.
 19. No two pens in a contest ever have the same number, even when two organizers edit at once.
 20. Changing a pen's number changes nobody's score, total or place.
+21. An order that's sealed or handed in is the one that the list showed as the button was pressed.
 
 ## Who may do what
 | Who | May see | May do |
@@ -124,6 +125,9 @@ None.
   age is checked.
 - An arrow button keeps the keyboard's focus as its animal moves. At the top or the bottom, pressing it
   again does nothing.
+- An animal that's picked up by its dots and moved with the keys stays where it's shown at a click
+  outside the list, as on Seal. Escape or Tab puts it back. The button and the cuts' labels follow the
+  list during a move.
 - A contestant's open pens are listed first, then those that are hearing reasons, and then the rest.
   Each group is by number.
 - A total of 0 gets a place, but no rosette.
