@@ -1,9 +1,14 @@
 // Speakers stand beside the judge, so the judge's screen has to keep what they've typed to itself.
 import test_tabs { BrowserTab, css }
 import server/scenarios { becomes_true, wait }
-import ./hearing { Hearing, new_hearing }
+import ./hearing { Hearing, new_hearing, spoken_pen, start_reasons }
 import ./judge_form { cut_field, reasons_field, sentence }
 import ./main { play }
+import ./marking
+import ./pens { as_seen }
+import ./people { invited }
+import ./sealing { seal_pen }
+import ./setup { appoint }
 
 const anns_field = "Mark for number 1, Ann"
 const search_field = "Find a number or a name"
@@ -76,5 +81,161 @@ test "a mark that can't be sent isn't quoted, and doesn't look saved" with scena
     desk.set_network(:ok)
     search(desk, "Ann")
     expect desk.texts(css(".marking")) == ["Not marked yet"]
+  })
+}
+
+// ## Whatever happens to a form
+
+// None of these is on the screen for any other reason. 77 is too large for a cut or a mark.
+const secrets: [Str] = ["13", "77", "41", "38", sentence]
+
+fn expect_secrets_only_in_fields(desk: BrowserTab) {
+  // `screen` writes a field as `<Label: "what it holds">`.
+  outside_fields = shown(desk).lines().flat_map(line => line.split('<').list().map(part => {
+    (_, after) = part.cut('>')
+    Text(after else part)
+  }))
+
+  expect secrets.filter(secret => outside_fields.any(text => text.contains(secret))) == []
+}
+
+type Form = first_order | correction | mark
+type Sending = not_sent | not_valid | held_up | no_signal
+type Ending = next_stage | removal | another_judge | a_click_elsewhere | all_pens_and_back
+
+test "whatever becomes of the judge's form, what they typed is only ever in its fields"
+    with scenarios, test_tabs {
+  set_time_limit(2m)
+  (form, sending, ending) = (each(Form.all), each(Sending.all), each(Ending.all))
+  play(() => {
+    hearing = new_hearing()
+    show = hearing.show
+    pen_id = if form is :first_order { spoken_pen(show) } else { copy hearing.pen_id }
+    desk = match form {
+      :first_order => hearing.jude.open_tab("/contests/{show.id}/pens/{pen_id}")
+      :correction => hearing.desk_with_a_correction()
+      :mark => hearing.desk_with_ann_and_bo()
+    }
+
+    if form is not :mark {
+      desk.type(reasons_field, sentence)
+      for number in 2..=3 { desk.type(cut_field(number), "1") }
+    }
+
+    field = if form is :mark { Text(anns_field) } else { cut_field(1) }
+    desk.type(field, if sending is :not_valid { "77" } else { "13" })
+    if sending is :held_up | :no_signal {
+      desk.set_network(if sending is :held_up { :late_request(5s) } else { :offline })
+      for key in ["enter", "3", "8"] { desk.press(key) }
+      if sending is :no_signal { wait(40s) }
+      desk.set_network(:ok)
+    }
+
+    match ending {
+      :next_stage => match form {
+        :first_order => {
+          seal_pen(show, hearing.jude, pen_id)
+          start_reasons(show, pen_id)
+        }
+        :correction => hearing.start()
+        :mark => hearing.close()
+      }
+      :removal => show.organizer.send(Server.pens.remove(show.id, as_seen(show, pen_id)))
+      :another_judge => appoint(show, invited("kit").1)
+      :a_click_elsewhere => desk.click(if form is :mark { "Show my order" } else { "Move 1 down" })
+      :all_pens_and_back => {
+        desk.click("All pens")
+        wait(10s)
+        desk.back()
+      }
+    }
+
+    for _ in 0..4 {
+      wait(5s)
+      expect_secrets_only_in_fields(desk)
+    }
+  })
+}
+
+// ## Marks that weren't saved
+
+type MarkStep =
+  | type_38
+  | type_41
+  | save
+  | save_with_no_signal
+  | save_and_type_on
+  | save_and_save_another
+  | save_and_search
+  | search_and_return
+  | leave_and_return
+
+type MarkSteps = List<MarkStep> where it.size <= 8
+
+test "Ann's row looks saved just when the mark that was last typed for her is the saved one" (
+  steps: MarkSteps,
+) with scenarios, test_tabs {
+  set_time_limit(2m)
+  play(() => {
+    hearing = new_hearing()
+    desk = hearing.desk_with_ann_and_bo()
+    var saved: Int? = none, in_field: Int? = none, is_all_saved = true
+
+    // With this ending, even a few steps lead to a change that's lost.
+    ending: [MarkStep] = [:type_41, :save, :type_38, :search_and_return]
+    for step in steps + ending {
+      match step {
+        :type_38 | :type_41 => {
+          mark = if step is :type_38 { 38 } else { 41 }
+          desk.type(anns_field, "{mark}")
+          in_field = mark
+          is_all_saved = false
+        }
+        :save | :save_and_type_on | :save_and_save_another | :save_and_search => if in_field
+            is not none {
+          desk.set_network(:late_request(1.5s))
+          desk.press_in(anns_field, "enter")
+          types_on = step is :save_and_type_on | :save_and_save_another
+          if types_on { desk.press("7") }
+          if step is :save_and_save_another { desk.press("enter") }
+          if step is :save_and_search { search(desk, "Bo") }
+          wait(3s)
+          search(desk, "")
+          saved = in_field
+          is_all_saved = not types_on
+
+          // A busy form holds a key for later, but drops a whole entry.
+          in_field = if step is :save_and_type_on { 7 } else { none }
+        }
+        :save_with_no_signal => if in_field is not none {
+          desk.set_network(:offline)
+          desk.press_in(anns_field, "enter")
+          search(desk, "Bo")
+          wait(40s)
+          desk.set_network(:ok)
+          search(desk, "")
+          wait(10s)
+          in_field = none
+        }
+        :search_and_return => {
+          for name in ["Bo", ""] { search(desk, name) }
+          in_field = none
+        }
+        :leave_and_return => {
+          desk.click("All pens")
+          desk.back()
+          in_field = none
+        }
+      }
+
+      row = desk.texts(css(".speakers tbody tr:first-child .who")).join("")
+      looks_saved = not row.contains("Not marked yet") and not row.contains("not saved")
+      expect looks_saved == (saved is not none and is_all_saved)
+      expect desk.value(anns_field) == (in_field.map(mark => "{mark}") else "")
+      expect_secrets_only_in_fields(desk)
+    }
+
+    listed = hearing.jude.send(Server.marking.speakers(hearing.show.id, hearing.pen_id))
+    expect listed[0].marking == :given(41)
   })
 }
