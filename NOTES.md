@@ -80,7 +80,9 @@ None.
 - A mistake that's found after a pen has closed stands. Everyone has seen the order by then, so the pen
   can't be reopened, corrected or removed.
 - An order isn't kept on the phone before it's handed in or sealed, since the phone may be shared. A
-  reload loses it.
+  reload loses it, and so does looking at another screen.
+- However the judge leaves a pen and returns, the form starts afresh, with 1-2-3-4, no cuts and no
+  reasons. After an unfinished correction they find their sealed order, covered.
 - A child with no email address or phone can't take part. Nobody can hand in a card for someone else,
   since that person would see it early.
 - Two contestants may have the same name. Contestants shows every entrant's email address, and its

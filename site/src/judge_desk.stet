@@ -8,7 +8,7 @@ import ../../src/pens { Overview }
 import ../../src/sealing { Verdict }
 import ../../src/state { Reasons }
 import ./cuts_drawing { CutsDrawing }
-import ./layout { Field }
+import ./layout { Field, never_kept }
 import ./ranker { Ranker }
 
 pub view JudgeDesk(contest_id: Str, pen: Overview, verdict: Verdict?) {
@@ -109,18 +109,21 @@ view SealForm(contest_id: Str, pen_id: Str, sealed: Verdict?, on.close) {
           <Field
             label="{@order.first} over {@order.second}"
             inputmode="numeric"
+            autocomplete={never_kept}
             value={edit @top}
             required
           />
           <Field
             label="{@order.second} over {@order.third}"
             inputmode="numeric"
+            autocomplete={never_kept}
             value={edit @middle}
             required
           />
           <Field
             label="{@order.third} over {@order.fourth}"
             inputmode="numeric"
+            autocomplete={never_kept}
             value={edit @bottom}
             required
           />
@@ -128,7 +131,7 @@ view SealForm(contest_id: Str, pen_id: Str, sealed: Verdict?, on.close) {
         <div>
           <label>
             "Your reasons, shown when the pen closes (optional)"
-            <textarea value={edit @reasons}></textarea>
+            <textarea autocomplete={never_kept} value={edit @reasons}></textarea>
           </label>
         </div>
       </div>

@@ -1,6 +1,7 @@
 // One pen. What's under its title depends on who is looking, and on whether it has closed.
 import calls
 import icons { Icon }
+import page { Window }
 import router
 import widgets/dialog
 import ../../src/contests
@@ -25,6 +26,15 @@ view PenScreen(
   live verdict = await Server.sealing.verdict(contest_id, pen_id)
   live outcome = await Server.results.of_pen(contest_id, pen_id)
   live pen = @overview.heading
+  var visit = 0
+
+  // A browser may keep the whole page when it's left for another, and show it again after Back.
+  task start_afresh_on_leaving {
+    loop {
+      await Window.wait_for(["pagehide"])
+      @visit += 1
+    }
+  }
 
   <title>"Pen {@pen.number}: {@pen.details.title}"</title>
   <div class="row pen-bar">
@@ -42,8 +52,10 @@ view PenScreen(
     <Results results={revealed}/>
   } else {
     if @contest.parts.is_judge {
-      if @pen.status is :hearing { <MarkingDesk contest_id={contest_id} pen_id={pen_id}/> }
-      <JudgeDesk contest_id={contest_id} pen={@overview} verdict={@verdict}/>
+      if @pen.status is :hearing {
+        <MarkingDesk key={@visit} contest_id={contest_id} pen_id={pen_id}/>
+      }
+      <JudgeDesk key={@visit} contest_id={contest_id} pen={@overview} verdict={@verdict}/>
     }
     if @contest.parts.is_organizer { <RollCall contest_id={contest_id} pen={@overview}/> }
     if @contest.parts.is_contestant { <CardDesk contest_id={contest_id} pen={@overview}/> }

@@ -36,9 +36,7 @@ pub view Ranker(label: Str, edit order: Placing) {
 
   // A click outside the list cancels a move before the button that was clicked hears of it. This
   // listener runs earlier still, so the animal stays where it's shown.
-  fn settle_at_each_click() {
-    window.on_click(_ => @settled = @shown, capture: true)
-  }
+  fn settle_at_each_click() { window.on_click(_ => @settled = @shown, capture: true) }
 
   // At either end this does nothing. The button there is only `aria-disabled`, since one that's
   // `disabled` would lose the focus.
