@@ -83,6 +83,8 @@ None.
   reload loses it, and so does looking at another screen.
 - However the judge leaves a pen and returns, the form starts afresh, with 1-2-3-4, no cuts and no
   reasons. After an unfinished correction they find their sealed order, covered.
+- If the start of reasons, a Close or a change of judge ends a correction, the judge is told "Your
+  correction wasn't saved, and the sealed order stands." That stays until they dismiss it.
 - A child with no email address or phone can't take part. Nobody can hand in a card for someone else,
   since that person would see it early.
 - Two contestants may have the same name. Contestants shows every entrant's email address, and its

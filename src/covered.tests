@@ -7,6 +7,7 @@ import ./main { play }
 import ./marking
 import ./pens { as_seen }
 import ./people { invited }
+import ./sealing
 import ./sealing { seal_pen }
 import ./setup { appoint }
 
@@ -48,6 +49,23 @@ test "a correction that reasons cut short is reported, and isn't quoted" with sc
     desk.click("Show my order")
     expect desk.texts(css(".cuts .animal")) == ["3", "1", "4", "2"]
     expect desk.texts(css(".cuts .cut")) == ["2", "6", "3"]
+  })
+}
+
+test "a correction that races the end of sealing is reported as lost just when it is"
+    with scenarios, test_tabs {
+  (is_saved, closes) = (each(true, false), each(true, false))
+  play(() => {
+    hearing = new_hearing()
+    desk = hearing.desk_with_a_correction()
+    desk.set_network(if is_saved { :lost_reply(1) } else { :late_request(5s) })
+    desk.click("Seal 3-1-4-2")
+    hearing.start()
+    if closes { hearing.close() }
+    expect becomes_true(30s, () => desk.is_visible(correction_lost)) == not is_saved
+    wait(10s)  // for the late request to arrive too
+    sealed = hearing.jude.send(Server.sealing.verdict(hearing.show.id, hearing.pen_id))
+    expect sealed?.official.cuts.top == if is_saved { 4 } else { 2 }
   })
 }
 

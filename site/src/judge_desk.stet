@@ -11,12 +11,18 @@ import ./cuts_drawing { CutsDrawing }
 import ./layout { Field, never_kept }
 import ./ranker { Ranker }
 
-pub view JudgeDesk(contest_id: Str, pen: Overview, verdict: Verdict?) {
-  var is_correcting = false
+pub view JudgeDesk(
+  contest_id: Str,
+  pen: Overview,
+  verdict: Verdict?,
+  is_correcting: Bool,
+  on.correct,
+  on.close,
+) {
   live is_final = pen.heading.status is :hearing
 
-  if verdict is some(sealed) and (@is_final or not @is_correcting) {
-    <SealedOrder verdict={sealed} is_final={@is_final} on.correct={@is_correcting = true}/>
+  if verdict is some(sealed) and (@is_final or not is_correcting) {
+    <SealedOrder verdict={sealed} is_final={@is_final} on.correct={on.correct()}/>
   } else if @is_final {
     <p class="alert">
       "An earlier judge sealed this pen's order. It's final, since reasons have started."
@@ -32,7 +38,7 @@ pub view JudgeDesk(contest_id: Str, pen: Overview, verdict: Verdict?) {
       contest_id={contest_id}
       pen_id={pen.heading.id}
       sealed={verdict}
-      on.close={@is_correcting = false}
+      on.close={await on.close()}
     />
   }
 }
@@ -92,7 +98,7 @@ view SealForm(contest_id: Str, pen_id: Str, sealed: Verdict?, on.close) {
       }
       await Server.sealing.seal(contest_id, pen_id, @decision.seen, verdict)
       toasts.show("Your order is sealed.", kind: :success)
-      on.close()
+      await on.close()  // Reasons may have started since, and taken this form away.
     }
   >
     <div class="columns seal-form">
