@@ -37,6 +37,8 @@ None.
 19. No two pens in a contest ever have the same number, even when two organizers edit at once.
 20. Changing a pen's number changes nobody's score, total or place.
 21. An order that's sealed or handed in is the one that the list showed as the button was pressed.
+22. Until a pen closes, the judge's cuts, reasons and marks appear only in the form that they're filling
+    in, or where they've asked to see them. No notice quotes one.
 
 ## Who may do what
 | Who | May see | May do |
@@ -67,7 +69,10 @@ None.
 - A withdrawn contestant isn't on the judge's list or still to be heard. Their number and their mark
   are kept, and count again if they're reinstated.
 - A mark can be replaced until the pen closes, but not taken away. One that's typed and not saved isn't
-  kept on the phone.
+  kept on the phone, and goes when its row leaves the screen.
+- A mark that wasn't saved never looks saved. Its speaker is named under the list, after "Not saved:",
+  and their row says "Not marked yet", or adds "Change not saved" if they have an earlier mark. That
+  lasts until a mark is saved for them, what's in their field is deleted, or the page is reloaded.
 - The judge's list says just "Marked" until they press "Show my marks", which then becomes "Cover
   them". The marks start covered each time that the screen is opened, and can be corrected while covered.
 - A pen can close before everyone has been heard, and Close says how many with a card haven't been.

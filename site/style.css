@@ -13,7 +13,7 @@
 }
 
 /* A long word that someone has typed breaks, where it would push the rest off the screen. */
-hgroup, .facts, .judge-warning, .marker, .pen-title, .prose, .rosettes, .sealer, .setup, .stragglers, .swap-hint, .tile, td.wrap { overflow-wrap: anywhere }
+hgroup, .facts, .judge-warning, .marker, .not-saved, .pen-title, .prose, .rosettes, .sealer, .setup, .stragglers, .swap-hint, .tile, td.wrap { overflow-wrap: anywhere }
 
 .brand { font-family: var(--font-heading) }
 .contest-panel { --gap: 1.25rem }

@@ -86,6 +86,37 @@ test "a mark that's typed and then searched away from isn't quoted" with scenari
   })
 }
 
+test "the list names each speaker whose mark wasn't saved, until it's saved or rubbed out"
+    with scenarios, test_tabs {
+  play(() => {
+    desk = new_hearing().desk_with_ann_and_bo()
+    desk.type(anns_field, "41")
+    search(desk, "Bo")
+    desk.type("Mark for number 2, Bo", "38")
+    expect desk.texts(css(".not-saved")) == ["Not saved: 1. Ann, 2. Bo"]
+    desk.press("enter")
+    expect desk.texts(css(".not-saved")) == ["Not saved: 1. Ann"]
+
+    desk.type("Mark for number 2, Bo", "3")
+    expect desk.is_visible("Change not saved")
+    desk.type("Mark for number 2, Bo", "")
+    expect desk.texts(css(".not-saved")) == ["Not saved: 1. Ann"]
+    expect not desk.is_visible("Change not saved")
+  })
+}
+
+test "keys that type nothing don't make a saved mark look unsaved" with scenarios, test_tabs {
+  play(() => {
+    desk = new_hearing().desk_with_ann_and_bo()
+    desk.type(anns_field, "41")
+    desk.set_network(:late_request(1.5s))
+    for _ in 0..2 { desk.press("enter") }
+    wait(3s)
+    desk.press_in(anns_field, "backspace")
+    expect desk.texts(css(".marking, .who .warning, .not-saved")) == ["Marked", "Not marked yet"]
+  })
+}
+
 test "a mark that can't be sent isn't quoted, and doesn't look saved" with scenarios, test_tabs {
   play(() => {
     desk = new_hearing().desk_with_ann_and_bo()

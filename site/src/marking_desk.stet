@@ -1,8 +1,17 @@
 // Where the judge marks each contestant's spoken reasons.
 import calls
+import editing { Draft }
 import fields
 import extra/data_table
+import ../../share/scoring { Mark }
 import ../../src/marking { Speaker }
+import ./layout { never_kept }
+
+// The speakers, by pen and id, for whom a mark has been typed and not saved. What was typed goes
+// with its row, so this is all that's left to tell the judge. Each has the number of its latest
+// keystroke.
+var unsaved = Map<(Text, Text), Int>()
+var keystrokes = 0
 
 // The marks start out covered, since whoever is speaking stands beside the judge.
 pub view MarkingDesk(contest_id: Str, pen_id: Str) {
@@ -36,6 +45,7 @@ Row is fields.Fields
 
 view SpeakersTable(contest_id: Str, pen_id: Str, speakers: List<Speaker>, shows_marks: Bool) {
   live by_id = Map.of(speakers, it => (it.id, it))
+  live not_saved = speakers.filter(it => @unsaved.has((pen_id, it.id)))
   live rows = speakers.map(it => Row { number: it.number, name: it.name, id: it.id })
   live columns = [
     data_table.column("number", "No.", width: 48),
@@ -56,7 +66,11 @@ view SpeakersTable(contest_id: Str, pen_id: Str, speakers: List<Speaker>, shows_
       speaker = @by_id.get(row.id) else return
       match field {
         "number" => <strong>"{speaker.number}"</strong>
-        "name" => <WhoCell speaker={speaker} shows_mark={shows_marks}/>
+        "name" => <WhoCell
+          speaker={speaker}
+          shows_mark={shows_marks}
+          is_unsaved={@unsaved.has((pen_id, speaker.id))}
+        />
         else => <MarkForm
           key={speaker.id}
           contest_id={contest_id}
@@ -66,11 +80,16 @@ view SpeakersTable(contest_id: Str, pen_id: Str, speakers: List<Speaker>, shows_
       }
     }
   </data_table.Table>
+  if not @not_saved.is_empty() {
+    <p class="warning not-saved">
+      "Not saved: {@not_saved.map(it => "{it.number}. {it.name}").join(", ")}"
+    </p>
+  }
   if @table.page_count > 1 { <data_table.Footer table={@table}/> }
 }
 
 // The mark that's shown is always the server's, and never what's being typed.
-view WhoCell(speaker: Speaker, shows_mark: Bool) {
+view WhoCell(speaker: Speaker, shows_mark: Bool, is_unsaved: Bool) {
   <div class="who">
     <span>{speaker.name}</span>
     <small class="muted">
@@ -82,29 +101,51 @@ view WhoCell(speaker: Speaker, shows_mark: Bool) {
       :given(mark) if shows_mark => <strong class="marking success">"Marked {mark}"</strong>
       :given(_) => <small class="marking success">"Marked"</small>
     }
+    if is_unsaved and speaker.marking is not :not_heard {
+      <small class="warning">"Change not saved"</small>
+    }
   </div>
 }
 
+// Some phones' keyboards don't say which key was pressed.
+fn may_be_a_digit(key: Str) -> Bool { key.to_int() is not none or key == "Unidentified" }
+
 view MarkForm(contest_id: Str, pen_id: Str, speaker: Speaker) {
+  var draft = Draft<Mark>.blank()
+  live id = (Text(pen_id), speaker.id)
   live decision = calls.deciding_on(speaker.marking)
   live verb = if speaker.marking is :not_heard { "Save" } else { "Change" }
   live whose = "number {speaker.number}, {speaker.name}"
 
+  // The field takes no keys while a mark is being sent, and then only `on.keydown` hears them.
+  fn note_a_keystroke() {
+    @keystrokes += 1
+    @unsaved[@id] = @keystrokes
+  }
+
   // A mark is secret, so what's typed here isn't kept on the device.
   <form
     class="mark-form"
+    edits={edit @draft}
+    key={speaker.id}
     data-never-store=""
     on.submit={
+      sent = @unsaved.get(@id)
       await Server.marking.give(contest_id, pen_id, speaker.id, @decision.seen, form)
+      if @unsaved.get(@id) == sent { _ = @unsaved.swap_remove(@id) }
       form.reset()
     }
   >
     <input
-      name="mark"
+      value={edit @draft}
       aria-label="Mark for {@whose}"
       inputmode="numeric"
-      autocomplete="off"
+      autocomplete={never_kept}
       required
+      on.keydown={if @unsaved.has(@id) and may_be_a_digit(event.key) { note_a_keystroke() }}
+      on.input={
+        if @draft.text() == "" { _ = @unsaved.swap_remove(@id) } else { note_a_keystroke() }
+      }
     />
     <button aria-label="{@verb} the mark for {@whose}">{@verb}</button>
   </form>
