@@ -1,5 +1,6 @@
 // The one alphabetical order, wherever people or clubs are listed in it.
 import test_tabs { css }
+import unicode
 import server/scenarios
 import ./account { joined }
 import ./hearing { Hearing, new_hearing }
@@ -64,5 +65,79 @@ test "a team, clubs that tie and the clubs on offer are alphabetical" with scena
     phone = joined("dee").open_tab("/enter?code={hearing.show.code}")
     phone.press_in("Your club or school, if you have one", "down")
     expect phone.texts(css("[role=option]")) == ["Alston", "bolam", "Éden", "Tyne", "Wear"]
+  })
+}
+
+// These were put in order by hand.
+table Name  | written: Str {
+  adam      | "Adam"
+  angharad  | "Ángharad"
+  eden      | "Éden"
+  eilis     | "Eilis"
+  kid_9     | "Kid 9"
+  kid_10    | "Kid 10"
+  lukasz    | "Łukasz"
+  mary_abel | "Mary Abel"
+  mary_zed  | "Mary Zéd"
+  oyvind    | "Øyvind"
+  zoe       | "Zoë"
+}
+
+type Styling = plain | shouted | lowercase | decomposed | spaced | no_break | pasted
+data Typed { name: Name, styling: Styling }
+type Entrants = List<Typed> where it.size <= 5
+
+fn Typed.text(self) -> Text {
+  written = @name.written
+  match @styling {
+    :plain => written
+    :shouted => unicode.upper(written)
+    :lowercase => unicode.lower(written)
+    :decomposed => unicode.nfd(written)
+    :spaced => " {written.replace(" ", "  ")} "
+    :no_break => "\u{a0}{written.replace(" ", " \u{a0}")}"
+    :pasted => "\u{200e}{written}"
+  }
+}
+
+// Each entrant's club has their own name, so that clubs tie too.
+test "however names are typed, each list has them alphabetically, and namesakes as they speak" (
+  drawn: Entrants,
+) with scenarios {
+  set_time_limit(2m)
+  play(() => {
+    hearing = new_hearing()
+    Hearing { show, jude, pen_id, .. } = hearing
+
+    // With these, even a few entrants have someone to be on the wrong side of.
+    others: [Typed] = [
+      Typed { name: :mary_abel, styling: :plain },
+      Typed { name: :eilis, styling: :plain },
+    ]
+    entrants = drawn + others
+    var by_id = Map<Text, Name>(), by_club = Map<Text, Name>()
+    for index, typed in entrants {
+      club = Club.of(typed.text()) else panic("it's short")
+      by_id[hearing.kid(typed.text(), 3142, club: club, login: "kid{index}").id] = typed.name
+      by_club[unicode.trim(club)] = typed.name
+    }
+
+    hearing.start()
+    hearing.close()
+    speakers = jude.send(Server.marking.speakers(show.id, pen_id))
+    ids = speakers.map(it => it.id)
+    in_order = entrants.map(it => it.name).sorted_by(name => Int(name))
+    expect ids.filter_map(id => by_id.get(id)) == in_order
+
+    so_far = jude.send(Server.standings.of_contest(show.id))
+    cards = jude.send(Server.results.of_pen(show.id, pen_id))?.cards else []
+    expect so_far.contestants.map(it => it.id) == ids and cards.map(it => it.id) == ids
+    expect hearing.names_in_the_sheet() == speakers.map(it => it.name)
+
+    clubs = Name.all.filter(name => in_order.has(name))
+    offered = joined("dee").send(Server.entering.look_up(show.code)).clubs
+    expect offered.filter_map(club => by_club.get(club)) == clubs
+    expect so_far.clubs.filter_map(club => by_club.get(club.name))
+      == clubs.sorted_by(club => -min(3, in_order.count(name => name == club)))
   })
 }
