@@ -39,6 +39,7 @@ None.
 21. An order that's sealed or handed in is the one that the list showed as the button was pressed.
 22. Until a pen closes, the judge's cuts, reasons and marks appear only in the form that they're filling
     in, or where they've asked to see them. No notice quotes one.
+23. Contestants who tie are listed in the order in which they would be given speaking numbers.
 
 ## Who may do what
 | Who | May see | May do |
@@ -65,7 +66,11 @@ None.
 - "Spoken reasons" is off for a new pen, and can change while the pen is waiting or open. Its other
   details can be edited until it closes.
 - As reasons start, each card gets a speaking number from 1, even a withdrawn contestant's. They go
-  alphabetically by name, whatever its case or accents, and namesakes may be in either order.
+  alphabetically by name.
+- Alphabetical order ignores case, accents, extra spaces and characters that can't be seen, and has
+  Kid 9 before Kid 10. It orders those who tie on a rosette, in the standings, in a pen's results, in the
+  spreadsheet and for a club's team, and also clubs that tie and the clubs offered to an entrant.
+  Namesakes may be in either order, but it's the same in every list.
 - A withdrawn contestant isn't on the judge's list or still to be heard. Their number and their mark
   are kept, and count again if they're reinstated.
 - A mark can be replaced until the pen closes, but not taken away. One that's typed and not saved isn't

@@ -61,5 +61,5 @@ fn clubs_in(db: State, contest_id: Str) -> List<Text> {
     if key != "" and seen.add(key) { clubs.push(unicode.trim(entry.club)) }
   }
 
-  clubs.sorted()
+  clubs.sorted_by(club => club_name.sort_key(club))
 }

@@ -1,5 +1,5 @@
 // The one alphabetical order, wherever people or clubs are listed in it.
-import test_tabs { css }
+import test_tabs { BrowserTab, css }
 import unicode
 import server/scenarios
 import ./account { joined }
@@ -20,25 +20,35 @@ fn Hearing.speakers(self) -> List<Text> {
   @jude.send(Server.marking.speakers(@show.id, @pen_id)).map(it => it.name)
 }
 
+// That's as the table first comes, and once it's sorted by name.
+fn expect_names(tab: BrowserTab, table: Str, names: Str) {
+  for _ in 0..2 {
+    expect tab.texts(css("{table} .who > span")).join(", ") == names
+    tab.click(css("{table} th button", text: "Name"))
+  }
+}
+
 test "ten who tie are in the same order everywhere" with scenarios, test_tabs {
   set_time_limit(2m)
   play(() => {
     hearing = new_hearing()
     names = "Zoe,Øyvind,Łukasz,Éilis,Bo,adam,Mary  Zed,Mary Abel,Kid 10,Kid 9".split(',').list()
     for index, name in names { _ = hearing.kid(name, 3142, login: "kid{index}") }
-    hearing.start()
-    hearing.close()
-
     typed = "adam, Bo, Éilis, Kid 9, Kid 10, Łukasz, Mary Abel, Mary  Zed, Øyvind, Zoe"
+    shown = typed.replace("  ", " ")
+    hearing.start()
+    tab = hearing.jude.open_tab(hearing.address)
+    expect_names(tab, ".speakers", shown)
+
+    hearing.close()
     expect hearing.speakers().join(", ") == typed
     expect hearing.names_in_the_sheet().join(", ") == typed
 
-    shown = typed.replace("  ", " ")
-    tab = hearing.jude.open_tab(hearing.address)
-    expect tab.texts(css(".scores .who > span")).join(", ") == shown
+    tab.reload()
+    expect_names(tab, ".scores", shown)
     tab.click("Standings")
     expect tab.texts(css(".rosettes h3")) == [copy shown]
-    expect tab.texts(css(".standings .who > span")).join(", ") == shown
+    expect_names(tab, ".standings", shown)
     expect tab.texts(css(".standings td:first-child")) == List.filled(10, Text("1st"))
   })
 }

@@ -1,8 +1,7 @@
 // A contest's pens, as everyone in it sees them, and what an organizer does to them.
 import calls { Edit, Seen }
-import unicode
-import extra/text_order
 import server/backend { Staff, Tx, User }
+import ../share/alphabetical
 import ../share/placing { Placing }
 import ../share/species { Species }
 import ./access
@@ -401,7 +400,7 @@ fn speaking_order(db: State, contest_id: Str, pen_id: Str) -> List<Text> {
     ids.count(it => it == id) == if ids.has(id) { 1 } else { 0 }
   }
 
-  ids.sorted_by(id => text_order.sort_key(unicode.trim(account.name_of(db, id))))
+  ids.sorted_by(id => alphabetical.person_key(account.name_of(db, id), id))
 }
 
 // This shows everyone the order, the cards and any marks, so it can't be undone.

@@ -1,6 +1,6 @@
 // Everyone's cards and scores in a pen that has closed.
-import unicode
 import server/backend { User }
+import ../share/alphabetical
 import ../share/placing { Placing }
 import ../share/scoring { Mark, Official }
 import ./access
@@ -139,6 +139,6 @@ export query of_pen(user: User, db: State, contest_id: Text, pen_id: Text) -> Pe
     verdict,
     sealer: sealer_of(db, viewer, pen_id),
     has_spoken_reasons: pen.has_spoken_reasons,
-    cards: cards.sorted_by(card => unicode.name_key(card.name)),
+    cards: cards.sorted_by(card => alphabetical.person_key(card.name, card.id)),
   }
 }

@@ -5,6 +5,7 @@ part standings_secrecy
 import unicode
 import server/backend { User }
 import ../share/age_group { AgeGroup }
+import ../share/alphabetical
 import ../share/scoring { Mark, Official }
 import ./access
 import ./access { Viewer }
@@ -205,7 +206,7 @@ fn in_order_of_place(lines: [Line]) -> List<Line> {
   claim every line in result { is_placed_among(line, result) }
   claim are_best_first(result)
 
-  lines.sorted_by(line => (line.place, unicode.name_key(line.name)))
+  lines.sorted_by(line => (line.place, alphabetical.person_key(line.name, line.id)))
 }
 
 // `best_first` is in order of place, so each club's first few members are its team.
@@ -255,5 +256,5 @@ fn clubs_in_order_of_place(clubs: [ClubLine]) -> List<ClubLine> {
     if is_club_ahead(a, b) { a.place < b.place }
   }
 
-  placed.sorted_by(club => (club.place, club_name.key(club.name)))
+  placed.sorted_by(club => (club.place, club_name.sort_key(club.name)))
 }

@@ -3,6 +3,7 @@ import calls
 import editing { Draft }
 import fields
 import extra/data_table
+import ../../share/alphabetical { single_spaced }
 import ../../share/scoring { Mark }
 import ../../src/marking { Speaker }
 import ./layout { never_kept }
@@ -46,7 +47,7 @@ Row is fields.Fields
 view SpeakersTable(contest_id: Str, pen_id: Str, speakers: List<Speaker>, shows_marks: Bool) {
   live by_id = Map.of(speakers, it => (it.id, it))
   live not_saved = speakers.filter(it => @unsaved.has((pen_id, it.id)))
-  live rows = speakers.map(it => Row { number: it.number, name: it.name, id: it.id })
+  live rows = speakers.map(it => Row { number: it.number, name: single_spaced(it.name), id: it.id })
   live columns = [
     data_table.column("number", "No.", width: 48),
     data_table.column("name", "Name", cell_class: "wrap"),

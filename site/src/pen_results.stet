@@ -3,6 +3,7 @@ import fields
 import icons { Icon }
 import extra/data_table
 import widgets/dialog
+import ../../share/alphabetical { single_spaced }
 import ../../share/placing { Placing }
 import ../../share/scoring { Official, full_marks, top_mark }
 import ../../src/results { PenResults, ScoredCard, Sealer }
@@ -123,7 +124,7 @@ view CardsTable(official: Official, cards: List<ScoredCard>, has_spoken_reasons:
   var explained_id: Text? = none
   live by_id = Map.of(cards, card => (card.id, card))
   live rows = cards.map(card => Row {
-    name: card.name,
+    name: single_spaced(card.name),
     score: card.score,
     mark: card.mark else 0,
     total: card.total,

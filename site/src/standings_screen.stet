@@ -3,6 +3,7 @@ import fields
 import icons { Icon }
 import extra/data_table
 import ../../share/age_group { AgeGroup }
+import ../../share/alphabetical { single_spaced }
 import ../../share/scoring { full_marks, top_mark }
 import ../../src/contests
 import ../../src/standings { ClubLine, Line, Standings }
@@ -70,7 +71,7 @@ Row is fields.Fields
 fn rows_in(standings: Standings, group: AgeGroup?) -> List<Row> {
   standings.contestants.filter(line => group is none or group == line.age_group).map(line => Row {
     place: if group is none { line.place } else { line.place_in_age_group },
-    name: line.name,
+    name: single_spaced(line.name),
     club: line.club,
     total: line.total,
     reasons: line.marks_in_all,
@@ -147,7 +148,7 @@ ClubRow is fields.Fields
 view ClubsTable(clubs: List<ClubLine>, has_marks: Bool) {
   live rows = clubs.map(it => ClubRow {
     place: it.place,
-    name: it.name,
+    name: single_spaced(it.name),
     team: it.team.join(", "),
     total: it.total,
     reasons: it.marks_in_all,
