@@ -69,3 +69,31 @@ test "nobody enters twice, and an organizer can't enter at all" with scenarios {
       and e.message == "You're an organizer, so you can't compete."
   })
 }
+
+test "a code that's pasted from a mail is accepted, and a wrong one still isn't"
+    with scenarios, test_tabs {
+  play(() => {
+    show = new_show()
+    (code, tab) = (show.code, joined("ann").open_tab("/"))
+    endings = ["\u{a0}", "\u{200b}"].map(ending => code + ending)
+    for pasted in endings
+        + ["\u{a0}", "\t", "\u{2011}", "\u{2013}"].map(it => code.replace("-", it)) {
+      tab.visit("/")
+      tab.type("Entry code", "")
+      tab.paste("Entry code", pasted)
+      tab.click("Find my contest")
+      expect tab.is_visible("Your age group")
+    }
+
+    tab.click("Junior (under 14)")
+    tab.click("Enter the contest")
+    expect tab.address() == "/contests/{show.id}"
+
+    bo = joined("bo")
+    last = if code.ends_with("E") { "D" } else { "E" }
+    for wrong in ["{code[..8]}{last}", " -\u{a0}\u{2013} "] {
+      expect bo.send(Server.entering.look_up(wrong)) fails e
+        and e.message == "No contest has that entry code. Check it with the organizer."
+    }
+  })
+}
