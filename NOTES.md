@@ -129,7 +129,8 @@ None.
 - While the judge's account is disabled, Setup says so in place of "NAME is judging this contest." The
   list of pens warns organizers too, but only while some pen has no sealed order or is hearing
   reasons, and says which of those the judge can't do. Contestants aren't told.
-- An entry code's case, spaces and hyphen don't matter. A new code ends the old one.
+- An entry code's case doesn't matter, and nor do spaces or dashes of any kind, or characters that
+  can't be seen, anywhere in it. A new code ends the old one.
 - A contestant chooses their age group and club as they enter, and only an organizer can change them.
 - A withdrawn contestant can't see the contest or enter it again, and is left out of its results.
   Their cards are kept, and count again if an organizer reinstates them.

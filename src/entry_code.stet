@@ -1,5 +1,7 @@
-// The code that lets someone enter a contest. It's read off a board and typed on a phone, so it
-// leaves out the letters and digits that look alike.
+// The code that lets someone enter a contest.
+import unicode
+
+// It's read off a board and typed on a phone, so it leaves out letters and digits that look alike.
 const alphabet = "ABCDEFGHJKMNPQRSTUVWXYZ23456789"
 const length = 8
 
@@ -9,9 +11,26 @@ pub fn random() -> Text {
   code
 }
 
+// These are dashes or look like them, though Unicode files them as symbols or other punctuation.
+const other_dashes = "\u{2d7}\u{2043}\u{2053}\u{207b}\u{208b}\u{2212}"
+
+// A code that's copied from a mail may have any kind of space or dash, and characters that can't be
+// seen.
+fn is_ignored(char: Char) -> Bool {
+  char.is_space()
+    or unicode.is_default_ignorable(char)
+    or unicode.category(char) is :dash_punctuation | :control | :format
+    or other_dashes.contains("{char}")
+}
+
 // Returns what was typed, in the form that a code is saved in.
 pub fn from_typed(typed: Str) -> Text {
-  typed.trim().upper_ascii().replace("-", "").replace(" ", "")
+  var code = ""
+  for char in typed.chars {
+    if not is_ignored(char) { code.push_char(char.upper_ascii()) }
+  }
+
+  code
 }
 
 pub fn with_hyphen(code: Str) -> Text { "{code[..length / 2]}-{code[length / 2..]}" }
