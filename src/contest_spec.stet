@@ -3,6 +3,7 @@
 import server/backend { Tx, User }
 import server/private_rows
 import server/private_rows { Private }
+import ../share/alphabetical
 import ../share/placing { Placing }
 import ../share/scoring { Mark }
 import ../share/scoring_spec { cost_of_all_pairs }
@@ -132,4 +133,11 @@ pub spec fn differ_only_in_secrets(a: State, b: State, user_id: Str) -> Bool {
 
 spec fn may_differ<T>(a: Private<T>?, b: Private<T>?, user_id: Str, status: PenStatus?) -> Bool {
   if a?.owner == user_id or status == :closed { identical(a, b) } else { a?.owner == b?.owner }
+}
+
+// The first would be given the lower speaking number, unless they're the same person. What
+// `alphabetical` makes of a name is only tested.
+pub spec fn speaks_first(db: State, id: Str, other_id: Str) -> Bool {
+  alphabetical.person_key(db.names.row(id) else "", id)
+    <= alphabetical.person_key(db.names.row(other_id) else "", other_id)
 }

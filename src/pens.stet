@@ -8,7 +8,7 @@ import ./access
 import ./account
 import ./contest_spec {
   competes, is_scored, is_still_to_be_heard, mark_of, may_see, runs, saved_placing, score_of,
-  speaking_number, status_of,
+  speaking_number, speaks_first, status_of,
 }
 import ./renumbering_spec { count_the_same_pens, is_the_swap, only_swaps, the_same_pens_count }
 import ./results
@@ -362,6 +362,10 @@ export mutation start_reasons(
     }
   }
 
+  claim if succeeds and db.speaking_orders.row(key) is some(order) {
+    every i in 0..order.size, j in 0..i { speaks_first(db, order[j], order[i]) }
+  }
+
   pen_id = seen.value.id
   pen = access.pen_to_run(db, tx, contest_id, pen_id)
   if not pen.has_spoken_reasons {
@@ -388,6 +392,8 @@ fn speaking_order(db: State, contest_id: Str, pen_id: Str) -> List<Text> {
     result.count(it => it == id)
       == if db.cards.row((contest_id, pen_id, id)) is none { 0 } else { 1 }
   }
+
+  claim every i in 0..result.size, j in 0..i { speaks_first(db, result[j], result[i]) }
 
   keys = db.cards.all().under((contest_id, pen_id)).keys()
   ids = keys.map(key => key.2)

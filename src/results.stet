@@ -6,7 +6,10 @@ import ../share/scoring { Mark, Official }
 import ./access
 import ./access { Viewer }
 import ./account
-import ./contest_spec { competes, is_scored, mark_of, may_see, saved_placing, score_of }
+import ./contest_spec {
+  competes, differ_only_in_secrets, is_scored, mark_of, may_see, saved_placing, score_of,
+  speaks_first,
+}
 import ./sealing
 import ./sealing { Verdict, verdict_for }
 import ./state { Pen, State }
@@ -68,6 +71,51 @@ fn sealer_of(db: State, viewer: Viewer, pen_id: Str) -> Sealer {
   }
 }
 
+fn scored_cards(
+  db: State,
+  viewer: Viewer,
+  pen_id: Str,
+  pen: Pen,
+  official: Official,
+) -> List<ScoredCard> {
+  db.contestants(viewer.contest_id).map(((id, _)) => {
+    placing = access.card(db, viewer, pen_id, id)
+    score = points_for(official, placing)
+    mark = revealed_mark(db, viewer, pen_id, pen, id)
+    ScoredCard {
+      id,
+      name: account.name_of(db, id),
+      is_mine: id == viewer.user_id,
+      placing,
+      score,
+      mark,
+      marked_by: if mark is none { none } else { other_marker(db, viewer, pen_id, id) },
+      total: score + (mark else 0),
+    }
+  })
+}
+
+// A step for secrecy.stet.
+pub proof fn scored_cards_agree(
+  a: State,
+  b: State,
+  viewer: Viewer,
+  pen_id: Text,
+  pen: Pen,
+  official: Official,
+) {
+  require differ_only_in_secrets(a, b, viewer.user_id)
+
+  claim if scored_cards(a, viewer, pen_id, pen, official) returns first
+      and scored_cards(b, viewer, pen_id, pen, official) returns second {
+    identical(first, second)
+  }
+
+  prove every id: Text {
+    identical(access.card(a, viewer, pen_id, id), access.card(b, viewer, pen_id, id))
+  }
+}
+
 export query of_pen(user: User, db: State, contest_id: Text, pen_id: Text) -> PenResults? {
   claim succeeds
     == (may_see(db, contest_id, user) and db.pens.row((contest_id, pen_id)) is not none)
@@ -112,25 +160,16 @@ export query of_pen(user: User, db: State, contest_id: Text, pen_id: Text) -> Pe
     }
   }
 
+  // They're in speaking order, which the page keeps among those who tie.
+  claim if succeeds and result is some(results) {
+    cards = results.cards
+    every i in 0..cards.size, j in 0..i { speaks_first(db, cards[j].id, cards[i].id) }
+  }
+
   viewer = access.viewer(db, user, contest_id)
   verdict = try revealed_verdict(db, viewer, pen_id)
   pen = access.pen(db, viewer, pen_id)
-  cards = db.contestants(contest_id).map(((id, _)) => {
-    placing = access.card(db, viewer, pen_id, id)
-    score = points_for(verdict.official, placing)
-    mark = revealed_mark(db, viewer, pen_id, pen, id)
-    ScoredCard {
-      id,
-      name: account.name_of(db, id),
-      is_mine: id == viewer.user_id,
-      placing,
-      score,
-      mark,
-      marked_by: if mark is none { none } else { other_marker(db, viewer, pen_id, id) },
-      total: score + (mark else 0),
-    }
-  })
-
+  cards = scored_cards(db, viewer, pen_id, pen, verdict.official)
   prove every id: Text {
     cards.count(card => card.id == id) == if competes(db, contest_id, id) { 1 } else { 0 }
   }

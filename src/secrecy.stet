@@ -226,9 +226,9 @@ proof fn results_agree(a: State, b: State, user: User, contest_id: Text, pen_id:
     identical(first, second)
   }
 
-  if access.viewer(a, user, contest_id) returns viewer {
-    prove every id: Text {
-      identical(access.card(a, viewer, pen_id, id), access.card(b, viewer, pen_id, id))
-    }
+  if access.viewer(a, user, contest_id) returns viewer
+      and access.pen(a, viewer, pen_id) returns pen
+      and results.revealed_verdict(a, viewer, pen_id) returns some(verdict) {
+    results.scored_cards_agree(a, b, viewer, pen_id, pen, verdict.official)
   }
 }

@@ -205,6 +205,13 @@ fn in_order_of_place(lines: [Line]) -> List<Line> {
   claim is_permutation(result, lines)
   claim every line in result { is_placed_among(line, result) }
   claim are_best_first(result)
+  claim every i in 0..result.size, j in 0..i {
+    (first, second) = (result[j], result[i])
+    if first.place == second.place {
+      alphabetical.person_key(first.name, first.id)
+        <= alphabetical.person_key(second.name, second.id)
+    }
+  }
 
   lines.sorted_by(line => (line.place, alphabetical.person_key(line.name, line.id)))
 }

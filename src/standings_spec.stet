@@ -2,7 +2,7 @@
 // none of the code that it judges, but for `club_name.key`, which is only tested.
 import unicode
 import ./club_name
-import ./contest_spec { competes, marked_pens, saved_mark, score_of, scored_pens }
+import ./contest_spec { competes, marked_pens, saved_mark, score_of, scored_pens, speaks_first }
 import ./standings { ClubLine, Line, Standings }
 import ./state { State }
 
@@ -14,6 +14,7 @@ pub spec fn are_right(sent: Standings, db: State, contest_id: Str, user_id: Str)
     and sent.contestants.all(line => is_true_to_the_cards(line, db, contest_id, user_id))
     and sent.contestants.all(line => is_placed_among(line, sent.contestants))
     and are_best_first(sent.contestants)
+    and list_ties_in_speaking_order(sent.contestants, db)
     and list_each_club_once(sent.clubs, sent.contestants)
     and sent.clubs.all(club => adds_up_its_best_three(club, sent.contestants))
     and are_placed_best_first(sent.clubs)
@@ -53,6 +54,12 @@ pub spec fn is_placed_among(line: Line, everyone: [Line]) -> Bool {
 
 pub spec fn are_best_first(lines: [Line]) -> Bool {
   every i in 0..lines.size, j in 0..i { not is_ahead(lines[i], lines[j]) }
+}
+
+pub spec fn list_ties_in_speaking_order(lines: [Line], db: State) -> Bool {
+  every i in 0..lines.size, j in 0..i {
+    if lines[j].place == lines[i].place { speaks_first(db, lines[j].id, lines[i].id) }
+  }
 }
 
 // ## Clubs
