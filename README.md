@@ -88,7 +88,10 @@ from any who has entered it. "Contestant" leaves out anyone who has been withdra
     999. Working that number out is proved, and that Add uses it is only tested.
 - **Speaking numbers** (src/pens.stet, src/marking.stet). As reasons start, each card gets its own
   number, from 1 with no gaps. A contestant is sent theirs, and the judge's list has each contestant
-  who has a number, under that number, and nobody else. That they're alphabetical is only tested.
+  who has a number, under that number, and nobody else.
+- **Ties** (src/contest_spec.stet). The server lists a pen's results, and those who share a place in the
+  standings, in the order in which they would be given speaking numbers, even if they're namesakes. That
+  this order is alphabetical, and that the page and the spreadsheet keep it, is only tested.
 - **A pen's results** (src/results.stet, src/pens.stet). They're sent once the pen has closed, and list
   each contestant once. A contestant's total is their card's score against the sealed order, or 0 with
   no card, plus any mark. Their own list of pens has the same total. The results name whoever sealed
@@ -123,7 +126,11 @@ from any who has entered it. "Contestant" leaves out anyone who has been withdra
 - That no other export, such as one that's added later, shows a contest to a stranger.
 - That the other mutations save what they're sent, that accounts work, and that a good entry code is
   accepted and leads to its own contest.
-- That names are put in alphabetical order, in a pen's results and among those who tie.
+- That people and clubs are put in alphabetical order, however their names were typed
+  (src/name_order.tests), and which characters an entry code ignores (src/entry_code.tests).
+- That Seal, Hand in and Score take the order that's drawn, even during a move (src/moving.tests).
+- That the judge's form starts afresh however they leave it (src/judge_form.tests), that no notice quotes
+  a cut, a reason or a mark, and that a mark which wasn't saved doesn't look saved (src/covered.tests).
 - Everything that the page shows, and what happens with lost replies, restarts, screens that are out
   of date, a card, a correction or a mark that races a closing, a card that races the start of reasons,
   an entry that races an appointment, and two organizers who take the same pen number at once.

@@ -67,6 +67,8 @@ I found no way to be sent an order, a card or a mark early, to get a late card i
 score or place.
 
 ### Bugs
+Both have since been fixed.
+
 1. **A notice puts a covered mark, or the judge's secret reasons, on the screen that speakers stand
    beside.** I saw both of these in Chromium at 360 pixels.
    - Tups is hearing reasons. Jude types 41 for Ann, and searches for Bo before pressing Save. Jude
@@ -89,7 +91,7 @@ score or place.
 ### For the owner to decide
 I tried each of these. They could hurt someone, but an owner could fairly want them.
 - **A closed pen keeps a wrong number for good.** If it closed as pen 2 and another pen is at gate 2,
-  that one can never match its gate. This is the first open question in NOTES.md.
+  that one can never match its gate. The owner has since decided that this stands.
 - **A swap doesn't mention cards that are already in.** The form says only "Ewes will become pen 2.",
   and each contestant's list still says "Your card is in". Anyone who went by the gates beforehand has
   a card for the wrong animals, and nobody is prompted to check.
@@ -121,6 +123,8 @@ I couldn't try `out/backup`, since `stet deploy` needs a tool that wasn't instal
 be sent a secret early, to get a late card in, or to get a wrong score for the order that was saved.
 
 ### Bugs
+All four have since been fixed.
+
 1. **Seal and Hand in can save a different order from the list on the screen.** On a laptop, Jude types
    cuts of 2, 6 and 3, clicks the dots beside animal 3, and presses the up key twice. The list now reads
    Best 3, Second 1, Third 2, Last 4. Jude clicks Seal. That should seal 3-1-2-4, or else stop and say
