@@ -24,8 +24,7 @@ need Chromium.
    number, showing the judge their own phone, and the judge marks each from 0 to 50. The marks stay
    covered on the judge's screen until they ask to see them.
 
-NOTES.md has the rules and who may do what, and REVIEWS.md has what reviews have found.
-An admin can demote or disable any other admin.
+NOTES.md has the rules, and who may do what.
 
 ## What's proved
 `stet prove` shows these for every input, taking Stet's libraries on trust. The proofs are about what
