@@ -1,17 +1,12 @@
 import server/access_test { Customer }
 import server/scenarios
-import ./account { joined, signed_in }
-import ./cards { give_card }
-import ./closing { close_pen }
-import ./entering { junior, new_show }
-import ./hearing { spoken_pen, start_reasons }
+import ./entering
+import ./helpers {
+  added_pen, appointed_judge, close_pen, give_card, give_mark, invited, joined, junior, new_show,
+  opened_pen, renumber, seal_pen, signed_in, spoken_pen, start_reasons,
+}
 import ./main { play }
-import ./marking { give_mark }
-import ./pens { added_pen, opened_pen }
-import ./people { invited }
-import ./renumbering { renumber }
-import ./sealing { seal_pen }
-import ./setup { appointed_judge }
+import ./people
 import ./state
 
 // This fails if a user can see or change what's another's, or use what's only for organizers. It

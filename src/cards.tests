@@ -2,21 +2,12 @@ import json
 import test_tabs { css }
 import server/scenarios { TestClient, becomes_true, kill, start, wait }
 import ../share/scoring { placed }
-import ./account { joined }
-import ./contestants { id_of }
-import ./entering { Show, new_show }
+import ./contestants
+import ./helpers {
+  added_pen, appointed_judge, as_seen, give_card, id_of, joined, new_show, opened_pen, saved_card,
+}
 import ./main { play }
-import ./pens { added_pen, as_seen, opened_pen }
-import ./setup { appointed_judge }
-
-// `order` is written as 3142.
-pub fn give_card(show: Show, contestant: TestClient, pen_id: Str, order: Int) {
-  contestant.send(Server.cards.hand_in(show.id, pen_id, placed(order)))
-}
-
-pub fn saved_card(show: Show, contestant: TestClient, pen_id: Str) -> Placing? {
-  contestant.send(Server.pens.one(show.id, pen_id)).my_card
-}
+import ./pens
 
 test "a contestant hands in a card, and then changes it" with scenarios, test_tabs {
   play(() => {

@@ -4,18 +4,16 @@ import tasks
 import test_tabs
 import server/scenarios { becomes_true, wait }
 import ../share/scoring { Official, placed }
-import ./cards { give_card, saved_card }
-import ./entering { Show, new_show }
+import ./cards
+import ./helpers {
+  added_pen, appointed_judge, as_seen, close_pen, give_card, keeping, new_show, opened_pen,
+  sample_verdict, saved_card, seal_pen, sheep,
+}
 import ./main { play }
-import ./pens { added_pen, as_seen, keeping, opened_pen, sheep }
-import ./sealing { Verdict, sample_verdict, seal_pen }
-import ./setup { appointed_judge }
+import ./pens
+import ./sealing { Verdict }
 
 const too_late = "Pen 1 has closed, so this card is too late to count."
-
-pub fn close_pen(show: Show, pen_id: Str) {
-  show.organizer.send(Server.pens.close(show.id, as_seen(show, pen_id)))
-}
 
 test "a pen can't close until it's open and its order is sealed" with scenarios {
   play(() => {

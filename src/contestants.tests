@@ -1,15 +1,10 @@
 import test_tabs { css }
 import server/scenarios { TestClient }
-import ./entering { junior, new_show }
+import ./contests
+import ./entering
+import ./helpers { id_of, junior, new_show }
 import ./main { play }
 import ./people
-import ./contests
-
-// The id of the account that has this name.
-pub fn id_of(organizer: TestClient, name: Str) -> Text {
-  everyone = organizer.send(Server.people.list())
-  copy (everyone.first_where(it => it.name == name) else panic("not listed")).id
-}
 
 test "the organizer sees who has entered, and corrects an entry" with scenarios, test_tabs {
   play(() => {

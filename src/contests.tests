@@ -1,11 +1,7 @@
 import test_tabs { css, open_tab }
 import server/scenarios { anonymous, kill, start }
-import ./account { join_by_form, joined, signed_in }
+import ./helpers { details, join_by_form, joined, signed_in }
 import ./main { play }
-
-pub fn details(title: Title, date: Str = "2027-03-06") -> Details {
-  Details { title, venue: "Hexham Mart", date: time.Date.parse(date) else panic("not a date") }
-}
 
 test "a contest is added once, even if it's sent again after a crash" with scenarios {
   play(() => {

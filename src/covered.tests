@@ -1,15 +1,14 @@
 // Speakers stand beside the judge, so the judge's screen has to keep what they've typed to itself.
 import test_tabs { BrowserTab, css }
 import server/scenarios { becomes_true, wait }
-import ./hearing { Hearing, new_hearing, spoken_pen, start_reasons }
-import ./judge_form { cut_field, reasons_field, sentence }
+import ./helpers {
+  Hearing, appoint, as_seen, cut_field, invited, new_hearing, reasons_field, seal_pen, sentence,
+  spoken_pen, start_reasons,
+}
 import ./main { play }
 import ./marking
-import ./pens { as_seen }
-import ./people { invited }
+import ./pens
 import ./sealing
-import ./sealing { seal_pen }
-import ./setup { appoint }
 
 const anns_field = "Mark for number 1, Ann"
 const search_field = "Find a number or a name"

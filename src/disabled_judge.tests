@@ -1,17 +1,14 @@
 // What organizers are told while the judge can't sign in.
 import test_tabs { css }
 import server/scenarios
-import ./account { signed_in }
-import ./closing { close_pen }
-import ./entering { Show }
-import ./hearing { new_hearing }
-import ./main { play }
-import ./pens { added_pen, opened_pen }
-import ./people { invited }
-import ./results { sealed_by }
-import ./sealing { seal_pen }
-import ./setup { JudgedShow, appoint, judged_show }
 import ./contests
+import ./helpers {
+  JudgedShow, Show, added_pen, appoint, close_pen, invited, judged_show, new_hearing, opened_pen,
+  seal_pen, sealed_by, signed_in,
+}
+import ./main { play }
+import ./people
+import ./setup
 
 const warning =
   "Jude's account is disabled, so they can't seal an order. Enable it, or appoint another judge."

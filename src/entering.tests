@@ -1,32 +1,8 @@
 import test_tabs { css }
 import server/scenarios { TestClient }
-import ./account { joined, signed_in }
-import ./contests { details }
+import ./contests
+import ./helpers { joined, junior, new_show }
 import ./main { play }
-
-// A contest that a scene has set up, and the organizer who runs it.
-pub data Show { id: Text, code: Text, organizer: TestClient }
-
-pub fn new_show(title: state.Title = "Spring Show") -> Show {
-  organizer = signed_in("admin")
-  id = organizer.send(Server.contests.create(details(title)))
-  code = organizer.send(Server.contests.one(id)).entry_code else panic("an organizer sees it")
-  Show { id, code, organizer }
-}
-
-// Returns a new member who has entered.
-pub fn Show.contestant(
-  self,
-  name: Str,
-  age_group: AgeGroup = :junior,
-  club: Club = "",
-) -> TestClient {
-  member = joined(name)
-  _ = member.send(Server.entering.enter(@code, EntryDetails { age_group, club }))
-  member
-}
-
-pub fn junior() -> EntryDetails { EntryDetails { age_group: :junior, club: "" } }
 
 test "a member mistypes the code, and then enters with it" with scenarios, test_tabs {
   play(() => {

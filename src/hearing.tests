@@ -3,74 +3,16 @@ import calls { Seen }
 import tasks
 import test_tabs { css }
 import server/scenarios { TestClient, becomes_true }
-import ../share/age_group { AgeGroup }
 import ../share/scoring { Mark, Official, placed }
-import ./cards { give_card, saved_card }
-import ./closing { close_pen }
-import ./entering { EntryDetails, Show }
+import ./cards
+import ./helpers {
+  Hearing, Kid, as_seen, give_card, keeping, new_hearing, opened_pen, sample_verdict, saved_card,
+  seal_pen, sheep, spoken_pen, spoken_sheep, start_reasons, unsealed_hearing,
+}
 import ./main { play }
-import ./marking { give_mark }
-import ./pens { Details, as_seen, keeping, opened_pen, sheep }
-import ./people { invited }
+import ./pens
 import ./results
-import ./sealing { Verdict, sample_verdict, seal_pen }
-import ./setup { JudgedShow, judged_show }
-import ./state { Club }
-import ./contestants
-
-pub fn spoken_sheep() -> Details { Details { ..sheep(), has_spoken_reasons: true } }
-
-// Returns the id of an open pen that has spoken reasons.
-pub fn spoken_pen(show: Show) -> Text {
-  id = show.organizer.send(Server.pens.add(show.id, spoken_sheep()))
-  show.organizer.send(Server.pens.open(show.id, as_seen(show, id)))
-  id
-}
-
-pub fn start_reasons(show: Show, pen_id: Str) {
-  show.organizer.send(Server.pens.start_reasons(show.id, as_seen(show, pen_id)))
-}
-
-// Olive runs the contest, and Jude is its judge.
-pub data Hearing { show: Show, jude: TestClient, jude_id: Text, pen_id: Text, address: Text }
-
-pub data Kid { client: TestClient, id: Text }
-
-fn unsealed_hearing() -> Hearing {
-  JudgedShow { show, jude, jude_id, .. } = judged_show()
-  pen_id = spoken_pen(show)
-  Hearing { address: "/contests/{show.id}/pens/{pen_id}", show, jude, jude_id, pen_id }
-}
-
-// The pen is still open, and Jude has sealed 3-1-4-2 with cuts of 2, 6 and 3.
-pub fn new_hearing() -> Hearing {
-  hearing = unsealed_hearing()
-  seal_pen(hearing.show, hearing.jude, hearing.pen_id)
-  hearing
-}
-
-// Returns a new contestant, who has handed in `order` if there is one.
-pub fn Hearing.kid(
-  self,
-  name: Str,
-  order: Int?,
-  age_group: AgeGroup = :junior,
-  club: Club = "",
-  login: Str? = none,
-) -> Kid {
-  (client, id) = invited(login else name.lower_ascii(), called: name)
-  _ = client.send(Server.entering.enter(@show.code, EntryDetails { age_group, club }))
-  if order is some(card) { give_card(@show, client, @pen_id, card) }
-  Kid { client, id }
-}
-
-pub fn Hearing.start(self) { start_reasons(@show, @pen_id) }
-pub fn Hearing.mark(self, kid: Kid, mark: Mark) { give_mark(@show, @jude, @pen_id, kid.id, mark) }
-pub fn Hearing.close(self) { close_pen(@show, @pen_id) }
-
-pub fn Hearing.set_withdrawn(self, kid: Kid, is_withdrawn: Bool) {
-  @show.organizer.send(Server.contestants.set_withdrawn(@show.id, kid.id, is_withdrawn))
-}
+import ./sealing { Verdict }
 
 fn Hearing.number_of(self, kid: Kid) -> Int? {
   kid.client.send(Server.pens.one(@show.id, @pen_id)).my_number

@@ -1,16 +1,10 @@
 // What the judge finds after leaving a form that they haven't sealed.
 import test_tabs { BrowserTab, css }
 import server/scenarios
-import ./entering { new_show }
+import ./helpers {
+  appointed_judge, cut_field, new_show, opened_pen, reasons_field, seal_pen, sentence,
+}
 import ./main { play }
-import ./pens { opened_pen }
-import ./sealing { seal_pen }
-import ./setup { appointed_judge }
-
-pub const reasons_field = "Your reasons, shown when the pen closes (optional)"
-pub const sentence = "3 wins easily over 1."
-
-pub fn cut_field(number: Int) -> Text { css(".cut-fields > :nth-child({number}) input") }
 
 fn expect_a_fresh_form(desk: BrowserTab) {
   expect desk.texts(css(".ranked .tag")) == ["1", "2", "3", "4"] and desk.is_visible("Seal 1-2-3-4")

@@ -1,15 +1,8 @@
 // Putting the animals in order with the arrow buttons and a keyboard.
 import test_tabs { BrowserTab, css, open_tab }
 import server/scenarios
-import ./entering { new_show }
+import ./helpers { Desk, open_desk }
 import ./main { play }
-import ./pens { opened_pen }
-import ./setup { appointed_judge }
-
-fn fresh_card() -> BrowserTab {
-  show = new_show()
-  show.contestant("ann").open_tab("/contests/{show.id}/pens/{opened_pen(show)}")
-}
 
 fn order_shown(tab: BrowserTab) -> Text { tab.texts(css(".ranked .tag")).join("-") }
 
@@ -21,7 +14,7 @@ fn focused_animal(tab: BrowserTab) -> Text {
 test "an animal that's moved to the bottom keeps the focus, and stays there"
     with scenarios, test_tabs {
   play(() => {
-    tab = fresh_card()
+    tab = open_desk(:card)
     tab.press_in("Move 3 down", "enter")
     expect order_shown(tab) == "1-2-4-3" and focused_animal(tab) == "3"
     tab.press("enter")
@@ -33,24 +26,11 @@ test "an animal that's moved to the bottom keeps the focus, and stays there"
 test "an animal that's moved to the top keeps the focus, and stays there"
     with scenarios, test_tabs {
   play(() => {
-    tab = fresh_card()
+    tab = open_desk(:card)
     tab.press_in("Move 3 up", "enter")
     for _ in 0..2 { tab.press("enter") }
     expect order_shown(tab) == "3-1-2-4" and focused_animal(tab) == "3"
   })
-}
-
-pub type Desk = card | official_order | practice
-
-pub fn open_desk(desk: Desk) -> BrowserTab {
-  match desk {
-    :card => fresh_card()
-    :official_order => {
-      show = new_show()
-      appointed_judge(show).open_tab("/contests/{show.id}/pens/{opened_pen(show)}")
-    }
-    :practice => open_tab("/practice")
-  }
 }
 
 // Four presses take an animal to the end from anywhere, and then at least one past it.

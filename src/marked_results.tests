@@ -3,13 +3,11 @@ import calls { Seen }
 import tasks
 import test_tabs { BrowserTab, css }
 import server/scenarios { kill, start }
-import ./hearing { Hearing, new_hearing }
+import ./helpers { Hearing, appoint, as_seen, give_mark, invited, new_hearing }
 import ./main { play }
-import ./marking { give_mark }
-import ./pens { as_seen }
-import ./people { invited }
+import ./marking
+import ./pens
 import ./results
-import ./setup { appoint }
 
 // Each is a name, and then the placing score, the mark and their sum.
 fn rows(tab: BrowserTab) -> List<Text> {

@@ -2,14 +2,11 @@
 import test_tabs { BrowserTab, css }
 import server/scenarios { becomes_true }
 import ../share/scoring { Mark }
-import ./cards { give_card }
-import ./closing { close_pen }
-import ./entering { Show }
-import ./hearing { Hearing, new_hearing, spoken_pen }
+import ./helpers {
+  Hearing, JudgedShow, Show, close_pen, give_card, judged_show, new_hearing, opened_pen, seal_pen,
+  spoken_pen,
+}
 import ./main { play }
-import ./pens { opened_pen }
-import ./sealing { seal_pen }
-import ./setup { JudgedShow, judged_show }
 import ./state
 
 fn column(tab: BrowserTab, table_class: Str, position: Int) -> List<Text> {

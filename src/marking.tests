@@ -1,20 +1,10 @@
 import json
 import test_tabs { BrowserTab, css }
 import server/scenarios { TestClient, becomes_true, kill, start, wait }
-import ./entering { Show, junior }
-import ./hearing { Hearing, Kid, new_hearing }
+import ./entering
+import ./helpers { Hearing, appoint, as_seen, give_mark, invited, junior, new_hearing, seal_pen }
 import ./main { play }
-import ./pens { as_seen }
-import ./people { invited }
-import ./sealing { seal_pen }
-import ./setup { appoint }
-
-// This replaces whatever the judge's list shows.
-pub fn give_mark(show: Show, judge: TestClient, pen_id: Str, contestant_id: Str, mark: Mark) {
-  listed = judge.send(Server.marking.speakers(show.id, pen_id))
-  shown = listed.first_where(it => it.id == contestant_id)?.marking else :not_heard
-  judge.send(Server.marking.give(show.id, pen_id, contestant_id, Seen.of(shown), mark))
-}
+import ./pens
 
 fn Hearing.markings(self, judge: TestClient) -> List<Marking> {
   judge.send(Server.marking.speakers(@show.id, @pen_id)).map(it => it.marking)

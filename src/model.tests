@@ -7,19 +7,19 @@ import server/scenarios { Reply, TestClient, kill, start }
 import ../share/age_group { AgeGroup }
 import ../share/placing { Animal, Placing }
 import ../share/scoring { Cuts, Mark, Official }
-import ./contestants { id_of }
-import ./entering { EntryDetails, Show }
+import ./cards
+import ./contestants
+import ./entering { EntryDetails }
+import ./helpers {
+  JudgedShow, Show, added_pen, appoint, as_seen, details, id_of, invited, judged_show, keeping,
+  renumber, renumbering, sealed_by, sheep, start_reasons,
+}
 import ./main { play }
 import ./marking { Marking }
-import ./pens { added_pen, as_seen, keeping, sheep }
-import ./people { invited }
-import ./renumbering { renumbering }
-import ./results { sealed_by }
+import ./pens
 import ./sealing { Verdict }
-import ./setup { JudgedShow, appoint, judged_show }
 import ./standings
 import ./state
-import ./cards
 
 // These are few and small, so that steps meet and totals tie.
 type Kid = ann | bo | cy | dee | ed

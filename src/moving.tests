@@ -3,14 +3,11 @@ import test_tabs { BrowserTab, css, open_tab }
 import server/scenarios
 import ../share/placing { Animal }
 import ../share/scoring { placed }
-import ./cards { give_card, saved_card }
-import ./closing { close_pen }
-import ./entering { new_show }
-import ./keyboard { Desk, open_desk }
+import ./helpers {
+  Desk, appointed_judge, close_pen, give_card, new_show, open_desk, opened_pen, saved_card,
+}
 import ./main { play }
-import ./pens { opened_pen }
 import ./results
-import ./setup { appointed_judge }
 
 const main_button = "button.primary"
 

@@ -2,10 +2,9 @@
 import test_tabs { BrowserTab, css }
 import unicode
 import server/scenarios
-import ./account { joined }
-import ./hearing { Hearing, new_hearing }
-import ./main { play }
 import ./entering
+import ./helpers { Hearing, joined, new_hearing }
+import ./main { play }
 import ./marking
 import ./results
 import ./standings

@@ -1,16 +1,13 @@
 // Email addresses tell an organizer which contestant is which, and nobody else gets them.
 import test_tabs { css, in_row }
 import server/scenarios { TestClient, wait }
-import ./cards { give_card }
-import ./closing { close_pen }
-import ./entering { EntryDetails, Show, new_show }
-import ./main { play }
-import ./pens { opened_pen }
-import ./people { invited }
-import ./sealing { seal_pen }
-import ./setup { JudgedShow, judged_show }
-import ./contests
 import ./contestants
+import ./contests
+import ./entering { EntryDetails }
+import ./helpers {
+  JudgedShow, Show, close_pen, give_card, invited, judged_show, new_show, opened_pen, seal_pen,
+}
+import ./main { play }
 
 // Enters a junior of Tyne whose address is made from `login`. Returns their id too.
 fn entrant(show: Show, login: Str, name: Str) -> (TestClient, Text) {

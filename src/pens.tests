@@ -1,32 +1,7 @@
 import test_tabs { css }
 import server/scenarios { becomes_true }
-import ./entering { Show, new_show }
+import ./helpers { added_pen, appointed_judge, as_seen, keeping, new_show, opened_pen, sheep }
 import ./main { play }
-import ./setup { appointed_judge }
-
-pub fn sheep(title: Title = "Texel ewes") -> Details {
-  Details { title, species: :sheep, advice: "" }
-}
-
-// An edit that leaves the pen's number as it is.
-pub fn keeping(number: Int, was: Details, now: Details) -> Edit<NumberedDetails> {
-  Edit.of(NumberedDetails { number, details: was }, NumberedDetails { number, details: now })
-}
-
-// Returns the pen's id.
-pub fn added_pen(show: Show, title: Title = "Texel ewes") -> Text {
-  show.organizer.send(Server.pens.add(show.id, sheep(title)))
-}
-
-pub fn opened_pen(show: Show, title: Title = "Texel ewes") -> Text {
-  id = added_pen(show, title)
-  show.organizer.send(Server.pens.open(show.id, as_seen(show, id)))
-  id
-}
-
-pub fn as_seen(show: Show, pen_id: Str) -> Seen<Heading> {
-  Seen.of(show.organizer.send(Server.pens.one(show.id, pen_id)).heading)
-}
 
 test "the organizer adds a pen and opens it, while a contestant watches" with scenarios, test_tabs {
   play(() => {

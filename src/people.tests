@@ -1,26 +1,10 @@
 import test_tabs { open_tab }
 import server/scenarios { TestClient, anonymous, checkpoint }
-import ./account { mailed_code, signed_in }
-import ./entering { new_show }
+import ./helpers { appointed_judge, id_of, invited, mailed_code, new_show, signed_in }
 import ./main { play }
 import ./people
 import ./reset
-import ./roles { Role }
-import ./setup { appointed_judge }
-
-// Returns someone whom the admin has invited, and their account's id. Their address is made from
-// `name`, which is also what others see unless they're `called` something else.
-pub fn invited(name: Str, role: Role = :member, called: Str? = none) -> (TestClient, Text) {
-  (admin, since) = (signed_in("admin"), checkpoint())
-  admin.send(Server.people.invite(called else name, "{name}@example.com", role))
-  anonymous().send(Server.reset.set_password(mailed_code(name, since), "a-password"))
-  (signed_in(name), id_of(admin, name))
-}
-
-fn id_of(staff: TestClient, name: Str) -> Text {
-  everyone = staff.send(Server.people.list())
-  copy (everyone.first_where(it => it.email == "{name}@example.com") else panic("not listed")).id
-}
+import ./setup
 
 test "an admin invites someone as an organizer, demotes them, and disables them"
     with scenarios, test_tabs {

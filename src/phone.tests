@@ -3,19 +3,17 @@ import calls { Edit }
 import test_tabs { BrowserTab, css, in_row }
 import server/scenarios
 import server/scenarios { TestClient }
-import ./account { joined }
-import ./cards { give_card }
-import ./closing { close_pen }
-import ./contestants { id_of }
-import ./contests { details }
-import ./entering { junior, new_show }
-import ./hearing { Hearing, new_hearing }
+import ./contests
+import ./entering
+import ./helpers {
+  Hearing, appoint, appointed_judge, close_pen, details, give_card, give_mark, id_of, invited,
+  joined, junior, keeping, new_hearing, new_show, opened_pen, sample_verdict, seal_pen, sheep,
+}
 import ./main { play }
-import ./marking { give_mark }
-import ./pens { keeping, opened_pen, sheep }
-import ./people { invited }
-import ./sealing { Verdict, sample_verdict, seal_pen }
-import ./setup { appoint, appointed_judge }
+import ./pens
+import ./people
+import ./sealing { Verdict }
+import ./setup
 
 const width = 360
 

@@ -4,17 +4,13 @@ import tasks
 import test_tabs { BrowserTab, css }
 import server/scenarios { TestClient, becomes_true, kill, start, wait }
 import ../share/scoring { placed }
-import ./cards { give_card, saved_card }
-import ./closing { close_pen }
-import ./contestants { id_of }
-import ./entering { Show, new_show }
-import ./hearing { spoken_sheep, start_reasons }
+import ./helpers {
+  JudgedShow, Show, added_pen, as_seen, close_pen, give_card, give_mark, id_of, invited,
+  judged_show, new_show, opened_pen, renumber, renumbering, saved_card, seal_pen, spoken_sheep,
+  start_reasons,
+}
 import ./main { play }
-import ./marking { give_mark }
-import ./pens { Details, NumberedDetails, added_pen, as_seen, opened_pen }
-import ./people { invited }
-import ./sealing { seal_pen }
-import ./setup { JudgedShow, judged_show }
+import ./pens { Details }
 
 // Olive runs the contest and Jude judges it. Its pens are 1 Ewes, 2 Tups and 3 Gimmers.
 data Mart { show: Show, jude: TestClient, ewes: Text, tups: Text, gimmers: Text }
@@ -31,19 +27,6 @@ fn listed(show: Show) -> Text {
   show.organizer.send(Server.pens.list(show.id))
     .map(it => "{it.heading.number} {it.heading.details.title}")
     .join(", ")
-}
-
-// An edit of just the pen's number.
-pub fn renumbering(show: Show, pen_id: Str, number: Int) -> Edit<NumberedDetails> {
-  pen = as_seen(show, pen_id).value
-  was = NumberedDetails { number: pen.number, details: pen.details }
-  Edit.of(was, NumberedDetails { ..was, number })
-}
-
-pub fn renumber(show: Show, pen_id: Str, number: Int, swaps_with: Text? = none) {
-  _ = show.organizer.send(
-    Server.pens.update(show.id, pen_id, swaps_with, renumbering(show, pen_id, number))
-  )
 }
 
 fn open_editor(show: Show, pen_id: Str) -> BrowserTab {

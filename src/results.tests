@@ -1,14 +1,13 @@
 import test_tabs { css }
 import server/scenarios { TestClient, becomes_true, kill, start }
 import ../share/scoring { placed, sample_official }
-import ./cards { give_card }
-import ./closing { close_pen }
-import ./entering { Show, new_show }
+import ./helpers {
+  JudgedShow, Show, appoint, appointed_judge, close_pen, give_card, invited, judged_show, new_show,
+  opened_pen, seal_pen, sealed_by,
+}
 import ./main { play }
-import ./pens { opened_pen }
-import ./people { invited }
-import ./sealing { seal_pen }
-import ./setup { JudgedShow, appoint, appointed_judge, judged_show }
+import ./pens
+import ./people
 
 data Scene { show: Show, pen_id: Text, judge: TestClient, ann: TestClient, dee: TestClient }
 
@@ -95,14 +94,6 @@ test "a closed pen shows everyone's cards, and which pairs caught them out"
 }
 
 // ## Who sealed the order
-
-// The lines on this person's screen that say who sealed the pen's order.
-pub fn sealed_by(show: Show, person: TestClient, pen_id: Str) -> List<Text> {
-  tab = person.open_tab("/contests/{show.id}/pens/{pen_id}")
-  lines = tab.texts(css("p")).filter(line => line.contains("Sealed by"))
-  tab.close()
-  lines
-}
 
 test "everyone is told who sealed a pen's order, but only once it has closed"
     with scenarios, test_tabs {

@@ -2,20 +2,12 @@ import json
 import test_tabs { css }
 import server/scenarios { TestClient }
 import ../share/scoring { Cuts, placed, sample_official }
-import ./contestants { id_of }
-import ./entering { Show, junior, new_show }
+import ./entering
+import ./helpers {
+  added_pen, appointed_judge, id_of, junior, new_show, opened_pen, sample_verdict, seal_pen,
+}
 import ./main { play }
-import ./pens { added_pen, opened_pen }
-import ./setup { appointed_judge }
-
-// The order is 3-1-4-2, with cuts of 2, 6 and 3.
-pub fn sample_verdict() -> Verdict {
-  Verdict { official: sample_official(), reasons: "Soundest on her legs." }
-}
-
-pub fn seal_pen(show: Show, judge: TestClient, pen_id: Str, verdict: Verdict = sample_verdict()) {
-  judge.send(Server.sealing.seal(show.id, pen_id, Seen.of(none), verdict))
-}
+import ./setup
 
 test "the judge seals an order, and then corrects a cut" with scenarios, test_tabs {
   play(() => {
@@ -63,7 +55,7 @@ test "an organizer who takes over as judge can replace an order, but can't read 
     show = new_show()
     (judge, pen_id) = (appointed_judge(show), opened_pen(show))
     seal_pen(show, judge, pen_id)
-    show.organizer.send(Server.setup.appoint_judge(show.id, id_of(show.organizer, "Admin")))
+    show.organizer.send(Server.setup.appoint_judge(show.id, id_of(show.organizer, "admin")))
     expect show.organizer.send(Server.sealing.verdict(show.id, pen_id)) is none
     seal_pen(show, show.organizer, pen_id)
 

@@ -4,20 +4,21 @@ import calls { Seen }
 import server/scenarios { Reply, TestClient, anonymous }
 import server/two_worlds
 import ../share/scoring { Cuts, Mark, Official, placed }
-import ./cards { give_card, saved_card }
-import ./closing { close_pen }
-import ./contestants { id_of }
-import ./entering { Show, junior, new_show }
-import ./hearing { spoken_pen, start_reasons }
+import ./cards
+import ./contestants
+import ./entering
+import ./helpers {
+  Show, added_pen, appointed_judge, as_seen, close_pen, give_card, id_of, invited, junior, new_show,
+  opened_pen, renumbering, sample_verdict, saved_card, seal_pen, spoken_pen, start_reasons,
+}
 import ./main { play }
 import ./marking
-import ./pens { added_pen, as_seen, opened_pen }
-import ./renumbering { renumbering }
-import ./sealing { Verdict, sample_verdict, seal_pen }
-import ./setup { appointed_judge }
+import ./pens
+import ./people
 import ./results
-import ./people { invited }
 import ./roles { Role }
+import ./sealing { Verdict }
+import ./setup
 
 // This is the one call that's meant to tell.
 const closing_a_pen: [Str] = ["POST /_calls/pens/close"]
@@ -160,7 +161,7 @@ test "a new judge can't tell what the last one sealed, even if they're an admin"
     ring.seal_secretly(edit worlds, ring.judge, outsiders)
     ring.appoint("jo")
     ring.pry(jo)
-    ring.appoint("Admin")
+    ring.appoint("admin")
     ring.pry(ring.show.organizer)
   })
 }
@@ -295,7 +296,7 @@ test "nobody else can tell a mark until its pen closes, not its contestant or a 
     for outsider in outsiders { ring.pry(outsider) }
     ring.appoint("jo")
     ring.pry(jo)
-    ring.appoint("Admin")
+    ring.appoint("admin")
     ring.pry(ring.show.organizer)
   })
 }

@@ -1,34 +1,11 @@
 import tasks
 import test_tabs { css }
 import server/scenarios { TestClient }
-import ./account { joined }
-import ./contestants { id_of }
-import ./entering { Show, junior, new_show }
+import ./entering
+import ./helpers { added_pen, appointed_judge, as_seen, id_of, joined, junior, new_show }
 import ./main { play }
-import ./pens { added_pen, as_seen }
-import ./people { invited }
-
-// Returns a new member, who has been appointed as the contest's judge.
-pub fn appointed_judge(show: Show, name: Str = "jude") -> TestClient {
-  judge = joined(name)
-  appoint(show, id_of(show.organizer, name))
-  judge
-}
-
-pub fn appoint(show: Show, user_id: Str) {
-  show.organizer.send(Server.setup.appoint_judge(show.id, user_id))
-}
-
-// A contest that Olive runs, who is an organizer and not an admin. Jude is its judge.
-pub data JudgedShow { show: Show, olive_id: Text, jude: TestClient, jude_id: Text }
-
-pub fn judged_show() -> JudgedShow {
-  (olive, olive_id) = invited("olive", :organizer, called: "Olive")
-  (jude, jude_id) = invited("jude", called: "Jude")
-  show = Show { ..new_show(), organizer: olive }
-  appoint(show, jude_id)
-  JudgedShow { show, olive_id, jude, jude_id }
-}
+import ./pens
+import ./people
 
 test "the organizer appoints a judge, who then sees the contest" with scenarios, test_tabs {
   play(() => {
@@ -53,7 +30,7 @@ test "a contest asks for a judge again once their invitation is withdrawn"
   play(() => {
     show = new_show()
     show.organizer.send(Server.people.invite("jude", "mistyped@example.com", :member))
-    id = id_of(show.organizer, "jude")
+    id = id_of(show.organizer, "mistyped")
     show.organizer.send(Server.setup.appoint_judge(show.id, id))
     tab = show.organizer.open_tab("/contests/{show.id}")
     expect tab.is_visible("Judged by jude")

@@ -1,52 +1,12 @@
 import test_tabs { BrowserTab, css }
 import server/scenarios { TestClient, becomes_true, kill, start }
-import ../share/scoring { Cuts, placed }
-import ./account { joined }
-import ./cards { give_card }
-import ./closing { close_pen }
-import ./contestants { id_of }
-import ./entering { Show, new_show }
-import ./main { play }
-import ./pens { opened_pen }
-import ./sealing { Verdict, seal_pen }
-import ./setup { appointed_judge }
-
-// Pens 1 and 3 have closed, and pen 2 is still open, with a perfect card from Ann. Returns Ann, and
-// pen 2's id.
-//
-//                         pen 1: 3-1-4-2, cuts 2 6 3    pen 3: 1-2-3-4, cuts 4 1 1    total
-//     ann  junior  Tyne   1-2-3-4  34                   1-2-3-4  50                   84
-//     bo   senior  Wear   3-1-4-2  50                   2-1-3-4  46                   96
-//     cy   senior  Tyne   3-1-2-4  47                   1-2-4-3  49                   96
-//     dee  junior  Tyne   3-4-1-2  44                   no card                       44
-//     ed   junior  TYNE   1-3-4-2  48                   2-1-3-4  46                   94
-//     flo  senior         no card                       no card                        0
-pub fn play_two_pens(show: Show) -> (TestClient, Text) {
-  judge = appointed_judge(show)
-  (first, second, third) = (opened_pen(show), opened_pen(show), opened_pen(show))
-  seal_pen(show, judge, first)
-  seal_pen(show, judge, second)
-  official = Official { placing: placed(1234), cuts: Cuts { top: 4, middle: 1, bottom: 1 } }
-  seal_pen(show, judge, third, Verdict { official, reasons: "" })
-
-  ann = show.contestant("ann", :junior, "Tyne")
-  give_card(show, ann, second, 3142)
-  give_card(show, show.contestant("dee", :junior, "Tyne"), first, 3412)
-  _ = show.contestant("flo", :senior)
-  for (contestant, first_card, third_card) in [
-    (copy ann, 1234, 1234),
-    (show.contestant("cy", :senior, "Tyne"), 3124, 1243),
-    (show.contestant("bo", :senior, "Wear"), 3142, 2134),
-    (show.contestant("ed", :junior, " TYNE"), 1342, 2134),
-  ] {
-    give_card(show, contestant, first, first_card)
-    give_card(show, contestant, third, third_card)
-  }
-
-  close_pen(show, third)
-  close_pen(show, first)
-  (ann, second)
+import ./contestants
+import ./entering
+import ./helpers {
+  appointed_judge, close_pen, give_card, id_of, joined, new_show, opened_pen, play_two_pens,
+  seal_pen,
 }
+import ./main { play }
 
 fn column(tab: BrowserTab, position: Int) -> List<Text> {
   tab.texts(css(".standings tbody tr > :nth-child({position})"))

@@ -1,8 +1,6 @@
 import server/scenarios
-import ./account { joined }
-import ./entering { new_show }
+import ./helpers { joined, new_show, play_two_pens }
 import ./main { play }
-import ./standings { play_two_pens }
 
 test "only an organizer can download the standings" with scenarios {
   play(() => {

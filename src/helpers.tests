@@ -1,0 +1,342 @@
+// What the scenes share. A helper that only one file needs stays in that file, and isn't `pub`.
+import calls { Edit, Seen }
+import test_tabs { BrowserTab, css, open_tab }
+import time
+import server/scenarios {
+  Checkpoint, Reply, TestClient, anonymous, as_user, becomes_true, checkpoint, last_as_reply,
+}
+import ../share/age_group { AgeGroup }
+import ../share/joining { anyone_may_join }
+import ../share/placing { Placing }
+import ../share/scoring { Cuts, Mark, Official, placed, sample_official }
+import ./account
+import ./cards
+import ./contestants
+import ./contests
+import ./entering { EntryDetails }
+import ./marking
+import ./pens { Details, Heading, NumberedDetails }
+import ./people
+import ./reset
+import ./roles { Role }
+import ./sealing { Verdict }
+import ./setup
+import ./state { Club, Title }
+
+// ## Accounts
+
+// `Server.FILE.NAME(…)` makes the call that the page would. A client's `send` sends it and returns
+// the result, or fails as it would on the page. `post_call` returns the whole reply.
+pub fn joined(name: Str) -> TestClient {
+  if not anyone_may_join { return invited(name).0 }
+  since = checkpoint()
+  _ = post_join(name, none)
+  as_user(name).with_login(post_join(name, mailed_code(name, since)))
+}
+
+pub fn post_join(name: Str, code: Text?) -> Reply {
+  anonymous().post_call(Server.account.join(name, "{name}@example.com", "a-password", code))
+}
+
+// Returns someone whom the admin has invited, and their account's id. Their address is made from
+// `name`, which is also what others see unless they're `called` something else.
+pub fn invited(name: Str, role: Role = :member, called: Str? = none) -> (TestClient, Text) {
+  (admin, since) = (signed_in("admin"), checkpoint())
+  admin.send(Server.people.invite(called else name, "{name}@example.com", role))
+  anonymous().send(Server.reset.set_password(mailed_code(name, since), "a-password"))
+  (signed_in(name), id_of(admin, name))
+}
+
+// The settings in `play` add an admin, who is `signed_in("admin")`.
+pub fn signed_in(name: Str) -> TestClient {
+  signing_in = Server.account.sign_in("{name}@example.com", "a-password")
+  as_user(name).with_login(anonymous().post_call(signing_in))
+}
+
+// The id of the account whose address is made from `login`. Only an organizer can look that up.
+pub fn id_of(organizer: TestClient, login: Str) -> Text {
+  everyone = organizer.send(Server.people.list())
+  copy (everyone.first_where(it => it.email == "{login}@example.com") else panic("not listed")).id
+}
+
+// Returns the code in the newest mail to them, which starts with that or with a link that ends in
+// it.
+pub fn mailed_code(name: Str, since: Checkpoint) -> Text {
+  to_them: Text = "MAIL {name.lower_ascii()}@example.com"
+  expect becomes_true(20s, () => not since.outgoing_calls(to_them).is_empty())
+  line = copy last_as_reply(since.outgoing_calls(to_them)).body.lines()[0]
+  Text(line.cut('#').1 else line)
+}
+
+pub fn join_by_form(tab: BrowserTab, name: Str) {
+  if not anyone_may_join {
+    _ = invited(name)
+    return sign_in_by_form(tab, name, "a-password")
+  }
+
+  tab.click("Create an account")
+  tab.type("Email", "{name}@example.com")
+  tab.type("Name", name)
+  tab.type("Password", "a-password")
+  since = checkpoint()
+  tab.click("Join")
+  tab.type("Code", mailed_code(name, since))
+  tab.click("Join")
+}
+
+pub fn sign_in_by_form(tab: BrowserTab, name: Str, password: Str) {
+  tab.type("Email", "{name}@example.com")
+  tab.type("Password", password)
+  tab.click("Sign in")
+}
+
+// ## Contests
+
+// A contest that a scene has set up, and the organizer who runs it.
+pub data Show { id: Text, code: Text, organizer: TestClient }
+
+pub fn details(title: Title, date: Str = "2027-03-06") -> contests.Details {
+  contests.Details {
+    title,
+    venue: "Hexham Mart",
+    date: time.Date.parse(date) else panic("not a date"),
+  }
+}
+
+pub fn new_show(title: Title = "Spring Show") -> Show {
+  organizer = signed_in("admin")
+  id = organizer.send(Server.contests.create(details(title)))
+  code = organizer.send(Server.contests.one(id)).entry_code else panic("an organizer sees it")
+  Show { id, code, organizer }
+}
+
+// Returns a new member who has entered.
+pub fn Show.contestant(
+  self,
+  name: Str,
+  age_group: AgeGroup = :junior,
+  club: Club = "",
+) -> TestClient {
+  member = joined(name)
+  _ = member.send(Server.entering.enter(@code, EntryDetails { age_group, club }))
+  member
+}
+
+pub fn junior() -> EntryDetails { EntryDetails { age_group: :junior, club: "" } }
+
+// Returns a new member, who has been appointed as the contest's judge.
+pub fn appointed_judge(show: Show, name: Str = "jude") -> TestClient {
+  judge = joined(name)
+  appoint(show, id_of(show.organizer, name))
+  judge
+}
+
+pub fn appoint(show: Show, user_id: Str) {
+  show.organizer.send(Server.setup.appoint_judge(show.id, user_id))
+}
+
+// A contest that Olive runs, who is an organizer and not an admin. Jude is its judge.
+pub data JudgedShow { show: Show, olive_id: Text, jude: TestClient, jude_id: Text }
+
+pub fn judged_show() -> JudgedShow {
+  (olive, olive_id) = invited("olive", :organizer, called: "Olive")
+  (jude, jude_id) = invited("jude", called: "Jude")
+  show = Show { ..new_show(), organizer: olive }
+  appoint(show, jude_id)
+  JudgedShow { show, olive_id, jude, jude_id }
+}
+
+// ## Pens
+
+pub fn sheep(title: Title = "Texel ewes") -> Details {
+  Details { title, species: :sheep, advice: "" }
+}
+
+pub fn spoken_sheep() -> Details { Details { ..sheep(), has_spoken_reasons: true } }
+
+// Returns the pen's id.
+pub fn added_pen(show: Show, title: Title = "Texel ewes") -> Text {
+  show.organizer.send(Server.pens.add(show.id, sheep(title)))
+}
+
+pub fn opened_pen(show: Show, title: Title = "Texel ewes") -> Text {
+  id = added_pen(show, title)
+  show.organizer.send(Server.pens.open(show.id, as_seen(show, id)))
+  id
+}
+
+// Returns the id of an open pen that has spoken reasons.
+pub fn spoken_pen(show: Show) -> Text {
+  id = show.organizer.send(Server.pens.add(show.id, spoken_sheep()))
+  show.organizer.send(Server.pens.open(show.id, as_seen(show, id)))
+  id
+}
+
+pub fn as_seen(show: Show, pen_id: Str) -> Seen<Heading> {
+  Seen.of(show.organizer.send(Server.pens.one(show.id, pen_id)).heading)
+}
+
+// The order is 3-1-4-2, with cuts of 2, 6 and 3.
+pub fn sample_verdict() -> Verdict {
+  Verdict { official: sample_official(), reasons: "Soundest on her legs." }
+}
+
+pub fn seal_pen(show: Show, judge: TestClient, pen_id: Str, verdict: Verdict = sample_verdict()) {
+  judge.send(Server.sealing.seal(show.id, pen_id, Seen.of(none), verdict))
+}
+
+// `order` is written as 3142.
+pub fn give_card(show: Show, contestant: TestClient, pen_id: Str, order: Int) {
+  contestant.send(Server.cards.hand_in(show.id, pen_id, placed(order)))
+}
+
+pub fn saved_card(show: Show, contestant: TestClient, pen_id: Str) -> Placing? {
+  contestant.send(Server.pens.one(show.id, pen_id)).my_card
+}
+
+pub fn start_reasons(show: Show, pen_id: Str) {
+  show.organizer.send(Server.pens.start_reasons(show.id, as_seen(show, pen_id)))
+}
+
+// This replaces whatever the judge's list shows.
+pub fn give_mark(show: Show, judge: TestClient, pen_id: Str, contestant_id: Str, mark: Mark) {
+  listed = judge.send(Server.marking.speakers(show.id, pen_id))
+  shown = listed.first_where(it => it.id == contestant_id)?.marking else :not_heard
+  judge.send(Server.marking.give(show.id, pen_id, contestant_id, Seen.of(shown), mark))
+}
+
+pub fn close_pen(show: Show, pen_id: Str) {
+  show.organizer.send(Server.pens.close(show.id, as_seen(show, pen_id)))
+}
+
+// An edit that leaves the pen's number as it is.
+pub fn keeping(number: Int, was: Details, now: Details) -> Edit<NumberedDetails> {
+  Edit.of(NumberedDetails { number, details: was }, NumberedDetails { number, details: now })
+}
+
+// An edit of just the pen's number.
+pub fn renumbering(show: Show, pen_id: Str, number: Int) -> Edit<NumberedDetails> {
+  pen = as_seen(show, pen_id).value
+  was = NumberedDetails { number: pen.number, details: pen.details }
+  Edit.of(was, NumberedDetails { ..was, number })
+}
+
+pub fn renumber(show: Show, pen_id: Str, number: Int, swaps_with: Text? = none) {
+  _ = show.organizer.send(
+    Server.pens.update(show.id, pen_id, swaps_with, renumbering(show, pen_id, number))
+  )
+}
+
+// ## Starting points
+
+// Olive runs the contest, and Jude is its judge.
+pub data Hearing { show: Show, jude: TestClient, jude_id: Text, pen_id: Text, address: Text }
+
+pub data Kid { client: TestClient, id: Text }
+
+pub fn unsealed_hearing() -> Hearing {
+  JudgedShow { show, jude, jude_id, .. } = judged_show()
+  pen_id = spoken_pen(show)
+  Hearing { address: "/contests/{show.id}/pens/{pen_id}", show, jude, jude_id, pen_id }
+}
+
+// The pen is still open, and Jude has sealed 3-1-4-2 with cuts of 2, 6 and 3.
+pub fn new_hearing() -> Hearing {
+  hearing = unsealed_hearing()
+  seal_pen(hearing.show, hearing.jude, hearing.pen_id)
+  hearing
+}
+
+// Returns a new contestant, who has handed in `order` if there is one.
+pub fn Hearing.kid(
+  self,
+  name: Str,
+  order: Int?,
+  age_group: AgeGroup = :junior,
+  club: Club = "",
+  login: Str? = none,
+) -> Kid {
+  (client, id) = invited(login else name.lower_ascii(), called: name)
+  _ = client.send(Server.entering.enter(@show.code, EntryDetails { age_group, club }))
+  if order is some(card) { give_card(@show, client, @pen_id, card) }
+  Kid { client, id }
+}
+
+pub fn Hearing.start(self) { start_reasons(@show, @pen_id) }
+
+pub fn Hearing.mark(self, kid: Kid, mark: Mark) { give_mark(@show, @jude, @pen_id, kid.id, mark) }
+
+pub fn Hearing.close(self) { close_pen(@show, @pen_id) }
+
+pub fn Hearing.set_withdrawn(self, kid: Kid, is_withdrawn: Bool) {
+  @show.organizer.send(Server.contestants.set_withdrawn(@show.id, kid.id, is_withdrawn))
+}
+
+// Pens 1 and 3 have closed, and pen 2 is still open, with a perfect card from Ann. Returns Ann, and
+// pen 2's id.
+//
+//                         pen 1: 3-1-4-2, cuts 2 6 3    pen 3: 1-2-3-4, cuts 4 1 1    total
+//     ann  junior  Tyne   1-2-3-4  34                   1-2-3-4  50                   84
+//     bo   senior  Wear   3-1-4-2  50                   2-1-3-4  46                   96
+//     cy   senior  Tyne   3-1-2-4  47                   1-2-4-3  49                   96
+//     dee  junior  Tyne   3-4-1-2  44                   no card                       44
+//     ed   junior  TYNE   1-3-4-2  48                   2-1-3-4  46                   94
+//     flo  senior         no card                       no card                        0
+pub fn play_two_pens(show: Show) -> (TestClient, Text) {
+  judge = appointed_judge(show)
+  (first, second, third) = (opened_pen(show), opened_pen(show), opened_pen(show))
+  seal_pen(show, judge, first)
+  seal_pen(show, judge, second)
+  official = Official { placing: placed(1234), cuts: Cuts { top: 4, middle: 1, bottom: 1 } }
+  seal_pen(show, judge, third, Verdict { official, reasons: "" })
+
+  ann = show.contestant("ann", :junior, "Tyne")
+  give_card(show, ann, second, 3142)
+  give_card(show, show.contestant("dee", :junior, "Tyne"), first, 3412)
+  _ = show.contestant("flo", :senior)
+  for (contestant, first_card, third_card) in [
+    (copy ann, 1234, 1234),
+    (show.contestant("cy", :senior, "Tyne"), 3124, 1243),
+    (show.contestant("bo", :senior, "Wear"), 3142, 2134),
+    (show.contestant("ed", :junior, " TYNE"), 1342, 2134),
+  ] {
+    give_card(show, contestant, first, first_card)
+    give_card(show, contestant, third, third_card)
+  }
+
+  close_pen(show, third)
+  close_pen(show, first)
+  (ann, second)
+}
+
+// ## Screens
+
+pub const reasons_field = "Your reasons, shown when the pen closes (optional)"
+
+pub const sentence = "3 wins easily over 1."
+
+pub fn cut_field(number: Int) -> Text { css(".cut-fields > :nth-child({number}) input") }
+
+pub type Desk = card | official_order | practice
+
+pub fn open_desk(desk: Desk) -> BrowserTab {
+  match desk {
+    :card => {
+      show = new_show()
+      show.contestant("ann").open_tab("/contests/{show.id}/pens/{opened_pen(show)}")
+    }
+    :official_order => {
+      show = new_show()
+      appointed_judge(show).open_tab("/contests/{show.id}/pens/{opened_pen(show)}")
+    }
+    :practice => open_tab("/practice")
+  }
+}
+
+// The lines on this person's screen that say who sealed the pen's order.
+pub fn sealed_by(show: Show, person: TestClient, pen_id: Str) -> List<Text> {
+  tab = person.open_tab("/contests/{show.id}/pens/{pen_id}")
+  lines = tab.texts(css("p")).filter(line => line.contains("Sealed by"))
+  tab.close()
+  lines
+}
