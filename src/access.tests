@@ -1,10 +1,7 @@
 import server/access_test { Customer }
 import server/scenarios
 import ./entering
-import ./helpers {
-  added_pen, appointed_judge, close_pen, give_card, give_mark, invited, joined, junior, new_show,
-  opened_pen, renumber, seal_pen, signed_in, spoken_pen, start_reasons,
-}
+import ./helpers { appointed_judge, invited, joined, junior, new_show, signed_in }
 import ./main { play }
 import ./people
 import ./state
@@ -39,21 +36,21 @@ fn set_up_users(name: Str) -> Customer {
   (speaker, speaker_id) = invited("speaker-{name}")
   _ = speaker.send(Server.entering.enter(show.code, junior()))
   judge = appointed_judge(show, "judge-{name}")
-  waiting_id = added_pen(show, title)
-  (closed_id, open_id) = (opened_pen(show, title), opened_pen(show, title))
-  renumber(show, waiting_id, 3, swaps_with: open_id)
-  for pen_id in [copy closed_id, open_id, spoken_pen(show)] {
-    seal_pen(show, judge, pen_id)
-    give_card(show, user, pen_id, 1234)
+  waiting = show.added_pen(title)
+  (closed, open) = (show.opened_pen(title), show.opened_pen(title))
+  waiting.renumber(3, swaps_with: open)
+  for pen in [copy closed, open, show.opened_pen(is_spoken: true)] {
+    pen.seal(judge)
+    pen.hand_in(user, 1234)
   }
 
   // Someone else speaks, since the test wouldn't try Open as `user` if a later reply named them.
-  marked_id = spoken_pen(show)
-  seal_pen(show, judge, marked_id)
-  give_card(show, speaker, marked_id, 1234)
-  start_reasons(show, marked_id)
-  give_mark(show, judge, marked_id, speaker_id, 41)
-  close_pen(show, closed_id)
+  marked = show.opened_pen(is_spoken: true)
+  marked.seal(judge)
+  marked.hand_in(speaker, 1234)
+  marked.start_reasons()
+  marked.mark(judge, speaker_id, 41)
+  closed.close()
   Customer {
     people: [judge, user],
     staff: [copy admin, copy clerk],  // Organizers may see every contest.

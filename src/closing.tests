@@ -5,10 +5,7 @@ import test_tabs
 import server/scenarios { becomes_true, wait }
 import ../share/scoring { Official, placed }
 import ./cards
-import ./helpers {
-  added_pen, appointed_judge, as_seen, close_pen, give_card, keeping, new_show, opened_pen,
-  sample_verdict, saved_card, seal_pen, sheep,
-}
+import ./helpers { appointed_judge, keeping, new_show, sample_verdict, sheep }
 import ./main { play }
 import ./pens
 import ./sealing { Verdict }
@@ -18,15 +15,15 @@ const too_late = "Pen 1 has closed, so this card is too late to count."
 test "a pen can't close until it's open and its order is sealed" with scenarios {
   play(() => {
     show = new_show()
-    (judge, unsealed, unopened) = (appointed_judge(show), opened_pen(show), added_pen(show))
-    seal_pen(show, judge, unopened)
-    expect close_pen(show, unsealed) fails e
+    (judge, unsealed, unopened) = (appointed_judge(show), show.opened_pen(), show.added_pen())
+    unopened.seal(judge)
+    expect unsealed.close() fails e
       and e.message == "Pen 1 can't close until the judge has sealed its order."
-    expect close_pen(show, unopened) fails e and e.message == "Pen 2 hasn't been opened."
+    expect unopened.close() fails e and e.message == "Pen 2 hasn't been opened."
 
-    seal_pen(show, judge, unsealed)
+    unsealed.seal(judge)
     for member in [show.contestant("ann"), copy judge] {
-      expect member.send(Server.pens.close(show.id, as_seen(show, unsealed))) fails e
+      expect member.send(Server.pens.close(show.id, unsealed.as_seen())) fails e
         and e.kind is :forbidden
     }
   })
@@ -35,12 +32,12 @@ test "a pen can't close until it's open and its order is sealed" with scenarios 
 test "the organizer's Close button waits for the judge's seal" with scenarios, test_tabs {
   play(() => {
     show = new_show()
-    (judge, pen_id) = (appointed_judge(show), opened_pen(show))
-    give_card(show, show.contestant("ann"), pen_id, 1234)
-    tab = show.organizer.open_tab("/contests/{show.id}/pens/{pen_id}")
+    (judge, pen) = (appointed_judge(show), show.opened_pen())
+    pen.hand_in(show.contestant("ann"), 1234)
+    tab = show.organizer.open_tab(pen.address())
     expect tab.is_visible("Not sealed yet") and tab.is_disabled("Close pen 1")
 
-    seal_pen(show, judge, pen_id)
+    pen.seal(judge)
     wait(2s)
     expect tab.is_visible("Order sealed")
     tab.click("Close pen 1")
@@ -53,20 +50,20 @@ test "the organizer's Close button waits for the judge's seal" with scenarios, t
 test "once a pen has closed, everyone sees its order, and nothing in it changes" with scenarios {
   play(() => {
     show = new_show()
-    (judge, ann, pen_id) = (appointed_judge(show), show.contestant("ann"), opened_pen(show))
-    seal_pen(show, judge, pen_id)
-    give_card(show, ann, pen_id, 1234)
-    close_pen(show, pen_id)
-    expect ann.send(Server.sealing.verdict(show.id, pen_id)) == sample_verdict()
+    (judge, ann, pen) = (appointed_judge(show), show.contestant("ann"), show.opened_pen())
+    pen.seal(judge)
+    pen.hand_in(ann, 1234)
+    pen.close()
+    expect ann.send(Server.sealing.verdict(show.id, pen.id)) == sample_verdict()
 
-    expect give_card(show, ann, pen_id, 3142) fails e and e.message == too_late
-    expect give_card(show, show.contestant("bo"), pen_id, 3142) fails e and e.message == too_late
-    expect saved_card(show, ann, pen_id) == placed(1234)
+    expect pen.hand_in(ann, 3142) fails e and e.message == too_late
+    expect pen.hand_in(show.contestant("bo"), 3142) fails e and e.message == too_late
+    expect pen.saved_card(ann) == placed(1234)
 
     final: Text = "Pen 1 has closed, so it can't be changed."
-    (organizer, seen) = (show.organizer, as_seen(show, pen_id))
-    reseal = Server.sealing.seal(show.id, pen_id, Seen.of(sample_verdict()), sample_verdict())
-    rename = Server.pens.update(show.id, pen_id, none, keeping(1, sheep(), sheep("Rams")))
+    (organizer, seen) = (show.organizer, pen.as_seen())
+    reseal = Server.sealing.seal(show.id, pen.id, Seen.of(sample_verdict()), sample_verdict())
+    rename = Server.pens.update(show.id, pen.id, none, keeping(1, sheep(), sheep("Rams")))
     expect judge.send(reseal) fails e and e.message == final
     expect organizer.send(rename) fails e and e.message == final
     expect organizer.send(Server.pens.open(show.id, seen)) fails e and e.message == final
@@ -81,21 +78,21 @@ test "a card that races the closing either counts or is refused" with scenarios 
   count = each(1, 3)
   play(() => {
     show = new_show()
-    (judge, pen_id) = (appointed_judge(show), opened_pen(show))
+    (judge, pen) = (appointed_judge(show), show.opened_pen())
     contestants = List.filled_by(count, i => show.contestant("kid{i}"))
-    seal_pen(show, judge, pen_id)
-    closing = Server.pens.close(show.id, as_seen(show, pen_id))
+    pen.seal(judge)
+    closing = Server.pens.close(show.id, pen.as_seen())
     simulate(only: [], () => {
       (replies, _) = tasks.all(
         () => tasks.map_index(
           count,
-          i => contestants[i].post_call(Server.cards.hand_in(show.id, pen_id, placed(3142))),
+          i => contestants[i].post_call(Server.cards.hand_in(show.id, pen.id, placed(3142))),
         ),
         () => show.organizer.post_call(closing),
       )
 
       for i, reply in replies {
-        is_saved = saved_card(show, contestants[i], pen_id) is not none
+        is_saved = pen.saved_card(contestants[i]) is not none
         expect if is_saved { reply.status() == 200 } else { reply.contains(too_late) }
       }
     })
@@ -106,19 +103,19 @@ test "a correction that races the closing either counts or is refused" with scen
   set_time_limit(2m)
   play(() => {
     show = new_show()
-    (judge, ann, pen_id) = (appointed_judge(show), show.contestant("ann"), opened_pen(show))
+    (judge, ann, pen) = (appointed_judge(show), show.contestant("ann"), show.opened_pen())
     first = sample_verdict()
-    seal_pen(show, judge, pen_id, first)
-    give_card(show, ann, pen_id, 1234)
+    pen.seal(judge, first)
+    pen.hand_in(ann, 1234)
     second = Verdict { ..first, official: Official { ..first.official, placing: placed(1234) } }
-    closing = Server.pens.close(show.id, as_seen(show, pen_id))
+    closing = Server.pens.close(show.id, pen.as_seen())
     simulate(only: [], () => {
       (corrected, _) = tasks.all(
-        () => judge.post_call(Server.sealing.seal(show.id, pen_id, Seen.of(first), second)),
+        () => judge.post_call(Server.sealing.seal(show.id, pen.id, Seen.of(first), second)),
         () => show.organizer.post_call(closing),
       )
 
-      score = ann.send(Server.pens.one(show.id, pen_id)).my_score
+      score = ann.send(Server.pens.one(show.id, pen.id)).my_score
       expect if corrected.status() == 200 {
         score == 50
       } else {
@@ -131,9 +128,9 @@ test "a correction that races the closing either counts or is refused" with scen
 test "a card that's held up until after the pen closes is refused" with scenarios, test_tabs {
   play(() => {
     show = new_show()
-    (judge, ann, pen_id) = (appointed_judge(show), show.contestant("ann"), opened_pen(show))
-    seal_pen(show, judge, pen_id)
-    phone = ann.open_tab("/contests/{show.id}/pens/{pen_id}")
+    (judge, ann, pen) = (appointed_judge(show), show.contestant("ann"), show.opened_pen())
+    pen.seal(judge)
+    phone = ann.open_tab(pen.address())
     phone.set_network(:offline)
     phone.click("Hand in 1-2-3-4")
 
@@ -145,6 +142,6 @@ test "a card that's held up until after the pen closes is refused" with scenario
 
     phone.set_network(:ok)
     expect becomes_true(30s, () => phone.screen().contains(too_late))
-    expect saved_card(show, ann, pen_id) is none
+    expect pen.saved_card(ann) is none
   })
 }

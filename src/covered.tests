@@ -1,13 +1,9 @@
 // Speakers stand beside the judge, so the judge's screen has to keep what they've typed to itself.
 import test_tabs { BrowserTab, css }
 import server/scenarios { becomes_true, wait }
-import ./helpers {
-  Hearing, appoint, as_seen, cut_field, invited, new_hearing, reasons_field, seal_pen, sentence,
-  spoken_pen, start_reasons,
-}
+import ./helpers { Hearing, appoint, cut_field, invited, new_hearing, reasons_field, sentence }
 import ./main { play }
 import ./marking
-import ./pens
 import ./sealing
 
 const anns_field = "Mark for number 1, Ann"
@@ -24,12 +20,12 @@ fn search(desk: BrowserTab, name: Str) {
 
 fn Hearing.desk_with_ann_and_bo(self) -> BrowserTab {
   _ = (@kid("Ann", 3124), @kid("Bo", 1234))
-  @start()
-  @jude.open_tab(@address)
+  @pen.start_reasons()
+  @jude.open_tab(@pen.address())
 }
 
 fn Hearing.desk_with_a_correction(self) -> BrowserTab {
-  desk = @jude.open_tab(@address)
+  desk = @jude.open_tab(@pen.address())
   desk.click("Correct it")
   desk.type(cut_field(1), "4")
   desk.type(reasons_field, sentence)
@@ -40,7 +36,7 @@ test "a correction that reasons cut short is reported, and isn't quoted" with sc
   play(() => {
     hearing = new_hearing()
     desk = hearing.desk_with_a_correction()
-    hearing.start()
+    hearing.pen.start_reasons()
     expect becomes_true(2s, () => desk.is_visible("Marks for reasons"))
     expect not shown(desk).contains("4") and not shown(desk).contains(sentence)
     expect desk.is_visible(correction_lost)
@@ -59,11 +55,11 @@ test "a correction that races the end of sealing is reported as lost just when i
     desk = hearing.desk_with_a_correction()
     desk.set_network(if is_saved { :lost_reply(1) } else { :late_request(5s) })
     desk.click("Seal 3-1-4-2")
-    hearing.start()
-    if closes { hearing.close() }
+    hearing.pen.start_reasons()
+    if closes { hearing.pen.close() }
     expect becomes_true(30s, () => desk.is_visible(correction_lost)) == not is_saved
     wait(10s)  // for the late request to arrive too
-    sealed = hearing.jude.send(Server.sealing.verdict(hearing.show.id, hearing.pen_id))
+    sealed = hearing.jude.send(Server.sealing.verdict(hearing.show.id, hearing.pen.id))
     expect sealed?.official.cuts.top == if is_saved { 4 } else { 2 }
   })
 }
@@ -158,9 +154,9 @@ test "whatever becomes of the judge's form, what they typed is only ever in its 
   play(() => {
     hearing = new_hearing()
     show = hearing.show
-    pen_id = if form is :first_order { spoken_pen(show) } else { copy hearing.pen_id }
+    pen = if form is :first_order { show.opened_pen(is_spoken: true) } else { copy hearing.pen }
     desk = match form {
-      :first_order => hearing.jude.open_tab("/contests/{show.id}/pens/{pen_id}")
+      :first_order => hearing.jude.open_tab(pen.address())
       :correction => hearing.desk_with_a_correction()
       :mark => hearing.desk_with_ann_and_bo()
     }
@@ -182,13 +178,13 @@ test "whatever becomes of the judge's form, what they typed is only ever in its 
     match ending {
       :next_stage => match form {
         :first_order => {
-          seal_pen(show, hearing.jude, pen_id)
-          start_reasons(show, pen_id)
+          pen.seal(hearing.jude)
+          pen.start_reasons()
         }
-        :correction => hearing.start()
-        :mark => hearing.close()
+        :correction => hearing.pen.start_reasons()
+        :mark => hearing.pen.close()
       }
-      :removal => show.organizer.send(Server.pens.remove(show.id, as_seen(show, pen_id)))
+      :removal => pen.remove()
       :another_judge => appoint(show, invited("kit").1)
       :a_click_elsewhere => desk.click(if form is :mark { "Show my order" } else { "Move 1 down" })
       :all_pens_and_back => {
@@ -283,7 +279,7 @@ test "Ann's row looks saved just when the mark that was last typed for her is th
       expect_secrets_only_in_fields(desk)
     }
 
-    listed = hearing.jude.send(Server.marking.speakers(hearing.show.id, hearing.pen_id))
+    listed = hearing.jude.send(Server.marking.speakers(hearing.show.id, hearing.pen.id))
     expect listed[0].marking == :given(41)
   })
 }

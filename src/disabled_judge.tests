@@ -3,8 +3,7 @@ import test_tabs { css }
 import server/scenarios
 import ./contests
 import ./helpers {
-  JudgedShow, Show, added_pen, appoint, close_pen, invited, judged_show, new_hearing, opened_pen,
-  seal_pen, sealed_by, signed_in,
+  JudgedShow, Show, ShowPen, appoint, invited, judged_show, new_hearing, signed_in,
 }
 import ./main { play }
 import ./people
@@ -23,8 +22,8 @@ test "an organizer is warned while the judge is disabled, and the judge's seals 
     with scenarios, test_tabs {
   play(() => {
     JudgedShow { show, jude, jude_id, .. } = judged_show()
-    (ann, first, _) = (show.contestant("ann"), opened_pen(show), opened_pen(show))
-    seal_pen(show, jude, first)
+    (ann, first, _) = (show.contestant("ann"), show.opened_pen(), show.opened_pen())
+    first.seal(jude)
     phone = ann.open_tab("/contests/{show.id}")
     seen_before = phone.screen()
     set_disabled(show, jude_id, true)
@@ -39,8 +38,8 @@ test "an organizer is warned while the judge is disabled, and the judge's seals 
     expect office.address() == "/contests/{show.id}/setup"
     expect office.is_visible(warning) and not office.is_visible(judging)
 
-    close_pen(show, first)
-    expect sealed_by(show, ann, first) == ["Sealed by Jude"]
+    first.close()
+    expect first.sealed_by(ann) == ["Sealed by Jude"]
 
     set_disabled(show, jude_id, false)
     office.reload()
@@ -54,9 +53,9 @@ test "once every pen has closed, only Setup says that the judge is disabled"
     with scenarios, test_tabs {
   play(() => {
     JudgedShow { show, jude, jude_id, .. } = judged_show()
-    pen_id = opened_pen(show)
-    seal_pen(show, jude, pen_id)
-    close_pen(show, pen_id)
+    pen = show.opened_pen()
+    pen.seal(jude)
+    pen.close()
     set_disabled(show, jude_id, true)
     office = show.organizer.open_tab("/contests/{show.id}")
     expect office.is_visible("Closed") and not office.is_visible(warning)
@@ -74,7 +73,7 @@ test "while a pen is hearing reasons, the list of pens says that the judge can't
     office = show.organizer.open_tab("/contests/{show.id}")
     expect office.count(css(".judge-warning")) == 0
 
-    hearing.start()
+    hearing.pen.start_reasons()
     office.reload()
     expect office.is_visible(warning.replace("seal an order", "mark reasons"))
     set_disabled(show, hearing.jude_id, false)
@@ -82,10 +81,10 @@ test "while a pen is hearing reasons, the list of pens says that the judge can't
     expect office.count(css(".judge-warning")) == 0
 
     set_disabled(show, hearing.jude_id, true)
-    _ = added_pen(show)
+    _ = show.added_pen()
     office.reload()
     expect office.is_visible(warning.replace("seal an order", "seal an order or mark reasons"))
-    hearing.close()
+    hearing.pen.close()
     office.reload()
     expect office.is_visible(warning)
   })
@@ -104,7 +103,7 @@ test "whatever happens to judges and pens, an organizer is warned just when they
     JudgedShow { show, jude_id, .. } = judged_show()
     ids = [jude_id, invited("jude2", called: "Jude").1]
     office = show.organizer.open_tab("/contests/{show.id}/setup")
-    var judge: Judge = 0, is_disabled = [false, false], unsealed = List<Text>()
+    var judge: Judge = 0, is_disabled = [false, false], unsealed = List<ShowPen>()
 
     // With this ending, even a few steps lead to a warning.
     ending: [Step] = [:disable(0), :disable(1), :add_pen, :enable(1), :appoint(1)]
@@ -118,9 +117,9 @@ test "whatever happens to judges and pens, an organizer is warned just when they
           is_disabled[who] = step is :disable(_)
           set_disabled(show, ids[who], is_disabled[who])
         }
-        :add_pen => unsealed.push(added_pen(show))
-        :seal_a_pen => if not is_disabled[judge] and unsealed.pop() is some(pen_id) {
-          seal_pen(show, signed_in(["jude", "jude2"][judge]), pen_id)
+        :add_pen => unsealed.push(show.added_pen())
+        :seal_a_pen => if not is_disabled[judge] and unsealed.pop() is some(pen) {
+          pen.seal(signed_in(["jude", "jude2"][judge]))
         }
       }
 

@@ -5,17 +5,14 @@ import test_tabs { css }
 import server/scenarios { TestClient, becomes_true }
 import ../share/scoring { Mark, Official, placed }
 import ./cards
-import ./helpers {
-  Hearing, Kid, as_seen, give_card, keeping, new_hearing, opened_pen, sample_verdict, saved_card,
-  seal_pen, sheep, spoken_pen, spoken_sheep, start_reasons, unsealed_hearing,
-}
+import ./helpers { Hearing, Kid, keeping, new_hearing, sample_verdict, sheep, unsealed_hearing }
 import ./main { play }
 import ./pens
 import ./results
 import ./sealing { Verdict }
 
 fn Hearing.number_of(self, kid: Kid) -> Int? {
-  kid.client.send(Server.pens.one(@show.id, @pen_id)).my_number
+  kid.client.send(Server.pens.one(@show.id, @pen.id)).my_number
 }
 
 test "reasons start once the order is sealed, and the pen can't close before they do"
@@ -24,15 +21,15 @@ test "reasons start once the order is sealed, and the pen can't close before the
     hearing = unsealed_hearing()
     ann = hearing.kid("Ann", 1234)
     _ = hearing.kid("Ed", none)
-    office = hearing.show.organizer.open_tab(hearing.address)
+    office = hearing.show.organizer.open_tab(hearing.pen.address())
     expect office.is_disabled("Start reasons for pen 1") and not office.is_visible("Close pen 1")
-    expect hearing.start() fails e
+    expect hearing.pen.start_reasons() fails e
       and e.message == "Pen 1 can't start reasons until the judge has sealed its order."
 
-    seal_pen(hearing.show, hearing.jude, hearing.pen_id)
-    expect hearing.close() fails e
+    hearing.pen.seal(hearing.jude)
+    expect hearing.pen.close() fails e
       and e.message == "Pen 1 has spoken reasons, so start those before you close it."
-    phone = ann.client.open_tab(hearing.address)
+    phone = ann.client.open_tab(hearing.pen.address())
     expect phone.screen().contains("you can change it until reasons start.")
 
     office.reload()
@@ -54,36 +51,35 @@ test "once reasons start, the cards and the order are final, and as secret as be
     with scenarios, test_tabs {
   play(() => {
     hearing = new_hearing()
-    Hearing { show, jude, pen_id, address, .. } = hearing
+    Hearing { show, jude, pen, .. } = hearing
     (ann, ed, olive) =
       (hearing.kid("Ann", 1234).client, hearing.kid("Ed", none).client, show.organizer)
-    hearing.start()
+    hearing.pen.start_reasons()
     for contestant in [copy ann, copy ed] {
-      expect give_card(show, contestant, pen_id, 3142) fails e
+      expect pen.hand_in(contestant, 3142) fails e
         and e.message == "Pen 1 is hearing reasons, so this card is too late to count."
     }
 
     first = sample_verdict()
     second = Verdict { ..first, official: Official { ..first.official, placing: placed(1234) } }
-    expect jude.send(Server.sealing.seal(show.id, pen_id, Seen.of(first), second)) fails e
+    expect jude.send(Server.sealing.seal(show.id, pen.id, Seen.of(first), second)) fails e
       and e.message == "Pen 1 is hearing reasons, so its order can't be changed."
-    silence = Server.pens.update(show.id, pen_id, none, keeping(1, spoken_sheep(), sheep()))
+    silence = Server.pens.update(show.id, pen.id, none, keeping(1, sheep(is_spoken: true), sheep()))
     expect olive.send(silence) fails e
       and e.message == "Pen 1 is hearing reasons, so they can't be turned off."
     again: Text = "Pen 1 is already hearing reasons."
-    expect olive.send(Server.pens.open(show.id, as_seen(show, pen_id))) fails e
-      and e.message == again
-    expect hearing.start() fails e and e.message == again
+    expect pen.open() fails e and e.message == again
+    expect hearing.pen.start_reasons() fails e and e.message == again
 
-    expect saved_card(show, ann, pen_id) == placed(1234)
-    expect ann.send(Server.sealing.verdict(show.id, pen_id)) is none
-    expect jude.send(Server.results.of_pen(show.id, pen_id)) is none
-    expect ed.open_tab(address).is_visible("You had no card in")
-    desk = jude.open_tab(address)
+    expect pen.saved_card(ann) == placed(1234)
+    expect ann.send(Server.sealing.verdict(show.id, pen.id)) is none
+    expect jude.send(Server.results.of_pen(show.id, pen.id)) is none
+    expect ed.open_tab(pen.address()).is_visible("You had no card in")
+    desk = jude.open_tab(pen.address())
     expect desk.is_visible("Show my order") and not desk.is_visible("Correct it")
     expect desk.count(css(".tag")) == 0
 
-    office = olive.open_tab(address)
+    office = olive.open_tab(pen.address())
     office.click("Edit")
     expect office.is_disabled("Spoken reasons")
     office.type("What's in the pen", "Rams")
@@ -95,17 +91,17 @@ test "once reasons start, the cards and the order are final, and as secret as be
 test "only an organizer starts reasons, and only in an open pen that has them" with scenarios {
   play(() => {
     hearing = new_hearing()
-    Hearing { show, jude, pen_id, .. } = hearing
+    Hearing { show, jude, pen, .. } = hearing
     for member in [hearing.kid("Ann", 1234).client, copy jude] {
-      expect member.send(Server.pens.start_reasons(show.id, as_seen(show, pen_id))) fails e
+      expect member.send(Server.pens.start_reasons(show.id, pen.as_seen())) fails e
         and e.kind is :forbidden
     }
 
-    plain = opened_pen(show)
-    unopened = show.organizer.send(Server.pens.add(show.id, spoken_sheep()))
-    for id in [copy plain, copy unopened] { seal_pen(show, jude, id) }
-    expect start_reasons(show, plain) fails e and e.message == "Pen 2 has no spoken reasons."
-    expect start_reasons(show, unopened) fails e and e.message == "Pen 3 hasn't been opened."
+    plain = show.opened_pen()
+    unopened = show.added_pen(is_spoken: true)
+    for id in [copy plain, copy unopened] { id.seal(jude) }
+    expect plain.start_reasons() fails e and e.message == "Pen 2 has no spoken reasons."
+    expect unopened.start_reasons() fails e and e.message == "Pen 3 hasn't been opened."
   })
 }
 
@@ -116,7 +112,7 @@ test "speaking numbers go alphabetically, whatever a name's case or accents" wit
     kids = List.filled_by(names.size, i => hearing.kid(names[i], 1234, login: "kid{i}"))
     ann = hearing.kid("Ann", none)
     expect kids.all(kid => hearing.number_of(kid) is none)
-    hearing.start()
+    hearing.pen.start_reasons()
     expect kids.map(kid => hearing.number_of(kid) else 0) == [5, 3, 4, 1, 2]
     expect hearing.number_of(ann) is none
   })
@@ -128,12 +124,12 @@ test "a contestant's list has open pens, then those that are hearing reasons, an
     hearing = new_hearing()
     show = hearing.show
     ann = hearing.kid("Ann", 1234).client
-    hearing.start()
-    hearing.close()
-    (second, _) = (spoken_pen(show), opened_pen(show))
-    seal_pen(show, hearing.jude, second)
-    give_card(show, ann, second, 1234)
-    start_reasons(show, second)
+    hearing.pen.start_reasons()
+    hearing.pen.close()
+    (second, _) = (show.opened_pen(is_spoken: true), show.opened_pen())
+    second.seal(hearing.jude)
+    second.hand_in(ann, 1234)
+    second.start_reasons()
     phone = ann.open_tab("/contests/{show.id}")
     expect phone.texts(css(".tile .badge")) == ["Open", "Hearing reasons", "Closed"]
     expect phone.has_text(css(".tile:nth-child(2)"), "Speaking number 1")
@@ -147,10 +143,12 @@ test "the organizer sees who is still to be heard, and each contestant whether t
     hearing = new_hearing()
     (ann, bo, cy) = (hearing.kid("Ann", 3142), hearing.kid("Bo", 3412), hearing.kid("Cy", 3412))
     (dee, _) = (hearing.kid("Dee", 1234), hearing.kid("Ed", none))
-    hearing.start()
+    hearing.pen.start_reasons()
     hearing.set_withdrawn(bo, true)
-    (office, phone) =
-      (hearing.show.organizer.open_tab(hearing.address), ann.client.open_tab(hearing.address))
+    (office, phone) = (
+      hearing.show.organizer.open_tab(hearing.pen.address()),
+      ann.client.open_tab(hearing.pen.address()),
+    )
     expect office.texts(css(".stragglers li")) == ["1. Ann", "3. Cy", "4. Dee"]
     expect office.is_visible("0 of 3 heard") and phone.is_visible("You haven't been heard yet")
 
@@ -176,16 +174,16 @@ test "a card that races the start of reasons either gets a number or is refused"
   set_time_limit(2m)
   play(() => {
     hearing = new_hearing()
-    Hearing { show, pen_id, .. } = hearing
+    Hearing { show, pen, .. } = hearing
     ann = hearing.kid("Ann", none)
-    starting = Server.pens.start_reasons(show.id, as_seen(show, pen_id))
+    starting = Server.pens.start_reasons(show.id, pen.as_seen())
     simulate(only: [], () => {
       (reply, _) = tasks.all(
-        () => ann.client.post_call(Server.cards.hand_in(show.id, pen_id, placed(3142))),
+        () => ann.client.post_call(Server.cards.hand_in(show.id, pen.id, placed(3142))),
         () => show.organizer.post_call(starting),
       )
 
-      seen = ann.client.send(Server.pens.one(show.id, pen_id))
+      seen = ann.client.send(Server.pens.one(show.id, pen.id))
       expect if reply.status() == 200 {
         seen.my_card == placed(3142) and seen.my_number == 1
       } else {

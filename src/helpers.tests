@@ -148,32 +148,42 @@ pub fn judged_show() -> JudgedShow {
 
 // ## Pens
 
-pub fn sheep(title: Title = "Texel ewes") -> Details {
-  Details { title, species: :sheep, advice: "" }
+// One of a show's pens. Its methods act as the show's organizer, unless they're given someone else.
+pub data ShowPen { show: Show, id: Text }
+
+pub fn sheep(title: Title = "Texel ewes", is_spoken: Bool = false) -> Details {
+  Details { title, species: :sheep, advice: "", has_spoken_reasons: is_spoken }
 }
 
-pub fn spoken_sheep() -> Details { Details { ..sheep(), has_spoken_reasons: true } }
-
-// Returns the pen's id.
-pub fn added_pen(show: Show, title: Title = "Texel ewes") -> Text {
-  show.organizer.send(Server.pens.add(show.id, sheep(title)))
+pub fn Show.added_pen(self, title: Title = "Texel ewes", is_spoken: Bool = false) -> ShowPen {
+  ShowPen { show: self, id: @organizer.send(Server.pens.add(@id, sheep(title, is_spoken))) }
 }
 
-pub fn opened_pen(show: Show, title: Title = "Texel ewes") -> Text {
-  id = added_pen(show, title)
-  show.organizer.send(Server.pens.open(show.id, as_seen(show, id)))
-  id
+pub fn Show.opened_pen(self, title: Title = "Texel ewes", is_spoken: Bool = false) -> ShowPen {
+  pen = @added_pen(title, is_spoken)
+  pen.open()
+  pen
 }
 
-// Returns the id of an open pen that has spoken reasons.
-pub fn spoken_pen(show: Show) -> Text {
-  id = show.organizer.send(Server.pens.add(show.id, spoken_sheep()))
-  show.organizer.send(Server.pens.open(show.id, as_seen(show, id)))
-  id
+pub fn ShowPen.address(self) -> Text { "/contests/{@show.id}/pens/{@id}" }
+
+// What a screen that's up to date would send with a decision.
+pub fn ShowPen.as_seen(self) -> Seen<Heading> {
+  Seen.of(@show.organizer.send(Server.pens.one(@show.id, @id)).heading)
 }
 
-pub fn as_seen(show: Show, pen_id: Str) -> Seen<Heading> {
-  Seen.of(show.organizer.send(Server.pens.one(show.id, pen_id)).heading)
+pub fn ShowPen.open(self) { @show.organizer.send(Server.pens.open(@show.id, @as_seen())) }
+
+pub fn ShowPen.start_reasons(self) {
+  @show.organizer.send(Server.pens.start_reasons(@show.id, @as_seen()))
+}
+
+pub fn ShowPen.close(self) {
+  @show.organizer.send(Server.pens.close(@show.id, @as_seen()))
+}
+
+pub fn ShowPen.remove(self) {
+  @show.organizer.send(Server.pens.remove(@show.id, @as_seen()))
 }
 
 // The order is 3-1-4-2, with cuts of 2, 6 and 3.
@@ -181,32 +191,24 @@ pub fn sample_verdict() -> Verdict {
   Verdict { official: sample_official(), reasons: "Soundest on her legs." }
 }
 
-pub fn seal_pen(show: Show, judge: TestClient, pen_id: Str, verdict: Verdict = sample_verdict()) {
-  judge.send(Server.sealing.seal(show.id, pen_id, Seen.of(none), verdict))
+pub fn ShowPen.seal(self, judge: TestClient, verdict: Verdict = sample_verdict()) {
+  judge.send(Server.sealing.seal(@show.id, @id, Seen.of(none), verdict))
 }
 
 // `order` is written as 3142.
-pub fn give_card(show: Show, contestant: TestClient, pen_id: Str, order: Int) {
-  contestant.send(Server.cards.hand_in(show.id, pen_id, placed(order)))
+pub fn ShowPen.hand_in(self, contestant: TestClient, order: Int) {
+  contestant.send(Server.cards.hand_in(@show.id, @id, placed(order)))
 }
 
-pub fn saved_card(show: Show, contestant: TestClient, pen_id: Str) -> Placing? {
-  contestant.send(Server.pens.one(show.id, pen_id)).my_card
-}
-
-pub fn start_reasons(show: Show, pen_id: Str) {
-  show.organizer.send(Server.pens.start_reasons(show.id, as_seen(show, pen_id)))
+pub fn ShowPen.saved_card(self, contestant: TestClient) -> Placing? {
+  contestant.send(Server.pens.one(@show.id, @id)).my_card
 }
 
 // This replaces whatever the judge's list shows.
-pub fn give_mark(show: Show, judge: TestClient, pen_id: Str, contestant_id: Str, mark: Mark) {
-  listed = judge.send(Server.marking.speakers(show.id, pen_id))
+pub fn ShowPen.mark(self, judge: TestClient, contestant_id: Str, mark: Mark) {
+  listed = judge.send(Server.marking.speakers(@show.id, @id))
   shown = listed.first_where(it => it.id == contestant_id)?.marking else :not_heard
-  judge.send(Server.marking.give(show.id, pen_id, contestant_id, Seen.of(shown), mark))
-}
-
-pub fn close_pen(show: Show, pen_id: Str) {
-  show.organizer.send(Server.pens.close(show.id, as_seen(show, pen_id)))
+  judge.send(Server.marking.give(@show.id, @id, contestant_id, Seen.of(shown), mark))
 }
 
 // An edit that leaves the pen's number as it is.
@@ -215,35 +217,33 @@ pub fn keeping(number: Int, was: Details, now: Details) -> Edit<NumberedDetails>
 }
 
 // An edit of just the pen's number.
-pub fn renumbering(show: Show, pen_id: Str, number: Int) -> Edit<NumberedDetails> {
-  pen = as_seen(show, pen_id).value
-  was = NumberedDetails { number: pen.number, details: pen.details }
+pub fn ShowPen.renumbering(self, number: Int) -> Edit<NumberedDetails> {
+  heading = @as_seen().value
+  was = NumberedDetails { number: heading.number, details: heading.details }
   Edit.of(was, NumberedDetails { ..was, number })
 }
 
-pub fn renumber(show: Show, pen_id: Str, number: Int, swaps_with: Text? = none) {
-  _ = show.organizer.send(
-    Server.pens.update(show.id, pen_id, swaps_with, renumbering(show, pen_id, number))
-  )
+pub fn ShowPen.renumber(self, number: Int, swaps_with: ShowPen? = none) {
+  _ = @show.organizer.send(Server.pens.update(@show.id, @id, swaps_with?.id, @renumbering(number)))
 }
 
 // ## Starting points
 
 // Olive runs the contest, and Jude is its judge.
-pub data Hearing { show: Show, jude: TestClient, jude_id: Text, pen_id: Text, address: Text }
+pub data Hearing { show: Show, jude: TestClient, jude_id: Text, pen: ShowPen }
 
 pub data Kid { client: TestClient, id: Text }
 
 pub fn unsealed_hearing() -> Hearing {
   JudgedShow { show, jude, jude_id, .. } = judged_show()
-  pen_id = spoken_pen(show)
-  Hearing { address: "/contests/{show.id}/pens/{pen_id}", show, jude, jude_id, pen_id }
+  pen = show.opened_pen(is_spoken: true)
+  Hearing { show, jude, jude_id, pen }
 }
 
 // The pen is still open, and Jude has sealed 3-1-4-2 with cuts of 2, 6 and 3.
 pub fn new_hearing() -> Hearing {
   hearing = unsealed_hearing()
-  seal_pen(hearing.show, hearing.jude, hearing.pen_id)
+  hearing.pen.seal(hearing.jude)
   hearing
 }
 
@@ -258,22 +258,18 @@ pub fn Hearing.kid(
 ) -> Kid {
   (client, id) = invited(login else name.lower_ascii(), called: name)
   _ = client.send(Server.entering.enter(@show.code, EntryDetails { age_group, club }))
-  if order is some(card) { give_card(@show, client, @pen_id, card) }
+  if order is some(card) { @pen.hand_in(client, card) }
   Kid { client, id }
 }
 
-pub fn Hearing.start(self) { start_reasons(@show, @pen_id) }
-
-pub fn Hearing.mark(self, kid: Kid, mark: Mark) { give_mark(@show, @jude, @pen_id, kid.id, mark) }
-
-pub fn Hearing.close(self) { close_pen(@show, @pen_id) }
+pub fn Hearing.mark(self, kid: Kid, mark: Mark) { @pen.mark(@jude, kid.id, mark) }
 
 pub fn Hearing.set_withdrawn(self, kid: Kid, is_withdrawn: Bool) {
   @show.organizer.send(Server.contestants.set_withdrawn(@show.id, kid.id, is_withdrawn))
 }
 
 // Pens 1 and 3 have closed, and pen 2 is still open, with a perfect card from Ann. Returns Ann, and
-// pen 2's id.
+// pen 2.
 //
 //                         pen 1: 3-1-4-2, cuts 2 6 3    pen 3: 1-2-3-4, cuts 4 1 1    total
 //     ann  junior  Tyne   1-2-3-4  34                   1-2-3-4  50                   84
@@ -282,17 +278,17 @@ pub fn Hearing.set_withdrawn(self, kid: Kid, is_withdrawn: Bool) {
 //     dee  junior  Tyne   3-4-1-2  44                   no card                       44
 //     ed   junior  TYNE   1-3-4-2  48                   2-1-3-4  46                   94
 //     flo  senior         no card                       no card                        0
-pub fn play_two_pens(show: Show) -> (TestClient, Text) {
+pub fn play_two_pens(show: Show) -> (TestClient, ShowPen) {
   judge = appointed_judge(show)
-  (first, second, third) = (opened_pen(show), opened_pen(show), opened_pen(show))
-  seal_pen(show, judge, first)
-  seal_pen(show, judge, second)
+  (first, second, third) = (show.opened_pen(), show.opened_pen(), show.opened_pen())
+  first.seal(judge)
+  second.seal(judge)
   official = Official { placing: placed(1234), cuts: Cuts { top: 4, middle: 1, bottom: 1 } }
-  seal_pen(show, judge, third, Verdict { official, reasons: "" })
+  third.seal(judge, Verdict { official, reasons: "" })
 
   ann = show.contestant("ann", :junior, "Tyne")
-  give_card(show, ann, second, 3142)
-  give_card(show, show.contestant("dee", :junior, "Tyne"), first, 3412)
+  second.hand_in(ann, 3142)
+  first.hand_in(show.contestant("dee", :junior, "Tyne"), 3412)
   _ = show.contestant("flo", :senior)
   for (contestant, first_card, third_card) in [
     (copy ann, 1234, 1234),
@@ -300,12 +296,12 @@ pub fn play_two_pens(show: Show) -> (TestClient, Text) {
     (show.contestant("bo", :senior, "Wear"), 3142, 2134),
     (show.contestant("ed", :junior, " TYNE"), 1342, 2134),
   ] {
-    give_card(show, contestant, first, first_card)
-    give_card(show, contestant, third, third_card)
+    first.hand_in(contestant, first_card)
+    third.hand_in(contestant, third_card)
   }
 
-  close_pen(show, third)
-  close_pen(show, first)
+  third.close()
+  first.close()
   (ann, second)
 }
 
@@ -323,19 +319,19 @@ pub fn open_desk(desk: Desk) -> BrowserTab {
   match desk {
     :card => {
       show = new_show()
-      show.contestant("ann").open_tab("/contests/{show.id}/pens/{opened_pen(show)}")
+      show.contestant("ann").open_tab(show.opened_pen().address())
     }
     :official_order => {
       show = new_show()
-      appointed_judge(show).open_tab("/contests/{show.id}/pens/{opened_pen(show)}")
+      appointed_judge(show).open_tab(show.opened_pen().address())
     }
     :practice => open_tab("/practice")
   }
 }
 
 // The lines on this person's screen that say who sealed the pen's order.
-pub fn sealed_by(show: Show, person: TestClient, pen_id: Str) -> List<Text> {
-  tab = person.open_tab("/contests/{show.id}/pens/{pen_id}")
+pub fn ShowPen.sealed_by(self, person: TestClient) -> List<Text> {
+  tab = person.open_tab(@address())
   lines = tab.texts(css("p")).filter(line => line.contains("Sealed by"))
   tab.close()
   lines

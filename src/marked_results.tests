@@ -3,7 +3,7 @@ import calls { Seen }
 import tasks
 import test_tabs { BrowserTab, css }
 import server/scenarios { kill, start }
-import ./helpers { Hearing, appoint, as_seen, give_mark, invited, new_hearing }
+import ./helpers { Hearing, appoint, invited, new_hearing }
 import ./main { play }
 import ./marking
 import ./pens
@@ -22,15 +22,15 @@ test "the results show the placing score, the mark and their sum for everyone"
     hearing = new_hearing()
     (ann, bo) = (hearing.kid("Ann", 1234), hearing.kid("Bo", 3412))
     (_, dee, _) = (hearing.kid("Cy", 3142), hearing.kid("Dee", 1234), hearing.kid("Ed", none))
-    hearing.start()
+    hearing.pen.start_reasons()
     hearing.mark(ann, 30)
     hearing.mark(ann, 41)
     hearing.mark(bo, 0)
     kill()
     start([])
-    hearing.close()
+    hearing.pen.close()
 
-    phone = ann.client.open_tab(hearing.address)
+    phone = ann.client.open_tab(hearing.pen.address())
     expect phone.texts(css(".my-total p")) == ["34 for placing", "41 for reasons", "75 / 100"]
     expect phone.texts(css(".scores thead th")) == ["Name", "Placing", "Reasons", "Total"]
     expect rows(phone) == [
@@ -48,7 +48,7 @@ test "the results show the placing score, the mark and their sum for everyone"
     phone.click("Standings")
     expect phone.screen().contains("with 75 of 100 points.")
 
-    expect dee.client.open_tab(hearing.address).texts(css(".my-total p"))
+    expect dee.client.open_tab(hearing.pen.address()).texts(css(".my-total p"))
       == ["34 for placing", "Not heard", "34 / 100"]
   })
 }
@@ -60,15 +60,15 @@ test "a mark from any account but the sealer's says who gave it" with scenarios,
     hearing = new_hearing()
     (ann, bo, (kit, kit_id)) =
       (hearing.kid("Ann", 3142), hearing.kid("Bo", 3142), invited("kit", called: name))
-    hearing.start()
+    hearing.pen.start_reasons()
     hearing.mark(ann, 45)
     hearing.mark(bo, 40)
     appoint(hearing.show, kit_id)
-    give_mark(hearing.show, kit, hearing.pen_id, ann.id, 20)
+    hearing.pen.mark(kit, ann.id, 20)
     if is_jude_back { appoint(hearing.show, hearing.jude_id) }
-    hearing.close()
+    hearing.pen.close()
 
-    phone = ann.client.open_tab(hearing.address)
+    phone = ann.client.open_tab(hearing.pen.address())
     expect rows(phone) == ["Bo: 50, 40, 90", "Ann You: 50, 20, 70"]
     expect phone.count(css(".scores .marker")) == 1
     expect phone.texts(css(".my-total .marker, .scores tr:has(.mine) .marker"))
@@ -77,7 +77,7 @@ test "a mark from any account but the sealer's says who gave it" with scenarios,
 }
 
 fn Hearing.totals(self) -> List<(Text, Int)> {
-  results = @jude.send(Server.results.of_pen(@show.id, @pen_id)) else panic("it has closed")
+  results = @jude.send(Server.results.of_pen(@show.id, @pen.id)) else panic("it has closed")
   results.cards.map(card => (card.name, card.total))
 }
 
@@ -86,10 +86,10 @@ test "a withdrawn contestant isn't in the results, and their mark counts on rein
   play(() => {
     hearing = new_hearing()
     (_, bo) = (hearing.kid("Ann", 1234), hearing.kid("Bo", 1234))
-    hearing.start()
+    hearing.pen.start_reasons()
     hearing.mark(bo, 35)
     hearing.set_withdrawn(bo, true)
-    hearing.close()
+    hearing.pen.close()
     expect hearing.totals() == [("Ann", 34)]
     hearing.set_withdrawn(bo, false)
     expect hearing.totals() == [("Ann", 34), ("Bo", 69)]
@@ -100,17 +100,17 @@ test "a mark that races the closing either counts or is refused" with scenarios 
   set_time_limit(2m)
   play(() => {
     hearing = new_hearing()
-    Hearing { show, jude, pen_id, .. } = hearing
+    Hearing { show, jude, pen, .. } = hearing
     ann = hearing.kid("Ann", 1234)
-    hearing.start()
-    closing = Server.pens.close(show.id, as_seen(show, pen_id))
+    hearing.pen.start_reasons()
+    closing = Server.pens.close(show.id, pen.as_seen())
     simulate(only: [], () => {
       (reply, _) = tasks.all(
-        () => jude.post_call(Server.marking.give(show.id, pen_id, ann.id, Seen.of(:not_heard), 41)),
+        () => jude.post_call(Server.marking.give(show.id, pen.id, ann.id, Seen.of(:not_heard), 41)),
         () => show.organizer.post_call(closing),
       )
 
-      results = ann.client.send(Server.results.of_pen(show.id, pen_id)) else panic("it has closed")
+      results = ann.client.send(Server.results.of_pen(show.id, pen.id)) else panic("it has closed")
       expect if reply.status() == 200 {
         results.cards[0].mark == 41
       } else {

@@ -2,10 +2,7 @@
 import test_tabs { BrowserTab, css }
 import server/scenarios { becomes_true }
 import ../share/scoring { Mark }
-import ./helpers {
-  Hearing, JudgedShow, Show, close_pen, give_card, judged_show, new_hearing, opened_pen, seal_pen,
-  spoken_pen,
-}
+import ./helpers { Hearing, JudgedShow, Show, judged_show, new_hearing }
 import ./main { play }
 import ./state
 
@@ -25,11 +22,11 @@ test "marks split equal totals, overall, in an age group and for rosettes"
     (ann, bo, cy) =
       (hearing.kid("Ann", 3142), hearing.kid("Bo", 3412), hearing.kid("Cy", 3412, :senior))
     _ = (hearing.kid("Dee", 1234), hearing.kid("Ed", none, :senior))
-    hearing.start()
+    hearing.pen.start_reasons()
     hearing.mark(ann, 38)
     hearing.mark(bo, 44)
     hearing.mark(cy, 44)
-    hearing.close()
+    hearing.pen.close()
 
     tab = ann.client.open_tab("/contests/{hearing.show.id}/standings")
     expect tab.is_visible("You're 3rd overall and 2nd among the juniors, with 88 of 100 points.")
@@ -61,10 +58,10 @@ test "marks choose a club's team, and split clubs with equal totals" with scenar
       ("Gus", "Wear", 1234, 36),
     ]
     kids = entrants.map(((name, club, order, _)) => hearing.kid(name, order, :junior, club))
-    hearing.start()
+    hearing.pen.start_reasons()
     for index, kid in kids { hearing.mark(kid, entrants[index].3) }
     tab = hearing.jude.open_tab("/contests/{hearing.show.id}/standings")
-    hearing.close()
+    hearing.pen.close()
 
     expect becomes_true(2s, () => tab.is_visible("The most that anyone could have is 100 points."))
     expect tab.texts(css(".clubs thead th")) == ["Place", "Club", "Total", "Reasons"]
@@ -79,13 +76,13 @@ test "reasons get their columns once such a pen closes, and a mark of 0 isn't a 
     with scenarios, test_tabs {
   play(() => {
     JudgedShow { show, jude, jude_id, .. } = judged_show()
-    first = opened_pen(show)
-    hearing = Hearing { pen_id: spoken_pen(show), show: copy show, jude, jude_id, address: "" }
+    first = show.opened_pen()
+    hearing = Hearing { pen: show.opened_pen(is_spoken: true), show: copy show, jude, jude_id }
     kids = [hearing.kid("Ann", 3124, :junior, "Tyne"), hearing.kid("Bo", 3124, :junior, "Tyne")]
-    for kid in kids { give_card(show, kid.client, first, 3124) }
-    for pen_id in [copy first, copy hearing.pen_id] { seal_pen(show, hearing.jude, pen_id) }
-    close_pen(show, first)
-    hearing.start()
+    for kid in kids { first.hand_in(kid.client, 3124) }
+    for pen in [copy first, copy hearing.pen] { pen.seal(hearing.jude) }
+    first.close()
+    hearing.pen.start_reasons()
     hearing.mark(kids[0], 0)
 
     tab = kids[0].client.open_tab("/contests/{show.id}/standings")
@@ -98,7 +95,7 @@ test "reasons get their columns once such a pen closes, and a mark of 0 isn't a 
       "1,Bo,Junior,1,Tyne,47,47",
     ]
 
-    hearing.close()
+    hearing.pen.close()
     expect becomes_true(2s, () => tab.screen().contains("with 94 of 150 points."))
     expect tab.texts(css(".standings thead th"))
       == ["Place", "Name", "Total", "Reasons", "Pen 1", "Pen 2"]

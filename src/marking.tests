@@ -2,26 +2,26 @@ import json
 import test_tabs { BrowserTab, css }
 import server/scenarios { TestClient, becomes_true, kill, start, wait }
 import ./entering
-import ./helpers { Hearing, appoint, as_seen, give_mark, invited, junior, new_hearing, seal_pen }
+import ./helpers { Hearing, appoint, invited, junior, new_hearing }
 import ./main { play }
 import ./pens
 
 fn Hearing.markings(self, judge: TestClient) -> List<Marking> {
-  judge.send(Server.marking.speakers(@show.id, @pen_id)).map(it => it.marking)
+  judge.send(Server.marking.speakers(@show.id, @pen.id)).map(it => it.marking)
 }
 
 test "only the judge gives a mark, to someone with a card, while the pen is hearing reasons"
     with scenarios {
   play(() => {
     hearing = new_hearing()
-    Hearing { show, jude, pen_id, .. } = hearing
+    Hearing { show, jude, pen, .. } = hearing
     (ann, ed) = (hearing.kid("Ann", 1234), hearing.kid("Ed", none))
     expect hearing.mark(ann, 30) fails e and e.message == "Pen 1 isn't hearing reasons."
 
-    hearing.start()
+    hearing.pen.start_reasons()
     expect hearing.mark(ed, 30) fails e
       and e.message == "They have no card in pen 1, so they can't be marked."
-    first = Server.marking.give(show.id, pen_id, ann.id, Seen.of(:not_heard), 30)
+    first = Server.marking.give(show.id, pen.id, ann.id, Seen.of(:not_heard), 30)
     for other in [copy show.organizer, copy ann.client] {
       expect other.send(first) fails e and e.kind is :forbidden
       expect hearing.markings(other) fails e and e.kind is :forbidden
@@ -32,7 +32,7 @@ test "only the judge gives a mark, to someone with a card, while the pen is hear
     expect jude.send(first) fails e and e.message.contains("changed since you saw it")
     kill()
     start([])
-    hearing.close()
+    hearing.pen.close()
     expect hearing.mark(ann, 50) fails e
       and e.message == "Pen 1 has closed, so this mark is too late to count."
     expect hearing.markings(jude) == [:given(41)]
@@ -43,12 +43,12 @@ test "a mark is a whole number from 0 to 50, whatever the page sends" with scena
   play(() => {
     hearing = new_hearing()
     ann = hearing.kid("Ann", 1234)
-    hearing.start()
+    hearing.pen.start_reasons()
     for index, mark in ["51", "-1", "40.5", "null", `""`, "50"] {
       body = json.fill(
         `{"contest_id": ?, "pen_id": ?, "contestant_id": ?, "replaces": "not_heard", "mark": null}`,
         hearing.show.id,
-        hearing.pen_id,
+        hearing.pen.id,
         ann.id,
       )
       caller = hearing.jude.with_header("idempotency-key", "k{index}")
@@ -62,24 +62,24 @@ test "a new judge may replace a mark but can't read it, and can never enter afte
     with scenarios {
   play(() => {
     hearing = new_hearing()
-    Hearing { show, jude, jude_id, pen_id, .. } = hearing
+    Hearing { show, jude, jude_id, pen, .. } = hearing
     (ann, bo, (kit, kit_id)) =
       (hearing.kid("Ann", 3142), hearing.kid("Bo", 3142), invited("kit", called: "Kit"))
-    hearing.start()
+    hearing.pen.start_reasons()
     hearing.mark(ann, 45)
     hearing.mark(bo, 40)
     appoint(show, kit_id)
     expect hearing.markings(kit) == [:by_another_judge, :by_another_judge]
-    expect seal_pen(show, kit, pen_id) fails e and e.message.contains("is hearing reasons")
-    expect jude.send(Server.marking.give(show.id, pen_id, bo.id, Seen.of(:given(40)), 50)) fails e
+    expect pen.seal(kit) fails e and e.message.contains("is hearing reasons")
+    expect jude.send(Server.marking.give(show.id, pen.id, bo.id, Seen.of(:given(40)), 50)) fails e
       and e.kind is :not_found
 
-    give_mark(show, kit, pen_id, ann.id, 20)
+    pen.mark(kit, ann.id, 20)
     appoint(show, jude_id)
     expect hearing.markings(jude) == [:by_another_judge, :given(40)]
 
     // That holds even once the mark has been thrown away with its pen.
-    show.organizer.send(Server.pens.remove(show.id, as_seen(show, pen_id)))
+    pen.remove()
     expect kit.send(Server.entering.enter(show.code, junior())) fails e
       and e.message == "You've been this contest's judge, so you can't compete in it."
   })
@@ -89,18 +89,18 @@ test "a withdrawn contestant keeps their number and their mark, but isn't listed
     with scenarios {
   play(() => {
     hearing = new_hearing()
-    Hearing { show, jude, pen_id, .. } = hearing
+    Hearing { show, jude, pen, .. } = hearing
     sams = List.filled_by(2, i => hearing.kid("Sam Hall", 1234, :junior, "Tyne", login: "sam{i}"))
     (bo, _) = (hearing.kid("Bo", 1234), hearing.kid("Ann", 1234))
     hearing.set_withdrawn(bo, true)
-    hearing.start()
-    listing = Server.marking.speakers(show.id, pen_id)
+    hearing.pen.start_reasons()
+    listing = Server.marking.speakers(show.id, pen.id)
     listed = jude.send(listing)
     expect listed.map(it => "{it.number} {it.name}") == ["1 Ann", "3 Sam Hall", "4 Sam Hall"]
     expect not jude.post_call(listing).contains("@")
     for sam in sams {
       number = listed.first_where(it => it.id == sam.id)?.number
-      expect sam.client.send(Server.pens.one(show.id, pen_id)).my_number == number
+      expect sam.client.send(Server.pens.one(show.id, pen.id)).my_number == number
     }
 
     expect hearing.mark(bo, 35) fails e
@@ -128,9 +128,9 @@ test "the judge goes down the list, marking and correcting" with scenarios, test
       hearing.kid("Ann", 1234, :junior, "Tyne"),
       hearing.kid("Ed", none),
     )
-    desk = hearing.jude.open_tab(hearing.address)
+    desk = hearing.jude.open_tab(hearing.pen.address())
     expect not desk.is_visible("Marks for reasons")
-    hearing.start()
+    hearing.pen.start_reasons()
     expect becomes_true(2s, () => desk.texts(css(".speakers td:first-child")) == ["1", "2"])
     expect desk.texts(css(".speakers .who > *"))
       == ["Ann", "Junior · Tyne", "Not marked yet", "Bo", "Senior", "Not marked yet"]
@@ -167,8 +167,8 @@ test "the judge's marks are covered until they ask, and each time that the scree
   play(() => {
     hearing = new_hearing()
     _ = (hearing.kid("Ann", 3124), hearing.kid("Bo", 1234))
-    hearing.start()
-    desk = hearing.jude.open_tab(hearing.address)
+    hearing.pen.start_reasons()
+    desk = hearing.jude.open_tab(hearing.pen.address())
     type_mark(desk, "1, Ann", "41")
     expect are_covered(desk)
 
@@ -198,9 +198,9 @@ test "a covered mark stays covered when a correction is stopped as out of date"
   play(() => {
     hearing = new_hearing()
     (ann, _) = (hearing.kid("Ann", 3124), hearing.kid("Bo", 1234))
-    hearing.start()
+    hearing.pen.start_reasons()
     hearing.mark(ann, 41)
-    desk = hearing.jude.open_tab(hearing.address)
+    desk = hearing.jude.open_tab(hearing.pen.address())
     hearing.mark(ann, 38)
     wait(2s)
     type_mark(desk, "1, Ann", "20")
@@ -215,8 +215,8 @@ test "the judge's place in a long list, and what they've typed, outlast other ch
   play(() => {
     hearing = new_hearing()
     kids = List.filled_by(28, i => hearing.kid("Kid{i + 1}", 1234))
-    hearing.start()
-    desk = hearing.jude.open_tab(hearing.address)
+    hearing.pen.start_reasons()
+    desk = hearing.jude.open_tab(hearing.pen.address())
     desk.click("Next page")
     type_mark(desk, "27, Kid27", "27")
     desk.type("Mark for number 28, Kid28", "28")
@@ -234,11 +234,11 @@ test "a new judge's screen shows who is marked, and no mark or form for an order
     hearing = new_hearing()
     (ann, bo, (kit, kit_id)) =
       (hearing.kid("Ann", 3142), hearing.kid("Bo", 3142), invited("kit", called: "Kit"))
-    hearing.start()
+    hearing.pen.start_reasons()
     hearing.mark(ann, 45)
     hearing.mark(bo, 40)
     appoint(hearing.show, kit_id)
-    desk = kit.open_tab(hearing.address)
+    desk = kit.open_tab(hearing.pen.address())
     expect desk.texts(css(".marking")) == ["Marked by another judge", "Marked by another judge"]
     expect not desk.is_visible("The official order") and not desk.is_visible("Show my order")
     desk.type("Mark for number 1, Ann", "20")
@@ -254,11 +254,11 @@ test "a mark that's held up until after the pen closes is refused, and the judge
   play(() => {
     hearing = new_hearing()
     _ = hearing.kid("Ann", 1234)
-    hearing.start()
-    desk = hearing.jude.open_tab(hearing.address)
+    hearing.pen.start_reasons()
+    desk = hearing.jude.open_tab(hearing.pen.address())
     desk.set_network(each(:offline, :late_request(5s)))
     type_mark(desk, "1, Ann", "41")
-    hearing.close()
+    hearing.pen.close()
     desk.set_network(:ok)
     expect becomes_true(30s, () => desk.screen().contains("this mark is too late to count."))
     wait(10s)  // for the late request to arrive too

@@ -11,8 +11,7 @@ import ./cards
 import ./contestants
 import ./entering { EntryDetails }
 import ./helpers {
-  JudgedShow, Show, added_pen, appoint, as_seen, details, id_of, invited, judged_show, keeping,
-  renumber, renumbering, sealed_by, sheep, start_reasons,
+  JudgedShow, Show, ShowPen, appoint, details, id_of, invited, judged_show, keeping, sheep,
 }
 import ./main { play }
 import ./marking { Marking }
@@ -201,7 +200,7 @@ data Game {
   show: Show,
   judges: List<(TestClient, Text)>,  // with their ids
   kids: List<TestClient>,
-  pen_ids: List<Text>,
+  pens: List<ShowPen>,
 }
 
 fn new_game() -> Game {
@@ -215,7 +214,7 @@ fn new_game() -> Game {
   Game {
     judges: [(jude, jude_id), invited("jude2", called: "Jude"), (copy show.organizer, olive_id)],
     kids: kids.map(it => show.contestant(it.kid.name, it.age_group, it.details().club)),
-    pen_ids: List.filled_by(3, _ => added_pen(show)),
+    pens: List.filled_by(3, _ => show.added_pen()),
     model: Model { kids, pens: List.filled_by(3, i => ModelPen { number: i + 1 }) },
     show,
   }
@@ -246,7 +245,7 @@ fn Game.take_step(edit self, step: Step) {
   (id, organizer) = (copy @show.id, copy @show.organizer)
   match step {
     :open(index) => {
-      reply = organizer.post_call(Server.pens.open(id, as_seen(@show, @pen_ids[index])))
+      reply = organizer.post_call(Server.pens.open(id, @pens[index].as_seen()))
       edit pen = @model.pens[index]
       if is_taken(reply, not (pen.is_open or pen.is_hearing or pen.is_closed)) {
         pen.is_open = true
@@ -260,7 +259,7 @@ fn Game.take_step(edit self, step: Step) {
       (judge, client) = (@model.judge, @judge())
       edit pen = @model.pens[index]
       seen = Seen.of(if pen.sealer == judge { pen.key.map(it => it.verdict()) } else { none })
-      reply = client.post_call(Server.sealing.seal(id, @pen_ids[index], seen, key.verdict()))
+      reply = client.post_call(Server.sealing.seal(id, @pens[index].id, seen, key.verdict()))
       if is_taken(reply, not pen.is_hearing and not pen.is_closed) {
         pen.key = key
         pen.sealer = judge
@@ -268,7 +267,7 @@ fn Game.take_step(edit self, step: Step) {
     }
     :hand_in(index, kid, order) => {
       reply =
-        @kids[Int(kid)].post_call(Server.cards.hand_in(id, @pen_ids[index], placing_of(order)))
+        @kids[Int(kid)].post_call(Server.cards.hand_in(id, @pens[index].id, placing_of(order)))
       is_withdrawn = @model.kids[Int(kid)].is_withdrawn
       edit pen = @model.pens[index]
       if is_taken(reply, pen.is_open and not is_withdrawn) { pen.cards[kid] = order }
@@ -280,7 +279,7 @@ fn Game.take_step(edit self, step: Step) {
       edit pen = @model.pens[index]
       was = pens.Details { ..sheep(), has_spoken_reasons: pen.is_spoken }
       change = keeping(pen.number, was, pens.Details { ..was, has_spoken_reasons: is_spoken })
-      reply = organizer.post_call(Server.pens.update(id, @pen_ids[index], none, change))
+      reply = organizer.post_call(Server.pens.update(id, @pens[index].id, none, change))
       if is_taken(reply, not pen.is_closed and (is_spoken or not pen.is_hearing)) {
         pen.is_spoken = is_spoken
       }
@@ -288,9 +287,9 @@ fn Game.take_step(edit self, step: Step) {
     :renumber(index, number) => {
       holder = @model.pens.find_where(pen => pen.number == number)
       other = if holder == index { none } else { holder }
-      change = renumbering(@show, @pen_ids[index], number)
+      change = @pens[index].renumbering(number)
       reply = organizer.post_call(
-        Server.pens.update(id, @pen_ids[index], other.map(at => @pen_ids[at]), change)
+        Server.pens.update(id, @pens[index].id, other.map(at => @pens[at].id), change)
       )
       moves_a_closed_pen = [index, other else index].any(at => @model.pens[at].is_closed)
       if is_taken(reply, number != 0 and not moves_a_closed_pen) {
@@ -299,7 +298,7 @@ fn Game.take_step(edit self, step: Step) {
       }
     }
     :start_reasons(index) => {
-      reply = organizer.post_call(Server.pens.start_reasons(id, as_seen(@show, @pen_ids[index])))
+      reply = organizer.post_call(Server.pens.start_reasons(id, @pens[index].as_seen()))
       edit pen = @model.pens[index]
       if is_taken(reply, pen.is_open and pen.is_spoken and pen.key is not none) {
         pen.is_open = false
@@ -310,7 +309,7 @@ fn Game.take_step(edit self, step: Step) {
       (judge, is_withdrawn) = (@model.judge, @model.kids[Int(kid)].is_withdrawn)
       seen = Seen.of(@model.marking(@model.pens[index], kid))
       reply = @judge()
-        .post_call(Server.marking.give(id, @pen_ids[index], id_of(organizer, kid.name), seen, mark))
+        .post_call(Server.marking.give(id, @pens[index].id, id_of(organizer, kid.name), seen, mark))
       edit pen = @model.pens[index]
       if is_taken(reply, pen.is_hearing and pen.cards.has(kid) and not is_withdrawn) {
         pen.marks[kid] = (mark, judge)
@@ -323,7 +322,7 @@ fn Game.take_step(edit self, step: Step) {
       @take_step(:mark(index, kid, Mark.of(least + 50 - key.score(order)) else continue))
     }
     :close(index) => {
-      reply = organizer.post_call(Server.pens.close(id, as_seen(@show, @pen_ids[index])))
+      reply = organizer.post_call(Server.pens.close(id, @pens[index].as_seen()))
       edit pen = @model.pens[index]
       if is_taken(
         reply,
@@ -372,9 +371,9 @@ fn Game.compare(self) {
 
   for index, pen in @model.pens {
     if not pen.is_hearing { continue }
-    listed = @judge().send(Server.marking.speakers(@show.id, @pen_ids[index]))
+    listed = @judge().send(Server.marking.speakers(@show.id, @pens[index].id))
     expect listed.map(it => (it.number, it.name, it.marking)) == @model.speakers(pen)
-    unheard = @show.organizer.send(Server.marking.still_to_be_heard(@show.id, @pen_ids[index]))
+    unheard = @show.organizer.send(Server.marking.still_to_be_heard(@show.id, @pens[index].id))
     expect unheard.map(it => it.number)
       == @model.speakers(pen).filter(it => it.2 is :not_heard).map(it => it.0)
   }
@@ -383,7 +382,7 @@ fn Game.compare(self) {
 // Opening a page is slow, so this is only done at the end.
 fn Game.compare_sealers(self) {
   for index, pen in @model.pens {
-    expect sealed_by(@show, @judge(), @pen_ids[index]) == @model.sealed_by(pen)
+    expect @pens[index].sealed_by(@judge()) == @model.sealed_by(pen)
   }
 }
 

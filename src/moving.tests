@@ -3,9 +3,7 @@ import test_tabs { BrowserTab, css, open_tab }
 import server/scenarios
 import ../share/placing { Animal }
 import ../share/scoring { placed }
-import ./helpers {
-  Desk, appointed_judge, close_pen, give_card, new_show, open_desk, opened_pen, saved_card,
-}
+import ./helpers { Desk, appointed_judge, new_show, open_desk }
 import ./main { play }
 import ./results
 
@@ -38,17 +36,15 @@ test "Seal saves the order in the list, though animal 3 hasn't been put down"
     with scenarios, test_tabs {
   play(() => {
     show = new_show()
-    (jude, pen_id) = (appointed_judge(show), opened_pen(show))
-    for (name, order) in [("ann", 3124), ("bo", 1234)] {
-      give_card(show, show.contestant(name), pen_id, order)
-    }
+    (jude, pen) = (appointed_judge(show), show.opened_pen())
+    for (name, order) in [("ann", 3124), ("bo", 1234)] { pen.hand_in(show.contestant(name), order) }
 
-    desk = jude.open_tab("/contests/{show.id}/pens/{pen_id}")
+    desk = jude.open_tab(pen.address())
     type_cuts(desk)
     hold_3_at_the_top(desk)
     desk.click(css(main_button))
-    close_pen(show, pen_id)
-    cards = jude.send(Server.results.of_pen(show.id, pen_id))?.cards else []
+    pen.close()
+    cards = jude.send(Server.results.of_pen(show.id, pen.id))?.cards else []
     expect cards.map(it => "{it.name} {it.score}") == ["ann 50", "bo 40"]
   })
 }
@@ -57,8 +53,8 @@ test "Hand in saves the order in the list, which Escape puts back" with scenario
   escapes = each(false, true)
   play(() => {
     show = new_show()
-    (ann, pen_id) = (show.contestant("ann"), opened_pen(show))
-    tab = ann.open_tab("/contests/{show.id}/pens/{pen_id}")
+    (ann, pen) = (show.contestant("ann"), show.opened_pen())
+    tab = ann.open_tab(pen.address())
     hold_3_at_the_top(tab)
     if escapes {
       tab.press("escape")
@@ -66,7 +62,7 @@ test "Hand in saves the order in the list, which Escape puts back" with scenario
     }
 
     tab.click(css(main_button))
-    expect saved_card(show, ann, pen_id) == placed(if escapes { 1234 } else { 3124 })
+    expect pen.saved_card(ann) == placed(if escapes { 1234 } else { 3124 })
   })
 }
 

@@ -16,7 +16,7 @@ fn Hearing.names_in_the_sheet(self) -> List<Text> {
 }
 
 fn Hearing.speakers(self) -> List<Text> {
-  @jude.send(Server.marking.speakers(@show.id, @pen_id)).map(it => it.name)
+  @jude.send(Server.marking.speakers(@show.id, @pen.id)).map(it => it.name)
 }
 
 // That's as the table first comes, and once it's sorted by name.
@@ -35,11 +35,11 @@ test "ten who tie are in the same order everywhere" with scenarios, test_tabs {
     for index, name in names { _ = hearing.kid(name, 3142, login: "kid{index}") }
     typed = "adam, Bo, Éilis, Kid 9, Kid 10, Łukasz, Mary Abel, Mary  Zed, Øyvind, Zoe"
     shown = typed.replace("  ", " ")
-    hearing.start()
-    tab = hearing.jude.open_tab(hearing.address)
+    hearing.pen.start_reasons()
+    tab = hearing.jude.open_tab(hearing.pen.address())
     expect_names(tab, ".speakers", shown)
 
-    hearing.close()
+    hearing.pen.close()
     expect hearing.speakers().join(", ") == typed
     expect hearing.names_in_the_sheet().join(", ") == typed
 
@@ -62,8 +62,8 @@ test "a team, clubs that tie and the clubs on offer are alphabetical" with scena
 
     clubs: [Club] = ["Wear", "Éden", "bolam", "Alston"]
     for index, club in clubs { _ = hearing.kid("Kid{index}", 3142, club: club) }
-    hearing.start()
-    hearing.close()
+    hearing.pen.start_reasons()
+    hearing.pen.close()
 
     tab = hearing.jude.open_tab("/contests/{hearing.show.id}/standings")
     expect tab.texts(css(".clubs .who > span")) == ["Tyne", "Alston", "bolam", "Éden", "Wear"]
@@ -116,7 +116,7 @@ test "however names are typed, each list has them alphabetically, and namesakes 
   set_time_limit(2m)
   play(() => {
     hearing = new_hearing()
-    Hearing { show, jude, pen_id, .. } = hearing
+    Hearing { show, jude, pen, .. } = hearing
 
     // With these, even a few entrants have someone to be on the wrong side of.
     others: [Typed] = [
@@ -131,15 +131,15 @@ test "however names are typed, each list has them alphabetically, and namesakes 
       by_club[unicode.trim(club)] = typed.name
     }
 
-    hearing.start()
-    hearing.close()
-    speakers = jude.send(Server.marking.speakers(show.id, pen_id))
+    hearing.pen.start_reasons()
+    hearing.pen.close()
+    speakers = jude.send(Server.marking.speakers(show.id, pen.id))
     ids = speakers.map(it => it.id)
     in_order = entrants.map(it => it.name).sorted_by(name => Int(name))
     expect ids.filter_map(id => by_id.get(id)) == in_order
 
     so_far = jude.send(Server.standings.of_contest(show.id))
-    cards = jude.send(Server.results.of_pen(show.id, pen_id))?.cards else []
+    cards = jude.send(Server.results.of_pen(show.id, pen.id))?.cards else []
     expect so_far.contestants.map(it => it.id) == ids and cards.map(it => it.id) == ids
     expect hearing.names_in_the_sheet() == speakers.map(it => it.name)
 

@@ -4,9 +4,7 @@ import server/scenarios { TestClient, wait }
 import ./contestants
 import ./contests
 import ./entering { EntryDetails }
-import ./helpers {
-  JudgedShow, Show, close_pen, give_card, invited, judged_show, new_show, opened_pen, seal_pen,
-}
+import ./helpers { JudgedShow, Show, ShowPen, invited, judged_show, new_show }
 import ./main { play }
 
 // Enters a junior of Tyne whose address is made from `login`. Returns their id too.
@@ -20,16 +18,16 @@ fn entrant(show: Show, login: Str, name: Str) -> (TestClient, Text) {
   (member, id)
 }
 
-data Scene { show: Show, pen_id: Text, jude: TestClient, ann: TestClient, sam1: TestClient }
+data Scene { show: Show, pen: ShowPen, jude: TestClient, ann: TestClient, sam1: TestClient }
 
 // Only the first Sam has handed in a card.
 fn two_sams() -> Scene {
   JudgedShow { show, jude, .. } = judged_show()
   ((ann, _), (sam1, _)) = (entrant(show, "ann", "Ann"), entrant(show, "sam1", "Sam Hall"))
   _ = entrant(show, "sam2", "Sam Hall")
-  pen_id = opened_pen(show)
-  give_card(show, sam1, pen_id, 1234)
-  Scene { show, pen_id, jude, ann, sam1 }
+  pen = show.opened_pen()
+  pen.hand_in(sam1, 1234)
+  Scene { show, pen, jude, ann, sam1 }
 }
 
 const addresses_in_list = "tbody tr > :nth-child(4)"
@@ -60,8 +58,8 @@ test "an organizer finds one of two namesakes by their address, and withdraws th
 
 test "the roll call gives an address only to someone who has a namesake" with scenarios, test_tabs {
   play(() => {
-    Scene { show, pen_id, .. } = two_sams()
-    tab = show.organizer.open_tab("/contests/{show.id}/pens/{pen_id}")
+    Scene { show, pen, .. } = two_sams()
+    tab = show.organizer.open_tab(pen.address())
     expect tab.texts(css(".stragglers li")) == ["Ann", "Sam Hall (sam2@example.com)"]
   })
 }
@@ -69,9 +67,9 @@ test "the roll call gives an address only to someone who has a namesake" with sc
 test "a namesake who enters later is told apart on screens that are already open"
     with scenarios, test_tabs {
   play(() => {
-    Scene { show, pen_id, .. } = two_sams()
+    Scene { show, pen, .. } = two_sams()
     list = show.organizer.open_tab("/contests/{show.id}/contestants")
-    roll_call = show.organizer.open_tab("/contests/{show.id}/pens/{pen_id}")
+    roll_call = show.organizer.open_tab(pen.address())
     _ = entrant(show, "ann2", "Ann")
     wait(3s)
     expect list.is_visible("ann2@example.com")
@@ -82,15 +80,21 @@ test "a namesake who enters later is told apart on screens that are already open
 
 test "no address goes to a contestant or the judge, or into the results" with scenarios, test_tabs {
   play(() => {
-    Scene { show, pen_id, jude, ann, .. } = two_sams()
+    Scene { show, pen, jude, ann, .. } = two_sams()
     contest: Text = "/contests/{show.id}"
-    (pen, standings) = ("{contest}/pens/{pen_id}", "{contest}/standings")
-    tabs = [ann.open_tab(pen), jude.open_tab(pen)]
-    seal_pen(show, jude, pen_id)
-    close_pen(show, pen_id)
+    standings: Text = "{contest}/standings"
+    tabs = [ann.open_tab(pen.address()), jude.open_tab(pen.address())]
+    pen.seal(jude)
+    pen.close()
     for tab in tabs {
-      for screen in ["", "/pens/{pen_id}", "/standings", "/contestants", "/setup"] {
-        tab.visit("{contest}{screen}")
+      for address in [
+        copy contest,
+        pen.address(),
+        copy standings,
+        "{contest}/contestants",
+        "{contest}/setup",
+      ] {
+        tab.visit(address)
       }
 
       received = tab.received_text()
@@ -98,7 +102,7 @@ test "no address goes to a contestant or the judge, or into the results" with sc
       expect not received.contains("sam1@") and not received.contains("sam2@")
     }
 
-    office = show.organizer.open_tab(pen)
+    office = show.organizer.open_tab(pen.address())
     shown = office.screen()
     office.visit(standings)
     for text in [shown, office.screen(), show.organizer.get("{standings}.csv").body] {
@@ -121,7 +125,7 @@ type People = List<Person> where it.size <= 6
 
 fn expect_told_apart(people: [Person]) {
   (show, other) = (new_show(), new_show("Winter Fair"))
-  pen_id = opened_pen(show)
+  pen = show.opened_pen()
   var rows = List<(Text, Text)>(), roll_call = List<Text>()
   for index, Person { name, part } in people {
     contest = if part is :in_another_contest { other } else { show }
@@ -132,7 +136,7 @@ fn expect_told_apart(people: [Person]) {
         is_shared = people.count(it => it.name == name and it.part is not :in_another_contest) > 1
         roll_call.push(if is_shared { "{name.typed} ({email})" } else { name.typed })
       }
-      :handed_in => give_card(show, member, pen_id, 1234)
+      :handed_in => pen.hand_in(member, 1234)
       :withdrawn => show.organizer.send(Server.contestants.set_withdrawn(show.id, id, true))
       :in_another_contest => continue
     }
@@ -140,7 +144,7 @@ fn expect_told_apart(people: [Person]) {
     rows.push((if part is :withdrawn { "{name.typed} Withdrawn" } else { name.typed }, email))
   }
 
-  tab = show.organizer.open_tab("/contests/{show.id}/pens/{pen_id}")
+  tab = show.organizer.open_tab(pen.address())
   expect tab.texts(css(".stragglers li")).sorted() == roll_call.sorted()
   tab.visit("/contests/{show.id}/contestants")
   expect tab.count(css(addresses_in_list)) == rows.size

@@ -1,6 +1,6 @@
 import test_tabs { css }
 import server/scenarios { becomes_true }
-import ./helpers { added_pen, appointed_judge, as_seen, keeping, new_show, opened_pen, sheep }
+import ./helpers { ShowPen, appointed_judge, keeping, new_show, sheep }
 import ./main { play }
 
 test "the organizer adds a pen and opens it, while a contestant watches" with scenarios, test_tabs {
@@ -26,7 +26,7 @@ test "spoken reasons are off by default, and can change while a pen is waiting o
     with scenarios, test_tabs {
   play(() => {
     show = new_show()
-    (ann, first) = (show.contestant("ann"), opened_pen(show))
+    (ann, first) = (show.contestant("ann"), show.opened_pen())
     tab = show.organizer.open_tab("/contests/{show.id}")
     tab.click("Add a pen")
     expect not tab.is_checked("Spoken reasons")
@@ -38,9 +38,9 @@ test "spoken reasons are off by default, and can change while a pen is waiting o
     expect phone.texts(css(".pen-title small"))
       == ["Pen 1 · Sheep", "Pen 2 · Sheep · Spoken reasons"]
 
-    second = copy ann.send(Server.pens.list(show.id))[1].heading.id
-    for pen_id in [first, second] {
-      tab.visit("/contests/{show.id}/pens/{pen_id}")
+    second = ShowPen { show, id: ann.send(Server.pens.list(show.id))[1].heading.id }
+    for pen in [first, second] {
+      tab.visit(pen.address())
       for button in ["Edit", "Spoken reasons", "Save"] { tab.click(button) }
     }
 
@@ -53,17 +53,17 @@ test "spoken reasons are off by default, and can change while a pen is waiting o
 test "pens keep their numbers when one is edited or removed" with scenarios, test_tabs {
   play(() => {
     show = new_show()
-    (first, second) = (added_pen(show, "Ewes"), added_pen(show, "Rams"))
-    tab = show.organizer.open_tab("/contests/{show.id}/pens/{second}")
+    (first, second) = (show.added_pen("Ewes"), show.added_pen("Rams"))
+    tab = show.organizer.open_tab(second.address())
     tab.click("Edit")
     tab.type("What's in the pen", "Shearling rams")
     tab.click("Save")
-    tab.visit("/contests/{show.id}/pens/{first}")
+    tab.visit(first.address())
     tab.click("Remove")
     tab.click("Remove it")
     expect tab.address() == "/contests/{show.id}"
 
-    _ = added_pen(show, "Lambs")
+    _ = show.added_pen("Lambs")
     tab.reload()
     expect tab.texts(css(".pens h2")) == ["Shearling rams", "Lambs"]
     expect tab.texts(css(".pens .pen-title small")) == ["Pen 2 · Sheep", "Pen 3 · Sheep"]
@@ -84,7 +84,7 @@ test "a new pen gets one more than the highest number, or after 999 the lowest t
 test "a pen isn't removed from a screen that doesn't show that it has opened" with scenarios {
   play(() => {
     show = new_show()
-    seen = as_seen(show, added_pen(show))
+    seen = show.added_pen().as_seen()
     show.organizer.send(Server.pens.open(show.id, seen))
     expect show.organizer.send(Server.pens.open(show.id, seen)) fails e
       and e.message == "Pen 1 is already open."
@@ -96,7 +96,7 @@ test "a pen isn't removed from a screen that doesn't show that it has opened" wi
 test "neither a contestant nor the judge can change the pens" with scenarios {
   play(() => {
     show = new_show()
-    seen = as_seen(show, added_pen(show))
+    seen = show.added_pen().as_seen()
     for member in [show.contestant("ann"), appointed_judge(show)] {
       rename = Server.pens.update(show.id, seen.value.id, none, keeping(1, sheep(), sheep("Rams")))
       expect member.send(rename) fails e and e.kind is :forbidden

@@ -6,8 +6,8 @@ import server/scenarios { TestClient }
 import ./contests
 import ./entering
 import ./helpers {
-  Hearing, appoint, appointed_judge, close_pen, details, give_card, give_mark, id_of, invited,
-  joined, junior, keeping, new_hearing, new_show, opened_pen, sample_verdict, seal_pen, sheep,
+  Hearing, appoint, appointed_judge, details, id_of, invited, joined, junior, keeping, new_hearing,
+  new_show, sample_verdict, sheep,
 }
 import ./main { play }
 import ./pens
@@ -26,14 +26,14 @@ fn fits(tab: BrowserTab) -> Bool {
 test "a long name doesn't push the scores off the screen" with scenarios, test_tabs {
   play(() => {
     show = new_show()
-    (judge, ann, pen_id) = (appointed_judge(show), show.contestant("ann"), opened_pen(show))
-    give_card(show, show.contestant("Wolfeschlegelsteinhausenbergerdorff"), pen_id, 1234)
-    seal_pen(show, judge, pen_id)
-    close_pen(show, pen_id)
+    (judge, ann, pen) = (appointed_judge(show), show.contestant("ann"), show.opened_pen())
+    pen.hand_in(show.contestant("Wolfeschlegelsteinhausenbergerdorff"), 1234)
+    pen.seal(judge)
+    pen.close()
     tab = ann.open_tab("/contests/{show.id}/standings")
     tab.resize(width, 740)
     expect tab.is_visible("Total") and fits(tab)
-    tab.visit("/contests/{show.id}/pens/{pen_id}")
+    tab.visit(pen.address())
     expect tab.is_visible("Score") and fits(tab)
   })
 }
@@ -50,27 +50,21 @@ test "every screen fits, with a long word in everything that people type"
     (kid, newcomer) = (show.contestant("K{word}", :junior, word), joined("N{word}"))
     long_venue = contests.Details { ..details(word), venue: word }
     _ = organizer.send(Server.setup.update(show.id, Edit.of(details(word), long_venue)))
-    (closed_id, open_id) = (opened_pen(show, word), opened_pen(show, word))
+    (closed, open) = (show.opened_pen(word), show.opened_pen(word))
     long_advice = pens.Details { ..sheep(word), advice: word }
     _ = organizer.send(
-      Server.pens.update(show.id, open_id, none, keeping(2, sheep(word), long_advice))
+      Server.pens.update(show.id, open.id, none, keeping(2, sheep(word), long_advice))
     )
-    seal_pen(show, judge, closed_id, Verdict { ..sample_verdict(), reasons: word })
-    give_card(show, kid, closed_id, 1234)
-    close_pen(show, closed_id)
+    closed.seal(judge, Verdict { ..sample_verdict(), reasons: word })
+    closed.hand_in(kid, 1234)
+    closed.close()
 
     contest: Text = "/contests/{show.id}"
-    shared: List<Text> = [
-      "/",
-      contest,
-      "{contest}/pens/{closed_id}",
-      "{contest}/pens/{open_id}",
-      "{contest}/standings",
-    ]
+    shared: List<Text> = ["/", contest, closed.address(), open.address(), "{contest}/standings"]
     visits: List<(TestClient, List<Text>)> = [
       (kid, shared),
       (organizer, shared + ["{contest}/contestants", "{contest}/setup", "/people"]),
-      (judge, ["{contest}/pens/{open_id}"]),
+      (judge, [open.address()]),
       (newcomer, ["/enter?code={show.code}"]),
     ]
 
@@ -92,8 +86,8 @@ test "every screen fits, with a long word in everything that people type"
 test "a long title fits in the warning that two pens will swap" with scenarios, test_tabs {
   play(() => {
     show = new_show()
-    (_, pen_id) = (opened_pen(show, word), opened_pen(show))
-    tab = show.organizer.open_tab("/contests/{show.id}/pens/{pen_id}")
+    (_, pen) = (show.opened_pen(word), show.opened_pen())
+    tab = show.organizer.open_tab(pen.address())
     tab.resize(width, 740)
     tab.click("Edit")
     tab.type("Pen number", "1")
@@ -105,14 +99,14 @@ test "a long title fits in the warning that two pens will swap" with scenarios, 
 test "namesakes' addresses are shown whole, however long they are" with scenarios, test_tabs {
   play(() => {
     show = new_show()
-    pen_id = opened_pen(show)
+    pen = show.opened_pen()
     logins: [Text] = ["{word.lower_ascii()}1", "{word.lower_ascii()}2"]
     for login in logins {
       _ = invited(login, called: "Sam Hall").0.send(Server.entering.enter(show.code, junior()))
     }
 
     email: Text = "{logins[1]}@example.com"
-    tab = show.organizer.open_tab("/contests/{show.id}/pens/{pen_id}")
+    tab = show.organizer.open_tab(pen.address())
     tab.resize(width, 740)
     expect tab.is_visible("Sam Hall ({email})") and fits(tab)
     tab.visit("/contests/{show.id}/contestants")
@@ -127,9 +121,9 @@ test "a long name fits in the warning about a disabled judge, and in who sealed 
     with scenarios, test_tabs {
   play(() => {
     show = new_show()
-    (judge, closed_id, _) = (appointed_judge(show, word), opened_pen(show), opened_pen(show))
-    seal_pen(show, judge, closed_id)
-    close_pen(show, closed_id)
+    (judge, closed, _) = (appointed_judge(show, word), show.opened_pen(), show.opened_pen())
+    closed.seal(judge)
+    closed.close()
     show.organizer.send(Server.people.set_disabled(id_of(show.organizer, word), true))
     tab = show.organizer.open_tab("/contests/{show.id}")
     tab.resize(width, 740)
@@ -138,7 +132,7 @@ test "a long name fits in the warning about a disabled judge, and in who sealed 
     expect tab.screen().contains("{word}'s account is disabled") and fits(tab)
 
     _ = appointed_judge(show, "jo")
-    tab.visit("/contests/{show.id}/pens/{closed_id}")
+    tab.visit(closed.address())
     expect tab.screen().contains("Sealed by {word}, who isn't") and fits(tab)
   })
 }
@@ -148,13 +142,13 @@ test "marking, its results and the Reasons columns fit, however long the names a
   set_time_limit(3m)
   play(() => {
     hearing = new_hearing()
-    Hearing { show, pen_id, address, .. } = hearing
+    Hearing { show, pen, .. } = hearing
     (kid, _) = (hearing.kid(word, 3142, :intermediate, word), hearing.kid("K{word}", 1234))
     (kit, kit_id) = invited("kit", called: word)
-    hearing.start()
+    hearing.pen.start_reasons()
     appoint(show, kit_id)
-    give_mark(show, kit, pen_id, kid.id, 50)
-    desk = kit.open_tab(address)
+    pen.mark(kit, kid.id, 50)
+    desk = kit.open_tab(pen.address())
     desk.resize(width, 740)
     expect desk.is_visible("Marked") and fits(desk)
     desk.click("Show my marks")
@@ -163,13 +157,13 @@ test "marking, its results and the Reasons columns fit, however long the names a
       (copy show.organizer, "1. K{word}"),
       (copy kid.client, "Speaking number 2"),
     ] {
-      tab = person.open_tab(address)
+      tab = person.open_tab(pen.address())
       tab.resize(width, 740)
       expect tab.is_visible(expected) and fits(tab)
     }
 
-    hearing.close()
-    tab = kid.client.open_tab(address)
+    hearing.pen.close()
+    tab = kid.client.open_tab(pen.address())
     tab.resize(width, 740)
     expect tab.screen().contains("Marked by {word}") and fits(tab)
 

@@ -4,21 +4,17 @@ import tasks
 import test_tabs { BrowserTab, css }
 import server/scenarios { TestClient, becomes_true, kill, start, wait }
 import ../share/scoring { placed }
-import ./helpers {
-  JudgedShow, Show, added_pen, as_seen, close_pen, give_card, give_mark, id_of, invited,
-  judged_show, new_show, opened_pen, renumber, renumbering, saved_card, seal_pen, spoken_sheep,
-  start_reasons,
-}
+import ./helpers { JudgedShow, Show, ShowPen, id_of, invited, judged_show, new_show }
 import ./main { play }
-import ./pens { Details }
+import ./pens
 
 // Olive runs the contest and Jude judges it. Its pens are 1 Ewes, 2 Tups and 3 Gimmers.
-data Mart { show: Show, jude: TestClient, ewes: Text, tups: Text, gimmers: Text }
+data Mart { show: Show, jude: TestClient, ewes: ShowPen, tups: ShowPen, gimmers: ShowPen }
 
 fn new_mart() -> Mart {
   JudgedShow { show, jude, .. } = judged_show()
   (ewes, tups, gimmers) =
-    (added_pen(show, "Ewes"), added_pen(show, "Tups"), added_pen(show, "Gimmers"))
+    (show.added_pen("Ewes"), show.added_pen("Tups"), show.added_pen("Gimmers"))
   Mart { show, jude, ewes, tups, gimmers }
 }
 
@@ -29,8 +25,8 @@ fn listed(show: Show) -> Text {
     .join(", ")
 }
 
-fn open_editor(show: Show, pen_id: Str) -> BrowserTab {
-  tab = show.organizer.open_tab("/contests/{show.id}/pens/{pen_id}")
+fn open_editor(pen: ShowPen) -> BrowserTab {
+  tab = pen.show.organizer.open_tab(pen.address())
   tab.click("Edit")
   tab
 }
@@ -41,17 +37,17 @@ test "a pen can fill a gap or go to the end, and new pens follow the highest num
     with scenarios, test_tabs {
   play(() => {
     Mart { show, ewes, tups, gimmers, .. } = new_mart()
-    show.organizer.send(Server.pens.remove(show.id, as_seen(show, tups)))
+    tups.remove()
     expect listed(show) == "1 Ewes, 3 Gimmers"
-    renumber(show, gimmers, 2)
-    _ = added_pen(show, "Hoggs")
-    renumber(show, ewes, 10)
+    gimmers.renumber(2)
+    _ = show.added_pen("Hoggs")
+    ewes.renumber(10)
     expect listed(show) == "2 Gimmers, 3 Hoggs, 10 Ewes"
 
-    lambs = added_pen(show, "Lambs")
+    lambs = show.added_pen("Lambs")
     expect listed(show) == "2 Gimmers, 3 Hoggs, 10 Ewes, 11 Lambs"
-    renumber(show, lambs, 999)
-    _ = (added_pen(show, "Wethers"), added_pen(show, "Rams"))
+    lambs.renumber(999)
+    _ = (show.added_pen("Wethers"), show.added_pen("Rams"))
     tab = show.organizer.open_tab("/contests/{show.id}")
     expect tab.texts(css(".pens h2")) == ["Wethers", "Gimmers", "Hoggs", "Rams", "Ewes", "Lambs"]
     expect listed(show) == "1 Wethers, 2 Gimmers, 3 Hoggs, 4 Rams, 10 Ewes, 999 Lambs"
@@ -61,9 +57,9 @@ test "a pen can fill a gap or go to the end, and new pens follow the highest num
 test "taking another pen's number swaps the two, as the form says first" with scenarios, test_tabs {
   play(() => {
     other = new_show("Winter Fair")
-    _ = added_pen(other, "Hoggs")
+    _ = other.added_pen("Hoggs")
     Mart { show, gimmers, .. } = new_mart()
-    tab = open_editor(show, gimmers)
+    tab = open_editor(gimmers)
     expect tab.value("Pen number") == "3" and hint(tab) == ""
     tab.type("Pen number", "2")
     expect hint(tab) == "Tups will become pen 3."
@@ -73,7 +69,7 @@ test "taking another pen's number swaps the two, as the form says first" with sc
     expect hint(tab) == "Ewes will become pen 3." and listed(show) == "1 Ewes, 2 Tups, 3 Gimmers"
 
     tab.click("Save")
-    expect tab.address() == "/contests/{show.id}/pens/{gimmers}"
+    expect tab.address() == gimmers.address()
     expect tab.is_visible("Pen 1 · Sheep") and tab.is_visible("Gimmers")
     tab.click("Open pen 1")
     expect tab.is_visible("Close pen 1")
@@ -91,7 +87,7 @@ test "a number that isn't from 1 to 999 is refused, with the rest of its form"
     with scenarios, test_tabs {
   play(() => {
     Mart { show, tups, .. } = new_mart()
-    tab = open_editor(show, tups)
+    tab = open_editor(tups)
     tab.type("What's in the pen", "Rams")
     for (typed, reason) in [
       ("0", "Enter a whole number from 1 to 999."),
@@ -116,10 +112,9 @@ test "neither the judge nor a contestant can change a number" with scenarios, te
   play(() => {
     Mart { show, jude, tups, .. } = new_mart()
     for member in [jude, show.contestant("Ann", :junior, "Tyne")] {
-      expect not member.open_tab("/contests/{show.id}/pens/{tups}").is_visible("Edit")
-      expect member.send(
-        Server.pens.update(show.id, tups, none, renumbering(show, tups, 5))
-      ) fails e and e.kind is :forbidden
+      expect not member.open_tab(tups.address()).is_visible("Edit")
+      expect member.send(Server.pens.update(show.id, tups.id, none, tups.renumbering(5))) fails e
+        and e.kind is :forbidden
     }
 
     expect listed(show) == "1 Ewes, 2 Tups, 3 Gimmers"
@@ -129,13 +124,12 @@ test "neither the judge nor a contestant can change a number" with scenarios, te
 test "a closed pen keeps its number, so no other pen can take it" with scenarios, test_tabs {
   play(() => {
     Mart { show, jude, ewes, gimmers, .. } = new_mart()
-    seal_pen(show, jude, ewes)
-    show.organizer.send(Server.pens.open(show.id, as_seen(show, ewes)))
-    close_pen(show, ewes)
-    expect renumber(show, ewes, 5) fails e
-      and e.message == "Pen 1 has closed, so it can't be changed."
+    ewes.seal(jude)
+    ewes.open()
+    ewes.close()
+    expect ewes.renumber(5) fails e and e.message == "Pen 1 has closed, so it can't be changed."
 
-    tab = open_editor(show, gimmers)
+    tab = open_editor(gimmers)
     tab.type("What's in the pen", "Hoggs")
     tab.type("Pen number", "1")
     expect hint(tab) == "Ewes has closed, so it stays pen 1."
@@ -150,24 +144,22 @@ test "cards, speaking numbers and marks stay with their pen, and its columns mov
   play(() => {
     JudgedShow { show, jude, .. } = judged_show()
     (olive, ann, ewes) =
-      (show.organizer, show.contestant("Ann", :junior, "Tyne"), opened_pen(show, "Ewes"))
-    tups = olive.send(Server.pens.add(show.id, Details { ..spoken_sheep(), title: "Tups" }))
-    olive.send(Server.pens.open(show.id, as_seen(show, tups)))
-    for (pen_id, order) in [(copy ewes, 1234), (copy tups, 3124)] {
-      seal_pen(show, jude, pen_id)
-      give_card(show, ann, pen_id, order)
+      (show.organizer, show.contestant("Ann", :junior, "Tyne"), show.opened_pen("Ewes"))
+    tups = show.opened_pen("Tups", is_spoken: true)
+    for (pen, order) in [(copy ewes, 1234), (copy tups, 3124)] {
+      pen.seal(jude)
+      pen.hand_in(ann, order)
     }
 
-    start_reasons(show, tups)
-    give_mark(show, jude, tups, id_of(olive, "Ann"), 40)
-    renumber(show, tups, 1, swaps_with: ewes)
-    expect saved_card(show, ann, ewes) == placed(1234)
-      and saved_card(show, ann, tups) == placed(3124)
-    phone = ann.open_tab("/contests/{show.id}/pens/{tups}")
+    tups.start_reasons()
+    tups.mark(jude, id_of(olive, "Ann"), 40)
+    tups.renumber(1, swaps_with: ewes)
+    expect ewes.saved_card(ann) == placed(1234) and tups.saved_card(ann) == placed(3124)
+    phone = ann.open_tab(tups.address())
     expect phone.is_visible("Pen 1 · Sheep · Spoken reasons")
     expect phone.is_visible("Speaking number 1") and phone.is_visible("You've been heard")
 
-    for pen_id in [ewes, tups] { close_pen(show, pen_id) }
+    for pen in [ewes, tups] { pen.close() }
     sheet = olive.get("/contests/{show.id}/standings.csv").body
     expect sheet.replace("\u{feff}", "").replace("\"", "").lines().map(line => Text(line)) == [
       "Place,Name,Age group,Place in age group,Club,Total,Reasons,Pen 1,Pen 1 reasons,Pen 2",
@@ -183,18 +175,16 @@ test "a contestant's list has open pens, then those hearing reasons, each by num
     with scenarios, test_tabs {
   play(() => {
     Mart { show, jude, ewes, gimmers, .. } = new_mart()
-    (hoggs, _) = (opened_pen(show, "Hoggs"), opened_pen(show, "Lambs"))
-    rams =
-      show.organizer.send(Server.pens.add(show.id, Details { ..spoken_sheep(), title: "Rams" }))
-    show.organizer.send(Server.pens.open(show.id, as_seen(show, rams)))
-    seal_pen(show, jude, rams)
-    start_reasons(show, rams)
+    (hoggs, _) = (show.opened_pen("Hoggs"), show.opened_pen("Lambs"))
+    rams = show.opened_pen("Rams", is_spoken: true)
+    rams.seal(jude)
+    rams.start_reasons()
     phone = show.contestant("Ann").open_tab("/contests/{show.id}")
     expect phone.texts(css(".pens h2")) == ["Hoggs", "Lambs", "Rams", "Ewes", "Tups", "Gimmers"]
 
-    renumber(show, hoggs, 10)
-    renumber(show, rams, 4)
-    renumber(show, gimmers, 1, swaps_with: ewes)
+    hoggs.renumber(10)
+    rams.renumber(4)
+    gimmers.renumber(1, swaps_with: ewes)
     wait(2s)
     expect phone.texts(css(".pens h2")) == ["Lambs", "Hoggs", "Rams", "Gimmers", "Tups", "Ewes"]
   })
@@ -206,16 +196,15 @@ test "a new number stops a Close that's being confirmed, but not a card that's b
   play(() => {
     JudgedShow { show, jude, .. } = judged_show()
     (ann, (otto, _)) = (show.contestant("Ann", :junior, "Tyne"), invited("otto", :organizer))
-    (ewes, tups) = (opened_pen(show, "Ewes"), opened_pen(show, "Tups"))
-    for pen_id in [copy ewes, copy tups] { seal_pen(show, jude, pen_id) }
-    address: Text = "/contests/{show.id}/pens/{ewes}"
-    phone = ann.open_tab(address)
+    (ewes, tups) = (show.opened_pen("Ewes"), show.opened_pen("Tups"))
+    for pen in [copy ewes, copy tups] { pen.seal(jude) }
+    phone = ann.open_tab(ewes.address())
     for button in ["Move 3 up", "Move 3 up", "Move 2 down"] { phone.click(button) }
-    office = otto.open_tab(if is_on_list { "/contests/{show.id}" } else { address })
+    office = otto.open_tab(if is_on_list { "/contests/{show.id}" } else { ewes.address() })
     office.click("Close pen 1")
 
     if not has_seen_it { office.set_network(:offline) }
-    renumber(show, tups, 1, swaps_with: ewes)
+    tups.renumber(1, swaps_with: ewes)
     wait(2s)
     office.click("Close it")
     office.set_network(:ok)
@@ -225,7 +214,7 @@ test "a new number stops a Close that's being confirmed, but not a card that's b
 
     expect phone.is_visible("Pen 2 · Sheep") and phone.is_visible("Ewes")
     phone.click("Hand in 3-1-4-2")
-    expect saved_card(show, ann, ewes) == placed(3142) and saved_card(show, ann, tups) is none
+    expect ewes.saved_card(ann) == placed(3142) and tups.saved_card(ann) is none
   })
 }
 
@@ -234,8 +223,8 @@ test "of two organizers who take the same number at once, one is refused" with s
   play(() => {
     Mart { show, ewes, tups, .. } = new_mart()
     (otto, _) = invited("otto", :organizer)
-    for_ewes = Server.pens.update(show.id, ewes, none, renumbering(show, ewes, 5))
-    for_tups = Server.pens.update(show.id, tups, none, renumbering(show, tups, 5))
+    for_ewes = Server.pens.update(show.id, ewes.id, none, ewes.renumbering(5))
+    for_tups = Server.pens.update(show.id, tups.id, none, tups.renumbering(5))
     simulate(only: [], () => {
       (first, second) =
         tasks.all(() => show.organizer.post_call(for_ewes), () => otto.post_call(for_tups))
@@ -254,11 +243,11 @@ test "a swap that the form didn't show is refused, and goes through once it's sh
     with scenarios, test_tabs {
   play(() => {
     Mart { show, ewes, tups, .. } = new_mart()
-    tab = open_editor(show, ewes)
+    tab = open_editor(ewes)
     tab.type("Pen number", "5")
     tab.type("What's in the pen", "Shearlings")
     tab.set_network(:offline)
-    renumber(show, tups, 5)
+    tups.renumber(5)
     tab.click("Save")
     tab.set_network(:ok)
     expect becomes_true(
@@ -276,10 +265,10 @@ test "a swap that the form didn't show is refused, and goes through once it's sh
 test "a form that was open during a swap doesn't undo it" with scenarios, test_tabs {
   play(() => {
     Mart { show, ewes, gimmers, .. } = new_mart()
-    tab = open_editor(show, ewes)
+    tab = open_editor(ewes)
     tab.type("What's in the pen", "Shearlings")
-    stale = Server.pens.update(show.id, ewes, gimmers, renumbering(show, ewes, 1))
-    renumber(show, gimmers, 1, swaps_with: ewes)
+    stale = Server.pens.update(show.id, ewes.id, gimmers.id, ewes.renumbering(1))
+    gimmers.renumber(1, swaps_with: ewes)
     expect show.organizer.send(stale) fails e and e.message.contains("changed since you saw it")
 
     wait(2s)
@@ -293,7 +282,7 @@ test "a form that was open during a swap doesn't undo it" with scenarios, test_t
 test "a swap whose reply is lost happens once" with scenarios, test_tabs {
   play(() => {
     Mart { show, gimmers, .. } = new_mart()
-    tab = open_editor(show, gimmers)
+    tab = open_editor(gimmers)
     tab.type("Pen number", "1")
     tab.set_network(:lost_reply(1))
     tab.click("Save")

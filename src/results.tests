@@ -2,42 +2,41 @@ import test_tabs { css }
 import server/scenarios { TestClient, becomes_true, kill, start }
 import ../share/scoring { placed, sample_official }
 import ./helpers {
-  JudgedShow, Show, appoint, appointed_judge, close_pen, give_card, invited, judged_show, new_show,
-  opened_pen, seal_pen, sealed_by,
+  JudgedShow, Show, ShowPen, appoint, appointed_judge, invited, judged_show, new_show,
 }
 import ./main { play }
 import ./pens
 import ./people
 
-data Scene { show: Show, pen_id: Text, judge: TestClient, ann: TestClient, dee: TestClient }
+data Scene { show: Show, pen: ShowPen, judge: TestClient, ann: TestClient, dee: TestClient }
 
 // The judge has sealed 3-1-4-2, with cuts of 2, 6 and 3. Dee hasn't handed in a card.
 fn pen_ready_to_close() -> Scene {
   show = new_show()
-  (judge, pen_id) = (appointed_judge(show), opened_pen(show))
+  (judge, pen) = (appointed_judge(show), show.opened_pen())
   (ann, dee) = (show.contestant("ann"), show.contestant("dee"))
-  seal_pen(show, judge, pen_id)
-  give_card(show, ann, pen_id, 1234)
-  give_card(show, show.contestant("bo"), pen_id, 3142)
-  give_card(show, show.contestant("cy"), pen_id, 3412)
-  Scene { show, pen_id, judge, ann, dee }
+  pen.seal(judge)
+  pen.hand_in(ann, 1234)
+  pen.hand_in(show.contestant("bo"), 3142)
+  pen.hand_in(show.contestant("cy"), 3412)
+  Scene { show, pen, judge, ann, dee }
 }
 
 test "there are no results until the pen closes, even for the judge" with scenarios {
   play(() => {
-    Scene { show, pen_id, judge, ann, .. } = pen_ready_to_close()
+    Scene { show, pen, judge, ann, .. } = pen_ready_to_close()
     for person in [judge, ann, copy show.organizer] {
-      expect person.send(Server.results.of_pen(show.id, pen_id)) is none
-      expect person.send(Server.pens.one(show.id, pen_id)).my_score is none
+      expect person.send(Server.results.of_pen(show.id, pen.id)) is none
+      expect person.send(Server.pens.one(show.id, pen.id)).my_score is none
     }
   })
 }
 
 test "as the pen closes, a contestant sees each deduction explained" with scenarios, test_tabs {
   play(() => {
-    Scene { show, pen_id, ann, .. } = pen_ready_to_close()
-    tab = ann.open_tab("/contests/{show.id}/pens/{pen_id}")
-    close_pen(show, pen_id)
+    Scene { show, pen, ann, .. } = pen_ready_to_close()
+    tab = ann.open_tab(pen.address())
+    pen.close()
     expect becomes_true(2s, () => tab.is_visible("34 / 50"))
     expect tab.texts(css(".score-line .tag")) == ["1", "2", "3", "4"]
     expect tab.texts(css(".deductions span"))
@@ -59,7 +58,7 @@ test "as the pen closes, a contestant sees each deduction explained" with scenar
     expect tab.attribute(css(".reversal:nth-of-type(3) path"), "d")
       == "M267 -28C267 -60 374 -60 374 -28"
 
-    _ = opened_pen(show, "Rams")
+    _ = show.opened_pen("Rams")
     tab.visit("/contests/{show.id}")
     expect tab.texts(css(".pens h2")) == ["Rams", "Texel ewes"]
     expect tab.is_visible("34 / 50") and tab.texts(css(".pens .tag")) == ["1", "2", "3", "4"]
@@ -69,9 +68,9 @@ test "as the pen closes, a contestant sees each deduction explained" with scenar
 test "a closed pen shows everyone's cards, and which pairs caught them out"
     with scenarios, test_tabs {
   play(() => {
-    Scene { show, pen_id, dee, .. } = pen_ready_to_close()
-    close_pen(show, pen_id)
-    tab = dee.open_tab("/contests/{show.id}/pens/{pen_id}")
+    Scene { show, pen, dee, .. } = pen_ready_to_close()
+    pen.close()
+    tab = dee.open_tab(pen.address())
     expect tab.is_visible("You had no card in when this pen closed, so you score 0 for it.")
     expect tab.texts(css("tbody tr > :nth-child(1)")) == ["bo", "cy", "ann", "dee You"]
     expect tab.texts(css("tbody .tag")).join("") == "314234121234"
@@ -99,37 +98,36 @@ test "everyone is told who sealed a pen's order, but only once it has closed"
     with scenarios, test_tabs {
   play(() => {
     JudgedShow { show, jude, .. } = judged_show()
-    (ann, pen_id) = (show.contestant("ann"), opened_pen(show))
-    seal_pen(show, jude, pen_id)
-    give_card(show, ann, pen_id, 1234)
+    (ann, pen) = (show.contestant("ann"), show.opened_pen())
+    pen.seal(jude)
+    pen.hand_in(ann, 1234)
     everyone = [copy ann, jude, copy show.organizer, show.contestant("dee")]
-    for person in everyone { expect sealed_by(show, person, pen_id) == [] }
+    for person in everyone { expect pen.sealed_by(person) == [] }
 
-    close_pen(show, pen_id)
-    expect ann.send(Server.pens.one(show.id, pen_id)).my_score == 34
-    for person in everyone { expect sealed_by(show, person, pen_id) == ["Sealed by Jude"] }
+    pen.close()
+    expect ann.send(Server.pens.one(show.id, pen.id)).my_score == 34
+    for person in everyone { expect pen.sealed_by(person) == ["Sealed by Jude"] }
   })
 }
 
 test "an organizer who replaces the judge's order is named for it" with scenarios, test_tabs {
   play(() => {
     JudgedShow { show, olive_id, jude, jude_id } = judged_show()
-    (ann, pen_id) = (show.contestant("ann"), opened_pen(show))
-    seal_pen(show, jude, pen_id)
-    give_card(show, ann, pen_id, 3142)
+    (ann, pen) = (show.contestant("ann"), show.opened_pen())
+    pen.seal(jude)
+    pen.hand_in(ann, 3142)
     appoint(show, olive_id)
     official = Official { ..sample_official(), placing: placed(1234) }
-    seal_pen(show, show.organizer, pen_id, Verdict { official, reasons: "" })
+    pen.seal(show.organizer, Verdict { official, reasons: "" })
     appoint(show, jude_id)
-    close_pen(show, pen_id)
+    pen.close()
     if each(false, true) {
       kill()
       start([])
     }
 
-    expect ann.send(Server.pens.one(show.id, pen_id)).my_score == 27
-    expect sealed_by(show, ann, pen_id)
-      == ["Sealed by Olive, who isn't this contest's current judge"]
+    expect ann.send(Server.pens.one(show.id, pen.id)).my_score == 27
+    expect pen.sealed_by(ann) == ["Sealed by Olive, who isn't this contest's current judge"]
   })
 }
 
@@ -137,24 +135,24 @@ test "a new judge of the same name isn't taken for the one who sealed a pen"
     with scenarios, test_tabs {
   play(() => {
     JudgedShow { show, jude, .. } = judged_show()
-    (ann, first, second) = (show.contestant("ann"), opened_pen(show), opened_pen(show))
-    seal_pen(show, jude, first)
-    close_pen(show, first)
+    (ann, first, second) = (show.contestant("ann"), show.opened_pen(), show.opened_pen())
+    first.seal(jude)
+    first.close()
     (other_jude, other_id) = invited("jude2", called: "Jude")
     appoint(show, other_id)
-    seal_pen(show, other_jude, second)
-    close_pen(show, second)
-    expect sealed_by(show, ann, first) == ["Sealed by Jude, who isn't this contest's current judge"]
-    expect sealed_by(show, ann, second) == ["Sealed by Jude"]
+    second.seal(other_jude)
+    second.close()
+    expect first.sealed_by(ann) == ["Sealed by Jude, who isn't this contest's current judge"]
+    expect second.sealed_by(ann) == ["Sealed by Jude"]
   })
 }
 
 test "an organizer can't rename or remove whoever sealed an order" with scenarios, test_tabs {
   play(() => {
     JudgedShow { show, jude, jude_id, .. } = judged_show()
-    (olive, pen_id) = (show.organizer, opened_pen(show))
-    seal_pen(show, jude, pen_id)
-    close_pen(show, pen_id)
+    (olive, pen) = (show.organizer, show.opened_pen())
+    pen.seal(jude)
+    pen.close()
     for is_disabled in [false, true] {
       olive.send(Server.people.set_disabled(jude_id, is_disabled))
       expect olive.post_call(Server.people.invite("Jo", "jude@example.com", :member)).status()
@@ -162,6 +160,6 @@ test "an organizer can't rename or remove whoever sealed an order" with scenario
       expect olive.post_call(Server.people.withdraw(jude_id)).status() == 409
     }
 
-    expect sealed_by(show, olive, pen_id) == ["Sealed by Jude"]
+    expect pen.sealed_by(olive) == ["Sealed by Jude"]
   })
 }

@@ -3,17 +3,15 @@ import test_tabs { css }
 import server/scenarios { TestClient }
 import ../share/scoring { Cuts, placed, sample_official }
 import ./entering
-import ./helpers {
-  added_pen, appointed_judge, id_of, junior, new_show, opened_pen, sample_verdict, seal_pen,
-}
+import ./helpers { appointed_judge, id_of, junior, new_show, sample_verdict }
 import ./main { play }
 import ./setup
 
 test "the judge seals an order, and then corrects a cut" with scenarios, test_tabs {
   play(() => {
     show = new_show()
-    (judge, pen_id) = (appointed_judge(show), added_pen(show))
-    tab = judge.open_tab("/contests/{show.id}/pens/{pen_id}")
+    (judge, pen) = (appointed_judge(show), show.added_pen())
+    tab = judge.open_tab(pen.address())
     for button in ["Move 3 up", "Move 3 up", "Move 2 down"] { tab.click(button) }
     tab.type("3 over 1", "5")
     tab.type("1 over 4", "6")
@@ -25,7 +23,7 @@ test "the judge seals an order, and then corrects a cut" with scenarios, test_ta
     tab.type("Your reasons, shown when the pen closes (optional)", "Soundest on her legs.")
     tab.click("Seal 3-1-4-2")
     expect tab.is_visible("Your order is sealed") and tab.count(css(".cuts")) == 0
-    expect judge.send(Server.sealing.verdict(show.id, pen_id))?.official.cuts.list() == [5, 6, 3]
+    expect judge.send(Server.sealing.verdict(show.id, pen.id))?.official.cuts.list() == [5, 6, 3]
 
     tab.click("Correct it")
     tab.type("3 over 1", "2")
@@ -33,19 +31,18 @@ test "the judge seals an order, and then corrects a cut" with scenarios, test_ta
     tab.click("Show my order")
     expect tab.texts(css(".cuts .animal")) == ["3", "1", "4", "2"]
     expect tab.texts(css(".cuts .cut")) == ["2", "6", "3"]
-    expect judge.send(Server.sealing.verdict(show.id, pen_id)) == sample_verdict()
+    expect judge.send(Server.sealing.verdict(show.id, pen.id)) == sample_verdict()
   })
 }
 
 test "only the judge can seal an order, or read it while the pen is open" with scenarios {
   play(() => {
     show = new_show()
-    pen_id = opened_pen(show)
-    seal_pen(show, appointed_judge(show), pen_id)
+    pen = show.opened_pen()
+    pen.seal(appointed_judge(show))
     for other in [show.contestant("ann"), copy show.organizer] {
-      expect other.send(Server.sealing.verdict(show.id, pen_id)) is none
-      expect seal_pen(show, other, pen_id) fails e
-        and e.message == "Only the contest's judge can seal an order."
+      expect other.send(Server.sealing.verdict(show.id, pen.id)) is none
+      expect pen.seal(other) fails e and e.message == "Only the contest's judge can seal an order."
     }
   })
 }
@@ -53,11 +50,11 @@ test "only the judge can seal an order, or read it while the pen is open" with s
 test "an organizer who takes over as judge can replace an order, but can't read it" with scenarios {
   play(() => {
     show = new_show()
-    (judge, pen_id) = (appointed_judge(show), opened_pen(show))
-    seal_pen(show, judge, pen_id)
+    (judge, pen) = (appointed_judge(show), show.opened_pen())
+    pen.seal(judge)
     show.organizer.send(Server.setup.appoint_judge(show.id, id_of(show.organizer, "admin")))
-    expect show.organizer.send(Server.sealing.verdict(show.id, pen_id)) is none
-    seal_pen(show, show.organizer, pen_id)
+    expect show.organizer.send(Server.sealing.verdict(show.id, pen.id)) is none
+    pen.seal(show.organizer)
 
     // The first judge still knows the order.
     expect judge.send(Server.entering.enter(show.code, junior())) fails e
@@ -68,21 +65,21 @@ test "an organizer who takes over as judge can replace an order, but can't read 
 test "a forgotten tab can't replace an order that it never showed" with scenarios {
   play(() => {
     show = new_show()
-    (judge, pen_id) = (appointed_judge(show), opened_pen(show))
-    seal_pen(show, judge, pen_id)
+    (judge, pen) = (appointed_judge(show), show.opened_pen())
+    pen.seal(judge)
     other = Verdict {
       official: Official { ..sample_official(), placing: placed(1234) },
       reasons: "",
     }
 
-    expect seal_pen(show, judge, pen_id, other) fails e and e.message.contains("changed since")
+    expect pen.seal(judge, other) fails e and e.message.contains("changed since")
   })
 }
 
 test "the server refuses cuts that are below 1, or could take a card below 0" with scenarios {
   play(() => {
     show = new_show()
-    (judge, pen_id) = (appointed_judge(show), opened_pen(show))
+    (judge, pen) = (appointed_judge(show), show.opened_pen())
     for (middle, status) in [(0, 400), (-1, 400), (6, 400), (5, 200)] {
       official = json.fill_raw(
         `{"placing": {"first": 1, "second": 2, "third": 3, "fourth": 4}, "cuts": {"top": 5, "middle": ?, "bottom": 5}}`,
@@ -91,7 +88,7 @@ test "the server refuses cuts that are below 1, or could take a card below 0" wi
       body = json.fill(
         `{"contest_id": ?, "pen_id": ?, "replaces": null, "verdict": {"official": ?, "reasons": ""}}`,
         show.id,
-        pen_id,
+        pen.id,
         official,
       )
       caller = judge.with_header("idempotency-key", "k{middle}")

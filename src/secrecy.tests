@@ -8,8 +8,7 @@ import ./cards
 import ./contestants
 import ./entering
 import ./helpers {
-  Show, added_pen, appointed_judge, as_seen, close_pen, give_card, id_of, invited, junior, new_show,
-  opened_pen, renumbering, sample_verdict, saved_card, seal_pen, spoken_pen, start_reasons,
+  Show, ShowPen, appointed_judge, id_of, invited, junior, new_show, sample_verdict,
 }
 import ./main { play }
 import ./marking
@@ -23,19 +22,19 @@ import ./setup
 // This is the one call that's meant to tell.
 const closing_a_pen: [Str] = ["POST /_calls/pens/close"]
 
-data Ring { show: Show, pen_id: Text, judge: TestClient, ann: TestClient, bo: TestClient }
+data Ring { show: Show, pen: ShowPen, judge: TestClient, ann: TestClient, bo: TestClient }
 
 // An earlier pen has closed, so that there are standings for a secret to leak into.
 fn open_ring(has_spoken_reasons: Bool = false) -> Ring {
   show = new_show()
   (judge, ann, (bo, _)) = (appointed_judge(show), show.contestant("ann"), invited("bo"))
   _ = bo.send(Server.entering.enter(show.code, junior()))
-  earlier_id = opened_pen(show)
-  seal_pen(show, judge, earlier_id)
-  give_card(show, ann, earlier_id, 1234)
-  close_pen(show, earlier_id)
+  earlier = show.opened_pen()
+  earlier.seal(judge)
+  earlier.hand_in(ann, 1234)
+  earlier.close()
   Ring {
-    pen_id: if has_spoken_reasons { spoken_pen(show) } else { opened_pen(show) },
+    pen: if has_spoken_reasons { show.opened_pen(is_spoken: true) } else { show.opened_pen() },
     show,
     judge,
     ann,
@@ -57,11 +56,11 @@ fn Ring.promote(self, name: Str, role: Role) {
 }
 
 fn Ring.post_seal(self, person: TestClient, verdict: Verdict, replaces: Verdict? = none) -> Reply {
-  person.post_call(Server.sealing.seal(@show.id, @pen_id, Seen.of(replaces), verdict))
+  person.post_call(Server.sealing.seal(@show.id, @pen.id, Seen.of(replaces), verdict))
 }
 
 fn Ring.post_card(self, person: TestClient, order: Int) -> Reply {
-  person.post_call(Server.cards.hand_in(@show.id, @pen_id, placed(order)))
+  person.post_call(Server.cards.hand_in(@show.id, @pen.id, placed(order)))
 }
 
 fn Ring.post_mark(
@@ -71,7 +70,7 @@ fn Ring.post_mark(
   replaces: marking.Marking = :not_heard,
 ) -> Reply {
   ann_id = id_of(@show.organizer, "ann")
-  person.post_call(Server.marking.give(@show.id, @pen_id, ann_id, Seen.of(replaces), mark))
+  person.post_call(Server.marking.give(@show.id, @pen.id, ann_id, Seen.of(replaces), mark))
 }
 
 // The order, the cuts and the reasons all differ between the worlds. The judge reads theirs back,
@@ -89,7 +88,7 @@ fn Ring.seal_secretly(
     () => @post_seal(judge, sample_verdict()),
     () => @post_seal(judge, Verdict { official, reasons: "Better in the udder." }),
   )
-  expect judge.send(Server.sealing.verdict(@show.id, @pen_id)) is not none
+  expect judge.send(Server.sealing.verdict(@show.id, @pen.id)) is not none
 }
 
 // Ann's card is perfect in one world, and backwards in the other.
@@ -100,7 +99,7 @@ fn Ring.hand_in_secretly(self, edit worlds: two_worlds.Worlds, outsiders: [TestC
     () => @post_card(@ann, 3142),
     () => @post_card(@ann, 2413),
   )
-  expect saved_card(@show, @ann, @pen_id) is not none
+  expect @pen.saved_card(@ann) is not none
 }
 
 // These calls have arguments that the test might not make up. The last three guess right in just
@@ -112,16 +111,14 @@ fn Ring.pry(self, outsider: TestClient) {
   _ = outsider.post_call(Server.pens.list(@show.id))
   _ = outsider.post_call(Server.standings.of_contest(@show.id))
   _ = outsider.get("/contests/{@show.id}/standings.csv")
-  _ = outsider.post_call(Server.pens.one(@show.id, @pen_id))
-  _ = outsider.post_call(Server.cards.still_to_come(@show.id, @pen_id))
-  _ = outsider.post_call(Server.marking.speakers(@show.id, @pen_id))
-  _ = outsider.post_call(Server.marking.still_to_be_heard(@show.id, @pen_id))
-  _ = outsider.post_call(Server.results.of_pen(@show.id, @pen_id))
-  _ = outsider.post_call(Server.sealing.verdict(@show.id, @pen_id))
+  _ = outsider.post_call(Server.pens.one(@show.id, @pen.id))
+  _ = outsider.post_call(Server.cards.still_to_come(@show.id, @pen.id))
+  _ = outsider.post_call(Server.marking.speakers(@show.id, @pen.id))
+  _ = outsider.post_call(Server.marking.still_to_be_heard(@show.id, @pen.id))
+  _ = outsider.post_call(Server.results.of_pen(@show.id, @pen.id))
+  _ = outsider.post_call(Server.sealing.verdict(@show.id, @pen.id))
   _ = outsider.post_call(Server.people.withdraw(id_of(@show.organizer, "ann")))
-  _ = outsider.post_call(
-    Server.pens.update(@show.id, @pen_id, none, renumbering(@show, @pen_id, 9))
-  )
+  _ = outsider.post_call(Server.pens.update(@show.id, @pen.id, none, @pen.renumbering(9)))
   _ = @post_card(outsider, 3142)
   _ = @post_seal(outsider, sample_verdict(), replaces: sample_verdict())
   _ = @post_mark(outsider, 50, replaces: :given(41))
@@ -142,12 +139,10 @@ test "an order that's sealed before its pen opens is secret then, and once it ha
   is_opened_later = each(false, true)
   two_worlds.run(play, except: closing_a_pen, worlds => {
     var ring = open_ring()
-    ring.pen_id = added_pen(ring.show)
+    ring.pen = ring.show.added_pen()
     outsiders = [copy ring.ann, copy ring.show.organizer]
     ring.seal_secretly(edit worlds, ring.judge, outsiders)
-    if is_opened_later {
-      ring.show.organizer.send(Server.pens.open(ring.show.id, as_seen(ring.show, ring.pen_id)))
-    }
+    if is_opened_later { ring.pen.open() }
 
     for outsider in outsiders { ring.pry(outsider) }
   })
@@ -170,7 +165,7 @@ test "the last judge can't tell what was sealed in place of their order" with sc
   set_time_limit(5m)
   two_worlds.run(play, except: closing_a_pen, worlds => {
     (ring, (jo, _)) = (open_ring(), invited("jo"))
-    seal_pen(ring.show, ring.judge, ring.pen_id)
+    ring.pen.seal(ring.judge)
     ring.promote("jude", :organizer)  // so that they still see the contest
     ring.appoint("jo")
     ring.seal_secretly(edit worlds, jo, [copy ring.judge])
@@ -200,16 +195,16 @@ test "nobody but its contestant can tell what's on a card while the pen is open"
   set_time_limit(5m)
   two_worlds.run(play, except: closing_a_pen, worlds => {
     ring = open_ring()
-    seal_pen(ring.show, ring.judge, ring.pen_id)
+    ring.pen.seal(ring.judge)
     outsiders = [copy ring.bo, copy ring.judge, copy ring.show.organizer]
     ring.hand_in_secretly(edit worlds, outsiders)
     for outsider in outsiders { ring.pry(outsider) }
 
     // Nor does the judge find out by marking her in another pen.
-    other = Ring { ..ring, pen_id: spoken_pen(ring.show) }
-    seal_pen(other.show, other.judge, other.pen_id)
-    give_card(other.show, other.ann, other.pen_id, 1234)
-    start_reasons(other.show, other.pen_id)
+    other = Ring { ..ring, pen: ring.show.opened_pen(is_spoken: true) }
+    other.pen.seal(other.judge)
+    other.pen.hand_in(other.ann, 1234)
+    other.pen.start_reasons()
     expect other.post_mark(other.judge, 30).status() == 200
   })
 }
@@ -220,7 +215,7 @@ test "a card stays secret from a new judge, and from rivals who are withdrawn or
   two_worlds.run(play, worlds => {
     ring = open_ring()
     (cy, (jo, _)) = (ring.show.contestant("cy"), invited("jo"))
-    seal_pen(ring.show, ring.judge, ring.pen_id)
+    ring.pen.seal(ring.judge)
     outsiders = [copy ring.bo, cy, jo]
     ring.hand_in_secretly(edit worlds, outsiders)
     ring.promote("bo", :organizer)
@@ -237,12 +232,12 @@ test "a withdrawn contestant's card stays out of sight, even once the pen has cl
   // Reinstating her is meant to tell, by then.
   two_worlds.run(play, except: ["POST /_calls/contestants/set_withdrawn"], worlds => {
     ring = open_ring()
-    seal_pen(ring.show, ring.judge, ring.pen_id)
+    ring.pen.seal(ring.judge)
     outsiders = [copy ring.bo, copy ring.show.organizer]
     ring.hand_in_secretly(edit worlds, outsiders)
     ring.withdraw("ann")
     for outsider in outsiders { ring.pry(outsider) }
-    close_pen(ring.show, ring.pen_id)
+    ring.pen.close()
     for outsider in outsiders { ring.pry(outsider) }
   })
 }
@@ -251,10 +246,10 @@ test "an order is still secret while its pen hears reasons, from a new judge too
   set_time_limit(5m)
   two_worlds.run(play, except: closing_a_pen, worlds => {
     (ring, (jo, _)) = (open_ring(has_spoken_reasons: true), invited("jo"))
-    give_card(ring.show, ring.ann, ring.pen_id, 3142)
+    ring.pen.hand_in(ring.ann, 3142)
     outsiders = [copy ring.ann, copy ring.show.organizer, jo]
     ring.seal_secretly(edit worlds, ring.judge, outsiders)
-    start_reasons(ring.show, ring.pen_id)
+    ring.pen.start_reasons()
     _ = ring.post_mark(ring.judge, 30)
     ring.appoint("jo")
     for outsider in outsiders { ring.pry(outsider) }
@@ -265,11 +260,11 @@ test "a card is still secret while its pen hears reasons, even from the judge" w
   set_time_limit(5m)
   two_worlds.run(play, except: closing_a_pen, worlds => {
     ring = open_ring(has_spoken_reasons: true)
-    seal_pen(ring.show, ring.judge, ring.pen_id)
-    give_card(ring.show, ring.bo, ring.pen_id, 1234)
+    ring.pen.seal(ring.judge)
+    ring.pen.hand_in(ring.bo, 1234)
     outsiders = [copy ring.bo, copy ring.judge, copy ring.show.organizer]
     ring.hand_in_secretly(edit worlds, outsiders)
-    start_reasons(ring.show, ring.pen_id)
+    ring.pen.start_reasons()
     _ = ring.post_mark(ring.judge, 30)
     for outsider in outsiders { ring.pry(outsider) }
   })
@@ -280,9 +275,9 @@ test "nobody else can tell a mark until its pen closes, not its contestant or a 
   set_time_limit(5m)
   two_worlds.run(play, except: closing_a_pen, worlds => {
     (ring, (jo, _)) = (open_ring(has_spoken_reasons: true), invited("jo"))
-    seal_pen(ring.show, ring.judge, ring.pen_id)
-    give_card(ring.show, ring.ann, ring.pen_id, 1234)
-    start_reasons(ring.show, ring.pen_id)
+    ring.pen.seal(ring.judge)
+    ring.pen.hand_in(ring.ann, 1234)
+    ring.pen.start_reasons()
     expect ring.post_mark(ring.judge, 30).status() == 200
     outsiders = [copy ring.ann, copy ring.show.organizer, jo]
     _ = worlds.secretly_either(
@@ -291,7 +286,7 @@ test "nobody else can tell a mark until its pen closes, not its contestant or a 
       () => ring.post_mark(ring.judge, 41, replaces: :given(30)),
       () => ring.post_mark(ring.judge, 12, replaces: :given(30)),
     )
-    expect ring.judge.send(Server.marking.speakers(ring.show.id, ring.pen_id))[0].marking
+    expect ring.judge.send(Server.marking.speakers(ring.show.id, ring.pen.id))[0].marking
       is :given(41 | 12)
     for outsider in outsiders { ring.pry(outsider) }
     ring.appoint("jo")
@@ -330,7 +325,7 @@ test "neither a rival nor the judge can tell what a contestant's address is" wit
   two_worlds.run(play, except: ["POST /_calls/account/sign_in"], worlds => {
     ring = open_ring()
     _ = ring.show.contestant("Cy")
-    seal_pen(ring.show, ring.judge, ring.pen_id)
+    ring.pen.seal(ring.judge)
     outsiders = [copy ring.ann, copy ring.judge]
     _ = worlds.secretly_either(
       owner: ring.show.organizer,
@@ -339,7 +334,7 @@ test "neither a rival nor the judge can tell what a contestant's address is" wit
       () => ring.compete_as("cy2"),
     )
     for outsider in outsiders { ring.pry(outsider) }
-    close_pen(ring.show, ring.pen_id)
+    ring.pen.close()
     for outsider in outsiders { ring.pry(outsider) }
   })
 }

@@ -2,9 +2,8 @@ import tasks
 import test_tabs { css }
 import server/scenarios { TestClient }
 import ./entering
-import ./helpers { added_pen, appointed_judge, as_seen, id_of, joined, junior, new_show }
+import ./helpers { appointed_judge, id_of, joined, junior, new_show }
 import ./main { play }
-import ./pens
 import ./people
 
 test "the organizer appoints a judge, who then sees the contest" with scenarios, test_tabs {
@@ -102,12 +101,12 @@ test "the organizer renames a contest and replaces its code" with scenarios, tes
 test "a contest can only be deleted while it has no pens" with scenarios, test_tabs {
   play(() => {
     (show, other) = (new_show(), new_show("Winter Fair"))
-    (ann, _, pen_id) = (show.contestant("ann"), other.contestant("bo"), added_pen(show))
+    (ann, _, pen) = (show.contestant("ann"), other.contestant("bo"), show.added_pen())
     delete_it = Server.setup.delete(Seen.of(show.organizer.send(Server.contests.one(show.id))))
     expect show.organizer.send(delete_it) fails e
       and e.message == "A contest that has pens can't be deleted."
 
-    show.organizer.send(Server.pens.remove(show.id, as_seen(show, pen_id)))
+    pen.remove()
     expect ann.send(delete_it) fails e and e.kind is :forbidden
     tab = show.organizer.open_tab("/contests/{show.id}/setup")
     tab.click("Delete the contest")

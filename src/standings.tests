@@ -2,10 +2,7 @@ import test_tabs { BrowserTab, css }
 import server/scenarios { TestClient, becomes_true, kill, start }
 import ./contestants
 import ./entering
-import ./helpers {
-  appointed_judge, close_pen, give_card, id_of, joined, new_show, opened_pen, play_two_pens,
-  seal_pen,
-}
+import ./helpers { appointed_judge, id_of, joined, new_show, play_two_pens }
 import ./main { play }
 
 fn column(tab: BrowserTab, position: Int) -> List<Text> {
@@ -51,8 +48,8 @@ test "the standings follow a closing and a withdrawal" with scenarios, test_tabs
     tab = show.organizer.open_tab("/contests/{show.id}/standings")
     expect tab.is_visible("No standings yet")
 
-    (_, open_pen_id) = play_two_pens(show)
-    close_pen(show, open_pen_id)
+    (_, open_pen) = play_two_pens(show)
+    open_pen.close()
     expect becomes_true(2s, () => column(tab, 3) == ["134", "96", "96", "94", "44", "0"])
 
     ann_id = id_of(show.organizer, "ann")
@@ -66,12 +63,12 @@ test "the standings follow a closing and a withdrawal" with scenarios, test_tabs
 test "teammates are one club, however their phones type its name" with scenarios {
   play(() => {
     show = new_show()
-    (judge, pen_id) = (appointed_judge(show), opened_pen(show))
-    seal_pen(show, judge, pen_id)
-    give_card(show, show.contestant("ann", :junior, "St Mary's"), pen_id, 3142)
-    give_card(show, show.contestant("bo", :junior, "St Mary’s"), pen_id, 1234)
-    give_card(show, show.contestant("cy", :junior, "St  Mary's"), pen_id, 1234)
-    close_pen(show, pen_id)
+    (judge, pen) = (appointed_judge(show), show.opened_pen())
+    pen.seal(judge)
+    pen.hand_in(show.contestant("ann", :junior, "St Mary's"), 3142)
+    pen.hand_in(show.contestant("bo", :junior, "St Mary’s"), 1234)
+    pen.hand_in(show.contestant("cy", :junior, "St  Mary's"), 1234)
+    pen.close()
     expect judge.send(Server.standings.of_contest(show.id)).clubs
       == [ClubLine { name: "St Mary's", team: ["ann", "bo", "cy"], total: 118, place: 1 }]
     expect joined("dee").send(Server.entering.look_up(show.code)).clubs == ["St Mary's"]
