@@ -1,8 +1,10 @@
+import calls { Seen }
 import server/access_test { Customer }
 import server/scenarios
 import ./entering
-import ./helpers { appointed_judge, invited, joined, junior, new_show, signed_in }
+import ./helpers { id_of, invited, joined, junior, new_show, signed_in }
 import ./main { play }
+import ./marking
 import ./people
 import ./state
 
@@ -28,14 +30,15 @@ const only_for_admins = """
 fn set_up_users(name: Str) -> Customer {
   (user, signed_out, admin) = (joined(name), joined("old-{name}"), signed_in("admin"))
   expect signed_out.post("/_calls/sign_out", "").status() == 204
-  ((clerk, _), (leaver, leaver_id)) =
-    (invited("clerk-{name}", :organizer), invited("left-{name}", :organizer))
+  (clerk, leaver) = (invited("clerk-{name}", :organizer), invited("left-{name}", :organizer))
   title = state.Title.of("{name} show") else panic("that's a title")
   show = new_show(title)
   _ = user.send(Server.entering.enter(show.code, junior()))
-  (speaker, speaker_id) = invited("speaker-{name}")
-  _ = speaker.send(Server.entering.enter(show.code, junior()))
-  judge = appointed_judge(show, "judge-{name}")
+  speaker = show.contestant("speaker-{name}")
+  judge = show.appointed_judge("judge-{name}")
+
+  // The test wouldn't try Open as someone whom a later reply named, so ids are looked up first.
+  (speaker_id, leaver_id) = (id_of(admin, speaker.name), id_of(admin, leaver.name))
   waiting = show.added_pen(title)
   (closed, open) = (show.opened_pen(title), show.opened_pen(title))
   waiting.renumber(3, swaps_with: open)
@@ -44,12 +47,13 @@ fn set_up_users(name: Str) -> Customer {
     pen.hand_in(user, 1234)
   }
 
-  // Someone else speaks, since the test wouldn't try Open as `user` if a later reply named them.
+  // For the same reason, it isn't `user` who speaks.
   marked = show.opened_pen(is_spoken: true)
   marked.seal(judge)
   marked.hand_in(speaker, 1234)
   marked.start_reasons()
-  marked.mark(judge, speaker_id, 41)
+  _ = judge.send(Server.marking.speakers(show.id, marked.id))
+  judge.send(Server.marking.give(show.id, marked.id, speaker_id, Seen.of(:not_heard), 41))
   closed.close()
   Customer {
     people: [judge, user],

@@ -2,8 +2,7 @@ import json
 import test_tabs { css }
 import server/scenarios { TestClient, becomes_true, kill, start, wait }
 import ../share/scoring { placed }
-import ./contestants
-import ./helpers { appointed_judge, id_of, joined, new_show }
+import ./helpers { joined, new_show }
 import ./main { play }
 import ./pens
 
@@ -53,9 +52,7 @@ test "the organizer sees who is still to hand in a card" with scenarios, test_ta
     other_pen.hand_in(ann, 1234)
     pen.hand_in(bo, 1234)
     pen.hand_in(cy, 1234)
-    show.organizer.send(
-      Server.contestants.set_withdrawn(show.id, id_of(show.organizer, "cy"), true)
-    )
+    show.set_withdrawn(cy, true)
     wait(2s)
     expect tab.is_visible("1 of 3 cards in")
     expect tab.attribute(css("progress"), "value") == "1"
@@ -70,15 +67,13 @@ test "a card is refused from anyone but a contestant, and before the pen opens" 
   play(() => {
     show = new_show()
     (ann, pen) = (show.contestant("ann"), show.opened_pen())
-    for other in [appointed_judge(show), copy show.organizer, joined("stranger")] {
+    for other in [show.appointed_judge(), copy show.organizer, joined("stranger")] {
       expect pen.hand_in(other, 1234) fails e
         and e.message == "Only a contestant in this contest can hand in a card."
     }
 
     expect show.added_pen().hand_in(ann, 1234) fails e and e.message == "Pen 2 isn't open yet."
-    show.organizer.send(
-      Server.contestants.set_withdrawn(show.id, id_of(show.organizer, "ann"), true)
-    )
+    show.set_withdrawn(ann, true)
     expect pen.hand_in(ann, 1234) fails e and e.message.contains("withdrawn")
   })
 }

@@ -5,7 +5,7 @@ import test_tabs
 import server/scenarios { becomes_true, wait }
 import ../share/scoring { Official, placed }
 import ./cards
-import ./helpers { appointed_judge, keeping, new_show, sample_verdict, sheep }
+import ./helpers { keeping, new_show, sample_verdict, sheep }
 import ./main { play }
 import ./pens
 import ./sealing { Verdict }
@@ -15,7 +15,7 @@ const too_late = "Pen 1 has closed, so this card is too late to count."
 test "a pen can't close until it's open and its order is sealed" with scenarios {
   play(() => {
     show = new_show()
-    (judge, unsealed, unopened) = (appointed_judge(show), show.opened_pen(), show.added_pen())
+    (judge, unsealed, unopened) = (show.appointed_judge(), show.opened_pen(), show.added_pen())
     unopened.seal(judge)
     expect unsealed.close() fails e
       and e.message == "Pen 1 can't close until the judge has sealed its order."
@@ -32,7 +32,7 @@ test "a pen can't close until it's open and its order is sealed" with scenarios 
 test "the organizer's Close button waits for the judge's seal" with scenarios, test_tabs {
   play(() => {
     show = new_show()
-    (judge, pen) = (appointed_judge(show), show.opened_pen())
+    (judge, pen) = (show.appointed_judge(), show.opened_pen())
     pen.hand_in(show.contestant("ann"), 1234)
     tab = show.organizer.open_tab(pen.address())
     expect tab.is_visible("Not sealed yet") and tab.is_disabled("Close pen 1")
@@ -50,7 +50,7 @@ test "the organizer's Close button waits for the judge's seal" with scenarios, t
 test "once a pen has closed, everyone sees its order, and nothing in it changes" with scenarios {
   play(() => {
     show = new_show()
-    (judge, ann, pen) = (appointed_judge(show), show.contestant("ann"), show.opened_pen())
+    (judge, ann, pen) = (show.appointed_judge(), show.contestant("ann"), show.opened_pen())
     pen.seal(judge)
     pen.hand_in(ann, 1234)
     pen.close()
@@ -78,7 +78,7 @@ test "a card that races the closing either counts or is refused" with scenarios 
   count = each(1, 3)
   play(() => {
     show = new_show()
-    (judge, pen) = (appointed_judge(show), show.opened_pen())
+    (judge, pen) = (show.appointed_judge(), show.opened_pen())
     contestants = List.filled_by(count, i => show.contestant("kid{i}"))
     pen.seal(judge)
     closing = Server.pens.close(show.id, pen.as_seen())
@@ -103,7 +103,7 @@ test "a correction that races the closing either counts or is refused" with scen
   set_time_limit(2m)
   play(() => {
     show = new_show()
-    (judge, ann, pen) = (appointed_judge(show), show.contestant("ann"), show.opened_pen())
+    (judge, ann, pen) = (show.appointed_judge(), show.contestant("ann"), show.opened_pen())
     first = sample_verdict()
     pen.seal(judge, first)
     pen.hand_in(ann, 1234)
@@ -128,7 +128,7 @@ test "a correction that races the closing either counts or is refused" with scen
 test "a card that's held up until after the pen closes is refused" with scenarios, test_tabs {
   play(() => {
     show = new_show()
-    (judge, ann, pen) = (appointed_judge(show), show.contestant("ann"), show.opened_pen())
+    (judge, ann, pen) = (show.appointed_judge(), show.contestant("ann"), show.opened_pen())
     pen.seal(judge)
     phone = ann.open_tab(pen.address())
     phone.set_network(:offline)

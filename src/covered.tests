@@ -1,7 +1,7 @@
 // Speakers stand beside the judge, so the judge's screen has to keep what they've typed to itself.
 import test_tabs { BrowserTab, css }
 import server/scenarios { becomes_true, wait }
-import ./helpers { Hearing, appoint, cut_field, invited, new_hearing, reasons_field, sentence }
+import ./helpers { Hearing, cut_field, invited, new_hearing, reasons_field, sentence }
 import ./main { play }
 import ./marking
 import ./sealing
@@ -19,7 +19,8 @@ fn search(desk: BrowserTab, name: Str) {
 }
 
 fn Hearing.desk_with_ann_and_bo(self) -> BrowserTab {
-  _ = (@kid("Ann", 3124), @kid("Bo", 1234))
+  @pen.hand_in(@show.contestant("Ann"), 3124)
+  @pen.hand_in(@show.contestant("Bo"), 1234)
   @pen.start_reasons()
   @jude.open_tab(@pen.address())
 }
@@ -185,7 +186,7 @@ test "whatever becomes of the judge's form, what they typed is only ever in its 
         :mark => hearing.pen.close()
       }
       :removal => pen.remove()
-      :another_judge => appoint(show, invited("kit").1)
+      :another_judge => show.appoint(invited("kit"))
       :a_click_elsewhere => desk.click(if form is :mark { "Show my order" } else { "Move 1 down" })
       :all_pens_and_back => {
         desk.click("All pens")

@@ -1,10 +1,8 @@
 // What organizers are told while the judge can't sign in.
 import test_tabs { css }
-import server/scenarios
+import server/scenarios { TestClient }
 import ./contests
-import ./helpers {
-  JudgedShow, Show, ShowPen, appoint, invited, judged_show, new_hearing, signed_in,
-}
+import ./helpers { Show, ShowPen, id_of, invited, judged_show, new_hearing, signed_in }
 import ./main { play }
 import ./people
 import ./setup
@@ -14,19 +12,19 @@ const warning =
 
 const judging = "Jude is judging this contest."
 
-fn set_disabled(show: Show, user_id: Str, is_disabled: Bool) {
-  show.organizer.send(Server.people.set_disabled(user_id, is_disabled))
+fn set_disabled(show: Show, person: TestClient, is_disabled: Bool) {
+  show.organizer.send(Server.people.set_disabled(id_of(show.organizer, person.name), is_disabled))
 }
 
 test "an organizer is warned while the judge is disabled, and the judge's seals stand"
     with scenarios, test_tabs {
   play(() => {
-    JudgedShow { show, jude, jude_id, .. } = judged_show()
+    (show, jude) = judged_show()
     (ann, first, _) = (show.contestant("ann"), show.opened_pen(), show.opened_pen())
     first.seal(jude)
     phone = ann.open_tab("/contests/{show.id}")
     seen_before = phone.screen()
-    set_disabled(show, jude_id, true)
+    set_disabled(show, jude, true)
     phone.reload()
     expect phone.screen() == seen_before
     expect ann.send(Server.contests.one(show.id)).judge == "Jude"
@@ -41,7 +39,7 @@ test "an organizer is warned while the judge is disabled, and the judge's seals 
     first.close()
     expect first.sealed_by(ann) == ["Sealed by Jude"]
 
-    set_disabled(show, jude_id, false)
+    set_disabled(show, jude, false)
     office.reload()
     expect office.is_visible(judging) and not office.is_visible(warning)
     office.click("Pens")
@@ -52,11 +50,11 @@ test "an organizer is warned while the judge is disabled, and the judge's seals 
 test "once every pen has closed, only Setup says that the judge is disabled"
     with scenarios, test_tabs {
   play(() => {
-    JudgedShow { show, jude, jude_id, .. } = judged_show()
+    (show, jude) = judged_show()
     pen = show.opened_pen()
     pen.seal(jude)
     pen.close()
-    set_disabled(show, jude_id, true)
+    set_disabled(show, jude, true)
     office = show.organizer.open_tab("/contests/{show.id}")
     expect office.is_visible("Closed") and not office.is_visible(warning)
     office.click("Setup")
@@ -69,18 +67,18 @@ test "while a pen is hearing reasons, the list of pens says that the judge can't
   play(() => {
     hearing = new_hearing()
     show = hearing.show
-    set_disabled(show, hearing.jude_id, true)
+    set_disabled(show, hearing.jude, true)
     office = show.organizer.open_tab("/contests/{show.id}")
     expect office.count(css(".judge-warning")) == 0
 
     hearing.pen.start_reasons()
     office.reload()
     expect office.is_visible(warning.replace("seal an order", "mark reasons"))
-    set_disabled(show, hearing.jude_id, false)
+    set_disabled(show, hearing.jude, false)
     office.reload()
     expect office.count(css(".judge-warning")) == 0
 
-    set_disabled(show, hearing.jude_id, true)
+    set_disabled(show, hearing.jude, true)
     _ = show.added_pen()
     office.reload()
     expect office.is_visible(warning.replace("seal an order", "seal an order or mark reasons"))
@@ -100,8 +98,8 @@ test "whatever happens to judges and pens, an organizer is warned just when they
 ) with scenarios, test_tabs {
   set_time_limit(3m)
   play(() => {
-    JudgedShow { show, jude_id, .. } = judged_show()
-    ids = [jude_id, invited("jude2", called: "Jude").1]
+    (show, jude) = judged_show()
+    judges = [jude, invited("jude2", called: "Jude")]
     office = show.organizer.open_tab("/contests/{show.id}/setup")
     var judge: Judge = 0, is_disabled = [false, false], unsealed = List<ShowPen>()
 
@@ -110,16 +108,16 @@ test "whatever happens to judges and pens, an organizer is warned just when they
     for step in steps + ending {
       match step {
         :appoint(who) => if not is_disabled[who] {
-          appoint(show, ids[who])
+          show.appoint(judges[who])
           judge = who
         }
         :disable(who) | :enable(who) => {
           is_disabled[who] = step is :disable(_)
-          set_disabled(show, ids[who], is_disabled[who])
+          set_disabled(show, judges[who], is_disabled[who])
         }
         :add_pen => unsealed.push(show.added_pen())
         :seal_a_pen => if not is_disabled[judge] and unsealed.pop() is some(pen) {
-          pen.seal(signed_in(["jude", "jude2"][judge]))
+          pen.seal(signed_in(judges[judge].name))
         }
       }
 

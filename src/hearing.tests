@@ -5,22 +5,23 @@ import test_tabs { css }
 import server/scenarios { TestClient, becomes_true }
 import ../share/scoring { Mark, Official, placed }
 import ./cards
-import ./helpers { Hearing, Kid, keeping, new_hearing, sample_verdict, sheep, unsealed_hearing }
+import ./helpers { Hearing, keeping, new_hearing, sample_verdict, sheep, unsealed_hearing }
 import ./main { play }
 import ./pens
 import ./results
 import ./sealing { Verdict }
 
-fn Hearing.number_of(self, kid: Kid) -> Int? {
-  kid.client.send(Server.pens.one(@show.id, @pen.id)).my_number
+fn Hearing.number_of(self, kid: TestClient) -> Int? {
+  kid.send(Server.pens.one(@show.id, @pen.id)).my_number
 }
 
 test "reasons start once the order is sealed, and the pen can't close before they do"
     with scenarios, test_tabs {
   play(() => {
     hearing = unsealed_hearing()
-    ann = hearing.kid("Ann", 1234)
-    _ = hearing.kid("Ed", none)
+    ann = hearing.show.contestant("Ann")
+    hearing.pen.hand_in(ann, 1234)
+    _ = hearing.show.contestant("Ed")
     office = hearing.show.organizer.open_tab(hearing.pen.address())
     expect office.is_disabled("Start reasons for pen 1") and not office.is_visible("Close pen 1")
     expect hearing.pen.start_reasons() fails e
@@ -29,7 +30,7 @@ test "reasons start once the order is sealed, and the pen can't close before the
     hearing.pen.seal(hearing.jude)
     expect hearing.pen.close() fails e
       and e.message == "Pen 1 has spoken reasons, so start those before you close it."
-    phone = ann.client.open_tab(hearing.pen.address())
+    phone = ann.open_tab(hearing.pen.address())
     expect phone.screen().contains("you can change it until reasons start.")
 
     office.reload()
@@ -53,7 +54,8 @@ test "once reasons start, the cards and the order are final, and as secret as be
     hearing = new_hearing()
     Hearing { show, jude, pen, .. } = hearing
     (ann, ed, olive) =
-      (hearing.kid("Ann", 1234).client, hearing.kid("Ed", none).client, show.organizer)
+      (hearing.show.contestant("Ann"), hearing.show.contestant("Ed"), show.organizer)
+    hearing.pen.hand_in(ann, 1234)
     hearing.pen.start_reasons()
     for contestant in [copy ann, copy ed] {
       expect pen.hand_in(contestant, 3142) fails e
@@ -92,7 +94,9 @@ test "only an organizer starts reasons, and only in an open pen that has them" w
   play(() => {
     hearing = new_hearing()
     Hearing { show, jude, pen, .. } = hearing
-    for member in [hearing.kid("Ann", 1234).client, copy jude] {
+    ann = hearing.show.contestant("Ann")
+    hearing.pen.hand_in(ann, 1234)
+    for member in [ann, copy jude] {
       expect member.send(Server.pens.start_reasons(show.id, pen.as_seen())) fails e
         and e.kind is :forbidden
     }
@@ -109,8 +113,9 @@ test "speaking numbers go alphabetically, whatever a name's case or accents" wit
   play(() => {
     hearing = new_hearing()
     names: [Str] = ["Zoe", "Émile", " Fay", "bo", "Cy"]
-    kids = List.filled_by(names.size, i => hearing.kid(names[i], 1234, login: "kid{i}"))
-    ann = hearing.kid("Ann", none)
+    kids = List.filled_by(names.size, i => hearing.show.contestant("kid{i}", called: names[i]))
+    for kid in kids { hearing.pen.hand_in(kid, 1234) }
+    ann = hearing.show.contestant("Ann")
     expect kids.all(kid => hearing.number_of(kid) is none)
     hearing.pen.start_reasons()
     expect kids.map(kid => hearing.number_of(kid) else 0) == [5, 3, 4, 1, 2]
@@ -123,7 +128,8 @@ test "a contestant's list has open pens, then those that are hearing reasons, an
   play(() => {
     hearing = new_hearing()
     show = hearing.show
-    ann = hearing.kid("Ann", 1234).client
+    ann = hearing.show.contestant("Ann")
+    hearing.pen.hand_in(ann, 1234)
     hearing.pen.start_reasons()
     hearing.pen.close()
     (second, _) = (show.opened_pen(is_spoken: true), show.opened_pen())
@@ -141,19 +147,23 @@ test "the organizer sees who is still to be heard, and each contestant whether t
     with scenarios, test_tabs {
   play(() => {
     hearing = new_hearing()
-    (ann, bo, cy) = (hearing.kid("Ann", 3142), hearing.kid("Bo", 3412), hearing.kid("Cy", 3412))
-    (dee, _) = (hearing.kid("Dee", 1234), hearing.kid("Ed", none))
+    (ann, bo, cy) =
+      (hearing.show.contestant("Ann"), hearing.show.contestant("Bo"), hearing.show.contestant("Cy"))
+    hearing.pen.hand_in(ann, 3142)
+    hearing.pen.hand_in(bo, 3412)
+    hearing.pen.hand_in(cy, 3412)
+    dee = hearing.show.contestant("Dee")
+    hearing.pen.hand_in(dee, 1234)
+    _ = hearing.show.contestant("Ed")
     hearing.pen.start_reasons()
-    hearing.set_withdrawn(bo, true)
-    (office, phone) = (
-      hearing.show.organizer.open_tab(hearing.pen.address()),
-      ann.client.open_tab(hearing.pen.address()),
-    )
+    hearing.show.set_withdrawn(bo, true)
+    (office, phone) =
+      (hearing.show.organizer.open_tab(hearing.pen.address()), ann.open_tab(hearing.pen.address()))
     expect office.texts(css(".stragglers li")) == ["1. Ann", "3. Cy", "4. Dee"]
     expect office.is_visible("0 of 3 heard") and phone.is_visible("You haven't been heard yet")
 
-    hearing.set_withdrawn(bo, false)
-    for kid in [ann, bo, cy] { hearing.mark(kid, 0) }
+    hearing.show.set_withdrawn(bo, false)
+    for kid in [ann, bo, cy] { hearing.pen.mark(hearing.jude, kid, 0) }
     expect becomes_true(2s, () => phone.is_visible("You've been heard"))
     phone.click("All pens")
     expect phone.is_visible("You've been heard")
@@ -163,7 +173,7 @@ test "the organizer sees who is still to be heard, and each contestant whether t
     expect office.screen().contains("1 contestant hasn't been heard, and will get no marks.")
     office.click("Cancel")
 
-    hearing.mark(dee, 12)
+    hearing.pen.mark(hearing.jude, dee, 12)
     expect becomes_true(2s, () => not office.is_visible("Still to be heard:"))
     office.click("Close pen 1")
     expect office.screen().contains("Everyone with a card has been heard.")
@@ -175,15 +185,15 @@ test "a card that races the start of reasons either gets a number or is refused"
   play(() => {
     hearing = new_hearing()
     Hearing { show, pen, .. } = hearing
-    ann = hearing.kid("Ann", none)
+    ann = hearing.show.contestant("Ann")
     starting = Server.pens.start_reasons(show.id, pen.as_seen())
     simulate(only: [], () => {
       (reply, _) = tasks.all(
-        () => ann.client.post_call(Server.cards.hand_in(show.id, pen.id, placed(3142))),
+        () => ann.post_call(Server.cards.hand_in(show.id, pen.id, placed(3142))),
         () => show.organizer.post_call(starting),
       )
 
-      seen = ann.client.send(Server.pens.one(show.id, pen.id))
+      seen = ann.send(Server.pens.one(show.id, pen.id))
       expect if reply.status() == 200 {
         seen.my_card == placed(3142) and seen.my_number == 1
       } else {

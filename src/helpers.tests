@@ -24,36 +24,40 @@ import ./setup
 import ./state { Club, Title }
 
 // ## Accounts
-
+// Each person is a client, whose `name` is their login. That's the first part of their address, and
+// is also what others see unless they're `called` something else.
+//
 // `Server.FILE.NAME(…)` makes the call that the page would. A client's `send` sends it and returns
 // the result, or fails as it would on the page. `post_call` returns the whole reply.
-pub fn joined(name: Str) -> TestClient {
-  if not anyone_may_join { return invited(name).0 }
+
+// Returns a member who has created their own account.
+pub fn joined(login: Str, called: Str? = none) -> TestClient {
+  if not anyone_may_join { return invited(login, called: called) }
   since = checkpoint()
-  _ = post_join(name, none)
-  as_user(name).with_login(post_join(name, mailed_code(name, since)))
+  _ = post_join(login, none, called)
+  as_user(login).with_login(post_join(login, mailed_code(login, since), called))
 }
 
-pub fn post_join(name: Str, code: Text?) -> Reply {
-  anonymous().post_call(Server.account.join(name, "{name}@example.com", "a-password", code))
+pub fn post_join(login: Str, code: Text?, called: Str? = none) -> Reply {
+  joining = Server.account.join(called else login, "{login}@example.com", "a-password", code)
+  anonymous().post_call(joining)
 }
 
-// Returns someone whom the admin has invited, and their account's id. Their address is made from
-// `name`, which is also what others see unless they're `called` something else.
-pub fn invited(name: Str, role: Role = :member, called: Str? = none) -> (TestClient, Text) {
+// Returns someone whom the admin has invited, which is how they get a role.
+pub fn invited(login: Str, role: Role = :member, called: Str? = none) -> TestClient {
   (admin, since) = (signed_in("admin"), checkpoint())
-  admin.send(Server.people.invite(called else name, "{name}@example.com", role))
-  anonymous().send(Server.reset.set_password(mailed_code(name, since), "a-password"))
-  (signed_in(name), id_of(admin, name))
+  admin.send(Server.people.invite(called else login, "{login}@example.com", role))
+  anonymous().send(Server.reset.set_password(mailed_code(login, since), "a-password"))
+  signed_in(login)
 }
 
 // The settings in `play` add an admin, who is `signed_in("admin")`.
-pub fn signed_in(name: Str) -> TestClient {
-  signing_in = Server.account.sign_in("{name}@example.com", "a-password")
-  as_user(name).with_login(anonymous().post_call(signing_in))
+pub fn signed_in(login: Str) -> TestClient {
+  signing_in = Server.account.sign_in("{login}@example.com", "a-password")
+  as_user(login).with_login(anonymous().post_call(signing_in))
 }
 
-// The id of the account whose address is made from `login`. Only an organizer can look that up.
+// An account's id, which it takes an organizer to look up.
 pub fn id_of(organizer: TestClient, login: Str) -> Text {
   everyone = organizer.send(Server.people.list())
   copy (everyone.first_where(it => it.email == "{login}@example.com") else panic("not listed")).id
@@ -61,31 +65,31 @@ pub fn id_of(organizer: TestClient, login: Str) -> Text {
 
 // Returns the code in the newest mail to them, which starts with that or with a link that ends in
 // it.
-pub fn mailed_code(name: Str, since: Checkpoint) -> Text {
-  to_them: Text = "MAIL {name.lower_ascii()}@example.com"
+pub fn mailed_code(login: Str, since: Checkpoint) -> Text {
+  to_them: Text = "MAIL {login.lower_ascii()}@example.com"
   expect becomes_true(20s, () => not since.outgoing_calls(to_them).is_empty())
   line = copy last_as_reply(since.outgoing_calls(to_them)).body.lines()[0]
   Text(line.cut('#').1 else line)
 }
 
-pub fn join_by_form(tab: BrowserTab, name: Str) {
+pub fn join_by_form(tab: BrowserTab, login: Str) {
   if not anyone_may_join {
-    _ = invited(name)
-    return sign_in_by_form(tab, name, "a-password")
+    _ = invited(login)
+    return sign_in_by_form(tab, login, "a-password")
   }
 
   tab.click("Create an account")
-  tab.type("Email", "{name}@example.com")
-  tab.type("Name", name)
+  tab.type("Email", "{login}@example.com")
+  tab.type("Name", login)
   tab.type("Password", "a-password")
   since = checkpoint()
   tab.click("Join")
-  tab.type("Code", mailed_code(name, since))
+  tab.type("Code", mailed_code(login, since))
   tab.click("Join")
 }
 
-pub fn sign_in_by_form(tab: BrowserTab, name: Str, password: Str) {
-  tab.type("Email", "{name}@example.com")
+pub fn sign_in_by_form(tab: BrowserTab, login: Str, password: Str) {
+  tab.type("Email", "{login}@example.com")
   tab.type("Password", password)
   tab.click("Sign in")
 }
@@ -113,37 +117,39 @@ pub fn new_show(title: Title = "Spring Show") -> Show {
 // Returns a new member who has entered.
 pub fn Show.contestant(
   self,
-  name: Str,
+  login: Str,
   age_group: AgeGroup = :junior,
   club: Club = "",
+  called: Str? = none,
 ) -> TestClient {
-  member = joined(name)
+  member = joined(login, called)
   _ = member.send(Server.entering.enter(@code, EntryDetails { age_group, club }))
   member
 }
 
 pub fn junior() -> EntryDetails { EntryDetails { age_group: :junior, club: "" } }
 
+pub fn Show.set_withdrawn(self, contestant: TestClient, is_withdrawn: Bool) {
+  user_id = id_of(@organizer, contestant.name)
+  @organizer.send(Server.contestants.set_withdrawn(@id, user_id, is_withdrawn))
+}
+
+pub fn Show.appoint(self, judge: TestClient) {
+  @organizer.send(Server.setup.appoint_judge(@id, id_of(@organizer, judge.name)))
+}
+
 // Returns a new member, who has been appointed as the contest's judge.
-pub fn appointed_judge(show: Show, name: Str = "jude") -> TestClient {
-  judge = joined(name)
-  appoint(show, id_of(show.organizer, name))
+pub fn Show.appointed_judge(self, login: Str = "jude", called: Str? = none) -> TestClient {
+  judge = joined(login, called)
+  @appoint(judge)
   judge
 }
 
-pub fn appoint(show: Show, user_id: Str) {
-  show.organizer.send(Server.setup.appoint_judge(show.id, user_id))
-}
-
-// A contest that Olive runs, who is an organizer and not an admin. Jude is its judge.
-pub data JudgedShow { show: Show, olive_id: Text, jude: TestClient, jude_id: Text }
-
-pub fn judged_show() -> JudgedShow {
-  (olive, olive_id) = invited("olive", :organizer, called: "Olive")
-  (jude, jude_id) = invited("jude", called: "Jude")
-  show = Show { ..new_show(), organizer: olive }
-  appoint(show, jude_id)
-  JudgedShow { show, olive_id, jude, jude_id }
+// Returns a contest that Olive runs, who is an organizer and not an admin, and its judge, Jude.
+pub fn judged_show() -> (Show, TestClient) {
+  show = Show { ..new_show(), organizer: invited("olive", :organizer, called: "Olive") }
+  jude = show.appointed_judge("jude", called: "Jude")
+  (show, jude)
 }
 
 // ## Pens
@@ -205,7 +211,8 @@ pub fn ShowPen.saved_card(self, contestant: TestClient) -> Placing? {
 }
 
 // This replaces whatever the judge's list shows.
-pub fn ShowPen.mark(self, judge: TestClient, contestant_id: Str, mark: Mark) {
+pub fn ShowPen.mark(self, judge: TestClient, contestant: TestClient, mark: Mark) {
+  contestant_id = id_of(@show.organizer, contestant.name)
   listed = judge.send(Server.marking.speakers(@show.id, @id))
   shown = listed.first_where(it => it.id == contestant_id)?.marking else :not_heard
   judge.send(Server.marking.give(@show.id, @id, contestant_id, Seen.of(shown), mark))
@@ -230,14 +237,12 @@ pub fn ShowPen.renumber(self, number: Int, swaps_with: ShowPen? = none) {
 // ## Starting points
 
 // Olive runs the contest, and Jude is its judge.
-pub data Hearing { show: Show, jude: TestClient, jude_id: Text, pen: ShowPen }
-
-pub data Kid { client: TestClient, id: Text }
+pub data Hearing { show: Show, jude: TestClient, pen: ShowPen }
 
 pub fn unsealed_hearing() -> Hearing {
-  JudgedShow { show, jude, jude_id, .. } = judged_show()
+  (show, jude) = judged_show()
   pen = show.opened_pen(is_spoken: true)
-  Hearing { show, jude, jude_id, pen }
+  Hearing { show, jude, pen }
 }
 
 // The pen is still open, and Jude has sealed 3-1-4-2 with cuts of 2, 6 and 3.
@@ -245,27 +250,6 @@ pub fn new_hearing() -> Hearing {
   hearing = unsealed_hearing()
   hearing.pen.seal(hearing.jude)
   hearing
-}
-
-// Returns a new contestant, who has handed in `order` if there is one.
-pub fn Hearing.kid(
-  self,
-  name: Str,
-  order: Int?,
-  age_group: AgeGroup = :junior,
-  club: Club = "",
-  login: Str? = none,
-) -> Kid {
-  (client, id) = invited(login else name.lower_ascii(), called: name)
-  _ = client.send(Server.entering.enter(@show.code, EntryDetails { age_group, club }))
-  if order is some(card) { @pen.hand_in(client, card) }
-  Kid { client, id }
-}
-
-pub fn Hearing.mark(self, kid: Kid, mark: Mark) { @pen.mark(@jude, kid.id, mark) }
-
-pub fn Hearing.set_withdrawn(self, kid: Kid, is_withdrawn: Bool) {
-  @show.organizer.send(Server.contestants.set_withdrawn(@show.id, kid.id, is_withdrawn))
 }
 
 // Pens 1 and 3 have closed, and pen 2 is still open, with a perfect card from Ann. Returns Ann, and
@@ -279,7 +263,7 @@ pub fn Hearing.set_withdrawn(self, kid: Kid, is_withdrawn: Bool) {
 //     ed   junior  TYNE   1-3-4-2  48                   2-1-3-4  46                   94
 //     flo  senior         no card                       no card                        0
 pub fn play_two_pens(show: Show) -> (TestClient, ShowPen) {
-  judge = appointed_judge(show)
+  judge = show.appointed_judge()
   (first, second, third) = (show.opened_pen(), show.opened_pen(), show.opened_pen())
   first.seal(judge)
   second.seal(judge)
@@ -323,7 +307,7 @@ pub fn open_desk(desk: Desk) -> BrowserTab {
     }
     :official_order => {
       show = new_show()
-      appointed_judge(show).open_tab(show.opened_pen().address())
+      show.appointed_judge().open_tab(show.opened_pen().address())
     }
     :practice => open_tab("/practice")
   }

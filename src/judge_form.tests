@@ -1,7 +1,7 @@
 // What the judge finds after leaving a form that they haven't sealed.
 import test_tabs { BrowserTab, css }
 import server/scenarios
-import ./helpers { appointed_judge, cut_field, new_show, reasons_field, sentence }
+import ./helpers { cut_field, new_show, reasons_field, sentence }
 import ./main { play }
 
 fn expect_a_fresh_form(desk: BrowserTab) {
@@ -14,7 +14,7 @@ test "a half-filled form starts afresh after All pens" with scenarios, test_tabs
   (drags, goes_back) = (each(true, false), each(true, false))
   play(() => {
     show = new_show()
-    desk = appointed_judge(show).open_tab(show.opened_pen().address())
+    desk = show.appointed_judge().open_tab(show.opened_pen().address())
     if not drags {
       for _ in 0..2 { desk.click("Move 3 up") }
     }
@@ -70,7 +70,7 @@ type Start = typing | moving_and_typing | correcting
 
 fn expect_nothing_left(way: Way, start: Start) {
   show = new_show()
-  (jude, pen) = (appointed_judge(show), show.opened_pen())
+  (jude, pen) = (show.appointed_judge(), show.opened_pen())
   if start is :correcting { pen.seal(jude) }
   desk = jude.open_tab("/contests/{show.id}")
   desk.click("Texel ewes")

@@ -3,7 +3,7 @@ import calls { Seen }
 import tasks
 import test_tabs { BrowserTab, css }
 import server/scenarios { kill, start }
-import ./helpers { Hearing, appoint, invited, new_hearing }
+import ./helpers { Hearing, id_of, invited, new_hearing }
 import ./main { play }
 import ./marking
 import ./pens
@@ -20,17 +20,22 @@ test "the results show the placing score, the mark and their sum for everyone"
     with scenarios, test_tabs {
   play(() => {
     hearing = new_hearing()
-    (ann, bo) = (hearing.kid("Ann", 1234), hearing.kid("Bo", 3412))
-    (_, dee, _) = (hearing.kid("Cy", 3142), hearing.kid("Dee", 1234), hearing.kid("Ed", none))
+    (ann, bo) = (hearing.show.contestant("Ann"), hearing.show.contestant("Bo"))
+    hearing.pen.hand_in(ann, 1234)
+    hearing.pen.hand_in(bo, 3412)
+    hearing.pen.hand_in(hearing.show.contestant("Cy"), 3142)
+    dee = hearing.show.contestant("Dee")
+    hearing.pen.hand_in(dee, 1234)
+    _ = hearing.show.contestant("Ed")
     hearing.pen.start_reasons()
-    hearing.mark(ann, 30)
-    hearing.mark(ann, 41)
-    hearing.mark(bo, 0)
+    hearing.pen.mark(hearing.jude, ann, 30)
+    hearing.pen.mark(hearing.jude, ann, 41)
+    hearing.pen.mark(hearing.jude, bo, 0)
     kill()
     start([])
     hearing.pen.close()
 
-    phone = ann.client.open_tab(hearing.pen.address())
+    phone = ann.open_tab(hearing.pen.address())
     expect phone.texts(css(".my-total p")) == ["34 for placing", "41 for reasons", "75 / 100"]
     expect phone.texts(css(".scores thead th")) == ["Name", "Placing", "Reasons", "Total"]
     expect rows(phone) == [
@@ -48,7 +53,7 @@ test "the results show the placing score, the mark and their sum for everyone"
     phone.click("Standings")
     expect phone.screen().contains("with 75 of 100 points.")
 
-    expect dee.client.open_tab(hearing.pen.address()).texts(css(".my-total p"))
+    expect dee.open_tab(hearing.pen.address()).texts(css(".my-total p"))
       == ["34 for placing", "Not heard", "34 / 100"]
   })
 }
@@ -58,17 +63,19 @@ test "a mark from any account but the sealer's says who gave it" with scenarios,
   (name, is_jude_back) = each(("Kit", true), ("Jude", false))
   play(() => {
     hearing = new_hearing()
-    (ann, bo, (kit, kit_id)) =
-      (hearing.kid("Ann", 3142), hearing.kid("Bo", 3142), invited("kit", called: name))
+    (ann, bo, kit) =
+      (hearing.show.contestant("Ann"), hearing.show.contestant("Bo"), invited("kit", called: name))
+    hearing.pen.hand_in(ann, 3142)
+    hearing.pen.hand_in(bo, 3142)
     hearing.pen.start_reasons()
-    hearing.mark(ann, 45)
-    hearing.mark(bo, 40)
-    appoint(hearing.show, kit_id)
-    hearing.pen.mark(kit, ann.id, 20)
-    if is_jude_back { appoint(hearing.show, hearing.jude_id) }
+    hearing.pen.mark(hearing.jude, ann, 45)
+    hearing.pen.mark(hearing.jude, bo, 40)
+    hearing.show.appoint(kit)
+    hearing.pen.mark(kit, ann, 20)
+    if is_jude_back { hearing.show.appoint(hearing.jude) }
     hearing.pen.close()
 
-    phone = ann.client.open_tab(hearing.pen.address())
+    phone = ann.open_tab(hearing.pen.address())
     expect rows(phone) == ["Bo: 50, 40, 90", "Ann You: 50, 20, 70"]
     expect phone.count(css(".scores .marker")) == 1
     expect phone.texts(css(".my-total .marker, .scores tr:has(.mine) .marker"))
@@ -85,13 +92,15 @@ test "a withdrawn contestant isn't in the results, and their mark counts on rein
     with scenarios {
   play(() => {
     hearing = new_hearing()
-    (_, bo) = (hearing.kid("Ann", 1234), hearing.kid("Bo", 1234))
+    hearing.pen.hand_in(hearing.show.contestant("Ann"), 1234)
+    bo = hearing.show.contestant("Bo")
+    hearing.pen.hand_in(bo, 1234)
     hearing.pen.start_reasons()
-    hearing.mark(bo, 35)
-    hearing.set_withdrawn(bo, true)
+    hearing.pen.mark(hearing.jude, bo, 35)
+    hearing.show.set_withdrawn(bo, true)
     hearing.pen.close()
     expect hearing.totals() == [("Ann", 34)]
-    hearing.set_withdrawn(bo, false)
+    hearing.show.set_withdrawn(bo, false)
     expect hearing.totals() == [("Ann", 34), ("Bo", 69)]
   })
 }
@@ -101,16 +110,16 @@ test "a mark that races the closing either counts or is refused" with scenarios 
   play(() => {
     hearing = new_hearing()
     Hearing { show, jude, pen, .. } = hearing
-    ann = hearing.kid("Ann", 1234)
+    ann = hearing.show.contestant("Ann")
+    hearing.pen.hand_in(ann, 1234)
     hearing.pen.start_reasons()
+    giving =
+      Server.marking.give(show.id, pen.id, id_of(show.organizer, "Ann"), Seen.of(:not_heard), 41)
     closing = Server.pens.close(show.id, pen.as_seen())
     simulate(only: [], () => {
-      (reply, _) = tasks.all(
-        () => jude.post_call(Server.marking.give(show.id, pen.id, ann.id, Seen.of(:not_heard), 41)),
-        () => show.organizer.post_call(closing),
-      )
+      (reply, _) = tasks.all(() => jude.post_call(giving), () => show.organizer.post_call(closing))
 
-      results = ann.client.send(Server.results.of_pen(show.id, pen.id)) else panic("it has closed")
+      results = ann.send(Server.results.of_pen(show.id, pen.id)) else panic("it has closed")
       expect if reply.status() == 200 {
         results.cards[0].mark == 41
       } else {

@@ -2,7 +2,7 @@
 import test_tabs { BrowserTab, css }
 import server/scenarios { becomes_true }
 import ../share/scoring { Mark }
-import ./helpers { Hearing, JudgedShow, Show, judged_show, new_hearing }
+import ./helpers { Hearing, Show, judged_show, new_hearing }
 import ./main { play }
 import ./state
 
@@ -19,16 +19,23 @@ test "marks split equal totals, overall, in an age group and for rosettes"
     with scenarios, test_tabs {
   play(() => {
     hearing = new_hearing()
-    (ann, bo, cy) =
-      (hearing.kid("Ann", 3142), hearing.kid("Bo", 3412), hearing.kid("Cy", 3412, :senior))
-    _ = (hearing.kid("Dee", 1234), hearing.kid("Ed", none, :senior))
+    (ann, bo, cy) = (
+      hearing.show.contestant("Ann"),
+      hearing.show.contestant("Bo"),
+      hearing.show.contestant("Cy", :senior),
+    )
+    hearing.pen.hand_in(ann, 3142)
+    hearing.pen.hand_in(bo, 3412)
+    hearing.pen.hand_in(cy, 3412)
+    hearing.pen.hand_in(hearing.show.contestant("Dee"), 1234)
+    _ = hearing.show.contestant("Ed", :senior)
     hearing.pen.start_reasons()
-    hearing.mark(ann, 38)
-    hearing.mark(bo, 44)
-    hearing.mark(cy, 44)
+    hearing.pen.mark(hearing.jude, ann, 38)
+    hearing.pen.mark(hearing.jude, bo, 44)
+    hearing.pen.mark(hearing.jude, cy, 44)
     hearing.pen.close()
 
-    tab = ann.client.open_tab("/contests/{hearing.show.id}/standings")
+    tab = ann.open_tab("/contests/{hearing.show.id}/standings")
     expect tab.is_visible("You're 3rd overall and 2nd among the juniors, with 88 of 100 points.")
     expect tab.texts(css(".standings thead th")) == ["Place", "Name", "Total", "Reasons", "Pen 1"]
     expect tab.texts(css(".standings .who > span")) == ["Bo", "Cy", "Ann You", "Dee", "Ed"]
@@ -57,9 +64,10 @@ test "marks choose a club's team, and split clubs with equal totals" with scenar
       ("Flo", "Wear", 3142, 30),
       ("Gus", "Wear", 1234, 36),
     ]
-    kids = entrants.map(((name, club, order, _)) => hearing.kid(name, order, :junior, club))
+    kids = entrants.map(((name, club, _, _)) => hearing.show.contestant(name, :junior, club))
+    for index, kid in kids { hearing.pen.hand_in(kid, entrants[index].2) }
     hearing.pen.start_reasons()
-    for index, kid in kids { hearing.mark(kid, entrants[index].3) }
+    for index, kid in kids { hearing.pen.mark(hearing.jude, kid, entrants[index].3) }
     tab = hearing.jude.open_tab("/contests/{hearing.show.id}/standings")
     hearing.pen.close()
 
@@ -75,17 +83,18 @@ test "marks choose a club's team, and split clubs with equal totals" with scenar
 test "reasons get their columns once such a pen closes, and a mark of 0 isn't a blank"
     with scenarios, test_tabs {
   play(() => {
-    JudgedShow { show, jude, jude_id, .. } = judged_show()
+    (show, jude) = judged_show()
     first = show.opened_pen()
-    hearing = Hearing { pen: show.opened_pen(is_spoken: true), show: copy show, jude, jude_id }
-    kids = [hearing.kid("Ann", 3124, :junior, "Tyne"), hearing.kid("Bo", 3124, :junior, "Tyne")]
-    for kid in kids { first.hand_in(kid.client, 3124) }
+    hearing = Hearing { pen: show.opened_pen(is_spoken: true), show: copy show, jude }
+    kids = [show.contestant("Ann", :junior, "Tyne"), show.contestant("Bo", :junior, "Tyne")]
+    for kid in kids { hearing.pen.hand_in(kid, 3124) }
+    for kid in kids { first.hand_in(kid, 3124) }
     for pen in [copy first, copy hearing.pen] { pen.seal(hearing.jude) }
     first.close()
     hearing.pen.start_reasons()
-    hearing.mark(kids[0], 0)
+    hearing.pen.mark(hearing.jude, kids[0], 0)
 
-    tab = kids[0].client.open_tab("/contests/{show.id}/standings")
+    tab = kids[0].open_tab("/contests/{show.id}/standings")
     expect tab.is_visible("You're 1st overall and 1st among the juniors, with 47 of 50 points.")
     expect tab.texts(css("thead th"))
       == ["Place", "Name", "Total", "Pen 1", "Place", "Club", "Total"]

@@ -2,7 +2,7 @@ import json
 import test_tabs { BrowserTab, css }
 import server/scenarios { TestClient, becomes_true, kill, start, wait }
 import ./entering
-import ./helpers { Hearing, appoint, invited, junior, new_hearing }
+import ./helpers { Hearing, id_of, invited, junior, new_hearing }
 import ./main { play }
 import ./pens
 
@@ -15,25 +15,33 @@ test "only the judge gives a mark, to someone with a card, while the pen is hear
   play(() => {
     hearing = new_hearing()
     Hearing { show, jude, pen, .. } = hearing
-    (ann, ed) = (hearing.kid("Ann", 1234), hearing.kid("Ed", none))
-    expect hearing.mark(ann, 30) fails e and e.message == "Pen 1 isn't hearing reasons."
+    (ann, ed) = (hearing.show.contestant("Ann"), hearing.show.contestant("Ed"))
+    hearing.pen.hand_in(ann, 1234)
+    expect hearing.pen.mark(hearing.jude, ann, 30) fails e
+      and e.message == "Pen 1 isn't hearing reasons."
 
     hearing.pen.start_reasons()
-    expect hearing.mark(ed, 30) fails e
+    expect hearing.pen.mark(hearing.jude, ed, 30) fails e
       and e.message == "They have no card in pen 1, so they can't be marked."
-    first = Server.marking.give(show.id, pen.id, ann.id, Seen.of(:not_heard), 30)
-    for other in [copy show.organizer, copy ann.client] {
+    first = Server.marking.give(
+      show.id,
+      pen.id,
+      id_of(hearing.show.organizer, "Ann"),
+      Seen.of(:not_heard),
+      30,
+    )
+    for other in [copy show.organizer, copy ann] {
       expect other.send(first) fails e and e.kind is :forbidden
       expect hearing.markings(other) fails e and e.kind is :forbidden
     }
 
     jude.send(first)
-    hearing.mark(ann, 41)
+    hearing.pen.mark(hearing.jude, ann, 41)
     expect jude.send(first) fails e and e.message.contains("changed since you saw it")
     kill()
     start([])
     hearing.pen.close()
-    expect hearing.mark(ann, 50) fails e
+    expect hearing.pen.mark(hearing.jude, ann, 50) fails e
       and e.message == "Pen 1 has closed, so this mark is too late to count."
     expect hearing.markings(jude) == [:given(41)]
   })
@@ -42,14 +50,15 @@ test "only the judge gives a mark, to someone with a card, while the pen is hear
 test "a mark is a whole number from 0 to 50, whatever the page sends" with scenarios {
   play(() => {
     hearing = new_hearing()
-    ann = hearing.kid("Ann", 1234)
+    ann = hearing.show.contestant("Ann")
+    hearing.pen.hand_in(ann, 1234)
     hearing.pen.start_reasons()
     for index, mark in ["51", "-1", "40.5", "null", `""`, "50"] {
       body = json.fill(
         `{"contest_id": ?, "pen_id": ?, "contestant_id": ?, "replaces": "not_heard", "mark": null}`,
         hearing.show.id,
         hearing.pen.id,
-        ann.id,
+        id_of(hearing.show.organizer, "Ann"),
       )
       caller = hearing.jude.with_header("idempotency-key", "k{index}")
       reply = caller.post("/_calls/marking/give", body.replace("null", mark))
@@ -62,20 +71,23 @@ test "a new judge may replace a mark but can't read it, and can never enter afte
     with scenarios {
   play(() => {
     hearing = new_hearing()
-    Hearing { show, jude, jude_id, pen, .. } = hearing
-    (ann, bo, (kit, kit_id)) =
-      (hearing.kid("Ann", 3142), hearing.kid("Bo", 3142), invited("kit", called: "Kit"))
+    Hearing { show, jude, pen, .. } = hearing
+    (ann, bo, kit) =
+      (hearing.show.contestant("Ann"), hearing.show.contestant("Bo"), invited("kit", called: "Kit"))
+    hearing.pen.hand_in(ann, 3142)
+    hearing.pen.hand_in(bo, 3142)
     hearing.pen.start_reasons()
-    hearing.mark(ann, 45)
-    hearing.mark(bo, 40)
-    appoint(show, kit_id)
+    hearing.pen.mark(hearing.jude, ann, 45)
+    hearing.pen.mark(hearing.jude, bo, 40)
+    show.appoint(kit)
     expect hearing.markings(kit) == [:by_another_judge, :by_another_judge]
     expect pen.seal(kit) fails e and e.message.contains("is hearing reasons")
-    expect jude.send(Server.marking.give(show.id, pen.id, bo.id, Seen.of(:given(40)), 50)) fails e
+    bo_id = id_of(show.organizer, "Bo")
+    expect jude.send(Server.marking.give(show.id, pen.id, bo_id, Seen.of(:given(40)), 50)) fails e
       and e.kind is :not_found
 
-    pen.mark(kit, ann.id, 20)
-    appoint(show, jude_id)
+    pen.mark(kit, ann, 20)
+    show.appoint(jude)
     expect hearing.markings(jude) == [:by_another_judge, :given(40)]
 
     // That holds even once the mark has been thrown away with its pen.
@@ -90,26 +102,29 @@ test "a withdrawn contestant keeps their number and their mark, but isn't listed
   play(() => {
     hearing = new_hearing()
     Hearing { show, jude, pen, .. } = hearing
-    sams = List.filled_by(2, i => hearing.kid("Sam Hall", 1234, :junior, "Tyne", login: "sam{i}"))
-    (bo, _) = (hearing.kid("Bo", 1234), hearing.kid("Ann", 1234))
-    hearing.set_withdrawn(bo, true)
+    sams = List.filled_by(2, i => show.contestant("sam{i}", :junior, "Tyne", called: "Sam Hall"))
+    for sam in sams { pen.hand_in(sam, 1234) }
+    bo = hearing.show.contestant("Bo")
+    hearing.pen.hand_in(bo, 1234)
+    hearing.pen.hand_in(hearing.show.contestant("Ann"), 1234)
+    hearing.show.set_withdrawn(bo, true)
     hearing.pen.start_reasons()
     listing = Server.marking.speakers(show.id, pen.id)
     listed = jude.send(listing)
     expect listed.map(it => "{it.number} {it.name}") == ["1 Ann", "3 Sam Hall", "4 Sam Hall"]
     expect not jude.post_call(listing).contains("@")
     for sam in sams {
-      number = listed.first_where(it => it.id == sam.id)?.number
-      expect sam.client.send(Server.pens.one(show.id, pen.id)).my_number == number
+      number = listed.first_where(it => it.id == id_of(show.organizer, sam.name))?.number
+      expect sam.send(Server.pens.one(show.id, pen.id)).my_number == number
     }
 
-    expect hearing.mark(bo, 35) fails e
+    expect hearing.pen.mark(hearing.jude, bo, 35) fails e
       and e.message == "They've been withdrawn, so they can't be marked."
-    hearing.set_withdrawn(bo, false)
-    hearing.mark(bo, 35)
-    hearing.set_withdrawn(bo, true)
+    hearing.show.set_withdrawn(bo, false)
+    hearing.pen.mark(hearing.jude, bo, 35)
+    hearing.show.set_withdrawn(bo, true)
     expect jude.send(listing) == listed
-    hearing.set_withdrawn(bo, false)
+    hearing.show.set_withdrawn(bo, false)
     back = copy jude.send(listing)[1]
     expect back.name == "Bo" and back.number == 2 and back.marking == :given(35)
   })
@@ -123,11 +138,9 @@ fn type_mark(desk: BrowserTab, whose: Str, typed: Str) {
 test "the judge goes down the list, marking and correcting" with scenarios, test_tabs {
   play(() => {
     hearing = new_hearing()
-    _ = (
-      hearing.kid("Bo", 3142, :senior),
-      hearing.kid("Ann", 1234, :junior, "Tyne"),
-      hearing.kid("Ed", none),
-    )
+    hearing.pen.hand_in(hearing.show.contestant("Bo", :senior), 3142)
+    hearing.pen.hand_in(hearing.show.contestant("Ann", :junior, "Tyne"), 1234)
+    _ = hearing.show.contestant("Ed")
     desk = hearing.jude.open_tab(hearing.pen.address())
     expect not desk.is_visible("Marks for reasons")
     hearing.pen.start_reasons()
@@ -166,7 +179,8 @@ test "the judge's marks are covered until they ask, and each time that the scree
     with scenarios, test_tabs {
   play(() => {
     hearing = new_hearing()
-    _ = (hearing.kid("Ann", 3124), hearing.kid("Bo", 1234))
+    hearing.pen.hand_in(hearing.show.contestant("Ann"), 3124)
+    hearing.pen.hand_in(hearing.show.contestant("Bo"), 1234)
     hearing.pen.start_reasons()
     desk = hearing.jude.open_tab(hearing.pen.address())
     type_mark(desk, "1, Ann", "41")
@@ -197,11 +211,13 @@ test "a covered mark stays covered when a correction is stopped as out of date"
     with scenarios, test_tabs {
   play(() => {
     hearing = new_hearing()
-    (ann, _) = (hearing.kid("Ann", 3124), hearing.kid("Bo", 1234))
+    ann = hearing.show.contestant("Ann")
+    hearing.pen.hand_in(ann, 3124)
+    hearing.pen.hand_in(hearing.show.contestant("Bo"), 1234)
     hearing.pen.start_reasons()
-    hearing.mark(ann, 41)
+    hearing.pen.mark(hearing.jude, ann, 41)
     desk = hearing.jude.open_tab(hearing.pen.address())
-    hearing.mark(ann, 38)
+    hearing.pen.mark(hearing.jude, ann, 38)
     wait(2s)
     type_mark(desk, "1, Ann", "20")
     expect hearing.markings(hearing.jude) == [:given(38), :not_heard]
@@ -214,13 +230,14 @@ test "the judge's place in a long list, and what they've typed, outlast other ch
   set_time_limit(2m)
   play(() => {
     hearing = new_hearing()
-    kids = List.filled_by(28, i => hearing.kid("Kid{i + 1}", 1234))
+    kids = List.filled_by(28, i => hearing.show.contestant("Kid{i + 1}"))
+    for kid in kids { hearing.pen.hand_in(kid, 1234) }
     hearing.pen.start_reasons()
     desk = hearing.jude.open_tab(hearing.pen.address())
     desk.click("Next page")
     type_mark(desk, "27, Kid27", "27")
     desk.type("Mark for number 28, Kid28", "28")
-    hearing.set_withdrawn(kids[0], true)
+    hearing.show.set_withdrawn(kids[0], true)
     expect becomes_true(2s, () => desk.texts(css(".speakers td:first-child")) == ["27", "28"])
     desk.click("Save the mark for number 28, Kid28")
     desk.click("Show my marks")
@@ -232,12 +249,14 @@ test "a new judge's screen shows who is marked, and no mark or form for an order
     with scenarios, test_tabs {
   play(() => {
     hearing = new_hearing()
-    (ann, bo, (kit, kit_id)) =
-      (hearing.kid("Ann", 3142), hearing.kid("Bo", 3142), invited("kit", called: "Kit"))
+    (ann, bo, kit) =
+      (hearing.show.contestant("Ann"), hearing.show.contestant("Bo"), invited("kit", called: "Kit"))
+    hearing.pen.hand_in(ann, 3142)
+    hearing.pen.hand_in(bo, 3142)
     hearing.pen.start_reasons()
-    hearing.mark(ann, 45)
-    hearing.mark(bo, 40)
-    appoint(hearing.show, kit_id)
+    hearing.pen.mark(hearing.jude, ann, 45)
+    hearing.pen.mark(hearing.jude, bo, 40)
+    hearing.show.appoint(kit)
     desk = kit.open_tab(hearing.pen.address())
     expect desk.texts(css(".marking")) == ["Marked by another judge", "Marked by another judge"]
     expect not desk.is_visible("The official order") and not desk.is_visible("Show my order")
@@ -253,7 +272,7 @@ test "a mark that's held up until after the pen closes is refused, and the judge
     with scenarios, test_tabs {
   play(() => {
     hearing = new_hearing()
-    _ = hearing.kid("Ann", 1234)
+    hearing.pen.hand_in(hearing.show.contestant("Ann"), 1234)
     hearing.pen.start_reasons()
     desk = hearing.jude.open_tab(hearing.pen.address())
     desk.set_network(each(:offline, :late_request(5s)))

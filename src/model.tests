@@ -10,9 +10,7 @@ import ../share/scoring { Cuts, Mark, Official }
 import ./cards
 import ./contestants
 import ./entering { EntryDetails }
-import ./helpers {
-  JudgedShow, Show, ShowPen, appoint, details, id_of, invited, judged_show, keeping, sheep,
-}
+import ./helpers { Show, ShowPen, details, id_of, invited, judged_show, keeping, sheep }
 import ./main { play }
 import ./marking { Marking }
 import ./pens
@@ -198,13 +196,13 @@ fn Model.sealed_by(self, pen: ModelPen) -> List<Text> {
 data Game {
   model: Model,
   show: Show,
-  judges: List<(TestClient, Text)>,  // with their ids
+  judges: List<TestClient>,
   kids: List<TestClient>,
   pens: List<ShowPen>,
 }
 
 fn new_game() -> Game {
-  JudgedShow { show, olive_id, jude, jude_id } = judged_show()
+  (show, jude) = judged_show()
   kids = Kid.all.map(kid => ModelKid {
     kid,
     age_group: if kid is :bo | :dee { :senior } else { :junior },
@@ -212,7 +210,7 @@ fn new_game() -> Game {
   })
 
   Game {
-    judges: [(jude, jude_id), invited("jude2", called: "Jude"), (copy show.organizer, olive_id)],
+    judges: [jude, invited("jude2", called: "Jude"), copy show.organizer],
     kids: kids.map(it => show.contestant(it.kid.name, it.age_group, it.details().club)),
     pens: List.filled_by(3, _ => show.added_pen()),
     model: Model { kids, pens: List.filled_by(3, i => ModelPen { number: i + 1 }) },
@@ -220,7 +218,7 @@ fn new_game() -> Game {
   }
 }
 
-fn Game.judge(self) -> TestClient { @judges[Int(@model.judge)].0 }
+fn Game.judge(self) -> TestClient { @judges[Int(@model.judge)] }
 
 fn ModelKid.details(self) -> EntryDetails {
   EntryDetails { age_group: @age_group, club: state.Club.of(@club.typed) else panic("it's short") }
@@ -252,7 +250,7 @@ fn Game.take_step(edit self, step: Step) {
       }
     }
     :appoint(judge) => {
-      appoint(@show, @judges[Int(judge)].1)
+      @show.appoint(@judges[Int(judge)])
       @model.judge = judge
     }
     :seal(index, key) => {
@@ -334,7 +332,7 @@ fn Game.take_step(edit self, step: Step) {
       }
     }
     :set_withdrawn(kid, is_withdrawn) => {
-      organizer.send(Server.contestants.set_withdrawn(id, id_of(organizer, kid.name), is_withdrawn))
+      @show.set_withdrawn(@kids[Int(kid)], is_withdrawn)
       @model.kids[Int(kid)].is_withdrawn = is_withdrawn
     }
     :correct(kid, age_group, club) => {

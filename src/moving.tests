@@ -3,7 +3,7 @@ import test_tabs { BrowserTab, css, open_tab }
 import server/scenarios
 import ../share/placing { Animal }
 import ../share/scoring { placed }
-import ./helpers { Desk, appointed_judge, new_show, open_desk }
+import ./helpers { Desk, new_show, open_desk }
 import ./main { play }
 import ./results
 
@@ -36,7 +36,7 @@ test "Seal saves the order in the list, though animal 3 hasn't been put down"
     with scenarios, test_tabs {
   play(() => {
     show = new_show()
-    (jude, pen) = (appointed_judge(show), show.opened_pen())
+    (jude, pen) = (show.appointed_judge(), show.opened_pen())
     for (name, order) in [("ann", 3124), ("bo", 1234)] { pen.hand_in(show.contestant(name), order) }
 
     desk = jude.open_tab(pen.address())

@@ -3,7 +3,7 @@ import test_tabs { BrowserTab, css }
 import unicode
 import server/scenarios
 import ./entering
-import ./helpers { Hearing, joined, new_hearing }
+import ./helpers { Hearing, id_of, joined, new_hearing }
 import ./main { play }
 import ./marking
 import ./results
@@ -32,7 +32,10 @@ test "ten who tie are in the same order everywhere" with scenarios, test_tabs {
   play(() => {
     hearing = new_hearing()
     names = "Zoe,Øyvind,Łukasz,Éilis,Bo,adam,Mary  Zed,Mary Abel,Kid 10,Kid 9".split(',').list()
-    for index, name in names { _ = hearing.kid(name, 3142, login: "kid{index}") }
+    for index, name in names {
+      hearing.pen.hand_in(hearing.show.contestant("kid{index}", called: name), 3142)
+    }
+
     typed = "adam, Bo, Éilis, Kid 9, Kid 10, Łukasz, Mary Abel, Mary  Zed, Øyvind, Zoe"
     shown = typed.replace("  ", " ")
     hearing.pen.start_reasons()
@@ -57,11 +60,14 @@ test "a team, clubs that tie and the clubs on offer are alphabetical" with scena
   play(() => {
     hearing = new_hearing()
     for index, name in ["Zoe", "Yan", "Éilis", "Bo"] {
-      _ = hearing.kid(name, 3142, club: "Tyne", login: "tyne{index}")
+      hearing.pen.hand_in(hearing.show.contestant("tyne{index}", club: "Tyne", called: name), 3142)
     }
 
     clubs: [Club] = ["Wear", "Éden", "bolam", "Alston"]
-    for index, club in clubs { _ = hearing.kid("Kid{index}", 3142, club: club) }
+    for index, club in clubs {
+      hearing.pen.hand_in(hearing.show.contestant("Kid{index}", club: club), 3142)
+    }
+
     hearing.pen.start_reasons()
     hearing.pen.close()
 
@@ -127,7 +133,9 @@ test "however names are typed, each list has them alphabetically, and namesakes 
     var by_id = Map<Text, Name>(), by_club = Map<Text, Name>()
     for index, typed in entrants {
       club = Club.of(typed.text()) else panic("it's short")
-      by_id[hearing.kid(typed.text(), 3142, club: club, login: "kid{index}").id] = typed.name
+      kid = hearing.show.contestant("kid{index}", club: club, called: typed.text())
+      hearing.pen.hand_in(kid, 3142)
+      by_id[id_of(show.organizer, kid.name)] = typed.name
       by_club[unicode.trim(club)] = typed.name
     }
 

@@ -1,30 +1,18 @@
 // Email addresses tell an organizer which contestant is which, and nobody else gets them.
 import test_tabs { css, in_row }
 import server/scenarios { TestClient, wait }
-import ./contestants
 import ./contests
-import ./entering { EntryDetails }
-import ./helpers { JudgedShow, Show, ShowPen, invited, judged_show, new_show }
+import ./helpers { Show, ShowPen, judged_show, new_show }
 import ./main { play }
-
-// Enters a junior of Tyne whose address is made from `login`. Returns their id too.
-fn entrant(show: Show, login: Str, name: Str) -> (TestClient, Text) {
-  (member, id) = invited(login, called: name)
-  _ = member.send(Server.entering.enter(show.code, EntryDetails {
-    age_group: :junior,
-    club: "Tyne",
-  }))
-
-  (member, id)
-}
 
 data Scene { show: Show, pen: ShowPen, jude: TestClient, ann: TestClient, sam1: TestClient }
 
 // Only the first Sam has handed in a card.
 fn two_sams() -> Scene {
-  JudgedShow { show, jude, .. } = judged_show()
-  ((ann, _), (sam1, _)) = (entrant(show, "ann", "Ann"), entrant(show, "sam1", "Sam Hall"))
-  _ = entrant(show, "sam2", "Sam Hall")
+  (show, jude) = judged_show()
+  ann = show.contestant("ann", club: "Tyne", called: "Ann")
+  sam1 = show.contestant("sam1", club: "Tyne", called: "Sam Hall")
+  _ = show.contestant("sam2", club: "Tyne", called: "Sam Hall")
   pen = show.opened_pen()
   pen.hand_in(sam1, 1234)
   Scene { show, pen, jude, ann, sam1 }
@@ -70,7 +58,7 @@ test "a namesake who enters later is told apart on screens that are already open
     Scene { show, pen, .. } = two_sams()
     list = show.organizer.open_tab("/contests/{show.id}/contestants")
     roll_call = show.organizer.open_tab(pen.address())
-    _ = entrant(show, "ann2", "Ann")
+    _ = show.contestant("ann2", club: "Tyne", called: "Ann")
     wait(3s)
     expect list.is_visible("ann2@example.com")
     expect roll_call.texts(css(".stragglers li")).sorted()
@@ -129,7 +117,7 @@ fn expect_told_apart(people: [Person]) {
   var rows = List<(Text, Text)>(), roll_call = List<Text>()
   for index, Person { name, part } in people {
     contest = if part is :in_another_contest { other } else { show }
-    (member, id) = entrant(contest, "kid{index}", name.typed)
+    member = contest.contestant("kid{index}", club: "Tyne", called: name.typed)
     email: Text = "kid{index}@example.com"
     match part {
       :awaited => {
@@ -137,7 +125,7 @@ fn expect_told_apart(people: [Person]) {
         roll_call.push(if is_shared { "{name.typed} ({email})" } else { name.typed })
       }
       :handed_in => pen.hand_in(member, 1234)
-      :withdrawn => show.organizer.send(Server.contestants.set_withdrawn(show.id, id, true))
+      :withdrawn => show.set_withdrawn(member, true)
       :in_another_contest => continue
     }
 

@@ -1,6 +1,6 @@
 import test_tabs { css }
 import server/scenarios { becomes_true }
-import ./helpers { ShowPen, appointed_judge, keeping, new_show, sheep }
+import ./helpers { ShowPen, keeping, new_show, sheep }
 import ./main { play }
 
 test "the organizer adds a pen and opens it, while a contestant watches" with scenarios, test_tabs {
@@ -97,7 +97,7 @@ test "neither a contestant nor the judge can change the pens" with scenarios {
   play(() => {
     show = new_show()
     seen = show.added_pen().as_seen()
-    for member in [show.contestant("ann"), appointed_judge(show)] {
+    for member in [show.contestant("ann"), show.appointed_judge()] {
       rename = Server.pens.update(show.id, seen.value.id, none, keeping(1, sheep(), sheep("Rams")))
       expect member.send(rename) fails e and e.kind is :forbidden
       expect member.send(Server.pens.add(show.id, sheep())) fails e and e.kind is :forbidden

@@ -1,6 +1,6 @@
 import test_tabs { open_tab }
 import server/scenarios { TestClient, anonymous, checkpoint }
-import ./helpers { appointed_judge, id_of, invited, mailed_code, new_show, signed_in }
+import ./helpers { id_of, invited, mailed_code, new_show, signed_in }
 import ./main { play }
 import ./people
 import ./reset
@@ -31,7 +31,7 @@ test "an admin invites someone as an organizer, demotes them, and disables them"
 
 test "organizers can't give a role, or change their equals or an admin" with scenarios {
   play(() => {
-    ((ann, _), _) = (invited("ann", :organizer), invited("bo", :organizer))
+    (ann, _) = (invited("ann", :organizer), invited("bo", :organizer))
     inviting = Server.people.invite("cy", "cy@example.com", :organizer)
     expect ann.send(inviting) fails e and e.kind is :forbidden
     for person in ann.send(Server.people.list()) {
@@ -42,10 +42,11 @@ test "organizers can't give a role, or change their equals or an admin" with sce
 
 test "an admin can disable another, even the first, but not themselves" with scenarios {
   play(() => {
-    ((ann, ann_id), first) = (invited("ann", :admin), signed_in("admin"))
+    (ann, first) = (invited("ann", :admin), signed_in("admin"))
     ann.send(Server.people.set_disabled(id_of(ann, "admin"), true))
     expect first.send(Server.people.list()) fails e and e.kind is :signed_out
-    expect ann.send(Server.people.set_disabled(ann_id, true)) fails e and e.kind is :forbidden
+    expect ann.send(Server.people.set_disabled(id_of(ann, "ann"), true)) fails e
+      and e.kind is :forbidden
   })
 }
 
@@ -54,7 +55,7 @@ const not_for_a_rival = "They're in a contest that you've entered, so ask anothe
 test "a contestant who is made an organizer can't lock out a rival or the judge" with scenarios {
   play(() => {
     (show, other) = (new_show(), new_show("Winter Fair"))
-    (ann, _, _) = (show.contestant("ann"), show.contestant("bo"), appointed_judge(show))
+    (ann, _, _) = (show.contestant("ann"), show.contestant("bo"), show.appointed_judge())
     _ = other.contestant("cy")
     show.organizer.send(Server.people.set_role(id_of(show.organizer, "ann"), :organizer))
     for name in ["bo", "jude"] {

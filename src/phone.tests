@@ -4,10 +4,8 @@ import test_tabs { BrowserTab, css, in_row }
 import server/scenarios
 import server/scenarios { TestClient }
 import ./contests
-import ./entering
 import ./helpers {
-  Hearing, appoint, appointed_judge, details, id_of, invited, joined, junior, keeping, new_hearing,
-  new_show, sample_verdict, sheep,
+  Hearing, details, id_of, invited, joined, keeping, new_hearing, new_show, sample_verdict, sheep,
 }
 import ./main { play }
 import ./pens
@@ -26,7 +24,7 @@ fn fits(tab: BrowserTab) -> Bool {
 test "a long name doesn't push the scores off the screen" with scenarios, test_tabs {
   play(() => {
     show = new_show()
-    (judge, ann, pen) = (appointed_judge(show), show.contestant("ann"), show.opened_pen())
+    (judge, ann, pen) = (show.appointed_judge(), show.contestant("ann"), show.opened_pen())
     pen.hand_in(show.contestant("Wolfeschlegelsteinhausenbergerdorff"), 1234)
     pen.seal(judge)
     pen.close()
@@ -46,7 +44,7 @@ test "every screen fits, with a long word in everything that people type"
   set_time_limit(3m)
   play(() => {
     show = new_show(word)
-    (organizer, judge) = (show.organizer, appointed_judge(show, "J{word}"))
+    (organizer, judge) = (show.organizer, show.appointed_judge("J{word}"))
     (kid, newcomer) = (show.contestant("K{word}", :junior, word), joined("N{word}"))
     long_venue = contests.Details { ..details(word), venue: word }
     _ = organizer.send(Server.setup.update(show.id, Edit.of(details(word), long_venue)))
@@ -101,9 +99,7 @@ test "namesakes' addresses are shown whole, however long they are" with scenario
     show = new_show()
     pen = show.opened_pen()
     logins: [Text] = ["{word.lower_ascii()}1", "{word.lower_ascii()}2"]
-    for login in logins {
-      _ = invited(login, called: "Sam Hall").0.send(Server.entering.enter(show.code, junior()))
-    }
+    for login in logins { _ = show.contestant(login, called: "Sam Hall") }
 
     email: Text = "{logins[1]}@example.com"
     tab = show.organizer.open_tab(pen.address())
@@ -121,7 +117,7 @@ test "a long name fits in the warning about a disabled judge, and in who sealed 
     with scenarios, test_tabs {
   play(() => {
     show = new_show()
-    (judge, closed, _) = (appointed_judge(show, word), show.opened_pen(), show.opened_pen())
+    (judge, closed, _) = (show.appointed_judge(word), show.opened_pen(), show.opened_pen())
     closed.seal(judge)
     closed.close()
     show.organizer.send(Server.people.set_disabled(id_of(show.organizer, word), true))
@@ -131,7 +127,7 @@ test "a long name fits in the warning about a disabled judge, and in who sealed 
     tab.click("Go to Setup")
     expect tab.screen().contains("{word}'s account is disabled") and fits(tab)
 
-    _ = appointed_judge(show, "jo")
+    _ = show.appointed_judge("jo")
     tab.visit(closed.address())
     expect tab.screen().contains("Sealed by {word}, who isn't") and fits(tab)
   })
@@ -143,11 +139,13 @@ test "marking, its results and the Reasons columns fit, however long the names a
   play(() => {
     hearing = new_hearing()
     Hearing { show, pen, .. } = hearing
-    (kid, _) = (hearing.kid(word, 3142, :intermediate, word), hearing.kid("K{word}", 1234))
-    (kit, kit_id) = invited("kit", called: word)
+    kid = hearing.show.contestant(word, :intermediate, word)
+    hearing.pen.hand_in(kid, 3142)
+    hearing.pen.hand_in(hearing.show.contestant("K{word}"), 1234)
+    kit = invited("kit", called: word)
     hearing.pen.start_reasons()
-    appoint(show, kit_id)
-    pen.mark(kit, kid.id, 50)
+    show.appoint(kit)
+    pen.mark(kit, kid, 50)
     desk = kit.open_tab(pen.address())
     desk.resize(width, 740)
     expect desk.is_visible("Marked") and fits(desk)
@@ -155,7 +153,7 @@ test "marking, its results and the Reasons columns fit, however long the names a
     expect desk.is_visible("Marked 50") and fits(desk)
     for (person, expected) in [
       (copy show.organizer, "1. K{word}"),
-      (copy kid.client, "Speaking number 2"),
+      (copy kid, "Speaking number 2"),
     ] {
       tab = person.open_tab(pen.address())
       tab.resize(width, 740)
@@ -163,7 +161,7 @@ test "marking, its results and the Reasons columns fit, however long the names a
     }
 
     hearing.pen.close()
-    tab = kid.client.open_tab(pen.address())
+    tab = kid.open_tab(pen.address())
     tab.resize(width, 740)
     expect tab.screen().contains("Marked by {word}") and fits(tab)
 

@@ -4,7 +4,7 @@ import tasks
 import test_tabs { BrowserTab, css }
 import server/scenarios { TestClient, becomes_true, kill, start, wait }
 import ../share/scoring { placed }
-import ./helpers { JudgedShow, Show, ShowPen, id_of, invited, judged_show, new_show }
+import ./helpers { Show, ShowPen, invited, judged_show, new_show }
 import ./main { play }
 import ./pens
 
@@ -12,7 +12,7 @@ import ./pens
 data Mart { show: Show, jude: TestClient, ewes: ShowPen, tups: ShowPen, gimmers: ShowPen }
 
 fn new_mart() -> Mart {
-  JudgedShow { show, jude, .. } = judged_show()
+  (show, jude) = judged_show()
   (ewes, tups, gimmers) =
     (show.added_pen("Ewes"), show.added_pen("Tups"), show.added_pen("Gimmers"))
   Mart { show, jude, ewes, tups, gimmers }
@@ -142,7 +142,7 @@ test "a closed pen keeps its number, so no other pen can take it" with scenarios
 test "cards, speaking numbers and marks stay with their pen, and its columns move"
     with scenarios, test_tabs {
   play(() => {
-    JudgedShow { show, jude, .. } = judged_show()
+    (show, jude) = judged_show()
     (olive, ann, ewes) =
       (show.organizer, show.contestant("Ann", :junior, "Tyne"), show.opened_pen("Ewes"))
     tups = show.opened_pen("Tups", is_spoken: true)
@@ -152,7 +152,7 @@ test "cards, speaking numbers and marks stay with their pen, and its columns mov
     }
 
     tups.start_reasons()
-    tups.mark(jude, id_of(olive, "Ann"), 40)
+    tups.mark(jude, ann, 40)
     tups.renumber(1, swaps_with: ewes)
     expect ewes.saved_card(ann) == placed(1234) and tups.saved_card(ann) == placed(3124)
     phone = ann.open_tab(tups.address())
@@ -194,8 +194,8 @@ test "a new number stops a Close that's being confirmed, but not a card that's b
     with scenarios, test_tabs {
   (is_on_list, has_seen_it) = (each(false, true), each(false, true))
   play(() => {
-    JudgedShow { show, jude, .. } = judged_show()
-    (ann, (otto, _)) = (show.contestant("Ann", :junior, "Tyne"), invited("otto", :organizer))
+    (show, jude) = judged_show()
+    (ann, otto) = (show.contestant("Ann", :junior, "Tyne"), invited("otto", :organizer))
     (ewes, tups) = (show.opened_pen("Ewes"), show.opened_pen("Tups"))
     for pen in [copy ewes, copy tups] { pen.seal(jude) }
     phone = ann.open_tab(ewes.address())
@@ -222,7 +222,7 @@ test "of two organizers who take the same number at once, one is refused" with s
   set_time_limit(2m)
   play(() => {
     Mart { show, ewes, tups, .. } = new_mart()
-    (otto, _) = invited("otto", :organizer)
+    otto = invited("otto", :organizer)
     for_ewes = Server.pens.update(show.id, ewes.id, none, ewes.renumbering(5))
     for_tups = Server.pens.update(show.id, tups.id, none, tups.renumbering(5))
     simulate(only: [], () => {

@@ -1,9 +1,7 @@
 import test_tabs { css }
 import server/scenarios { TestClient, becomes_true, kill, start }
 import ../share/scoring { placed, sample_official }
-import ./helpers {
-  JudgedShow, Show, ShowPen, appoint, appointed_judge, invited, judged_show, new_show,
-}
+import ./helpers { Show, ShowPen, id_of, invited, judged_show, new_show }
 import ./main { play }
 import ./pens
 import ./people
@@ -13,7 +11,7 @@ data Scene { show: Show, pen: ShowPen, judge: TestClient, ann: TestClient, dee: 
 // The judge has sealed 3-1-4-2, with cuts of 2, 6 and 3. Dee hasn't handed in a card.
 fn pen_ready_to_close() -> Scene {
   show = new_show()
-  (judge, pen) = (appointed_judge(show), show.opened_pen())
+  (judge, pen) = (show.appointed_judge(), show.opened_pen())
   (ann, dee) = (show.contestant("ann"), show.contestant("dee"))
   pen.seal(judge)
   pen.hand_in(ann, 1234)
@@ -97,7 +95,7 @@ test "a closed pen shows everyone's cards, and which pairs caught them out"
 test "everyone is told who sealed a pen's order, but only once it has closed"
     with scenarios, test_tabs {
   play(() => {
-    JudgedShow { show, jude, .. } = judged_show()
+    (show, jude) = judged_show()
     (ann, pen) = (show.contestant("ann"), show.opened_pen())
     pen.seal(jude)
     pen.hand_in(ann, 1234)
@@ -112,14 +110,14 @@ test "everyone is told who sealed a pen's order, but only once it has closed"
 
 test "an organizer who replaces the judge's order is named for it" with scenarios, test_tabs {
   play(() => {
-    JudgedShow { show, olive_id, jude, jude_id } = judged_show()
+    (show, jude) = judged_show()
     (ann, pen) = (show.contestant("ann"), show.opened_pen())
     pen.seal(jude)
     pen.hand_in(ann, 3142)
-    appoint(show, olive_id)
+    show.appoint(show.organizer)
     official = Official { ..sample_official(), placing: placed(1234) }
     pen.seal(show.organizer, Verdict { official, reasons: "" })
-    appoint(show, jude_id)
+    show.appoint(jude)
     pen.close()
     if each(false, true) {
       kill()
@@ -134,12 +132,12 @@ test "an organizer who replaces the judge's order is named for it" with scenario
 test "a new judge of the same name isn't taken for the one who sealed a pen"
     with scenarios, test_tabs {
   play(() => {
-    JudgedShow { show, jude, .. } = judged_show()
+    (show, jude) = judged_show()
     (ann, first, second) = (show.contestant("ann"), show.opened_pen(), show.opened_pen())
     first.seal(jude)
     first.close()
-    (other_jude, other_id) = invited("jude2", called: "Jude")
-    appoint(show, other_id)
+    other_jude = invited("jude2", called: "Jude")
+    show.appoint(other_jude)
     second.seal(other_jude)
     second.close()
     expect first.sealed_by(ann) == ["Sealed by Jude, who isn't this contest's current judge"]
@@ -149,10 +147,11 @@ test "a new judge of the same name isn't taken for the one who sealed a pen"
 
 test "an organizer can't rename or remove whoever sealed an order" with scenarios, test_tabs {
   play(() => {
-    JudgedShow { show, jude, jude_id, .. } = judged_show()
+    (show, jude) = judged_show()
     (olive, pen) = (show.organizer, show.opened_pen())
     pen.seal(jude)
     pen.close()
+    jude_id = id_of(olive, "jude")
     for is_disabled in [false, true] {
       olive.send(Server.people.set_disabled(jude_id, is_disabled))
       expect olive.post_call(Server.people.invite("Jo", "jude@example.com", :member)).status()

@@ -3,14 +3,13 @@ import test_tabs { css }
 import server/scenarios { TestClient }
 import ../share/scoring { Cuts, placed, sample_official }
 import ./entering
-import ./helpers { appointed_judge, id_of, junior, new_show, sample_verdict }
+import ./helpers { junior, new_show, sample_verdict }
 import ./main { play }
-import ./setup
 
 test "the judge seals an order, and then corrects a cut" with scenarios, test_tabs {
   play(() => {
     show = new_show()
-    (judge, pen) = (appointed_judge(show), show.added_pen())
+    (judge, pen) = (show.appointed_judge(), show.added_pen())
     tab = judge.open_tab(pen.address())
     for button in ["Move 3 up", "Move 3 up", "Move 2 down"] { tab.click(button) }
     tab.type("3 over 1", "5")
@@ -39,7 +38,7 @@ test "only the judge can seal an order, or read it while the pen is open" with s
   play(() => {
     show = new_show()
     pen = show.opened_pen()
-    pen.seal(appointed_judge(show))
+    pen.seal(show.appointed_judge())
     for other in [show.contestant("ann"), copy show.organizer] {
       expect other.send(Server.sealing.verdict(show.id, pen.id)) is none
       expect pen.seal(other) fails e and e.message == "Only the contest's judge can seal an order."
@@ -50,9 +49,9 @@ test "only the judge can seal an order, or read it while the pen is open" with s
 test "an organizer who takes over as judge can replace an order, but can't read it" with scenarios {
   play(() => {
     show = new_show()
-    (judge, pen) = (appointed_judge(show), show.opened_pen())
+    (judge, pen) = (show.appointed_judge(), show.opened_pen())
     pen.seal(judge)
-    show.organizer.send(Server.setup.appoint_judge(show.id, id_of(show.organizer, "admin")))
+    show.appoint(show.organizer)
     expect show.organizer.send(Server.sealing.verdict(show.id, pen.id)) is none
     pen.seal(show.organizer)
 
@@ -65,7 +64,7 @@ test "an organizer who takes over as judge can replace an order, but can't read 
 test "a forgotten tab can't replace an order that it never showed" with scenarios {
   play(() => {
     show = new_show()
-    (judge, pen) = (appointed_judge(show), show.opened_pen())
+    (judge, pen) = (show.appointed_judge(), show.opened_pen())
     pen.seal(judge)
     other = Verdict {
       official: Official { ..sample_official(), placing: placed(1234) },
@@ -79,7 +78,7 @@ test "a forgotten tab can't replace an order that it never showed" with scenario
 test "the server refuses cuts that are below 1, or could take a card below 0" with scenarios {
   play(() => {
     show = new_show()
-    (judge, pen) = (appointed_judge(show), show.opened_pen())
+    (judge, pen) = (show.appointed_judge(), show.opened_pen())
     for (middle, status) in [(0, 400), (-1, 400), (6, 400), (5, 200)] {
       official = json.fill_raw(
         `{"placing": {"first": 1, "second": 2, "third": 3, "fourth": 4}, "cuts": {"top": 5, "middle": ?, "bottom": 5}}`,

@@ -7,9 +7,7 @@ import ../share/scoring { Cuts, Mark, Official, placed }
 import ./cards
 import ./contestants
 import ./entering
-import ./helpers {
-  Show, ShowPen, appointed_judge, id_of, invited, junior, new_show, sample_verdict,
-}
+import ./helpers { Show, ShowPen, id_of, invited, junior, new_show, sample_verdict }
 import ./main { play }
 import ./marking
 import ./pens
@@ -27,7 +25,10 @@ data Ring { show: Show, pen: ShowPen, judge: TestClient, ann: TestClient, bo: Te
 // An earlier pen has closed, so that there are standings for a secret to leak into.
 fn open_ring(has_spoken_reasons: Bool = false) -> Ring {
   show = new_show()
-  (judge, ann, (bo, _)) = (appointed_judge(show), show.contestant("ann"), invited("bo"))
+  (judge, ann) = (show.appointed_judge(), show.contestant("ann"))
+
+  // Bo is invited, which gives two_worlds a call that sets a password to try as an outsider.
+  bo = invited("bo")
   _ = bo.send(Server.entering.enter(show.code, junior()))
   earlier = show.opened_pen()
   earlier.seal(judge)
@@ -40,15 +41,6 @@ fn open_ring(has_spoken_reasons: Bool = false) -> Ring {
     ann,
     bo,
   }
-}
-
-fn Ring.appoint(self, name: Str) {
-  @show.organizer.send(Server.setup.appoint_judge(@show.id, id_of(@show.organizer, name)))
-}
-
-fn Ring.withdraw(self, name: Str) {
-  id = id_of(@show.organizer, name)
-  @show.organizer.send(Server.contestants.set_withdrawn(@show.id, id, true))
 }
 
 fn Ring.promote(self, name: Str, role: Role) {
@@ -151,12 +143,12 @@ test "an order that's sealed before its pen opens is secret then, and once it ha
 test "a new judge can't tell what the last one sealed, even if they're an admin" with scenarios {
   set_time_limit(5m)
   two_worlds.run(play, except: closing_a_pen, worlds => {
-    (ring, (jo, _)) = (open_ring(), invited("jo"))
+    (ring, jo) = (open_ring(), invited("jo"))
     outsiders = [copy jo, copy ring.show.organizer]
     ring.seal_secretly(edit worlds, ring.judge, outsiders)
-    ring.appoint("jo")
+    ring.show.appoint(jo)
     ring.pry(jo)
-    ring.appoint("admin")
+    ring.show.appoint(ring.show.organizer)
     ring.pry(ring.show.organizer)
   })
 }
@@ -164,13 +156,13 @@ test "a new judge can't tell what the last one sealed, even if they're an admin"
 test "the last judge can't tell what was sealed in place of their order" with scenarios {
   set_time_limit(5m)
   two_worlds.run(play, except: closing_a_pen, worlds => {
-    (ring, (jo, _)) = (open_ring(), invited("jo"))
+    (ring, jo) = (open_ring(), invited("jo"))
     ring.pen.seal(ring.judge)
     ring.promote("jude", :organizer)  // so that they still see the contest
-    ring.appoint("jo")
+    ring.show.appoint(jo)
     ring.seal_secretly(edit worlds, jo, [copy ring.judge])
     ring.pry(ring.judge)
-    ring.appoint("jude")
+    ring.show.appoint(ring.judge)
     ring.pry(ring.judge)
   })
 }
@@ -181,7 +173,7 @@ test "being withdrawn or made an organizer doesn't show a contestant the order" 
     ring = open_ring()
     outsiders = [copy ring.ann, copy ring.bo]
     ring.seal_secretly(edit worlds, ring.judge, outsiders)
-    ring.withdraw("ann")
+    ring.show.set_withdrawn(ring.ann, true)
     ring.promote("bo", :organizer)
     for outsider in outsiders { ring.pry(outsider) }
 
@@ -214,13 +206,13 @@ test "a card stays secret from a new judge, and from rivals who are withdrawn or
   set_time_limit(5m)
   two_worlds.run(play, worlds => {
     ring = open_ring()
-    (cy, (jo, _)) = (ring.show.contestant("cy"), invited("jo"))
+    (cy, jo) = (ring.show.contestant("cy"), invited("jo"))
     ring.pen.seal(ring.judge)
-    outsiders = [copy ring.bo, cy, jo]
+    outsiders = [copy ring.bo, copy cy, copy jo]
     ring.hand_in_secretly(edit worlds, outsiders)
     ring.promote("bo", :organizer)
-    ring.withdraw("cy")
-    ring.appoint("jo")
+    ring.show.set_withdrawn(cy, true)
+    ring.show.appoint(jo)
     for outsider in outsiders { ring.pry(outsider) }
   })
 }
@@ -235,7 +227,7 @@ test "a withdrawn contestant's card stays out of sight, even once the pen has cl
     ring.pen.seal(ring.judge)
     outsiders = [copy ring.bo, copy ring.show.organizer]
     ring.hand_in_secretly(edit worlds, outsiders)
-    ring.withdraw("ann")
+    ring.show.set_withdrawn(ring.ann, true)
     for outsider in outsiders { ring.pry(outsider) }
     ring.pen.close()
     for outsider in outsiders { ring.pry(outsider) }
@@ -245,13 +237,13 @@ test "a withdrawn contestant's card stays out of sight, even once the pen has cl
 test "an order is still secret while its pen hears reasons, from a new judge too" with scenarios {
   set_time_limit(5m)
   two_worlds.run(play, except: closing_a_pen, worlds => {
-    (ring, (jo, _)) = (open_ring(has_spoken_reasons: true), invited("jo"))
+    (ring, jo) = (open_ring(has_spoken_reasons: true), invited("jo"))
     ring.pen.hand_in(ring.ann, 3142)
-    outsiders = [copy ring.ann, copy ring.show.organizer, jo]
+    outsiders = [copy ring.ann, copy ring.show.organizer, copy jo]
     ring.seal_secretly(edit worlds, ring.judge, outsiders)
     ring.pen.start_reasons()
     _ = ring.post_mark(ring.judge, 30)
-    ring.appoint("jo")
+    ring.show.appoint(jo)
     for outsider in outsiders { ring.pry(outsider) }
   })
 }
@@ -274,12 +266,12 @@ test "nobody else can tell a mark until its pen closes, not its contestant or a 
     with scenarios {
   set_time_limit(5m)
   two_worlds.run(play, except: closing_a_pen, worlds => {
-    (ring, (jo, _)) = (open_ring(has_spoken_reasons: true), invited("jo"))
+    (ring, jo) = (open_ring(has_spoken_reasons: true), invited("jo"))
     ring.pen.seal(ring.judge)
     ring.pen.hand_in(ring.ann, 1234)
     ring.pen.start_reasons()
     expect ring.post_mark(ring.judge, 30).status() == 200
-    outsiders = [copy ring.ann, copy ring.show.organizer, jo]
+    outsiders = [copy ring.ann, copy ring.show.organizer, copy jo]
     _ = worlds.secretly_either(
       owner: ring.judge,
       outsiders: outsiders,
@@ -289,9 +281,9 @@ test "nobody else can tell a mark until its pen closes, not its contestant or a 
     expect ring.judge.send(Server.marking.speakers(ring.show.id, ring.pen.id))[0].marking
       is :given(41 | 12)
     for outsider in outsiders { ring.pry(outsider) }
-    ring.appoint("jo")
+    ring.show.appoint(jo)
     ring.pry(jo)
-    ring.appoint("admin")
+    ring.show.appoint(ring.show.organizer)
     ring.pry(ring.show.organizer)
   })
 }
@@ -311,9 +303,10 @@ test "only an organizer can tell what a member's email address is" with scenario
   })
 }
 
-// Cy enters, with an address that's made from `login`, and hands in a card.
+// Cy enters, with an address that's made from `login`, and hands in a card. Had Cy joined,
+// two_worlds would try that call as an outsider, with the code that was mailed to Cy alone.
 fn Ring.compete_as(self, login: Str) -> Reply {
-  (cy, _) = invited(login, called: "Cy")
+  cy = invited(login, called: "Cy")
   _ = cy.send(Server.entering.enter(@show.code, junior()))
   @post_card(cy, 1234)
 }

@@ -2,7 +2,7 @@ import tasks
 import test_tabs { css }
 import server/scenarios { TestClient }
 import ./entering
-import ./helpers { appointed_judge, id_of, joined, junior, new_show }
+import ./helpers { id_of, joined, junior, new_show }
 import ./main { play }
 import ./people
 
@@ -19,7 +19,7 @@ test "the organizer appoints a judge, who then sees the contest" with scenarios,
     expect seen.parts.is_judge and seen.entry_code is none
     expect jude.send(Server.setup.replace_code(show.id)) fails e and e.kind is :forbidden
 
-    _ = appointed_judge(show, "jo")
+    _ = show.appointed_judge("jo")
     expect jude.send(Server.contests.one(show.id)) fails e and e.kind is :not_found
   })
 }
@@ -37,7 +37,7 @@ test "a contest asks for a judge again once their invitation is withdrawn"
     show.organizer.send(Server.people.withdraw(id))
     tab.reload()
     expect tab.screen().contains("There's no judge yet.") and not tab.screen().contains("Judged by")
-    _ = appointed_judge(show)
+    _ = show.appointed_judge()
     tab.click("Setup")
     expect tab.is_visible("jude is judging this contest.")
   })
@@ -46,7 +46,7 @@ test "a contest asks for a judge again once their invitation is withdrawn"
 test "the judge can't enter, and a contestant can't be the judge" with scenarios {
   play(() => {
     show = new_show()
-    expect appointed_judge(show).send(Server.entering.enter(show.code, junior())) fails e
+    expect show.appointed_judge().send(Server.entering.enter(show.code, junior())) fails e
       and e.message == "You've been this contest's judge, so you can't compete in it."
 
     _ = show.contestant("ann")

@@ -1,8 +1,7 @@
 import test_tabs { BrowserTab, css }
 import server/scenarios { TestClient, becomes_true, kill, start }
-import ./contestants
 import ./entering
-import ./helpers { appointed_judge, id_of, joined, new_show, play_two_pens }
+import ./helpers { joined, new_show, play_two_pens }
 import ./main { play }
 
 fn column(tab: BrowserTab, position: Int) -> List<Text> {
@@ -48,14 +47,13 @@ test "the standings follow a closing and a withdrawal" with scenarios, test_tabs
     tab = show.organizer.open_tab("/contests/{show.id}/standings")
     expect tab.is_visible("No standings yet")
 
-    (_, open_pen) = play_two_pens(show)
+    (ann, open_pen) = play_two_pens(show)
     open_pen.close()
     expect becomes_true(2s, () => column(tab, 3) == ["134", "96", "96", "94", "44", "0"])
 
-    ann_id = id_of(show.organizer, "ann")
-    show.organizer.send(Server.contestants.set_withdrawn(show.id, ann_id, true))
+    show.set_withdrawn(ann, true)
     expect becomes_true(2s, () => column(tab, 3) == ["96", "96", "94", "44", "0"])
-    show.organizer.send(Server.contestants.set_withdrawn(show.id, ann_id, false))
+    show.set_withdrawn(ann, false)
     expect becomes_true(2s, () => column(tab, 3).first() == "134")
   })
 }
@@ -63,7 +61,7 @@ test "the standings follow a closing and a withdrawal" with scenarios, test_tabs
 test "teammates are one club, however their phones type its name" with scenarios {
   play(() => {
     show = new_show()
-    (judge, pen) = (appointed_judge(show), show.opened_pen())
+    (judge, pen) = (show.appointed_judge(), show.opened_pen())
     pen.seal(judge)
     pen.hand_in(show.contestant("ann", :junior, "St Mary's"), 3142)
     pen.hand_in(show.contestant("bo", :junior, "St Mary’s"), 1234)
