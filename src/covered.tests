@@ -1,7 +1,7 @@
 // Speakers stand beside the judge, so the judge's screen has to keep what they've typed to itself.
 import test_tabs { BrowserTab, css }
 import server/scenarios { becomes_true, wait }
-import ./helpers { Hearing, cut_field, invited, new_hearing, reasons_field, sentence }
+import ./helpers { Ring, cut_field, invited, reasons_field, sealed_ring, sentence }
 import ./main { play }
 import ./marking
 import ./sealing
@@ -18,14 +18,14 @@ fn search(desk: BrowserTab, name: Str) {
   wait(1s)
 }
 
-fn Hearing.desk_with_ann_and_bo(self) -> BrowserTab {
+fn Ring.desk_with_ann_and_bo(self) -> BrowserTab {
   @pen.hand_in(@show.contestant("Ann"), 3124)
   @pen.hand_in(@show.contestant("Bo"), 1234)
   @pen.start_reasons()
   @jude.open_tab(@pen.address())
 }
 
-fn Hearing.desk_with_a_correction(self) -> BrowserTab {
+fn Ring.desk_with_a_correction(self) -> BrowserTab {
   desk = @jude.open_tab(@pen.address())
   desk.click("Correct it")
   desk.type(cut_field(1), "4")
@@ -35,9 +35,9 @@ fn Hearing.desk_with_a_correction(self) -> BrowserTab {
 
 test "a correction that reasons cut short is reported, and isn't quoted" with scenarios, test_tabs {
   play(() => {
-    hearing = new_hearing()
-    desk = hearing.desk_with_a_correction()
-    hearing.pen.start_reasons()
+    ring = sealed_ring()
+    desk = ring.desk_with_a_correction()
+    ring.pen.start_reasons()
     expect becomes_true(2s, () => desk.is_visible("Marks for reasons"))
     expect not shown(desk).contains("4") and not shown(desk).contains(sentence)
     expect desk.is_visible(correction_lost)
@@ -52,22 +52,22 @@ test "a correction that races the end of sealing is reported as lost just when i
     with scenarios, test_tabs {
   (is_saved, closes) = (each(true, false), each(true, false))
   play(() => {
-    hearing = new_hearing()
-    desk = hearing.desk_with_a_correction()
+    ring = sealed_ring()
+    desk = ring.desk_with_a_correction()
     desk.set_network(if is_saved { :lost_reply(1) } else { :late_request(5s) })
     desk.click("Seal 3-1-4-2")
-    hearing.pen.start_reasons()
-    if closes { hearing.pen.close() }
+    ring.pen.start_reasons()
+    if closes { ring.pen.close() }
     expect becomes_true(30s, () => desk.is_visible(correction_lost)) == not is_saved
     wait(10s)  // for the late request to arrive too
-    sealed = hearing.jude.send(Server.sealing.verdict(hearing.show.id, hearing.pen.id))
+    sealed = ring.jude.send(Server.sealing.verdict(ring.show.id, ring.pen.id))
     expect sealed?.official.cuts.top == if is_saved { 4 } else { 2 }
   })
 }
 
 test "a mark that's typed and then searched away from isn't quoted" with scenarios, test_tabs {
   play(() => {
-    desk = new_hearing().desk_with_ann_and_bo()
+    desk = sealed_ring().desk_with_ann_and_bo()
     desk.type(anns_field, "41")
     search(desk, "Bo")
     expect not shown(desk).contains("41")
@@ -85,7 +85,7 @@ test "a mark that's typed and then searched away from isn't quoted" with scenari
 test "the list names each speaker whose mark wasn't saved, until it's saved or rubbed out"
     with scenarios, test_tabs {
   play(() => {
-    desk = new_hearing().desk_with_ann_and_bo()
+    desk = sealed_ring().desk_with_ann_and_bo()
     desk.type(anns_field, "41")
     search(desk, "Bo")
     desk.type("Mark for number 2, Bo", "38")
@@ -103,7 +103,7 @@ test "the list names each speaker whose mark wasn't saved, until it's saved or r
 
 test "keys that type nothing don't make a saved mark look unsaved" with scenarios, test_tabs {
   play(() => {
-    desk = new_hearing().desk_with_ann_and_bo()
+    desk = sealed_ring().desk_with_ann_and_bo()
     desk.type(anns_field, "41")
     desk.set_network(:late_request(1.5s))
     for _ in 0..2 { desk.press("enter") }
@@ -115,7 +115,7 @@ test "keys that type nothing don't make a saved mark look unsaved" with scenario
 
 test "a mark that can't be sent isn't quoted, and doesn't look saved" with scenarios, test_tabs {
   play(() => {
-    desk = new_hearing().desk_with_ann_and_bo()
+    desk = sealed_ring().desk_with_ann_and_bo()
     desk.type(anns_field, "41")
     desk.set_network(:offline)
     desk.click("Save the mark for number 1, Ann")
@@ -153,13 +153,13 @@ test "whatever becomes of the judge's form, what they typed is only ever in its 
   set_time_limit(2m)
   (form, sending, ending) = (each(Form.all), each(Sending.all), each(Ending.all))
   play(() => {
-    hearing = new_hearing()
-    show = hearing.show
-    pen = if form is :first_order { show.opened_pen(is_spoken: true) } else { copy hearing.pen }
+    ring = sealed_ring()
+    show = ring.show
+    pen = if form is :first_order { show.opened_pen(is_spoken: true) } else { copy ring.pen }
     desk = match form {
-      :first_order => hearing.jude.open_tab(pen.address())
-      :correction => hearing.desk_with_a_correction()
-      :mark => hearing.desk_with_ann_and_bo()
+      :first_order => ring.jude.open_tab(pen.address())
+      :correction => ring.desk_with_a_correction()
+      :mark => ring.desk_with_ann_and_bo()
     }
 
     if form is not :mark {
@@ -179,11 +179,11 @@ test "whatever becomes of the judge's form, what they typed is only ever in its 
     match ending {
       :next_stage => match form {
         :first_order => {
-          pen.seal(hearing.jude)
+          pen.seal(ring.jude)
           pen.start_reasons()
         }
-        :correction => hearing.pen.start_reasons()
-        :mark => hearing.pen.close()
+        :correction => ring.pen.start_reasons()
+        :mark => ring.pen.close()
       }
       :removal => pen.remove()
       :another_judge => show.appoint(invited("kit"))
@@ -222,8 +222,8 @@ test "Ann's row looks saved just when the mark that was last typed for her is th
 ) with scenarios, test_tabs {
   set_time_limit(2m)
   play(() => {
-    hearing = new_hearing()
-    desk = hearing.desk_with_ann_and_bo()
+    ring = sealed_ring()
+    desk = ring.desk_with_ann_and_bo()
     var saved: Int? = none, in_field: Int? = none, is_all_saved = true
 
     // With this ending, even a few steps lead to a change that's lost.
@@ -280,7 +280,7 @@ test "Ann's row looks saved just when the mark that was last typed for her is th
       expect_secrets_only_in_fields(desk)
     }
 
-    listed = hearing.jude.send(Server.marking.speakers(hearing.show.id, hearing.pen.id))
+    listed = ring.jude.send(Server.marking.speakers(ring.show.id, ring.pen.id))
     expect listed[0].marking == :given(41)
   })
 }

@@ -2,7 +2,7 @@
 import test_tabs { css }
 import server/scenarios { TestClient }
 import ./contests
-import ./helpers { Show, ShowPen, id_of, invited, judged_show, new_hearing, signed_in }
+import ./helpers { Ring, Show, ShowPen, id_of, invited, judged_show, sealed_ring, signed_in }
 import ./main { play }
 import ./people
 import ./setup
@@ -65,24 +65,23 @@ test "once every pen has closed, only Setup says that the judge is disabled"
 test "while a pen is hearing reasons, the list of pens says that the judge can't mark them"
     with scenarios, test_tabs {
   play(() => {
-    hearing = new_hearing()
-    show = hearing.show
-    set_disabled(show, hearing.jude, true)
+    Ring { show, jude, pen } = sealed_ring()
+    set_disabled(show, jude, true)
     office = show.organizer.open_tab("/contests/{show.id}")
     expect office.count(css(".judge-warning")) == 0
 
-    hearing.pen.start_reasons()
+    pen.start_reasons()
     office.reload()
     expect office.is_visible(warning.replace("seal an order", "mark reasons"))
-    set_disabled(show, hearing.jude, false)
+    set_disabled(show, jude, false)
     office.reload()
     expect office.count(css(".judge-warning")) == 0
 
-    set_disabled(show, hearing.jude, true)
+    set_disabled(show, jude, true)
     _ = show.added_pen()
     office.reload()
     expect office.is_visible(warning.replace("seal an order", "seal an order or mark reasons"))
-    hearing.pen.close()
+    pen.close()
     office.reload()
     expect office.is_visible(warning)
   })

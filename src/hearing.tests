@@ -5,32 +5,33 @@ import test_tabs { css }
 import server/scenarios { TestClient, becomes_true }
 import ../share/scoring { Mark, Official, placed }
 import ./cards
-import ./helpers { Hearing, keeping, new_hearing, sample_verdict, sheep, unsealed_hearing }
+import ./helpers { Ring, ShowPen, judged_show, keeping, sample_verdict, sealed_ring, sheep }
 import ./main { play }
 import ./pens
 import ./results
 import ./sealing { Verdict }
 
-fn Hearing.number_of(self, kid: TestClient) -> Int? {
-  kid.send(Server.pens.one(@show.id, @pen.id)).my_number
+fn ShowPen.speaking_number(self, kid: TestClient) -> Int? {
+  kid.send(Server.pens.one(@show.id, @id)).my_number
 }
 
 test "reasons start once the order is sealed, and the pen can't close before they do"
     with scenarios, test_tabs {
   play(() => {
-    hearing = unsealed_hearing()
-    ann = hearing.show.contestant("Ann")
-    hearing.pen.hand_in(ann, 1234)
-    _ = hearing.show.contestant("Ed")
-    office = hearing.show.organizer.open_tab(hearing.pen.address())
+    (show, jude) = judged_show()
+    pen = show.opened_pen(is_spoken: true)
+    ann = show.contestant("Ann")
+    pen.hand_in(ann, 1234)
+    _ = show.contestant("Ed")
+    office = show.organizer.open_tab(pen.address())
     expect office.is_disabled("Start reasons for pen 1") and not office.is_visible("Close pen 1")
-    expect hearing.pen.start_reasons() fails e
+    expect pen.start_reasons() fails e
       and e.message == "Pen 1 can't start reasons until the judge has sealed its order."
 
-    hearing.pen.seal(hearing.jude)
-    expect hearing.pen.close() fails e
+    pen.seal(jude)
+    expect pen.close() fails e
       and e.message == "Pen 1 has spoken reasons, so start those before you close it."
-    phone = ann.open_tab(hearing.pen.address())
+    phone = ann.open_tab(pen.address())
     expect phone.screen().contains("you can change it until reasons start.")
 
     office.reload()
@@ -51,12 +52,10 @@ test "reasons start once the order is sealed, and the pen can't close before the
 test "once reasons start, the cards and the order are final, and as secret as before"
     with scenarios, test_tabs {
   play(() => {
-    hearing = new_hearing()
-    Hearing { show, jude, pen, .. } = hearing
-    (ann, ed, olive) =
-      (hearing.show.contestant("Ann"), hearing.show.contestant("Ed"), show.organizer)
-    hearing.pen.hand_in(ann, 1234)
-    hearing.pen.start_reasons()
+    Ring { show, jude, pen } = sealed_ring()
+    (ann, ed, olive) = (show.contestant("Ann"), show.contestant("Ed"), show.organizer)
+    pen.hand_in(ann, 1234)
+    pen.start_reasons()
     for contestant in [copy ann, copy ed] {
       expect pen.hand_in(contestant, 3142) fails e
         and e.message == "Pen 1 is hearing reasons, so this card is too late to count."
@@ -71,7 +70,7 @@ test "once reasons start, the cards and the order are final, and as secret as be
       and e.message == "Pen 1 is hearing reasons, so they can't be turned off."
     again: Text = "Pen 1 is already hearing reasons."
     expect pen.open() fails e and e.message == again
-    expect hearing.pen.start_reasons() fails e and e.message == again
+    expect pen.start_reasons() fails e and e.message == again
 
     expect pen.saved_card(ann) == placed(1234)
     expect ann.send(Server.sealing.verdict(show.id, pen.id)) is none
@@ -92,10 +91,9 @@ test "once reasons start, the cards and the order are final, and as secret as be
 
 test "only an organizer starts reasons, and only in an open pen that has them" with scenarios {
   play(() => {
-    hearing = new_hearing()
-    Hearing { show, jude, pen, .. } = hearing
-    ann = hearing.show.contestant("Ann")
-    hearing.pen.hand_in(ann, 1234)
+    Ring { show, jude, pen } = sealed_ring()
+    ann = show.contestant("Ann")
+    pen.hand_in(ann, 1234)
     for member in [ann, copy jude] {
       expect member.send(Server.pens.start_reasons(show.id, pen.as_seen())) fails e
         and e.kind is :forbidden
@@ -111,29 +109,28 @@ test "only an organizer starts reasons, and only in an open pen that has them" w
 
 test "speaking numbers go alphabetically, whatever a name's case or accents" with scenarios {
   play(() => {
-    hearing = new_hearing()
+    Ring { show, pen, .. } = sealed_ring()
     names: [Str] = ["Zoe", "Émile", " Fay", "bo", "Cy"]
-    kids = List.filled_by(names.size, i => hearing.show.contestant("kid{i}", called: names[i]))
-    for kid in kids { hearing.pen.hand_in(kid, 1234) }
-    ann = hearing.show.contestant("Ann")
-    expect kids.all(kid => hearing.number_of(kid) is none)
-    hearing.pen.start_reasons()
-    expect kids.map(kid => hearing.number_of(kid) else 0) == [5, 3, 4, 1, 2]
-    expect hearing.number_of(ann) is none
+    kids = List.filled_by(names.size, i => show.contestant("kid{i}", called: names[i]))
+    for kid in kids { pen.hand_in(kid, 1234) }
+    ann = show.contestant("Ann")
+    expect kids.all(kid => pen.speaking_number(kid) is none)
+    pen.start_reasons()
+    expect kids.map(kid => pen.speaking_number(kid) else 0) == [5, 3, 4, 1, 2]
+    expect pen.speaking_number(ann) is none
   })
 }
 
 test "a contestant's list has open pens, then those that are hearing reasons, and no card"
     with scenarios, test_tabs {
   play(() => {
-    hearing = new_hearing()
-    show = hearing.show
-    ann = hearing.show.contestant("Ann")
-    hearing.pen.hand_in(ann, 1234)
-    hearing.pen.start_reasons()
-    hearing.pen.close()
+    Ring { show, jude, pen } = sealed_ring()
+    ann = show.contestant("Ann")
+    pen.hand_in(ann, 1234)
+    pen.start_reasons()
+    pen.close()
     (second, _) = (show.opened_pen(is_spoken: true), show.opened_pen())
-    second.seal(hearing.jude)
+    second.seal(jude)
     second.hand_in(ann, 1234)
     second.start_reasons()
     phone = ann.open_tab("/contests/{show.id}")
@@ -146,24 +143,22 @@ test "a contestant's list has open pens, then those that are hearing reasons, an
 test "the organizer sees who is still to be heard, and each contestant whether they have been"
     with scenarios, test_tabs {
   play(() => {
-    hearing = new_hearing()
-    (ann, bo, cy) =
-      (hearing.show.contestant("Ann"), hearing.show.contestant("Bo"), hearing.show.contestant("Cy"))
-    hearing.pen.hand_in(ann, 3142)
-    hearing.pen.hand_in(bo, 3412)
-    hearing.pen.hand_in(cy, 3412)
-    dee = hearing.show.contestant("Dee")
-    hearing.pen.hand_in(dee, 1234)
-    _ = hearing.show.contestant("Ed")
-    hearing.pen.start_reasons()
-    hearing.show.set_withdrawn(bo, true)
-    (office, phone) =
-      (hearing.show.organizer.open_tab(hearing.pen.address()), ann.open_tab(hearing.pen.address()))
+    Ring { show, jude, pen } = sealed_ring()
+    (ann, bo, cy) = (show.contestant("Ann"), show.contestant("Bo"), show.contestant("Cy"))
+    pen.hand_in(ann, 3142)
+    pen.hand_in(bo, 3412)
+    pen.hand_in(cy, 3412)
+    dee = show.contestant("Dee")
+    pen.hand_in(dee, 1234)
+    _ = show.contestant("Ed")
+    pen.start_reasons()
+    show.set_withdrawn(bo, true)
+    (office, phone) = (show.organizer.open_tab(pen.address()), ann.open_tab(pen.address()))
     expect office.texts(css(".stragglers li")) == ["1. Ann", "3. Cy", "4. Dee"]
     expect office.is_visible("0 of 3 heard") and phone.is_visible("You haven't been heard yet")
 
-    hearing.show.set_withdrawn(bo, false)
-    for kid in [ann, bo, cy] { hearing.pen.mark(hearing.jude, kid, 0) }
+    show.set_withdrawn(bo, false)
+    for kid in [ann, bo, cy] { pen.mark(jude, kid, 0) }
     expect becomes_true(2s, () => phone.is_visible("You've been heard"))
     phone.click("All pens")
     expect phone.is_visible("You've been heard")
@@ -173,7 +168,7 @@ test "the organizer sees who is still to be heard, and each contestant whether t
     expect office.screen().contains("1 contestant hasn't been heard, and will get no marks.")
     office.click("Cancel")
 
-    hearing.pen.mark(hearing.jude, dee, 12)
+    pen.mark(jude, dee, 12)
     expect becomes_true(2s, () => not office.is_visible("Still to be heard:"))
     office.click("Close pen 1")
     expect office.screen().contains("Everyone with a card has been heard.")
@@ -183,9 +178,8 @@ test "the organizer sees who is still to be heard, and each contestant whether t
 test "a card that races the start of reasons either gets a number or is refused" with scenarios {
   set_time_limit(2m)
   play(() => {
-    hearing = new_hearing()
-    Hearing { show, pen, .. } = hearing
-    ann = hearing.show.contestant("Ann")
+    Ring { show, pen, .. } = sealed_ring()
+    ann = show.contestant("Ann")
     starting = Server.pens.start_reasons(show.id, pen.as_seen())
     simulate(only: [], () => {
       (reply, _) = tasks.all(

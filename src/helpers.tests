@@ -236,20 +236,16 @@ pub fn ShowPen.renumber(self, number: Int, swaps_with: ShowPen? = none) {
 
 // ## Starting points
 
-// Olive runs the contest, and Jude is its judge.
-pub data Hearing { show: Show, jude: TestClient, pen: ShowPen }
+// A contest, the judge whom it starts with, and the pen that a scene is about.
+pub data Ring { show: Show, jude: TestClient, pen: ShowPen }
 
-pub fn unsealed_hearing() -> Hearing {
+// Olive runs the contest. Its pen is open and has spoken reasons, and Jude has sealed 3-1-4-2 with
+// cuts of 2, 6 and 3. Nobody has entered yet.
+pub fn sealed_ring() -> Ring {
   (show, jude) = judged_show()
   pen = show.opened_pen(is_spoken: true)
-  Hearing { show, jude, pen }
-}
-
-// The pen is still open, and Jude has sealed 3-1-4-2 with cuts of 2, 6 and 3.
-pub fn new_hearing() -> Hearing {
-  hearing = unsealed_hearing()
-  hearing.pen.seal(hearing.jude)
-  hearing
+  pen.seal(jude)
+  Ring { show, jude, pen }
 }
 
 // Pens 1 and 3 have closed, and pen 2 is still open, with a perfect card from Ann. Returns Ann, and

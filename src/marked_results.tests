@@ -2,8 +2,8 @@
 import calls { Seen }
 import tasks
 import test_tabs { BrowserTab, css }
-import server/scenarios { kill, start }
-import ./helpers { Hearing, id_of, invited, new_hearing }
+import server/scenarios { TestClient, kill, start }
+import ./helpers { Ring, ShowPen, id_of, invited, sealed_ring }
 import ./main { play }
 import ./marking
 import ./pens
@@ -19,23 +19,23 @@ fn rows(tab: BrowserTab) -> List<Text> {
 test "the results show the placing score, the mark and their sum for everyone"
     with scenarios, test_tabs {
   play(() => {
-    hearing = new_hearing()
-    (ann, bo) = (hearing.show.contestant("Ann"), hearing.show.contestant("Bo"))
-    hearing.pen.hand_in(ann, 1234)
-    hearing.pen.hand_in(bo, 3412)
-    hearing.pen.hand_in(hearing.show.contestant("Cy"), 3142)
-    dee = hearing.show.contestant("Dee")
-    hearing.pen.hand_in(dee, 1234)
-    _ = hearing.show.contestant("Ed")
-    hearing.pen.start_reasons()
-    hearing.pen.mark(hearing.jude, ann, 30)
-    hearing.pen.mark(hearing.jude, ann, 41)
-    hearing.pen.mark(hearing.jude, bo, 0)
+    Ring { show, jude, pen } = sealed_ring()
+    (ann, bo) = (show.contestant("Ann"), show.contestant("Bo"))
+    pen.hand_in(ann, 1234)
+    pen.hand_in(bo, 3412)
+    pen.hand_in(show.contestant("Cy"), 3142)
+    dee = show.contestant("Dee")
+    pen.hand_in(dee, 1234)
+    _ = show.contestant("Ed")
+    pen.start_reasons()
+    pen.mark(jude, ann, 30)
+    pen.mark(jude, ann, 41)
+    pen.mark(jude, bo, 0)
     kill()
     start([])
-    hearing.pen.close()
+    pen.close()
 
-    phone = ann.open_tab(hearing.pen.address())
+    phone = ann.open_tab(pen.address())
     expect phone.texts(css(".my-total p")) == ["34 for placing", "41 for reasons", "75 / 100"]
     expect phone.texts(css(".scores thead th")) == ["Name", "Placing", "Reasons", "Total"]
     expect rows(phone) == [
@@ -53,7 +53,7 @@ test "the results show the placing score, the mark and their sum for everyone"
     phone.click("Standings")
     expect phone.screen().contains("with 75 of 100 points.")
 
-    expect dee.open_tab(hearing.pen.address()).texts(css(".my-total p"))
+    expect dee.open_tab(pen.address()).texts(css(".my-total p"))
       == ["34 for placing", "Not heard", "34 / 100"]
   })
 }
@@ -62,20 +62,19 @@ test "a mark from any account but the sealer's says who gave it" with scenarios,
   // The sealer's namesake is another account too, and who is judging by the end doesn't matter.
   (name, is_jude_back) = each(("Kit", true), ("Jude", false))
   play(() => {
-    hearing = new_hearing()
-    (ann, bo, kit) =
-      (hearing.show.contestant("Ann"), hearing.show.contestant("Bo"), invited("kit", called: name))
-    hearing.pen.hand_in(ann, 3142)
-    hearing.pen.hand_in(bo, 3142)
-    hearing.pen.start_reasons()
-    hearing.pen.mark(hearing.jude, ann, 45)
-    hearing.pen.mark(hearing.jude, bo, 40)
-    hearing.show.appoint(kit)
-    hearing.pen.mark(kit, ann, 20)
-    if is_jude_back { hearing.show.appoint(hearing.jude) }
-    hearing.pen.close()
+    Ring { show, jude, pen } = sealed_ring()
+    (ann, bo, kit) = (show.contestant("Ann"), show.contestant("Bo"), invited("kit", called: name))
+    pen.hand_in(ann, 3142)
+    pen.hand_in(bo, 3142)
+    pen.start_reasons()
+    pen.mark(jude, ann, 45)
+    pen.mark(jude, bo, 40)
+    show.appoint(kit)
+    pen.mark(kit, ann, 20)
+    if is_jude_back { show.appoint(jude) }
+    pen.close()
 
-    phone = ann.open_tab(hearing.pen.address())
+    phone = ann.open_tab(pen.address())
     expect rows(phone) == ["Bo: 50, 40, 90", "Ann You: 50, 20, 70"]
     expect phone.count(css(".scores .marker")) == 1
     expect phone.texts(css(".my-total .marker, .scores tr:has(.mine) .marker"))
@@ -83,36 +82,35 @@ test "a mark from any account but the sealer's says who gave it" with scenarios,
   })
 }
 
-fn Hearing.totals(self) -> List<(Text, Int)> {
-  results = @jude.send(Server.results.of_pen(@show.id, @pen.id)) else panic("it has closed")
+fn ShowPen.totals(self, person: TestClient) -> List<(Text, Int)> {
+  results = person.send(Server.results.of_pen(@show.id, @id)) else panic("it has closed")
   results.cards.map(card => (card.name, card.total))
 }
 
 test "a withdrawn contestant isn't in the results, and their mark counts on reinstatement"
     with scenarios {
   play(() => {
-    hearing = new_hearing()
-    hearing.pen.hand_in(hearing.show.contestant("Ann"), 1234)
-    bo = hearing.show.contestant("Bo")
-    hearing.pen.hand_in(bo, 1234)
-    hearing.pen.start_reasons()
-    hearing.pen.mark(hearing.jude, bo, 35)
-    hearing.show.set_withdrawn(bo, true)
-    hearing.pen.close()
-    expect hearing.totals() == [("Ann", 34)]
-    hearing.show.set_withdrawn(bo, false)
-    expect hearing.totals() == [("Ann", 34), ("Bo", 69)]
+    Ring { show, jude, pen } = sealed_ring()
+    pen.hand_in(show.contestant("Ann"), 1234)
+    bo = show.contestant("Bo")
+    pen.hand_in(bo, 1234)
+    pen.start_reasons()
+    pen.mark(jude, bo, 35)
+    show.set_withdrawn(bo, true)
+    pen.close()
+    expect pen.totals(jude) == [("Ann", 34)]
+    show.set_withdrawn(bo, false)
+    expect pen.totals(jude) == [("Ann", 34), ("Bo", 69)]
   })
 }
 
 test "a mark that races the closing either counts or is refused" with scenarios {
   set_time_limit(2m)
   play(() => {
-    hearing = new_hearing()
-    Hearing { show, jude, pen, .. } = hearing
-    ann = hearing.show.contestant("Ann")
-    hearing.pen.hand_in(ann, 1234)
-    hearing.pen.start_reasons()
+    Ring { show, jude, pen } = sealed_ring()
+    ann = show.contestant("Ann")
+    pen.hand_in(ann, 1234)
+    pen.start_reasons()
     giving =
       Server.marking.give(show.id, pen.id, id_of(show.organizer, "Ann"), Seen.of(:not_heard), 41)
     closing = Server.pens.close(show.id, pen.as_seen())

@@ -2,7 +2,7 @@
 import test_tabs { BrowserTab, css }
 import server/scenarios { becomes_true }
 import ../share/scoring { Mark }
-import ./helpers { Hearing, Show, judged_show, new_hearing }
+import ./helpers { Ring, Show, judged_show, sealed_ring }
 import ./main { play }
 import ./state
 
@@ -18,24 +18,20 @@ fn sheet_of(show: Show) -> List<Text> {
 test "marks split equal totals, overall, in an age group and for rosettes"
     with scenarios, test_tabs {
   play(() => {
-    hearing = new_hearing()
-    (ann, bo, cy) = (
-      hearing.show.contestant("Ann"),
-      hearing.show.contestant("Bo"),
-      hearing.show.contestant("Cy", :senior),
-    )
-    hearing.pen.hand_in(ann, 3142)
-    hearing.pen.hand_in(bo, 3412)
-    hearing.pen.hand_in(cy, 3412)
-    hearing.pen.hand_in(hearing.show.contestant("Dee"), 1234)
-    _ = hearing.show.contestant("Ed", :senior)
-    hearing.pen.start_reasons()
-    hearing.pen.mark(hearing.jude, ann, 38)
-    hearing.pen.mark(hearing.jude, bo, 44)
-    hearing.pen.mark(hearing.jude, cy, 44)
-    hearing.pen.close()
+    Ring { show, jude, pen } = sealed_ring()
+    (ann, bo, cy) = (show.contestant("Ann"), show.contestant("Bo"), show.contestant("Cy", :senior))
+    pen.hand_in(ann, 3142)
+    pen.hand_in(bo, 3412)
+    pen.hand_in(cy, 3412)
+    pen.hand_in(show.contestant("Dee"), 1234)
+    _ = show.contestant("Ed", :senior)
+    pen.start_reasons()
+    pen.mark(jude, ann, 38)
+    pen.mark(jude, bo, 44)
+    pen.mark(jude, cy, 44)
+    pen.close()
 
-    tab = ann.open_tab("/contests/{hearing.show.id}/standings")
+    tab = ann.open_tab("/contests/{show.id}/standings")
     expect tab.is_visible("You're 3rd overall and 2nd among the juniors, with 88 of 100 points.")
     expect tab.texts(css(".standings thead th")) == ["Place", "Name", "Total", "Reasons", "Pen 1"]
     expect tab.texts(css(".standings .who > span")) == ["Bo", "Cy", "Ann You", "Dee", "Ed"]
@@ -54,7 +50,7 @@ test "marks split equal totals, overall, in an age group and for rosettes"
 
 test "marks choose a club's team, and split clubs with equal totals" with scenarios, test_tabs {
   play(() => {
-    hearing = new_hearing()
+    Ring { show, jude, pen } = sealed_ring()
     entrants: [(Str, state.Club, Int, Mark)] = [
       ("Ann", "Tyne", 3142, 40),
       ("Bo", "Tyne", 3124, 33),
@@ -64,12 +60,12 @@ test "marks choose a club's team, and split clubs with equal totals" with scenar
       ("Flo", "Wear", 3142, 30),
       ("Gus", "Wear", 1234, 36),
     ]
-    kids = entrants.map(((name, club, _, _)) => hearing.show.contestant(name, :junior, club))
-    for index, kid in kids { hearing.pen.hand_in(kid, entrants[index].2) }
-    hearing.pen.start_reasons()
-    for index, kid in kids { hearing.pen.mark(hearing.jude, kid, entrants[index].3) }
-    tab = hearing.jude.open_tab("/contests/{hearing.show.id}/standings")
-    hearing.pen.close()
+    kids = entrants.map(((name, club, _, _)) => show.contestant(name, :junior, club))
+    for index, kid in kids { pen.hand_in(kid, entrants[index].2) }
+    pen.start_reasons()
+    for index, kid in kids { pen.mark(jude, kid, entrants[index].3) }
+    tab = jude.open_tab("/contests/{show.id}/standings")
+    pen.close()
 
     expect becomes_true(2s, () => tab.is_visible("The most that anyone could have is 100 points."))
     expect tab.texts(css(".clubs thead th")) == ["Place", "Club", "Total", "Reasons"]
@@ -85,14 +81,14 @@ test "reasons get their columns once such a pen closes, and a mark of 0 isn't a 
   play(() => {
     (show, jude) = judged_show()
     first = show.opened_pen()
-    hearing = Hearing { pen: show.opened_pen(is_spoken: true), show: copy show, jude }
+    second = show.opened_pen(is_spoken: true)
     kids = [show.contestant("Ann", :junior, "Tyne"), show.contestant("Bo", :junior, "Tyne")]
-    for kid in kids { hearing.pen.hand_in(kid, 3124) }
+    for kid in kids { second.hand_in(kid, 3124) }
     for kid in kids { first.hand_in(kid, 3124) }
-    for pen in [copy first, copy hearing.pen] { pen.seal(hearing.jude) }
+    for pen in [copy first, copy second] { pen.seal(jude) }
     first.close()
-    hearing.pen.start_reasons()
-    hearing.pen.mark(hearing.jude, kids[0], 0)
+    second.start_reasons()
+    second.mark(jude, kids[0], 0)
 
     tab = kids[0].open_tab("/contests/{show.id}/standings")
     expect tab.is_visible("You're 1st overall and 1st among the juniors, with 47 of 50 points.")
@@ -104,7 +100,7 @@ test "reasons get their columns once such a pen closes, and a mark of 0 isn't a 
       "1,Bo,Junior,1,Tyne,47,47",
     ]
 
-    hearing.pen.close()
+    second.close()
     expect becomes_true(2s, () => tab.screen().contains("with 94 of 150 points."))
     expect tab.texts(css(".standings thead th"))
       == ["Place", "Name", "Total", "Reasons", "Pen 1", "Pen 2"]

@@ -2,65 +2,58 @@ import json
 import test_tabs { BrowserTab, css }
 import server/scenarios { TestClient, becomes_true, kill, start, wait }
 import ./entering
-import ./helpers { Hearing, id_of, invited, junior, new_hearing }
+import ./helpers { Ring, ShowPen, id_of, invited, junior, sealed_ring }
 import ./main { play }
 import ./pens
 
-fn Hearing.markings(self, judge: TestClient) -> List<Marking> {
-  judge.send(Server.marking.speakers(@show.id, @pen.id)).map(it => it.marking)
+fn ShowPen.markings(self, judge: TestClient) -> List<Marking> {
+  judge.send(Server.marking.speakers(@show.id, @id)).map(it => it.marking)
 }
 
 test "only the judge gives a mark, to someone with a card, while the pen is hearing reasons"
     with scenarios {
   play(() => {
-    hearing = new_hearing()
-    Hearing { show, jude, pen, .. } = hearing
-    (ann, ed) = (hearing.show.contestant("Ann"), hearing.show.contestant("Ed"))
-    hearing.pen.hand_in(ann, 1234)
-    expect hearing.pen.mark(hearing.jude, ann, 30) fails e
-      and e.message == "Pen 1 isn't hearing reasons."
+    Ring { show, jude, pen } = sealed_ring()
+    (ann, ed) = (show.contestant("Ann"), show.contestant("Ed"))
+    pen.hand_in(ann, 1234)
+    expect pen.mark(jude, ann, 30) fails e and e.message == "Pen 1 isn't hearing reasons."
 
-    hearing.pen.start_reasons()
-    expect hearing.pen.mark(hearing.jude, ed, 30) fails e
+    pen.start_reasons()
+    expect pen.mark(jude, ed, 30) fails e
       and e.message == "They have no card in pen 1, so they can't be marked."
-    first = Server.marking.give(
-      show.id,
-      pen.id,
-      id_of(hearing.show.organizer, "Ann"),
-      Seen.of(:not_heard),
-      30,
-    )
+    first =
+      Server.marking.give(show.id, pen.id, id_of(show.organizer, "Ann"), Seen.of(:not_heard), 30)
     for other in [copy show.organizer, copy ann] {
       expect other.send(first) fails e and e.kind is :forbidden
-      expect hearing.markings(other) fails e and e.kind is :forbidden
+      expect pen.markings(other) fails e and e.kind is :forbidden
     }
 
     jude.send(first)
-    hearing.pen.mark(hearing.jude, ann, 41)
+    pen.mark(jude, ann, 41)
     expect jude.send(first) fails e and e.message.contains("changed since you saw it")
     kill()
     start([])
-    hearing.pen.close()
-    expect hearing.pen.mark(hearing.jude, ann, 50) fails e
+    pen.close()
+    expect pen.mark(jude, ann, 50) fails e
       and e.message == "Pen 1 has closed, so this mark is too late to count."
-    expect hearing.markings(jude) == [:given(41)]
+    expect pen.markings(jude) == [:given(41)]
   })
 }
 
 test "a mark is a whole number from 0 to 50, whatever the page sends" with scenarios {
   play(() => {
-    hearing = new_hearing()
-    ann = hearing.show.contestant("Ann")
-    hearing.pen.hand_in(ann, 1234)
-    hearing.pen.start_reasons()
+    Ring { show, jude, pen } = sealed_ring()
+    ann = show.contestant("Ann")
+    pen.hand_in(ann, 1234)
+    pen.start_reasons()
     for index, mark in ["51", "-1", "40.5", "null", `""`, "50"] {
       body = json.fill(
         `{"contest_id": ?, "pen_id": ?, "contestant_id": ?, "replaces": "not_heard", "mark": null}`,
-        hearing.show.id,
-        hearing.pen.id,
-        id_of(hearing.show.organizer, "Ann"),
+        show.id,
+        pen.id,
+        id_of(show.organizer, "Ann"),
       )
-      caller = hearing.jude.with_header("idempotency-key", "k{index}")
+      caller = jude.with_header("idempotency-key", "k{index}")
       reply = caller.post("/_calls/marking/give", body.replace("null", mark))
       expect reply.status() == if mark == "50" { 200 } else { 400 }
     }
@@ -70,17 +63,15 @@ test "a mark is a whole number from 0 to 50, whatever the page sends" with scena
 test "a new judge may replace a mark but can't read it, and can never enter afterwards"
     with scenarios {
   play(() => {
-    hearing = new_hearing()
-    Hearing { show, jude, pen, .. } = hearing
-    (ann, bo, kit) =
-      (hearing.show.contestant("Ann"), hearing.show.contestant("Bo"), invited("kit", called: "Kit"))
-    hearing.pen.hand_in(ann, 3142)
-    hearing.pen.hand_in(bo, 3142)
-    hearing.pen.start_reasons()
-    hearing.pen.mark(hearing.jude, ann, 45)
-    hearing.pen.mark(hearing.jude, bo, 40)
+    Ring { show, jude, pen } = sealed_ring()
+    (ann, bo, kit) = (show.contestant("Ann"), show.contestant("Bo"), invited("kit", called: "Kit"))
+    pen.hand_in(ann, 3142)
+    pen.hand_in(bo, 3142)
+    pen.start_reasons()
+    pen.mark(jude, ann, 45)
+    pen.mark(jude, bo, 40)
     show.appoint(kit)
-    expect hearing.markings(kit) == [:by_another_judge, :by_another_judge]
+    expect pen.markings(kit) == [:by_another_judge, :by_another_judge]
     expect pen.seal(kit) fails e and e.message.contains("is hearing reasons")
     bo_id = id_of(show.organizer, "Bo")
     expect jude.send(Server.marking.give(show.id, pen.id, bo_id, Seen.of(:given(40)), 50)) fails e
@@ -88,7 +79,7 @@ test "a new judge may replace a mark but can't read it, and can never enter afte
 
     pen.mark(kit, ann, 20)
     show.appoint(jude)
-    expect hearing.markings(jude) == [:by_another_judge, :given(40)]
+    expect pen.markings(jude) == [:by_another_judge, :given(40)]
 
     // That holds even once the mark has been thrown away with its pen.
     pen.remove()
@@ -100,15 +91,14 @@ test "a new judge may replace a mark but can't read it, and can never enter afte
 test "a withdrawn contestant keeps their number and their mark, but isn't listed or marked"
     with scenarios {
   play(() => {
-    hearing = new_hearing()
-    Hearing { show, jude, pen, .. } = hearing
+    Ring { show, jude, pen } = sealed_ring()
     sams = List.filled_by(2, i => show.contestant("sam{i}", :junior, "Tyne", called: "Sam Hall"))
     for sam in sams { pen.hand_in(sam, 1234) }
-    bo = hearing.show.contestant("Bo")
-    hearing.pen.hand_in(bo, 1234)
-    hearing.pen.hand_in(hearing.show.contestant("Ann"), 1234)
-    hearing.show.set_withdrawn(bo, true)
-    hearing.pen.start_reasons()
+    bo = show.contestant("Bo")
+    pen.hand_in(bo, 1234)
+    pen.hand_in(show.contestant("Ann"), 1234)
+    show.set_withdrawn(bo, true)
+    pen.start_reasons()
     listing = Server.marking.speakers(show.id, pen.id)
     listed = jude.send(listing)
     expect listed.map(it => "{it.number} {it.name}") == ["1 Ann", "3 Sam Hall", "4 Sam Hall"]
@@ -118,13 +108,13 @@ test "a withdrawn contestant keeps their number and their mark, but isn't listed
       expect sam.send(Server.pens.one(show.id, pen.id)).my_number == number
     }
 
-    expect hearing.pen.mark(hearing.jude, bo, 35) fails e
+    expect pen.mark(jude, bo, 35) fails e
       and e.message == "They've been withdrawn, so they can't be marked."
-    hearing.show.set_withdrawn(bo, false)
-    hearing.pen.mark(hearing.jude, bo, 35)
-    hearing.show.set_withdrawn(bo, true)
+    show.set_withdrawn(bo, false)
+    pen.mark(jude, bo, 35)
+    show.set_withdrawn(bo, true)
     expect jude.send(listing) == listed
-    hearing.show.set_withdrawn(bo, false)
+    show.set_withdrawn(bo, false)
     back = copy jude.send(listing)[1]
     expect back.name == "Bo" and back.number == 2 and back.marking == :given(35)
   })
@@ -137,13 +127,13 @@ fn type_mark(desk: BrowserTab, whose: Str, typed: Str) {
 
 test "the judge goes down the list, marking and correcting" with scenarios, test_tabs {
   play(() => {
-    hearing = new_hearing()
-    hearing.pen.hand_in(hearing.show.contestant("Bo", :senior), 3142)
-    hearing.pen.hand_in(hearing.show.contestant("Ann", :junior, "Tyne"), 1234)
-    _ = hearing.show.contestant("Ed")
-    desk = hearing.jude.open_tab(hearing.pen.address())
+    Ring { show, jude, pen } = sealed_ring()
+    pen.hand_in(show.contestant("Bo", :senior), 3142)
+    pen.hand_in(show.contestant("Ann", :junior, "Tyne"), 1234)
+    _ = show.contestant("Ed")
+    desk = jude.open_tab(pen.address())
     expect not desk.is_visible("Marks for reasons")
-    hearing.pen.start_reasons()
+    pen.start_reasons()
     expect becomes_true(2s, () => desk.texts(css(".speakers td:first-child")) == ["1", "2"])
     expect desk.texts(css(".speakers .who > *"))
       == ["Ann", "Junior · Tyne", "Not marked yet", "Bo", "Senior", "Not marked yet"]
@@ -151,7 +141,7 @@ test "the judge goes down the list, marking and correcting" with scenarios, test
     for typed in ["51", "-1", "40.5", ""] {
       type_mark(desk, "1, Ann", typed)
       expect desk.count(css(".field-error")) == 1
-      expect hearing.markings(hearing.jude) == [:not_heard, :not_heard]
+      expect pen.markings(jude) == [:not_heard, :not_heard]
     }
 
     type_mark(desk, "1, Ann", "30")
@@ -178,11 +168,11 @@ fn are_covered(desk: BrowserTab) -> Bool {
 test "the judge's marks are covered until they ask, and each time that the screen is opened"
     with scenarios, test_tabs {
   play(() => {
-    hearing = new_hearing()
-    hearing.pen.hand_in(hearing.show.contestant("Ann"), 3124)
-    hearing.pen.hand_in(hearing.show.contestant("Bo"), 1234)
-    hearing.pen.start_reasons()
-    desk = hearing.jude.open_tab(hearing.pen.address())
+    Ring { show, jude, pen } = sealed_ring()
+    pen.hand_in(show.contestant("Ann"), 3124)
+    pen.hand_in(show.contestant("Bo"), 1234)
+    pen.start_reasons()
+    desk = jude.open_tab(pen.address())
     type_mark(desk, "1, Ann", "41")
     expect are_covered(desk)
 
@@ -203,24 +193,24 @@ test "the judge's marks are covered until they ask, and each time that the scree
     }
 
     type_mark(desk, "1, Ann", "38")
-    expect are_covered(desk) and hearing.markings(hearing.jude) == [:given(38), :not_heard]
+    expect are_covered(desk) and pen.markings(jude) == [:given(38), :not_heard]
   })
 }
 
 test "a covered mark stays covered when a correction is stopped as out of date"
     with scenarios, test_tabs {
   play(() => {
-    hearing = new_hearing()
-    ann = hearing.show.contestant("Ann")
-    hearing.pen.hand_in(ann, 3124)
-    hearing.pen.hand_in(hearing.show.contestant("Bo"), 1234)
-    hearing.pen.start_reasons()
-    hearing.pen.mark(hearing.jude, ann, 41)
-    desk = hearing.jude.open_tab(hearing.pen.address())
-    hearing.pen.mark(hearing.jude, ann, 38)
+    Ring { show, jude, pen } = sealed_ring()
+    ann = show.contestant("Ann")
+    pen.hand_in(ann, 3124)
+    pen.hand_in(show.contestant("Bo"), 1234)
+    pen.start_reasons()
+    pen.mark(jude, ann, 41)
+    desk = jude.open_tab(pen.address())
+    pen.mark(jude, ann, 38)
     wait(2s)
     type_mark(desk, "1, Ann", "20")
-    expect hearing.markings(hearing.jude) == [:given(38), :not_heard]
+    expect pen.markings(jude) == [:given(38), :not_heard]
     expect are_covered(desk)
   })
 }
@@ -229,15 +219,15 @@ test "the judge's place in a long list, and what they've typed, outlast other ch
     with scenarios, test_tabs {
   set_time_limit(2m)
   play(() => {
-    hearing = new_hearing()
-    kids = List.filled_by(28, i => hearing.show.contestant("Kid{i + 1}"))
-    for kid in kids { hearing.pen.hand_in(kid, 1234) }
-    hearing.pen.start_reasons()
-    desk = hearing.jude.open_tab(hearing.pen.address())
+    Ring { show, jude, pen } = sealed_ring()
+    kids = List.filled_by(28, i => show.contestant("Kid{i + 1}"))
+    for kid in kids { pen.hand_in(kid, 1234) }
+    pen.start_reasons()
+    desk = jude.open_tab(pen.address())
     desk.click("Next page")
     type_mark(desk, "27, Kid27", "27")
     desk.type("Mark for number 28, Kid28", "28")
-    hearing.show.set_withdrawn(kids[0], true)
+    show.set_withdrawn(kids[0], true)
     expect becomes_true(2s, () => desk.texts(css(".speakers td:first-child")) == ["27", "28"])
     desk.click("Save the mark for number 28, Kid28")
     desk.click("Show my marks")
@@ -248,16 +238,15 @@ test "the judge's place in a long list, and what they've typed, outlast other ch
 test "a new judge's screen shows who is marked, and no mark or form for an order"
     with scenarios, test_tabs {
   play(() => {
-    hearing = new_hearing()
-    (ann, bo, kit) =
-      (hearing.show.contestant("Ann"), hearing.show.contestant("Bo"), invited("kit", called: "Kit"))
-    hearing.pen.hand_in(ann, 3142)
-    hearing.pen.hand_in(bo, 3142)
-    hearing.pen.start_reasons()
-    hearing.pen.mark(hearing.jude, ann, 45)
-    hearing.pen.mark(hearing.jude, bo, 40)
-    hearing.show.appoint(kit)
-    desk = kit.open_tab(hearing.pen.address())
+    Ring { show, jude, pen } = sealed_ring()
+    (ann, bo, kit) = (show.contestant("Ann"), show.contestant("Bo"), invited("kit", called: "Kit"))
+    pen.hand_in(ann, 3142)
+    pen.hand_in(bo, 3142)
+    pen.start_reasons()
+    pen.mark(jude, ann, 45)
+    pen.mark(jude, bo, 40)
+    show.appoint(kit)
+    desk = kit.open_tab(pen.address())
     expect desk.texts(css(".marking")) == ["Marked by another judge", "Marked by another judge"]
     expect not desk.is_visible("The official order") and not desk.is_visible("Show my order")
     desk.type("Mark for number 1, Ann", "20")
@@ -271,16 +260,16 @@ test "a new judge's screen shows who is marked, and no mark or form for an order
 test "a mark that's held up until after the pen closes is refused, and the judge is told"
     with scenarios, test_tabs {
   play(() => {
-    hearing = new_hearing()
-    hearing.pen.hand_in(hearing.show.contestant("Ann"), 1234)
-    hearing.pen.start_reasons()
-    desk = hearing.jude.open_tab(hearing.pen.address())
+    Ring { show, jude, pen } = sealed_ring()
+    pen.hand_in(show.contestant("Ann"), 1234)
+    pen.start_reasons()
+    desk = jude.open_tab(pen.address())
     desk.set_network(each(:offline, :late_request(5s)))
     type_mark(desk, "1, Ann", "41")
-    hearing.pen.close()
+    pen.close()
     desk.set_network(:ok)
     expect becomes_true(30s, () => desk.screen().contains("this mark is too late to count."))
     wait(10s)  // for the late request to arrive too
-    expect hearing.markings(hearing.jude) == [:not_heard]
+    expect pen.markings(jude) == [:not_heard]
   })
 }

@@ -3,20 +3,16 @@ import test_tabs { BrowserTab, css }
 import unicode
 import server/scenarios
 import ./entering
-import ./helpers { Hearing, id_of, joined, new_hearing }
+import ./helpers { Ring, Show, id_of, joined, sealed_ring }
 import ./main { play }
 import ./marking
 import ./results
 import ./standings
 import ./state { Club }
 
-fn Hearing.names_in_the_sheet(self) -> List<Text> {
-  sheet = @show.organizer.get("/contests/{@show.id}/standings.csv").body.replace("\"", "")
+fn Show.names_in_the_sheet(self) -> List<Text> {
+  sheet = @organizer.get("/contests/{@id}/standings.csv").body.replace("\"", "")
   sheet.lines()[1..].map(line => Text(line.split(',').list()[1]))
-}
-
-fn Hearing.speakers(self) -> List<Text> {
-  @jude.send(Server.marking.speakers(@show.id, @pen.id)).map(it => it.name)
 }
 
 // That's as the table first comes, and once it's sorted by name.
@@ -30,21 +26,22 @@ fn expect_names(tab: BrowserTab, table: Str, names: Str) {
 test "ten who tie are in the same order everywhere" with scenarios, test_tabs {
   set_time_limit(2m)
   play(() => {
-    hearing = new_hearing()
+    Ring { show, jude, pen } = sealed_ring()
     names = "Zoe,Øyvind,Łukasz,Éilis,Bo,adam,Mary  Zed,Mary Abel,Kid 10,Kid 9".split(',').list()
     for index, name in names {
-      hearing.pen.hand_in(hearing.show.contestant("kid{index}", called: name), 3142)
+      pen.hand_in(show.contestant("kid{index}", called: name), 3142)
     }
 
     typed = "adam, Bo, Éilis, Kid 9, Kid 10, Łukasz, Mary Abel, Mary  Zed, Øyvind, Zoe"
     shown = typed.replace("  ", " ")
-    hearing.pen.start_reasons()
-    tab = hearing.jude.open_tab(hearing.pen.address())
+    pen.start_reasons()
+    tab = jude.open_tab(pen.address())
     expect_names(tab, ".speakers", shown)
 
-    hearing.pen.close()
-    expect hearing.speakers().join(", ") == typed
-    expect hearing.names_in_the_sheet().join(", ") == typed
+    pen.close()
+    expect jude.send(Server.marking.speakers(show.id, pen.id)).map(it => it.name).join(", ")
+      == typed
+    expect show.names_in_the_sheet().join(", ") == typed
 
     tab.reload()
     expect_names(tab, ".scores", shown)
@@ -58,26 +55,24 @@ test "ten who tie are in the same order everywhere" with scenarios, test_tabs {
 test "a team, clubs that tie and the clubs on offer are alphabetical" with scenarios, test_tabs {
   set_time_limit(2m)
   play(() => {
-    hearing = new_hearing()
+    Ring { show, jude, pen } = sealed_ring()
     for index, name in ["Zoe", "Yan", "Éilis", "Bo"] {
-      hearing.pen.hand_in(hearing.show.contestant("tyne{index}", club: "Tyne", called: name), 3142)
+      pen.hand_in(show.contestant("tyne{index}", club: "Tyne", called: name), 3142)
     }
 
     clubs: [Club] = ["Wear", "Éden", "bolam", "Alston"]
-    for index, club in clubs {
-      hearing.pen.hand_in(hearing.show.contestant("Kid{index}", club: club), 3142)
-    }
+    for index, club in clubs { pen.hand_in(show.contestant("Kid{index}", club: club), 3142) }
 
-    hearing.pen.start_reasons()
-    hearing.pen.close()
+    pen.start_reasons()
+    pen.close()
 
-    tab = hearing.jude.open_tab("/contests/{hearing.show.id}/standings")
+    tab = jude.open_tab("/contests/{show.id}/standings")
     expect tab.texts(css(".clubs .who > span")) == ["Tyne", "Alston", "bolam", "Éden", "Wear"]
     expect tab.texts(css(".clubs .who > small")).first() == "Bo, Éilis, Yan"
     expect tab.texts(css(".clubs td:first-child")) == ["1st", "2nd", "2nd", "2nd", "2nd"]
     expect tab.texts(css(".clubs td strong")) == ["150", "50", "50", "50", "50"]
 
-    phone = joined("dee").open_tab("/enter?code={hearing.show.code}")
+    phone = joined("dee").open_tab("/enter?code={show.code}")
     phone.press_in("Your club or school, if you have one", "down")
     expect phone.texts(css("[role=option]")) == ["Alston", "bolam", "Éden", "Tyne", "Wear"]
   })
@@ -121,8 +116,7 @@ test "however names are typed, each list has them alphabetically, and namesakes 
 ) with scenarios {
   set_time_limit(2m)
   play(() => {
-    hearing = new_hearing()
-    Hearing { show, jude, pen, .. } = hearing
+    Ring { show, jude, pen } = sealed_ring()
 
     // With these, even a few entrants have someone to be on the wrong side of.
     others: [Typed] = [
@@ -133,14 +127,14 @@ test "however names are typed, each list has them alphabetically, and namesakes 
     var by_id = Map<Text, Name>(), by_club = Map<Text, Name>()
     for index, typed in entrants {
       club = Club.of(typed.text()) else panic("it's short")
-      kid = hearing.show.contestant("kid{index}", club: club, called: typed.text())
-      hearing.pen.hand_in(kid, 3142)
+      kid = show.contestant("kid{index}", club: club, called: typed.text())
+      pen.hand_in(kid, 3142)
       by_id[id_of(show.organizer, kid.name)] = typed.name
       by_club[unicode.trim(club)] = typed.name
     }
 
-    hearing.pen.start_reasons()
-    hearing.pen.close()
+    pen.start_reasons()
+    pen.close()
     speakers = jude.send(Server.marking.speakers(show.id, pen.id))
     ids = speakers.map(it => it.id)
     in_order = entrants.map(it => it.name).sorted_by(name => Int(name))
@@ -149,7 +143,7 @@ test "however names are typed, each list has them alphabetically, and namesakes 
     so_far = jude.send(Server.standings.of_contest(show.id))
     cards = jude.send(Server.results.of_pen(show.id, pen.id))?.cards else []
     expect so_far.contestants.map(it => it.id) == ids and cards.map(it => it.id) == ids
-    expect hearing.names_in_the_sheet() == speakers.map(it => it.name)
+    expect show.names_in_the_sheet() == speakers.map(it => it.name)
 
     clubs = Name.all.filter(name => in_order.has(name))
     offered = joined("dee").send(Server.entering.look_up(show.code)).clubs

@@ -1,21 +1,19 @@
 // Email addresses tell an organizer which contestant is which, and nobody else gets them.
 import test_tabs { css, in_row }
-import server/scenarios { TestClient, wait }
+import server/scenarios { wait }
 import ./contests
-import ./helpers { Show, ShowPen, judged_show, new_show }
+import ./helpers { Ring, judged_show, new_show, signed_in }
 import ./main { play }
 
-data Scene { show: Show, pen: ShowPen, jude: TestClient, ann: TestClient, sam1: TestClient }
-
 // Only the first Sam has handed in a card.
-fn two_sams() -> Scene {
+fn two_sams() -> Ring {
   (show, jude) = judged_show()
-  ann = show.contestant("ann", club: "Tyne", called: "Ann")
+  _ = show.contestant("ann", club: "Tyne", called: "Ann")
   sam1 = show.contestant("sam1", club: "Tyne", called: "Sam Hall")
   _ = show.contestant("sam2", club: "Tyne", called: "Sam Hall")
   pen = show.opened_pen()
   pen.hand_in(sam1, 1234)
-  Scene { show, pen, jude, ann, sam1 }
+  Ring { show, jude, pen }
 }
 
 const addresses_in_list = "tbody tr > :nth-child(4)"
@@ -23,7 +21,7 @@ const addresses_in_list = "tbody tr > :nth-child(4)"
 test "an organizer finds one of two namesakes by their address, and withdraws them"
     with scenarios, test_tabs {
   play(() => {
-    Scene { show, sam1, .. } = two_sams()
+    Ring { show, .. } = two_sams()
     tab = show.organizer.open_tab("/contests/{show.id}/contestants")
     expect tab.texts(css(addresses_in_list)).sorted()
       == ["ann@example.com", "sam1@example.com", "sam2@example.com"]
@@ -36,7 +34,7 @@ test "an organizer finds one of two namesakes by their address, and withdraws th
     expect tab.texts(css(addresses_in_list)) == ["sam2@example.com"]
     tab.click("Withdraw Sam Hall")
     expect tab.is_visible("Withdrawn") and tab.is_visible("sam2@example.com")
-    expect sam1.send(Server.contests.one(show.id)).contestant_count == 2
+    expect signed_in("sam1").send(Server.contests.one(show.id)).contestant_count == 2
 
     // A screen reader says whose button it is.
     description = tab.attribute("Reinstate Sam Hall", "aria-describedby") else ""
@@ -46,7 +44,7 @@ test "an organizer finds one of two namesakes by their address, and withdraws th
 
 test "the roll call gives an address only to someone who has a namesake" with scenarios, test_tabs {
   play(() => {
-    Scene { show, pen, .. } = two_sams()
+    Ring { show, pen, .. } = two_sams()
     tab = show.organizer.open_tab(pen.address())
     expect tab.texts(css(".stragglers li")) == ["Ann", "Sam Hall (sam2@example.com)"]
   })
@@ -55,7 +53,7 @@ test "the roll call gives an address only to someone who has a namesake" with sc
 test "a namesake who enters later is told apart on screens that are already open"
     with scenarios, test_tabs {
   play(() => {
-    Scene { show, pen, .. } = two_sams()
+    Ring { show, pen, .. } = two_sams()
     list = show.organizer.open_tab("/contests/{show.id}/contestants")
     roll_call = show.organizer.open_tab(pen.address())
     _ = show.contestant("ann2", club: "Tyne", called: "Ann")
@@ -68,10 +66,10 @@ test "a namesake who enters later is told apart on screens that are already open
 
 test "no address goes to a contestant or the judge, or into the results" with scenarios, test_tabs {
   play(() => {
-    Scene { show, pen, jude, ann, .. } = two_sams()
+    Ring { show, jude, pen } = two_sams()
     contest: Text = "/contests/{show.id}"
     standings: Text = "{contest}/standings"
-    tabs = [ann.open_tab(pen.address()), jude.open_tab(pen.address())]
+    tabs = [signed_in("ann").open_tab(pen.address()), jude.open_tab(pen.address())]
     pen.seal(jude)
     pen.close()
     for tab in tabs {

@@ -5,7 +5,7 @@ import server/scenarios
 import server/scenarios { TestClient }
 import ./contests
 import ./helpers {
-  Hearing, details, id_of, invited, joined, keeping, new_hearing, new_show, sample_verdict, sheep,
+  Ring, details, id_of, invited, joined, keeping, new_show, sample_verdict, sealed_ring, sheep,
 }
 import ./main { play }
 import ./pens
@@ -137,13 +137,12 @@ test "marking, its results and the Reasons columns fit, however long the names a
     with scenarios, test_tabs {
   set_time_limit(3m)
   play(() => {
-    hearing = new_hearing()
-    Hearing { show, pen, .. } = hearing
-    kid = hearing.show.contestant(word, :intermediate, word)
-    hearing.pen.hand_in(kid, 3142)
-    hearing.pen.hand_in(hearing.show.contestant("K{word}"), 1234)
+    Ring { show, pen, .. } = sealed_ring()
+    kid = show.contestant(word, :intermediate, word)
+    pen.hand_in(kid, 3142)
+    pen.hand_in(show.contestant("K{word}"), 1234)
     kit = invited("kit", called: word)
-    hearing.pen.start_reasons()
+    pen.start_reasons()
     show.appoint(kit)
     pen.mark(kit, kid, 50)
     desk = kit.open_tab(pen.address())
@@ -160,7 +159,7 @@ test "marking, its results and the Reasons columns fit, however long the names a
       expect tab.is_visible(expected) and fits(tab)
     }
 
-    hearing.pen.close()
+    pen.close()
     tab = kid.open_tab(pen.address())
     tab.resize(width, 740)
     expect tab.screen().contains("Marked by {word}") and fits(tab)

@@ -1,29 +1,27 @@
 import test_tabs { css }
 import server/scenarios { TestClient, becomes_true, kill, start }
 import ../share/scoring { placed, sample_official }
-import ./helpers { Show, ShowPen, id_of, invited, judged_show, new_show }
+import ./helpers { Ring, id_of, invited, judged_show, new_show, signed_in }
 import ./main { play }
 import ./pens
 import ./people
 
-data Scene { show: Show, pen: ShowPen, judge: TestClient, ann: TestClient, dee: TestClient }
-
 // The judge has sealed 3-1-4-2, with cuts of 2, 6 and 3. Dee hasn't handed in a card.
-fn pen_ready_to_close() -> Scene {
+fn pen_ready_to_close() -> Ring {
   show = new_show()
-  (judge, pen) = (show.appointed_judge(), show.opened_pen())
-  (ann, dee) = (show.contestant("ann"), show.contestant("dee"))
-  pen.seal(judge)
+  (jude, pen) = (show.appointed_judge(), show.opened_pen())
+  (ann, _) = (show.contestant("ann"), show.contestant("dee"))
+  pen.seal(jude)
   pen.hand_in(ann, 1234)
   pen.hand_in(show.contestant("bo"), 3142)
   pen.hand_in(show.contestant("cy"), 3412)
-  Scene { show, pen, judge, ann, dee }
+  Ring { show, jude, pen }
 }
 
 test "there are no results until the pen closes, even for the judge" with scenarios {
   play(() => {
-    Scene { show, pen, judge, ann, .. } = pen_ready_to_close()
-    for person in [judge, ann, copy show.organizer] {
+    Ring { show, jude, pen } = pen_ready_to_close()
+    for person in [jude, signed_in("ann"), copy show.organizer] {
       expect person.send(Server.results.of_pen(show.id, pen.id)) is none
       expect person.send(Server.pens.one(show.id, pen.id)).my_score is none
     }
@@ -32,8 +30,8 @@ test "there are no results until the pen closes, even for the judge" with scenar
 
 test "as the pen closes, a contestant sees each deduction explained" with scenarios, test_tabs {
   play(() => {
-    Scene { show, pen, ann, .. } = pen_ready_to_close()
-    tab = ann.open_tab(pen.address())
+    Ring { show, pen, .. } = pen_ready_to_close()
+    tab = signed_in("ann").open_tab(pen.address())
     pen.close()
     expect becomes_true(2s, () => tab.is_visible("34 / 50"))
     expect tab.texts(css(".score-line .tag")) == ["1", "2", "3", "4"]
@@ -66,9 +64,9 @@ test "as the pen closes, a contestant sees each deduction explained" with scenar
 test "a closed pen shows everyone's cards, and which pairs caught them out"
     with scenarios, test_tabs {
   play(() => {
-    Scene { show, pen, dee, .. } = pen_ready_to_close()
+    Ring { pen, .. } = pen_ready_to_close()
     pen.close()
-    tab = dee.open_tab(pen.address())
+    tab = signed_in("dee").open_tab(pen.address())
     expect tab.is_visible("You had no card in when this pen closed, so you score 0 for it.")
     expect tab.texts(css("tbody tr > :nth-child(1)")) == ["bo", "cy", "ann", "dee You"]
     expect tab.texts(css("tbody .tag")).join("") == "314234121234"

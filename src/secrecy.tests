@@ -7,7 +7,7 @@ import ../share/scoring { Cuts, Mark, Official, placed }
 import ./cards
 import ./contestants
 import ./entering
-import ./helpers { Show, ShowPen, id_of, invited, junior, new_show, sample_verdict }
+import ./helpers { Ring, id_of, invited, junior, new_show, sample_verdict }
 import ./main { play }
 import ./marking
 import ./pens
@@ -20,27 +20,21 @@ import ./setup
 // This is the one call that's meant to tell.
 const closing_a_pen: [Str] = ["POST /_calls/pens/close"]
 
-data Ring { show: Show, pen: ShowPen, judge: TestClient, ann: TestClient, bo: TestClient }
-
-// An earlier pen has closed, so that there are standings for a secret to leak into.
-fn open_ring(has_spoken_reasons: Bool = false) -> Ring {
+// An earlier pen has closed, so that there are standings for a secret to leak into. Returns
+// its two contestants too, Ann and Bo.
+fn open_ring(is_spoken: Bool = false) -> (Ring, TestClient, TestClient) {
   show = new_show()
-  (judge, ann) = (show.appointed_judge(), show.contestant("ann"))
+  (jude, ann) = (show.appointed_judge(), show.contestant("ann"))
 
   // Bo is invited, which gives two_worlds a call that sets a password to try as an outsider.
   bo = invited("bo")
   _ = bo.send(Server.entering.enter(show.code, junior()))
   earlier = show.opened_pen()
-  earlier.seal(judge)
+  earlier.seal(jude)
   earlier.hand_in(ann, 1234)
   earlier.close()
-  Ring {
-    pen: if has_spoken_reasons { show.opened_pen(is_spoken: true) } else { show.opened_pen() },
-    show,
-    judge,
-    ann,
-    bo,
-  }
+  pen = show.opened_pen(is_spoken: is_spoken)
+  (Ring { show, jude, pen }, ann, bo)
 }
 
 fn Ring.promote(self, name: Str, role: Role) {
@@ -84,14 +78,19 @@ fn Ring.seal_secretly(
 }
 
 // Ann's card is perfect in one world, and backwards in the other.
-fn Ring.hand_in_secretly(self, edit worlds: two_worlds.Worlds, outsiders: [TestClient]) {
+fn Ring.hand_in_secretly(
+  self,
+  edit worlds: two_worlds.Worlds,
+  ann: TestClient,
+  outsiders: [TestClient],
+) {
   _ = worlds.secretly_either(
-    owner: @ann,
+    owner: ann,
     outsiders: outsiders,
-    () => @post_card(@ann, 3142),
-    () => @post_card(@ann, 2413),
+    () => @post_card(ann, 3142),
+    () => @post_card(ann, 2413),
   )
-  expect @pen.saved_card(@ann) is not none
+  expect @pen.saved_card(ann) is not none
 }
 
 // These calls have arguments that the test might not make up. The last three guess right in just
@@ -119,9 +118,9 @@ fn Ring.pry(self, outsider: TestClient) {
 test "nobody but the judge can tell what was sealed while the pen is open" with scenarios {
   set_time_limit(5m)
   two_worlds.run(play, except: closing_a_pen, worlds => {
-    ring = open_ring()
-    outsiders = [copy ring.ann, copy ring.show.organizer, anonymous()]
-    ring.seal_secretly(edit worlds, ring.judge, outsiders)
+    (ring, ann, _) = open_ring()
+    outsiders = [copy ann, copy ring.show.organizer, anonymous()]
+    ring.seal_secretly(edit worlds, ring.jude, outsiders)
     for outsider in outsiders { ring.pry(outsider) }
   })
 }
@@ -130,10 +129,10 @@ test "an order that's sealed before its pen opens is secret then, and once it ha
   set_time_limit(5m)
   is_opened_later = each(false, true)
   two_worlds.run(play, except: closing_a_pen, worlds => {
-    var ring = open_ring()
-    ring.pen = ring.show.added_pen()
-    outsiders = [copy ring.ann, copy ring.show.organizer]
-    ring.seal_secretly(edit worlds, ring.judge, outsiders)
+    (start, ann, _) = open_ring()
+    ring = Ring { ..start, pen: start.show.added_pen() }
+    outsiders = [copy ann, copy ring.show.organizer]
+    ring.seal_secretly(edit worlds, ring.jude, outsiders)
     if is_opened_later { ring.pen.open() }
 
     for outsider in outsiders { ring.pry(outsider) }
@@ -143,9 +142,10 @@ test "an order that's sealed before its pen opens is secret then, and once it ha
 test "a new judge can't tell what the last one sealed, even if they're an admin" with scenarios {
   set_time_limit(5m)
   two_worlds.run(play, except: closing_a_pen, worlds => {
-    (ring, jo) = (open_ring(), invited("jo"))
+    (ring, _, _) = open_ring()
+    jo = invited("jo")
     outsiders = [copy jo, copy ring.show.organizer]
-    ring.seal_secretly(edit worlds, ring.judge, outsiders)
+    ring.seal_secretly(edit worlds, ring.jude, outsiders)
     ring.show.appoint(jo)
     ring.pry(jo)
     ring.show.appoint(ring.show.organizer)
@@ -156,48 +156,49 @@ test "a new judge can't tell what the last one sealed, even if they're an admin"
 test "the last judge can't tell what was sealed in place of their order" with scenarios {
   set_time_limit(5m)
   two_worlds.run(play, except: closing_a_pen, worlds => {
-    (ring, jo) = (open_ring(), invited("jo"))
-    ring.pen.seal(ring.judge)
+    (ring, _, _) = open_ring()
+    jo = invited("jo")
+    ring.pen.seal(ring.jude)
     ring.promote("jude", :organizer)  // so that they still see the contest
     ring.show.appoint(jo)
-    ring.seal_secretly(edit worlds, jo, [copy ring.judge])
-    ring.pry(ring.judge)
-    ring.show.appoint(ring.judge)
-    ring.pry(ring.judge)
+    ring.seal_secretly(edit worlds, jo, [copy ring.jude])
+    ring.pry(ring.jude)
+    ring.show.appoint(ring.jude)
+    ring.pry(ring.jude)
   })
 }
 
 test "being withdrawn or made an organizer doesn't show a contestant the order" with scenarios {
   set_time_limit(5m)
   two_worlds.run(play, worlds => {
-    ring = open_ring()
-    outsiders = [copy ring.ann, copy ring.bo]
-    ring.seal_secretly(edit worlds, ring.judge, outsiders)
-    ring.show.set_withdrawn(ring.ann, true)
+    (ring, ann, bo) = open_ring()
+    outsiders = [copy ann, copy bo]
+    ring.seal_secretly(edit worlds, ring.jude, outsiders)
+    ring.show.set_withdrawn(ann, true)
     ring.promote("bo", :organizer)
     for outsider in outsiders { ring.pry(outsider) }
 
     // Nor does both at once. Neither of them can close the pen, so no call is let off here.
     ring.promote("ann", :admin)
-    ring.pry(ring.ann)
+    ring.pry(ann)
   })
 }
 
 test "nobody but its contestant can tell what's on a card while the pen is open" with scenarios {
   set_time_limit(5m)
   two_worlds.run(play, except: closing_a_pen, worlds => {
-    ring = open_ring()
-    ring.pen.seal(ring.judge)
-    outsiders = [copy ring.bo, copy ring.judge, copy ring.show.organizer]
-    ring.hand_in_secretly(edit worlds, outsiders)
+    (ring, ann, bo) = open_ring()
+    ring.pen.seal(ring.jude)
+    outsiders = [copy bo, copy ring.jude, copy ring.show.organizer]
+    ring.hand_in_secretly(edit worlds, ann, outsiders)
     for outsider in outsiders { ring.pry(outsider) }
 
     // Nor does the judge find out by marking her in another pen.
     other = Ring { ..ring, pen: ring.show.opened_pen(is_spoken: true) }
-    other.pen.seal(other.judge)
-    other.pen.hand_in(other.ann, 1234)
+    other.pen.seal(ring.jude)
+    other.pen.hand_in(ann, 1234)
     other.pen.start_reasons()
-    expect other.post_mark(other.judge, 30).status() == 200
+    expect other.post_mark(ring.jude, 30).status() == 200
   })
 }
 
@@ -205,11 +206,11 @@ test "a card stays secret from a new judge, and from rivals who are withdrawn or
     with scenarios {
   set_time_limit(5m)
   two_worlds.run(play, worlds => {
-    ring = open_ring()
+    (ring, ann, bo) = open_ring()
     (cy, jo) = (ring.show.contestant("cy"), invited("jo"))
-    ring.pen.seal(ring.judge)
-    outsiders = [copy ring.bo, copy cy, copy jo]
-    ring.hand_in_secretly(edit worlds, outsiders)
+    ring.pen.seal(ring.jude)
+    outsiders = [copy bo, copy cy, copy jo]
+    ring.hand_in_secretly(edit worlds, ann, outsiders)
     ring.promote("bo", :organizer)
     ring.show.set_withdrawn(cy, true)
     ring.show.appoint(jo)
@@ -223,11 +224,11 @@ test "a withdrawn contestant's card stays out of sight, even once the pen has cl
 
   // Reinstating her is meant to tell, by then.
   two_worlds.run(play, except: ["POST /_calls/contestants/set_withdrawn"], worlds => {
-    ring = open_ring()
-    ring.pen.seal(ring.judge)
-    outsiders = [copy ring.bo, copy ring.show.organizer]
-    ring.hand_in_secretly(edit worlds, outsiders)
-    ring.show.set_withdrawn(ring.ann, true)
+    (ring, ann, bo) = open_ring()
+    ring.pen.seal(ring.jude)
+    outsiders = [copy bo, copy ring.show.organizer]
+    ring.hand_in_secretly(edit worlds, ann, outsiders)
+    ring.show.set_withdrawn(ann, true)
     for outsider in outsiders { ring.pry(outsider) }
     ring.pen.close()
     for outsider in outsiders { ring.pry(outsider) }
@@ -237,12 +238,13 @@ test "a withdrawn contestant's card stays out of sight, even once the pen has cl
 test "an order is still secret while its pen hears reasons, from a new judge too" with scenarios {
   set_time_limit(5m)
   two_worlds.run(play, except: closing_a_pen, worlds => {
-    (ring, jo) = (open_ring(has_spoken_reasons: true), invited("jo"))
-    ring.pen.hand_in(ring.ann, 3142)
-    outsiders = [copy ring.ann, copy ring.show.organizer, copy jo]
-    ring.seal_secretly(edit worlds, ring.judge, outsiders)
+    (ring, ann, _) = open_ring(is_spoken: true)
+    jo = invited("jo")
+    ring.pen.hand_in(ann, 3142)
+    outsiders = [copy ann, copy ring.show.organizer, copy jo]
+    ring.seal_secretly(edit worlds, ring.jude, outsiders)
     ring.pen.start_reasons()
-    _ = ring.post_mark(ring.judge, 30)
+    _ = ring.post_mark(ring.jude, 30)
     ring.show.appoint(jo)
     for outsider in outsiders { ring.pry(outsider) }
   })
@@ -251,13 +253,13 @@ test "an order is still secret while its pen hears reasons, from a new judge too
 test "a card is still secret while its pen hears reasons, even from the judge" with scenarios {
   set_time_limit(5m)
   two_worlds.run(play, except: closing_a_pen, worlds => {
-    ring = open_ring(has_spoken_reasons: true)
-    ring.pen.seal(ring.judge)
-    ring.pen.hand_in(ring.bo, 1234)
-    outsiders = [copy ring.bo, copy ring.judge, copy ring.show.organizer]
-    ring.hand_in_secretly(edit worlds, outsiders)
+    (ring, ann, bo) = open_ring(is_spoken: true)
+    ring.pen.seal(ring.jude)
+    ring.pen.hand_in(bo, 1234)
+    outsiders = [copy bo, copy ring.jude, copy ring.show.organizer]
+    ring.hand_in_secretly(edit worlds, ann, outsiders)
     ring.pen.start_reasons()
-    _ = ring.post_mark(ring.judge, 30)
+    _ = ring.post_mark(ring.jude, 30)
     for outsider in outsiders { ring.pry(outsider) }
   })
 }
@@ -266,19 +268,20 @@ test "nobody else can tell a mark until its pen closes, not its contestant or a 
     with scenarios {
   set_time_limit(5m)
   two_worlds.run(play, except: closing_a_pen, worlds => {
-    (ring, jo) = (open_ring(has_spoken_reasons: true), invited("jo"))
-    ring.pen.seal(ring.judge)
-    ring.pen.hand_in(ring.ann, 1234)
+    (ring, ann, _) = open_ring(is_spoken: true)
+    jo = invited("jo")
+    ring.pen.seal(ring.jude)
+    ring.pen.hand_in(ann, 1234)
     ring.pen.start_reasons()
-    expect ring.post_mark(ring.judge, 30).status() == 200
-    outsiders = [copy ring.ann, copy ring.show.organizer, copy jo]
+    expect ring.post_mark(ring.jude, 30).status() == 200
+    outsiders = [copy ann, copy ring.show.organizer, copy jo]
     _ = worlds.secretly_either(
-      owner: ring.judge,
+      owner: ring.jude,
       outsiders: outsiders,
-      () => ring.post_mark(ring.judge, 41, replaces: :given(30)),
-      () => ring.post_mark(ring.judge, 12, replaces: :given(30)),
+      () => ring.post_mark(ring.jude, 41, replaces: :given(30)),
+      () => ring.post_mark(ring.jude, 12, replaces: :given(30)),
     )
-    expect ring.judge.send(Server.marking.speakers(ring.show.id, ring.pen.id))[0].marking
+    expect ring.jude.send(Server.marking.speakers(ring.show.id, ring.pen.id))[0].marking
       is :given(41 | 12)
     for outsider in outsiders { ring.pry(outsider) }
     ring.show.appoint(jo)
@@ -291,8 +294,8 @@ test "nobody else can tell a mark until its pen closes, not its contestant or a 
 test "only an organizer can tell what a member's email address is" with scenarios {
   set_time_limit(5m)
   two_worlds.run(play, worlds => {
-    ring = open_ring()
-    (organizer, outsiders) = (ring.show.organizer, [copy ring.bo, anonymous()])
+    (ring, _, bo) = open_ring()
+    (organizer, outsiders) = (ring.show.organizer, [copy bo, anonymous()])
     _ = worlds.secretly_either(
       owner: organizer,
       outsiders: outsiders,
@@ -316,10 +319,10 @@ test "neither a rival nor the judge can tell what a contestant's address is" wit
 
   // Someone who has both Cy's address and password can tell, by signing in with them.
   two_worlds.run(play, except: ["POST /_calls/account/sign_in"], worlds => {
-    ring = open_ring()
+    (ring, ann, _) = open_ring()
     _ = ring.show.contestant("Cy")
-    ring.pen.seal(ring.judge)
-    outsiders = [copy ring.ann, copy ring.judge]
+    ring.pen.seal(ring.jude)
+    outsiders = [copy ann, copy ring.jude]
     _ = worlds.secretly_either(
       owner: ring.show.organizer,
       outsiders: outsiders,
