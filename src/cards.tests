@@ -1,6 +1,6 @@
 import json
 import test_tabs { css }
-import server/scenarios { TestClient, becomes_true, kill, start, wait }
+import server/scenarios { becomes_true, kill, start, wait }
 import ../share/scoring { placed }
 import ./helpers { joined, new_show }
 import ./main { play }

@@ -1,8 +1,8 @@
-import test_tabs { css }
-import server/scenarios { TestClient }
+import test_tabs
+import server/scenarios
 import ./contests
 import ./entering
-import ./helpers { id_of, junior, new_show }
+import ./helpers { column, id_of, junior, new_show }
 import ./main { play }
 import ./people
 
@@ -13,14 +13,14 @@ test "the organizer sees who has entered, and corrects an entry" with scenarios,
     _ = new_show("Winter Fair").contestant("cy")
     tab = show.organizer.open_tab("/contests/{show.id}")
     tab.click("Contestants")
-    expect tab.texts(css("tbody tr > :first-child")) == ["ann", "bo"]
+    expect column(tab, "table", 1) == ["ann", "bo"]
 
     tab.click("Correct ann")
     tab.type("Their age group", "intermediate")
     tab.type("Their club", "Alnwick")
     tab.click("Save")
-    expect tab.texts(css("tbody tr > :nth-child(2)")) == ["Intermediate", "Senior"]
-    expect tab.texts(css("tbody tr > :nth-child(3)")) == ["Alnwick", "Tynedale"]
+    expect column(tab, "table", 2) == ["Intermediate", "Senior"]
+    expect column(tab, "table", 3) == ["Alnwick", "Tynedale"]
   })
 }
 

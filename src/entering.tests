@@ -1,5 +1,5 @@
 import test_tabs { css }
-import server/scenarios { TestClient }
+import server/scenarios
 import ./contests
 import ./helpers { joined, junior, new_show }
 import ./main { play }

@@ -3,7 +3,7 @@ import calls { Seen }
 import tasks
 import test_tabs { css }
 import server/scenarios { TestClient, becomes_true }
-import ../share/scoring { Mark, Official, placed }
+import ../share/scoring { Official, placed }
 import ./cards
 import ./helpers { Ring, ShowPen, judged_show, keeping, sample_verdict, sealed_ring, sheep }
 import ./main { play }

@@ -1,4 +1,6 @@
 // What the scenes share. A helper that only one file needs stays in that file, and isn't `pub`.
+// The exceptions are `play`, in main.tests since it calls main, and those that share/scoring.tests
+// needs too.
 import calls { Edit, Seen }
 import test_tabs { BrowserTab, css, open_tab }
 import time
@@ -152,6 +154,12 @@ pub fn judged_show() -> (Show, TestClient) {
   (show, jude)
 }
 
+// The lines of the spreadsheet that the organizer downloads, without its quotes.
+pub fn Show.sheet(self) -> List<Text> {
+  text = @organizer.get("/contests/{@id}/standings.csv").body
+  text.replace("\u{feff}", "").replace("\"", "").lines().map(line => Text(line))
+}
+
 // ## Pens
 
 // One of a show's pens. Its methods act as the show's organizer, unless they're given someone else.
@@ -287,12 +295,17 @@ pub fn play_two_pens(show: Show) -> (TestClient, ShowPen) {
 
 // ## Screens
 
-pub const reasons_field = "Your reasons, shown when the pen closes (optional)"
+// The cells in one column of a table, such as ".standings". The first column is 1.
+pub fn column(tab: BrowserTab, table: Str, position: Int) -> List<Text> {
+  tab.texts(css("{table} tbody tr > :nth-child({position})"))
+}
 
+// The fields of the form in which the judge seals an order, and some reasons to type there.
+pub fn cut_field(number: Int) -> Text { css(".cut-fields > :nth-child({number}) input") }
+pub const reasons_field = "Your reasons, shown when the pen closes (optional)"
 pub const sentence = "3 wins easily over 1."
 
-pub fn cut_field(number: Int) -> Text { css(".cut-fields > :nth-child({number}) input") }
-
+// Each screen on which the animals are put in order.
 pub type Desk = card | official_order | practice
 
 pub fn open_desk(desk: Desk) -> BrowserTab {

@@ -1,5 +1,5 @@
 // Putting the animals in order with the arrow buttons and a keyboard.
-import test_tabs { BrowserTab, css, open_tab }
+import test_tabs { BrowserTab, css }
 import server/scenarios
 import ./helpers { Desk, open_desk }
 import ./main { play }

@@ -1,19 +1,10 @@
 // What marks do to the standings and the spreadsheet.
-import test_tabs { BrowserTab, css }
+import test_tabs { css }
 import server/scenarios { becomes_true }
 import ../share/scoring { Mark }
-import ./helpers { Ring, Show, judged_show, sealed_ring }
+import ./helpers { Ring, column, judged_show, sealed_ring }
 import ./main { play }
 import ./state
-
-fn column(tab: BrowserTab, table_class: Str, position: Int) -> List<Text> {
-  tab.texts(css(".{table_class} tbody tr > :nth-child({position})"))
-}
-
-fn sheet_of(show: Show) -> List<Text> {
-  text = show.organizer.get("/contests/{show.id}/standings.csv").body
-  text.replace("\u{feff}", "").replace("\"", "").lines().map(line => Text(line))
-}
 
 test "marks split equal totals, overall, in an age group and for rosettes"
     with scenarios, test_tabs {
@@ -35,15 +26,15 @@ test "marks split equal totals, overall, in an age group and for rosettes"
     expect tab.is_visible("You're 3rd overall and 2nd among the juniors, with 88 of 100 points.")
     expect tab.texts(css(".standings thead th")) == ["Place", "Name", "Total", "Reasons", "Pen 1"]
     expect tab.texts(css(".standings .who > span")) == ["Bo", "Cy", "Ann You", "Dee", "Ed"]
-    expect column(tab, "standings", 1) == ["1st", "1st", "3rd", "4th", "5th"]
-    expect column(tab, "standings", 3) == ["88", "88", "88", "34", "0"]
-    expect column(tab, "standings", 4) == ["44", "44", "38", "0 Not heard", "0 Not heard"]
-    expect column(tab, "standings", 5) == ["44", "44", "50", "34", "No card"]
+    expect column(tab, ".standings", 1) == ["1st", "1st", "3rd", "4th", "5th"]
+    expect column(tab, ".standings", 3) == ["88", "88", "88", "34", "0"]
+    expect column(tab, ".standings", 4) == ["44", "44", "38", "0 Not heard", "0 Not heard"]
+    expect column(tab, ".standings", 5) == ["44", "44", "50", "34", "No card"]
     expect tab.texts(css(".rosette")) == ["1st", "3rd"]
     expect tab.texts(css(".rosettes h3")) == ["Bo, Cy", "Ann"]
 
     tab.click("Junior")
-    expect column(tab, "standings", 1) == ["1st", "2nd", "3rd"]
+    expect column(tab, ".standings", 1) == ["1st", "2nd", "3rd"]
     expect tab.texts(css(".rosettes h3")) == ["Bo", "Ann", "Dee"]
   })
 }
@@ -70,9 +61,9 @@ test "marks choose a club's team, and split clubs with equal totals" with scenar
     expect becomes_true(2s, () => tab.is_visible("The most that anyone could have is 100 points."))
     expect tab.texts(css(".clubs thead th")) == ["Place", "Club", "Total", "Reasons"]
     expect tab.texts(css(".clubs .who > *")) == ["Tyne", "Ann, Bo, Dee", "Wear", "Ed, Flo, Gus"]
-    expect column(tab, "clubs", 1) == ["1st", "2nd"]
-    expect column(tab, "clubs", 3) == ["240", "240"]
-    expect column(tab, "clubs", 4) == ["109", "106"]
+    expect column(tab, ".clubs", 1) == ["1st", "2nd"]
+    expect column(tab, ".clubs", 3) == ["240", "240"]
+    expect column(tab, ".clubs", 4) == ["109", "106"]
   })
 }
 
@@ -94,7 +85,7 @@ test "reasons get their columns once such a pen closes, and a mark of 0 isn't a 
     expect tab.is_visible("You're 1st overall and 1st among the juniors, with 47 of 50 points.")
     expect tab.texts(css("thead th"))
       == ["Place", "Name", "Total", "Pen 1", "Place", "Club", "Total"]
-    expect sheet_of(show) == [
+    expect show.sheet() == [
       "Place,Name,Age group,Place in age group,Club,Total,Pen 1",
       "1,Ann,Junior,1,Tyne,47,47",
       "1,Bo,Junior,1,Tyne,47,47",
@@ -105,9 +96,9 @@ test "reasons get their columns once such a pen closes, and a mark of 0 isn't a 
     expect tab.texts(css(".standings thead th"))
       == ["Place", "Name", "Total", "Reasons", "Pen 1", "Pen 2"]
     expect tab.texts(css(".clubs thead th")) == ["Place", "Club", "Total", "Reasons"]
-    expect column(tab, "standings", 1) == ["1st", "1st"]
-    expect column(tab, "standings", 4) == ["0", "0 Not heard"]
-    expect sheet_of(show) == [
+    expect column(tab, ".standings", 1) == ["1st", "1st"]
+    expect column(tab, ".standings", 4) == ["0", "0 Not heard"]
+    expect show.sheet() == [
       "Place,Name,Age group,Place in age group,Club,Total,Reasons,Pen 1,Pen 2,Pen 2 reasons",
       "1,Ann,Junior,1,Tyne,94,0,47,47,0",
       "1,Bo,Junior,1,Tyne,94,0,47,47,",

@@ -349,9 +349,7 @@ fn Game.take_step(edit self, step: Step) {
 }
 
 fn Game.compare(self) {
-  sheet = @show.organizer.get("/contests/{@show.id}/standings.csv").body
-  expect sheet.replace("\u{feff}", "").replace("\"", "").lines().map(line => Text(line))
-    == @model.sheet()
+  expect @show.sheet() == @model.sheet()
   clubs = @judge().send(Server.standings.of_contest(@show.id)).clubs
   expect clubs.map(club => (club.name.lower_ascii(), club.total, club.marks_in_all))
     == @model.clubs()

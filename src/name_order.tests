@@ -3,17 +3,14 @@ import test_tabs { BrowserTab, css }
 import unicode
 import server/scenarios
 import ./entering
-import ./helpers { Ring, Show, id_of, joined, sealed_ring }
+import ./helpers { Ring, id_of, joined, sealed_ring }
 import ./main { play }
 import ./marking
 import ./results
 import ./standings
 import ./state { Club }
 
-fn Show.names_in_the_sheet(self) -> List<Text> {
-  sheet = @organizer.get("/contests/{@id}/standings.csv").body.replace("\"", "")
-  sheet.lines()[1..].map(line => Text(line.split(',').list()[1]))
-}
+fn names_in(sheet: [Text]) -> List<Text> { sheet[1..].map(line => Text(line.split(',').list()[1])) }
 
 // That's as the table first comes, and once it's sorted by name.
 fn expect_names(tab: BrowserTab, table: Str, names: Str) {
@@ -41,7 +38,7 @@ test "ten who tie are in the same order everywhere" with scenarios, test_tabs {
     pen.close()
     expect jude.send(Server.marking.speakers(show.id, pen.id)).map(it => it.name).join(", ")
       == typed
-    expect show.names_in_the_sheet().join(", ") == typed
+    expect names_in(show.sheet()).join(", ") == typed
 
     tab.reload()
     expect_names(tab, ".scores", shown)
@@ -143,7 +140,7 @@ test "however names are typed, each list has them alphabetically, and namesakes 
     so_far = jude.send(Server.standings.of_contest(show.id))
     cards = jude.send(Server.results.of_pen(show.id, pen.id))?.cards else []
     expect so_far.contestants.map(it => it.id) == ids and cards.map(it => it.id) == ids
-    expect show.names_in_the_sheet() == speakers.map(it => it.name)
+    expect names_in(show.sheet()) == speakers.map(it => it.name)
 
     clubs = Name.all.filter(name => in_order.has(name))
     offered = joined("dee").send(Server.entering.look_up(show.code)).clubs

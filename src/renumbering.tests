@@ -1,5 +1,4 @@
 // Changing a pen's number.
-import calls { Edit }
 import tasks
 import test_tabs { BrowserTab, css }
 import server/scenarios { TestClient, becomes_true, kill, start, wait }
@@ -143,8 +142,7 @@ test "cards, speaking numbers and marks stay with their pen, and its columns mov
     with scenarios, test_tabs {
   play(() => {
     (show, jude) = judged_show()
-    (olive, ann, ewes) =
-      (show.organizer, show.contestant("Ann", :junior, "Tyne"), show.opened_pen("Ewes"))
+    (ann, ewes) = (show.contestant("Ann", :junior, "Tyne"), show.opened_pen("Ewes"))
     tups = show.opened_pen("Tups", is_spoken: true)
     for (pen, order) in [(copy ewes, 1234), (copy tups, 3124)] {
       pen.seal(jude)
@@ -160,8 +158,7 @@ test "cards, speaking numbers and marks stay with their pen, and its columns mov
     expect phone.is_visible("Speaking number 1") and phone.is_visible("You've been heard")
 
     for pen in [ewes, tups] { pen.close() }
-    sheet = olive.get("/contests/{show.id}/standings.csv").body
-    expect sheet.replace("\u{feff}", "").replace("\"", "").lines().map(line => Text(line)) == [
+    expect show.sheet() == [
       "Place,Name,Age group,Place in age group,Club,Total,Reasons,Pen 1,Pen 1 reasons,Pen 2",
       "1,Ann,Junior,1,Tyne,121,40,47,40,34",
     ]

@@ -1,7 +1,7 @@
 import test_tabs { css }
-import server/scenarios { TestClient, becomes_true, kill, start }
+import server/scenarios { becomes_true, kill, start }
 import ../share/scoring { placed, sample_official }
-import ./helpers { Ring, id_of, invited, judged_show, new_show, signed_in }
+import ./helpers { Ring, column, id_of, invited, judged_show, new_show, signed_in }
 import ./main { play }
 import ./pens
 import ./people
@@ -68,9 +68,9 @@ test "a closed pen shows everyone's cards, and which pairs caught them out"
     pen.close()
     tab = signed_in("dee").open_tab(pen.address())
     expect tab.is_visible("You had no card in when this pen closed, so you score 0 for it.")
-    expect tab.texts(css("tbody tr > :nth-child(1)")) == ["bo", "cy", "ann", "dee You"]
+    expect column(tab, "table", 1) == ["bo", "cy", "ann", "dee You"]
     expect tab.texts(css("tbody .tag")).join("") == "314234121234"
-    expect tab.texts(css("tbody tr > :nth-child(3)")) == ["50", "44", "34", "0"]
+    expect column(tab, "table", 3) == ["50", "44", "34", "0"]
 
     expect tab.texts(css(".agreement li > :first-child"))
       == ["3 over 1", "3 over 4", "3 over 2", "1 over 4", "1 over 2", "4 over 2"]

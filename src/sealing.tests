@@ -1,7 +1,7 @@
 import json
 import test_tabs { css }
-import server/scenarios { TestClient }
-import ../share/scoring { Cuts, placed, sample_official }
+import server/scenarios
+import ../share/scoring { placed, sample_official }
 import ./entering
 import ./helpers { junior, new_show, sample_verdict }
 import ./main { play }

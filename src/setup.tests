@@ -1,6 +1,6 @@
 import tasks
 import test_tabs { css }
-import server/scenarios { TestClient }
+import server/scenarios
 import ./entering
 import ./helpers { id_of, joined, junior, new_show }
 import ./main { play }

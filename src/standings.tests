@@ -1,12 +1,8 @@
-import test_tabs { BrowserTab, css }
-import server/scenarios { TestClient, becomes_true, kill, start }
+import test_tabs { css }
+import server/scenarios { becomes_true, kill, start }
 import ./entering
-import ./helpers { joined, new_show, play_two_pens }
+import ./helpers { column, joined, new_show, play_two_pens }
 import ./main { play }
-
-fn column(tab: BrowserTab, position: Int) -> List<Text> {
-  tab.texts(css(".standings tbody tr > :nth-child({position})"))
-}
 
 test "the standings add up the closed pens, and ties share a place" with scenarios, test_tabs {
   play(() => {
@@ -19,21 +15,21 @@ test "the standings add up the closed pens, and ties share a place" with scenari
     expect tab.is_visible("You're 4th overall and 2nd among the juniors, with 84 of 100 points.")
     expect tab.texts(css(".standings thead th")) == ["Place", "Name", "Total", "Pen 1", "Pen 3"]
     expect tab.texts(css(".standings .who > span")) == ["bo", "cy", "ed", "ann You", "dee", "flo"]
-    expect column(tab, 1) == ["1st", "1st", "3rd", "4th", "5th", "6th"]
-    expect column(tab, 3) == ["96", "96", "94", "84", "44", "0"]
-    expect column(tab, 4) == ["50", "47", "48", "34", "44", "No card"]
-    expect column(tab, 5) == ["46", "49", "46", "50", "No card", "No card"]
+    expect column(tab, ".standings", 1) == ["1st", "1st", "3rd", "4th", "5th", "6th"]
+    expect column(tab, ".standings", 3) == ["96", "96", "94", "84", "44", "0"]
+    expect column(tab, ".standings", 4) == ["50", "47", "48", "34", "44", "No card"]
+    expect column(tab, ".standings", 5) == ["46", "49", "46", "50", "No card", "No card"]
     expect tab.texts(css(".rosette")) == ["1st", "3rd"]
     expect tab.texts(css(".rosettes h3")) == ["bo, cy", "ed"]
     expect tab.texts(css(".rosettes p")) == ["96 points each", "94 points"]
 
     expect tab.texts(css(".clubs .who > *")) == ["Tyne", "cy, ed, ann", "Wear", "bo"]
-    expect tab.texts(css(".clubs tbody tr > :first-child")) == ["1st", "2nd"]
+    expect column(tab, ".clubs", 1) == ["1st", "2nd"]
     expect tab.texts(css(".clubs strong")) == ["274", "96"]
 
     tab.click("Junior")
     expect tab.texts(css(".standings .who > span")) == ["ed", "ann You", "dee"]
-    expect column(tab, 1) == ["1st", "2nd", "3rd"]
+    expect column(tab, ".standings", 1) == ["1st", "2nd", "3rd"]
     tab.click("Senior")
     expect tab.texts(css(".rosettes h3")) == ["bo, cy"]  // There's no rosette for 0 points.
     tab.click("Intermediate")
@@ -49,12 +45,15 @@ test "the standings follow a closing and a withdrawal" with scenarios, test_tabs
 
     (ann, open_pen) = play_two_pens(show)
     open_pen.close()
-    expect becomes_true(2s, () => column(tab, 3) == ["134", "96", "96", "94", "44", "0"])
+    expect becomes_true(
+      2s,
+      () => column(tab, ".standings", 3) == ["134", "96", "96", "94", "44", "0"],
+    )
 
     show.set_withdrawn(ann, true)
-    expect becomes_true(2s, () => column(tab, 3) == ["96", "96", "94", "44", "0"])
+    expect becomes_true(2s, () => column(tab, ".standings", 3) == ["96", "96", "94", "44", "0"])
     show.set_withdrawn(ann, false)
-    expect becomes_true(2s, () => column(tab, 3).first() == "134")
+    expect becomes_true(2s, () => column(tab, ".standings", 3).first() == "134")
   })
 }
 

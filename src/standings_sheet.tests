@@ -6,9 +6,7 @@ test "only an organizer can download the standings" with scenarios {
   play(() => {
     show = new_show()
     (ann, _) = play_two_pens(show)
-    path: Text = "/contests/{show.id}/standings.csv"
-    text = show.organizer.get(path).body.replace("\u{feff}", "").replace("\"", "")
-    expect text.lines().map(line => Text(line)) == [
+    expect show.sheet() == [
       "Place,Name,Age group,Place in age group,Club,Total,Pen 1,Pen 3",
       "1,bo,Senior,1,Wear,96,50,46",
       "1,cy,Senior,1,Tyne,96,47,49",
@@ -17,6 +15,8 @@ test "only an organizer can download the standings" with scenarios {
       "5,dee,Junior,3,Tyne,44,44,",
       "6,flo,Senior,3,,0,,",
     ]
+
+    path: Text = "/contests/{show.id}/standings.csv"
     expect ann.get(path).status() == 403
     expect joined("stranger").get(path).status() == 404
   })
