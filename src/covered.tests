@@ -1,9 +1,13 @@
 // Speakers stand beside the judge, so the judge's screen has to keep what they've typed to itself.
 import test_tabs { BrowserTab, css }
 import server/scenarios { becomes_true, wait }
-import ./helpers { Ring, cut_field, invited, reasons_field, sealed_ring, sentence }
+import ./helpers {
+  Ring, cut_field, id_of, invited, reasons_field, ring_with_a_card, sealed_ring, sentence,
+  signed_in,
+}
 import ./main { play }
 import ./marking
+import ./people
 import ./sealing
 
 const anns_field = "Mark for number 1, Ann"
@@ -45,6 +49,48 @@ test "a correction that reasons cut short is reported, and isn't quoted" with sc
     desk.click("Show my order")
     expect desk.texts(css(".cuts .animal")) == ["3", "1", "4", "2"]
     expect desk.texts(css(".cuts .cut")) == ["2", "6", "3"]
+  })
+}
+
+test "a correction that's canceled is forgotten, and isn't reported as lost"
+    with scenarios, test_tabs {
+  play(() => {
+    (Ring { jude, pen, .. }, _) = ring_with_a_card()
+    desk = jude.open_tab(pen.address())
+    desk.click("Correct it")
+    desk.type(cut_field(1), "4")
+    desk.click("Move 2 up")
+    desk.click("Cancel")
+    expect desk.is_visible("Show my order") and desk.count(css(".cuts, .tag, input")) == 0
+
+    desk.click("Correct it")
+    expect desk.texts(css(".ranked .tag")) == ["3", "1", "4", "2"]
+    expect [1, 2, 3].map(number => desk.value(cut_field(number))) == ["2", "6", "3"]
+    desk.click("Cancel")
+    pen.start_reasons()
+    expect becomes_true(2s, () => desk.is_visible("Marks for reasons"))
+    expect not becomes_true(5s, () => shown(desk).contains("wasn't saved"))
+  })
+}
+
+test "a judge who is replaced is told of a lost correction only if they can still see the contest"
+    with scenarios, test_tabs {
+  is_organizer = each(true, false)
+  play(() => {
+    (ring, _) = ring_with_a_card()
+    admin = signed_in("admin")
+    if is_organizer {
+      admin.send(Server.people.set_role(id_of(admin, "jude"), :organizer))
+    }
+
+    desk = ring.desk_with_a_correction()
+    ring.show.appoint(invited("kit", called: "Kit"))
+    wait(10s)
+    expect desk.address() == ring.pen.address() and desk.count(cut_field(1)) == 0
+    expect desk.is_visible("Texel ewes") == is_organizer
+    expect desk.is_visible(correction_lost) == is_organizer
+    expect desk.is_visible("That contest doesn't exist, or you aren't taking part in it.")
+      == not is_organizer
   })
 }
 
@@ -98,6 +144,43 @@ test "the list names each speaker whose mark wasn't saved, until it's saved or r
     desk.type("Mark for number 2, Bo", "")
     expect desk.texts(css(".not-saved")) == ["Not saved: 1. Ann"]
     expect not desk.is_visible("Change not saved")
+  })
+}
+
+test "a mark that wasn't saved is named in its own pen, and in no other" with scenarios, test_tabs {
+  play(() => {
+    (Ring { show, jude, pen }, ann) = ring_with_a_card()
+    rams = show.opened_pen("Rams", is_spoken: true)
+    rams.seal(jude)
+    rams.hand_in(ann, 1234)
+    for hearing in [copy pen, rams] { hearing.start_reasons() }
+    desk = jude.open_tab(pen.address())
+    desk.type(anns_field, "41")
+    for link in ["All pens", "Rams"] { desk.click(link) }
+    expect desk.is_visible("Not marked yet") and not shown(desk).contains("Not saved")
+
+    for link in ["All pens", "Texel ewes"] { desk.click(link) }
+    expect desk.value(anns_field) == "" and desk.texts(css(".marking")) == ["Not marked yet"]
+    expect desk.texts(css(".not-saved")) == ["Not saved: 1. Ann"]
+  })
+}
+
+test "a change that wasn't saved is pointed out after Back, but not after a reload"
+    with scenarios, test_tabs {
+  play(() => {
+    (Ring { jude, pen, .. }, ann) = ring_with_a_card()
+    pen.start_reasons()
+    pen.mark(jude, ann, 38)
+    desk = jude.open_tab(pen.address())
+    desk.type(anns_field, "41")
+    desk.click("All pens")
+    desk.back()
+    expect desk.is_visible("Marked") and desk.is_visible("Change not saved")
+
+    desk.reload()
+    expect desk.is_visible("Marked") and not desk.is_visible("Change not saved")
+    desk.click("Show my marks")
+    expect desk.texts(css(".marking")) == ["Marked 38"]
   })
 }
 

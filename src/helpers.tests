@@ -256,6 +256,14 @@ pub fn sealed_ring() -> Ring {
   Ring { show, jude, pen }
 }
 
+// The same, once Ann has entered and handed in 3-1-2-4. Returns her too.
+pub fn ring_with_a_card() -> (Ring, TestClient) {
+  ring = sealed_ring()
+  ann = ring.show.contestant("Ann")
+  ring.pen.hand_in(ann, 3124)
+  (ring, ann)
+}
+
 // Pens 1 and 3 have closed, and pen 2 is still open, with a perfect card from Ann. Returns Ann, and
 // pen 2.
 //

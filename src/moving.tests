@@ -3,7 +3,7 @@ import test_tabs { BrowserTab, css, open_tab }
 import server/scenarios
 import ../share/placing { Animal }
 import ../share/scoring { placed }
-import ./helpers { Desk, new_show, open_desk }
+import ./helpers { Desk, new_show, open_desk, ring_with_a_card }
 import ./main { play }
 import ./results
 
@@ -63,6 +63,19 @@ test "Hand in saves the order in the list, which Escape puts back" with scenario
 
     tab.click(css(main_button))
     expect pen.saved_card(ann) == placed(if escapes { 1234 } else { 3124 })
+  })
+}
+
+test "a move that's unfinished at Cancel is gone from the next change of card"
+    with scenarios, test_tabs {
+  play(() => {
+    (ring, ann) = ring_with_a_card()
+    tab = ann.open_tab(ring.pen.address())
+    for button in ["Change my card", "Move Animal 4"] { tab.click(button) }
+    tab.press("up")
+    expect order_drawn(tab) == "3-1-4-2"
+    for button in ["Cancel", "Change my card"] { tab.click(button) }
+    expect order_drawn(tab) == "3-1-2-4" and tab.is_visible("Hand in 3-1-2-4")
   })
 }
 

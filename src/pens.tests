@@ -1,6 +1,6 @@
 import test_tabs { css }
 import server/scenarios { becomes_true }
-import ./helpers { ShowPen, keeping, new_show, sheep }
+import ./helpers { Ring, ShowPen, keeping, new_show, ring_with_a_card, sheep }
 import ./main { play }
 
 test "the organizer adds a pen and opens it, while a contestant watches" with scenarios, test_tabs {
@@ -67,6 +67,39 @@ test "pens keep their numbers when one is edited or removed" with scenarios, tes
     tab.reload()
     expect tab.texts(css(".pens h2")) == ["Shearling rams", "Lambs"]
     expect tab.texts(css(".pens .pen-title small")) == ["Pen 2 · Sheep", "Pen 3 · Sheep"]
+  })
+}
+
+test "Remove says what will be thrown away, which includes marks once reasons start"
+    with scenarios, test_tabs {
+  play(() => {
+    (Ring { show, pen, .. }, _) = ring_with_a_card()
+    office = show.organizer.open_tab(pen.address())
+    office.click("Remove")
+    expect office.is_visible("Its cards and its sealed order will be thrown away.")
+    office.click("Cancel")
+
+    pen.start_reasons()
+    expect becomes_true(2s, () => office.is_visible("Hearing reasons"))
+    office.click("Remove")
+    expect office.is_visible("Its cards, its sealed order and its marks will be thrown away.")
+  })
+}
+
+test "a pen's screen says what it's waiting for, and follows its opening"
+    with scenarios, test_tabs {
+  play(() => {
+    (Ring { show, .. }, ann) = ring_with_a_card()
+    second = show.added_pen(is_spoken: true)
+    (phone, office) = (ann.open_tab(second.address()), show.organizer.open_tab(second.address()))
+    expect phone.is_visible("This pen isn't open yet")
+    expect office.is_visible("Contestants can hand in their cards once you open the pen.")
+
+    office.click("Open pen 2")
+    expect becomes_true(2s, () => phone.is_visible("Hand in 1-2-3-4"))
+    expect phone.texts(css(".ranked .tag")) == ["1", "2", "3", "4"]
+    expect office.is_visible("You can start reasons once the judge has sealed its order.")
+    expect office.is_disabled("Start reasons for pen 2")
   })
 }
 

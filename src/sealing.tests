@@ -1,9 +1,11 @@
 import json
 import test_tabs { css }
-import server/scenarios
+import server/scenarios { becomes_true }
 import ../share/scoring { placed, sample_official }
 import ./entering
-import ./helpers { junior, new_show, sample_verdict }
+import ./helpers {
+  Ring, cut_field, junior, new_show, reasons_field, ring_with_a_card, sample_verdict,
+}
 import ./main { play }
 
 test "the judge seals an order, and then corrects a cut" with scenarios, test_tabs {
@@ -93,5 +95,23 @@ test "the server refuses cuts that are below 1, or could take a card below 0" wi
       caller = judge.with_header("idempotency-key", "k{middle}")
       expect caller.post("/_calls/sealing/seal", body).status() == status
     }
+  })
+}
+
+test "a new judge may seal in place of an earlier one, until reasons start"
+    with scenarios, test_tabs {
+  play(() => {
+    (Ring { show, pen, .. }, _) = ring_with_a_card()
+    desk = show.appointed_judge("Kit").open_tab(pen.address())
+    expect desk.texts(css(".alert"))
+      == ["An earlier judge sealed an order for this pen. It stands unless you seal your own."]
+    expect desk.texts(css(".ranked .tag")) == ["1", "2", "3", "4"]
+    expect [1, 2, 3].all(number => desk.value(cut_field(number)) == "")
+    expect desk.value(reasons_field) == ""
+
+    pen.start_reasons()
+    expect becomes_true(2s, () => desk.count(css(".seal-form")) == 0)
+    expect desk.texts(css(".alert"))
+      == ["An earlier judge sealed this pen's order. It's final, since reasons have started."]
   })
 }
