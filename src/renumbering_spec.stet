@@ -1,4 +1,4 @@
-// What changing a pen's number has to do, for the claims in pens.stet. None of this runs.
+// What changing a pen's number has to do, for the claims in pen_editing.stet. None of this runs.
 import ./contest_spec { marked_pens, scored_pens, status_of }
 import ./state { Pen, State }
 
