@@ -2,33 +2,12 @@
 part of pens
 
 import calls { Edit }
+import ./pen_numbers
 import ./renumbering_spec { count_the_same_pens, is_the_swap, only_swaps, the_same_pens_count }
-
-const last_number = 999
 
 // What an organizer can edit. The number's type has no limit, since an earlier release had none,
 // and a pen that it numbered higher still has to be editable.
 pub data NumberedDetails { number: Int, details: Details }
-
-// Returns none if every number is taken.
-fn next_number(taken: [Int]) -> Int? {
-  claim if result is some(number) { not taken.has(number) and number <= 999 }
-  claim if (taken.max() else 0) < 999 {
-    result == (taken.max() else 0) + 1
-  } else if result is some(number) {
-    number >= 1 and every lower in 1..number { taken.has(lower) }
-  } else {
-    every number in 1..=999 { taken.has(number) }
-  }
-
-  highest = taken.max() else 0
-  if highest < last_number { return highest + 1 }
-  for number in 1..=last_number {
-    if not taken.has(number) { return number }
-  }
-
-  none
-}
 
 // Returns the pen's id.
 export mutation add(
@@ -39,13 +18,15 @@ export mutation add(
   details: Details,
 ) -> Text {
   _ = access.contest_to_run(db, tx, contest_id)
-  number = next_number(db.pens_in(contest_id).map(((_, pen)) => pen.number))
-    else fail calls.invalid("Every pen number from 1 to {last_number} is taken.")
-  Details { title, species, advice, has_spoken_reasons } = details
+  number = pen_numbers.for_a_new_pen(db, contest_id)
   id = tx.new_id()
-  db.pens.insert((contest_id, id), Pen { number, title, species, advice, has_spoken_reasons })
-
+  db.pens.insert((contest_id, id), pen_with(details, number, :waiting))
   id
+}
+
+// What the form starts with, if it's up to date.
+spec fn form_for(pen: Pen) -> NumberedDetails {
+  NumberedDetails { number: pen.number, details: details_of(pen) }
 }
 
 // `swaps_with` is the id of the pen that the form said would take this one's old number, so that no
@@ -61,15 +42,12 @@ export mutation update(
 ) -> NumberedDetails {
   spec key = (contest_id, pen_id)
 
-  claim if (old db).has_unique_numbers() {
+  claim if (old db).has_unique_pen_numbers() {
     succeeds
       == (runs(old db, contest_id, old tx)
         and (old db).pens.row(key) is some(was)
         and was.status is not :closed
-        and change.over(NumberedDetails {
-          number: was.number,
-          details: details_of(was),
-        }) returns typed
+        and change.over(form_for(was)) returns typed
         and (was.status is not :hearing or typed.details.has_spoken_reasons)
         and (typed.number == was.number or 1 <= typed.number <= 999)
         and is_the_swap(old db, key, typed.number, swaps_with))
@@ -78,10 +56,7 @@ export mutation update(
   // The pen gets what was typed, and stays at its stage.
   claim if succeeds {
     (old db).pens.row(key) is some(was)
-      and change.over(NumberedDetails {
-        number: was.number,
-        details: details_of(was),
-      }) returns typed
+      and change.over(form_for(was)) returns typed
       and result == typed
       and Heading {
         id: pen_id,
@@ -91,55 +66,27 @@ export mutation update(
       }.is_current(db, contest_id)
   }
 
-  claim if succeeds and (old db).has_unique_numbers() { only_swaps(old db, db, key, result.number) }
+  claim if succeeds and (old db).has_unique_pen_numbers() {
+    only_swaps(old db, db, key, result.number)
+  }
 
   // Orders, cards, speaking numbers and marks stay with their pens.
   claim identical(db, State { ..old db, pens: db.pens })
 
   // The standings come from these pens alone, and from rows that are left as they were.
-  claim if succeeds and (old db).has_unique_numbers() {
+  claim if succeeds and (old db).has_unique_pen_numbers() {
     every id: Text { count_the_same_pens(old db, db, id) }
   }
 
   pen = access.pen_to_run(db, tx, contest_id, pen_id)
   edited = change.over(NumberedDetails { number: pen.number, details: details_of(pen) })
-  Details { title, species, advice, has_spoken_reasons } = edited.details
-  if pen.status is :hearing and not has_spoken_reasons {
+  if pen.status is :hearing and not edited.details.has_spoken_reasons {
     fail calls.invalid("Pen {pen.number} is hearing reasons, so they can't be turned off.")
   }
 
-  number = edited.number
-  if number != pen.number and not 1 <= number <= last_number {
-    fail calls.invalid("Enter a whole number from 1 to {last_number}.", field: "number")
-  }
-
-  holder =
-    db.pens_in(contest_id).first_where(((id, other)) => id != pen_id and other.number == number)
-  if holder?.1.status == :closed {
-    fail calls.invalid("Pen {number} has closed, so its number can't be taken.", field: "number")
-  }
-
-  if holder?.0 != swaps_with {
-    fail calls.invalid(
-      "The pens have changed since you saw them. Check this number, and save again.",
-      field: "number",
-    )
-  }
-
-  if holder is some((id, other)) {
-    db.pens.put((contest_id, id), Pen { ..other, number: pen.number })
-  }
-
-  db.pens.put((contest_id, pen_id), Pen {
-    ..pen,
-    number,
-    title,
-    species,
-    advice,
-    has_spoken_reasons,
-  })
-
-  proof if (old db).has_unique_numbers() {
+  pen_numbers.make_way(edit db, contest_id, pen_id, pen.number, edited.number, swaps_with)
+  db.pens.put((contest_id, pen_id), pen_with(edited.details, edited.number, pen.status))
+  proof if (old db).has_unique_pen_numbers() {
     prove every id: Text { count_the_same_pens(old db, db, id) } by {
       the_same_pens_count(old db, db, id)
     }

@@ -13,7 +13,7 @@ import ./contest_spec {
 }
 import ./results
 import ./speaking_order
-import ./state { Advice, Pen, State, Title }
+import ./state { Advice, Pen, PenStatus, State, Title }
 
 pub type Status = state.PenStatus
 
@@ -22,6 +22,17 @@ pub data Details {
   species: Species,
   advice: Advice,
   has_spoken_reasons: Bool = false,
+}
+
+// A saved pen has its details as fields of its own. Only these two functions copy them.
+fn details_of(pen: Pen) -> Details {
+  Pen { title, species, advice, has_spoken_reasons, .. } = pen
+  Details { title, species, advice, has_spoken_reasons }
+}
+
+fn pen_with(details: Details, number: Int, status: PenStatus) -> Pen {
+  Details { title, species, advice, has_spoken_reasons } = details
+  Pen { number, title, species, advice, status, has_spoken_reasons }
 }
 
 // A pen as an organizer saw it when they chose to move it on or remove it. Their screen may be out
@@ -92,11 +103,6 @@ pub spec fn Overview.is_right_for(self, db: State, contest_id: Str, user_id: Str
             0
           })
     })
-}
-
-fn details_of(pen: Pen) -> Details {
-  Pen { title, species, advice, has_spoken_reasons, .. } = pen
-  Details { title, species, advice, has_spoken_reasons }
 }
 
 fn heading_of(id: Str, pen: Pen) -> Heading {

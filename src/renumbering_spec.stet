@@ -41,7 +41,7 @@ pub spec fn count_the_same_pens(a: State, b: State, contest_id: Str) -> Bool {
 
 // Only one order of the closed pens is by number, so moving the others leaves it as it was.
 pub proof fn the_same_pens_count(a: State, b: State, contest_id: Text) {
-  require a.has_unique_numbers() and b.has_unique_numbers()
+  require a.has_unique_pen_numbers() and b.has_unique_pen_numbers()
   require identical(b, State { ..a, pens: b.pens })
   require every key: (Text, Text) {
     if a.pens.row(key)?.status == :closed or b.pens.row(key)?.status == :closed {

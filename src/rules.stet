@@ -81,11 +81,11 @@ pub State is saved_state.Stored {
     )
     proved require kept_placings
 
-    kept_numbers = tx.keeps_rule(
+    kept_speaking_numbers = tx.keeps_rule(
       "speaking numbers are given as reasons start, and never change",
-      numbers_are_final(before, after),
+      speaking_numbers_are_final(before, after),
     )
-    proved require kept_numbers
+    proved require kept_speaking_numbers
 
     kept_final = tx.keeps_rule(
       "a closed pen, its order, its cards and its marks never change",
@@ -98,7 +98,7 @@ pub State is saved_state.Stored {
 
     // `invariants` guards this, and here the prover shows that no mutation tries to break it.
     if not tx.skips_proof {
-      proved require if before.has_unique_numbers() { after.has_unique_numbers() }
+      proved require if before.has_unique_pen_numbers() { after.has_unique_pen_numbers() }
     }
   }
 
@@ -106,7 +106,7 @@ pub State is saved_state.Stored {
   fn invariants(before: State, after: State, edit checks: saved_state.Checks) {
     checks.guard_rule(
       "no two pens in a contest have the same number",
-      new_numbers_are_unique(before, after),
+      new_pen_numbers_are_unique(before, after),
     )
   }
 }
@@ -237,7 +237,7 @@ fn hearing_is_final(before: State, after: State) -> Bool {
     })
 }
 
-fn numbers_are_final(before: State, after: State) -> Bool {
+fn speaking_numbers_are_final(before: State, after: State) -> Bool {
   after.speaking_orders.all_changes(before.speaking_orders, (key, _, new_order) => {
     if new_order is none { return not after.pens.has(key) }
     before.pen_status(key.0, key.1) == :open and after.pen_status(key.0, key.1) == :hearing
@@ -268,7 +268,7 @@ fn contests_outlast_pens(before: State, after: State) -> Bool {
 
 // ## Pens' numbers
 
-pub spec fn State.has_unique_numbers(self) -> Bool {
+pub spec fn State.has_unique_pen_numbers(self) -> Bool {
   every a: (Text, Text), b: (Text, Text) {
     if a.0 == b.0 and @pens.row(a) is some(first) and @pens.row(b) is some(second) {
       a == b or first.number != second.number
@@ -276,9 +276,9 @@ pub spec fn State.has_unique_numbers(self) -> Bool {
   }
 }
 
-pub proof fn a_new_state_has_unique_numbers() { claim State {}.has_unique_numbers() }
+pub proof fn a_new_state_has_unique_pen_numbers() { claim State {}.has_unique_pen_numbers() }
 
-fn new_numbers_are_unique(before: State, after: State) -> Bool {
+fn new_pen_numbers_are_unique(before: State, after: State) -> Bool {
   after.pens.all_changes(before.pens, ((contest_id, pen_id), old_pen, new_pen) => {
     pen = new_pen else return true
     old_pen?.number == pen.number
