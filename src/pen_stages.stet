@@ -3,6 +3,34 @@ part of pens
 
 import ./contest_spec { speaks_first }
 
+type Step = open | start_reasons | close
+
+// Why a pen that hasn't closed can't take this step. The first row that matches is the answer.
+table refusal(step: Step, status: PenStatus, is_spoken: Bool, is_sealed: Bool) -> Str? {
+  :open                   | :waiting | _     | _     => none
+  :open                   | :open    | _     | _     => "is already open"
+  :open or :start_reasons | :hearing | _     | _     => "is already hearing reasons"
+  :start_reasons          | _        | false | _     => "has no spoken reasons"
+  _                       | :waiting | _     | _     => "hasn't been opened"
+  :close                  | :open    | true  | _     => "has spoken reasons, so start those before you close it"
+  :start_reasons          | _        | _     | false => "can't start reasons until the judge has sealed its order"
+  :close                  | _        | _     | false => "can't close until the judge has sealed its order"
+  _                       | _        | _     | _     => none
+}
+
+// Returns the saved pen, if this organizer may take the step and their screen was up to date.
+fn pen_ready_for(step: Step, db: State, tx: Tx, contest_id: Str, seen: Seen<Heading>) -> Pen {
+  pen_id = seen.value.id
+  pen = access.pen_to_run(db, tx, contest_id, pen_id)
+  is_sealed = db.seals.has((contest_id, pen_id))
+  if refusal(step, pen.status, pen.has_spoken_reasons, is_sealed) is some(reason) {
+    fail calls.invalid("Pen {pen.number} {reason}.")
+  }
+
+  seen.check_unchanged(heading_of(pen_id, pen))
+  pen
+}
+
 spec fn only_sets_status(before: State, after: State, key: (Text, Text), status: Status) -> Bool {
   before.pens.row(key) is some(pen)
     and after.pens.row(key) == Pen { ..pen, status }
@@ -20,13 +48,7 @@ export mutation open(_: Staff, edit db: State, edit tx: Tx, contest_id: Text, se
   }
 
   pen_id = seen.value.id
-  pen = access.pen_to_run(db, tx, contest_id, pen_id)
-  if pen.status is :open { fail calls.invalid("Pen {pen.number} is already open.") }
-  if pen.status is :hearing {
-    fail calls.invalid("Pen {pen.number} is already hearing reasons.")
-  }
-
-  seen.check_unchanged(heading_of(pen_id, pen))
+  pen = pen_ready_for(:open, db, tx, contest_id, seen)
   db.pens.put((contest_id, pen_id), Pen { ..pen, status: :open })
 }
 
@@ -62,21 +84,7 @@ export mutation start_reasons(
   }
 
   pen_id = seen.value.id
-  pen = access.pen_to_run(db, tx, contest_id, pen_id)
-  if not pen.has_spoken_reasons {
-    fail calls.invalid("Pen {pen.number} has no spoken reasons.")
-  }
-
-  if pen.status is :waiting { fail calls.invalid("Pen {pen.number} hasn't been opened.") }
-  if pen.status is :hearing {
-    fail calls.invalid("Pen {pen.number} is already hearing reasons.")
-  }
-
-  if not db.seals.has((contest_id, pen_id)) {
-    fail calls.invalid("Pen {pen.number} can't start reasons until the judge has sealed its order.")
-  }
-
-  seen.check_unchanged(heading_of(pen_id, pen))
+  pen = pen_ready_for(:start_reasons, db, tx, contest_id, seen)
   db.speaking_orders.put((contest_id, pen_id), speaking_order.work_out(db, contest_id, pen_id))
   db.pens.put((contest_id, pen_id), Pen { ..pen, status: :hearing })
 }
@@ -100,16 +108,6 @@ export mutation close(
   }
 
   pen_id = seen.value.id
-  pen = access.pen_to_run(db, tx, contest_id, pen_id)
-  if pen.status is :waiting { fail calls.invalid("Pen {pen.number} hasn't been opened.") }
-  if pen.status is :open and pen.has_spoken_reasons {
-    fail calls.invalid("Pen {pen.number} has spoken reasons, so start those before you close it.")
-  }
-
-  if not db.seals.has((contest_id, pen_id)) {
-    fail calls.invalid("Pen {pen.number} can't close until the judge has sealed its order.")
-  }
-
-  seen.check_unchanged(heading_of(pen_id, pen))
+  pen = pen_ready_for(:close, db, tx, contest_id, seen)
   db.pens.put((contest_id, pen_id), Pen { ..pen, status: :closed })
 }
