@@ -285,6 +285,22 @@ test "whatever becomes of the judge's form, what they typed is only ever in its 
   })
 }
 
+// A test can't see what the page stores of someone's typing, so this goes by the attributes.
+test "each of the judge's fields tells the page and the browser not to keep its text"
+    with scenarios, test_tabs {
+  is_mark = each(true, false)
+  play(() => {
+    ring = sealed_ring()
+    desk = if is_mark { ring.desk_with_ann_and_bo() } else { ring.desk_with_a_correction() }
+    fields = "main form :is(input, textarea)"
+    unstored = ":is([data-never-store], [data-never-store] *)"
+    unkept = "[autocomplete=one-time-code]:not([name], [id])"
+    expected = if is_mark { 2 } else { 4 }
+    expect desk.count(css(fields)) == expected
+    expect desk.count(css("{fields}{unstored}{unkept}")) == expected
+  })
+}
+
 // ## Marks that weren't saved
 
 type MarkStep =
