@@ -8,8 +8,8 @@ import ../../src/pens { Overview }
 import ../../src/sealing { Verdict }
 import ../../src/state { Reasons }
 import ./cuts_drawing { CutsDrawing }
-import ./layout { Field, never_kept }
 import ./ranker { Ranker }
+import ./secrets { SecretInput, SecretTextarea }
 
 pub view JudgeDesk(
   contest_id: Str,
@@ -87,10 +87,8 @@ view SealForm(contest_id: Str, pen_id: Str, sealed: Verdict?, on.close) {
     Cuts { top: top_cut, middle: middle_cut, bottom: bottom_cut }
   }
 
-  // The order is secret, so what's typed here isn't kept on the device.
   <form
     class="card"
-    data-never-store=""
     on.submit={
       verdict = Verdict {
         official: Official { placing: @order, cuts: entered_cuts() },
@@ -112,32 +110,14 @@ view SealForm(contest_id: Str, pen_id: Str, sealed: Verdict?, on.close) {
           "How far apart is each pair? 1 is very close, and 7 or more is obvious."
         </p>
         <div class="cut-fields">
-          <Field
-            label="{@order.first} over {@order.second}"
-            inputmode="numeric"
-            autocomplete={never_kept}
-            value={edit @top}
-            required
-          />
-          <Field
-            label="{@order.second} over {@order.third}"
-            inputmode="numeric"
-            autocomplete={never_kept}
-            value={edit @middle}
-            required
-          />
-          <Field
-            label="{@order.third} over {@order.fourth}"
-            inputmode="numeric"
-            autocomplete={never_kept}
-            value={edit @bottom}
-            required
-          />
+          <CutField label="{@order.first} over {@order.second}" value={edit @top}/>
+          <CutField label="{@order.second} over {@order.third}" value={edit @middle}/>
+          <CutField label="{@order.third} over {@order.fourth}" value={edit @bottom}/>
         </div>
         <div>
           <label>
             "Your reasons, shown when the pen closes (optional)"
-            <textarea autocomplete={never_kept} value={edit @reasons}></textarea>
+            <SecretTextarea value={edit @reasons}/>
           </label>
         </div>
       </div>
@@ -149,4 +129,8 @@ view SealForm(contest_id: Str, pen_id: Str, sealed: Verdict?, on.close) {
       <button class="primary"><Icon name={icons.stamp}/>"Seal {@order.written()}"</button>
     </footer>
   </form>
+}
+
+view CutField(label: Str, ...input) {
+  <div><label>{label} <SecretInput inputmode="numeric" required .../></label></div>
 }

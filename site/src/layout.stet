@@ -65,12 +65,6 @@ pub view Brand() {
 // the div.
 pub view Field(label: Str, ...input) {<div><label>{label} <input .../></label></div>}
 
-// The `autocomplete` of a field that takes one of the judge's secrets. Stet puts other fields'
-// unsaved text back after Back or a link, or quotes it in a notice, even with `data-never-store`.
-// It leaves alone only passwords and one-time codes (`stet doc WEB.typing`). Give such a field no
-// name or id, or the browser may offer what was typed in it as a suggestion.
-pub const never_kept = "one-time-code"
-
 // Stands in for a list that has nothing in it, or a result that isn't out yet.
 pub view Empty(icon: icons.Drawing, title: Str, children: view()) {
   <div class="empty"><Icon name={icon}/><h3>{title}</h3><p>children()</p></div>

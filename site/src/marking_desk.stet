@@ -6,7 +6,7 @@ import extra/data_table
 import ../../share/alphabetical { single_spaced }
 import ../../share/scoring { Mark }
 import ../../src/marking { Speaker }
-import ./layout { never_kept }
+import ./secrets { SecretInput }
 
 // The speakers, by pen and id, for whom a mark has been typed and not saved. What was typed goes
 // with its row, so this is all that's left to tell the judge. Each has the number of its latest
@@ -124,12 +124,10 @@ view MarkForm(contest_id: Str, pen_id: Str, speaker: Speaker) {
     @unsaved[@id] = @keystrokes
   }
 
-  // A mark is secret, so what's typed here isn't kept on the device.
   <form
     class="mark-form"
     edits={edit @draft}
     key={speaker.id}
-    data-never-store=""
     on.submit={
       sent = @unsaved.get(@id)
       await Server.marking.give(contest_id, pen_id, speaker.id, @decision.seen, form)
@@ -137,11 +135,10 @@ view MarkForm(contest_id: Str, pen_id: Str, speaker: Speaker) {
       form.reset()
     }
   >
-    <input
+    <SecretInput
       value={edit @draft}
       aria-label="Mark for {@whose}"
       inputmode="numeric"
-      autocomplete={never_kept}
       required
       on.keydown={if @unsaved.has(@id) and may_be_a_digit(event.key) { note_a_keystroke() }}
       on.input={
