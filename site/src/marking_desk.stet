@@ -7,12 +7,7 @@ import ../../share/alphabetical { single_spaced }
 import ../../share/scoring { Mark }
 import ../../src/marking { Speaker }
 import ./secrets { SecretInput }
-
-// The speakers, by pen and id, for whom a mark has been typed and not saved. What was typed goes
-// with its row, so this is all that's left to tell the judge. Each has the number of its latest
-// keystroke.
-var unsaved = Map<(Text, Text), Int>()
-var keystrokes = 0
+import ./unsaved_marks { MarkField }
 
 // The marks start out covered, since whoever is speaking stands beside the judge.
 pub view MarkingDesk(contest_id: Str, pen_id: Str) {
@@ -46,7 +41,7 @@ Row is fields.Fields
 
 view SpeakersTable(contest_id: Str, pen_id: Str, speakers: List<Speaker>, shows_marks: Bool) {
   live by_id = Map.of(speakers, it => (it.id, it))
-  live not_saved = speakers.filter(it => @unsaved.has((pen_id, it.id)))
+  live not_saved = speakers.filter(it => is_unsaved(it))
   live rows = speakers.map(it => Row { number: it.number, name: single_spaced(it.name), id: it.id })
   live columns = [
     data_table.column("number", "No.", width: 48),
@@ -54,6 +49,10 @@ view SpeakersTable(contest_id: Str, pen_id: Str, speakers: List<Speaker>, shows_
     data_table.column("mark", "Mark", has_data: false),
   ]
   live table = data_table.table(@rows, row => row.id, @columns, default_sort: "number")
+
+  fn is_unsaved(speaker: Speaker) -> Bool {
+    unsaved_marks.has(MarkField { pen_id, speaker_id: speaker.id })
+  }
 
   <data_table.Search table={@table} label="Find a number or a name"/>
   <data_table.Table
@@ -70,7 +69,7 @@ view SpeakersTable(contest_id: Str, pen_id: Str, speakers: List<Speaker>, shows_
         "name" => <WhoCell
           speaker={speaker}
           shows_mark={shows_marks}
-          is_unsaved={@unsaved.has((pen_id, speaker.id))}
+          is_unsaved={is_unsaved(speaker)}
         />
         else => <MarkForm
           key={speaker.id}
@@ -108,30 +107,21 @@ view WhoCell(speaker: Speaker, shows_mark: Bool, is_unsaved: Bool) {
   </div>
 }
 
-// Some phones' keyboards don't say which key was pressed.
-fn may_be_a_digit(key: Str) -> Bool { key.to_int() is not none or key == "Unidentified" }
-
 view MarkForm(contest_id: Str, pen_id: Str, speaker: Speaker) {
   var draft = Draft<Mark>.blank()
-  live id = (Text(pen_id), speaker.id)
+  live field = MarkField { pen_id, speaker_id: speaker.id }
   live decision = calls.deciding_on(speaker.marking)
   live verb = if speaker.marking is :not_heard { "Save" } else { "Change" }
   live whose = "number {speaker.number}, {speaker.name}"
-
-  // The field takes no keys while a mark is being sent, and then only `on.keydown` hears them.
-  fn note_a_keystroke() {
-    @keystrokes += 1
-    @unsaved[@id] = @keystrokes
-  }
 
   <form
     class="mark-form"
     edits={edit @draft}
     key={speaker.id}
     on.submit={
-      sent = @unsaved.get(@id)
+      sent = unsaved_marks.latest_keystroke(@field)
       await Server.marking.give(contest_id, pen_id, speaker.id, @decision.seen, form)
-      if @unsaved.get(@id) == sent { _ = @unsaved.swap_remove(@id) }
+      unsaved_marks.note_save(@field, sent)
       form.reset()
     }
   >
@@ -140,10 +130,8 @@ view MarkForm(contest_id: Str, pen_id: Str, speaker: Speaker) {
       aria-label="Mark for {@whose}"
       inputmode="numeric"
       required
-      on.keydown={if @unsaved.has(@id) and may_be_a_digit(event.key) { note_a_keystroke() }}
-      on.input={
-        if @draft.text() == "" { _ = @unsaved.swap_remove(@id) } else { note_a_keystroke() }
-      }
+      on.keydown={unsaved_marks.note_key(@field, event.key)}
+      on.input={unsaved_marks.note_input(@field, @draft.text())}
     />
     <button aria-label="{@verb} the mark for {@whose}">{@verb}</button>
   </form>
