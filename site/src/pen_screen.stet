@@ -1,10 +1,8 @@
 // One pen. What's under its title depends on who is looking, and on whether it has closed.
 import calls
 import icons { Icon }
-import page { Window }
 import router
 import widgets/dialog
-import widgets/toasts
 import ../../src/contests
 import ../../src/pens { Overview }
 import ../../src/results
@@ -12,7 +10,6 @@ import ../../src/sealing
 import ./card_desk { CardDesk }
 import ./contest_layout { ContestLayout }
 import ./judge_desk { JudgeDesk }
-import ./marking_desk { MarkingDesk }
 import ./pen_forms { EditPenDialog }
 import ./pen_parts { NextStepButton, PenTitle, StatusBadge }
 import ./pen_results { Results }
@@ -27,29 +24,6 @@ view PenScreen(
   live verdict = await Server.sealing.verdict(contest_id, pen_id)
   live outcome = await Server.results.of_pen(contest_id, pen_id)
   live pen = @overview.heading
-  live may_seal = @contest.parts.is_judge and @pen.status is :waiting | :open
-  var is_correcting = false
-  var visit = 0
-
-  task report_a_lost_correction {
-    run while @is_correcting and not @may_seal
-
-    toasts.show(
-      "Your correction wasn't saved, and the sealed order stands.",
-      kind: :warning,
-      duration: 0s,
-    )
-    @is_correcting = false
-  }
-
-  // A browser may keep the whole page when it's left for another, and show it again after Back.
-  task start_afresh_on_leaving {
-    loop {
-      await Window.wait_for(["pagehide"])
-      @visit += 1
-      @is_correcting = false
-    }
-  }
 
   <title>"Pen {@pen.number}: {@pen.details.title}"</title>
   <div class="row pen-bar">
@@ -63,23 +37,15 @@ view PenScreen(
     }
   </div>
   if not @pen.details.advice.is_blank() { <p class="prose">{@pen.details.advice}</p> }
+  <JudgeDesk
+    contest_id={contest_id}
+    pen={@overview}
+    verdict={@verdict}
+    is_judging={@contest.parts.is_judge and @outcome is none}
+  />
   if @outcome is some(revealed) {
     <Results results={revealed}/>
   } else {
-    if @contest.parts.is_judge {
-      if @pen.status is :hearing {
-        <MarkingDesk key={@visit} contest_id={contest_id} pen_id={pen_id}/>
-      }
-      <JudgeDesk
-        key={@visit}
-        contest_id={contest_id}
-        pen={@overview}
-        verdict={@verdict}
-        is_correcting={@is_correcting}
-        on.correct={@is_correcting = true}
-        on.close={@is_correcting = false}
-      />
-    }
     if @contest.parts.is_organizer { <RollCall contest_id={contest_id} pen={@overview}/> }
     if @contest.parts.is_contestant { <CardDesk contest_id={contest_id} pen={@overview}/> }
   }
