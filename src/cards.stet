@@ -1,4 +1,6 @@
 // Contestants hand in their cards.
+part secrecy/cards
+
 import server/backend { Tx, User }
 import server/private_rows { Private }
 import ../share/placing { Placing }

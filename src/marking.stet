@@ -1,4 +1,6 @@
 // The judge marks each contestant's spoken reasons.
+part secrecy/marking
+
 import calls { Seen }
 import unicode
 import server/backend { Tx, User }
@@ -8,9 +10,7 @@ import ../share/scoring { Mark }
 import ./access
 import ./access { Viewer }
 import ./account
-import ./contest_spec {
-  competes, differ_only_in_secrets, judges, may_see, organizes, saved_mark, status_of,
-}
+import ./contest_spec { competes, judges, may_see, organizes, saved_mark, status_of }
 import ./state { State }
 
 // What the judge may know of someone's mark.
@@ -68,13 +68,6 @@ fn speaker(db: State, viewer: Viewer, pen_id: Str, id: Str, number: Int) -> Spea
 fn speakers_in(db: State, viewer: Viewer, pen_id: Str) -> List<Speaker> {
   order = db.speaking_orders.get((viewer.contest_id, pen_id)) else return []
   List.filled_by(order.size, i => speaker(db, viewer, pen_id, order[i], i + 1)).filter_map(it => it)
-}
-
-// A step for secrecy.stet.
-pub proof fn speakers_agree(a: State, b: State, viewer: Viewer, pen_id: Text) {
-  require differ_only_in_secrets(a, b, viewer.user_id)
-
-  claim identical(speakers_in(a, viewer, pen_id), speakers_in(b, viewer, pen_id))
 }
 
 export query speakers(user: User, db: State, contest_id: Text, pen_id: Text) -> List<Speaker> {

@@ -1,6 +1,6 @@
-// A contest's pens, as everyone in it sees them. What an organizer does to them is in this module's
-// parts, so that every call about a pen has its address under /_calls/pens.
-part pen_editing, pen_stages
+// A contest's pens, as everyone in it sees them. What an organizer does to them is in parts of this
+// module, so that every call about a pen has its address under /_calls/pens.
+part pen_editing, pen_stages, secrecy/pens
 
 import calls { Seen }
 import server/backend { Staff, Tx, User }

@@ -1,4 +1,6 @@
 // Everyone's cards and scores in a pen that has closed.
+part secrecy/results
+
 import server/backend { User }
 import ../share/alphabetical
 import ../share/placing { Placing }
@@ -7,8 +9,7 @@ import ./access
 import ./access { Viewer }
 import ./account
 import ./contest_spec {
-  competes, differ_only_in_secrets, is_scored, mark_of, may_see, saved_placing, score_of,
-  speaks_first,
+  competes, is_scored, mark_of, may_see, saved_placing, score_of, speaks_first,
 }
 import ./sealing
 import ./sealing { Verdict, verdict_for }
@@ -93,27 +94,6 @@ fn scored_cards(
       total: score + (mark else 0),
     }
   })
-}
-
-// A step for secrecy.stet.
-pub proof fn scored_cards_agree(
-  a: State,
-  b: State,
-  viewer: Viewer,
-  pen_id: Text,
-  pen: Pen,
-  official: Official,
-) {
-  require differ_only_in_secrets(a, b, viewer.user_id)
-
-  claim if scored_cards(a, viewer, pen_id, pen, official) returns first
-      and scored_cards(b, viewer, pen_id, pen, official) returns second {
-    identical(first, second)
-  }
-
-  prove every id: Text {
-    identical(access.card(a, viewer, pen_id, id), access.card(b, viewer, pen_id, id))
-  }
 }
 
 export query of_pen(user: User, db: State, contest_id: Text, pen_id: Text) -> PenResults? {

@@ -6,7 +6,6 @@ import server/backend { Tx, User }
 import server/members { Members }
 import ../share/placing { Placing }
 import ../share/scoring { Mark }
-import ./access
 import ./cards
 import ./contest_spec { differ_only_in_secrets }
 import ./contestants
@@ -15,7 +14,6 @@ import ./entering
 import ./marking
 import ./marking { Marking }
 import ./pens
-import ./pens { Overview }
 import ./results
 import ./sealing
 import ./sealing { Verdict }
@@ -85,7 +83,11 @@ pub fn a_mark_is_a_secret(
 
 // ## A secret makes no difference to a reply
 
-// Every query about a contest. Add a case for each new one.
+// Every query about a contest. Give a new one a case here, and an arm below that calls `agree`.
+//
+// If the prover needs steps for it, as it may for a list, put them in secrecy/MODULE.stet. That's a
+// part of the query's module, so it can name its private functions. Its lemma QUERY_agrees claims
+// that both replies are identical, and the arm uses that first.
 pub type Query =
   | contests
   | contest
@@ -122,35 +124,29 @@ pub fn secrets_change_no_reply(
     :entries => agree(a, b, db => contestants.list(user, db, id))
     :addresses => agree(a, b, db => contestants.addresses_in(db, accounts, user, id))
     :pens => {
-      proof pens_agree(a, b, user, id)
+      proof pens.list_agrees(a, b, user, id)
       agree(a, b, db => pens.list(user, db, id))
     }
     :pen => agree(a, b, db => pens.one(user, db, id, pen_id))
     :stragglers => {
-      proof stragglers_agree(a, b, user, id, pen_id)
+      proof cards.still_to_come_agrees(a, b, user, id, pen_id)
       agree(a, b, db => cards.still_to_come(user, db, id, pen_id))
     }
     :speakers => {
-      proof if access.viewer(a, user, id) returns viewer {
-        marking.speakers_agree(a, b, viewer, pen_id)
-      }
-
+      proof marking.speakers_agrees(a, b, user, id, pen_id)
       agree(a, b, db => marking.speakers(user, db, id, pen_id))
     }
     :unheard => {
-      proof if access.viewer(a, user, id) returns viewer {
-        marking.speakers_agree(a, b, viewer, pen_id)
-      }
-
+      proof marking.still_to_be_heard_agrees(a, b, user, id, pen_id)
       agree(a, b, db => marking.still_to_be_heard(user, db, id, pen_id))
     }
     :verdict => agree(a, b, db => sealing.verdict(user, db, id, pen_id))
     :results => {
-      proof results_agree(a, b, user, id, pen_id)
+      proof results.of_pen_agrees(a, b, user, id, pen_id)
       agree(a, b, db => results.of_pen(user, db, id, pen_id))
     }
     :standings => {
-      proof if access.viewer(a, user, id) returns viewer { standings.standings_agree(a, b, viewer) }
+      proof standings.of_contest_agrees(a, b, user, id)
       agree(a, b, db => standings.of_contest(user, db, id))
     }
   }
@@ -166,69 +162,4 @@ fn outcome<T, E>(db: State, ask: fn(State) -> T fails E) -> Outcome<T, E> {
 fn agree<T, E>(a: State, b: State, ask: fn(State) -> T fails E) -> ProofOnly<Bool> {
   (first, second) = (outcome(a, ask), outcome(b, ask))
   proof_only(identical(first, second))
-}
-
-// ## Steps for the queries that go through a list
-
-proof fn pens_agree(a: State, b: State, user: User, contest_id: Text) {
-  require differ_only_in_secrets(a, b, user.id)
-
-  claim if pens.list(user, a, contest_id) returns first
-      and pens.list(user, b, contest_id) returns second {
-    identical(first, second)
-  }
-
-  if pens.list(user, a, contest_id) returns first
-      and pens.list(user, b, contest_id) returns second {
-    prove every i in 0..first.size { identical(first[i], second[i]) } by {
-      overviews_agree(a, b, contest_id, user.id, first[i], second[i])
-    }
-  }
-}
-
-proof fn overviews_agree(
-  a: State,
-  b: State,
-  contest_id: Str,
-  user_id: Str,
-  first: Overview,
-  second: Overview,
-) {
-  require differ_only_in_secrets(a, b, user_id)
-
-  claim if first.heading.id == second.heading.id
-      and first.is_right_for(a, contest_id, user_id)
-      and second.is_right_for(b, contest_id, user_id) {
-    identical(first, second)
-  }
-}
-
-proof fn stragglers_agree(a: State, b: State, user: User, contest_id: Text, pen_id: Text) {
-  require differ_only_in_secrets(a, b, user.id)
-
-  claim if cards.still_to_come(user, a, contest_id, pen_id) returns first
-      and cards.still_to_come(user, b, contest_id, pen_id) returns second {
-    identical(first, second)
-  }
-
-  filter_same(
-    a.contestants(contest_id),
-    ((id, _)) => not a.cards.has((contest_id, pen_id, id)),
-    ((id, _)) => not b.cards.has((contest_id, pen_id, id)),
-  )
-}
-
-proof fn results_agree(a: State, b: State, user: User, contest_id: Text, pen_id: Text) {
-  require differ_only_in_secrets(a, b, user.id)
-
-  claim if results.of_pen(user, a, contest_id, pen_id) returns first
-      and results.of_pen(user, b, contest_id, pen_id) returns second {
-    identical(first, second)
-  }
-
-  if access.viewer(a, user, contest_id) returns viewer
-      and access.pen(a, viewer, pen_id) returns pen
-      and results.revealed_verdict(a, viewer, pen_id) returns some(verdict) {
-    results.scored_cards_agree(a, b, viewer, pen_id, pen, verdict.official)
-  }
 }

@@ -1,6 +1,6 @@
 // The totals and places so far. They're worked out from the closed pens each time that they're
 // read.
-part standings_secrecy
+part secrecy/standings
 
 import unicode
 import server/backend { User }

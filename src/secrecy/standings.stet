@@ -1,9 +1,20 @@
 // The steps by which secrecy.stet shows that the standings give no secret away.
 part of standings
 
-import ./contest_spec { differ_only_in_secrets }
+import ../contest_spec { differ_only_in_secrets }
 
-pub proof fn standings_agree(a: State, b: State, viewer: Viewer) {
+pub proof fn of_contest_agrees(a: State, b: State, user: User, contest_id: Text) {
+  require differ_only_in_secrets(a, b, user.id)
+
+  claim if of_contest(user, a, contest_id) returns first
+      and of_contest(user, b, contest_id) returns second {
+    identical(first, second)
+  }
+
+  if access.viewer(a, user, contest_id) returns viewer { standings_agree(a, b, viewer) }
+}
+
+proof fn standings_agree(a: State, b: State, viewer: Viewer) {
   require differ_only_in_secrets(a, b, viewer.user_id)
 
   claim if work_out(a, viewer) returns first and work_out(b, viewer) returns second {
