@@ -2,7 +2,7 @@
 // test the user themselves.
 import calls
 import server/backend { Tx, User }
-import server/private_rows
+import server/private_rows { Private }
 import ../share/placing { Placing }
 import ../share/scoring { Mark }
 import ./contest_spec {
@@ -96,11 +96,17 @@ pub fn Viewer.check_is_organizer(self) {
   }
 }
 
-pub fn Viewer.check_is_judge(self) {
+// What only the judge may do, as a refusal puts it.
+pub table JudgesJob | words: Str {
+  seal              | "seal an order"
+  mark              | "mark reasons"
+}
+
+pub fn Viewer.check_is_judge(self, job: JudgesJob) {
   claim succeeds == @parts.is_judge
 
   if not @parts.is_judge {
-    fail calls.forbidden("Only the contest's judge can mark reasons.")
+    fail calls.forbidden("Only the contest's judge can {job.words}.")
   }
 }
 
@@ -185,6 +191,18 @@ fn find_pen(db: State, contest_id: Str, pen_id: Str) -> Pen {
   db.pens.get((contest_id, pen_id)) else fail calls.not_found("That pen has been removed.")
 }
 
+// ## Private rows
+
+// Who may read one of a pen's private rows: just its owner until the pen closes, and then anyone
+// who may see the contest. main.stet lets only `seal`, `card` and `mark` call this.
+fn look_inside<T>(stored: Private<T>, db: State, viewer: Viewer, pen_id: Str) -> read T? {
+  from stored
+
+  is_closed = db.pens.get((viewer.contest_id, pen_id))?.status == :closed
+  reader = if is_closed { copy stored.owner } else { copy viewer.user_id }
+  stored.read(private_rows.read_as(reader))
+}
+
 // ## Sealed orders
 
 // This is the only way to look inside a seal. It returns none if there's none that the viewer may
@@ -197,19 +215,11 @@ pub fn seal(db: State, viewer: Viewer, pen_id: Str) -> Seal? {
   claim result is none or result == saved_seal(db, viewer.contest_id, pen_id)
 
   stored = try db.seals.get((viewer.contest_id, pen_id))
-  reader = if is_closed(db, viewer, pen_id) { copy stored.owner } else { copy viewer.user_id }
-  stored.read(private_rows.read_as(reader))
-}
-
-fn is_closed(db: State, viewer: Viewer, pen_id: Str) -> Bool {
-  db.pens.get((viewer.contest_id, pen_id))?.status == :closed
+  look_inside(stored, db, viewer, pen_id)
 }
 
 pub fn check_may_seal(db: State, viewer: Viewer, pen_id: Str) {
-  if not viewer.parts.is_judge {
-    fail calls.forbidden("Only the contest's judge can seal an order.")
-  }
-
+  viewer.check_is_judge(:seal)
   found = unclosed_pen(db, viewer.contest_id, pen_id)
   if found.status is :hearing {
     fail calls.invalid("Pen {found.number} is hearing reasons, so its order can't be changed.")
@@ -228,8 +238,7 @@ pub fn card(db: State, viewer: Viewer, pen_id: Str, contestant_id: Str) -> Placi
   claim result is none or result == saved_placing(db, viewer.contest_id, pen_id, contestant_id)
 
   stored = try db.cards.get((viewer.contest_id, pen_id, contestant_id))
-  reader = if is_closed(db, viewer, pen_id) { copy stored.owner } else { copy viewer.user_id }
-  stored.read(private_rows.read_as(reader))?.placing
+  look_inside(stored, db, viewer, pen_id)?.placing
 }
 
 pub fn check_may_hand_in(db: State, tx: Tx, contest_id: Str, pen_id: Str) {
@@ -265,12 +274,11 @@ pub fn mark(db: State, viewer: Viewer, pen_id: Str, contestant_id: Str) -> Mark?
   claim result is none or result == saved_mark(db, viewer.contest_id, pen_id, contestant_id)
 
   stored = try db.marks.get((viewer.contest_id, pen_id, contestant_id))
-  reader = if is_closed(db, viewer, pen_id) { copy stored.owner } else { copy viewer.user_id }
-  stored.read(private_rows.read_as(reader))
+  look_inside(stored, db, viewer, pen_id)
 }
 
 pub fn check_may_mark(db: State, viewer: Viewer, pen_id: Str, contestant_id: Str) {
-  viewer.check_is_judge()
+  viewer.check_is_judge(:mark)
   Pen { number, status, .. } = pen(db, viewer, pen_id)
   match status {
     :waiting | :open => fail calls.invalid("Pen {number} isn't hearing reasons.")

@@ -90,7 +90,7 @@ export query speakers(user: User, db: State, contest_id: Text, pen_id: Text) -> 
   }
 
   viewer = access.viewer(db, user, contest_id)
-  viewer.check_is_judge()
+  viewer.check_is_judge(:mark)
   _ = access.pen(db, viewer, pen_id)
   speakers_in(db, viewer, pen_id)
 }

@@ -24,8 +24,9 @@ test "only the judge gives a mark, to someone with a card, while the pen is hear
     first =
       Server.marking.give(show.id, pen.id, id_of(show.organizer, "Ann"), Seen.of(:not_heard), 30)
     for other in [copy show.organizer, copy ann] {
-      expect other.send(first) fails e and e.kind is :forbidden
-      expect pen.markings(other) fails e and e.kind is :forbidden
+      refusal: Text = "Only the contest's judge can mark reasons."
+      expect other.send(first) fails e and e.kind is :forbidden and e.message == refusal
+      expect pen.markings(other) fails e and e.kind is :forbidden and e.message == refusal
     }
 
     jude.send(first)
