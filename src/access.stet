@@ -149,9 +149,9 @@ pub fn check_may_enter(db: State, user: User, contest_id: Str) {
   claim succeeds
     == (user.role < Role.organizer.rank()
       and db.contests.row(contest_id)?.judge_id != user.id
-      and db.sealers.row((contest_id, user.id)) is none)
+      and db.insiders.row((contest_id, user.id)) is none)
 
-  if db.contests.get(contest_id)?.judge_id == user.id or db.sealers.has((contest_id, user.id)) {
+  if db.contests.get(contest_id)?.judge_id == user.id or db.insiders.has((contest_id, user.id)) {
     fail calls.forbidden("You've been this contest's judge, so you can't compete in it.")
   }
 

@@ -138,11 +138,11 @@ export mutation give(
 
   // Nothing else is saved but that they've judged, so there's no copy for others to find.
   claim db.marks.differs_only_at(old db.marks, (contest_id, pen_id, contestant_id))
-  claim identical(db, State { ..old db, marks: db.marks, sealers: db.sealers })
+  claim identical(db, State { ..old db, marks: db.marks, insiders: db.insiders })
 
   viewer = access.viewer(db, user, contest_id)
   access.check_may_mark(db, viewer, pen_id, contestant_id)
   replaces.check_unchanged(marking_of(db, viewer, pen_id, contestant_id))
   db.marks.put((contest_id, pen_id, contestant_id), Private(user.id, mark))
-  db.sealers.put((contest_id, user.id), tx.now)
+  db.insiders.put((contest_id, user.id), tx.now)
 }

@@ -15,7 +15,7 @@ pub State is saved_state.Stored {
       entries: _,
       pens: _,
       seals: _,
-      sealers: _,
+      insiders: _,
       cards: _,
       speaking_orders: _,
       marks: _,
@@ -40,11 +40,11 @@ pub State is saved_state.Stored {
     kept_judge_out = tx.keeps_rule("the judge doesn't compete", judge_stays_out(before, after))
     proved require kept_judge_out
 
-    kept_sealers_out = tx.keeps_rule(
+    kept_insiders_out = tx.keeps_rule(
       "nobody who has sealed an order or given a mark competes",
-      sealers_stay_out(before, after),
+      insiders_stay_out(before, after),
     )
-    proved require kept_sealers_out
+    proved require kept_insiders_out
 
     kept_seals = tx.keeps_rule("only the judge seals an order", judge_seals(before, after, tx))
     proved require kept_seals
@@ -150,16 +150,16 @@ fn judge_stays_out(before: State, after: State) -> Bool {
   no_judge_enters and no_contestant_judges
 }
 
-fn sealers_stay_out(before: State, after: State) -> Bool {
-  no_sealer_enters = after.entries.all_changes(before.entries, (key, old_entry, _) => {
-    old_entry is not none or not after.sealers.has(key)
+fn insiders_stay_out(before: State, after: State) -> Bool {
+  no_insider_enters = after.entries.all_changes(before.entries, (key, old_entry, _) => {
+    old_entry is not none or not after.insiders.has(key)
   })
 
-  sealers_are_remembered = after.sealers.all_changes(before.sealers, (key, _, sealed_at) => {
-    if sealed_at is none { not after.contests.has(key.0) } else { not after.entries.has(key) }
+  insiders_are_remembered = after.insiders.all_changes(before.insiders, (key, _, judged_at) => {
+    if judged_at is none { not after.contests.has(key.0) } else { not after.entries.has(key) }
   })
 
-  no_sealer_enters and sealers_are_remembered
+  no_insider_enters and insiders_are_remembered
 }
 
 // A seal only goes with its pen.
@@ -168,7 +168,7 @@ fn judge_seals(before: State, after: State, tx: Tx) -> Bool {
     seal = new_seal else return not after.pens.has((contest_id, pen_id))
     seal.owner == tx.user_id
       and after.contests.get(contest_id)?.judge_id == tx.user_id
-      and after.sealers.has((contest_id, tx.user_id))
+      and after.insiders.has((contest_id, tx.user_id))
   })
 }
 
@@ -188,7 +188,7 @@ fn judge_marks(before: State, after: State, tx: Tx) -> Bool {
     mark = new_mark else return not after.pens.has((contest_id, pen_id))
     mark.owner == tx.user_id
       and after.contests.get(contest_id)?.judge_id == tx.user_id
-      and after.sealers.has((contest_id, tx.user_id))
+      and after.insiders.has((contest_id, tx.user_id))
       and before.pen_status(contest_id, pen_id) == :hearing
       and after.cards.has((contest_id, pen_id, user_id))
       and after.entries.get((contest_id, user_id))?.is_withdrawn == false

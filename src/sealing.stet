@@ -55,12 +55,12 @@ export mutation seal(
 
   // Nothing else is saved but that they've sealed, so there's no copy for others to find.
   claim db.seals.differs_only_at(old db.seals, (contest_id, pen_id))
-  claim identical(db, State { ..old db, seals: db.seals, sealers: db.sealers })
+  claim identical(db, State { ..old db, seals: db.seals, insiders: db.insiders })
 
   viewer = access.viewer(db, user, contest_id)
   access.check_may_seal(db, viewer, pen_id)
   replaces.check_unchanged(visible_verdict(db, viewer, pen_id))
   sealed = state.Seal { official: verdict.official, reasons: verdict.reasons }
   db.seals.put((contest_id, pen_id), Private(user.id, sealed))
-  db.sealers.put((contest_id, user.id), tx.now)
+  db.insiders.put((contest_id, user.id), tx.now)
 }

@@ -70,7 +70,7 @@ export mutation delete(user: User, edit db: State, edit tx: Tx, seen: Seen<Summa
   seen.check_unchanged(contests.summary(db, access.viewer(db, user, id)))
   db.contests.remove(id)
   _ = db.entries.remove_range(:under(id))
-  _ = db.sealers.remove_range(:under(id))
+  _ = db.insiders.remove_range(:under(id))
 }
 
 // For a code that has reached the wrong people. Those who have entered stay in.

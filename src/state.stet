@@ -71,9 +71,9 @@ pub type State {
   // By contest and pen. Each is owned by the judge who sealed it.
   pub seals: store.Table<(Text, Text), Private<Seal>> = store.Table(),
 
-  // When someone last sealed an order or gave a mark, by contest and user. They know the answers,
-  // so this keeps them from entering even after another judge has taken over.
-  pub sealers: store.Table<(Text, Text), Moment> = store.Table(),
+  // Whoever has sealed an order or given a mark, by contest and user, with when they last did. They
+  // know the answers, so this keeps them from entering even after another judge has taken over.
+  pub insiders: store.Table<(Text, Text), Moment> = store.Table(),
 
   // By contest, pen and contestant. Each is owned by its contestant.
   pub cards: store.Table<(Text, Text, Text), Private<Card>> = store.Table(),
@@ -86,7 +86,8 @@ pub type State {
   pub marks: store.Table<(Text, Text, Text), Private<Mark>> = store.Table(),
 }
 
-pub State is store.Tables
+// Earlier releases saved that table under its old name.
+pub State is store.Tables { insiders as "sealers" }
 
 pub const database = saved_state.Database<State>.new()
 

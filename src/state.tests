@@ -39,7 +39,7 @@ fn seal_by(user_id: Str) -> Private<Seal> {
 
 fn seal_pen(edit db: State, user_id: Str, pen_id: Str) {
   db.seals.put(("show", pen_id), seal_by(user_id))
-  db.sealers.put(("show", user_id), Moment.epoch())
+  db.insiders.put(("show", user_id), Moment.epoch())
 }
 
 fn put_card(edit db: State, user_id: Str, pen_id: Str, order: Int = 4321) {
@@ -48,7 +48,7 @@ fn put_card(edit db: State, user_id: Str, pen_id: Str, order: Int = 4321) {
 
 fn put_mark(edit db: State, judge_id: Str, pen_id: Str, user_id: Str = "ann") {
   db.marks.put(("show", pen_id, user_id), Private<Mark>(judge_id, 41))
-  db.sealers.put(("show", judge_id), Moment.epoch())
+  db.insiders.put(("show", judge_id), Moment.epoch())
 }
 
 // Returns whether the rules let this person make the edit. Olga is an organizer, and Ann has
@@ -142,8 +142,8 @@ test "the judge can't seal an order in the name of someone else, who could then 
 
 test "nobody who has sealed an order competes" {
   expect not is_allowed("last judge", db => db.entries.put(("show", "last judge"), junior()))
-  expect not is_allowed("ann", db => db.sealers.put(("show", "ann"), Moment.epoch()))
-  expect not is_allowed("olga", db => db.sealers.remove(("show", "last judge")))
+  expect not is_allowed("ann", db => db.insiders.put(("show", "ann"), Moment.epoch()))
+  expect not is_allowed("olga", db => db.insiders.remove(("show", "last judge")))
   expect not is_allowed("jude", db => db.seals.put(("show", "waiting"), seal_by("jude")))
 }
 
