@@ -146,4 +146,5 @@
 - Alphabetical order ignores case, accents, extra spaces and characters that can't be seen, and has
   Kid 9 before Kid 10. It orders those who tie on a rosette, in the standings, in a pen's results, in the
   spreadsheet and for a club's team, and also clubs that tie and the clubs offered to an entrant.
-  Namesakes may be in either order, but it's the same in every list.
+  Namesakes may be in either order, but it's the same in each of those lists. "Still to hand in" is in
+  the browser's own order instead, which counts extra spaces.

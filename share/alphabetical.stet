@@ -1,4 +1,4 @@
-// The one alphabetical order, for the names of people and of clubs.
+// The alphabetical order in which people speak, and in which people and clubs who tie are listed.
 import unicode
 import extra/text_order
 

@@ -1,5 +1,6 @@
 // The rules in NOTES.md, as questions about the saved rows, for the server's claims. None of this
-// runs. The only server code that it calls is `State.pens_in` and the table of ranks.
+// runs. The only running code that it calls is `State.pens_in`, `alphabetical.person_key` and the
+// table of ranks.
 import server/backend { Tx, User }
 import server/private_rows
 import server/private_rows { Private }
@@ -83,6 +84,15 @@ pub spec fn is_still_to_be_heard(db: State, contest_id: Str, pen_id: Str, user_i
     and db.marks.row((contest_id, pen_id, user_id)) is none
 }
 
+// ## Speaking order
+
+// The first would be given the lower speaking number, unless they're the same person. What
+// `alphabetical` makes of a name is only tested.
+pub spec fn speaks_first(db: State, id: Str, other_id: Str) -> Bool {
+  alphabetical.person_key(db.names.row(id) else "", id)
+    <= alphabetical.person_key(db.names.row(other_id) else "", other_id)
+}
+
 // ## Scores
 
 // A pen counts once it has closed. The rules see to it that its order is sealed by then.
@@ -133,11 +143,4 @@ pub spec fn differ_only_in_secrets(a: State, b: State, user_id: Str) -> Bool {
 
 spec fn may_differ<T>(a: Private<T>?, b: Private<T>?, user_id: Str, status: PenStatus?) -> Bool {
   if a?.owner == user_id or status == :closed { identical(a, b) } else { a?.owner == b?.owner }
-}
-
-// The first would be given the lower speaking number, unless they're the same person. What
-// `alphabetical` makes of a name is only tested.
-pub spec fn speaks_first(db: State, id: Str, other_id: Str) -> Bool {
-  alphabetical.person_key(db.names.row(id) else "", id)
-    <= alphabetical.person_key(db.names.row(other_id) else "", other_id)
 }

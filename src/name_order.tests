@@ -1,4 +1,4 @@
-// The one alphabetical order, wherever people or clubs are listed in it.
+// The order in which people and clubs are listed.
 import test_tabs { BrowserTab, css }
 import unicode
 import server/scenarios
@@ -72,6 +72,19 @@ test "a team, clubs that tie and the clubs on offer are alphabetical" with scena
     phone = joined("dee").open_tab("/enter?code={show.code}")
     phone.press_in("Your club or school, if you have one", "down")
     expect phone.texts(css("[role=option]")) == ["Alston", "bolam", "Éden", "Tyne", "Wear"]
+  })
+}
+
+test "those still to hand in are in the browser's order, which counts extra spaces"
+    with scenarios, test_tabs {
+  play(() => {
+    Ring { show, pen, .. } = sealed_ring()
+    for index, name in ["Zoe", "Mary Abel", "Mary  Zed", "Éilis", "bo"] {
+      _ = show.contestant("kid{index}", called: name)
+    }
+
+    expect show.organizer.open_tab(pen.address()).texts(css(".stragglers li"))
+      == ["bo", "Éilis", "Mary Zed", "Mary Abel", "Zoe"]
   })
 }
 

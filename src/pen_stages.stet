@@ -31,7 +31,12 @@ fn pen_ready_for(step: Step, db: State, tx: Tx, contest_id: Str, seen: Seen<Head
   pen
 }
 
-spec fn only_sets_status(before: State, after: State, key: (Text, Text), status: Status) -> Bool {
+spec fn only_sets_status(
+  before: State,
+  after: State,
+  key: (Text, Text),
+  status: PenStatus,
+) -> Bool {
   before.pens.row(key) is some(pen)
     and after.pens.row(key) == Pen { ..pen, status }
     and after.pens.differs_only_at(before.pens, key)

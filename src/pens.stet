@@ -15,8 +15,6 @@ import ./results
 import ./speaking_order
 import ./state { Advice, Pen, PenStatus, State, Title }
 
-pub type Status = state.PenStatus
-
 pub data Details {
   title: Title,
   species: Species,
@@ -37,7 +35,7 @@ fn pen_with(details: Details, number: Int, status: PenStatus) -> Pen {
 
 // A pen as an organizer saw it when they chose to move it on or remove it. Their screen may be out
 // of date, so the page passes this back in place of an id.
-pub data Heading { key id: Text, number: Int, details: Details, status: Status }
+pub data Heading { key id: Text, number: Int, details: Details, status: PenStatus }
 
 // `still_to_hear` is 0 unless the pen is hearing reasons.
 pub data Turnout { cards_in: Int, cards_due: Int, still_to_hear: Int }

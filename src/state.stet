@@ -86,7 +86,7 @@ pub type State {
   pub marks: store.Table<(Text, Text, Text), Private<Mark>> = store.Table(),
 }
 
-// Earlier releases saved that table under its old name.
+// `insiders` is saved under the name that earlier releases gave it.
 pub State is store.Tables { insiders as "sealers" }
 
 pub const database = saved_state.Database<State>.new()

@@ -3,6 +3,7 @@ import calls
 import icons { Icon }
 import widgets/dialog
 import ../../src/pens { Heading, Overview }
+import ../../src/state { PenStatus }
 
 pub view PenTitle(pen: Heading, children: view()) {
   <div class="pen-title">
@@ -17,7 +18,7 @@ pub view PenTitle(pen: Heading, children: view()) {
   </div>
 }
 
-pub view StatusBadge(status: pens.Status) {
+pub view StatusBadge(status: PenStatus) {
   match status {
     :waiting => <span class="badge">"Not open yet"</span>
     :open => <span class="badge success">"Open"</span>

@@ -4,6 +4,7 @@ import ../../share/scoring
 import ../../src/contests { Summary }
 import ../../src/pens { Overview }
 import ../../src/setup
+import ../../src/state { PenStatus }
 import ./contest_forms { DisabledJudge }
 import ./contest_layout { ContestLayout }
 import ./layout { Empty }
@@ -53,7 +54,7 @@ view PensScreen(contest_id: Text) at "/contests/{contest_id}" in ContestLayout {
   }
 }
 
-table urgency(status: pens.Status) -> Int {
+table urgency(status: PenStatus) -> Int {
   :open    => 0
   :hearing => 1
   else     => 2

@@ -20,7 +20,7 @@ pub view RollCall(contest_id: Str, pen: Overview) {
     } else if @missing is some(stragglers) and not stragglers.is_empty() {
       <p>"Still to hand in:"</p>
       <ul class="row stragglers">
-        for straggler in by_name(stragglers) {
+        for straggler in in_the_browsers_order(stragglers) {
           <li class="badge">
             if @addresses?.get(straggler.id) is some(address) and address.has_namesake {
               "{straggler.name} ({address.email})"
@@ -53,7 +53,9 @@ view StillToBeHeard(contest_id: Str, pen_id: Str) {
   }
 }
 
-fn by_name(take stragglers: List<Straggler>) -> List<Straggler> {
+// This isn't the order in share/alphabetical.stet. It goes by the reader's language and counts
+// extra spaces, so "Mary  Zed" comes before "Mary Abel". It's meant to stay that way.
+fn in_the_browsers_order(take stragglers: List<Straggler>) -> List<Straggler> {
   var sorted = stragglers
   locale.sort_by(edit sorted, it => it.name)
   sorted
