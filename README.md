@@ -1,152 +1,145 @@
 # Young Stock Judges
 
-A web app for running a stock judging contest. Young people rank pens of four animals on their
-phones, while the official judge seals the right order and its cuts. When the organizer closes a
-pen, each contestant sees every deduction explained, and the standings update: overall, by age group
-and by club. A pen can also have spoken reasons, which the judge marks, and those marks break ties.
-There's a practice pen too, which needs no account.
+This is a web app for running a stock judging contest. Young people study pens of four numbered
+animals, and rank each pen from best to worst on their phones. The official judge seals the right order
+and its cuts, which say how far apart neighboring animals are. When the organizer closes a pen, a card
+scores 50 points, less the cuts between each pair that it reversed. Each contestant sees their
+deductions explained, and the standings update: overall, by age group and by club.
 
-## Starting it
+NOTES.md has the rules, and says who may do what.
+
+## Scoring a first card
+Start the server from this folder. The two settings give it an admin, who can organize contests.
 
     ADMIN_EMAIL=you@example.com ADMIN_PASSWORD=a-long-password stet run
 
-Then open the address that it prints, and sign in with those. It starts with no settings too, but
-then nobody can create a contest. Until it has a mail relay, it prints each mail, such as the code
-that a new member needs. Its tests and `stet run --watch` need Node 22.15 or later, and some tests
-need Chromium.
+You'll be both the organizer and the judge, and will play a contestant called Ann in a private window.
 
-1. **The organizer** creates a contest, adds its pens, appoints a judge under Setup, and gives out
-   the entry code. Editing a pen can change its number to match its gate. An admin is an organizer
-   too, and can make others under People.
-2. **Contestants** create an account, enter with the code, and hand in a card for each open pen.
-3. **The judge** seals each pen's order, and the organizer then closes it.
-4. **If a pen has spoken reasons,** the organizer starts those before closing it. Contestants speak by
-   number, showing the judge their own phone, and the judge marks each from 0 to 50. The marks stay
-   covered on the judge's screen until they ask to see them.
+1. **Create a contest.** Open http://127.0.0.1:8080, and sign in with that address and password. Press
+   "New contest", give it a title, a place and a date, and press "Create contest". Its entry code is at
+   the top of the screen.
+2. **Appoint the judge.** Under Setup, type `Admin` in "Choose a judge", pick yourself, and press
+   "Appoint".
+3. **Open a pen.** Under Pens, press "Add a pen". Call it `Texel ewes`, choose Sheep, and press "Add
+   pen". Then press "Open pen 1".
+4. **Seal its order.** Click "Texel ewes", and use the arrows to put the animals in the order 3, 1, 4, 2.
+   Type cuts of `2`, `6` and `3`, and press "Seal 3-1-4-2".
+5. **Enter as Ann.** Open the same address in a private window, and press "Create an account". Give
+   `ann@example.com`, `Ann` and a password, and press "Join". The server has no mail relay yet, so it
+   prints her code in your terminal. Type that in, and press "Join" again. Then type the entry code,
+   press "Find my contest", choose an age group, and press "Enter the contest".
+6. **Hand in her card.** Click "Texel ewes", leave the animals as they are, and press "Hand in 1-2-3-4".
+7. **Close the pen.** Back in your own window, press "Close pen 1" and then "Close it".
 
-NOTES.md has the rules, and who may do what.
+Ann's screen now shows that she scored 34 out of 50, and why:
 
-## What's proved
-`stet prove` shows these for every input, taking Stet's libraries on trust. The proofs are about what
-the server works out for someone who has signed in, in a call that doesn't crash. Signing in, the
-network and what the page shows are only tested.
+    You put 1 over 3                                                       −2
+    A close call: the judge had 3 ahead by a cut of 2.
 
-Here, a contest's "organizers" are all of the app's organizers and admins, whoever created it, apart
-from any who has entered it. "Contestant" leaves out anyone who has been withdrawn.
+    You put 2 over 3                                                      −11
+    An obvious difference: the judge had 3 ahead by cuts of 2 + 6 + 3.
 
-- **Scoring** (share/scoring.stet). A card scores 50, less the sum of the cuts between each pair that
-  it reversed. Its explanation lists just those pairs, once each, with the cuts between the two
-  animals. No card scores below 0, and only the judge's own order scores 50.
-- **Secrets** (src/access.stet). Until a pen closes, the server reads its order, a card or a mark only
-  for the account that saved it, and just as it was saved. Keeping it covered on that person's screen
-  isn't proved.
-- **No indirect leaks** (src/secrecy.stet). Until a pen closes, nobody else can work out its order, a
-  card or a mark from the replies to today's fourteen queries about a contest. That an order is sealed,
-  a card is in or someone has been heard isn't secret. How long a reply takes isn't covered.
-- **Who sees a contest** (src/access.stet). Only its organizers, its judge and its contestants can
-  open it or find it in their list. All of them can get each contestant's name, age group and club,
-  even before a pen closes. Only its organizers get its entry code, the list under Contestants, the
-  lists of who is still to hand in or to be heard, and the spreadsheet. Only its judge gets the list to
-  mark, which also shows who has a card and who has been heard. Two things are only tested: that the
-  spreadsheet's link makes that check, and what an entry code shows to someone who hasn't entered.
-- **Addresses and a disabled judge** (src/contestants.stet, src/setup.stet). A contest's list of email
-  addresses, and the warning about its judge's account, are worked out only for its organizers. The
-  two short queries that fetch the accounts for those are only tested. So is People, which shows every
-  account to anyone who has an organizer's role, even one who has entered a contest.
-- **Who changes what** (src/rules.stet), whichever part of this release makes the change.
-  - A card is only saved while its pen is open, and only by its own contestant.
-  - Only the contest's judge seals an order or gives a mark. An organizer can appoint themselves,
-    and then replace an order or a mark that isn't final yet.
-  - A mark is only given while its pen is hearing reasons, to a contestant who has a card in it.
-  - The judge can't enter the contest, and nor can anyone who has sealed an order or given a mark in it.
-  - Only a contest's organizers change it, its pens or an existing entry.
-  - No change gives two pens in a contest the same number.
-  - Reasons only start in an open pen whose order is sealed. From then on it can't reopen, and its
-    order, its cards and its speaking numbers never change, unless the pen is removed.
-  - A pen with spoken reasons can't close until they've started. It can close before everyone is heard.
-  - A pen only closes with its order sealed. After that the pen, its order, its cards and its marks
-    never change. The places still can, if an organizer withdraws someone or corrects an entry.
-- **Accounts** (src/main.stet). An organizer who has entered a contest can't disable, enable or
-  uninvite its judge or anyone else who has entered. An admin can.
-- **Handing in, sealing and marking** (src/cards.stet, src/sealing.stet, src/marking.stet). A
-  contestant's card is always taken while its pen is open. If the judge's screen was up to date, their
-  order is always taken while its pen is waiting or open, and their mark whenever the rules allow. Each
-  is saved as it was sent, changes no other card, order or mark, and isn't copied to another table.
-- **Running a contest** (src/pens.stet, src/contestants.stet, src/entering.stet). An organizer's Open,
-  Start reasons, Close, Withdraw and Reinstate do just that and nothing else. They're taken whenever
-  the rules allow, unless the pen's number, details or stage has changed since the screen showed it.
-  Removing a pen leaves none of its marks, and the rest of what Remove does is only tested. An entry is
-  saved as it was sent, and never for an organizer.
-- **Pens' numbers** (src/pens.stet, src/renumbering_spec.stet).
-  - An organizer whose form is up to date can give a pen any number from 1 to 999, unless it or the pen
-    with that number has closed. The edit is saved as it was sent.
-  - A pen that had the new number gets the old one. No other pen changes, and nor does any order,
-    card, speaking number or mark. So every score, total and place stays as it was.
-  - The server lists pens, and the standings' columns, in order of number.
-  - A new pen gets one more than the highest number, or the lowest that's free if that would be over
-    999. Working that number out is proved, and that Add uses it is only tested.
-- **Speaking numbers** (src/pens.stet, src/marking.stet). As reasons start, each card gets its own
-  number, from 1 with no gaps. A contestant is sent theirs, and the judge's list has each contestant
-  who has a number, under that number, and nobody else.
-- **Ties** (src/contest_spec.stet). The server lists a pen's results, and those who share a place in the
-  standings, in the order in which they would be given speaking numbers, even if they're namesakes. That
-  this order is alphabetical, and that the page and the spreadsheet keep it, is only tested.
-- **A pen's results** (src/results.stet, src/pens.stet). They're sent once the pen has closed, and list
-  each contestant once. A contestant's total is their card's score against the sealed order, or 0 with
-  no card, plus any mark. Their own list of pens has the same total. The results name whoever sealed
-  the order, say whether that account is the contest's judge now, and name any other account that gave
-  a mark. That an organizer can't rename or remove those accounts is only tested.
-- **The standings** (src/standings_spec.stet). They list each contestant once, best first, with their
-  score and any mark in each closed pen and no other, and the sum of those. A place is one more than
-  the number who are ahead, overall or in that age group, so a tie skips the next place. To be ahead is
-  to have a higher total, or the same total with more marks. Until a pen with spoken reasons closes,
-  the cards alone decide. Each club is listed once, adds up its best three, and is placed in the same
-  way. Which typed names count as one club is only tested.
+    You put 2 over 4                                                       −3
+    A close call: the judge had 4 ahead by a cut of 3.
 
-## What's checked as it runs
-- That a card or an order places each animal once, and that cuts and marks are in range. Their types
-  refuse anything else as a call is read, and the proofs rest on that.
-- That only an organizer sets someone else's name. It's a `guard_rule`, so it's checked at each change.
-- That the pens which an earlier release saved have no number twice. That's checked as this release
-  first starts, and the proofs about pens' numbers rest on it.
+    50 − 2 − 11 − 3 = 34
 
-## What's only tested
-- The way from a request to an export and back, correcting an entry, and the spreadsheet's cells.
-  src/model.tests plays generated contests on the whole server, and compares it with a plain model.
-- That nothing else gives a secret away, such as the spreadsheet, a mutation's refusal, a copy that
-  another mutation makes, or a query that's added later. src/secrecy.tests plays a contest twice,
-  with a different order, card or mark, and compares what the other people are sent. It does so before
-  a pen opens, while it's open and while it's hearing reasons, across a change of judge, and for
-  contestants who are withdrawn or made organizers.
-- That each entrant is shown with their own address, who counts as a namesake, and that no other reply
-  gives an address to a contestant or a judge (src/namesakes.tests, src/secrecy.tests).
-- Which names are under "Still to be heard" (src/hearing.tests, src/model.tests).
-- When organizers are warned that the judge's account is disabled (src/disabled_judge.tests).
-- That no other export, such as one that's added later, shows a contest to a stranger.
-- That the other mutations save what they're sent, that accounts work, and that a good entry code is
-  accepted and leads to its own contest.
-- That people and clubs are put in alphabetical order, however their names were typed
-  (src/name_order.tests), and which characters an entry code ignores (src/entry_code.tests).
-- That Seal, Hand in and Score take the order that's drawn, even during a move (src/moving.tests).
-- That the judge's form starts afresh however they leave it (src/judge_form.tests), that no notice quotes
-  a cut, a reason or a mark, and that a mark which wasn't saved doesn't look saved (src/covered.tests).
-- Everything that the page shows, and what happens with lost replies, restarts, screens that are out
-  of date, a card, a correction or a mark that races a closing, a card that races the start of reasons,
-  an entry that races an appointment, and two organizers who take the same pen number at once.
-  That includes the warning of a swap, and that the judge's marks start covered.
-  src/phone.tests checks that the screens fit a phone, however long a word someone has typed, and
-  src/keyboard.tests that the arrow buttons keep the focus.
+Press Ctrl-C to stop the server. What you did is saved in the folder data/.
+
+## Running a real contest
+The steps are the same, with a pen for each group of animals. The judge and each contestant use their
+own account, and an admin can make others organizers under People. Editing a pen can change its number
+to match its gate. Anyone can try the practice pen first, which needs no account.
+
+A pen can also have spoken reasons, which the organizer starts before closing it. Contestants then speak
+in turn, showing the judge their own phone, and the judge marks each of them. The marks are added to
+their scores, and break ties.
 
 Nothing stops someone from looking over a shoulder or making a second account, so organizers should
 check the list of contestants. Whoever can read the server's data folder can read every secret.
 
+## What's proved
+`stet prove` shows that these statements hold for every input, taking Stet's libraries on trust. They're
+about what the server works out for someone who has signed in, in a call that doesn't crash. Here a
+contest's "organizers" are all of the app's organizers and admins, apart from any who has entered it,
+and "contestant" leaves out anyone who has been withdrawn.
+
+**Cards are scored correctly.** A card scores 50, less the sum of the cuts between each pair that it
+reversed, and its explanation lists just those pairs. No card scores below 0, and only the judge's own
+order scores 50. The claims are in share/scoring.stet.
+
+**Secrets are kept until a pen closes.** Until then, the server reads an order, a card or a mark only
+for the account that saved it. Nobody else can work one out from the replies to today's fourteen queries
+about a contest. It's no secret that an order is sealed, a card is in or someone has been heard, and the
+proof doesn't cover how long a reply takes. See src/access.stet and src/secrecy.stet.
+
+**A contest is private.** Only its organizers, its judge and its contestants can open it, and all of
+them can get each contestant's name, age group and club. Only its organizers get its entry code, its
+list of entrants and their addresses, its spreadsheet, the lists of who is still to hand in or be heard,
+and the warning that its judge is disabled. Only its judge gets the list to mark. See src/access.stet.
+
+**Only the right person changes something, and only in time.** A card is saved only by its own
+contestant, while its pen is open. Only the judge seals an order, or marks a contestant who has a card
+while their pen is hearing reasons. Nobody who has done either can enter, and nor can the judge. Only
+organizers change a contest, its pens or an existing entry, though one can appoint themselves as judge.
+See src/rules.stet. An organizer who has entered can't disable, enable or uninvite that contest's judge
+or entrants, unless they're an admin. See src/main.stet.
+
+**What's final stays final.** A pen can't start reasons or close until its order is sealed, and one with
+spoken reasons can't close until they've started. From then on its order, cards and speaking numbers
+never change, unless the pen is removed. A closed pen and its marks never change at all. The places
+still can, if an organizer withdraws someone or corrects an entry. See src/rules.stet.
+
+**What's allowed is accepted.** A card is always taken when the rules allow it. So are an order, a mark,
+an edit of a pen, and Open, Start reasons, Close, Withdraw and Reinstate, as long as the screen was up
+to date. Each does what was asked, and changes no other card, order or mark. An entry is saved as it was
+sent, and never for an organizer. Each of these claims is on its own mutation.
+
+**Numbers don't get mixed up.** No change gives two pens in a contest the same number. An edit changes no
+other pen but the one that it swaps with, and changes no score or place. Pens are listed by number, and
+a new pen's number is worked out as NOTES.md says. As reasons start, each card gets its own speaking
+number, from 1 with no gaps, which its contestant and the judge are both sent. See src/pen_editing.stet,
+src/pen_numbers.stet and src/pen_stages.stet.
+
+**Results and standings add up.** They come only from closed pens, and list each contestant once, with
+their cards' scores and their marks. Results name whoever sealed the order, and anyone else who gave a
+mark. A place is one more than the number who are ahead, overall or in an age group, and those who tie
+are listed in speaking order. Each club adds up its best three. See src/results.stet and
+src/standings_spec.stet.
+
+## What's checked as it runs
+The server refuses a card or an order that doesn't place each animal once, and a cut or a mark that's
+out of range. As a release first starts, it checks that no saved contest has a pen number twice. The
+proofs rest on both of those checks. At each change, it also checks that only an organizer sets someone
+else's name.
+
+## What's only tested
+- **Everything that the page shows and does is only tested.** That includes keeping the judge's secrets
+  covered and out of notices, saving the order that's on the screen, pointing out a mark that wasn't
+  saved, working by keyboard, and fitting a phone.
+- **So are accounts, signing in and the network,** with lost replies, restarts, screens that are out of
+  date, and calls that race each other. src/model.tests plays generated contests on the whole server,
+  and compares it with a plain model.
+- **Tests alone show that nothing else leaks,** such as the spreadsheet's link, a mutation's refusal or a
+  query that's added later. src/secrecy.tests plays a contest twice with a different secret, and compares
+  what other people are sent. Tests also cover what an entry code shows to someone who hasn't entered,
+  and the queries that fetch accounts for addresses and for a disabled judge. One of those is People,
+  which shows every account to any organizer, even one who has entered a contest.
+- **The handling of typed text is only tested.** That covers whether the speaking order is alphabetical,
+  which names count as one club or as namesakes, and which contest an entry code leads to.
+- **The remaining jobs are only tested too.** They include setting up a contest, correcting an entry,
+  giving a new pen the number that was worked out, removing a pen, the spreadsheet's cells, who is
+  listed as still to hand in or be heard, and that an organizer can't rename whoever sealed an order.
+
 ## The code
-- src/ is the server. Start at state.stet, rules.stet and access.stet. Most of the other files export
-  one feature's queries and mutations, and have their tests beside them. The files that end in
-  _spec.stet state the rules for the claims, and never run.
-- site/ is the page, which starts in site/src/app.stet. share/ is used by both.
-- `stet test` runs the tests, and `stet test --scripts` also opens the built app in Chromium. Run
-  `stet accept` after changing a saved type.
+The server is in src/, the page is in site/, and both use share/. To read the server, start at
+state.stet, rules.stet and access.stet. Most of its other files export one feature's queries and
+mutations, and have their tests beside them. The files that end in _spec.stet state the rules for the
+claims, and never run. The page starts in site/src/app.stet, and AGENTS.md says how to make a change.
+
+`stet test` runs the tests, and `stet test --scripts` also opens the built app in Chromium. The tests and
+`stet run --watch` need Node 22.15 or later, and some tests need Chromium. Run `stet accept` after
+changing a saved type.
 
 The page uses Stet's look, icons, data tables, sortable list, tabs, dialogs, menus, toasts and
 comboboxes. There's no part for charts, so the drawing of the cuts and the bars of who agreed are
