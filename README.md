@@ -86,9 +86,9 @@ See src/rules.stet. An organizer who has entered can't disable, enable or uninvi
 or entrants, unless they're an admin. See src/main.stet.
 
 **What's final stays final.** A pen can't start reasons or close until its order is sealed, and one with
-spoken reasons can't close until they've started. From then on its order, cards and speaking numbers
-never change, unless the pen is removed. A closed pen and its marks never change at all. The places
-still can, if an organizer withdraws someone or corrects an entry. See src/rules.stet.
+spoken reasons can't close until they've started. Once they have, it can't reopen, and its order, cards
+and speaking numbers never change, unless the pen is removed. Nothing in a closed pen ever changes. The
+places still can, if an organizer withdraws someone or corrects an entry. See src/rules.stet.
 
 **What's allowed is accepted.** A card is always taken when the rules allow it. So are an order, a mark,
 an edit of a pen, and Open, Start reasons, Close, Withdraw and Reinstate, as long as the screen was up
