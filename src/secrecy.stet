@@ -127,7 +127,10 @@ pub fn secrets_change_no_reply(
       proof pens.list_agrees(a, b, user, id)
       agree(a, b, db => pens.list(user, db, id))
     }
-    :pen => agree(a, b, db => pens.one(user, db, id, pen_id))
+    :pen => {
+      proof pens.one_agrees(a, b, user, id, pen_id)
+      agree(a, b, db => pens.one(user, db, id, pen_id))
+    }
     :stragglers => {
       proof cards.still_to_come_agrees(a, b, user, id, pen_id)
       agree(a, b, db => cards.still_to_come(user, db, id, pen_id))

@@ -1,4 +1,4 @@
-// The steps by which secrecy.stet shows that the list of pens gives no secret away.
+// The steps by which secrecy.stet shows that pens, listed or alone, give no secret away.
 part of pens
 
 import ../contest_spec { differ_only_in_secrets }
@@ -14,6 +14,20 @@ pub proof fn list_agrees(a: State, b: State, user: User, contest_id: Text) {
     prove every i in 0..first.size { identical(first[i], second[i]) } by {
       overviews_agree(a, b, contest_id, user.id, first[i], second[i])
     }
+  }
+}
+
+pub proof fn one_agrees(a: State, b: State, user: User, contest_id: Text, pen_id: Text) {
+  require differ_only_in_secrets(a, b, user.id)
+
+  claim if one(user, a, contest_id, pen_id) returns first
+      and one(user, b, contest_id, pen_id) returns second {
+    identical(first, second)
+  }
+
+  if one(user, a, contest_id, pen_id) returns first
+      and one(user, b, contest_id, pen_id) returns second {
+    overviews_agree(a, b, contest_id, user.id, first, second)
   }
 }
 
